@@ -1,0 +1,27 @@
+// The state of the form, and what the officer can do to it. It knows nothing of the screen.
+import ./draft { Draft, Topic }
+
+pub type Dialog = review(Topic)
+
+pub data App {
+  draft: Draft = Draft {},
+  dialog: Dialog? = none,
+  // The answer to the last key, if it needs one.
+  message: Text = "",
+}
+
+pub fn App.start_review(edit self, topic: Topic) {
+  match @draft.passage(topic).status() {
+    :unused => @message = "There's nothing to review."
+    :reviewed => @message = "That passage is already reviewed."
+    :missing(language) => @message = "Write the {language.title} first."
+    :stale(_) | :both_edited => @dialog = :review(topic)
+  }
+}
+
+pub fn App.confirm_review(edit self, topic: Topic) {
+  @dialog = none
+  if not @draft.passage(topic).review() {
+    panic("a review only starts with both languages written")
+  }
+}

@@ -1,0 +1,26 @@
+// The two languages, and text that exists in both.
+import json { Json }
+import unicode
+
+pub table Language | title: Str {
+  welsh            | "Welsh"
+  english          | "English"
+}
+
+pub table Language.other(self) -> Language {
+  :welsh   => :english
+  :english => :welsh
+}
+
+pub data Pair { welsh: Text = "", english: Text = "" }
+
+pub Pair is Json
+
+pub fn Pair.side(self, language: Language) -> edit Text {
+  match language {
+    :welsh => @welsh
+    :english => @english
+  }
+}
+
+pub fn is_blank(text: Str) -> Bool { unicode.trim(text).is_empty() }

@@ -1,0 +1,44 @@
+// What the screen shows, and what each key does.
+//
+// A view runs again after every key or timer, so it changes the state only inside a handler.
+part text_page
+
+import extra/term_ui as ui
+import extra/tui { Style }
+import ./app { App }
+import ./bilingual { Language, Pair }
+import ./draft { Topic }
+
+const good = Style { color: :green }
+const warning = Style { color: :yellow }
+const muted = Style { dim: true }
+const strong = Style { bold: true }
+
+pub fn show(edit app: App) {
+  ui.intercept_keys(_ => {
+    app.message.clear()
+    false
+  })
+
+  text_page(edit app)
+  ui.text(app.message, style: warning)
+  if ui.is_pressed(:char('q'), mods: :ctrl, help: "quit") { ui.quit() }
+  ui.key_help()
+
+  if app.dialog is some(:review(topic)) { review_dialog(edit app, topic) }
+}
+
+fn side_by_side(cell: fn(Language)) {
+  ui.row(
+    gap: 2,
+    () => for language in Language.all { ui.column(width: :fill, () => cell(language)) },
+  )
+}
+
+fn show_pair(pair: Pair, style: Style = Style {}) {
+  side_by_side(language => ui.text(pair.side(language), style: style))
+}
+
+fn language_headings() {
+  show_pair(Pair { welsh: "Cymraeg", english: "English" }, strong)
+}
