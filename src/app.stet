@@ -8,6 +8,8 @@ pub data App {
   dialog: Dialog? = none,
   // The answer to the last key, if it needs one.
   message: Text = "",
+  // Why the last save failed, if it did.
+  save_error: Text? = none,
 }
 
 pub fn App.start_review(edit self, topic: Topic) {

@@ -14,7 +14,7 @@ pub data Draft {
   other: Passage = Passage.new(),
 }
 
-pub Draft is Json
+pub Draft is Json { is_saved = true }
 
 pub fn Draft.passage(self, topic: Topic) -> edit Passage {
   match topic {

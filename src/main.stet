@@ -1,41 +1,102 @@
-// notice
+// notice CLOSURE
 //
 // A form that makes Welsh and English road closure notices from one set of facts.
 import cli
 import io
+import json
 import screen_io { ScreenIo }
 import terminal
 import extra/term_ui as ui
 import ./app { App }
+import ./closure_folder
+import ./draft { Draft }
 import ./view
 
-// Makes Welsh and English notices for a road closure.
-data Options is cli.Cli {}
+// Makes Welsh and English notices for a road closure, whose files are kept in the folder CLOSURE.
+data Options { closure: cli.File }
+
+Options is cli.Cli { closure as "CLOSURE" }
+
+const save_interval = 500ms
 
 // How long the program has to finish after a signal such as SIGTERM.
 const time_to_stop = 5s
 
-// Takes over the terminal, runs the view until it ends, and then puts the terminal back.
-fn run_on_screen(edit app: App) -> ui.Ending {
+type Failure { message: LogLine }
+
+// `saved` is the draft that the folder holds.
+type State { app: App, saved: Draft }
+
+fn save_changes(folder: Path, edit state: State) {
+  if state.app.draft == state.saved { return }
+  closure_folder.save_draft(folder, state.app.draft)
+  state.saved = state.app.draft
+}
+
+// After a failure the officer can carry on typing, and the save is tried again.
+fn autosave(folder: Path, edit state: State) {
+  if ui.every("save", save_interval) {
+    state.app.save_error = none
+    save_changes(folder, edit state) catch e { state.app.save_error = "{e}" }
+  }
+}
+
+fn run_on_screen(folder: Path, edit state: State) -> ui.Ending {
   (ending, received) = terminal.full_screen(time_to_stop, screen => with ScreenIo = screen.io() {
-    ui.run(edit app, (edit draft, edit provider) => with ui.View = edit provider {
-      view.show(edit draft)
+    ui.run(edit state, (edit current, edit provider) => with ui.View = edit provider {
+      view.show(edit current.app)
+      autosave(folder, edit current)
     })
-  })
+  }) catch e {
+    fail Failure { message: "can't use the terminal: {e}" }
+  }
 
   // If a signal stopped the program, it exits by that signal once main has returned.
   if received is some(signal) { Signals.exit_with_signal(signal) }
   ending
 }
 
-fn main() -> u8 {
-  _ = cli.read<Options>("notice") catch e { return cli.report(e) }
-  var app = App {}
-  ending = run_on_screen(edit app) catch e {
-    return io.report(1, "notice: can't use the terminal: {e}")
+fn run(folder: Path) -> ui.Ending {
+  _lock = closure_folder.open(folder) catch e {
+    if e.reason is :busy {
+      fail Failure { message: "that closure is open in another form" }
+    }
+
+    fail Failure { message: "can't open the closure: {e}" }
   }
 
-  // Save the user's work however it ended, but act on what they chose only after a quit.
+  saved = closure_folder.load_draft(folder) catch e {
+    fail match e {
+      io.Error(problem) => Failure { message: "can't read the draft: {problem}" }
+      json.Error(problem) => Failure { message: "the draft is damaged: {problem}" }
+    }
+  }
+
+  var state = State { app: App { draft: saved }, saved }
+
+  // The draft is saved even if the terminal fails while it's in use.
+  ending = run_on_screen(folder, edit state) catch failure {
+    save_at_exit(folder, edit state)
+    fail failure
+  }
+
+  save_at_exit(folder, edit state)
+  ending
+}
+
+fn save_at_exit(folder: Path, edit state: State) {
+  save_changes(folder, edit state) catch e {
+    Console.print(closure_folder.draft_json(state.app.draft))
+    fail Failure { message: "can't save the draft, so it's printed above: {e}" }
+  }
+}
+
+fn main() -> u8 {
+  options = cli.read<Options>("notice") catch e { return cli.report(e) }
+  ending = run(options.closure.path()) catch failure {
+    return io.report(1, "notice: {failure.message}")
+  }
+
   match ending {
     :quit => 0
     :interrupted => 130  // as a shell reports Ctrl-C

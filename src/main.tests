@@ -1,38 +1,110 @@
-// These tests run the real main on a fake terminal. Time is simulated, so waiting takes no time.
-import sockets { FakeSignals }
-import system { FakeEnv, FakeLog, FakeStdin, FakeStdout }
-import unix { FakeTerminal }
-
-with Env = FakeEnv.new(),
-  Log = FakeLog.new(),
-  Signals = FakeSignals.new(),
-  Stdin = FakeStdin { input: [], stays_open: true },
-  Stdout, Console = FakeStdout.new(),
-  Terminal = FakeTerminal.new()
-
-test "Ctrl-Q quits, and the terminal is put back" {
-  // If the key were lost, the program would rightly keep running.
-  run_as_written()
-  Stdin.after(1s, "Nwy")
-  Stdin.after(2s, "\x11")
-  expect main() == 0 and Terminal.mode is :normal
-  expect Stdout.out.contains("Cymraeg")
+// These tests run the real main on a simulated machine, where waiting takes no time.
+import extra/tui
+import server/scenarios {
+  HostProcess, becomes_true, read_file, run_command, set_disk_fault, start_command, wait,
+  write_file,
 }
 
-test "Ctrl-C isn't a success" {
-  run_as_written()
-  Stdin.after(1s, "\x03")
-  expect main() == 130
+const quit = "\x11"    // Ctrl-Q
+const review = "\x12"  // Ctrl-R
+
+fn in_office(scene: fn()) { scenarios.run(main, autostart: false, scene) }
+
+fn screen(form: HostProcess) -> Text {
+  var pane = tui.Pane.new(80, 24, 0)
+  _ = pane.push(form.terminal_output().bytes)
+  pane.frame(0).text()
 }
 
-test "the terminal is put back after SIGTERM" {
-  run_as_written()  // If the signal were lost, the program would rightly keep running.
-  Signals.after(1s, :term)
-  _ = main()
-  expect Terminal.mode is :normal and Signals.exit_signal == :term
+// Types the keys, and waits for the screen to show the text.
+fn press(form: HostProcess, keys: Str, expected: Str) {
+  form.type_text(keys)
+  expect becomes_true(2s, () => screen(form).contains(expected))
 }
 
-test "it says so if there's no terminal" {
-  Terminal.attached = false
-  expect main() == 1 and Log.lines.any(line => line.contains("can't use the terminal"))
+fn open_form() -> HostProcess {
+  form = start_command("closure", has_terminal: true)
+  press(form, "", "quit")
+  form
+}
+
+fn close_form(form: HostProcess) {
+  form.type_text(quit)
+  expect form.wait_for_exit(5s) == 0
+}
+
+test "a stale passage is still stale after a restart" with scenarios {
+  in_office(() => {
+    first = open_form()
+    press(first, "Nwy\tGas{review}y works", "the Welsh is stale")
+    close_form(first)
+    press(open_form(), "", "the Welsh is stale")
+  })
+}
+
+test "what was typed survives Ctrl-C, SIGTERM and, a second later, a kill" with scenarios {
+  in_office(() => {
+    first = open_form()
+    first.type_text("un\x03")
+    expect first.wait_for_exit(5s) == 130
+
+    second = open_form()
+    press(second, " dau", "un dau")
+    second.signal(:term)
+    _ = second.wait_for_exit(5s)
+
+    third = open_form()
+    press(third, " tri", "un dau tri")
+    wait(1s)
+    third.signal(:kill)
+    _ = third.wait_for_exit(5s)
+    press(open_form(), "", "un dau tri")
+  })
+}
+
+test "two officers can't have one closure open" with scenarios {
+  in_office(() => {
+    first = open_form()
+    second = start_command("closure", has_terminal: true)
+    press(first, "Nwy", "Nwy")
+    expect second.wait_for_exit(5s) == 1 and screen(second).contains("open in another form")
+    close_form(first)
+    press(open_form(), "", "Nwy")
+  })
+}
+
+test "a full disk is reported, and the draft is saved once there's room" with scenarios {
+  in_office(() => {
+    form = open_form()
+    set_disk_fault(:full)
+    press(form, "Nwy", "Not saved")
+    set_disk_fault(:ok)
+    expect becomes_true(2s, () => not screen(form).contains("Not saved"))
+    expect read_file("closure/draft.json") is some(saved) and saved.contains("Nwy")
+  })
+}
+
+test "a draft that can't be saved at the end is printed" with scenarios {
+  in_office(() => {
+    form = open_form()
+    set_disk_fault(:full)
+    form.type_text("Nwy" + quit)
+    expect form.wait_for_exit(5s) == 1 and form.terminal_output().contains(`"welsh": "Nwy"`)
+  })
+}
+
+test "a damaged draft is left alone" with scenarios {
+  in_office(() => {
+    write_file("closure/draft.json", "shopping list")
+    outcome = run_command("closure")
+    expect outcome.exit_code == 1 and outcome.stderr.contains("the draft is damaged")
+    expect read_file("closure/draft.json") == "shopping list"
+  })
+}
+
+test "it says so if there's no terminal" with scenarios {
+  in_office(() => {
+    outcome = run_command("closure")
+    expect outcome.exit_code == 1 and outcome.stderr.contains("can't use the terminal")
+  })
 }

@@ -11,6 +11,7 @@ import ./draft { Topic }
 
 const good = Style { color: :green }
 const warning = Style { color: :yellow }
+const alarm = Style { color: :red, bold: true }
 const muted = Style { dim: true }
 const strong = Style { bold: true }
 
@@ -21,6 +22,7 @@ pub fn show(edit app: App) {
   })
 
   text_page(edit app)
+  if app.save_error is some(reason) { ui.text("Not saved: {reason}", style: alarm) }
   ui.text(app.message, style: warning)
   if ui.is_pressed(:char('q'), mods: :ctrl, help: "quit") { ui.quit() }
   ui.key_help()
