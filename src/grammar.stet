@@ -1,0 +1,107 @@
+// How a Welsh name changes after the word before it, according to the translator's tables.
+import unicode
+import ./letters
+
+// A word that changes the name after it. `mutation` names a table of letter changes.
+// `with_article` is what the word and a name's article become together, as i and Y become i'r.
+pub data Trigger { mutation: Text? = none, with_article: Text? = none }
+
+// A name, or the first words of one, that doesn't follow the letter tables. It's written as
+// `becomes`, or else left as it is. If `after` is none, that's so after every trigger.
+pub data Exception { name: Text, after: Text? = none, becomes: Text? = none }
+
+// Words are keyed by `word_key`, and letters are in lower case.
+pub data Grammar {
+  triggers: Map<Text, Trigger> = Map(),
+  // For each mutation, what each first letter becomes.
+  mutations: Map<Text, Map<Text, Text>> = Map(),
+  exceptions: List<Exception> = [],
+  // What a word becomes before a letter, as yn becomes ym before m.
+  joins: Map<(Text, Text), Text> = Map(),
+}
+
+pub fn word_key(word: Str) -> Text { unicode.lower(word).replace("’", "'") }
+
+fn Exception.covers(self, word: Str, name: Str) -> Bool {
+  if @after is some(only) and only != word { return false }
+  start = name.slice(0, @name.size) else return false
+  unicode.equals_no_case(start, @name) and name.get(@name.size) is none | some(' ')
+}
+
+fn Exception.apply(self, name: Str) -> Text {
+  if @becomes is some(form) { form + name[@name.size..] } else { name }
+}
+
+// The longest name wins, and then one that's listed for this very word.
+fn Exception.rank(self) -> (Int, Bool) { (@name.size, @after is not none) }
+
+// The letter in a road number such as B4366 is part of the number.
+fn is_code(word: Str) -> Bool { word.bytes.any(byte => byte.is_digit()) }
+
+pub fn change_first_letter(name: Str, changes: Map<Text, Text>) -> Text {
+  // A pair changes only by a row for the whole pair, so ll never follows the row for l.
+  claim if letters.starts_with_pair(name) and not changes.has(unicode.lower(name[..2])) {
+    result == name
+  }
+
+  // The rest of the name is kept, apart from a letter that takes over a dropped one's capital.
+  claim if changes.get(unicode.lower(letters.split_first(name).0)) != some("") {
+    result.ends_with(letters.split_first(name).1)
+  }
+
+  (letter, rest) = letters.split_first(name)
+  changed = changes.get(unicode.lower(letter)) else return name
+  first_word = name.cut(' ').0
+  if is_code(first_word) { return name }
+  if changed.is_empty() { return letters.cased_like(rest, letter) }
+  letters.cased_like(changed, first_word) + rest
+}
+
+// Returns `name` as it's written after `word`, which is a `word_key`.
+pub fn Grammar.mutate(self, word: Str, name: Str) -> Text {
+  claim if not @triggers.has(word) { result == name }
+
+  // Whatever the letter tables say, a name with an exception is written as an exception says.
+  claim if @triggers.has(word) and @exceptions.any(listed => listed.covers(word, name)) {
+    any listed in @exceptions { listed.covers(word, name) and result == listed.apply(name) }
+  }
+
+  trigger = @triggers.get(word) else return name
+  exceptions = @exceptions.filter(listed => listed.covers(word, name))
+  if exceptions.max_by(listed => listed.rank()) is some(best) { return best.apply(name) }
+  mutation = trigger.mutation else return name
+  change_first_letter(name, @mutations.get(mutation) else panic("a trigger's mutation is listed"))
+}
+
+// Returns the rest of a name that begins with the article, as Y Bala and Yr Wyddgrug do.
+pub fn after_article(name: Str) -> Str? {
+  (first, rest) = name.cut(' ')
+  if first.lower_ascii() is "y" | "yr" { rest } else { none }
+}
+
+fn is_word_char(char: Char) -> Bool {
+  unicode.is_letter(char) or char.is_digit() or char is '\'' | '’'
+}
+
+// Adds a name to a Welsh sentence, and changes it and the word before it as the tables say.
+pub fn Grammar.append(self, edit sentence: Text, name: Str) {
+  so_far = sentence.strip_suffix(" ") else return sentence.add(name)
+  (start, word) = unicode.split_suffix_where(so_far, char => is_word_char(char))
+  is_mid_sentence = not word.is_empty() or start.ends_with(",")
+  sentence = start + if is_mid_sentence { @phrase(word, name) } else { " {name}" }
+}
+
+fn Grammar.phrase(self, word: Str, name: Str) -> Text {
+  key = word_key(word)
+  var written = @mutate(key, name)
+  if after_article(written) is some(rest) {
+    if @triggers.get(key) is some(trigger) and trigger.with_article is some(joined) {
+      return "{letters.cased_like(joined, word)} {rest}"
+    }
+
+    written = "y{written[1..]}"
+  }
+
+  joined = @joins.get((key, letters.plain_first(written))) else return "{word} {written}"
+  "{letters.cased_like(joined, word)} {written}"
+}
