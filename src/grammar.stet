@@ -79,7 +79,7 @@ pub fn after_article(name: Str) -> Str? {
   if first.lower_ascii() is "y" | "yr" { rest } else { none }
 }
 
-fn is_word_char(char: Char) -> Bool {
+pub fn is_word_char(char: Char) -> Bool {
   unicode.is_letter(char) or char.is_digit() or char is '\'' | '’'
 }
 

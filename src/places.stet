@@ -1,0 +1,31 @@
+// The list of place names. A place is its pair of names, since either name alone may be shared.
+import unicode
+import ./bilingual { Pair }
+
+pub type Places { pub readonly all: List<Pair> = [], by_name: Map<Text, List<Pair>> = Map() }
+
+pub type Lookup = found(Pair) | unlisted | ambiguous(List<Pair>)
+
+// Names are compared without regard to case, spacing or the shape of an apostrophe.
+pub fn name_key(name: Str) -> Text {
+  unicode.words(unicode.name_key(name)).join(" ").replace("’", "'")
+}
+
+// What an officer types to choose between places that share a name.
+pub fn full_name(place: Pair) -> Text { "{place.english} / {place.welsh}" }
+
+pub fn Places.new() -> Places { Places {} }
+
+pub fn Places.add(edit self, place: Pair) {
+  if @by_name.has(name_key(full_name(place))) { return }
+  @all.push(place)
+  for name in [place.english, place.welsh, full_name(place)] {
+    @by_name.get_or_insert(name_key(name), []).push_unique(place)
+  }
+}
+
+// Finds a place by its name in either language, or by its full name.
+pub fn Places.look_up(self, typed: Str) -> Lookup {
+  named = @by_name.get(name_key(typed)) else return :unlisted
+  if named is [only] { :found(only) } else { :ambiguous(named) }
+}

@@ -1,0 +1,140 @@
+// Reads the translator's tables, which are CSV files, and refuses any row that makes no sense.
+import csv
+import io
+import unicode
+import ./bilingual { Pair }
+import ./grammar { Exception, Grammar, Trigger }
+import ./letters
+import ./places { Places }
+
+pub data Tables { grammar: Grammar, places: Places }
+
+pub type Sheet = mutations | triggers | joins | exceptions | places
+
+pub fn Sheet.file_name(self) -> Text { "{@name}.csv" }
+
+pub data BadTable { sheet: Sheet, message: Text }
+
+// What's wrong with the row that's being read.
+type BadRow { message: Text }
+
+data MutationRow is csv.Csv { mutation: Text, from: Text, to: Text }
+data TriggerRow is csv.Csv { word: Text, mutation: Text?, with_article: Text? }
+data JoinRow is csv.Csv { word: Text, before: Text, becomes: Text }
+data ExceptionRow is csv.Csv { name: Text, after: Text?, becomes: Text? }
+data PlaceRow is csv.Csv { english: Text, welsh: Text }
+
+pub fn load(folder: Path) -> Tables {
+  parse(Map.of(Sheet.all, sheet => (sheet, io.read_text("{folder}/{sheet.file_name()}"))))
+}
+
+// `files` has the text of every sheet.
+pub fn parse(files: Map<Sheet, Text>) -> Tables {
+  var rules = Grammar {}, listed = Places.new()
+  each_row<MutationRow>(files, :mutations, row => add_mutation(edit rules, row))
+  each_row<TriggerRow>(files, :triggers, row => add_trigger(edit rules, row))
+  each_row<JoinRow>(files, :joins, row => add_join(edit rules, row))
+  each_row<ExceptionRow>(files, :exceptions, row => add_exception(edit rules, row))
+  each_row<PlaceRow>(files, :places, row => add_place(edit listed, row))
+  Tables { grammar: rules, places: listed }
+}
+
+fn each_row<T: csv.Csv + Owned>(files: Map<Sheet, Text>, sheet: Sheet, add: fn(T) fails BadRow) {
+  // An accent may have been saved as a character of its own, which isn't a letter.
+  text = unicode.nfc(files.get(sheet) else panic("every sheet was read"))
+  var reader = csv.named_reader(text, ',') catch e { fail BadTable { sheet, message: "{e}" } }
+  while reader.next() catch e { fail BadTable { sheet, message: "{e}" } } {
+    if reader.row.all(cell => cell.is_blank()) { continue }  // Spreadsheets save such rows.
+    row = reader.decode<T>(csv.RecordOptions { trim_cells: true }) catch e {
+      fail BadTable { sheet, message: "{e}" }
+    }
+
+    add(row) catch e {
+      fail BadTable { sheet, message: "line {reader.line}: {e.message}" }
+    }
+  }
+}
+
+fn read_letter(cell: Str) -> Text {
+  if not letters.is_one_letter(cell) { fail BadRow { message: "'{cell}' isn't one Welsh letter" } }
+  unicode.lower(cell)
+}
+
+fn read_word(cell: Str) -> Text {
+  if cell.is_empty() or not cell.chars.all(char => grammar.is_word_char(char)) {
+    fail BadRow { message: "'{cell}' isn't one word" }
+  }
+
+  grammar.word_key(cell)
+}
+
+// The form and the notices both put commas between names.
+fn read_name(cell: Str) -> Text {
+  name = unicode.words(cell).join(" ")
+  if name.is_empty() { fail BadRow { message: "a name is blank" } }
+  if name.chars.any(char => char == ',' or char.is_unsafe_to_print()) {
+    fail BadRow { message: "a name can't have a comma or a control character" }
+  }
+
+  name
+}
+
+fn add_mutation(edit rules: Grammar, row: MutationRow) {
+  from = read_letter(row.from)
+  to: Text = if row.to.is_empty() { "" } else { read_word(row.to) }
+  edit changes = rules.mutations.get_or_insert(unicode.lower(row.mutation), Map())
+  if changes.has(from) {
+    fail BadRow { message: "'{from}' is listed twice for that mutation" }
+  }
+
+  changes[from] = to
+}
+
+fn add_trigger(edit rules: Grammar, row: TriggerRow) {
+  word = read_word(row.word)
+  if rules.triggers.has(word) { fail BadRow { message: "'{word}' is listed twice" } }
+  mutation = row.mutation.map(name => unicode.lower(name))
+  if mutation is some(name) and not rules.mutations.has(name) {
+    fail BadRow { message: "there's no mutation called '{name}'" }
+  }
+
+  rules.triggers[word] = Trigger { mutation, with_article: row.with_article }
+}
+
+fn add_join(edit rules: Grammar, row: JoinRow) {
+  word = read_word(row.word)
+  becomes = read_word(row.becomes)
+  if row.before.is_empty() { fail BadRow { message: "it names no letter" } }
+  for cell in row.before.words() {
+    letter = letters.plain_first(read_letter(cell))
+    if rules.joins.has((word, letter)) {
+      fail BadRow { message: "'{word}' is listed twice before '{letter}'" }
+    }
+
+    rules.joins[(word, letter)] = becomes
+  }
+}
+
+fn add_exception(edit rules: Grammar, row: ExceptionRow) {
+  name = read_name(row.name)
+  after = row.after.map(word => grammar.word_key(word))
+  if after is some(word) and not rules.triggers.has(word) {
+    fail BadRow { message: "'{word}' isn't in {Sheet.triggers.file_name()}" }
+  }
+
+  if rules.exceptions.any(
+    other => other.after == after and unicode.equals_no_case(other.name, name)
+  ) {
+    fail BadRow { message: "'{name}' is listed twice" }
+  }
+
+  rules.exceptions.push(Exception {
+    name,
+    after,
+    becomes: row.becomes.map(form => read_name(form)),
+  })
+}
+
+fn add_place(edit listed: Places, row: PlaceRow) {
+  listed.add(Pair { welsh: read_name(row.welsh), english: read_name(row.english) })
+}

@@ -1,0 +1,80 @@
+import ./samples { sample_tables, sheets, tables_with }
+
+fn phrase(given: Tables, word: Str, name: Str) -> Text {
+  var sentence = "{word} "
+  given.grammar.append(edit sentence, name)
+  sentence
+}
+
+fn complaint(sheet: Sheet, rows: Str) -> Text {
+  _ = tables_with(sheet, rows) catch e { return e.message }
+  "accepted"
+}
+
+test "the sample tables give the forms in a Welsh grammar" {
+  sample = sample_tables()
+  forms = [
+    ("Pwllheli", "i Bwllheli", "ym Mhwllheli", "a Phwllheli"),
+    ("Tywyn", "i Dywyn", "yn Nhywyn", "a Thywyn"),
+    ("Caerdydd", "i Gaerdydd", "yng Nghaerdydd", "a Chaerdydd"),
+    ("Bangor", "i Fangor", "ym Mangor", "a Bangor"),
+    ("Dinbych", "i Ddinbych", "yn Ninbych", "a Dinbych"),
+    ("Gwynedd", "i Wynedd", "yng Ngwynedd", "a Gwynedd"),
+    ("Machynlleth", "i Fachynlleth", "ym Machynlleth", "a Machynlleth"),
+    ("Llandudno", "i Landudno", "yn Llandudno", "a Llandudno"),
+    ("Rhuthun", "i Ruthun", "yn Rhuthun", "a Rhuthun"),
+    ("Chwilog", "i Chwilog", "yn Chwilog", "a Chwilog"),
+    ("Abergele", "i Abergele", "yn Abergele", "ac Abergele"),
+    ("Y Bala", "i'r Bala", "yn y Bala", "a'r Bala"),
+    ("Coventry", "i Coventry", "yn Coventry", "a Coventry"),
+  ]
+
+  for (name, soft, nasal, aspirate) in forms {
+    expect phrase(sample, "i", name) == soft
+    expect phrase(sample, "yn", name) == nasal
+    expect phrase(sample, "a", name) == aspirate
+  }
+}
+
+test "a translator can add a mutation that spares ll and rh" {
+  var files = sheets()
+  files.get_or_insert(:mutations, "").add("Limited,C,G\n,,\n")
+  files.get_or_insert(:triggers, "").add(" Un , limited ,\r\n")
+  given = parse(files)
+  expect phrase(given, "un", "Cilfach") == "un Gilfach" and phrase(given, "un", "Llan") == "un Llan"
+}
+
+test "an exception can name a trigger and a form" {
+  given = tables_with(:exceptions, "Bangor,O,Fangor Fawr\n")
+  expect phrase(given, "o", "Bangor") == "o Fangor Fawr"
+  expect phrase(given, "yn", "Bangor") == "ym Mangor"
+}
+
+test "a place is found by either name, or by both if it shares one" {
+  listed = tables_with(:places, "Mold,Yr Wyddgrug\n").places
+  mold = Pair { welsh: "Yr Wyddgrug", english: "Mold" }
+  expect listed.look_up(each("Mold", " yr  wyddgrug")) == :found(mold)
+  expect listed.look_up("Lo\u{302}n Cariadon") is :found(_)
+  expect listed.look_up("Atlantis") == :unlisted
+  expect listed.look_up("Church Street") is :ambiguous([_, _])
+  expect listed.look_up("Church Street / Heol yr Eglwys") is :found(_)
+}
+
+test "a row that makes no sense is refused, with its line" {
+  expect complaint(:mutations, "soft,mh,f\n") == "line 20: 'mh' isn't one Welsh letter"
+  expect complaint(:mutations, "soft,LL,x\n").contains("'ll' is listed twice")
+  expect complaint(:triggers, "fy,nazal,\n").contains("no mutation called 'nazal'")
+  expect complaint(:triggers, "hyd at,soft,\n").contains("isn't one word")
+  expect complaint(:triggers, "Yn,soft,\n").contains("listed twice")
+  expect complaint(:joins, "yn,m,yn\n").contains("listed twice")
+  expect complaint(:joins, "na,,nac\n").contains("names no letter")
+  expect complaint(:exceptions, "Bangor,ger,\n").contains("'ger' isn't in triggers.csv")
+  expect complaint(:exceptions, "tesco,,\n").contains("listed twice")
+  expect complaint(:places, "Pool Street,\n").contains("a name is blank")
+  expect complaint(:places, "\"Pool Street, Bala\",Stryd y Llyn\n").contains("comma")
+  expect complaint(:places, "Pool Street\n").contains("line")
+}
+
+test "a damaged table is read or refused, and never panics" (sheet: Sheet, rows: Text) {
+  _ = complaint(sheet, rows)
+}

@@ -1,0 +1,5 @@
+name,after,becomes
+Tesco,,
+Penrhyn Avenue,,
+Coventry,,
+Birmingham,,
