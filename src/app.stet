@@ -1,16 +1,24 @@
 // The state of the form, and what the officer can do to it. It knows nothing of the screen.
 import ./draft { Draft, Topic }
 
+pub table Page | title: Str {
+  facts        | "Facts"
+  text         | "Free text"
+}
+
 pub type Dialog = review(Topic)
 
 pub data App {
   draft: Draft = Draft {},
+  page: Page = :facts,
   dialog: Dialog? = none,
   // The answer to the last key, if it needs one.
   message: Text = "",
   // Why the last save failed, if it did.
   save_error: Text? = none,
 }
+
+pub fn App.next_page(edit self) { @page = Page.all[(Int(@page) + 1) % Page.all.size] }
 
 pub fn App.start_review(edit self, topic: Topic) {
   match @draft.passage(topic).status() {

@@ -2,6 +2,18 @@
 import json { Json }
 import ./passage { Passage }
 
+pub table Fact | title: Str    | is_required: Bool | hint: Str {
+  reference    | "Reference"   | true              | "such as 2027/014"
+  streets      | "Streets"     | true              | "the streets to be closed, with commas between"
+  town         | "Town"        | true              | "the town or village"
+  start_date   | "First day"   | true              | "such as 5/4/2027"
+  end_date     | "Last day"    | true              | "such as 9/4/2027"
+  start_time   | "Daily from"  | false             | "such as 09:30, or blank for all day"
+  end_time     | "Daily until" | false             | "such as 15:30, or blank for all day"
+  diversions   | "Diversions"  | false             | "optional: a line for each route, with commas between streets"
+  phone        | "Phone"       | false             | "optional"
+}
+
 pub table Topic | title: Str {
   reason        | "Reason"
   access        | "Access"
@@ -9,12 +21,35 @@ pub table Topic | title: Str {
 }
 
 pub data Draft {
+  reference: Text = "",
+  streets: Text = "",
+  town: Text = "",
+  start_date: Text = "",
+  end_date: Text = "",
+  start_time: Text = "",
+  end_time: Text = "",
+  diversions: Text = "",
+  phone: Text = "",
   reason: Passage = Passage.new(),
   access: Passage = Passage.new(),
   other: Passage = Passage.new(),
 }
 
 pub Draft is Json { is_saved = true }
+
+pub fn Draft.fact(self, fact: Fact) -> edit Text {
+  match fact {
+    :reference => @reference
+    :streets => @streets
+    :town => @town
+    :start_date => @start_date
+    :end_date => @end_date
+    :start_time => @start_time
+    :end_time => @end_time
+    :diversions => @diversions
+    :phone => @phone
+  }
+}
 
 pub fn Draft.passage(self, topic: Topic) -> edit Passage {
   match topic {

@@ -1,21 +1,27 @@
-// notice CLOSURE
+// notice CLOSURE [--tables FOLDER]
 //
 // A form that makes Welsh and English road closure notices from one set of facts.
 import cli
 import io
 import json
 import screen_io { ScreenIo }
+import system
 import terminal
 import extra/term_ui as ui
 import ./app { App }
 import ./closure_folder
 import ./draft { Draft }
+import ./tables { BadTable, Tables }
 import ./view
 
 // Makes Welsh and English notices for a road closure, whose files are kept in the folder CLOSURE.
-data Options { closure: cli.File }
+data Options {
+  closure: cli.File,
+  // the folder of templates, place names and letter tables, if it isn't ./tables
+  tables: cli.File?,
+}
 
-Options is cli.Cli { closure as "CLOSURE" }
+Options is cli.Cli { closure as "CLOSURE", tables as "--tables FOLDER" }
 
 const save_interval = 500ms
 
@@ -41,10 +47,10 @@ fn autosave(folder: Path, edit state: State) {
   }
 }
 
-fn run_on_screen(folder: Path, edit state: State) -> ui.Ending {
+fn run_on_screen(folder: Path, given: Tables, edit state: State) -> ui.Ending {
   (ending, received) = terminal.full_screen(time_to_stop, screen => with ScreenIo = screen.io() {
     ui.run(edit state, (edit current, edit provider) => with ui.View = edit provider {
-      view.show(edit current.app)
+      view.show(edit current.app, given)
       autosave(folder, edit current)
     })
   }) catch e {
@@ -56,7 +62,19 @@ fn run_on_screen(folder: Path, edit state: State) -> ui.Ending {
   ending
 }
 
-fn run(folder: Path) -> ui.Ending {
+fn load_tables(folder: Path) -> Tables {
+  tables.load(folder) catch e {
+    fail match e {
+      io.Error(problem) => Failure { message: "can't read the tables: {problem}" }
+      BadTable(bad) => Failure {
+        message: "{bad.sheet.file_name()}: {system.unquoted_line(bad.message)}",
+      }
+    }
+  }
+}
+
+fn run(folder: Path, tables_folder: Path) -> ui.Ending {
+  given = load_tables(tables_folder)
   _lock = closure_folder.open(folder) catch e {
     if e.reason is :busy {
       fail Failure { message: "that closure is open in another form" }
@@ -75,7 +93,7 @@ fn run(folder: Path) -> ui.Ending {
   var state = State { app: App { draft: saved }, saved }
 
   // The draft is saved even if the terminal fails while it's in use.
-  ending = run_on_screen(folder, edit state) catch failure {
+  ending = run_on_screen(folder, given, edit state) catch failure {
     save_at_exit(folder, edit state)
     fail failure
   }
@@ -93,7 +111,7 @@ fn save_at_exit(folder: Path, edit state: State) {
 
 fn main() -> u8 {
   options = cli.read<Options>("notice") catch e { return cli.report(e) }
-  ending = run(options.closure.path()) catch failure {
+  ending = run(options.closure.path(), options.tables?.path() else "tables") catch failure {
     return io.report(1, "notice: {failure.message}")
   }
 

@@ -5,10 +5,18 @@ import server/scenarios {
   write_file,
 }
 
-const quit = "\x11"    // Ctrl-Q
-const review = "\x12"  // Ctrl-R
+import ./samples
 
-fn in_office(scene: fn()) { scenarios.run(main, autostart: false, scene) }
+const next_page = "\x14"  // Ctrl-T
+const quit = "\x11"       // Ctrl-Q
+const review = "\x12"     // Ctrl-R
+
+fn in_office(scene: fn()) {
+  scenarios.run(main, autostart: false, () => {
+    for (name, contents) in samples.table_files { write_file("tables/{name}", contents) }
+    scene()
+  })
+}
 
 fn screen(form: HostProcess) -> Text {
   var pane = tui.Pane.new(80, 24, 0)
@@ -36,9 +44,9 @@ fn close_form(form: HostProcess) {
 test "a stale passage is still stale after a restart" with scenarios {
   in_office(() => {
     first = open_form()
-    press(first, "Nwy\tGas{review}y works", "the Welsh is stale")
+    press(first, "{next_page}Nwy\tGas{review}y works", "the Welsh is stale")
     close_form(first)
-    press(open_form(), "", "the Welsh is stale")
+    press(open_form(), next_page, "the Welsh is stale")
   })
 }
 
@@ -89,7 +97,7 @@ test "a draft that can't be saved at the end is printed" with scenarios {
     form = open_form()
     set_disk_fault(:full)
     form.type_text("Nwy" + quit)
-    expect form.wait_for_exit(5s) == 1 and form.terminal_output().contains(`"welsh": "Nwy"`)
+    expect form.wait_for_exit(5s) == 1 and form.terminal_output().contains(`"reference": "Nwy"`)
   })
 }
 
@@ -99,6 +107,17 @@ test "a damaged draft is left alone" with scenarios {
     outcome = run_command("closure")
     expect outcome.exit_code == 1 and outcome.stderr.contains("the draft is damaged")
     expect read_file("closure/draft.json") == "shopping list"
+  })
+}
+
+test "a table that's missing or wrong is named" with scenarios {
+  in_office(() => {
+    expect run_command("closure --tables elsewhere").stderr.contains("elsewhere/mutations.csv")
+    write_file("tables/places.csv", "english,welsh\nBala,\n")
+    expect run_command("closure") == scenarios.CommandResult {
+      exit_code: 1,
+      stderr: "notice: \"places.csv\": line 2: a name is blank\n",
+    }
   })
 }
 

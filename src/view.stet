@@ -1,33 +1,57 @@
 // What the screen shows, and what each key does.
 //
 // A view runs again after every key or timer, so it changes the state only inside a handler.
-part text_page
+part facts_page, text_page
 
 import extra/term_ui as ui
 import extra/tui { Style }
-import ./app { App }
+import ./app { App, Page }
 import ./bilingual { Language, Pair }
-import ./draft { Topic }
+import ./calendar
+import ./draft { Fact, Topic }
+import ./facts { Value }
+import ./tables { Tables }
 
+const active = Style { color: :cyan, bold: true }
 const good = Style { color: :green }
 const warning = Style { color: :yellow }
 const alarm = Style { color: :red, bold: true }
 const muted = Style { dim: true }
 const strong = Style { bold: true }
 
-pub fn show(edit app: App) {
+pub fn show(edit app: App, given: Tables) {
   ui.intercept_keys(_ => {
     app.message.clear()
     false
   })
 
-  text_page(edit app)
+  page_titles(edit app)
+  match app.page {
+    :facts => facts_page(edit app, given)
+    :text => text_page(edit app)
+  }
+
   if app.save_error is some(reason) { ui.text("Not saved: {reason}", style: alarm) }
   ui.text(app.message, style: warning)
+  if ui.is_pressed(:char('t'), mods: :ctrl, help: "next page") { app.next_page() }
   if ui.is_pressed(:char('q'), mods: :ctrl, help: "quit") { ui.quit() }
   ui.key_help()
 
   if app.dialog is some(:review(topic)) { review_dialog(edit app, topic) }
+}
+
+// Each page has a function key, from F1 on.
+fn page_titles(edit app: App) {
+  ui.row(
+    gap: 1,
+    () => for page in Page.all {
+      ui.row(width: :fit, () => {
+        number = Int(page) + 1
+        ui.label(" F{number} {page.title} ", style: Style { reverse: page == app.page })
+        if ui.is_pressed(:function(number)) or ui.is_clicked() { app.page = page }
+      })
+    },
+  )
 }
 
 fn side_by_side(cell: fn(Language)) {

@@ -1,18 +1,27 @@
 // A Session runs the view with no terminal.
+import ./samples { sample_tables }
 
+const next_page = "\x14"  // Ctrl-T
+const up = "\x1b[A"
 const review = "\x12"  // Ctrl-R
 
-type Form { app: App = App {}, session: ui.Session = ui.Session.new((80, 24)) }
+type Form {
+  app: App = App {},
+  given: Tables = sample_tables(),
+  session: ui.Session = ui.Session.new((80, 24)),
+}
 
 // Types the keys, and returns the text on the screen.
 fn Form.press(edit self, keys: Str) -> Text {
   @session.send_keys(keys)
-  @session.render((edit provider) => with ui.View = edit provider { show(edit @app) }).text()
+  @session
+    .render((edit provider) => with ui.View = edit provider { show(edit @app, @given) })
+    .text()
 }
 
 test "a passage is written side by side, reviewed, and goes stale at the next edit" {
   var form = Form {}
-  expect form.press("Gwaith nwy.").contains("the English is missing")
+  expect form.press(next_page + "Gwaith nwy.").contains("the English is missing")
   screen = form.press("\tGas works.")
   expect screen.lines().any(line => line.contains("Gwaith nwy.") and line.contains("Gas works."))
   expect form.press(review).contains("say the same?")
@@ -24,6 +33,19 @@ test "a passage is written side by side, reviewed, and goes stale at the next ed
 
 test "a review can't start until both languages are written" {
   var form = Form {}
-  expect form.press("Gwaith nwy." + review).contains("Write the English first.")
+  expect form.press(next_page + "Gwaith nwy." + review).contains("Write the English first.")
   expect not form.press("\t").contains("Write the English first.")
+}
+
+test "a fact shows how it was understood, or what's wrong with it" {
+  var form = Form {}
+  expect form.press("T1\rhigh street, love lane\r").contains("Y Stryd Fawr, Lôn Cariadon")
+  expect form.press("Bangor\r5/4/2027\r").contains("dydd Llun 5 Ebrill 2027 · Monday 5 April 2027")
+  expect form.press("4/4/2027").contains("is before the first day")
+  expect form.press(up + up + "x").contains("'Bangorx' isn't in the list")
+}
+
+test "a function key goes to its page" {
+  var form = Form {}
+  expect form.press("\x1bOQ").contains("Cymraeg") and form.press("\x1bOP").contains("Streets")
 }

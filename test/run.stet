@@ -2,10 +2,13 @@
 //
 // Keep this to starting, a key or two and quitting. Test whole screens with a ui.Session.
 import exec
+import io
 import net
 import settings
 import tasks
 import extra/tui
+
+const table_files = embed "../tables/"
 
 // Plays the program's output on `screen`, which is a terminal emulator, until that shows `text`.
 fn wait_for(terminal: net.Conn, edit screen: tui.Pane, text: Str) {
@@ -16,6 +19,9 @@ fn wait_for(terminal: net.Conn, edit screen: tui.Pane, text: Str) {
 }
 
 fn main() {
+  io.make_folders("tables")
+  for (name, contents) in table_files { io.save("tables/{name}", contents) }
+
   program = settings.program("PROGRAM") else panic("PROGRAM isn't set")
   options = exec.Start {
     input: :terminal,
@@ -28,9 +34,9 @@ fn main() {
   :started(child) = exec.start("{program} closure", options) else panic("it didn't start")
   terminal = Exec.stream(child, :input) else panic("it has no terminal")
   var screen = tui.Pane.new(80, 24, 0)
-  wait_for(terminal, edit screen, "Cymraeg")
-  terminal.add("Nwy".bytes)
-  wait_for(terminal, edit screen, "the English is missing")
+  wait_for(terminal, edit screen, "Streets")
+  terminal.add("T1\rHigh Street".bytes)
+  wait_for(terminal, edit screen, "Y Stryd Fawr")
   terminal.add("\x11".bytes)
 
   // Read to the end, since it can't end while the terminal's buffer is full.

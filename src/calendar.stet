@@ -1,0 +1,65 @@
+// Dates and times, as officers type them and as notices give them.
+import time { Date, TimeOfDay }
+import ./bilingual { Language, Pair }
+
+pub const months = [
+  Pair { welsh: "Ionawr", english: "January" },
+  Pair { welsh: "Chwefror", english: "February" },
+  Pair { welsh: "Mawrth", english: "March" },
+  Pair { welsh: "Ebrill", english: "April" },
+  Pair { welsh: "Mai", english: "May" },
+  Pair { welsh: "Mehefin", english: "June" },
+  Pair { welsh: "Gorffennaf", english: "July" },
+  Pair { welsh: "Awst", english: "August" },
+  Pair { welsh: "Medi", english: "September" },
+  Pair { welsh: "Hydref", english: "October" },
+  Pair { welsh: "Tachwedd", english: "November" },
+  Pair { welsh: "Rhagfyr", english: "December" },
+]
+
+pub const weekdays = [
+  Pair { welsh: "dydd Llun", english: "Monday" },
+  Pair { welsh: "dydd Mawrth", english: "Tuesday" },
+  Pair { welsh: "dydd Mercher", english: "Wednesday" },
+  Pair { welsh: "dydd Iau", english: "Thursday" },
+  Pair { welsh: "dydd Gwener", english: "Friday" },
+  Pair { welsh: "dydd Sadwrn", english: "Saturday" },
+  Pair { welsh: "dydd Sul", english: "Sunday" },
+]
+
+// Reads 5/4/2027, with the day first, or 2027-04-05. A short year would be a guess, so it's
+// refused.
+pub fn parse_date(typed: Str) -> Date? {
+  [day, month, year] = typed.split('/').list() else return Date.parse(typed)
+  if year.size != 4 { return none }
+  Date.of(try year.parse_digits(10), try month.parse_digits(10), try day.parse_digits(10))
+}
+
+// Reads 9:30 or 09:30, on the 24-hour clock.
+pub fn parse_time(typed: Str) -> TimeOfDay? {
+  [hour, minute] = typed.split(':').list() else return none
+  if minute.size != 2 { return none }
+  TimeOfDay.of(try hour.parse_digits(10), try minute.parse_digits(10), 0)
+}
+
+pub fn date_text(date: Date, language: Language) -> Text {
+  weekday = weekdays[date.weekday() - 1].side(language)
+  "{weekday} {date.day} {months[date.month - 1].side(language)} {date.year}"
+}
+
+pub fn time_text(at: TimeOfDay) -> Text { "{at.hour.zero_pad(2)}:{at.minute.zero_pad(2)}" }
+
+test "a date is read with its day first, and written in both languages" {
+  date = parse_date(each("5/4/2027", "05/04/2027", "2027-04-05")) else panic("that's a date")
+  expect date_text(date, :english) == "Monday 5 April 2027"
+  expect date_text(date, :welsh) == "dydd Llun 5 Ebrill 2027"
+}
+
+test "a date that doesn't exist, or is cut short, is refused" {
+  expect parse_date(each("29/2/2027", "5/13/2027", "5/4/27", "5/4", "-5/4/2027", "")) is none
+}
+
+test "a time is on the 24-hour clock" {
+  expect parse_time("9:05").map(at => time_text(at)) == "09:05"
+  expect parse_time(each("24:00", "9:5", "9", "9:60", "9:00pm")) is none
+}

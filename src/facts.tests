@@ -1,0 +1,34 @@
+import ./samples { sample_tables }
+
+fn entry(given: Draft, fact: Fact) -> Entry { read(given, fact, sample_tables().places) }
+
+const bala = Pair { welsh: "Y Bala", english: "Bala" }
+const bangor = Pair { welsh: "Bangor", english: "Bangor" }
+
+test "a blank fact is refused only if it's required" {
+  expect entry(Draft { town: " " }, :town) == :refused([:required])
+  expect entry(Draft { streets: " , " }, :streets) == :refused([:required])
+  expect entry(Draft {}, each(Fact.phone, Fact.diversions, Fact.end_time)) == :unused
+}
+
+test "each line of the diversions is a route" {
+  expect entry(Draft { diversions: "bala, Bangor,\n\nY Bala\n" }, :diversions)
+    == :filled([:places([bala, bangor]), :places([bala])])
+}
+
+test "every place that can't be used is reported" {
+  expect entry(Draft { streets: "Pool Street, Bala, Church Street" }, :streets)
+    is :refused([:unlisted("Pool Street"), :ambiguous(_)])
+  expect entry(Draft { town: "Bala, Bangor" }, :town) == :refused([:not_one_place])
+}
+
+test "a closure can last one day, but can't end before it starts" {
+  expect entry(Draft { start_date: "5/4/2027", end_date: "2027-04-05" }, :end_date) is :filled(_)
+  expect entry(Draft { start_date: " 5/4/2027", end_date: "4/4/2027" }, :end_date)
+    == :refused([:ends_before_start])
+}
+
+test "the hours need both ends, and may run overnight" {
+  expect entry(Draft { start_time: "22:00" }, :end_time) == :refused([:needs_both_times])
+  expect entry(Draft { start_time: "22:00", end_time: "6:00" }, :end_time) is :filled(_)
+}

@@ -1,0 +1,68 @@
+// The page on which the streets, dates and diversions are entered, once for both languages.
+part of view
+
+const label_width = 13
+const route_rows = 4
+
+fn facts_page(edit app: App, given: Tables) {
+  ui.panel("The closure", height: :fill, padding: (1, 0), () => {
+    ui.scroll(
+      "facts",
+      takes_focus: false,
+      () => for fact in Fact.all { fact_row(edit app, fact, given) },
+    )
+  })
+}
+
+fn fact_row(edit app: App, fact: Fact, given: Tables) {
+  ui.component(fact.name, () => {
+    ui.row(() => {
+      style = if ui.has_focus(fact.name) { active } else { Style {} }
+      ui.label(fact.title, style: style, width: :fixed(label_width))
+      ui.column(width: :fill, () => {
+        fact_input(edit app, fact)
+        fact_note(app, fact, given)
+      })
+    })
+
+    if ui.is_pressed(:down) { move_focus(fact, 1) }
+    if ui.is_pressed(:up) { move_focus(fact, -1) }
+  })
+}
+
+fn fact_input(edit app: App, fact: Fact) {
+  has_lines = fact is :diversions
+  is_submitted = ui.text_input(
+    fact.name,
+    edit app.draft.fact(fact),
+    placeholder: fact.hint,
+    max_rows: if has_lines { route_rows } else { 1 },
+    submits_on_enter: not has_lines,
+  )
+  if is_submitted { move_focus(fact, 1) }
+}
+
+fn move_focus(from: Fact, steps: Int) {
+  if Fact.all.get(Int(from) + steps) is some(to) { ui.focus(to.name) }
+}
+
+// Shows how an entry was understood, or what's wrong with it.
+fn fact_note(app: App, fact: Fact, given: Tables) {
+  match facts.read(app.draft, fact, given.places) {
+    :unused => {}
+    :filled(values) => for value in values {
+      if understood_as(value) is some(note) { ui.text(note, style: good) }
+    }
+    :refused(faults) => for fault in faults {
+      if fault is not :required { ui.text(fault.describe(), style: warning) }
+    }
+  }
+}
+
+fn understood_as(value: Value) -> Text? {
+  match value {
+    :code(_) | :time(_) => none
+    :date(date) => Language.all.map(language => calendar.date_text(date, language)).join(" · ")
+    :places(found) => found.map(place => place.welsh).join(", ")
+  }
+}
