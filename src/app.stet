@@ -4,6 +4,7 @@ import ./draft { Draft, Topic }
 pub table Page | title: Str {
   facts        | "Facts"
   text         | "Free text"
+  notices      | "Notices"
 }
 
 pub type Dialog = review(Topic)

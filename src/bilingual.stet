@@ -16,6 +16,8 @@ pub data Pair { welsh: Text = "", english: Text = "" }
 
 pub Pair is Json
 
+pub fn Pair.same(text: Str) -> Pair { Pair { welsh: text, english: text } }
+
 pub fn Pair.side(self, language: Language) -> edit Text {
   match language {
     :welsh => @welsh

@@ -20,6 +20,17 @@ pub table Topic | title: Str {
   other         | "Other information"
 }
 
+// Anything that a template can ask for.
+pub type Field = fact(Fact) | passage(Topic)
+
+pub fn Field.list() -> List<Field> {
+  Fact.all.map(fact => Field.fact(fact)) + Topic.all.map(topic => Field.passage(topic))
+}
+
+pub fn Field.named(name: Str) -> Field? {
+  if Fact.from_name(name) is some(fact) { :fact(fact) } else { :passage(try Topic.from_name(name)) }
+}
+
 pub data Draft {
   reference: Text = "",
   streets: Text = "",

@@ -7,7 +7,7 @@ import ./draft { Draft, Fact }
 import ./places { Places }
 
 pub type Value =
-  | code(Text)  // It's the same in both languages.
+  | verbatim(Pair)  // It goes into the notices as it was typed.
   | date(Date)
   | time(TimeOfDay)
   | places(List<Pair>)
@@ -32,7 +32,7 @@ pub fn read(given: Draft, fact: Fact, listed: Places) -> Entry {
   if is_blank(given.fact(fact)) { return blank_entry(given, fact) }
   typed = unicode.trim(given.fact(fact))
   match fact {
-    :reference | :phone => :filled([:code(typed)])
+    :reference | :phone => :filled([:verbatim(Pair.same(typed))])
     :streets => read_places([typed], listed)
     :town => if names_in(typed).size > 1 {
       :refused([:not_one_place])

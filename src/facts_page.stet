@@ -61,7 +61,7 @@ fn fact_note(app: App, fact: Fact, given: Tables) {
 
 fn understood_as(value: Value) -> Text? {
   match value {
-    :code(_) | :time(_) => none
+    :verbatim(_) | :time(_) => none
     :date(date) => Language.all.map(language => calendar.date_text(date, language)).join(" · ")
     :places(found) => found.map(place => place.welsh).join(", ")
   }

@@ -38,13 +38,17 @@ pub fn starts_with_capital(word: Str) -> Bool {
   word.decode_char(0) is some((first, _)) and unicode.is_upper(first)
 }
 
+pub fn capitalized(word: Str) -> Text {
+  (first, size) = word.decode_char(0) else return word
+  "{unicode.upper_char(first)}{word[size..]}"
+}
+
 // Gives `word` the capitals that `model` has. Only the first half of a pair takes a capital, as in
 // Llanelli, unless the model is all in capitals.
 pub fn cased_like(word: Str, model: Str) -> Text {
   if not starts_with_capital(model) { return word }
   if model.char_count() > 1 and model == unicode.upper(model) { return unicode.upper(word) }
-  (first, size) = word.decode_char(0) else return word
-  "{unicode.upper_char(first)}{word[size..]}"
+  capitalized(word)
 }
 
 test "each pair is one letter, in any case" {

@@ -1,4 +1,6 @@
-// The tables that come with the program, for other tests to use.
+// The tables that come with the program, and a closure, for other tests to use.
+import ./draft { Draft }
+import ./passage { Passage }
 import ./tables { Sheet, Tables }
 
 pub const table_files = embed "../tables/"
@@ -19,3 +21,26 @@ pub fn tables_with(sheet: Sheet, rows: Str) -> Tables {
 }
 
 pub fn sample_tables() -> Tables { tables.parse(sheets()) }
+
+pub fn reviewed(welsh: Str, english: Str) -> Passage {
+  var written = Passage.new()
+  written.write(:welsh, welsh)
+  written.write(:english, english)
+  expect written.review()
+  written
+}
+
+pub fn sample_draft() -> Draft {
+  Draft {
+    reference: "2027/014",
+    streets: "Love Lane, High Street, Mill Close",
+    town: "Bangor",
+    start_date: "5/4/2027",
+    end_date: "9/4/2027",
+    start_time: "9:30",
+    end_time: "15:30",
+    diversions: "Deiniol Road, the A5\nCollege Road, Allt Garth",
+    phone: "01632 960123",
+    reason: reviewed("Gwaith nwy.", "Gas works."),
+  }
+}

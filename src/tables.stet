@@ -6,10 +6,11 @@ import ./bilingual { Pair }
 import ./grammar { Exception, Grammar, Trigger }
 import ./letters
 import ./places { Places }
+import ./template { Template }
 
-pub data Tables { grammar: Grammar, places: Places }
+pub data Tables { grammar: Grammar, places: Places, templates: List<Template> }
 
-pub type Sheet = mutations | triggers | joins | exceptions | places
+pub type Sheet = mutations | triggers | joins | exceptions | places | templates
 
 pub fn Sheet.file_name(self) -> Text { "{@name}.csv" }
 
@@ -23,6 +24,7 @@ data TriggerRow is csv.Csv { word: Text, mutation: Text?, with_article: Text? }
 data JoinRow is csv.Csv { word: Text, before: Text, becomes: Text }
 data ExceptionRow is csv.Csv { name: Text, after: Text?, becomes: Text? }
 data PlaceRow is csv.Csv { english: Text, welsh: Text }
+data TemplateRow is csv.Csv { name: Text, english: Text, welsh: Text }
 
 pub fn load(folder: Path) -> Tables {
   parse(Map.of(Sheet.all, sheet => (sheet, io.read_text("{folder}/{sheet.file_name()}"))))
@@ -30,13 +32,14 @@ pub fn load(folder: Path) -> Tables {
 
 // `files` has the text of every sheet.
 pub fn parse(files: Map<Sheet, Text>) -> Tables {
-  var rules = Grammar {}, listed = Places.new()
+  var rules = Grammar {}, listed = Places.new(), templates = List<Template>()
   each_row<MutationRow>(files, :mutations, row => add_mutation(edit rules, row))
   each_row<TriggerRow>(files, :triggers, row => add_trigger(edit rules, row))
   each_row<JoinRow>(files, :joins, row => add_join(edit rules, row))
   each_row<ExceptionRow>(files, :exceptions, row => add_exception(edit rules, row))
   each_row<PlaceRow>(files, :places, row => add_place(edit listed, row))
-  Tables { grammar: rules, places: listed }
+  each_row<TemplateRow>(files, :templates, row => templates.push(read_template(row)))
+  Tables { grammar: rules, places: listed, templates }
 }
 
 fn each_row<T: csv.Csv + Owned>(files: Map<Sheet, Text>, sheet: Sheet, add: fn(T) fails BadRow) {
@@ -137,4 +140,10 @@ fn add_exception(edit rules: Grammar, row: ExceptionRow) {
 
 fn add_place(edit listed: Places, row: PlaceRow) {
   listed.add(Pair { welsh: read_name(row.welsh), english: read_name(row.english) })
+}
+
+fn read_template(row: TemplateRow) -> Template {
+  // A cell of several lines has CR LF between them if it was saved on Windows.
+  wording = Pair { welsh: row.welsh.lines().join("\n"), english: row.english.lines().join("\n") }
+  Template.parse(row.name, wording) catch e { fail BadRow { message: e.describe() } }
 }

@@ -75,6 +75,14 @@ test "a row that makes no sense is refused, with its line" {
   expect complaint(:places, "Pool Street\n").contains("line")
 }
 
+test "a template is refused unless both languages have the same fields" {
+  expect complaint(:templates, each(`Extra,{town},Tref`, `Extra,{end_date},{start_date}`))
+    .contains("don't have the same fields")
+  expect complaint(:templates, `Extra,{tref},{tref}`).contains("no field called 'tref'")
+  expect complaint(:templates, each(`Extra,{town,{town`, `Extra,town},town}`)).contains("brace")
+  expect complaint(:templates, "Extra,Sorry,").contains("blank")
+}
+
 test "a damaged table is read or refused, and never panics" (sheet: Sheet, rows: Text) {
   _ = complaint(sheet, rows)
 }

@@ -1,13 +1,14 @@
 // What the screen shows, and what each key does.
 //
 // A view runs again after every key or timer, so it changes the state only inside a handler.
-part facts_page, text_page
+part facts_page, notices_page, text_page
 
 import extra/term_ui as ui
 import extra/tui { Style }
 import ./app { App, Page }
 import ./bilingual { Language, Pair }
 import ./calendar
+import ./compose
 import ./draft { Fact, Topic }
 import ./facts { Value }
 import ./tables { Tables }
@@ -29,6 +30,7 @@ pub fn show(edit app: App, given: Tables) {
   match app.page {
     :facts => facts_page(edit app, given)
     :text => text_page(edit app)
+    :notices => notices_page(app, given)
   }
 
   if app.save_error is some(reason) { ui.text("Not saved: {reason}", style: alarm) }

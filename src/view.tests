@@ -1,5 +1,5 @@
 // A Session runs the view with no terminal.
-import ./samples { sample_tables }
+import ./samples { sample_draft, sample_tables }
 
 const next_page = "\x14"  // Ctrl-T
 const up = "\x1b[A"
@@ -48,4 +48,12 @@ test "a fact shows how it was understood, or what's wrong with it" {
 test "a function key goes to its page" {
   var form = Form {}
   expect form.press("\x1bOQ").contains("Cymraeg") and form.press("\x1bOP").contains("Streets")
+}
+
+test "the notices are shown side by side, and scroll" {
+  var form = Form { app: App { draft: sample_draft(), page: :notices } }
+  expect form.press("")
+    .lines()
+    .any(line => line.contains("CAU FFORDD") and line.contains("CLOSURE"))
+  expect form.press("\x1b[F").contains("ffoniwch")
 }
