@@ -24,6 +24,10 @@ pub fn word_key(word: Str) -> Text { unicode.lower(word).replace("’", "'") }
 
 fn Exception.covers(self, word: Str, name: Str) -> Bool {
   if @after is some(only) and only != word { return false }
+  @begins(name)
+}
+
+fn Exception.begins(self, name: Str) -> Bool {
   start = name.slice(0, @name.size) else return false
   unicode.equals_no_case(start, @name) and name.get(@name.size) is none | some(' ')
 }
@@ -73,8 +77,15 @@ pub fn Grammar.mutate(self, word: Str, name: Str) -> Text {
   change_first_letter(name, @mutations.get(mutation) else panic("a trigger's mutation is listed"))
 }
 
+// Returns each other way that the tables could write a name.
+pub fn Grammar.changed_forms(self, name: Str) -> List<Text> {
+  regular = @mutations.map((_, changes) => change_first_letter(name, changes))
+  irregular = @exceptions.filter(listed => listed.begins(name)).map(listed => listed.apply(name))
+  (regular + irregular).filter(form => form != name)
+}
+
 // Returns the rest of a name that begins with the article, as Y Bala and Yr Wyddgrug do.
-pub fn after_article(name: Str) -> Str? {
+fn after_article(name: Str) -> Str? {
   (first, rest) = name.cut(' ')
   if first.lower_ascii() is "y" | "yr" { rest } else { none }
 }

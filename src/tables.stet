@@ -5,10 +5,12 @@ import unicode
 import ./bilingual { Pair }
 import ./grammar { Exception, Grammar, Trigger }
 import ./letters
+import ./lexicon { Lexicon }
 import ./places { Places }
 import ./template { Template }
+import ./words
 
-pub data Tables { grammar: Grammar, places: Places, templates: List<Template> }
+pub data Tables { grammar: Grammar, places: Places, templates: List<Template>, lexicon: Lexicon }
 
 pub type Sheet = mutations | triggers | joins | exceptions | places | templates
 
@@ -39,7 +41,7 @@ pub fn parse(files: Map<Sheet, Text>) -> Tables {
   each_row<ExceptionRow>(files, :exceptions, row => add_exception(edit rules, row))
   each_row<PlaceRow>(files, :places, row => add_place(edit listed, row))
   each_row<TemplateRow>(files, :templates, row => templates.push(read_template(row)))
-  Tables { grammar: rules, places: listed, templates }
+  Tables { grammar: rules, places: listed, templates, lexicon: Lexicon.new(listed.all, rules) }
 }
 
 fn each_row<T: csv.Csv + Owned>(files: Map<Sheet, Text>, sheet: Sheet, add: fn(T) fails BadRow) {
@@ -77,6 +79,16 @@ fn read_name(cell: Str) -> Text {
   if name.is_empty() { fail BadRow { message: "a name is blank" } }
   if name.chars.any(char => char == ',' or char.is_unsafe_to_print()) {
     fail BadRow { message: "a name can't have a comma or a control character" }
+  }
+
+  name
+}
+
+// A name is compared as a whole, so a slip such as A478 for A487 has to be caught here.
+fn read_other_name(cell: Str, first_name: Str) -> Text {
+  name = read_name(cell)
+  if words.numbers_in(name) != words.numbers_in(first_name) {
+    fail BadRow { message: "'{first_name}' and '{name}' have different numbers" }
   }
 
   name
@@ -134,12 +146,13 @@ fn add_exception(edit rules: Grammar, row: ExceptionRow) {
   rules.exceptions.push(Exception {
     name,
     after,
-    becomes: row.becomes.map(form => read_name(form)),
+    becomes: row.becomes.map(form => read_other_name(form, name)),
   })
 }
 
 fn add_place(edit listed: Places, row: PlaceRow) {
-  listed.add(Pair { welsh: read_name(row.welsh), english: read_name(row.english) })
+  english = read_name(row.english)
+  listed.add(Pair { welsh: read_other_name(row.welsh, english), english })
 }
 
 fn read_template(row: TemplateRow) -> Template {

@@ -70,6 +70,7 @@ test "a row that makes no sense is refused, with its line" {
   expect complaint(:joins, "na,,nac\n").contains("names no letter")
   expect complaint(:exceptions, "Bangor,ger,\n").contains("'ger' isn't in triggers.csv")
   expect complaint(:exceptions, "tesco,,\n").contains("listed twice")
+  expect complaint(:places, "the A494,yr A449\n").contains("different numbers")
   expect complaint(:places, "Pool Street,\n").contains("a name is blank")
   expect complaint(:places, "\"Pool Street, Bala\",Stryd y Llyn\n").contains("comma")
   expect complaint(:places, "Pool Street\n").contains("line")

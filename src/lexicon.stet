@@ -1,0 +1,109 @@
+// Every way to write a listed place, a month or a weekday, in either language.
+import ./bilingual { Language, Pair }
+import ./calendar
+import ./grammar { Grammar }
+import ./words { Word }
+
+pub type Meaning =
+  | number(Text)
+  | date(day: Int, month: Int, year: Text?)
+  | month(Int)
+  | weekday(Int)
+  | place(Pair)
+
+// One spelling can have several meanings. Borth is a place, and it's also Porth after a trigger.
+type Spelling { plain: List<Meaning> = [], mutated: List<Meaning> = [], needs_capital: Bool = true }
+
+pub type Lexicon {
+  // The first words of a longer name are here too, with no meanings, so a search knows to go on.
+  spellings: Map<Text, Spelling> = Map(),
+  // The triggers, in all of their forms.
+  mutating_words: Set<Text>,
+}
+
+// A name that ends just before the word at `end`.
+pub data Match { end: Size, meanings: List<Meaning> }
+
+pub fn Lexicon.new(places: [Pair], rules: Grammar) -> Lexicon {
+  var known = Lexicon { mutating_words: Set.of(rules.triggers.keys() + rules.joins.values()) }
+  for place in places { known.add(place, :place(place), rules) }
+  for index, month in calendar.months {
+    known.add(month, :month(index + 1), rules)
+    known.add(Pair { ..month, welsh: "mis {month.welsh}" }, :month(index + 1), rules)
+  }
+
+  // Mawrth alone may be March or Tuesday, so it's the longer spellings that tell them apart.
+  for index, day in calendar.weekdays {
+    known.add(day, :weekday(index + 1), rules)
+    short = Pair { welsh: day.welsh.trim_prefix("dydd "), english: "{day.english}s" }
+    known.add(short, :weekday(index + 1), rules)
+  }
+
+  known
+}
+
+fn Lexicon.add(edit self, name: Pair, meaning: Meaning, rules: Grammar) {
+  for language in Language.all {
+    @add_spelling(name.side(language), meaning, is_mutated: false)
+  }
+
+  for form in rules.changed_forms(name.welsh) { @add_spelling(form, meaning, is_mutated: true) }
+}
+
+fn Lexicon.add_spelling(edit self, name: Str, meaning: Meaning, is_mutated: Bool) {
+  parts = words.split(words.tidy(name))
+  @add_words(parts, meaning, is_mutated)
+
+  // Stryd Fawr and A5 are names without their articles too, but Maes is just a word.
+  if parts is [first, second, ..] and first.is_article() {
+    if parts.size > 2 or second.as_number() is not none {
+      @add_words(parts[1..], meaning, is_mutated)
+    }
+  }
+}
+
+fn Lexicon.add_words(edit self, parts: [Word], meaning: Meaning, is_mutated: Bool) {
+  var key = ""
+  for index, word in parts {
+    extend_key(edit key, word)
+    edit spelling = @spellings.get_or_insert(key, Spelling {})
+    if index + 1 < parts.size { continue }
+    if is_mutated { spelling.mutated.push(meaning) } else { spelling.plain.push(meaning) }
+    if not has_capital(parts) { spelling.needs_capital = false }
+  }
+}
+
+fn extend_key(edit key: Text, word: Word) {
+  if not key.is_empty() {
+    key.add(if word.is_joined { " " } else { "," })
+  }
+
+  key.add(word.key)
+}
+
+// It's the capital that tells May from may, and Mold from mold.
+fn has_capital(parts: [Word]) -> Bool {
+  parts.any(word => word.has_capital and not word.is_article())
+}
+
+// Finds the longest name that starts at a word.
+//
+// A name is known in either language wherever it is, so a person called May can be in both texts.
+pub fn Lexicon.match_at(self, text: [Word], start: Size, language: Language) -> Match? {
+  may_be_mutated = language is :welsh and start > 0 and @mutating_words.has(text[start - 1].key)
+  var key = "", longest: Match? = none
+  for index in start..text.size {
+    extend_key(edit key, text[index])
+    spelling = @spellings.get(key) else break
+    if spelling.needs_capital and not has_capital(text[start..index + 1]) { continue }
+    meanings = if may_be_mutated or spelling.plain.is_empty() {
+      spelling.plain + spelling.mutated
+    } else {
+      spelling.plain
+    }
+
+    if not meanings.is_empty() { longest = Match { end: index + 1, meanings } }
+  }
+
+  longest
+}

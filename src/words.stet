@@ -1,0 +1,92 @@
+// Splits text into words and figures, for finding the dates, numbers and places in it.
+import time { Date }
+import unicode
+import ./letters
+
+pub data Word {
+  // Its bytes in the text.
+  start: Size,
+  end: Size,
+  // It's in lower case, and Welsh's three forms of the article (y, yr and 'r) are all "y".
+  key: Text,
+  has_capital: Bool,
+  // Whether it could be in one name or date with the word before, as it can't after a comma.
+  is_joined: Bool,
+}
+
+// Text that's pasted from a word processor can have soft hyphens and loose accents inside a word.
+pub fn tidy(text: Str) -> Text {
+  var visible = ""
+  for char in text.chars {
+    if not unicode.is_default_ignorable(char) { visible.push_char(char) }
+  }
+
+  unicode.nfc(visible)
+}
+
+pub fn split(text: Str) -> List<Word> {
+  var found = List<Word>(), rest = text
+  loop {
+    (gap, from_word) = unicode.split_prefix_where(rest, char => not is_letter_or_figure(char))
+    if from_word.is_empty() { return found }
+    size = word_size(from_word)
+    written = from_word[..size]
+    lower = unicode.lower(written)
+    is_article = lower == "yr" or (lower == "r" and gap is "'" | "’")
+    start = text.size - from_word.size
+    found.push(Word {
+      start,
+      end: start + size,
+      key: if is_article { "y" } else { lower },
+      has_capital: letters.starts_with_capital(written),
+      is_joined: gap.chars.all(char => char.is_space() or char is '-' | '\'' | '’'),
+    })
+
+    rest = from_word[size..]
+  }
+}
+
+fn is_figure(char: Char) -> Bool { unicode.is_digit(char) or char is '¼'..='¾' | '⅐'..='⅞' }
+
+fn is_letter_or_figure(char: Char) -> Bool { unicode.is_letter(char) or is_figure(char) }
+
+// 1.5, 09:30, 5/4/2027 and 2027-04-05 are each one word, so that their parts can't change places.
+fn word_size(text: Str) -> Size {
+  if text.slice(0, 10) is some(date) and Date.parse(date) is not none { return date.size }
+  var size: Size = 0
+  loop {
+    size += unicode.split_prefix_where(text[size..], char => is_letter_or_figure(char)).0.size
+    if text.bytes[size - 1..] is not [before, '.' | ',' | ':' | '/', after, ..] { return size }
+    if not before.is_digit() or not after.is_digit() { return size }
+    size += 1
+  }
+}
+
+pub fn Word.is_article(self) -> Bool { @key is "y" | "the" }
+
+// Splits a word that has a figure into its number and the letters after that, as in 20 and mph.
+pub fn Word.as_number(self) -> (Str, Str)? {
+  if not @key.chars.any(char => is_figure(char)) { return none }
+  unicode.split_suffix_where(@key, char => unicode.is_letter(char))
+}
+
+// The numbers in a text, in sorted order.
+pub fn numbers_in(text: Str) -> List<Text> {
+  split(text).filter_map(word => word.as_number().map(((number, _)) => copy number)).sorted()
+}
+
+expect split("I'r Bala, yr A5.").map(word => word.key) == ["i", "y", "bala", "y", "a5"]
+expect split("Pen-y-bont, Bala").map(word => word.is_joined) == [true, true, true, false]
+expect numbers_in("1.5km, 10-20, 2027-04-05, 2½. 3") == ["1.5", "10", "20", "2027-04-05", "2½", "3"]
+expect tidy("Lo\u{302}n Car\u{ad}iadon") == "Lôn Cariadon"
+
+test "words are in order, and every digit is in one" (text: Text) {
+  var end = 0
+  for word in split(text) {
+    expect end <= word.start < word.end
+    expect not text[end..word.start].bytes.any(byte => byte.is_digit())
+    end = word.end
+  }
+
+  expect not text[end..].bytes.any(byte => byte.is_digit())
+}
