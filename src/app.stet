@@ -1,5 +1,7 @@
 // The state of the form, and what the officer can do to it. It knows nothing of the screen.
 import ./draft { Draft, Topic }
+import ./lexicon { Lexicon }
+import ./mentions
 
 pub table Page | title: Str {
   facts        | "Facts"
@@ -21,12 +23,17 @@ pub data App {
 
 pub fn App.next_page(edit self) { @page = Page.all[(Int(@page) + 1) % Page.all.size] }
 
-pub fn App.start_review(edit self, topic: Topic) {
-  match @draft.passage(topic).status() {
+pub fn App.start_review(edit self, topic: Topic, known: Lexicon) {
+  passage = @draft.passage(topic)
+  match passage.status() {
     :unused => @message = "There's nothing to review."
     :reviewed => @message = "That passage is already reviewed."
     :missing(language) => @message = "Write the {language.title} first."
-    :stale(_) | :both_edited => @dialog = :review(topic)
+    :stale(_) | :both_edited => if mentions.mismatches(passage.text, known).is_empty() {
+      @dialog = :review(topic)
+    } else {
+      @message = "Make the dates, numbers and places agree first."
+    }
   }
 }
 

@@ -3,16 +3,16 @@ part of view
 
 const passage_rows = 6
 
-fn text_page(edit app: App) {
+fn text_page(edit app: App, given: Tables) {
   ui.column(padding: (1, 0), () => language_headings())
   ui.scroll(
     "passages",
     takes_focus: false,
-    () => for topic in Topic.all { passage_panel(edit app, topic) },
+    () => for topic in Topic.all { passage_panel(edit app, topic, given) },
   )
 }
 
-fn passage_panel(edit app: App, topic: Topic) {
+fn passage_panel(edit app: App, topic: Topic, given: Tables) {
   ui.panel(topic.title, height: :fit, () => {
     side_by_side(language => passage_input(edit app, topic, language))
     passage = app.draft.passage(topic)
@@ -23,7 +23,11 @@ fn passage_panel(edit app: App, topic: Topic) {
     }
 
     ui.text("● {passage.status().describe()}", style: style)
-    if ui.is_pressed(:char('r'), mods: :ctrl, help: "review") { app.start_review(topic) }
+    mismatches = mentions.mismatches(passage.text, given.lexicon)
+    if not mismatches.is_empty() { ui.text("● {mentions.describe(mismatches)}", style: alarm) }
+    if ui.is_pressed(:char('r'), mods: :ctrl, help: "review") {
+      app.start_review(topic, given.lexicon)
+    }
   })
 }
 

@@ -11,6 +11,7 @@ import ./calendar
 import ./compose
 import ./draft { Fact, Topic }
 import ./facts { Value }
+import ./mentions
 import ./tables { Tables }
 
 const active = Style { color: :cyan, bold: true }
@@ -29,7 +30,7 @@ pub fn show(edit app: App, given: Tables) {
   page_titles(edit app)
   match app.page {
     :facts => facts_page(edit app, given)
-    :text => text_page(edit app)
+    :text => text_page(edit app, given)
     :notices => notices_page(app, given)
   }
 

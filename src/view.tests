@@ -57,3 +57,11 @@ test "the notices are shown side by side, and scroll" {
     .any(line => line.contains("CAU FFORDD") and line.contains("CLOSURE"))
   expect form.press("\x1b[F").contains("ffoniwch")
 }
+
+test "a passage can't be reviewed while its numbers differ" {
+  var form = Form { app: App { page: :text } }
+  expect form.press("Am 3 wythnos\tFor 2")
+    .contains("only the Welsh has '3'; only the English has '2'")
+  expect form.press(review).contains("agree first")
+  expect form.press("\x7f3 weeks{review}y").contains("● reviewed")
+}

@@ -1,0 +1,160 @@
+// Finds the dates, numbers and places that a text states, and compares the two languages'.
+import unicode
+import ./bilingual { Language, Pair }
+import ./calendar
+import ./lexicon { Lexicon, Match, Meaning }
+import ./words { Word }
+
+// `text` is as it was written.
+pub data Mention { text: Text, meanings: List<Meaning> }
+
+// Something that one language states and the other doesn't.
+pub data Mismatch { only_in: Language, text: Text }
+
+pub spec fn is_among(mention: Mention, others: [Mention]) -> Bool {
+  any meaning in mention.meanings {
+    any other in others { other.meanings.has(meaning) }
+  }
+}
+
+pub spec fn are_the_same(welsh: [Mention], english: [Mention]) -> Bool {
+  (every mention in welsh { is_among(mention, english) })
+    and (every mention in english { is_among(mention, welsh) })
+}
+
+pub fn mismatches(pair: Pair, known: Lexicon) -> List<Mismatch> {
+  claim result.is_empty()
+    == are_the_same(find(pair.welsh, :welsh, known), find(pair.english, :english, known))
+
+  welsh = find(pair.welsh, :welsh, known)
+  english = find(pair.english, :english, known)
+  unmatched(welsh, english).map(mention => Mismatch { only_in: :welsh, text: mention.text })
+    + unmatched(english, welsh).map(mention => Mismatch { only_in: :english, text: mention.text })
+}
+
+fn unmatched(ours: [Mention], theirs: [Mention]) -> List<Mention> {
+  claim result.is_empty() == every mention in ours { is_among(mention, theirs) }
+
+  stated = Set.of(theirs.flat_map(mention => mention.meanings))
+  ours.filter(mention => not mention.meanings.any(meaning => stated.has(meaning)))
+}
+
+pub fn describe(all: [Mismatch]) -> Text {
+  Language.all
+    .filter_map(language => {
+      texts = Set.of(all.filter(each => each.only_in == language).map(each => "'{each.text}'"))
+      if texts.is_empty() { return none }
+      "only the {language.title} has {texts.keys().join(", ")}"
+    })
+    .join("; ")
+}
+
+pub fn find(text: Str, language: Language, known: Lexicon) -> List<Mention> {
+  tidied = words.tidy(text)
+  reader = Reader { words: words.split(tidied), language, known }
+  var found = List<Mention>(), at: Size = 0
+  while at < reader.words.size {
+    matched = reader.match_at(at) else {
+      at += 1
+      continue
+    }
+
+    written = tidied[reader.words[at].start..reader.words[matched.end - 1].end]
+    found.push(Mention { text: written, meanings: matched.meanings })
+    at = matched.end
+  }
+
+  found
+}
+
+type Reader { words: List<Word>, language: Language, known: read Lexicon }
+
+// A day and its month are one mention, so "5 May to 6 June" doesn't pass for "6 May to 5 June".
+fn Reader.match_at(self, at: Size) -> Match? {
+  @day_then_month(at)
+    else @month_then_day(at)
+    else @known.match_at(@words, at, @language)
+    else @number(at)
+}
+
+// As in 5 May, 5th of May or 5ed o Fai.
+fn Reader.day_then_month(self, at: Size) -> Match? {
+  day = try @day(at)
+  next = if @joined_key(at + 1) is some("of" | "o") { at + 2 } else { at + 1 }
+  if @joined_key(next) is none { return none }
+  (month, end) = try @month(next)
+  @with_year(day, month, end)
+}
+
+// As in May 5, May the 5th or Mai y 5ed.
+fn Reader.month_then_day(self, at: Size) -> Match? {
+  (month, end) = try @month(at)
+  next = if @joined_key(end) is some("the" | "y") { end + 1 } else { end }
+  if @joined_key(next) is none { return none }
+  @with_year(try @day(next), month, next + 1)
+}
+
+fn Reader.joined_key(self, at: Size) -> Str? {
+  word = try @words.get(at)
+  if word.is_joined { word.key[..] } else { none }
+}
+
+fn Reader.day(self, at: Size) -> Int? {
+  (number, ending) = try @words[at].as_number()
+  if ending is not "" | "st" | "nd" | "rd" | "th" | "af" | "il" | "ydd" | "ed" | "fed" | "eg"
+      | "ain" {
+    return none
+  }
+
+  if number.parse_digits(10) is some(day) and 1 <= day <= 31 { Int(day) } else { none }
+}
+
+// Returns the month, and the position after it. Beside a day, it may be cut short, as in 5 Apr.
+fn Reader.month(self, at: Size) -> (Int, Size)? {
+  if @known.match_at(@words, at, @language) is some(name) {
+    for meaning in name.meanings {
+      if meaning is :month(month) { return (month, name.end) }
+    }
+
+    return none
+  }
+
+  word = @words[at]
+  if not word.has_capital or word.key.size < 3 { return none }
+  index = try calendar.months.find_where(month => {
+    unicode.lower(month.side(@language)).starts_with(word.key)
+  })
+
+  (index + 1, at + 1)
+}
+
+fn Reader.with_year(self, day: Int, month: Int, at: Size) -> Match {
+  if @words.get(at) is some(word) and word.key.size == 4 and word.key.parse_digits(10) is not none {
+    return Match { end: at + 1, meanings: [:date(day: day, month: month, year: word.key)] }
+  }
+
+  Match { end: at, meanings: [:date(day: day, month: month, year: none)] }
+}
+
+// One letter after a number is part of it, as in house 12a. More are a unit, which is translated.
+fn Reader.number(self, at: Size) -> Match? {
+  (number, ending) = try @words[at].as_number()
+  is_spaced = ending.is_empty() and @joined_key(at + 1) is not none
+  if half_of_day(if is_spaced { @words[at + 1].key[..] } else { ending }, @language) is some(half) {
+    return Match {
+      end: if is_spaced { at + 2 } else { at + 1 },
+      meanings: [:number(number + half)],
+    }
+  }
+
+  kept = if ending.char_count() == 1 { ending } else { "" }
+  Match { end: at + 1, meanings: [:number(number + kept)] }
+}
+
+// In Welsh, "am" is a preposition.
+table half_of_day(word: Str, language: Language) -> Str? {
+  "am"                 | :english => "am"
+  "yb"                 | _        => "am"
+  "pm" or "yp" or "yh" | _        => "pm"
+  _                    | _        => none
+}

@@ -1,0 +1,57 @@
+import ./samples { sample_tables }
+
+fn compare(english: Str, welsh: Str) -> Text {
+  describe(mismatches(Pair { welsh, english }, sample_tables().lexicon))
+}
+
+test "faithful translations match" {
+  (english, welsh) = each(
+    ("Buses run from Cardiff to Mold.", "Bydd bysiau o Gaerdydd i'r Wyddgrug."),
+    ("Parking in Bangor, off the A5.", "Parcio ym Mangor, oddi ar yr A5."),
+    ("Closed on Tuesday 2nd March 2027.", "Ar gau ddydd Mawrth 2il Mawrth 2027."),
+    ("From May 5, 2027 until the 21st of June", "O'r 5ed o Fai 2027 tan Fehefin yr 21ain"),
+    ("Until 5 Apr", "Tan 5 Ebrill"),
+    ("A 20mph limit, from 9am to 5 pm.", "Terfyn 20 mya, rhwng 9 yb a 5yh."),
+    (
+      "Numbers 12a and 14 may be cut off for 3 days.",
+      "Am 3 diwrnod, efallai rhif 12A a 14 am sbel.",
+    ),
+    ("Ask May Jones on 01632 960123.", "Holwch May Jones ar 01632 960123."),
+    (
+      "Church Street is narrow. Avoid Church Street.",
+      "Mae Heol yr Eglwys yn gul. Dylech ei hosgoi.",
+    ),
+  )
+  expect compare(english, welsh) == ""
+}
+
+test "a different date, number or place is named" {
+  expect compare("Use Love Lane.", "Defnyddiwch y Stryd Fawr.")
+    == "only the Welsh has 'y Stryd Fawr'; only the English has 'Love Lane'"
+  expect compare("For 3 days, or 3 nights.", "Am ychydig.") == "only the English has '3'"
+}
+
+test "near misses don't match" {
+  (english, welsh) = each(
+    ("5 May to 6 June", "6 Mai i 5 Mehefin"),
+    ("5 May 2027 to 6 June 2028", "5 Mai 2028 i 6 Mehefin 2027"),
+    ("5 Apr", "5 Maw"),
+    ("on Tuesday", "ym mis Mawrth"),
+    ("on Monday", "ddydd Sul"),
+    ("5/4/2027", "4/5/2027"),
+    ("2027-04-05", "2027-05-04"),
+    ("1.5 km", "5.1 km"),
+    ("9am", "9yh"),
+    ("number 12a", "rhif 12b"),
+    ("the A470", "y B470"),
+    ("2½ miles", "2 filltir"),
+    ("Holyhead Road", "Caergybi"),
+  )
+  expect compare(english, welsh) != ""
+}
+
+test "a number that's added to one language is always noticed" (text: Text, number: u16) {
+  if text.contains("{number}") { return }
+  known = sample_tables().lexicon
+  expect not mismatches(Pair { welsh: text, english: "{text} ({number})" }, known).is_empty()
+}
