@@ -7,6 +7,7 @@ pub table Page | title: Str {
   facts        | "Facts"
   text         | "Free text"
   notices      | "Notices"
+  to_do        | "To do"
 }
 
 pub type Dialog = review(Topic)

@@ -1,5 +1,6 @@
 // All that an officer has entered for one closure, just as it was typed.
 import json { Json }
+import ./bilingual { is_blank }
 import ./passage { Passage }
 
 pub table Fact | title: Str    | is_required: Bool | hint: Str {
@@ -29,6 +30,13 @@ pub fn Field.list() -> List<Field> {
 
 pub fn Field.named(name: Str) -> Field? {
   if Fact.from_name(name) is some(fact) { :fact(fact) } else { :passage(try Topic.from_name(name)) }
+}
+
+pub fn Field.title(self) -> Str {
+  match self {
+    :fact(fact) => fact.title
+    :passage(topic) => topic.title
+  }
 }
 
 pub data Draft {
@@ -67,5 +75,12 @@ pub fn Draft.passage(self, topic: Topic) -> edit Passage {
     :reason => @reason
     :access => @access
     :other => @other
+  }
+}
+
+pub fn Draft.has_entry(self, field: Field) -> Bool {
+  match field {
+    :fact(fact) => not is_blank(@fact(fact))
+    :passage(topic) => @passage(topic).status() is not :unused
   }
 }

@@ -1,11 +1,12 @@
 // What the screen shows, and what each key does.
 //
 // A view runs again after every key or timer, so it changes the state only inside a handler.
-part facts_page, notices_page, text_page
+part facts_page, notices_page, text_page, to_do_page
 
 import extra/term_ui as ui
 import extra/tui { Style }
 import ./app { App, Page }
+import ./approval { Problem }
 import ./bilingual { Language, Pair }
 import ./calendar
 import ./compose
@@ -27,11 +28,22 @@ pub fn show(edit app: App, given: Tables) {
     false
   })
 
-  page_titles(edit app)
+  problems = approval.problems(app.draft, given)
+  ui.row(() => {
+    page_titles(edit app)
+    ui.spacer()
+    if problems.is_empty() {
+      ui.label("Ready to publish ", style: good)
+    } else {
+      ui.label("Not ready: {problems.size} to do ", style: warning)
+    }
+  })
+
   match app.page {
     :facts => facts_page(edit app, given)
     :text => text_page(edit app, given)
     :notices => notices_page(app, given)
+    :to_do => to_do_page(problems)
   }
 
   if app.save_error is some(reason) { ui.text("Not saved: {reason}", style: alarm) }

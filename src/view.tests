@@ -65,3 +65,10 @@ test "a passage can't be reviewed while its numbers differ" {
   expect form.press(review).contains("agree first")
   expect form.press("\x7f3 weeks{review}y").contains("● reviewed")
 }
+
+test "the form says what's left to do" {
+  var form = Form { app: App { draft: sample_draft(), page: :text } }
+  expect form.press("").contains("Ready to publish")
+  expect form.press("!").contains("Not ready: 1 to do")
+  expect form.press(next_page + next_page).contains("the English is stale, as the Welsh was edited")
+}

@@ -1,0 +1,121 @@
+// Decides whether a draft may be published, and lists what's in the way.
+import ./bilingual { Language, Pair }
+import ./compose { Paragraph }
+import ./draft { Draft, Fact, Field, Topic }
+import ./facts { Fault }
+import ./mentions { Mismatch }
+import ./passage { Status }
+import ./tables { Tables }
+
+pub type Problem =
+  | fact(Fact, List<Fault>)
+  | unreviewed(Topic, Status)
+  | left_out(Field)
+  | mismatch(Paragraph, List<Mismatch>)
+  | control_character(Paragraph)
+
+// Notices that may be published. Only `approve` makes one, and it can't be kept for later.
+pub check Approved { paragraphs: List<Paragraph> }
+
+pub spec fn is_in_agreement(text: Pair, supplied: Tables) -> Bool {
+  mentions.are_the_same(
+    mentions.find(text.welsh, :welsh, supplied.lexicon),
+    mentions.find(text.english, :english, supplied.lexicon),
+  )
+}
+
+pub fn approve(given: Draft, supplied: Tables) -> Approved? {
+  claim (result is not none) == problems(given, supplied).is_empty()
+  claim if result is some(approved) {
+    identical(approved.paragraphs, compose.paragraphs(given, supplied))
+  }
+
+  // No passage is stale, or in one language alone.
+  claim if result is not none {
+    every topic: Topic { passage.is_fit_to_publish(given.passage(topic)) }
+  }
+
+  // No fact is missing or wrong, so no notice has a preview's placeholder.
+  claim if result is not none {
+    every fact: Fact { facts.read(given, fact, supplied.places) is not :refused(_) }
+  }
+
+  // Each paragraph states the same dates, numbers and places as its partner.
+  claim if result is some(approved) {
+    every paragraph in approved.paragraphs { is_in_agreement(paragraph.text, supplied) }
+  }
+
+  // All that was entered has a paragraph.
+  claim if result is some(approved) {
+    every field in Field.list() {
+      if given.has_entry(field) {
+        approved.paragraphs.any(paragraph => paragraph.fields.has(field))
+      }
+    }
+  }
+
+  if not problems(given, supplied).is_empty() { return none }
+  Approved { paragraphs: compose.paragraphs(given, supplied) }
+}
+
+pub fn Approved.notice(self, language: Language) -> Text {
+  @paragraphs.map(paragraph => "{paragraph.text.side(language)}\n").join("\n")
+}
+
+pub fn problems(given: Draft, supplied: Tables) -> List<Problem> {
+  paragraphs = compose.paragraphs(given, supplied)
+  Fact.all.filter_map(fact => fact_problem(given, fact, supplied))
+    + Topic.all.filter_map(topic => passage_problem(given, topic))
+    + Field.list().filter_map(field => omission(given, field, paragraphs))
+    + paragraphs.filter_map(paragraph => paragraph_problem(paragraph, supplied))
+}
+
+fn fact_problem(given: Draft, fact: Fact, supplied: Tables) -> Problem? {
+  :refused(faults) = facts.read(given, fact, supplied.places) else return none
+  :fact(fact, faults)
+}
+
+fn passage_problem(given: Draft, topic: Topic) -> Problem? {
+  written = given.passage(topic)
+  if written.needs_translator() { :unreviewed(topic, written.status()) } else { none }
+}
+
+fn omission(given: Draft, field: Field, paragraphs: [Paragraph]) -> Problem? {
+  is_shown = paragraphs.any(paragraph => paragraph.fields.has(field))
+  if given.has_entry(field) and not is_shown { :left_out(field) } else { none }
+}
+
+// This reads the finished text, so it covers the templates' own wording as well as free text.
+fn paragraph_problem(paragraph: Paragraph, supplied: Tables) -> Problem? {
+  mismatches = mentions.mismatches(paragraph.text, supplied.lexicon)
+  if not mismatches.is_empty() { return :mismatch(paragraph, mismatches) }
+  if Language.all.any(language => has_control_character(paragraph.text.side(language))) {
+    return :control_character(paragraph)
+  }
+
+  none
+}
+
+// Some of these can hide text, or show a number backward.
+fn has_control_character(text: Str) -> Bool {
+  text.chars.any(char => char.is_unsafe_to_print() and char is not '\n' | '\t')
+}
+
+pub fn Problem.subject(self) -> Str {
+  match self {
+    :fact(fact, _) => fact.title
+    :unreviewed(topic, _) => topic.title
+    :left_out(field) => field.title()
+    :mismatch(paragraph, _) | :control_character(paragraph) => paragraph.name
+  }
+}
+
+pub fn Problem.describe(self) -> Text {
+  match self {
+    :fact(_, faults) => faults.map(fault => fault.describe()).join("; ")
+    :unreviewed(_, status) => status.describe()
+    :left_out(_) => "would be left out, as no template that can be filled has a field for it"
+    :mismatch(_, mismatches) => mentions.describe(mismatches)
+    :control_character(_) => "has a control character, so it needs to be typed again"
+  }
+}

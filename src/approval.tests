@@ -1,0 +1,87 @@
+import time { Date }
+import ./places
+import ./samples { reviewed, sample_draft, sample_tables, sheets, tables_with }
+
+fn complaints(given: Draft, supplied: Tables = sample_tables()) -> List<Text> {
+  found = problems(given, supplied)
+  expect (approve(given, supplied) is none) == not found.is_empty()
+  found.map(problem => "{problem.subject()}: {problem.describe()}")
+}
+
+test "a finished draft is approved, and an empty one isn't" {
+  expect complaints(sample_draft()) == []
+  expect complaints(Draft {}).size == 5
+    and complaints(Draft {})[0] == "Reference: needs to be filled in"
+}
+
+test "an edit in either language blocks publication until the review" {
+  topic = each(Topic.all)
+  var given = sample_draft()
+  given.passage(topic) = reviewed("Bysiau.", "Buses.")
+  given.passage(topic).write(each(Language.all), "Dim.")
+  expect problems(given, sample_tables()) is [:unreviewed(blocked, :stale(_))] and blocked == topic
+  expect given.passage(topic).review() and complaints(given) == []
+}
+
+test "a review doesn't excuse different numbers" {
+  given = Draft { ..sample_draft(), access: reviewed("Hyd at rif 12.", "Up to number 21.") }
+  expect complaints(given) == ["Access: only the Welsh has '12'; only the English has '21'"]
+}
+
+test "a template's own wording has to agree too" {
+  expect complaints(sample_draft(), tables_with(:templates, "Office,Write to Mold.,Ysgrifennwch."))
+    == ["Office: only the English has 'Mold'"]
+}
+
+test "an entry can't be dropped along with a paragraph that isn't used" {
+  var files = sheets()
+  files[:templates] = files.get_or_insert(:templates, "").replace(`{phone}`, `{phone} {other}`)
+  expect problems(sample_draft(), tables.parse(files)) == [:left_out(:fact(:phone))]
+}
+
+test "a control character isn't published" {
+  given = Draft { ..sample_draft(), phone: each("\u{202e}01632", "01632\x1b") }
+  expect problems(given, sample_tables()) is [:control_character(_)]
+}
+
+fn digits(text: Str) -> List<u8> { text.bytes.filter(byte => byte.is_digit()) }
+
+test "any listed places and any dates can be published" (
+  street: u8,
+  others: List<u8>,
+  town: u8,
+  start: Date,
+  end: Date,
+) {
+  supplied = sample_tables()
+  all = supplied.places.all
+  streets = ([street] + others).map(number => all[number % all.size])
+  given = Draft {
+    ..sample_draft(),
+    streets: streets.map(place => places.full_name(place)).join(","),
+    town: places.full_name(all[town % all.size]),
+    start_date: "{min(start, end)}",
+    end_date: "{max(start, end)}",
+  }
+
+  approved = approve(given, supplied) else panic("{complaints(given)}")
+  (welsh, english) = (approved.notice(:welsh), approved.notice(:english))
+
+  // These don't rely on the program's own comparison. A mutation never reaches a name's end.
+  expect digits(welsh) == digits(english)
+  for place in streets {
+    expect english.contains(place.english) and welsh.contains(place.welsh.last_bytes(3))
+  }
+}
+
+test "each listed place is recognized after each trigger" {
+  supplied = sample_tables()
+  for place in supplied.places.all {
+    for word, _ in supplied.grammar.triggers {
+      var welsh = "{word} "
+      supplied.grammar.append(edit welsh, place.welsh)
+      expect mentions.find(welsh, :welsh, supplied.lexicon) is [only]
+        and only.meanings.has(:place(place))
+    }
+  }
+}
