@@ -1,4 +1,5 @@
 // The state of the form, and what the officer can do to it. It knows nothing of the screen.
+import ./approval { Problem }
 import ./draft { Draft, Topic }
 import ./lexicon { Lexicon }
 import ./mentions
@@ -10,7 +11,7 @@ pub table Page | title: Str {
   to_do        | "To do"
 }
 
-pub type Dialog = review(Topic)
+pub type Dialog = review(Topic) | publish
 
 pub data App {
   draft: Draft = Draft {},
@@ -42,5 +43,14 @@ pub fn App.confirm_review(edit self, topic: Topic) {
   @dialog = none
   if not @draft.passage(topic).review() {
     panic("a review only starts with both languages written")
+  }
+}
+
+pub fn App.start_publishing(edit self, problems: [Problem]) {
+  if problems.is_empty() {
+    @dialog = :publish
+  } else {
+    @page = :to_do
+    @message = "Nothing can be published until these are done."
   }
 }

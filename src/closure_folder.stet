@@ -1,9 +1,14 @@
 // The folder that holds one closure's files.
+import file_trees
 import io
 import json
+import system
+import ./approval { Approved }
+import ./bilingual { Language }
 import ./draft { Draft }
 
 const draft_file = "draft.json"
+const issue_prefix = "issue-"
 
 // Makes the folder if it's new, and keeps other forms out of it until the lock is dropped.
 pub fn open(folder: Path) -> io.Lock {
@@ -24,4 +29,48 @@ pub fn draft_json(draft: Draft) -> Text { json.pretty(json.encode(draft)) + "\n"
 
 pub fn save_draft(folder: Path, draft: Draft) {
   io.save("{folder}/{draft_file}", draft_json(draft))
+}
+
+// The name of the folder that holds the notices. `is_new` is false if they were there already.
+pub data Issue { name: Text, is_new: Bool }
+
+// Writes both notices in a new folder, which appears whole or not at all, and never replaces one.
+pub fn publish(folder: Path, approved: Approved) -> Issue {
+  claim before file_trees.save_tree_with(_, options, _) { not options.replace_target }
+
+  latest = io.list_names(folder).filter_map(name => issue_number(name)).max() else 0
+  if holds("{folder}/{issue_prefix}{latest}", approved) {
+    io.sync(folder)  // The run that wrote it may have stopped before its name reached the disk.
+    return Issue { name: "{issue_prefix}{latest}", is_new: false }
+  }
+
+  name = "{issue_prefix}{Int(latest) + 1}"
+  options = system.TreeOptions { max_total_bytes: Size.largest(), mode: 0o666 }
+  file_trees.save_tree_with(
+    "{folder}/{name}",
+    options,
+    (edit tree) => for language in Language.all {
+      tree.add_file(notice_file(language), fill: add => add(approved.notice(language)))
+    },
+  )
+  Issue { name, is_new: true }
+}
+
+fn notice_file(language: Language) -> Text { "{language.name}.txt" }
+
+fn issue_number(name: Str) -> u32? {
+  digits = try name.strip_prefix(issue_prefix)
+  u32.of(try digits.parse_digits(10))
+}
+
+fn holds(issue: Path, approved: Approved) -> Bool {
+  for language in Language.all {
+    published = io.read("{issue}/{notice_file(language)}") catch io.Error { reason: :missing, .. } {
+      return false
+    }
+
+    if published != approved.notice(language) { return false }
+  }
+
+  true
 }

@@ -9,6 +9,7 @@ import system
 import terminal
 import extra/term_ui as ui
 import ./app { App }
+import ./approval
 import ./closure_folder
 import ./draft { Draft }
 import ./tables { BadTable, Tables }
@@ -47,10 +48,33 @@ fn autosave(folder: Path, edit state: State) {
   }
 }
 
+// Returns the message for the officer.
+fn publish(folder: Path, ready: Draft, given: Tables) -> Text {
+  // What's written is what was approved for this very draft.
+  claim before closure_folder.publish(_, notices) {
+    approval.approve(ready, given) returned some(notices)
+  }
+
+  approved = approval.approve(ready, given) else panic("the form only offers a draft that's ready")
+  issue = {
+    // The draft goes first, so that no crash leaves a notice that's newer than its draft.
+    closure_folder.save_draft(folder, ready)
+    closure_folder.publish(folder, approved)
+  } catch e {
+    return "Publishing failed: {e}"
+  }
+
+  if issue.is_new {
+    "Published both notices in {issue.name}."
+  } else {
+    "Nothing has changed since {issue.name}."
+  }
+}
+
 fn run_on_screen(folder: Path, given: Tables, edit state: State) -> ui.Ending {
   (ending, received) = terminal.full_screen(time_to_stop, screen => with ScreenIo = screen.io() {
     ui.run(edit state, (edit current, edit provider) => with ui.View = edit provider {
-      view.show(edit current.app, given)
+      view.show(edit current.app, given, ready => publish(folder, ready, given))
       autosave(folder, edit current)
     })
   }) catch e {

@@ -7,9 +7,11 @@ import server/scenarios {
 
 import ./samples
 
-const next_page = "\x14"  // Ctrl-T
-const quit = "\x11"       // Ctrl-Q
-const review = "\x12"     // Ctrl-R
+const next_page = "\x14"         // Ctrl-T
+const text_page = "\x1bOQ"       // F2
+const publish_keys = "\x1bORpy"  // F3, p and y
+const quit = "\x11"              // Ctrl-Q
+const review = "\x12"            // Ctrl-R
 
 fn in_office(scene: fn()) {
   scenarios.run(main, autostart: false, () => {
@@ -39,6 +41,59 @@ fn open_form() -> HostProcess {
 fn close_form(form: HostProcess) {
   form.type_text(quit)
   expect form.wait_for_exit(5s) == 0
+}
+
+fn save_sample_draft() {
+  write_file("closure/draft.json", closure_folder.draft_json(samples.sample_draft()))
+}
+
+fn notices(issue: Int) -> List<Text> {
+  ["welsh", "english"].filter_map(language => read_file("closure/issue-{issue}/{language}.txt"))
+}
+
+test "each change is published as a new issue, once it's reviewed" with scenarios {
+  in_office(() => {
+    form = open_form()
+    press(form, "T1\rHigh Street\rRuthin\r5/4/2027\r9/4/2027{publish_keys}", "in issue-1")
+    first = notices(1)
+    expect first is [welsh, english]
+      and welsh.contains("ar y Stryd Fawr yn Rhuthun.\n\nBydd")
+      and english.contains("on High Street in Ruthin.\n\nThe")
+    press(form, publish_keys, "Nothing has changed since issue-1")
+
+    press(form, "{text_page}Nwy\tGas{publish_keys}", "need a review")
+    expect notices(2) == []
+    press(form, "{text_page}{review}y{publish_keys}", "in issue-2")
+    expect notices(2) is [cy, en]
+      and cy.ends_with("Rheswm: Nwy\n")
+      and en.ends_with("Reason: Gas\n")
+    expect notices(1) == first
+  })
+}
+
+test "a passage that's edited in the saved file is stale too" with scenarios {
+  in_office(() => {
+    saved = closure_folder.draft_json(samples.sample_draft())
+    (start, some(rest)) = saved.cut_text("Gas") else panic("the sample's reason is gas works")
+    write_file("closure/draft.json", "{start}Water{rest}")
+    press(open_form(), publish_keys, "the Welsh is stale")
+    expect notices(1) == []
+  })
+}
+
+test "if the disk fails at any point, both notices appear or neither does" with scenarios {
+  in_office(() => {
+    save_sample_draft()
+    form = open_form()
+    set_disk_fault(:error_after(each(0..12)), optional: true)
+    press(form, publish_keys, "Publish")
+    wait(1s)
+    expect notices(1).size == 2 or (notices(1) == [] and screen(form).contains("Publishing failed"))
+
+    set_disk_fault(:ok)
+    press(form, publish_keys, "issue-1.")
+    expect notices(1).size == 2 and notices(2) == []
+  })
 }
 
 test "a stale passage is still stale after a restart" with scenarios {

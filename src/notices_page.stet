@@ -1,7 +1,7 @@
 // The page that shows both notices, a paragraph beside its partner.
 part of view
 
-fn notices_page(app: App, given: Tables) {
+fn notices_page(edit app: App, given: Tables, problems: [Problem]) {
   paragraphs = compose.paragraphs(app.draft, given)
   ui.panel("The notices", height: :fill, padding: (1, 0), () => {
     language_headings()
@@ -10,5 +10,20 @@ fn notices_page(app: App, given: Tables) {
       ui.label("")
       show_pair(paragraph.text)
     })
+  })
+
+  if ui.is_pressed(:char('p'), help: "publish") { app.start_publishing(problems) }
+}
+
+fn publish_dialog(edit app: App, publish: fn(Draft) -> Text) {
+  ui.dialog("publish", "Publish", () => {
+    ui.text("Publish both notices as they're shown?")
+    if ui.is_pressed(:char('y'), help: "yes") {
+      app.dialog = none
+      app.message = publish(app.draft)
+    }
+
+    if ui.is_pressed(:char('n'), help: "no") or ui.is_pressed(:escape) { app.dialog = none }
+    ui.key_help()
   })
 }

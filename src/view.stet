@@ -10,7 +10,7 @@ import ./approval { Problem }
 import ./bilingual { Language, Pair }
 import ./calendar
 import ./compose
-import ./draft { Fact, Topic }
+import ./draft { Draft, Fact, Topic }
 import ./facts { Value }
 import ./mentions
 import ./tables { Tables }
@@ -22,7 +22,8 @@ const alarm = Style { color: :red, bold: true }
 const muted = Style { dim: true }
 const strong = Style { bold: true }
 
-pub fn show(edit app: App, given: Tables) {
+// `publish` is called when the officer has confirmed, and returns the message to show.
+pub fn show(edit app: App, given: Tables, publish: fn(Draft) -> Text) {
   ui.intercept_keys(_ => {
     app.message.clear()
     false
@@ -42,7 +43,7 @@ pub fn show(edit app: App, given: Tables) {
   match app.page {
     :facts => facts_page(edit app, given)
     :text => text_page(edit app, given)
-    :notices => notices_page(app, given)
+    :notices => notices_page(edit app, given, problems)
     :to_do => to_do_page(problems)
   }
 
@@ -52,7 +53,11 @@ pub fn show(edit app: App, given: Tables) {
   if ui.is_pressed(:char('q'), mods: :ctrl, help: "quit") { ui.quit() }
   ui.key_help()
 
-  if app.dialog is some(:review(topic)) { review_dialog(edit app, topic) }
+  match app.dialog {
+    none => {}
+    some(:review(topic)) => review_dialog(edit app, topic)
+    some(:publish) => publish_dialog(edit app, publish)
+  }
 }
 
 // Each page has a function key, from F1 on.

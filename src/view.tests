@@ -15,7 +15,9 @@ type Form {
 fn Form.press(edit self, keys: Str) -> Text {
   @session.send_keys(keys)
   @session
-    .render((edit provider) => with ui.View = edit provider { show(edit @app, @given) })
+    .render((edit provider) => with ui.View = edit provider {
+      show(edit @app, @given, _ => "Published.")
+    })
     .text()
 }
 
@@ -71,4 +73,11 @@ test "the form says what's left to do" {
   expect form.press("").contains("Ready to publish")
   expect form.press("!").contains("Not ready: 1 to do")
   expect form.press(next_page + next_page).contains("the English is stale, as the Welsh was edited")
+}
+
+test "publishing asks first, and isn't offered while a passage is stale" {
+  var form = Form { app: App { draft: sample_draft(), page: :notices } }
+  expect not form.press("pn").contains("Published.") and form.press("py").contains("Published.")
+  form.app.draft.reason.write(:english, "Water works.")
+  expect form.press("p").contains("the Welsh is stale") and form.app.dialog is none
 }

@@ -1,0 +1,49 @@
+import sim
+import system { FakeDisk, FakeLog }
+import unix { FakeProcess }
+import ./samples { sample_draft, sample_tables }
+
+with Fs, Disk, FileInfo, FileControl = FakeDisk.new(),
+  Log = FakeLog.new(),
+  Process = FakeProcess.new()
+
+fn sample_notices() -> Approved {
+  approval.approve(sample_draft(), sample_tables()) else panic("the sample is ready")
+}
+
+// Returns whether it reported success. It may fail, but the rule still has to hold.
+fn try_publishing(approved: Approved) -> Bool {
+  _ = publish("closure", approved) catch _ { return false }
+  true
+}
+
+fn check_after_power_cut(approved: Approved, is_published: Bool) {
+  Disk.restart(Sim.below(9))
+  issues = io.list_names("closure").filter(name => name.starts_with("issue-"))
+  expect issues == ["issue-1"] or (issues == [] and not is_published)
+  for name in issues {
+    expect io.read_text("closure/{name}/welsh.txt") == approved.notice(:welsh)
+    expect io.read_text("closure/{name}/english.txt") == approved.notice(:english)
+  }
+}
+
+test "after any crash or power cut, an issue has both notices in full or doesn't exist" {
+  approved = sample_notices()
+  io.make_folders("closure")
+  check_after_power_cut(approved, simulate(() => sim.with_crashes(() => try_publishing(approved))))
+}
+
+test "an issue that a crash left unsynced survives, once it's reported as published" {
+  approved = sample_notices()
+  io.make_folders("closure")
+  is_published = simulate(
+    replay: "lost_request(Disk.sync_yielding, 6), crash(Disk.sync, 1)",
+    () => sim.with_crashes(() => try_publishing(approved)),
+  )
+  check_after_power_cut(approved, is_published)
+}
+
+test "an issue's number follows the highest, even if earlier ones were removed" {
+  for name in ["issue-9", "issue-10", "issue-x"] { io.make_folders("closure/{name}") }
+  expect publish("closure", sample_notices()) == Issue { name: "issue-11", is_new: true }
+}
