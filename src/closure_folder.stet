@@ -6,8 +6,11 @@ import system
 import ./approval { Approved }
 import ./bilingual { Language }
 import ./draft { Draft }
+import ./tables { Tables }
+import ./translator
 
 const draft_file = "draft.json"
+const translator_file = "for-translator.txt"
 const issue_prefix = "issue-"
 
 // Makes the folder if it's new, and keeps other forms out of it until the lock is dropped.
@@ -27,8 +30,10 @@ pub fn load_draft(folder: Path) -> Draft {
 
 pub fn draft_json(draft: Draft) -> Text { json.pretty(json.encode(draft)) + "\n" }
 
-pub fn save_draft(folder: Path, draft: Draft) {
+// Saves the draft, and the translator's list that follows from it.
+pub fn save_draft(folder: Path, draft: Draft, supplied: Tables) {
   io.save("{folder}/{draft_file}", draft_json(draft))
+  io.save("{folder}/{translator_file}", translator.list(draft, supplied))
 }
 
 // The name of the folder that holds the notices. `is_new` is false if they were there already.

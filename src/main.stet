@@ -31,20 +31,22 @@ const time_to_stop = 5s
 
 type Failure { message: LogLine }
 
-// `saved` is the draft that the folder holds.
-type State { app: App, saved: Draft }
+// `saved` is the draft that the folder's files are known to match. It starts as none, since new
+// tables can change the translator's list.
+type State { app: App, saved: Draft? = none }
 
-fn save_changes(folder: Path, edit state: State) {
+fn save_changes(folder: Path, given: Tables, edit state: State) {
   if state.app.draft == state.saved { return }
-  closure_folder.save_draft(folder, state.app.draft)
+  state.saved = none  // A save that fails may have changed some of the files.
+  closure_folder.save_draft(folder, state.app.draft, given)
   state.saved = state.app.draft
 }
 
 // After a failure the officer can carry on typing, and the save is tried again.
-fn autosave(folder: Path, edit state: State) {
+fn autosave(folder: Path, given: Tables, edit state: State) {
   if ui.every("save", save_interval) {
     state.app.save_error = none
-    save_changes(folder, edit state) catch e { state.app.save_error = "{e}" }
+    save_changes(folder, given, edit state) catch e { state.app.save_error = "{e}" }
   }
 }
 
@@ -58,7 +60,7 @@ fn publish(folder: Path, ready: Draft, given: Tables) -> Text {
   approved = approval.approve(ready, given) else panic("the form only offers a draft that's ready")
   issue = {
     // The draft goes first, so that no crash leaves a notice that's newer than its draft.
-    closure_folder.save_draft(folder, ready)
+    closure_folder.save_draft(folder, ready, given)
     closure_folder.publish(folder, approved)
   } catch e {
     return "Publishing failed: {e}"
@@ -74,8 +76,12 @@ fn publish(folder: Path, ready: Draft, given: Tables) -> Text {
 fn run_on_screen(folder: Path, given: Tables, edit state: State) -> ui.Ending {
   (ending, received) = terminal.full_screen(time_to_stop, screen => with ScreenIo = screen.io() {
     ui.run(edit state, (edit current, edit provider) => with ui.View = edit provider {
-      view.show(edit current.app, given, ready => publish(folder, ready, given))
-      autosave(folder, edit current)
+      view.show(edit current.app, given, ready => {
+        current.saved = none  // Publishing saves the draft too.
+        publish(folder, ready, given)
+      })
+
+      autosave(folder, given, edit current)
     })
   }) catch e {
     fail Failure { message: "can't use the terminal: {e}" }
@@ -114,20 +120,20 @@ fn run(folder: Path, tables_folder: Path) -> ui.Ending {
     }
   }
 
-  var state = State { app: App { draft: saved }, saved }
+  var state = State { app: App { draft: saved } }
 
   // The draft is saved even if the terminal fails while it's in use.
   ending = run_on_screen(folder, given, edit state) catch failure {
-    save_at_exit(folder, edit state)
+    save_at_exit(folder, given, edit state)
     fail failure
   }
 
-  save_at_exit(folder, edit state)
+  save_at_exit(folder, given, edit state)
   ending
 }
 
-fn save_at_exit(folder: Path, edit state: State) {
-  save_changes(folder, edit state) catch e {
+fn save_at_exit(folder: Path, given: Tables, edit state: State) {
+  save_changes(folder, given, edit state) catch e {
     Console.print(closure_folder.draft_json(state.app.draft))
     fail Failure { message: "can't save the draft, so it's printed above: {e}" }
   }

@@ -96,6 +96,20 @@ test "if the disk fails at any point, both notices appear or neither does" with 
   })
 }
 
+test "the translator's list follows the draft and the tables" with scenarios {
+  in_office(() => {
+    first = open_form()
+    first.type_text("T1\rPool Street")
+    close_form(first)
+    expect read_file("closure/for-translator.txt") is some(list) and list.contains("'Pool Street'")
+
+    write_file("tables/places.csv", "english,welsh\nPool Street,Stryd y Llyn\n")
+    close_form(open_form())
+    expect read_file("closure/for-translator.txt") is some(later)
+      and later.contains("Nothing needs")
+  })
+}
+
 test "a stale passage is still stale after a restart" with scenarios {
   in_office(() => {
     first = open_form()

@@ -13,5 +13,7 @@ fn to_do_page(problems: [Problem]) {
         ui.text(problem.describe(), width: :fill)
       })
     })
+
+    ui.text("What needs a translator is also listed in for-translator.txt.", style: muted)
   })
 }

@@ -1,0 +1,88 @@
+// The short list of what still needs a translator.
+import ./approval { Problem }
+import ./bilingual { Language, Pair, is_blank }
+import ./compose { Paragraph }
+import ./draft { Draft, Fact, Topic }
+import ./mentions { Mismatch }
+import ./passage
+import ./tables { Sheet, Tables }
+
+pub type Request =
+  | passage(Topic)
+  | place(Text)
+  // A finished paragraph whose languages disagree.
+  | paragraph(Paragraph, List<Mismatch>)
+
+pub fn requests(given: Draft, supplied: Tables) -> List<Request> {
+  // A passage is listed exactly when it's stale, or written in one language alone.
+  claim every topic: Topic {
+    result.has(:passage(topic)) == not passage.is_fit_to_publish(given.passage(topic))
+  }
+
+  waiting = Topic.all.filter(topic => given.passage(topic).needs_translator())
+  problems = approval.problems(given, supplied)
+  waiting.map(topic => Request.passage(topic))
+    + unlisted_places(problems).map(name => Request.place(name))
+    + problems.filter_map(problem => disagreement(problem, waiting))
+}
+
+fn unlisted_places(problems: [Problem]) -> List<Text> {
+  var names = Set<Text>()
+  for problem in problems {
+    :fact(_, faults) = problem else continue
+    for fault in faults {
+      if fault is :unlisted(name) { names.add(name) }
+    }
+  }
+
+  names.keys()
+}
+
+// A passage that's on the list already isn't listed again for its paragraph.
+fn disagreement(problem: Problem, waiting: [Topic]) -> Request? {
+  :mismatch(paragraph, mismatches) = problem else return none
+  if waiting.any(topic => paragraph.fields.has(:passage(topic))) { return none }
+  :paragraph(paragraph, mismatches)
+}
+
+// The list as a page that can be sent to a translator.
+pub fn list(given: Draft, supplied: Tables) -> Text {
+  items = requests(given, supplied).map(request => describe(request, given, supplied))
+  var page = "For the translator: road closure {given.reference}".trim() + "\n"
+  if items.is_empty() { page.add("\nNothing needs a translator.\n") }
+  for index, item in items { page.add("\n{index + 1}. {item}") }
+  page
+}
+
+fn describe(request: Request, given: Draft, supplied: Tables) -> Text {
+  match request {
+    :passage(topic) => describe_passage(topic, given, supplied)
+    :place(name) => "Place name: add '{name}' to {Sheet.places.file_name()}, in both languages.\n"
+    :paragraph(paragraph, mismatches) => {
+      "{paragraph.name}: {mentions.describe(mismatches)}.\n{quote_both(paragraph.text)}"
+    }
+  }
+}
+
+fn describe_passage(topic: Topic, given: Draft, supplied: Tables) -> Text {
+  written = given.passage(topic)
+  var item = "{topic.title}: {written.status().describe()}.\n{quote_both(written.text)}"
+  for language in Language.all {
+    earlier = written.reviewed.side(language)
+    if earlier != written.text.side(language) { item.add(quote("{language.title} was", earlier)) }
+  }
+
+  mismatches = mentions.mismatches(written.text, supplied.lexicon)
+  if written.status() is not :missing(_) { item.add(quote("Note", mentions.describe(mismatches))) }
+  item
+}
+
+fn quote_both(text: Pair) -> Text {
+  Language.all.map(language => quote(language.title, text.side(language))).join("")
+}
+
+fn quote(label: Str, text: Str) -> Text {
+  if is_blank(text) { return "" }
+  start = "   {label}:".pad_end(16)
+  "{start}{text.trim().lines().join("\n" + " ".repeat(start.size))}\n"
+}
