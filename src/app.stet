@@ -1,8 +1,10 @@
 // The state of the form, and what the officer can do to it. It knows nothing of the screen.
 import ./approval { Problem }
-import ./draft { Draft, Topic }
+import ./bilingual { Pair }
+import ./draft { Draft, Fact, Topic }
 import ./lexicon { Lexicon }
 import ./mentions
+import ./places { Places }
 
 pub table Page | title: Str {
   facts        | "Facts"
@@ -17,6 +19,8 @@ pub data App {
   draft: Draft = Draft {},
   page: Page = :facts,
   dialog: Dialog? = none,
+  // Which of the suggested places is highlighted.
+  suggestion: Size? = none,
   // The answer to the last key, if it needs one.
   message: Text = "",
   // Why the last save failed, if it did.
@@ -24,6 +28,12 @@ pub data App {
 }
 
 pub fn App.next_page(edit self) { @page = Page.all[(Int(@page) + 1) % Page.all.size] }
+
+// Puts the place where the last name in the field was.
+pub fn App.choose_place(edit self, fact: Fact, place: Pair, listed: Places) {
+  @draft.fact(fact) = places.split_last_name(@draft.fact(fact)).0 + listed.unique_name(place)
+  @suggestion = none
+}
 
 pub fn App.start_review(edit self, topic: Topic, known: Lexicon) {
   passage = @draft.passage(topic)

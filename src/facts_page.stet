@@ -21,7 +21,9 @@ fn fact_row(edit app: App, fact: Fact, given: Tables) {
       ui.label(fact.title, style: style, width: :fixed(label_width))
       ui.column(width: :fill, () => {
         fact_input(edit app, fact)
-        fact_note(app, fact, given)
+        takes_places = fact is :streets | :town | :diversions
+        is_suggesting = takes_places and suggest_places(edit app, fact, given.places)
+        if not is_suggesting { fact_note(app, fact, given) }
       })
     })
 

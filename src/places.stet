@@ -29,3 +29,34 @@ pub fn Places.look_up(self, typed: Str) -> Lookup {
   named = @by_name.get(name_key(typed)) else return :unlisted
   if named is [only] { :found(only) } else { :ambiguous(named) }
 }
+
+// Returns the first few places that have `typed` at the start of a word, in either language. There
+// are none if it's a place's name already.
+pub fn Places.suggest(self, typed: Str, limit: Size) -> List<Pair> {
+  key = name_key(typed)
+  if key.is_empty() or @look_up(typed) is :found(_) { return [] }
+
+  // Places that share this very name come first.
+  var offered = copy (@by_name.get(key) else [])
+  later_word = " {key}"
+  for name, named in @by_name {
+    if offered.size >= limit { break }
+    if name.starts_with(key) or name.contains(later_word) {
+      for place in named { offered.push_unique(place) }
+    }
+  }
+
+  offered.truncate(limit)
+  offered
+}
+
+// The shortest text that `look_up` takes for this place alone.
+pub fn Places.unique_name(self, place: Pair) -> Text {
+  if @look_up(place.english) is :found(_) { place.english } else { full_name(place) }
+}
+
+// Splits a list of names just before the last one.
+pub fn split_last_name(names: Str) -> (Str, Str) {
+  last = unicode.split_suffix_where(names, char => char is not ',' | '\n').1.trim_start()
+  (names[..names.size - last.size], last)
+}

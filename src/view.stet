@@ -1,7 +1,7 @@
 // What the screen shows, and what each key does.
 //
 // A view runs again after every key or timer, so it changes the state only inside a handler.
-part facts_page, notices_page, text_page, to_do_page
+part facts_page, notices_page, suggestions, text_page, to_do_page
 
 import extra/term_ui as ui
 import extra/tui { Style }
@@ -13,6 +13,7 @@ import ./compose
 import ./draft { Draft, Fact, Topic }
 import ./facts { Value }
 import ./mentions
+import ./places { Places }
 import ./tables { Tables }
 
 const active = Style { color: :cyan, bold: true }
@@ -51,7 +52,11 @@ pub fn show(edit app: App, given: Tables, publish: fn(Draft) -> Text) {
   ui.text(app.message, style: warning)
   if ui.is_pressed(:char('t'), mods: :ctrl, help: "next page") { app.next_page() }
   if ui.is_pressed(:char('q'), mods: :ctrl, help: "quit") { ui.quit() }
-  ui.key_help()
+  ui.row(() => {
+    ui.key_help()
+    ui.spacer()
+    if app.page is :facts | :text { ui.label("tab next box ", style: muted) }
+  })
 
   match app.dialog {
     none => {}

@@ -2,6 +2,7 @@
 import ./samples { sample_draft, sample_tables }
 
 const next_page = "\x14"  // Ctrl-T
+const down = "\x1b[B"
 const up = "\x1b[A"
 const review = "\x12"  // Ctrl-R
 
@@ -80,4 +81,48 @@ test "publishing asks first, and isn't offered while a passage is stale" {
   expect not form.press("pn").contains("Published.") and form.press("py").contains("Published.")
   form.app.draft.reason.write(:english, "Water works.")
   expect form.press("p").contains("the Welsh is stale") and form.app.dialog is none
+}
+
+test "a place is suggested from either language, and chosen with Down and Enter" {
+  var form = Form {}
+  expect form.press("\rLove Lane, fawr").contains("High Street / Y Stryd Fawr")
+  _ = form.press("{down}\r, church street{down}{down}\r")
+  expect form.app.draft.streets == "Love Lane, High Street, Church Street / Heol yr Eglwys"
+}
+
+test "Enter alone keeps a name that's new to the list" {
+  var form = Form {}
+  _ = form.press(each("\rPark\r", "\rPark{down}{up}\r", "\rPar{down}k\r", "\rPark{down}{down}"))
+  expect form.app.draft.streets == "Park" and form.session.focused_name() == "town"
+}
+
+// These take a walk through every page, and keep the dates, numbers and places in play.
+table Key   | sequence: Str {
+  facts     | "\x1bOP"
+  text      | "\x1bOQ"
+  tab       | "\t"
+  enter     | "\r"
+  backspace | "\x7f"
+  down      | "\x1b[B"
+  up        | "\x1b[A"
+  letter    | "b"
+  figure    | "7"
+  review    | "\x1bOQ\x12y"
+  publish   | "\x1bORpy"
+}
+
+test "whatever is typed, only the wording that was last reviewed is published" (keys: List<Key>) {
+  var form = Form { app: App { draft: sample_draft() } }
+  var accepted = Topic.all.map(topic => form.app.draft.passage(topic).text)
+  for key in keys {
+    screen = form.press(key.sequence)
+    for index, topic in Topic.all {
+      written = form.app.draft.passage(topic)
+      if key is :review and written.reviewed == written.text { accepted[index] = written.text }
+      if key is :publish and screen.contains("Published.") {
+        expect written.text == accepted[index]
+          or written.text.welsh.is_blank() and written.text.english.is_blank()
+      }
+    }
+  }
 }
