@@ -1,6 +1,5 @@
-// Types into the built program, PROGRAM, on a terminal of its own, and checks what it draws.
-//
-// Keep this to starting, a key or two and quitting. Test whole screens with a ui.Session.
+// Types into the built program, PROGRAM, on a terminal of its own. The tables are far larger than a
+// county's, so this also shows that the form keeps up with them.
 import exec
 import io
 import net
@@ -9,19 +8,57 @@ import tasks
 import extra/tui
 
 const table_files = embed "../tables/"
+const place_count = 50_000
+const exception_count = 5_000
+const closed_count = 200
 
-// Plays the program's output on `screen`, which is a terminal emulator, until that shows `text`.
-fn wait_for(terminal: net.Conn, edit screen: tui.Pane, text: Str) {
+// A made-up name for each number, such as Cbaq.
+fn made_up(number: Int) -> Text {
+  var name = "C"
+  for digit in number.to_radix(16, 4).bytes {
+    name.push(if digit.is_digit() { digit - '0' + 'g' } else { digit })
+  }
+
+  name
+}
+
+fn write_tables() {
+  io.make_folders("tables")
+  for (name, contents) in table_files { io.save("tables/{name}", contents) }
+
+  var places = "", exceptions = ""
+  for number in 0..place_count {
+    places.add("{made_up(number)} Road,{made_up(number)} Isaf\n")
+  }
+
+  for number in 0..exception_count { exceptions.add("{made_up(number * 2)},,\n") }
+  io.append_lines("tables/places.csv", places)
+  io.append_lines("tables/exceptions.csv", exceptions)
+}
+
+// Types the keys, and plays the program's output on `screen` until that shows `text`.
+fn press(terminal: net.Conn, edit screen: tui.Pane, keys: Str, text: Str) {
+  started = Clock.monotonic()
+  terminal.add(keys.bytes)
   while not screen.frame(0).text().contains(text) {
-    output = tasks.limit_waits(10s, () => terminal.next()) catch _ { none }
+    output = tasks.limit_waits(60s, () => terminal.next()) catch _ { none }
     _ = screen.push(output else panic("it didn't show {text}, but {screen.frame(0).text()}"))
+  }
+
+  Console.print("{Clock.monotonic() - started} until it showed {text}")
+}
+
+fn paste(text: Str) -> Text { "\x1b[200~{text}\x1b[201~" }
+
+fn check_notice(language: Str, expected: [Str]) {
+  notice = io.read_text("closure/issue-1/{language}.txt")
+  for text in expected {
+    if not notice.contains(text) { panic("{language} lacks {text}") }
   }
 }
 
 fn main() {
-  io.make_folders("tables")
-  for (name, contents) in table_files { io.save("tables/{name}", contents) }
-
+  write_tables()
   program = settings.program("PROGRAM") else panic("PROGRAM isn't set")
   options = exec.Start {
     input: :terminal,
@@ -34,12 +71,32 @@ fn main() {
   :started(child) = exec.start("{program} closure", options) else panic("it didn't start")
   terminal = Exec.stream(child, :input) else panic("it has no terminal")
   var screen = tui.Pane.new(80, 24, 0)
-  wait_for(terminal, edit screen, "Streets")
-  terminal.add("T1\rHigh Street".bytes)
-  wait_for(terminal, edit screen, "Y Stryd Fawr")
+  press(terminal, edit screen, "", "Streets")
+  press(terminal, edit screen, "T1\rHigh Street", "Y Stryd Fawr")
+
+  streets = List.filled_by(closed_count, number => ", {made_up(number)} Road").join("")
+  press(terminal, edit screen, "{paste(streets)}\rBangor\r5/4/2027\r9/4/2027", "Ready to publish")
+
+  welsh = paste("Gwaith nwy yng Nghaernarfon am 3 diwrnod.\n".repeat(200))
+  english = paste("Gas works in Caernarfon for 3 days.\n".repeat(200))
+  press(terminal, edit screen, "\x14{welsh}\t{english}", "need a review")
+  press(terminal, edit screen, "Thank you.\x12y", "Ready to publish")
+  press(terminal, edit screen, "\x14py", "Published both notices in issue-1")
   terminal.add("\x11".bytes)
 
   // Read to the end, since it can't end while the terminal's buffer is full.
-  while tasks.limit_waits(10s, () => terminal.next()) is not none {}
+  while tasks.limit_waits(60s, () => terminal.next()) is not none {}
   if not exec.wait_for_end(child) is :exited(0) { panic("it didn't end cleanly") }
+
+  last = made_up(closed_count - 1)
+  check_notice("welsh", [
+    "ar y Stryd Fawr, ",
+    " a Ch{last[1..]} Isaf ym Mangor.",
+    "o ddydd Llun 5 Ebrill",
+  ])
+  check_notice("english", [
+    "on High Street, ",
+    " and {last} Road in Bangor.",
+    "from Monday 5 April",
+  ])
 }
