@@ -96,23 +96,26 @@ pub fn is_word_char(char: Char) -> Bool {
 
 // Adds a name to a Welsh sentence, and changes it and the word before it as the tables say.
 pub fn Grammar.append(self, edit sentence: Text, name: Str) {
-  so_far = sentence.strip_suffix(" ") else return sentence.add(name)
+  (so_far, gap) = unicode.split_suffix_where(sentence, char => char.is_space())
   (start, word) = unicode.split_suffix_where(so_far, char => is_word_char(char))
   is_mid_sentence = not word.is_empty() or start.ends_with(",")
-  sentence = start + if is_mid_sentence { @phrase(word, name) } else { " {name}" }
+  if gap.is_empty() or not is_mid_sentence { return sentence.add(name) }
+  (new_word, new_name) = @phrase(word, name)
+  sentence = "{start}{new_word}{gap}{new_name}"
 }
 
-fn Grammar.phrase(self, word: Str, name: Str) -> Text {
+// Returns the word and the name as they're written together.
+fn Grammar.phrase(self, word: Str, name: Str) -> (Text, Text) {
   key = word_key(word)
   var written = @mutate(key, name)
   if after_article(written) is some(rest) {
     if @triggers.get(key) is some(trigger) and trigger.with_article is some(joined) {
-      return "{letters.cased_like(joined, word)} {rest}"
+      return (letters.cased_like(joined, word), rest)
     }
 
     written = "y{written[1..]}"
   }
 
-  joined = @joins.get((key, letters.plain_first(written))) else return "{word} {written}"
-  "{letters.cased_like(joined, word)} {written}"
+  joined = @joins.get((key, letters.plain_first(written))) else return (word, written)
+  (letters.cased_like(joined, word), written)
 }

@@ -35,6 +35,11 @@ test "a name changes only straight after a trigger" {
   expect joined("i: ", "Bangor") == "i: Bangor" and joined("", "Bangor") == "Bangor"
 }
 
+test "any kind of space can come between a trigger and its name" {
+  gap = each("  ", "\u{a0}", "\n")
+  expect joined("yn{gap}", "Bangor") == "ym{gap}Mangor"
+}
+
 test "a pair isn't mistaken for its first half" {
   expect joined("i ", "Rhuthun") == "i Ruthun"
   expect joined("i ", "Llanelli") == "i Llanelli"  // This table has a row for l, and none for ll.
