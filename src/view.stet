@@ -55,7 +55,7 @@ pub fn show(edit app: App, given: Tables, publish: fn(Draft) -> Text) {
   ui.row(() => {
     ui.key_help()
     ui.spacer()
-    if app.page is :facts | :text { ui.label("tab next box ", style: muted) }
+    if app.dialog is none and app.page is :facts | :text { ui.label("tab next box ", style: muted) }
   })
 
   match app.dialog {
