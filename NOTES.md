@@ -2,7 +2,8 @@
 
 ## Open questions about the spec
 - **Who may review a passage?** The spec names no accounts, so anyone at the form may, and no name is recorded.
-- **How far does "the same dates, numbers and places" reach into free text?** It's taken to cover what a program can recognize: figures, the names of months and weekdays, and places that are in the list. A number that's spelled out ("two weeks", "pythefnos") and a place that isn't listed are left to the reviewer.
+- **How far does "the same dates, numbers and places" reach into free text?** It's taken to cover what a program can recognize: figures, the names of months and weekdays, and places that are in the list. A number that's spelled out ("two weeks", "pythefnos"), a unit, a place that isn't listed, and which number or date plays which part in a sentence are left to the reviewer.
+- **Should the form itself be in Welsh too?** Its labels and messages are in English.
 
 ## Rules that must always hold
 1. The Welsh and English notices state the same dates, numbers and places.
@@ -12,3 +13,32 @@
 5. A notice is never published in one language alone, and a published notice is never overwritten.
 6. Everything that's waiting for a translator is on the translator's list.
 7. What I type isn't lost, and is never silently left out of the notices.
+
+## Other rules
+**Facts**
+- A date has its day first and a four-digit year, or is written as 2027-04-05. It may be in the past, but the last day can't be before the first.
+- The daily hours need both times or neither, and may run overnight.
+- A place that isn't listed blocks publication, and goes on the translator's list.
+- Where places share a name, the officer gives the other name or both, as in `Church Street / Heol yr Eglwys`.
+
+**Reviews**
+- One review covers both languages of a passage, and is refused while their dates, numbers or places differ.
+- A passage that's put back to exactly its reviewed wording, or cleared in both languages, needs no review.
+- Free text is published as it's written, with no letter changes. A control character in it blocks publication.
+
+**Comparing the languages**
+- Order and repetition don't count. There's no way to override a difference, so the text has to be reworded.
+- Figures have to be written alike, so 9:00 doesn't match 09:00. A day, its month and its year are compared as one date, and am and pm match yb and yp or yh.
+- A name counts only if it has a capital, unless it's listed with none. So "May" counts as the month, even at the start of a sentence.
+
+**Templates and tables**
+- A paragraph is left out if one of its fields is blank and optional, and is repeated for each diversion.
+- In a list of places, only the first and the one after "a" can change their letters. A road number such as B4366 never does.
+- If several exceptions fit, the longest name wins, and then the one for that very trigger.
+- The form won't start if a table has a bad row, such as a name with a comma, or a pair of names whose numbers differ.
+- Templates are taken to come from a translator, so changing one needs no review.
+
+**Files**
+- One form at a time can have a closure open, and it saves over any change that's made to draft.json meanwhile.
+- The draft is saved every half second and at exit. If that last save fails, the draft is printed.
+- Publishing the same notices as the latest issue doesn't make a new one.
