@@ -1,6 +1,7 @@
 import time { Date }
 import ./places
 import ./samples { reviewed, sample_draft, sample_tables, sheets, tables_with }
+import ./translator
 
 fn complaints(given: Draft, supplied: Tables = sample_tables()) -> List<Text> {
   found = problems(given, supplied)
@@ -31,6 +32,23 @@ test "a review doesn't excuse different numbers" {
 test "a template's own wording has to agree too" {
   expect complaints(sample_draft(), tables_with(:templates, "Office,Write to Mold.,Ysgrifennwch."))
     == ["Office: only the English has 'Mold'"]
+}
+
+test "a phone entry can have office hours" {
+  given = Draft { ..sample_draft(), phone: "01248 123456 (9am-5pm)" }
+  expect complaints(given) == []
+  expect approve(given, sample_tables()) is some(approved)
+    and Language.all.all(language => approved.notice(language).contains(given.phone))
+  expect translator.requests(given, sample_tables()).is_empty()
+}
+
+test "a template can give a time" {
+  supplied =
+    tables_with(:templates, "Office,Our office opens at 9am.,Mae ein swyddfa yn agor am 9am.")
+  expect complaints(sample_draft(), supplied) == []
+  expect approve(sample_draft(), supplied) is some(approved)
+    and approved.notice(:welsh).ends_with("Mae ein swyddfa yn agor am 9am.\n")
+    and approved.notice(:english).ends_with("Our office opens at 9am.\n")
 }
 
 test "an entry can't be dropped along with a paragraph that isn't used" {

@@ -81,6 +81,34 @@ test "a passage that's edited in the saved file is stale too" with scenarios {
   })
 }
 
+test "the same times are reviewed, and published as they were typed" with scenarios {
+  in_office(() => {
+    (welsh, english) = ("Dim mynediad rhwng 9am a 5pm.", "No access between 9am and 5pm.")
+    form = open_form()
+    press(form, "T1\rLove Lane\rBangor\r5/4/2027\r9/4/2027", "Ready to publish")
+    press(form, "{text_page}\t\t{welsh}\t{english}", english)
+    expect not screen(form).contains("only the")
+    press(form, "{review}y{publish_keys}", "in issue-1")
+    expect notices(1) is [cy, en]
+      and cy.ends_with("Mynediad: {welsh}\n")
+      and en.ends_with("Access: {english}\n")
+  })
+}
+
+test "a saved review doesn't excuse times that are twelve hours apart" with scenarios {
+  in_office(() => {
+    var saved = samples.sample_draft()
+    saved.access = samples.reviewed("Ar gau tan 9am.", "Closed until 9 p.m.")
+    write_file("closure/draft.json", closure_folder.draft_json(saved))
+    form = open_form()
+    press(form, publish_keys, "Nothing can be published")
+    close_form(form)
+    expect notices(1) == []
+    expect read_file("closure/for-translator.txt") is some(list)
+      and list.contains("1. Access: only the Welsh has '9am'; only the English has '9 p.m.'")
+  })
+}
+
 test "if the disk fails at any point, both notices appear or neither does" with scenarios {
   in_office(() => {
     save_sample_draft()

@@ -69,6 +69,30 @@ test "a passage can't be reviewed while its numbers differ" {
   expect form.press("\x7f3 weeks{review}y").contains("● reviewed")
 }
 
+fn can_review(welsh: Str, english: Str) -> Bool {
+  var form = Form { app: App { page: :text } }
+  form.press("{welsh}\t{english}{review}y").contains("● reviewed")
+}
+
+test can_review {
+  "Ar gau tan 9.30 y.b.", "Closed until 9.30am."                      => true
+  "Ar gau tan 9.30 y.b.", "Closed until 9.30 a.m."                    => true
+  "Ar gau tan 9.30 y.b.", "Closed until 9.30 AM"                      => true
+  "Ar gau tan 9.30 y.b.", "Closed until 9.30 p.m."                    => false
+  "Ar gau tan 9am.", "Closed until 9."                                => false
+  "Ar gau tan 9am.", "Closed until 9pm."                              => false
+  "Ar gau o rif 9 am 2 ddiwrnod.", "Closed from number 9 for 2 days." => true
+  "Rhwng rhifau 9 a 12a.", "Between numbers 9 and 12a."               => true
+  "Rhwng rhifau 9 a 12a.", "Between numbers 9 and 12b."               => false
+}
+
+test "a review of times that are twelve hours apart is refused, and both are named" {
+  var form = Form { app: App { page: :text } }
+  screen = form.press("Ar gau tan 9am.\tClosed until 9 p.m.{review}")
+  expect screen.contains("only the Welsh has '9am'; only the English has '9 p.m.'")
+  expect screen.contains("agree first") and form.app.dialog is none
+}
+
 test "the form says what's left to do" {
   var form = Form { app: App { draft: sample_draft(), page: :text } }
   expect form.press("").contains("Ready to publish")
