@@ -55,3 +55,49 @@ test "a number that's added to one language is always noticed" (text: Text, numb
   known = sample_tables().lexicon
   expect not mismatches(Pair { welsh: text, english: "{text} ({number})" }, known).is_empty()
 }
+
+// One way to say which half of the day a figure is in.
+data Ending { text: Text, is_morning: Bool }
+
+fn endings(language: Language) -> List<Ending> {
+  morning = ["am", "a.m.", "a.m", "yb", "y.b.", "y.b"]
+  after_noon = ["pm", "p.m.", "p.m", "yp", "y.p.", "y.p", "yh", "y.h.", "y.h"]
+  var all = List<Ending>()
+  for letters in morning[..] + after_noon[..] {
+    for space in ["", " ", "\u{a0}"] {
+      if language is :welsh and letters == "am" and space != "" { continue }  // It's a word.
+      for cased in [copy letters, letters.upper_ascii()] {
+        all.push(Ending { text: space + cased, is_morning: morning.has(letters) })
+      }
+    }
+  }
+
+  all
+}
+
+test "two times match exactly when they're in the same half of the day" {
+  figure = each("9", "12.30", "09:00")
+  known = sample_tables().lexicon
+  var misjudged = List<Pair>()
+  for welsh in endings(:welsh) {
+    for english in endings(:english) {
+      pair = Pair { welsh: "Tan {figure}{welsh.text}", english: "Until {figure}{english.text}" }
+      is_same_time = welsh.is_morning == english.is_morning
+      if mismatches(pair, known).is_empty() != is_same_time { misjudged.push(pair) }
+    }
+  }
+
+  expect misjudged == []
+}
+
+test "a time never matches a bare figure, or one that's written another way" {
+  language = each(Language.all)
+  known = sample_tables().lexicon
+  for ending in endings(language) {
+    for other in ["9:00", "09:00yb", "09:00yh", "9yb", "9yh"] {
+      var pair = Pair.same(other)
+      pair.side(language) = "9:00{ending.text}"
+      expect mismatches(pair, known).map(found => found.text) == [pair.welsh, pair.english]
+    }
+  }
+}
