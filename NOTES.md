@@ -3,6 +3,7 @@
 ## Open questions about the spec
 - **Who may review a passage?** The spec names no accounts, so anyone at the form may, and no name is recorded.
 - **How far does "the same dates, numbers and places" reach into free text?** It's taken to cover what a program can recognize: figures, the names of months and weekdays, and places that are in the list. A number that's spelled out ("two weeks", "pythefnos"), a unit, a place that isn't listed, and which number or date plays which part in a sentence are left to the reviewer.
+- **Should the order of two times count?** "9am tan 9pm" passes beside "9pm until 9am", since both languages have both times and a translation may reorder them. Which time starts a closure is left to the reviewer.
 - **Should the form itself be in Welsh too?** Its labels and messages are in English.
 
 ## Rules that must always hold
@@ -13,6 +14,8 @@
 5. A notice is never published in one language alone, and a published notice is never overwritten.
 6. Everything that's waiting for a translator is on the translator's list.
 7. What I type isn't lost, and is never silently left out of the notices.
+8. A time is never published against the other half of the day, even in a passage that was reviewed earlier.
+9. The same time is never reported as a difference, however each language writes it. README.md gives the ways, and the one exception.
 
 ## Other rules
 **Facts**
@@ -28,7 +31,7 @@
 
 **Comparing the languages**
 - Order and repetition don't count. There's no way to override a difference, so the text has to be reworded.
-- Figures have to be written alike, so 9:00 doesn't match 09:00. A day, its month and its year are compared as one date, and am and pm match yb and yp or yh.
+- Figures have to be written alike, so 9:00 doesn't match 09:00. A day, its month and its year are compared as one date.
 - A name counts only if it has a capital, unless it's listed with none. So "May" counts as the month, even at the start of a sentence.
 
 **Templates and tables**

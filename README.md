@@ -18,6 +18,11 @@ Tab goes to the next box, Ctrl-T goes to the next page and Ctrl-Q quits. To try 
 
 The closure's folder has `draft.json`, which is saved as you type, and `for-translator.txt`, which is kept up to date with it. Each publication adds a folder such as `issue-1`, with `welsh.txt` and `english.txt`.
 
+## Times
+A figure followed by am, a.m., yb or y.b. is a morning time, and one followed by pm, p.m., yp, y.p., yh or y.h. is after noon. That holds in either language, in capitals or not, and with or without the space or the last full stop. Two times match if their figures are written alike and they're in the same half of the day. A time never matches a bare figure, and words such as "y bore" are left to the reviewer.
+
+There's one limit. In the Welsh, a plain "am" with a space before it is read as the Welsh word, as in "rhif 9 am 2 ddiwrnod". So **write 9am**, not 9 am. That goes for the reference and the phone too, since they're in both notices.
+
 ## The tables
 These are CSV files in UTF-8. Those in tables/ are samples, so have a translator and a legal officer check them before real use.
 

@@ -4,8 +4,11 @@ import ./calendar
 import ./grammar { Grammar }
 import ./words { Word }
 
+pub type HalfOfDay = morning | after_noon
+
 pub type Meaning =
   | number(Text)
+  | time(figure: Text, half: HalfOfDay)
   | date(day: Int, month: Int, year: Text?)
   | month(Int)
   | weekday(Int)

@@ -101,7 +101,7 @@ test "a saved review doesn't excuse times that are twelve hours apart" with scen
     saved.access = samples.reviewed("Ar gau tan 9am.", "Closed until 9 p.m.")
     write_file("closure/draft.json", closure_folder.draft_json(saved))
     form = open_form()
-    press(form, publish_keys, "Nothing can be published")
+    press(form, publish_keys, "only the Welsh has '9am'; only the English has '9 p.m.'")
     close_form(form)
     expect notices(1) == []
     expect read_file("closure/for-translator.txt") is some(list)

@@ -2,7 +2,7 @@
 import unicode
 import ./bilingual { Language, Pair }
 import ./calendar
-import ./lexicon { Lexicon, Match, Meaning }
+import ./lexicon { HalfOfDay, Lexicon, Match, Meaning }
 import ./words { Word }
 
 // `text` is as it was written.
@@ -51,7 +51,7 @@ pub fn describe(all: [Mismatch]) -> Text {
 
 pub fn find(text: Str, language: Language, known: Lexicon) -> List<Mention> {
   tidied = words.tidy(text)
-  reader = Reader { words: words.split(tidied), language, known }
+  reader = Reader { text: tidied, words: words.split(tidied), language, known }
   var found = List<Mention>(), at: Size = 0
   while at < reader.words.size {
     matched = reader.match_at(at) else {
@@ -59,21 +59,33 @@ pub fn find(text: Str, language: Language, known: Lexicon) -> List<Mention> {
       continue
     }
 
-    written = tidied[reader.words[at].start..reader.words[matched.end - 1].end]
-    found.push(Mention { text: written, meanings: matched.meanings })
+    found.push(reader.mention(at, matched))
     at = matched.end
   }
 
   found
 }
 
-type Reader { words: List<Word>, language: Language, known: read Lexicon }
+type Reader { text: Str, words: List<Word>, language: Language, known: read Lexicon }
+
+fn Reader.mention(self, at: Size, matched: Match) -> Mention {
+  last = matched.end - 1
+  var end = @words[last].end
+
+  // The last full stop of 9 p.m. is part of the time.
+  is_dotted_time = matched.meanings is [:time(_, _)] and last > at and @gap_before(last) == "."
+  if is_dotted_time and @text[end..].starts_with(".") { end += 1 }
+  Mention { text: @text[@words[at].start..end], meanings: matched.meanings }
+}
+
+fn Reader.gap_before(self, at: Size) -> Str { @text[@words[at - 1].end..@words[at].start] }
 
 // A day and its month are one mention, so "5 May to 6 June" doesn't pass for "6 May to 5 June".
 fn Reader.match_at(self, at: Size) -> Match? {
   @day_then_month(at)
     else @month_then_day(at)
     else @known.match_at(@words, at, @language)
+    else @time(at)
     else @number(at)
 }
 
@@ -136,25 +148,39 @@ fn Reader.with_year(self, day: Int, month: Int, at: Size) -> Match {
   Match { end: at, meanings: [:date(day: day, month: month, year: none)] }
 }
 
+// A figure and then its half of the day, as in 9am, 5 PM, 9.30 y.b. or 9p.m
+fn Reader.time(self, at: Size) -> Match? {
+  (figure, ending) = try @words[at].as_number()
+  var letters: Text = ending, end = at + 1
+  if ending.is_empty() {
+    if @joined_key(end) is none { return none }
+    letters = @text[@words[end].start..@words[end].end].lower_ascii()  // A key would make yr a y.
+
+    // In Welsh, "am" by itself is a word, as in "rhif 9 am 2 ddiwrnod".
+    if @language is :welsh and letters == "am" and @gap_before(end) != "" { return none }
+    end += 1
+  }
+
+  if letters.size == 1 and end < @words.size and @gap_before(end) == "." {
+    letters.add(".{@words[end].key}")
+    end += 1
+  }
+
+  Match { end, meanings: [:time(figure: figure, half: try half_of_day(letters))] }
+}
+
+table half_of_day(letters: Str) -> HalfOfDay? {
+  "am" or "a.m" => :morning
+  "yb" or "y.b" => :morning
+  "pm" or "p.m" => :after_noon
+  "yp" or "y.p" => :after_noon
+  "yh" or "y.h" => :after_noon
+  _             => none
+}
+
 // One letter after a number is part of it, as in house 12a. More are a unit, which is translated.
 fn Reader.number(self, at: Size) -> Match? {
   (number, ending) = try @words[at].as_number()
-  is_spaced = ending.is_empty() and @joined_key(at + 1) is not none
-  if half_of_day(if is_spaced { @words[at + 1].key[..] } else { ending }, @language) is some(half) {
-    return Match {
-      end: if is_spaced { at + 2 } else { at + 1 },
-      meanings: [:number(number + half)],
-    }
-  }
-
   kept = if ending.char_count() == 1 { ending } else { "" }
   Match { end: at + 1, meanings: [:number(number + kept)] }
-}
-
-// In Welsh, "am" is a preposition.
-table half_of_day(word: Str, language: Language) -> Str? {
-  "am"                 | :english => "am"
-  "yb"                 | _        => "am"
-  "pm" or "yp" or "yh" | _        => "pm"
-  _                    | _        => none
 }

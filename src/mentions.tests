@@ -90,6 +90,18 @@ test "two times match exactly when they're in the same half of the day" {
   expect misjudged == []
 }
 
+test "what only looks like a time is a number" {
+  (english, welsh) = each(
+    ("Number 9 for 2 days", "Rhif 9 AM 2 ddiwrnod"),
+    ("Number 9 for a while", "Rhif 9\u{a0}am sbel"),
+    ("Number 12a. M Jones lives there.", "Mae M Jones yn rhif 12a."),
+    ("Number 12a.Mind the gap.", "Rhif 12a"),
+    ("Ask at number 9, A.M. Jones", "Holwch A.M. Jones yn rhif 9"),
+    ("9 amps, or 9 a metre", "9 yr.B neu 9 y bore"),
+  )
+  expect compare(english, welsh) == ""
+}
+
 test "a time never matches a bare figure, or one that's written another way" {
   language = each(Language.all)
   known = sample_tables().lexicon
