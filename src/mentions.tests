@@ -1,4 +1,4 @@
-import ./samples { sample_tables }
+import ./samples { sample_tables, tables_with }
 
 fn compare(english: Str, welsh: Str) -> Text {
   describe(mismatches(Pair { welsh, english }, sample_tables().lexicon))
@@ -112,4 +112,28 @@ test "a time never matches a bare figure, or one that's written another way" {
       expect mismatches(pair, known).map(found => found.text) == [pair.welsh, pair.english]
     }
   }
+}
+
+test "a time beside a month isn't read as a day or a year" {
+  expect compare("In May 9 p.m. onward", "Ym mis Mai 9 y.b. ymlaen")
+    == "only the Welsh has '9 y.b.'; only the English has '9 p.m.'"
+  expect compare("From 5 May 1030 pm", "O 5 Mai 1030 yb")
+    == "only the Welsh has '1030 yb'; only the English has '1030 pm'"
+  expect compare("In May 9 pm onward", "Ym mis Mai 9yh ymlaen") == ""
+  expect compare("Tuesday 9am", "Mawrth 9 y.b.") == ""
+  expect compare("May 9 for 2 days", "Mai 9 am 2 ddiwrnod") == ""
+}
+
+const places_with_figures = "Junction 9,Cyffordd 9\nPier 9,Glanfa 9\n9pm Gate,Giât 9yb\n"
+
+test "a listed name doesn't hide a time" {
+  known = tables_with(:places, places_with_figures).lexicon
+  (english, welsh, expected) = each(
+    ("Junction 9 pm", "Cyffordd 9 yb", ["9 yb", "9 pm"][..]),
+    ("9pm Gate", "Giât 9yb", ["9yb", "9pm"][..]),
+    ("Junction 9 pm", "Glanfa 9 yh", ["Glanfa 9", "Junction 9"][..]),
+    ("Junction 9 pm", "Cyffordd 9 y.h.", []),
+    ("the A5 PM peak", "oriau brig y prynhawn ar yr A5", []),
+  )
+  expect mismatches(Pair { welsh, english }, known).map(found => found.text[..]) == expected
 }
