@@ -137,3 +137,39 @@ test "a listed name doesn't hide a time" {
   )
   expect mismatches(Pair { welsh, english }, known).map(found => found.text[..]) == expected
 }
+
+// What can make a date or a name out of the figure beside it.
+table Neighbor | welsh: Str | english: Str {
+  day          | "5"        | "5"
+  month        | "Mai"      | "May"
+  short_month  | "Ebr"      | "Apr"
+  date         | "5 Mawrth" | "5 March"
+  article      | "y"        | "the"
+  of           | "o"        | "of"
+  name         | "Cyffordd" | "Junction"
+  rest_of_name | "Giât"     | "Gate"
+  trigger      | "am"       | "for"
+}
+
+type Neighbors = List<Neighbor> where it.size <= 3
+
+fn phrase(neighbors: Neighbors, language: Language) -> Text {
+  neighbors.map(word => if language is :welsh { word.welsh } else { word.english }).join(" ")
+}
+
+test "a time is found whatever is around it" (
+  before: Neighbors,
+  after: Neighbors,
+  language: Language,
+) {
+  known = tables_with(:places, places_with_figures).lexicon
+  for figure in ["9", "1030"] {
+    for ending in endings(language) {
+      text = "{phrase(before, language)} {figure}{ending.text} {phrase(after, language)}"
+      half: HalfOfDay = if ending.is_morning { :morning } else { :after_noon }
+      meanings = find(text, language, known).flat_map(mention => mention.meanings)
+      expect meanings.filter(meaning => meaning is :time(_, _))
+        == [:time(figure: figure, half: half)]
+    }
+  }
+}
