@@ -32,6 +32,7 @@
 **Comparing the languages**
 - Order and repetition don't count. There's no way to override a difference, so the text has to be reworded.
 - Figures have to be written alike, so 9:00 doesn't match 09:00. A day, its month and its year are compared as one date.
+- A time's figure is never a day or a year, so "May 9 pm" is a month and a time. A time counts even where it's part of a listed name, as in "Junction 9 pm", but a listed road number such as A5 isn't a time's figure.
 - A name counts only if it has a capital, unless it's listed with none. So "May" counts as the month, even at the start of a sentence.
 
 **Templates and tables**

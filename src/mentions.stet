@@ -60,6 +60,10 @@ pub fn find(text: Str, language: Language, known: Lexicon) -> List<Mention> {
     }
 
     found.push(reader.mention(at, matched))
+    if matched.meanings.any(meaning => meaning is :place(_)) {
+      found.append(reader.times_in_name(at, matched))
+    }
+
     at = matched.end
   }
 
@@ -76,6 +80,18 @@ fn Reader.mention(self, at: Size, matched: Match) -> Mention {
   is_dotted_time = matched.meanings is [:time(_, _)] and last > at and @gap_before(last) == "."
   if is_dotted_time and @text[end..].starts_with(".") { end += 1 }
   Mention { text: @text[@words[at].start..end], meanings: matched.meanings }
+}
+
+// A name mustn't hide a time, so "Junction 9 pm" states both. A road number such as A5 isn't one.
+fn Reader.times_in_name(self, start: Size, name: Match) -> List<Mention> {
+  var times = List<Mention>()
+  for at in start..name.end {
+    if @words[at].starts_with_figure() and @time(at) is some(time) {
+      times.push(@mention(at, time))
+    }
+  }
+
+  times
 }
 
 fn Reader.gap_before(self, at: Size) -> Str { @text[@words[at - 1].end..@words[at].start] }
@@ -112,6 +128,7 @@ fn Reader.joined_key(self, at: Size) -> Str? {
 }
 
 fn Reader.day(self, at: Size) -> Int? {
+  if @time(at) is not none { return none }
   (number, ending) = try @words[at].as_number()
   if ending is not "" | "st" | "nd" | "rd" | "th" | "af" | "il" | "ydd" | "ed" | "fed" | "eg"
       | "ain" {
@@ -141,7 +158,10 @@ fn Reader.month(self, at: Size) -> (Int, Size)? {
 }
 
 fn Reader.with_year(self, day: Int, month: Int, at: Size) -> Match {
-  if @words.get(at) is some(word) and word.key.size == 4 and word.key.parse_digits(10) is not none {
+  if @words.get(at) is some(word)
+      and word.key.size == 4
+      and word.key.parse_digits(10) is not none
+      and @time(at) is none {
     return Match { end: at + 1, meanings: [:date(day: day, month: month, year: word.key)] }
   }
 

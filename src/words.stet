@@ -64,6 +64,10 @@ fn word_size(text: Str) -> Size {
 
 pub fn Word.is_article(self) -> Bool { @key is "y" | "the" }
 
+pub fn Word.starts_with_figure(self) -> Bool {
+  @key.chars.first() is some(char) and is_figure(char)
+}
+
 // Splits a word that has a figure into its number and the letters after that, as in 20 and mph.
 pub fn Word.as_number(self) -> (Str, Str)? {
   if not @key.chars.any(char => is_figure(char)) { return none }
