@@ -51,6 +51,19 @@ test "a template can give a time" {
     and approved.notice(:english).ends_with("Our office opens at 9am.\n")
 }
 
+test "a template's times don't cover for a passage's" {
+  var files = sheets()
+  files[:templates] = files.get_or_insert(:templates, "").replace(`{access}`, `{access} (9am-9pm)`)
+  supplied = tables.parse(files)
+  var given = Draft { ..sample_draft(), access: reviewed("Ar gau tan 9am.", "Closed until 9 p.m.") }
+  complaint = "Access: only the Welsh has '9am'; only the English has '9 p.m.'"
+  expect complaints(given, supplied) == [complaint]
+  expect translator.list(given, supplied).contains(complaint)
+
+  given.access = reviewed("Ar gau tan 9yh.", "Closed until 9 p.m.")
+  expect complaints(given, supplied) == []
+}
+
 test "an entry can't be dropped along with a paragraph that isn't used" {
   var files = sheets()
   files[:templates] = files.get_or_insert(:templates, "").replace(`{phone}`, `{phone} {other}`)
