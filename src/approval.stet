@@ -24,6 +24,13 @@ pub spec fn is_in_agreement(text: Pair, supplied: Tables) -> Bool {
   )
 }
 
+pub spec fn has_the_same_times(text: Pair, supplied: Tables) -> Bool {
+  mentions.are_the_same(
+    mentions.find_times(text.welsh, :welsh, supplied.lexicon),
+    mentions.find_times(text.english, :english, supplied.lexicon),
+  )
+}
+
 pub fn approve(given: Draft, supplied: Tables) -> Approved? {
   claim (result is not none) == problems(given, supplied).is_empty()
   claim if result is some(approved) {
@@ -43,6 +50,15 @@ pub fn approve(given: Draft, supplied: Tables) -> Approved? {
   // Each paragraph states the same dates, numbers and places as its partner.
   claim if result is some(approved) {
     every paragraph in approved.paragraphs { is_in_agreement(paragraph.text, supplied) }
+  }
+
+  // Each passage gives the same times in both languages, whenever it was reviewed.
+  claim if result is not none {
+    every topic: Topic {
+      if given.has_entry(:passage(topic)) {
+        has_the_same_times(given.passage(topic).text, supplied)
+      }
+    }
   }
 
   // All that was entered has a paragraph.

@@ -70,6 +70,10 @@ pub fn find(text: Str, language: Language, known: Lexicon) -> List<Mention> {
   found
 }
 
+pub fn find_times(text: Str, language: Language, known: Lexicon) -> List<Mention> {
+  find(text, language, known).filter(mention => mention.meanings is [:time(_, _)])
+}
+
 type Reader { text: Str, words: List<Word>, language: Language, known: read Lexicon }
 
 fn Reader.mention(self, at: Size, matched: Match) -> Mention {
