@@ -46,6 +46,7 @@ These are CSV files in UTF-8. Those in tables/ are samples, so have a translator
 
 **Checked at every publication**
 - Each finished paragraph states the same dates, numbers and places as its partner. It's proved that this check can't be skipped. Finding them in the text is only tested, and NOTES.md says what it can't find.
+- Each passage gives the same times in both languages, whenever it was reviewed and whatever its template says. It's proved that this check can't be skipped either. Reading the times is only tested, with each spelling against every other, and beside dates and names.
 
 **Only tested**
 - Reading the facts and the tables, filling the templates, and the screen.

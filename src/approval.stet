@@ -52,15 +52,6 @@ pub fn approve(given: Draft, supplied: Tables) -> Approved? {
     every paragraph in approved.paragraphs { is_in_agreement(paragraph.text, supplied) }
   }
 
-  // Each passage gives the same times in both languages, whenever it was reviewed.
-  claim if result is not none {
-    every topic: Topic {
-      if given.has_entry(:passage(topic)) {
-        has_the_same_times(given.passage(topic).text, supplied)
-      }
-    }
-  }
-
   // All that was entered has a paragraph.
   claim if result is some(approved) {
     every field in Field.list() {
@@ -70,7 +61,24 @@ pub fn approve(given: Draft, supplied: Tables) -> Approved? {
     }
   }
 
+  // Each passage gives the same times in both languages, whenever it was reviewed.
+  claim if result is not none {
+    every topic: Topic {
+      if given.has_entry(:passage(topic)) {
+        has_the_same_times(given.passage(topic).text, supplied)
+      }
+    }
+  }
+
   if not problems(given, supplied).is_empty() { return none }
+  prove every paragraph in compose.paragraphs(given, supplied) {
+    paragraph_problem(paragraph, given, supplied) is none
+  }
+
+  prove every topic: Topic {
+    omission(given, :passage(topic), compose.paragraphs(given, supplied)) is none
+  }
+
   Approved { paragraphs: compose.paragraphs(given, supplied) }
 }
 
@@ -83,7 +91,7 @@ pub fn problems(given: Draft, supplied: Tables) -> List<Problem> {
   Fact.all.filter_map(fact => fact_problem(given, fact, supplied))
     + Topic.all.filter_map(topic => passage_problem(given, topic))
     + Field.list().filter_map(field => omission(given, field, paragraphs))
-    + paragraphs.filter_map(paragraph => paragraph_problem(paragraph, supplied))
+    + paragraphs.filter_map(paragraph => paragraph_problem(paragraph, given, supplied))
 }
 
 fn fact_problem(given: Draft, fact: Fact, supplied: Tables) -> Problem? {
@@ -102,9 +110,26 @@ fn omission(given: Draft, field: Field, paragraphs: [Paragraph]) -> Problem? {
 }
 
 // This reads the finished text, so it covers the templates' own wording as well as free text.
-fn paragraph_problem(paragraph: Paragraph, supplied: Tables) -> Problem? {
+fn paragraph_problem(paragraph: Paragraph, given: Draft, supplied: Tables) -> Problem? {
+  claim if result is none { is_in_agreement(paragraph.text, supplied) }
+  claim if result is none {
+    every topic: Topic {
+      if paragraph.fields.has(:passage(topic)) {
+        has_the_same_times(given.passage(topic).text, supplied)
+      }
+    }
+  }
+
   mismatches = mentions.mismatches(paragraph.text, supplied.lexicon)
   if not mismatches.is_empty() { return :mismatch(paragraph, mismatches) }
+
+  // The rest of a paragraph can give both 9am and 9pm, which would hide a passage's difference.
+  for topic in Topic.all {
+    if not paragraph.fields.has(:passage(topic)) { continue }
+    times = mentions.time_mismatches(given.passage(topic).text, supplied.lexicon)
+    if not times.is_empty() { return :mismatch(paragraph, times) }
+  }
+
   if Language.all.any(language => has_control_character(paragraph.text.side(language))) {
     return :control_character(paragraph)
   }

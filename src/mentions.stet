@@ -26,8 +26,21 @@ pub fn mismatches(pair: Pair, known: Lexicon) -> List<Mismatch> {
   claim result.is_empty()
     == are_the_same(find(pair.welsh, :welsh, known), find(pair.english, :english, known))
 
-  welsh = find(pair.welsh, :welsh, known)
-  english = find(pair.english, :english, known)
+  differences(find(pair.welsh, :welsh, known), find(pair.english, :english, known))
+}
+
+pub fn time_mismatches(pair: Pair, known: Lexicon) -> List<Mismatch> {
+  claim result.is_empty() == are_the_same(
+    find_times(pair.welsh, :welsh, known),
+    find_times(pair.english, :english, known),
+  )
+
+  differences(find_times(pair.welsh, :welsh, known), find_times(pair.english, :english, known))
+}
+
+fn differences(welsh: [Mention], english: [Mention]) -> List<Mismatch> {
+  claim result.is_empty() == are_the_same(welsh, english)
+
   unmatched(welsh, english).map(mention => Mismatch { only_in: :welsh, text: mention.text })
     + unmatched(english, welsh).map(mention => Mismatch { only_in: :english, text: mention.text })
 }
