@@ -18,6 +18,7 @@ pub type Problem =
 pub check Approved { paragraphs: List<Paragraph> }
 
 pub spec fn is_in_agreement(text: Pair, supplied: Tables) -> Bool {
+  opaque
   mentions.are_the_same(
     mentions.find(text.welsh, :welsh, supplied.lexicon),
     mentions.find(text.english, :english, supplied.lexicon),
@@ -25,9 +26,10 @@ pub spec fn is_in_agreement(text: Pair, supplied: Tables) -> Bool {
 }
 
 pub spec fn has_the_same_times(text: Pair, supplied: Tables) -> Bool {
+  opaque
   mentions.are_the_same(
-    mentions.find_times(text.welsh, :welsh, supplied.lexicon),
-    mentions.find_times(text.english, :english, supplied.lexicon),
+    mentions.times(mentions.find(text.welsh, :welsh, supplied.lexicon)),
+    mentions.times(mentions.find(text.english, :english, supplied.lexicon)),
   )
 }
 
@@ -61,11 +63,12 @@ pub fn approve(given: Draft, supplied: Tables) -> Approved? {
     }
   }
 
-  // Each passage gives the same times in both languages, whenever it was reviewed.
+  // So does each passage by itself, times included, whenever it was reviewed.
   claim if result is not none {
     every topic: Topic {
       if given.has_entry(:passage(topic)) {
-        has_the_same_times(given.passage(topic).text, supplied)
+        is_in_agreement(given.passage(topic).text, supplied)
+          and has_the_same_times(given.passage(topic).text, supplied)
       }
     }
   }
@@ -75,9 +78,11 @@ pub fn approve(given: Draft, supplied: Tables) -> Approved? {
     paragraph_problem(paragraph, given, supplied) is none
   }
 
-  prove every topic: Topic {
-    omission(given, :passage(topic), compose.paragraphs(given, supplied)) is none
+  prove every field in Field.list() {
+    omission(given, field, compose.paragraphs(given, supplied)) is none
   }
+
+  prove every topic: Topic { Field.list().has(:passage(topic)) }
 
   Approved { paragraphs: compose.paragraphs(given, supplied) }
 }
@@ -115,7 +120,8 @@ fn paragraph_problem(paragraph: Paragraph, given: Draft, supplied: Tables) -> Pr
   claim if result is none {
     every topic: Topic {
       if paragraph.fields.has(:passage(topic)) {
-        has_the_same_times(given.passage(topic).text, supplied)
+        is_in_agreement(given.passage(topic).text, supplied)
+          and has_the_same_times(given.passage(topic).text, supplied)
       }
     }
   }
@@ -123,11 +129,11 @@ fn paragraph_problem(paragraph: Paragraph, given: Draft, supplied: Tables) -> Pr
   mismatches = mentions.mismatches(paragraph.text, supplied.lexicon)
   if not mismatches.is_empty() { return :mismatch(paragraph, mismatches) }
 
-  // The rest of a paragraph can give both 9am and 9pm, which would hide a passage's difference.
+  // The rest of a paragraph can state what a passage lacks, which would hide the difference.
   for topic in Topic.all {
     if not paragraph.fields.has(:passage(topic)) { continue }
-    times = mentions.time_mismatches(given.passage(topic).text, supplied.lexicon)
-    if not times.is_empty() { return :mismatch(paragraph, times) }
+    own = mentions.mismatches(given.passage(topic).text, supplied.lexicon)
+    if not own.is_empty() { return :mismatch(paragraph, own) }
   }
 
   if Language.all.any(language => has_control_character(paragraph.text.side(language))) {

@@ -64,6 +64,35 @@ test "a template's times don't cover for a passage's" {
   expect complaints(given, supplied) == []
 }
 
+test "a template's dates, numbers and places don't cover for a passage's" {
+  topic = each(Topic.all)
+  (welsh, english) = each(("12", "21"), ("5 Mai", "6 May"), ("Bangor", "Mold"), ("Llun", "Friday"))
+  var files = sheets()
+  files[:templates] = files.get_or_insert(:templates, "")
+    .replace("\{{topic.name}}", "\{{topic.name}} ({welsh}; {english})")
+  supplied = tables.parse(files)
+
+  var given = sample_draft()
+  given.passage(topic) = reviewed("Gweler {welsh}.", "See {english}.")
+  complaint = "{topic.title}: only the Welsh has '{welsh}'; only the English has '{english}'"
+  expect complaints(given, supplied) == [complaint]
+  expect translator.list(given, supplied).contains(complaint)
+
+  given.passage(topic) = reviewed("Gweler {english}.", "See {english}.")
+  expect complaints(given, supplied) == []
+}
+
+test "a place that's listed after a review is compared too" {
+  var files = sheets()
+  files.get_or_insert(:templates, "").add(`Note,Corwen: {other},Corwen: {other}`)
+  files[:templates] = files.get_or_insert(:templates, "").replace(`{other},{other}`, "Note,Nodyn")
+  given = Draft { ..sample_draft(), other: reviewed("Dim bysiau.", "No buses to Corwen.") }
+  expect complaints(given, tables.parse(files)) == []
+
+  files.get_or_insert(:places, "").add("Corwen,Corwen\n")
+  expect complaints(given, tables.parse(files)) == ["Note: only the English has 'Corwen'"]
+}
+
 test "an entry can't be dropped along with a paragraph that isn't used" {
   var files = sheets()
   files[:templates] = files.get_or_insert(:templates, "").replace(`{phone}`, `{phone} {other}`)

@@ -14,8 +14,12 @@ pub type Meaning =
   | weekday(Int)
   | place(Pair)
 
+pub spec fn is_name(meaning: Meaning) -> Bool { meaning is :month(_) | :weekday(_) | :place(_) }
+
 // One spelling can have several meanings. Borth is a place, and it's also Porth after a trigger.
 type Spelling { plain: List<Meaning> = [], mutated: List<Meaning> = [], needs_capital: Bool = true }
+  claim every meaning in @plain { is_name(meaning) }
+  claim every meaning in @mutated { is_name(meaning) }
 
 pub type Lexicon {
   // The first words of a longer name are here too, with no meanings, so a search knows to go on.
@@ -46,6 +50,8 @@ pub fn Lexicon.new(places: [Pair], rules: Grammar) -> Lexicon {
 }
 
 fn Lexicon.add(edit self, name: Pair, meaning: Meaning, rules: Grammar) {
+  proved require is_name(meaning)
+
   for language in Language.all {
     @add_spelling(name.side(language), meaning, is_mutated: false)
   }
@@ -54,6 +60,8 @@ fn Lexicon.add(edit self, name: Pair, meaning: Meaning, rules: Grammar) {
 }
 
 fn Lexicon.add_spelling(edit self, name: Str, meaning: Meaning, is_mutated: Bool) {
+  proved require is_name(meaning)
+
   parts = words.split(words.tidy(name))
   @add_words(parts, meaning, is_mutated)
 
@@ -66,6 +74,8 @@ fn Lexicon.add_spelling(edit self, name: Str, meaning: Meaning, is_mutated: Bool
 }
 
 fn Lexicon.add_words(edit self, parts: [Word], meaning: Meaning, is_mutated: Bool) {
+  proved require is_name(meaning)
+
   var key = ""
   for index, word in parts {
     extend_key(edit key, word)
@@ -93,6 +103,10 @@ fn has_capital(parts: [Word]) -> Bool {
 //
 // A name is known in either language wherever it is, so a person called May can be in both texts.
 pub fn Lexicon.match_at(self, text: [Word], start: Size, language: Language) -> Match? {
+  claim if result is some(name) {
+    every meaning in name.meanings { is_name(meaning) }
+  }
+
   may_be_mutated = language is :welsh and start > 0 and @mutating_words.has(text[start - 1].key)
   var key = "", longest: Match? = none
   for index in start..text.size {

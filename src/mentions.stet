@@ -22,20 +22,23 @@ pub spec fn are_the_same(welsh: [Mention], english: [Mention]) -> Bool {
     and (every mention in english { is_among(mention, welsh) })
 }
 
+pub spec fn times(found: [Mention]) -> List<Mention> {
+  found.filter(mention => mention.meanings is [:time(_, _)])
+}
+
+// Only a name can have several meanings, so a time can't be matched by anything but a time.
+spec fn is_clear(meanings: [Meaning]) -> Bool {
+  meanings.size == 1 or every meaning in meanings { lexicon.is_name(meaning) }
+}
+
 pub fn mismatches(pair: Pair, known: Lexicon) -> List<Mismatch> {
   claim result.is_empty()
     == are_the_same(find(pair.welsh, :welsh, known), find(pair.english, :english, known))
+  claim if result.is_empty() {
+    are_the_same(times(find(pair.welsh, :welsh, known)), times(find(pair.english, :english, known)))
+  }
 
   differences(find(pair.welsh, :welsh, known), find(pair.english, :english, known))
-}
-
-pub fn time_mismatches(pair: Pair, known: Lexicon) -> List<Mismatch> {
-  claim result.is_empty() == are_the_same(
-    find_times(pair.welsh, :welsh, known),
-    find_times(pair.english, :english, known),
-  )
-
-  differences(find_times(pair.welsh, :welsh, known), find_times(pair.english, :english, known))
 }
 
 fn differences(welsh: [Mention], english: [Mention]) -> List<Mismatch> {
@@ -63,10 +66,14 @@ pub fn describe(all: [Mismatch]) -> Text {
 }
 
 pub fn find(text: Str, language: Language, known: Lexicon) -> List<Mention> {
+  claim every mention in result { is_clear(mention.meanings) }
+
   tidied = words.tidy(text)
   reader = Reader { text: tidied, words: words.split(tidied), language, known }
   var found = List<Mention>(), at: Size = 0
   while at < reader.words.size {
+    invariant every mention in found { is_clear(mention.meanings) }
+
     matched = reader.match_at(at) else {
       at += 1
       continue
@@ -83,10 +90,6 @@ pub fn find(text: Str, language: Language, known: Lexicon) -> List<Mention> {
   found
 }
 
-pub fn find_times(text: Str, language: Language, known: Lexicon) -> List<Mention> {
-  find(text, language, known).filter(mention => mention.meanings is [:time(_, _)])
-}
-
 type Reader { text: Str, words: List<Word>, language: Language, known: read Lexicon }
 
 fn Reader.mention(self, at: Size, matched: Match) -> Mention {
@@ -101,20 +104,24 @@ fn Reader.mention(self, at: Size, matched: Match) -> Mention {
 
 // A name mustn't hide a time, so "Junction 9 pm" states both. A road number such as A5 isn't one.
 fn Reader.times_in_name(self, start: Size, name: Match) -> List<Mention> {
-  var times = List<Mention>()
+  claim every mention in result { mention.meanings is [:time(_, _)] }
+
+  var found = List<Mention>()
   for at in start..name.end {
     if @words[at].starts_with_figure() and @time(at) is some(time) {
-      times.push(@mention(at, time))
+      found.push(@mention(at, time))
     }
   }
 
-  times
+  found
 }
 
 fn Reader.gap_before(self, at: Size) -> Str { @text[@words[at - 1].end..@words[at].start] }
 
 // A day and its month are one mention, so "5 May to 6 June" doesn't pass for "6 May to 5 June".
 fn Reader.match_at(self, at: Size) -> Match? {
+  claim if result is some(matched) { is_clear(matched.meanings) }
+
   @day_then_month(at)
     else @month_then_day(at)
     else @known.match_at(@words, at, @language)
