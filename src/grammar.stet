@@ -42,7 +42,23 @@ fn Exception.rank(self) -> (Int, Bool) { (@name.size, @after is not none) }
 // The letter in a road number such as B4366 is part of the number.
 fn is_code(word: Str) -> Bool { word.bytes.any(byte => byte.is_digit()) }
 
+// Whether `written` is `name` with its first letter replaced as its row in `changes` says, in the
+// same capitals. A name that has no row is left alone, and so is a road number.
+pub spec fn follows_row(written: Str, name: Str, changes: Map<Text, Text>) -> Bool {
+  size = letters.first_size(name)
+  letter = name.slice(0, size) else return false
+  rest = name.slice(size, name.size) else return false
+  first_word = name.slice(0, name.find_or_end(' ')) else return false
+  row = changes.get(unicode.lowered(letter)) else return written == name
+  if any byte in first_word.bytes { '0' <= byte <= '9' } { return written == name }
+  if row == "" { return letters.is_cased_like(written, rest, letter) }
+  written.ends_with(rest)
+    and letters.is_cased_like(written.bytes[..written.size - rest.size], row, first_word)
+}
+
 pub fn change_first_letter(name: Str, changes: Map<Text, Text>) -> Text {
+  claim follows_row(result, name, changes)
+
   // A pair changes only by a row for the whole pair, so ll never follows the row for l.
   claim if letters.starts_with_pair(name) and not changes.has(unicode.lower(name[..2])) {
     result == name
@@ -68,6 +84,15 @@ pub fn Grammar.mutate(self, word: Str, name: Str) -> Text {
   // Whatever the letter tables say, a name with an exception is written as an exception says.
   claim if @triggers.has(word) and @exceptions.any(listed => listed.covers(word, name)) {
     any listed in @exceptions { listed.covers(word, name) and result == listed.apply(name) }
+  }
+
+  // Any other name changes by the table of the mutation that this word causes.
+  claim if @triggers.get(word) is some(cause)
+      and not @exceptions.any(listed => listed.covers(word, name)) {
+    match cause.mutation {
+      none => result == name
+      some(kind) => @mutations.get(kind) is some(changes) and follows_row(result, name, changes)
+    }
   }
 
   trigger = @triggers.get(word) else return name

@@ -36,6 +36,25 @@ test "the sample tables give the forms in a Welsh grammar" {
   }
 }
 
+// Every letter of the alphabet, and what a Welsh grammar makes of it: soft, nasal and aspirate.
+const alphabet = "a, b f m b, c g ngh ch, ch, d dd n d, dd, e, f, ff, g - ng g, ng, h, i, j, l, "
+  + "ll l ll ll, m f m m, n, o, p b mh ph, ph, r, rh r rh rh, s, t d nh th, th, u, w, y"
+
+test "each letter of the alphabet changes as a Welsh grammar says, and no other does" {
+  rules = sample_tables().grammar
+  for row in alphabet.split(',') {
+    forms = row.words().list()
+    for index, word in ["i", "yn", "a"] {
+      changed = if forms.size == 1 { forms[0] } else { forms[index + 1].trim_prefix("-") }
+      (name, expected) = ("{forms[0]}wm", "{changed}wm")
+      expect rules.mutate(word, name) == expected
+      expect rules.mutate(word, name.upper_ascii()) == expected.upper_ascii()
+      expect rules.mutate(word, name[..1].upper_ascii() + name[1..])
+        == expected[..1].upper_ascii() + expected[1..]
+    }
+  }
+}
+
 test "a translator can add a mutation that spares ll and rh" {
   var files = sheets()
   files.get_or_insert(:mutations, "").add("Limited,C,G\n,,\n")
