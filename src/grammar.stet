@@ -22,7 +22,45 @@ pub data Grammar {
 
 pub fn word_key(word: Str) -> Text { unicode.lower(word).replace("’", "'") }
 
+// Whether an exception is for this trigger, and for this name or its first whole words.
+pub spec fn fits(listed: Exception, word: Str, name: Str) -> Bool {
+  size = listed.name.size
+  (listed.after is none or listed.after == some(word))
+    and (size == name.size or (size < name.size and name[size] == ' '))
+    and unicode.folded(name.bytes[..size]) == unicode.folded(listed.name)
+}
+
+pub spec fn beats(one: Exception, other: Exception) -> Bool {
+  one.name.size > other.name.size
+    or (one.name.size == other.name.size and one.after is not none and other.after is none)
+}
+
+// Whether `written` is `name` with the words that `listed` names in the form that it gives.
+pub spec fn obeys(written: Str, name: Str, listed: Exception) -> Bool {
+  form = listed.becomes else return written == name
+  listed.name.size <= name.size and written == form + name.bytes[listed.name.size..]
+}
+
+// Whether `written` is what the tables make of `name` after `word`.
+pub spec fn is_mutated(written: Str, name: Str, word: Str, rules: Grammar) -> Bool {
+  trigger = rules.triggers.get(word) else return written == name
+
+  // Whatever the letter tables say, an exception decides: the best of those that fit.
+  if any listed in rules.exceptions { fits(listed, word, name) } {
+    return any best in rules.exceptions {
+      fits(best, word, name)
+        and obeys(written, name, best)
+        and every other in rules.exceptions { not (fits(other, word, name) and beats(other, best)) }
+    }
+  }
+
+  mutation = trigger.mutation else return written == name
+  rules.mutations.get(mutation) is some(changes) and follows_row(written, name, changes)
+}
+
 fn Exception.covers(self, word: Str, name: Str) -> Bool {
+  claim result == fits(self, word, name)
+
   if @after is some(only) and only != word { return false }
   @begins(name)
 }
@@ -33,6 +71,8 @@ fn Exception.begins(self, name: Str) -> Bool {
 }
 
 fn Exception.apply(self, name: Str) -> Text {
+  claim obeys(result, name, self)
+
   if @becomes is some(form) { form + name[@name.size..] } else { name }
 }
 
@@ -79,20 +119,12 @@ pub fn change_first_letter(name: Str, changes: Map<Text, Text>) -> Text {
 
 // Returns `name` as it's written after `word`, which is a `word_key`.
 pub fn Grammar.mutate(self, word: Str, name: Str) -> Text {
-  claim if not @triggers.has(word) { result == name }
+  claim is_mutated(result, name, word, self)
 
-  // Whatever the letter tables say, a name with an exception is written as an exception says.
-  claim if @triggers.has(word) and @exceptions.any(listed => listed.covers(word, name)) {
-    any listed in @exceptions { listed.covers(word, name) and result == listed.apply(name) }
-  }
-
-  // Any other name changes by the table of the mutation that this word causes.
-  claim if @triggers.get(word) is some(cause)
-      and not @exceptions.any(listed => listed.covers(word, name)) {
-    match cause.mutation {
-      none => result == name
-      some(kind) => @mutations.get(kind) is some(changes) and follows_row(result, name, changes)
-    }
+  // A name that's listed as never changing isn't changed, unless another row gives it a form.
+  claim if any listed in @exceptions { listed.name == name and listed.after is none } {
+    result == name
+      or any other in @exceptions { other.name.size == name.size and other.becomes is not none }
   }
 
   trigger = @triggers.get(word) else return name

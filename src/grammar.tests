@@ -68,6 +68,13 @@ test "the most exact exception wins, and only on whole words" {
   expect joined("ger ", "Tesco Bach") == "ger Tesco Bach"
 }
 
+test "the order of the exceptions doesn't matter" {
+  var rules = small_grammar()
+  for last in reverse 1..rules.exceptions.size { rules.exceptions.swap(last, each(0..=last)) }
+  expect rules.mutate("yn", "Tesco Extra") == "Siop Tesco Extra"
+  expect rules.mutate("yn", "Tesco Bach") == "Desco Fach" and rules.mutate("i", "Tesco") == "Tesco"
+}
+
 test "a road number never changes" { expect joined("i ", "B4366") == "i B4366" }
 
 test "a name's article joins the word before it, or loses its capital" {
