@@ -39,6 +39,7 @@ pub fn parse(files: Map<Sheet, Text>) -> Tables {
   each_row<TriggerRow>(files, :triggers, row => add_trigger(edit rules, row))
   each_row<JoinRow>(files, :joins, row => add_join(edit rules, row))
   each_row<ExceptionRow>(files, :exceptions, row => add_exception(edit rules, row))
+  add_other_apostrophes(edit rules)
   each_row<PlaceRow>(files, :places, row => add_place(edit listed, row))
   each_row<TemplateRow>(files, :templates, row => templates.push(read_template(row)))
   Tables { grammar: rules, places: listed, templates, lexicon: Lexicon.new(listed.all, rules) }
@@ -130,6 +131,10 @@ fn add_join(edit rules: Grammar, row: JoinRow) {
   }
 }
 
+fn has_exception(rules: Grammar, name: Str, after: Text?) -> Bool {
+  rules.exceptions.any(other => other.after == after and unicode.equals_no_case(other.name, name))
+}
+
 fn add_exception(edit rules: Grammar, row: ExceptionRow) {
   name = read_name(row.name)
   after = row.after.map(word => grammar.word_key(word))
@@ -137,17 +142,23 @@ fn add_exception(edit rules: Grammar, row: ExceptionRow) {
     fail BadRow { message: "'{word}' isn't in {Sheet.triggers.file_name()}" }
   }
 
-  if rules.exceptions.any(
-    other => other.after == after and unicode.equals_no_case(other.name, name)
-  ) {
-    fail BadRow { message: "'{name}' is listed twice" }
-  }
-
+  if has_exception(rules, name, after) { fail BadRow { message: "'{name}' is listed twice" } }
   rules.exceptions.push(Exception {
     name,
     after,
     becomes: row.becomes.map(form => read_other_name(form, name)),
   })
+}
+
+// A spreadsheet may curl the apostrophe in one table and not in another.
+fn add_other_apostrophes(edit rules: Grammar) {
+  for listed in copy rules.exceptions {
+    for name in [listed.name.replace("’", "'"), listed.name.replace("'", "’")] {
+      if name != listed.name and not has_exception(rules, name, listed.after) {
+        rules.exceptions.push(Exception { ..listed, name })
+      }
+    }
+  }
 }
 
 fn add_place(edit listed: Places, row: PlaceRow) {

@@ -69,6 +69,18 @@ test "an exception can name a trigger and a form" {
   expect phrase(given, "yn", "Bangor") == "ym Mangor"
 }
 
+test "an exception holds whichever apostrophe the name is listed with" {
+  given = tables_with(:exceptions, each("Pen'r Allt,,\n", "Pen’r Allt,,\n"))
+  name = each("Pen'r Allt", "Pen’r Allt Isaf")
+  expect phrase(given, "i", name) == "i {name}"
+}
+
+test "each apostrophe can still have an exception of its own" {
+  given = tables_with(:exceptions, "Pen'r Allt,,\nPen’r Allt,,Penrallt\n")
+  expect phrase(given, "i", "Pen'r Allt") == "i Pen'r Allt"
+  expect phrase(given, "i", "Pen’r Allt") == "i Penrallt"
+}
+
 test "a place is found by either name, or by both if it shares one" {
   listed = tables_with(:places, "Mold,Yr Wyddgrug\n").places
   mold = Pair { welsh: "Yr Wyddgrug", english: "Mold" }
