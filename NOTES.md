@@ -37,6 +37,7 @@
 
 **Templates and tables**
 - A paragraph is left out if one of its fields is blank and optional, and is repeated for each diversion.
+- Only a template's own word is a trigger. A name that comes straight after another field is written just as it's listed.
 - In a list of places, only the first and the one after "a" can change their letters. A road number such as B4366 never does.
 - If several exceptions fit, the longest name wins, and then the one for that very trigger. An exception fits in any capitals, and whether a name's apostrophes are all straight or all curly.
 - The form won't start if a table has a bad row, such as a name with a comma, or a pair of names whose numbers differ.

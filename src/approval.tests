@@ -138,8 +138,7 @@ test "each listed place is recognized after each trigger" {
   supplied = sample_tables()
   for place in supplied.places.all {
     for word, _ in supplied.grammar.triggers {
-      var welsh = "{word} "
-      supplied.grammar.append(edit welsh, place.welsh)
+      welsh = supplied.grammar.phrase("{word} ", place.welsh)
       expect mentions.find(welsh, :welsh, supplied.lexicon) is [only]
         and only.meanings.has(:place(place))
     }

@@ -44,6 +44,13 @@ test "fields can come in another order, and a paragraph begins with a capital" {
   expect lines(sample_draft(), :welsh, supplied).last() == "Dydd Gwener 9 Ebrill 2027: Bangor"
 }
 
+test "the last word of an entry isn't a trigger for the field after it" {
+  supplied = tables_with(:templates, `Short,{reference} {town},{reference} {town}`)
+  (reference, town) = each(("T1/A", "Abergele"), ("T1/A", "Tywyn"), ("14 yn", "Bangor"))
+  expect lines(Draft { ..sample_draft(), reference, town }, :welsh, supplied).last()
+    == "{reference} {town}"
+}
+
 test "braces in free text aren't fields" {
   var given = sample_draft()
   given.reason.write(:english, ` {town} `)

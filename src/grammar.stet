@@ -151,18 +151,19 @@ pub fn is_word_char(char: Char) -> Bool {
   unicode.is_letter(char) or char.is_digit() or char is '\'' | '’'
 }
 
-// Adds a name to a Welsh sentence, and changes it and the word before it as the tables say.
-pub fn Grammar.append(self, edit sentence: Text, name: Str) {
-  (so_far, gap) = unicode.split_suffix_where(sentence, char => char.is_space())
+// Returns some Welsh and then a name, with the name and the word before it changed as the tables
+// say.
+pub fn Grammar.phrase(self, lead: Str, name: Str) -> Text {
+  (so_far, gap) = unicode.split_suffix_where(lead, char => char.is_space())
   (start, word) = unicode.split_suffix_where(so_far, char => is_word_char(char))
   is_mid_sentence = not word.is_empty() or start.ends_with(",")
-  if gap.is_empty() or not is_mid_sentence { return sentence.add(name) }
-  (new_word, new_name) = @phrase(word, name)
-  sentence = "{start}{new_word}{gap}{new_name}"
+  if gap.is_empty() or not is_mid_sentence { return lead + name }
+  (new_word, new_name) = @together(word, name)
+  "{start}{new_word}{gap}{new_name}"
 }
 
 // Returns the word and the name as they're written together.
-fn Grammar.phrase(self, word: Str, name: Str) -> (Text, Text) {
+fn Grammar.together(self, word: Str, name: Str) -> (Text, Text) {
   key = word_key(word)
   var written = @mutate(key, name)
   if after_article(written) is some(rest) {

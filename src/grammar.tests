@@ -22,11 +22,7 @@ fn small_grammar() -> Grammar {
   }
 }
 
-fn joined(start: Str, name: Str) -> Text {
-  var sentence = copy start
-  small_grammar().append(edit sentence, name)
-  sentence
-}
+fn joined(start: Str, name: Str) -> Text { small_grammar().phrase(start, name) }
 
 test "a name changes only straight after a trigger" {
   expect joined("ewch i ", "Caernarfon") == "ewch i Gaernarfon"

@@ -1,10 +1,6 @@
 import ./samples { sample_tables, sheets, tables_with }
 
-fn phrase(given: Tables, word: Str, name: Str) -> Text {
-  var sentence = "{word} "
-  given.grammar.append(edit sentence, name)
-  sentence
-}
+fn phrase(given: Tables, word: Str, name: Str) -> Text { given.grammar.phrase("{word} ", name) }
 
 fn complaint(sheet: Sheet, rows: Str) -> Text {
   _ = tables_with(sheet, rows) catch e { return e.message }

@@ -6,22 +6,29 @@ import ./facts { Value }
 import ./grammar { Grammar }
 import ./letters
 
-pub type Piece = words(Text) | field(Field)
+// A field, and the template's own words that lead up to it.
+pub data Slot { lead: Text, field: Field }
 
-pub type Template { pub readonly name: Text, welsh: List<Piece>, english: List<Piece> }
+pub data Wording { slots: List<Slot>, ending: Text }
+
+pub type Template {
+  pub readonly name: Text,
+  pub readonly welsh: Wording,
+  pub readonly english: Wording,
+}
   // Neither language has a field that the other lacks.
-  claim every piece in @welsh {
-    if piece is :field(_) { @english.has(piece) }
-  }
-  claim every piece in @english {
-    if piece is :field(_) { @welsh.has(piece) }
-  }
+  claim every slot in @welsh.slots { asks_for(@english, slot.field) }
+  claim every slot in @english.slots { asks_for(@welsh, slot.field) }
+
+pub spec fn asks_for(wording: Wording, field: Field) -> Bool {
+  any slot in wording.slots { slot.field == field }
+}
 
 pub type BadTemplate = blank | stray_brace | unknown_field(Text) | different_fields
 
-pub fn Template.parse(name: Str, wording: Pair) -> Template {
-  welsh = parse_pieces(wording.welsh)
-  english = parse_pieces(wording.english)
+pub fn Template.parse(name: Str, written: Pair) -> Template {
+  welsh = parse_wording(written.welsh)
+  english = parse_wording(written.english)
   if not has_fields_of(welsh, english) or not has_fields_of(english, welsh) {
     fail BadTemplate.different_fields
   }
@@ -29,27 +36,25 @@ pub fn Template.parse(name: Str, wording: Pair) -> Template {
   Template { name, welsh, english }
 }
 
-fn has_fields_of(pieces: [Piece], other: [Piece]) -> Bool {
-  other.all(piece => piece is :words(_) or pieces.has(piece))
+fn has_fields_of(wording: Wording, other: Wording) -> Bool {
+  other.slots.all(theirs => wording.slots.any(ours => ours.field == theirs.field))
 }
 
-fn parse_pieces(wording: Str) -> List<Piece> {
-  if is_blank(wording) { fail BadTemplate.blank }
-  var pieces = List<Piece>(), rest: Str = wording
+fn parse_wording(written: Str) -> Wording {
+  if is_blank(written) { fail BadTemplate.blank }
+  var slots = List<Slot>(), rest: Str = written
   loop {
     (words, after_brace) = rest.cut('{')
     if words.has('}') { fail BadTemplate.stray_brace }
-    pieces.push(:words(words))
-    opened = after_brace else return pieces
+    opened = after_brace else return Wording { slots, ending: words }
     (name, some(after_field)) = opened.cut('}') else fail BadTemplate.stray_brace
-    pieces.push(:field(Field.named(name) else fail BadTemplate.unknown_field(name)))
+    field = Field.named(name) else fail BadTemplate.unknown_field(name)
+    slots.push(Slot { lead: words, field })
     rest = after_field
   }
 }
 
-pub fn Template.fields(self) -> Set<Field> {
-  Set.of(@english.filter_map(piece => if piece is :field(field) { field } else { none }))
-}
+pub fn Template.fields(self) -> Set<Field> { Set.of(@english.slots.map(slot => slot.field)) }
 
 // Writes both languages from the same values. There has to be one for each of the fields.
 pub fn Template.fill(self, values: Map<Field, Value>, rules: Grammar) -> Pair {
@@ -61,45 +66,44 @@ pub fn Template.fill(self, values: Map<Field, Value>, rules: Grammar) -> Pair {
 
 const last_in_list = Pair { welsh: " a ", english: " and " }
 
-fn write(pieces: [Piece], language: Language, values: Map<Field, Value>, rules: Grammar) -> Text {
+// Each value is written with its own lead alone, so it can't change the entry before it.
+fn write(wording: Wording, language: Language, values: Map<Field, Value>, rules: Grammar) -> Text {
   var text = ""
-  for piece in pieces {
-    match piece {
-      :words(words) => text.add(words)
-      :field(field) => {
-        add_value(
-          edit text,
-          values.get(field) else panic("each field has a value"),
-          language,
-          rules,
-        )
-      }
-    }
+  for index, slot in wording.slots {
+    value = values.get(slot.field) else panic("each field has a value")
+    lead: Str? = if index == 0 and slot.lead.is_empty() { none } else { slot.lead[..] }
+    text.add(with_value(lead, value, language, rules))
+  }
+
+  text + wording.ending
+}
+
+// There's no lead at the very start of a paragraph.
+fn with_value(lead: Str?, value: Value, language: Language, rules: Grammar) -> Text {
+  match value {
+    :verbatim(pair) => (lead else "") + pair.side(language)
+    :time(at) => (lead else "") + calendar.time_text(at)
+    :date(date) => with_name(lead, calendar.date_text(date, language), language, rules)
+    :places(places) => with_places(lead, places, language, rules)
+  }
+}
+
+fn with_places(lead: Str?, places: [Pair], language: Language, rules: Grammar) -> Text {
+  var text = ""
+  for index, place in places {
+    separator: Str = if index + 1 < places.size { ", " } else { last_in_list.side(language) }
+    before = if index == 0 { lead } else { some(separator) }
+    text.add(with_name(before, place.side(language), language, rules))
   }
 
   text
 }
 
-fn add_value(edit text: Text, value: Value, language: Language, rules: Grammar) {
-  match value {
-    :verbatim(pair) => text.add(pair.side(language))
-    :time(at) => text.add(calendar.time_text(at))
-    :date(date) => add_name(edit text, calendar.date_text(date, language), language, rules)
-    :places(places) => for index, place in places {
-      if index > 0 {
-        text.add(if index + 1 < places.size { ", " } else { last_in_list.side(language) })
-      }
-
-      add_name(edit text, place.side(language), language, rules)
-    }
-  }
-}
-
-fn add_name(edit text: Text, name: Str, language: Language, rules: Grammar) {
-  if text.is_empty() { return text.add(letters.capitalized(name)) }
+fn with_name(lead: Str?, name: Str, language: Language, rules: Grammar) -> Text {
+  words = lead else return letters.capitalized(name)
   match language {
-    :welsh => rules.append(edit text, name)
-    :english => text.add(name)
+    :welsh => rules.phrase(words, name)
+    :english => words + name
   }
 }
 
