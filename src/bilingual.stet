@@ -25,4 +25,9 @@ pub fn Pair.side(self, language: Language) -> edit Text {
   }
 }
 
+// Other claims name a language's text by `side`, as the code does.
+pub proof fn each_language_has_its_own_side(pair: Pair) {
+  claim pair.side(:welsh) == pair.welsh and pair.side(:english) == pair.english
+}
+
 pub fn is_blank(text: Str) -> Bool { unicode.trim(text).is_empty() }

@@ -28,7 +28,16 @@ pub fn Field.list() -> List<Field> {
   Fact.all.map(fact => Field.fact(fact)) + Topic.all.map(topic => Field.passage(topic))
 }
 
+pub spec fn Field.name(self) -> Str {
+  match self {
+    :fact(fact) => fact.name
+    :passage(topic) => topic.name
+  }
+}
+
 pub fn Field.named(name: Str) -> Field? {
+  claim if result is some(field) { field.name() == name }
+
   if Fact.from_name(name) is some(fact) { :fact(fact) } else { :passage(try Topic.from_name(name)) }
 }
 

@@ -162,11 +162,24 @@ fn add_other_apostrophes(edit rules: Grammar) {
 }
 
 fn add_place(edit listed: Places, row: PlaceRow) {
+  // Each language's name is that of its own column.
+  claim every place in listed.all {
+    (old listed).all.has(place)
+      or (place.welsh == unicode.words(row.welsh).join(" ")
+        and place.english == unicode.words(row.english).join(" "))
+  }
+
   english = read_name(row.english)
   listed.add(Pair { welsh: read_other_name(row.welsh, english), english })
 }
 
 fn read_template(row: TemplateRow) -> Template {
+  // Each language's wording is that of its own column.
+  claim if succeeds {
+    template.source(result.welsh) == row.welsh.lines().join("\n")
+      and template.source(result.english) == row.english.lines().join("\n")
+  }
+
   // A cell of several lines has CR LF between them if it was saved on Windows.
   wording = Pair { welsh: row.welsh.lines().join("\n"), english: row.english.lines().join("\n") }
   Template.parse(row.name, wording) catch e { fail BadRow { message: e.describe() } }

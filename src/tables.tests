@@ -77,6 +77,16 @@ test "each apostrophe can still have an exception of its own" {
   expect phrase(given, "i", "Pen’r Allt") == "i Penrallt"
 }
 
+test "a column is known by its heading, and not by its position" {
+  var files = sheets()
+  files[:places] = "welsh,english\nYr Wyddgrug,Mold\n"
+  files[:templates] = "welsh,name,english\nAr gau,Heading,Closed\n"
+  given = parse(files)
+  expect given.places.all == [Pair { welsh: "Yr Wyddgrug", english: "Mold" }]
+  expect given.templates.map(only => only.fill(Map(), given.grammar))
+    == [Pair { welsh: "Ar gau", english: "Closed" }]
+}
+
 test "a place is found by either name, or by both if it shares one" {
   listed = tables_with(:places, "Mold,Yr Wyddgrug\n").places
   mold = Pair { welsh: "Yr Wyddgrug", english: "Mold" }

@@ -26,7 +26,18 @@ pub spec fn asks_for(wording: Wording, field: Field) -> Bool {
 
 pub type BadTemplate = blank | stray_brace | unknown_field(Text) | different_fields
 
+// A wording as a translator writes it, with each field's name in braces.
+pub spec fn source(wording: Wording) -> [u8] { source_of(wording.slots) + wording.ending }
+
+spec fn source_of(slots: [Slot]) -> [u8] {
+  slots.flat_map(slot => slot.lead + "\{" + slot.field.name() + "}")
+}
+
 pub fn Template.parse(name: Str, written: Pair) -> Template {
+  claim if succeeds {
+    source(result.welsh) == written.welsh and source(result.english) == written.english
+  }
+
   welsh = parse_wording(written.welsh)
   english = parse_wording(written.english)
   if not has_fields_of(welsh, english) or not has_fields_of(english, welsh) {
@@ -41,14 +52,21 @@ fn has_fields_of(wording: Wording, other: Wording) -> Bool {
 }
 
 fn parse_wording(written: Str) -> Wording {
+  claim if succeeds { source(result) == written }
+
   if is_blank(written) { fail BadTemplate.blank }
   var slots = List<Slot>(), rest: Str = written
   loop {
+    invariant source_of(slots) + rest == written
+
     (words, after_brace) = rest.cut('{')
     if words.has('}') { fail BadTemplate.stray_brace }
     opened = after_brace else return Wording { slots, ending: words }
     (name, some(after_field)) = opened.cut('}') else fail BadTemplate.stray_brace
     field = Field.named(name) else fail BadTemplate.unknown_field(name)
+    proof cut_is(rest, '{')
+    proof cut_is(opened, '}')
+    prove rest == words + "\{" + field.name() + "}" + after_field
     slots.push(Slot { lead: words, field })
     rest = after_field
   }
