@@ -25,7 +25,56 @@ pub type Fault =
 // Only the diversions have more than one value, which is one for each route.
 pub type Entry = unused | filled(List<Value>) | refused(List<Fault>)
 
+// Whether `values` are just what was typed in this fact's own box.
+pub spec fn are_as_typed(values: [Value], given: Draft, fact: Fact, listed: Places) -> Bool {
+  opaque
+  match fact {
+    :reference => values is [value] and is_text(value, given.reference)
+    :streets => values is [value] and is_route(value, unicode.trim(given.streets), listed)
+    :town => values is [value] and is_route(value, unicode.trim(given.town), listed)
+    :start_date =>
+      values is [:date(day)] and calendar.spells_date(unicode.trim(given.start_date), day)
+    :end_date => values is [:date(day)] and calendar.spells_date(unicode.trim(given.end_date), day)
+    :start_time =>
+      values is [:time(at)] and calendar.spells_time(unicode.trim(given.start_time), at)
+    :end_time => values is [:time(at)] and calendar.spells_time(unicode.trim(given.end_time), at)
+    :diversions => are_routes(
+      values,
+      unicode.trim(given.diversions).lines().filter(line => unicode.trim(line) != ""),
+      listed,
+    )
+    :phone => values is [value] and is_text(value, given.phone)
+  }
+}
+
+spec fn is_text(value: Value, typed: Str) -> Bool {
+  value is :verbatim(text) and text.welsh == unicode.trim(typed) and text.english == text.welsh
+}
+
+spec fn are_routes(values: [Value], lines: [Str], listed: Places) -> Bool {
+  values.size == lines.size and every index, line in lines { is_route(values[index], line, listed) }
+}
+
+// Whether the value has a place for each name between the commas, in the same order.
+spec fn is_route(value: Value, line: Str, listed: Places) -> Bool {
+  opaque
+  names = line.split(',').list().map(name => unicode.trim(name)).filter(name => name != "")
+  value is :places(found) and not found.is_empty() and are_named(found, names, listed)
+}
+
+spec fn are_named(found: [Pair], names: [Str], listed: Places) -> Bool {
+  found.size == names.size
+    and every index, name in names { listed.look_up(name) == :found(found[index]) }
+}
+
 pub fn read(given: Draft, fact: Fact, listed: Places) -> Entry {
+  claim if result is :filled(values) { are_as_typed(values, given, fact, listed) }
+
+  // A closure never ends before it starts.
+  claim if fact is :end_date and result is :filled([:date(last)]) {
+    if calendar.parse_date(unicode.trim(given.start_date)) is some(first) { first <= last }
+  }
+
   // Nothing that's required or was typed is passed over.
   claim if result is :unused { not fact.is_required and is_blank(given.fact(fact)) }
 
@@ -68,27 +117,42 @@ fn read_time(typed: Str) -> Entry {
 }
 
 fn names_in(line: Str) -> List<Str> {
-  line.split(',').map(name => unicode.trim(name)).filter(name => not name.is_empty())
+  line.split(',').list().map(name => unicode.trim(name)).filter(name => not name.is_empty())
 }
 
 fn read_places(lines: [Str], listed: Places) -> Entry {
-  var values = List<Value>(), faults = List<Fault>()
-  for line in lines {
-    var found = List<Pair>()
-    names = names_in(line)
-    if names.is_empty() { faults.push(:required) }
-    for name in names {
-      match listed.look_up(name) {
-        :found(place) => found.push(place)
-        :unlisted => faults.push(:unlisted(name))
-        :ambiguous(choices) => faults.push(:ambiguous(choices))
-      }
-    }
+  claim result is not :unused
+  claim if result is :filled(values) { are_routes(values, lines, listed) }
 
-    values.push(:places(found))
+  var values = List<Value>(), faults = List<Fault>()
+  for at, line in lines {
+    invariant if faults.is_empty() { are_routes(values, lines[..at], listed) }
+
+    values.push(read_route(line, listed, edit faults))
   }
 
   if faults.is_empty() { :filled(values) } else { :refused(faults) }
+}
+
+fn read_route(line: Str, listed: Places, edit faults: List<Fault>) -> Value {
+  claim if faults.is_empty() { (old faults).is_empty() and is_route(result, line, listed) }
+
+  var found = List<Pair>()
+  names = names_in(line)
+  if names.is_empty() { faults.push(:required) }
+  for at, name in names {
+    invariant if faults.is_empty() {
+      (old faults).is_empty() and not names.is_empty() and are_named(found, names[..at], listed)
+    }
+
+    match listed.look_up(name) {
+      :found(place) => found.push(place)
+      :unlisted => faults.push(:unlisted(name))
+      :ambiguous(choices) => faults.push(:ambiguous(choices))
+    }
+  }
+
+  :places(found)
 }
 
 pub fn Fault.describe(self) -> Text {

@@ -3,6 +3,17 @@ import unicode
 import ./bilingual { Pair }
 
 pub type Places { pub readonly all: List<Pair> = [], by_name: Map<Text, List<Pair>> = Map() }
+  // The index leads only to a listed place that has that name.
+  claim every key, named in @by_name {
+    every place in named { @all.has(place) and has_name(place, key) }
+  }
+
+pub spec fn has_name(place: Pair, key: Str) -> Bool {
+  opaque
+  name_key(place.welsh) == key
+    or name_key(place.english) == key
+    or name_key(full_name(place)) == key
+}
 
 pub type Lookup = found(Pair) | unlisted | ambiguous(List<Pair>)
 
@@ -26,6 +37,8 @@ pub fn Places.add(edit self, place: Pair) {
 
 // Finds a place by its name in either language, or by its full name.
 pub fn Places.look_up(self, typed: Str) -> Lookup {
+  claim if result is :found(place) { @all.has(place) and has_name(place, name_key(typed)) }
+
   named = @by_name.get(name_key(typed)) else return :unlisted
   if named is [only] { :found(only) } else { :ambiguous(named) }
 }
