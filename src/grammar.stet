@@ -43,6 +43,7 @@ pub spec fn obeys(written: Str, name: Str, listed: Exception) -> Bool {
 
 // Whether `written` is what the tables make of `name` after `word`.
 pub spec fn is_mutated(written: Str, name: Str, word: Str, rules: Grammar) -> Bool {
+  opaque
   trigger = rules.triggers.get(word) else return written == name
 
   // Whatever the letter tables say, an exception decides: the best of those that fit.
@@ -143,6 +144,11 @@ pub fn Grammar.changed_forms(self, name: Str) -> List<Text> {
 
 // Returns the rest of a name that begins with the article, as Y Bala and Yr Wyddgrug do.
 fn after_article(name: Str) -> Str? {
+  claim match article_size(name) {
+    none => result is none
+    some(size) => result is some(rest) and rest == name.bytes[size..]
+  }
+
   (first, rest) = name.cut(' ')
   if first.lower_ascii() is "y" | "yr" { rest } else { none }
 }
@@ -151,11 +157,63 @@ pub fn is_word_char(char: Char) -> Bool {
   unicode.is_letter(char) or char.is_digit() or char is '\'' | '’'
 }
 
+// Returns what's before the last word, that word, and any space after it.
+fn split_last_word(text: Str) -> (Str, Str, Str) {
+  claim result.0 + result.1 + result.2 == text
+
+  (so_far, gap) = unicode.split_suffix_where(text, char => char.is_space())
+  (start, word) = unicode.split_suffix_where(so_far, char => is_word_char(char))
+  (start, word, gap)
+}
+
+// Whether `written` is `lead` and then `name`. If they're in one sentence, the name is as the
+// tables have it after the lead's last word. Only that word can change, and only if the tables list
+// it.
+pub spec fn is_phrase(written: Str, lead: Str, name: Str, rules: Grammar) -> Bool {
+  opaque
+  (start, word, gap) = split_last_word(lead)
+  if gap == "" or (word == "" and not start.ends_with(",")) { return written == lead + name }
+  any new_word: Text {
+    any new_name: Text {
+      written == start + new_word + gap + new_name
+        and is_name_after(new_name, name, word, rules)
+        and (new_word == word or is_joining_word(word_key(word), rules))
+    }
+  }
+}
+
+// An article loses its capital, or else it joins a word that the tables give a form for.
+spec fn is_name_after(written: Str, name: Str, word: Str, rules: Grammar) -> Bool {
+  opaque
+  key = word_key(word)
+  form = rules.mutate(key, name)
+  size = article_size(form) else return written == form
+  if rules.triggers.get(key)?.with_article is none {
+    written == "y" + form.bytes[1..]
+  } else {
+    written == form.bytes[size..]
+  }
+}
+
+spec fn article_size(name: Str) -> Int? {
+  match name.bytes {
+    ['Y' | 'y', ' ', ..] => 2
+    ['Y' | 'y', 'R' | 'r', ' ', ..] => 3
+    else => none
+  }
+}
+
+spec fn is_joining_word(key: Str, rules: Grammar) -> Bool {
+  rules.triggers.get(key)?.with_article is not none
+    or any joined, _ in rules.joins { joined.0 == key }
+}
+
 // Returns some Welsh and then a name, with the name and the word before it changed as the tables
 // say.
 pub fn Grammar.phrase(self, lead: Str, name: Str) -> Text {
-  (so_far, gap) = unicode.split_suffix_where(lead, char => char.is_space())
-  (start, word) = unicode.split_suffix_where(so_far, char => is_word_char(char))
+  claim is_phrase(result, lead, name, self)
+
+  (start, word, gap) = split_last_word(lead)
   is_mid_sentence = not word.is_empty() or start.ends_with(",")
   if gap.is_empty() or not is_mid_sentence { return lead + name }
   (new_word, new_name) = @together(word, name)
@@ -164,6 +222,9 @@ pub fn Grammar.phrase(self, lead: Str, name: Str) -> Text {
 
 // Returns the word and the name as they're written together.
 fn Grammar.together(self, word: Str, name: Str) -> (Text, Text) {
+  claim is_name_after(result.1, name, word, self)
+  claim result.0 == word or is_joining_word(word_key(word), self)
+
   key = word_key(word)
   var written = @mutate(key, name)
   if after_article(written) is some(rest) {
