@@ -58,11 +58,17 @@ pub fn parse_time(typed: Str) -> TimeOfDay? {
 }
 
 pub fn date_text(date: Date, language: Language) -> Text {
+  claim result.ends_with(" {date.day} {months[date.month - 1].side(language)} {date.year}")
+
   weekday = weekdays[date.weekday() - 1].side(language)
   "{weekday} {date.day} {months[date.month - 1].side(language)} {date.year}"
 }
 
-pub fn time_text(at: TimeOfDay) -> Text { "{at.hour.zero_pad(2)}:{at.minute.zero_pad(2)}" }
+pub fn time_text(at: TimeOfDay) -> Text {
+  claim spells_time(result, at)
+
+  "{at.hour.zero_pad(2)}:{at.minute.zero_pad(2)}"
+}
 
 test "a date is read with its day first, and written in both languages" {
   date = parse_date(each("5/4/2027", "05/04/2027", "2027-04-05")) else panic("that's a date")

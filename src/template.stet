@@ -74,8 +74,78 @@ fn parse_wording(written: Str) -> Wording {
 
 pub fn Template.fields(self) -> Set<Field> { Set.of(@english.slots.map(slot => slot.field)) }
 
+// A wording with each field replaced by that field's own value.
+pub spec fn filled(
+  wording: Wording,
+  language: Language,
+  values: Map<Field, Value>,
+  rules: Grammar,
+) -> [u8] {
+  opaque
+  filled_up_to(wording.slots.size, wording.slots, language, values, rules) + wording.ending
+}
+
+spec fn filled_up_to(
+  count: Int,
+  slots: [Slot],
+  language: Language,
+  values: Map<Field, Value>,
+  rules: Grammar,
+) -> [u8] {
+  decreases count
+
+  slot = slots.get(count - 1) else return []
+  value = values.get(slot.field) else return []
+  lead: Str? = if count == 1 and slot.lead == "" { none } else { slot.lead[..] }
+  filled_up_to(count - 1, slots, language, values, rules) + stated(lead, value, language, rules)
+}
+
+spec fn stated(lead: Str?, value: Value, language: Language, rules: Grammar) -> [u8] {
+  opaque
+  match value {
+    :verbatim(text) => (lead else "").bytes + text.side(language)
+    :time(at) => (lead else "").bytes + calendar.time_text(at)
+    :date(date) => named(lead, calendar.date_text(date, language), language, rules)
+    :places(places) => listed_up_to(places.size, lead, places, language, rules)
+  }
+}
+
+// As in "A, B and C".
+spec fn listed_up_to(
+  count: Int,
+  lead: Str?,
+  places: [Pair],
+  language: Language,
+  rules: Grammar,
+) -> [u8] {
+  decreases count
+
+  place = places.get(count - 1) else return []
+  if count == 1 { return named(lead, place.side(language), language, rules) }
+  separator: Str = if count < places.size {
+    ", "
+  } else if language is :welsh {
+    " a "
+  } else {
+    " and "
+  }
+
+  listed_up_to(count - 1, lead, places, language, rules)
+    + named(separator, place.side(language), language, rules)
+}
+
+// Only the Welsh has letter changes.
+spec fn named(lead: Str?, name: Str, language: Language, rules: Grammar) -> [u8] {
+  opaque
+  words = lead else return letters.capitalized(name)
+  if language is :english { words.bytes + name } else { rules.phrase(words, name) }
+}
+
 // Writes both languages from the same values. There has to be one for each of the fields.
 pub fn Template.fill(self, values: Map<Field, Value>, rules: Grammar) -> Pair {
+  claim result.welsh == filled(@welsh, :welsh, values, rules)
+  claim result.english == filled(@english, :english, values, rules)
+
   Pair {
     welsh: write(@welsh, :welsh, values, rules),
     english: write(@english, :english, values, rules),
@@ -86,8 +156,12 @@ const last_in_list = Pair { welsh: " a ", english: " and " }
 
 // Each value is written with its own lead alone, so it can't change the entry before it.
 fn write(wording: Wording, language: Language, values: Map<Field, Value>, rules: Grammar) -> Text {
+  claim result == filled(wording, language, values, rules)
+
   var text = ""
   for index, slot in wording.slots {
+    invariant text == filled_up_to(index, wording.slots, language, values, rules)
+
     value = values.get(slot.field) else panic("each field has a value")
     lead: Str? = if index == 0 and slot.lead.is_empty() { none } else { slot.lead[..] }
     text.add(with_value(lead, value, language, rules))
@@ -98,6 +172,8 @@ fn write(wording: Wording, language: Language, values: Map<Field, Value>, rules:
 
 // There's no lead at the very start of a paragraph.
 fn with_value(lead: Str?, value: Value, language: Language, rules: Grammar) -> Text {
+  claim result == stated(lead, value, language, rules)
+
   match value {
     :verbatim(pair) => (lead else "") + pair.side(language)
     :time(at) => (lead else "") + calendar.time_text(at)
@@ -107,8 +183,12 @@ fn with_value(lead: Str?, value: Value, language: Language, rules: Grammar) -> T
 }
 
 fn with_places(lead: Str?, places: [Pair], language: Language, rules: Grammar) -> Text {
+  claim result == listed_up_to(places.size, lead, places, language, rules)
+
   var text = ""
   for index, place in places {
+    invariant text == listed_up_to(index, lead, places, language, rules)
+
     separator: Str = if index + 1 < places.size { ", " } else { last_in_list.side(language) }
     before = if index == 0 { lead } else { some(separator) }
     text.add(with_name(before, place.side(language), language, rules))
@@ -118,6 +198,8 @@ fn with_places(lead: Str?, places: [Pair], language: Language, rules: Grammar) -
 }
 
 fn with_name(lead: Str?, name: Str, language: Language, rules: Grammar) -> Text {
+  claim result == named(lead, name, language, rules)
+
   words = lead else return letters.capitalized(name)
   match language {
     :welsh => rules.phrase(words, name)
