@@ -2,7 +2,7 @@
 import ./bilingual { Language, Pair }
 import ./compose { Paragraph }
 import ./draft { Draft, Fact, Field, Topic }
-import ./facts { Fault }
+import ./facts { Fault, Value }
 import ./mentions { Mismatch }
 import ./passage { Status }
 import ./tables { Tables }
@@ -39,6 +39,41 @@ pub fn approve(given: Draft, supplied: Tables) -> Approved? {
     identical(approved.paragraphs, compose.paragraphs(given, supplied))
   }
 
+  // Each paragraph is a template, in the Welsh wording for the Welsh and the English for the
+  // English.
+  claim if result is some(approved) {
+    every paragraph in approved.paragraphs {
+      any wording in supplied.templates {
+        compose.is_filled_from(paragraph, wording, supplied.grammar)
+      }
+    }
+  }
+
+  // Each field states all that was entered for it, and nothing else.
+  claim if result is some(approved) {
+    every field: Field {
+      if given.has_entry(field) {
+        any values: List<Value> {
+          compose.are_entered(values, given, field, supplied)
+            and compose.state_just(approved.paragraphs, field, values)
+        }
+      } else {
+        every paragraph in approved.paragraphs { not paragraph.values.has(field) }
+      }
+    }
+  }
+
+  // A template is left out only if one of its fields is blank.
+  claim if result is some(approved) {
+    every wording in supplied.templates {
+      if every slot in wording.english.slots { given.has_entry(slot.field) } {
+        any paragraph in approved.paragraphs {
+          compose.is_filled_from(paragraph, wording, supplied.grammar)
+        }
+      }
+    }
+  }
+
   // No passage is stale, or in one language alone.
   claim if result is not none {
     every topic: Topic { passage.is_fit_to_publish(given.passage(topic)) }
@@ -58,7 +93,7 @@ pub fn approve(given: Draft, supplied: Tables) -> Approved? {
   claim if result is some(approved) {
     every field in Field.list() {
       if given.has_entry(field) {
-        approved.paragraphs.any(paragraph => paragraph.fields.has(field))
+        approved.paragraphs.any(paragraph => paragraph.values.has(field))
       }
     }
   }
@@ -82,7 +117,26 @@ pub fn approve(given: Draft, supplied: Tables) -> Approved? {
     omission(given, field, compose.paragraphs(given, supplied)) is none
   }
 
-  prove every topic: Topic { Field.list().has(:passage(topic)) }
+  prove every field: Field {
+    if compose.paragraphs(given, supplied).any(paragraph => paragraph.values.has(field)) {
+      not compose.values_of(given, field, supplied).is_empty()
+    }
+  }
+
+  prove every field: Field { Field.list().has(field) }
+  prove every fact in Fact.all { fact_problem(given, fact, supplied) is none }
+  prove every field: Field {
+    if given.has_entry(field) {
+      compose.are_entered(compose.values_of(given, field, supplied), given, field, supplied)
+        and compose.state_just(
+          compose.paragraphs(given, supplied),
+          field,
+          compose.values_of(given, field, supplied),
+        )
+    } else {
+      compose.values_of(given, field, supplied).is_empty()
+    }
+  }
 
   Approved { paragraphs: compose.paragraphs(given, supplied) }
 }
@@ -110,7 +164,7 @@ fn passage_problem(given: Draft, topic: Topic) -> Problem? {
 }
 
 fn omission(given: Draft, field: Field, paragraphs: [Paragraph]) -> Problem? {
-  is_shown = paragraphs.any(paragraph => paragraph.fields.has(field))
+  is_shown = paragraphs.any(paragraph => paragraph.values.has(field))
   if given.has_entry(field) and not is_shown { :left_out(field) } else { none }
 }
 
@@ -119,7 +173,7 @@ fn paragraph_problem(paragraph: Paragraph, given: Draft, supplied: Tables) -> Pr
   claim if result is none { is_in_agreement(paragraph.text, supplied) }
   claim if result is none {
     every topic: Topic {
-      if paragraph.fields.has(:passage(topic)) {
+      if paragraph.values.has(:passage(topic)) {
         is_in_agreement(given.passage(topic).text, supplied)
           and has_the_same_times(given.passage(topic).text, supplied)
       }
@@ -131,7 +185,7 @@ fn paragraph_problem(paragraph: Paragraph, given: Draft, supplied: Tables) -> Pr
 
   // The rest of a paragraph can state what a passage lacks, which would hide the difference.
   for topic in Topic.all {
-    if not paragraph.fields.has(:passage(topic)) { continue }
+    if not paragraph.values.has(:passage(topic)) { continue }
     own = mentions.mismatches(given.passage(topic).text, supplied.lexicon)
     if not own.is_empty() { return :mismatch(paragraph, own) }
   }

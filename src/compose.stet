@@ -1,41 +1,126 @@
 // Fills the templates from a draft. An unfinished draft can be composed too, for a preview.
 import unicode
 import ./bilingual { Pair }
+import ./choices { options }
 import ./draft { Draft, Field }
 import ./facts { Value }
+import ./grammar { Grammar }
 import ./tables { Tables }
 import ./template { Template }
 
-// `name` and `fields` are its template's.
-pub data Paragraph { name: Text, fields: Set<Field>, text: Pair }
+// `name` is its template's, and `values` has what went into each of that template's fields.
+pub data Paragraph { name: Text, values: Map<Field, Value>, text: Pair }
 
-pub fn paragraphs(given: Draft, supplied: Tables) -> List<Paragraph> {
-  values = Map.of(Field.list(), field => (field, values_of(given, field, supplied)))
-  supplied.templates.flat_map(wording => choices(wording, values).map(chosen => Paragraph {
-    name: wording.name,
-    fields: wording.fields(),
-    text: wording.fill(chosen, supplied.grammar),
-  }))
+// Whether each language is that language's wording, filled from the same values.
+pub spec fn is_filled_from(paragraph: Paragraph, wording: Template, rules: Grammar) -> Bool {
+  opaque
+  paragraph.text.welsh == template.filled(wording.welsh, :welsh, paragraph.values, rules)
+    and paragraph.text.english
+      == template.filled(wording.english, :english, paragraph.values, rules)
+    and every field: Field {
+      paragraph.values.has(field) == template.asks_for(wording.english, field)
+    }
 }
 
-// Returns each way to give the template's fields one value each. So its paragraph is left out if a
-// field isn't used, and repeated if there are several diversions.
-fn choices(wording: Template, values: Map<Field, List<Value>>) -> List<Map<Field, Value>> {
-  var all: List<Map<Field, Value>> = [Map()]
-  for field in wording.fields() {
-    options = values.get(field) else panic("every field was read")
-    all = all.flat_map(chosen => options.map(value => {
-      var longer = copy chosen
-      longer[field] = value
-      longer
-    }))
+// Whether the paragraphs have each of these values in this field, and no other.
+pub spec fn state_just(all: [Paragraph], field: Field, values: [Value]) -> Bool {
+  opaque
+  (every paragraph in all {
+    if paragraph.values.get(field) is some(value) { values.has(value) }
+  })
+    and every value in values {
+      any paragraph in all { paragraph.values.get(field) == some(value) }
+    }
+}
+
+pub fn paragraphs(given: Draft, supplied: Tables) -> List<Paragraph> {
+  claim every paragraph in result {
+    any wording in supplied.templates { is_filled_from(paragraph, wording, supplied.grammar) }
   }
 
-  all
+  // A field that's in any paragraph has all of its values stated, so no diversion is dropped.
+  claim every field: Field {
+    if result.any(paragraph => paragraph.values.has(field)) {
+      state_just(result, field, values_of(given, field, supplied))
+        and not values_of(given, field, supplied).is_empty()
+    }
+  }
+
+  // A template is left out only if one of its fields has no value.
+  claim every wording in supplied.templates {
+    (any slot in wording.english.slots { values_of(given, slot.field, supplied).is_empty() })
+      or any paragraph in result { is_filled_from(paragraph, wording, supplied.grammar) }
+  }
+
+  values = Map.of(Field.list(), field => (field, values_of(given, field, supplied)))
+  prove every field: Field { Field.list().has(field) }
+  prove every field: Field { options(values, field) == values_of(given, field, supplied) }
+  fill_all(supplied.templates, values, supplied.grammar)
+}
+
+fn fill_all(
+  templates: [Template],
+  values: Map<Field, List<Value>>,
+  rules: Grammar,
+) -> List<Paragraph> {
+  claim every paragraph in result {
+    any wording in templates { is_filled_from(paragraph, wording, rules) }
+  }
+
+  claim every field: Field {
+    if result.any(paragraph => paragraph.values.has(field)) {
+      state_just(result, field, options(values, field))
+    }
+  }
+
+  claim every wording in templates {
+    (any slot in wording.english.slots { options(values, slot.field).is_empty() })
+      or any paragraph in result { is_filled_from(paragraph, wording, rules) }
+  }
+
+  templates.flat_map(wording => fill(wording, values, rules))
+}
+
+fn fill(wording: Template, values: Map<Field, List<Value>>, rules: Grammar) -> List<Paragraph> {
+  claim every paragraph in result { is_filled_from(paragraph, wording, rules) }
+  claim every field: Field {
+    if result.any(paragraph => paragraph.values.has(field)) {
+      state_just(result, field, options(values, field))
+    }
+  }
+
+  claim if result.is_empty() {
+    any slot in wording.english.slots { options(values, slot.field).is_empty() }
+  }
+
+  choices.list(wording.fields(), values).map(chosen => Paragraph {
+    name: wording.name,
+    values: chosen,
+    text: wording.fill(chosen, rules),
+  })
+}
+
+// Whether `values` are just what the officer typed for this field.
+pub spec fn are_entered(values: [Value], given: Draft, field: Field, supplied: Tables) -> Bool {
+  opaque
+  match field {
+    :fact(fact) => facts.are_as_typed(values, given, fact, supplied.places)
+    :passage(topic) => values is [:verbatim(text)]
+      and text.welsh == unicode.trim(given.passage(topic).text.welsh)
+      and text.english == unicode.trim(given.passage(topic).text.english)
+  }
 }
 
 // A fact that can't be used yet is shown by its title.
-fn values_of(given: Draft, field: Field, supplied: Tables) -> List<Value> {
+pub fn values_of(given: Draft, field: Field, supplied: Tables) -> List<Value> {
+  claim if not (field is :fact(fact) and facts.read(given, fact, supplied.places) is :refused(_)) {
+    if given.has_entry(field) {
+      are_entered(result, given, field, supplied)
+    } else {
+      result.is_empty()
+    }
+  }
+
   match field {
     :fact(fact) => match facts.read(given, fact, supplied.places) {
       :unused => []

@@ -68,7 +68,9 @@ spec fn are_named(found: [Pair], names: [Str], listed: Places) -> Bool {
 }
 
 pub fn read(given: Draft, fact: Fact, listed: Places) -> Entry {
-  claim if result is :filled(values) { are_as_typed(values, given, fact, listed) }
+  claim if result is :filled(values) {
+    not is_blank(given.fact(fact)) and are_as_typed(values, given, fact, listed)
+  }
 
   // A closure never ends before it starts.
   claim if fact is :end_date and result is :filled([:date(last)]) {

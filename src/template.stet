@@ -72,7 +72,11 @@ fn parse_wording(written: Str) -> Wording {
   }
 }
 
-pub fn Template.fields(self) -> Set<Field> { Set.of(@english.slots.map(slot => slot.field)) }
+pub fn Template.fields(self) -> List<Field> {
+  claim every field: Field { result.has(field) == asks_for(@english, field) }
+
+  Set.of(@english.slots.map(slot => slot.field)).keys()
+}
 
 // A wording with each field replaced by that field's own value.
 pub spec fn filled(

@@ -41,7 +41,7 @@ fn unlisted_places(problems: [Problem]) -> List<Text> {
 // A passage that's on the list already isn't listed again for its paragraph.
 fn disagreement(problem: Problem, waiting: [Topic]) -> Request? {
   :mismatch(paragraph, mismatches) = problem else return none
-  if waiting.any(topic => paragraph.fields.has(:passage(topic))) { return none }
+  if waiting.any(topic => paragraph.values.has(:passage(topic))) { return none }
   :paragraph(paragraph, mismatches)
 }
 
