@@ -142,6 +142,11 @@ pub fn approve(given: Draft, supplied: Tables) -> Approved? {
 }
 
 pub fn Approved.notice(self, language: Language) -> Text {
+  claim result == match language {
+    :welsh => @paragraphs.map(paragraph => paragraph.text.welsh + "\n").join("\n")
+    :english => @paragraphs.map(paragraph => paragraph.text.english + "\n").join("\n")
+  }
+
   @paragraphs.map(paragraph => "{paragraph.text.side(language)}\n").join("\n")
 }
 

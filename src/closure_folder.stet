@@ -42,6 +42,17 @@ pub data Issue { name: Text, is_new: Bool }
 // Writes both notices in a new folder, which appears whole or not at all, and never replaces one.
 pub fn publish(folder: Path, approved: Approved) -> Issue {
   claim before file_trees.save_tree_with(_, options, _) { not options.replace_target }
+  claim never uses files except [files.read, io.sync, file_trees.save_tree_with, add_file]
+
+  // Each file is given its own language's notice, and a new issue has both.
+  claim before add_file(_, name, text) {
+    (name == "welsh.txt" and text == approved.notice(:welsh))
+      or (name == "english.txt" and text == approved.notice(:english))
+  }
+
+  claim if succeeds and result.is_new {
+    add_file(name: "welsh.txt") returned _ and add_file(name: "english.txt") returned _
+  }
 
   latest = io.list_names(folder).filter_map(name => issue_number(name)).max() else 0
   if holds("{folder}/{issue_prefix}{latest}", approved) {
@@ -55,10 +66,14 @@ pub fn publish(folder: Path, approved: Approved) -> Issue {
     "{folder}/{name}",
     options,
     (edit tree) => for language in Language.all {
-      tree.add_file(notice_file(language), fill: add => add(approved.notice(language)))
+      add_file(edit tree, notice_file(language), approved.notice(language))
     },
   )
   Issue { name, is_new: true }
+}
+
+fn add_file(edit tree: file_trees.TreeWriter, name: Str, text: Str) {
+  tree.add_file(name, fill: add => add(text))
 }
 
 fn notice_file(language: Language) -> Text { "{language.name}.txt" }

@@ -1,7 +1,7 @@
 import sim
 import system { FakeDisk, FakeLog }
 import unix { FakeProcess }
-import ./samples { sample_draft, sample_tables }
+import ./samples { reviewed, sample_draft, sample_tables }
 
 with Fs, Disk, FileInfo, FileControl = FakeDisk.new(),
   Log = FakeLog.new(),
@@ -46,4 +46,17 @@ test "an issue that a crash left unsynced survives, once it's reported as publis
 test "an issue's number follows the highest, even if earlier ones were removed" {
   for name in ["issue-9", "issue-10", "issue-x"] { io.make_folders("closure/{name}") }
   expect publish("closure", sample_notices()) == Issue { name: "issue-11", is_new: true }
+}
+
+test "a change to either language alone is a new issue, and the old one stays as it was" {
+  (welsh, english) = each(("Gwaith dŵr.", "Gas works."), ("Gwaith nwy.", "Water works."))
+  changed = Draft { ..sample_draft(), reason: reviewed(welsh, english) }
+  approved = approval.approve(changed, sample_tables()) else panic("it's reviewed")
+  io.make_folders("closure")
+  expect publish("closure", sample_notices()) == Issue { name: "issue-1", is_new: true }
+  expect publish("closure", approved) == Issue { name: "issue-2", is_new: true }
+  expect io.read_text("closure/issue-1/welsh.txt").contains("Rheswm: Gwaith nwy.\n")
+  expect io.read_text("closure/issue-1/english.txt").contains("Reason: Gas works.\n")
+  expect io.read_text("closure/issue-2/welsh.txt").contains("Rheswm: {welsh}\n")
+  expect io.read_text("closure/issue-2/english.txt").contains("Reason: {english}\n")
 }

@@ -24,6 +24,14 @@ data Options {
 
 Options is cli.Cli { closure as "CLOSURE", tables as "--tables FOLDER" }
 
+// No other code can write a notice, or change one that's been published.
+claim never uses files except [
+  files.read,
+  closure_folder.open,
+  closure_folder.save_draft,
+  closure_folder.publish,
+]
+
 const save_interval = 500ms
 
 // How long the program has to finish after a signal such as SIGTERM.

@@ -34,6 +34,20 @@ test "a passage is written side by side, reviewed, and goes stale at the next ed
   expect form.press("n").contains("the Welsh is stale")
 }
 
+test "each box is under its own language's heading, and writes that language" {
+  var form = Form { app: App { page: :text } }
+  screen = form.press("Nwy\tGas\tBws\tBus\tDim\tNone")
+  expect Topic.all.map(topic => form.app.draft.passage(topic).text) == [
+    Pair { welsh: "Nwy", english: "Gas" },
+    Pair { welsh: "Bws", english: "Bus" },
+    Pair { welsh: "Dim", english: "None" },
+  ]
+
+  for (left, right) in [("Cymraeg", "English"), ("Nwy", "Gas")] {
+    expect screen.lines().any(line => line.cut_text(left).1 is some(rest) and rest.contains(right))
+  }
+}
+
 test "a review can't start until both languages are written" {
   var form = Form {}
   expect form.press(next_page + "Gwaith nwy." + review).contains("Write the English first.")
