@@ -24,26 +24,78 @@ pub fn tidy(text: Str) -> Text {
   unicode.nfc(visible)
 }
 
+pub spec fn has_digit(text: [u8]) -> Bool {
+  any byte in text { '0' <= byte <= '9' }
+}
+
+// Whether the word is a piece of the text, and its key has a digit just when that piece does.
+pub spec fn is_word_of(word: Word, text: Str) -> Bool {
+  word.start <= word.end <= text.size
+    and has_digit(word.key) == has_digit(text.bytes[word.start..word.end])
+}
+
 pub fn split(text: Str) -> List<Word> {
+  claim every word in result { is_word_of(word, text) }
+
+  // No digit falls between the words.
+  claim every at, byte in text.bytes {
+    if '0' <= byte <= '9' {
+      any word in result { word.start <= at < word.end }
+    }
+  }
+
   var found = List<Word>(), rest = text
   loop {
-    (gap, from_word) = unicode.split_prefix_where(rest, char => not is_letter_or_figure(char))
+    invariant rest.size <= text.size and rest == text.bytes[text.size - rest.size..]
+    invariant every word in found { is_word_of(word, text) }
+    invariant every at in 0..text.size - rest.size {
+      if '0' <= text[at] <= '9' {
+        any word in found { word.start <= at < word.end }
+      }
+    }
+
+    (gap, from_word) = split_gap(rest)
     if from_word.is_empty() { return found }
     size = word_size(from_word)
     written = from_word[..size]
-    lower = unicode.lower(written)
-    is_article = lower == "yr" or (lower == "r" and gap is "'" | "’")
     start = text.size - from_word.size
     found.push(Word {
       start,
       end: start + size,
-      key: if is_article { "y" } else { lower },
+      key: key_of(written, gap),
       has_capital: letters.starts_with_capital(written),
       is_joined: gap.chars.all(char => char.is_space() or char is '-' | '\'' | '’'),
     })
 
     rest = from_word[size..]
   }
+}
+
+// Splits a text just before its first word.
+fn split_gap(text: Str) -> (Str, Str) {
+  claim result.0 + result.1 == text
+  claim not has_digit(result.0)
+
+  unicode.split_prefix_where(text, char => not is_letter_or_figure(char))
+}
+
+fn key_of(written: Str, gap: Str) -> Text {
+  claim has_digit(result) == has_digit(written)
+
+  lower = unicode.lower(written)
+  prove every digit: u8 {
+    if '0' <= digit <= '9' { lower.bytes.has(digit) == written.bytes.has(digit) }
+  }
+
+  prove every digit in written.bytes {
+    if '0' <= digit <= '9' { lower.bytes.has(digit) }
+  }
+
+  prove every digit in lower.bytes {
+    if '0' <= digit <= '9' { written.bytes.has(digit) }
+  }
+
+  if lower == "yr" or (lower == "r" and gap is "'" | "’") { "y" } else { lower }
 }
 
 fn is_figure(char: Char) -> Bool { unicode.is_digit(char) or char is '¼'..='¾' | '⅐'..='⅞' }
@@ -70,6 +122,9 @@ pub fn Word.starts_with_figure(self) -> Bool {
 
 // Splits a word that has a figure into its number and the letters after that, as in 20 and mph.
 pub fn Word.as_number(self) -> (Str, Str)? {
+  claim if has_digit(@key) { result is not none }
+  claim if result is some((figure, ending)) { figure + ending == @key and not has_digit(ending) }
+
   if not @key.chars.any(char => is_figure(char)) { return none }
   unicode.split_suffix_where(@key, char => unicode.is_letter(char))
 }
