@@ -7,7 +7,7 @@ import ./words { Word }
 pub type HalfOfDay = morning | after_noon
 
 pub type Meaning =
-  | number(Text)
+  | number(figure: Text, letter: Text)
   | time(figure: Text, half: HalfOfDay)
   | date(day: Int, month: Int, year: Text?)
   | month(Int)
@@ -103,6 +103,7 @@ fn has_capital(parts: [Word]) -> Bool {
 //
 // A name is known in either language wherever it is, so a person called May can be in both texts.
 pub fn Lexicon.match_at(self, text: [Word], start: Size, language: Language) -> Match? {
+  claim if result is some(name) { start < name.end <= text.size }
   claim if result is some(name) {
     every meaning in name.meanings { is_name(meaning) }
   }

@@ -1,4 +1,6 @@
 // Finds the dates, numbers and places that a text states, and compares the two languages'.
+part figures
+
 import unicode
 import ./bilingual { Language, Pair }
 import ./calendar
@@ -31,6 +33,12 @@ spec fn is_clear(meanings: [Meaning]) -> Bool {
   meanings.size == 1 or every meaning in meanings { lexicon.is_name(meaning) }
 }
 
+proof fn same_mentions_have_same_times(welsh: [Mention], english: [Mention]) {
+  require every mention in welsh { is_clear(mention.meanings) }
+  require every mention in english { is_clear(mention.meanings) }
+  claim if are_the_same(welsh, english) { are_the_same(times(welsh), times(english)) }
+}
+
 pub fn mismatches(pair: Pair, known: Lexicon) -> List<Mismatch> {
   claim result.is_empty()
     == are_the_same(find(pair.welsh, :welsh, known), find(pair.english, :english, known))
@@ -38,7 +46,10 @@ pub fn mismatches(pair: Pair, known: Lexicon) -> List<Mismatch> {
     are_the_same(times(find(pair.welsh, :welsh, known)), times(find(pair.english, :english, known)))
   }
 
-  differences(find(pair.welsh, :welsh, known), find(pair.english, :english, known))
+  welsh = find(pair.welsh, :welsh, known)
+  english = find(pair.english, :english, known)
+  proof same_mentions_have_same_times(welsh, english)
+  differences(welsh, english)
 }
 
 fn differences(welsh: [Mention], english: [Mention]) -> List<Mismatch> {
@@ -67,21 +78,39 @@ pub fn describe(all: [Mismatch]) -> Text {
 
 pub fn find(text: Str, language: Language, known: Lexicon) -> List<Mention> {
   claim every mention in result { is_clear(mention.meanings) }
+  claim Reader.new(text, language, known).is_all_read_as(result)
 
-  tidied = words.tidy(text)
-  reader = Reader { text: tidied, words: words.split(tidied), language, known }
+  Reader.new(text, language, known).find()
+}
+
+type Reader { text: Text, words: List<Word>, language: Language, known: read Lexicon }
+  claim every word in @words { words.is_word_of(word, @text) }
+  claim words.cover_digits(@words, @text)
+
+fn Reader.new(written: Str, language: Language, known: Lexicon) -> Reader {
+  claim result.text == words.tidy(written) and result.language == language
+
+  text = words.tidy(written)
+  Reader { words: words.split(text), text, language, known }
+}
+
+fn Reader.find(self) -> List<Mention> {
+  claim every mention in result { is_clear(mention.meanings) }
+  claim @is_all_read_as(result)
+
   var found = List<Mention>(), at: Size = 0
-  while at < reader.words.size {
+  while at < @words.size {
+    invariant at <= @words.size and @is_read_as(found, at)
     invariant every mention in found { is_clear(mention.meanings) }
 
-    matched = reader.match_at(at) else {
+    matched = @match_at(at) else {
       at += 1
       continue
     }
 
-    found.push(reader.mention(at, matched))
+    found.push(@mention(at, matched))
     if matched.meanings.any(meaning => meaning is :place(_)) {
-      found.append(reader.times_in_name(at, matched))
+      found.append(@times_in_name(at, matched))
     }
 
     at = matched.end
@@ -90,9 +119,9 @@ pub fn find(text: Str, language: Language, known: Lexicon) -> List<Mention> {
   found
 }
 
-type Reader { text: Str, words: List<Word>, language: Language, known: read Lexicon }
-
 fn Reader.mention(self, at: Size, matched: Match) -> Mention {
+  claim result.meanings == matched.meanings
+
   last = matched.end - 1
   var end = @words[last].end
 
@@ -104,7 +133,7 @@ fn Reader.mention(self, at: Size, matched: Match) -> Mention {
 
 // A name mustn't hide a time, so "Junction 9 pm" states both. A road number such as A5 isn't one.
 fn Reader.times_in_name(self, start: Size, name: Match) -> List<Mention> {
-  claim every mention in result { mention.meanings is [:time(_, _)] }
+  claim every mention in result { mention.meanings is [meaning] and @bears_out(meaning) }
 
   var found = List<Mention>()
   for at in start..name.end {
@@ -120,7 +149,8 @@ fn Reader.gap_before(self, at: Size) -> Str { @text[@words[at - 1].end..@words[a
 
 // A day and its month are one mention, so "5 May to 6 June" doesn't pass for "6 May to 5 June".
 fn Reader.match_at(self, at: Size) -> Match? {
-  claim if result is some(matched) { is_clear(matched.meanings) }
+  claim if result is some(matched) { is_clear(matched.meanings) and @is_faithful(at, matched) }
+  claim if result is none { not @has_own_figure(at) }
 
   @day_then_month(at)
     else @month_then_day(at)
@@ -131,6 +161,8 @@ fn Reader.match_at(self, at: Size) -> Match? {
 
 // As in 5 May, 5th of May or 5ed o Fai.
 fn Reader.day_then_month(self, at: Size) -> Match? {
+  claim if result is some(date) { date.meanings.size == 1 and @is_faithful(at, date) }
+
   day = try @day(at)
   next = if @joined_key(at + 1) is some("of" | "o") { at + 2 } else { at + 1 }
   if @joined_key(next) is none { return none }
@@ -140,6 +172,8 @@ fn Reader.day_then_month(self, at: Size) -> Match? {
 
 // As in May 5, May the 5th or Mai y 5ed.
 fn Reader.month_then_day(self, at: Size) -> Match? {
+  claim if result is some(date) { date.meanings.size == 1 and @is_faithful(at, date) }
+
   (month, end) = try @month(at)
   next = if @joined_key(end) is some("the" | "y") { end + 1 } else { end }
   if @joined_key(next) is none { return none }
@@ -152,6 +186,8 @@ fn Reader.joined_key(self, at: Size) -> Str? {
 }
 
 fn Reader.day(self, at: Size) -> Int? {
+  claim if result is some(day) { @gives_day(at, day) }
+
   if @time(at) is not none { return none }
   (number, ending) = try @words[at].as_number()
   if ending is not "" | "st" | "nd" | "rd" | "th" | "af" | "il" | "ydd" | "ed" | "fed" | "eg"
@@ -164,6 +200,10 @@ fn Reader.day(self, at: Size) -> Int? {
 
 // Returns the month, and the position after it. Beside a day, it may be cut short, as in 5 Apr.
 fn Reader.month(self, at: Size) -> (Int, Size)? {
+  claim if result is some((_, end)) {
+    at < end <= @words.size and every inside in at..end { not @has_own_figure(inside) }
+  }
+
   if @known.match_at(@words, at, @language) is some(name) {
     for meaning in name.meanings {
       if meaning is :month(month) { return (month, name.end) }
@@ -182,6 +222,11 @@ fn Reader.month(self, at: Size) -> (Int, Size)? {
 }
 
 fn Reader.with_year(self, day: Int, month: Int, at: Size) -> Match {
+  claim result.meanings is [:date(same_day, _, year)] and same_day == day and match year {
+    none => result.end == at
+    some(figure) => result.end == at + 1 and @gives_year(at, figure)
+  }
+
   if @words.get(at) is some(word)
       and word.key.size == 4
       and word.key.parse_digits(10) is not none
@@ -194,6 +239,14 @@ fn Reader.with_year(self, day: Int, month: Int, at: Size) -> Match {
 
 // A figure and then its half of the day, as in 9am, 5 PM, 9.30 y.b. or 9p.m
 fn Reader.time(self, at: Size) -> Match? {
+  claim (result is none) == (@half_at(at) is none)
+  claim if result is some(time) {
+    time.meanings is [meaning]
+      and @gives(at, meaning)
+      and at < time.end <= @words.size
+      and every inside in at + 1..time.end { not words.has_digit(@words[inside].key) }
+  }
+
   (figure, ending) = try @words[at].as_number()
   var letters: Text = ending, end = at + 1
   if ending.is_empty() {
@@ -226,5 +279,5 @@ table half_of_day(letters: Str) -> HalfOfDay? {
 fn Reader.number(self, at: Size) -> Match? {
   (number, ending) = try @words[at].as_number()
   kept = if ending.char_count() == 1 { ending } else { "" }
-  Match { end: at + 1, meanings: [:number(number + kept)] }
+  Match { end: at + 1, meanings: [:number(figure: number, letter: kept)] }
 }

@@ -34,15 +34,19 @@ pub spec fn is_word_of(word: Word, text: Str) -> Bool {
     and has_digit(word.key) == has_digit(text.bytes[word.start..word.end])
 }
 
-pub fn split(text: Str) -> List<Word> {
-  claim every word in result { is_word_of(word, text) }
-
-  // No digit falls between the words.
-  claim every at, byte in text.bytes {
+// Whether no digit falls between the words.
+pub spec fn cover_digits(all: [Word], text: Str) -> Bool {
+  opaque
+  every at, byte in text.bytes {
     if '0' <= byte <= '9' {
-      any word in result { word.start <= at < word.end }
+      any word in all { word.start <= at < word.end }
     }
   }
+}
+
+pub fn split(text: Str) -> List<Word> {
+  claim every word in result { is_word_of(word, text) }
+  claim cover_digits(result, text)
 
   var found = List<Word>(), rest = text
   loop {
@@ -148,4 +152,9 @@ test "words are in order, and every digit is in one" (text: Text) {
   }
 
   expect not text[end..].bytes.any(byte => byte.is_digit())
+}
+
+test "tidying keeps every digit" (text: Text) {
+  expect tidy(text).bytes.filter(byte => byte.is_digit())
+    == text.bytes.filter(byte => byte.is_digit())
 }
