@@ -173,3 +173,77 @@ test "a time is found whatever is around it" (
     }
   }
 }
+
+// Things that a text can state, each in words that a translator might use. No two are the same.
+table Statement | welsh: Str           | english: Str {
+  cardiff       | "yng Nghaerdydd"     | "in Cardiff"
+  mold          | "i'r Wyddgrug"       | "to Mold"
+  holyhead      | "o Gaergybi"         | "from Holyhead"
+  holyhead_road | "ar Ffordd Caergybi" | "on HOLYHEAD ROAD"
+  high_street   | "ar y Stryd Fawr"    | "on High Street"
+  listed_road   | "ar yr A5"           | "on the A5"
+  other_road    | "ar yr A470"         | "on the A470"
+  five          | "rhif 5"             | "number 5"
+  five_a        | "rhif 5A"            | "number 5a"
+  twenty        | "20 mya"             | "20mph"
+  morning       | "am 5 y.b."          | "at 5am"
+  evening       | "am 5yh"             | "at 5 PM"
+  may           | "ym mis Mai"         | "in May"
+  fifth_of_may  | "y 5ed o Fai"        | "on 05 May"
+  fifth_of_june | "ar 5 Meh"           | "on June the 5th"
+  sixth_of_may  | "ar 6 Mai"           | "on May 6"
+  with_year     | "ar 5 Mai 2027"      | "on May 5, 2027"
+  next_year     | "ar 5 Mai 2028"      | "on the 5th of May 2028"
+  tuesday       | "ddydd Mawrth"       | "on Tuesdays"
+  march         | "ym mis Mawrth"      | "in March"
+}
+
+// The texts are made from what they state, so the right answer doesn't come from reading them.
+fn expect_differences(in_welsh: [Statement], in_english: [Statement], known: Lexicon) {
+  pair = Pair {
+    welsh: in_welsh.map(stated => "Bydd ar gau {stated.welsh}").join("; "),
+    english: in_english.map(stated => "It may be closed {stated.english}").join(".\n"),
+  }
+
+  expect mismatches(pair, known).map(found => found.only_in)
+    == in_welsh.filter(stated => not in_english.has(stated)).map(_ => Language.welsh)
+      + in_english.filter(stated => not in_welsh.has(stated)).map(_ => Language.english)
+}
+
+test "each statement matches its translation, and nothing else" {
+  known = sample_tables().lexicon
+  for welsh in Statement.all {
+    for english in Statement.all { expect_differences([welsh], [english], known) }
+  }
+}
+
+test "just what one language lacks is reported, whatever else both state" (
+  shared: List<Statement>,
+  more_welsh: List<Statement>,
+  more_english: List<Statement>,
+) {
+  expect_differences(shared + more_welsh, more_english + shared.reversed(), sample_tables().lexicon)
+}
+
+test "each listed place matches its other name, and no other place's" {
+  supplied = sample_tables()
+  for place in supplied.places.all {
+    for other in supplied.places.all {
+      pair = Pair { welsh: "Ger {place.welsh}.", english: "Near {other.english}." }
+      expect mismatches(pair, supplied.lexicon).size
+        == if place.english == other.english { 0 } else { 2 }
+    }
+  }
+}
+
+test "each month and weekday matches its other name, and no other's" {
+  known = sample_tables().lexicon
+  names = calendar.months.map(month => Pair { ..month, welsh: "mis {month.welsh}" })
+    + calendar.weekdays[..]
+  for name in names {
+    for other in names {
+      pair = Pair { welsh: "Tan {name.welsh}.", english: "Until {other.english}." }
+      expect mismatches(pair, known).size == if name == other { 0 } else { 2 }
+    }
+  }
+}
