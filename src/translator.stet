@@ -19,6 +19,15 @@ pub fn requests(given: Draft, supplied: Tables) -> List<Request> {
     result.has(:passage(topic)) == not passage.is_fit_to_publish(given.passage(topic))
   }
 
+  // A place is listed whenever it blocks publication by not being in the list of places.
+  claim every problem in approval.problems(given, supplied) {
+    if problem is :fact(_, faults) {
+      every fault in faults {
+        if fault is :unlisted(name) { result.has(:place(name)) }
+      }
+    }
+  }
+
   waiting = Topic.all.filter(topic => given.passage(topic).needs_translator())
   problems = approval.problems(given, supplied)
   waiting.map(topic => Request.passage(topic))
@@ -27,15 +36,26 @@ pub fn requests(given: Draft, supplied: Tables) -> List<Request> {
 }
 
 fn unlisted_places(problems: [Problem]) -> List<Text> {
-  var names = Set<Text>()
-  for problem in problems {
-    :fact(_, faults) = problem else continue
-    for fault in faults {
-      if fault is :unlisted(name) { names.add(name) }
+  claim every problem in problems {
+    if problem is :fact(_, faults) {
+      every fault in faults {
+        if fault is :unlisted(name) { result.has(name) }
+      }
     }
   }
 
-  names.keys()
+  Set.of(problems.flat_map(problem => unlisted_in(problem))).keys()
+}
+
+fn unlisted_in(problem: Problem) -> List<Text> {
+  claim if problem is :fact(_, all) {
+    every fault in all {
+      if fault is :unlisted(name) { result.has(name) }
+    }
+  }
+
+  :fact(_, faults) = problem else return []
+  faults.filter_map(fault => if fault is :unlisted(name) { name } else { none })
 }
 
 // A passage that's on the list already isn't listed again for its paragraph.
