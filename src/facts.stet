@@ -127,11 +127,7 @@ fn read_places(lines: [Str], listed: Places) -> Entry {
   claim if result is :filled(values) { are_routes(values, lines, listed) }
 
   var values = List<Value>(), faults = List<Fault>()
-  for at, line in lines {
-    invariant if faults.is_empty() { are_routes(values, lines[..at], listed) }
-
-    values.push(read_route(line, listed, edit faults))
-  }
+  for line in lines { values.push(read_route(line, listed, edit faults)) }
 
   if faults.is_empty() { :filled(values) } else { :refused(faults) }
 }

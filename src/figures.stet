@@ -14,6 +14,8 @@ pub proof fn agreement_means_the_same_figures(welsh: Reader, english: Reader) {
   }
 
   same_mentions_have_same_figures(welsh, welsh.find(), english, english.find())
+
+  // The same argument holds the other way round.
   same_mentions_have_same_figures(english, english.find(), welsh, welsh.find())
 }
 
@@ -150,15 +152,7 @@ proof fn same_mentions_have_same_figures(
   }
 
   if not every mention in our_mentions { is_among(mention, their_mentions) } { return }
-  prove ours.is_read_as(our_mentions, ours.words.size)
-  prove theirs.is_read_as(their_mentions, theirs.words.size)
   prove every mention in our_mentions {
     if mention.meanings is [meaning] { theirs.bears_out(meaning) }
-  }
-
-  prove every at in 0..ours.words.size {
-    every meaning: Meaning {
-      if ours.gives(at, meaning) and theirs.bears_out(meaning) { is_repeated(ours, at, theirs) }
-    }
   }
 }

@@ -101,7 +101,6 @@ fn Reader.find(self) -> List<Mention> {
   var found = List<Mention>(), at: Size = 0
   while at < @words.size {
     invariant at <= @words.size and @is_read_as(found, at)
-    invariant every mention in found { is_clear(mention.meanings) }
 
     matched = @match_at(at) else {
       at += 1

@@ -64,9 +64,6 @@ fn parse_wording(written: Str) -> Wording {
     opened = after_brace else return Wording { slots, ending: words }
     (name, some(after_field)) = opened.cut('}') else fail BadTemplate.stray_brace
     field = Field.named(name) else fail BadTemplate.unknown_field(name)
-    proof cut_is(rest, '{')
-    proof cut_is(opened, '}')
-    prove rest == words + "\{" + field.name() + "}" + after_field
     slots.push(Slot { lead: words, field })
     rest = after_field
   }
@@ -164,6 +161,7 @@ fn write(wording: Wording, language: Language, values: Map<Field, Value>, rules:
 
   var text = ""
   for index, slot in wording.slots {
+    // What's been written is never changed by a later field.
     invariant text == filled_up_to(index, wording.slots, language, values, rules)
 
     value = values.get(slot.field) else panic("each field has a value")
@@ -191,8 +189,6 @@ fn with_places(lead: Str?, places: [Pair], language: Language, rules: Grammar) -
 
   var text = ""
   for index, place in places {
-    invariant text == listed_up_to(index, lead, places, language, rules)
-
     separator: Str = if index + 1 < places.size { ", " } else { last_in_list.side(language) }
     before = if index == 0 { lead } else { some(separator) }
     text.add(with_name(before, place.side(language), language, rules))

@@ -51,7 +51,6 @@ pub fn split(text: Str) -> List<Word> {
   var found = List<Word>(), rest = text
   loop {
     invariant rest.size <= text.size and rest == text.bytes[text.size - rest.size..]
-    invariant every word in found { is_word_of(word, text) }
     invariant every at in 0..text.size - rest.size {
       if '0' <= text[at] <= '9' {
         any word in found { word.start <= at < word.end }
@@ -87,10 +86,6 @@ fn key_of(written: Str, gap: Str) -> Text {
   claim has_digit(result) == has_digit(written)
 
   lower = unicode.lower(written)
-  prove every digit: u8 {
-    if '0' <= digit <= '9' { lower.bytes.has(digit) == written.bytes.has(digit) }
-  }
-
   prove every digit in written.bytes {
     if '0' <= digit <= '9' { lower.bytes.has(digit) }
   }
