@@ -87,6 +87,16 @@ pub fn Draft.passage(self, topic: Topic) -> edit Passage {
   }
 }
 
+// Other claims name an entry by `fact` or `passage`, as the code does.
+pub proof fn each_field_has_its_own_entry(given: Draft) {
+  claim given.fact(:reference) == given.reference and given.fact(:phone) == given.phone
+  claim given.fact(:streets) == given.streets and given.fact(:town) == given.town
+  claim given.fact(:start_date) == given.start_date and given.fact(:end_date) == given.end_date
+  claim given.fact(:start_time) == given.start_time and given.fact(:end_time) == given.end_time
+  claim given.fact(:diversions) == given.diversions and given.passage(:reason) == given.reason
+  claim given.passage(:access) == given.access and given.passage(:other) == given.other
+}
+
 pub fn Draft.has_entry(self, field: Field) -> Bool {
   match field {
     :fact(fact) => not is_blank(@fact(fact))
