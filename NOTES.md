@@ -7,7 +7,7 @@
 - **Should the form itself be in Welsh too?** Its labels and messages are in English.
 
 ## Rules that must always hold
-1. The Welsh and English notices state the same dates, numbers and places.
+1. The Welsh and English notices state the same dates, numbers and places, and so does each passage by itself.
 2. After I edit free text in one language, nothing is published until its partner has been reviewed.
 3. A pair such as ll is one letter: it changes whole or not at all, and the rest of the name is left alone.
 4. A listed exception always wins over the letter tables.
@@ -16,6 +16,7 @@
 7. What I type isn't lost, and is never silently left out of the notices.
 8. A time is never published against the other half of the day, even in a passage that was reviewed earlier.
 9. The same time is never reported as a difference, however each language writes it. README.md gives the ways, and the one exception.
+10. Each notice states the facts that I entered, each in its own field, and in that notice's language.
 
 ## Other rules
 **Facts**

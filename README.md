@@ -36,21 +36,35 @@ These are CSV files in UTF-8. Those in tables/ are samples, so have a translator
 | exceptions.csv | A Welsh name, or its first words, that doesn't change. `after` limits that to one trigger, and `becomes` gives a form of its own. |
 
 ## How sure it is
-**Proved**
+The proofs cover calls that return, so they don't rule out a panic. They take Stet's libraries, for Unicode, dates, CSV and files, on trust.
+
+**Proved: what a notice says**
+- Each paragraph is a template's wording, the Welsh for the Welsh and the English for the English, with each field replaced by what was entered for that very field. Every street is there, in order, and so is every diversion. A template is left out only if one of its fields is blank. The order of the paragraphs is only tested.
+- A date is read with its day first, and ends with that day, month and year. The last day is never before the first. The weekday, and the spelling of each month, are only tested.
+- A place is one from the list that has the name that was typed. Which spellings count as the same name is only tested.
+- Each language's wording and place names come from its own column, and a template has the same fields in both languages. Reading the CSV into rows, and that every row is loaded, are only tested.
+- A new issue is given both notices: the approved Welsh for welsh.txt, and the approved English for english.txt. It's never asked to replace a folder. That the bytes reach the disk is only tested, and so is seeing that nothing has changed since the last issue.
+
+**Proved: what blocks publication**
 - Nothing is published while a passage is in one language alone, or has wording that differs from its last review. Editing never counts as a review.
 - Nothing is published while the form refuses a fact, or while an entry has no paragraph to go in.
-- A template has the same fields in both languages.
-- A name that begins with ch, dd, ff, ng, ll, ph, rh or th is left alone by a mutation that has no row for that pair. A mutation keeps the rest of the name, unless it drops the first letter. Which letter it gives is only tested.
-- After a trigger, a name that has an exception is written as an exception says, whatever the letter tables say. Matching names to exceptions is only tested.
-- A passage is on the translator's list whenever it's stale or in one language alone. Writing that list out is only tested.
+- A passage is on the translator's list whenever it's stale or in one language alone, and so is a place that's refused as unlisted. Listing a paragraph whose languages differ, and writing the list out, are only tested.
+
+**Proved: letter changes**
+- After a trigger, a name's first letter becomes what its row in that trigger's mutation says, in the same capitals, and the rest is kept. A name with no row is left alone, and so is a road number.
+- Each of ch, dd, ff, ng, ll, ph, rh and th is one letter, which only a row for the whole pair can change.
+- An exception that fits always wins over the letter tables. If several fit, the longest name wins, and then the one for that very trigger. Allowing for either apostrophe is only tested.
+- A name never changes the entry before it. Of the template's wording it can change only the word just before it, and only if the tables give that word another form. Finding that word, and which form it takes (ym, i'r), are only tested.
 
 **Checked at every publication**
-- Each finished paragraph states the same dates, numbers and places as its partner. It's proved that this check can't be skipped. Finding them in the text is only tested, and NOTES.md says what it can't find.
-- Each passage gives the same times in both languages, whenever it was reviewed and whatever its template says. It's proved that this check can't be skipped either. Reading the times is only tested, with each spelling against every other, and beside dates and names.
+- Each finished paragraph states the same dates, numbers and places as its partner. So does each passage by itself, whenever it was reviewed and whatever its template says. It's proved that neither check can be skipped.
+- It's proved that two texts can't pass if one has a figure that the other lacks, or has it in the other half of the day. That's for each word with a digit from 0 to 9, outside a listed name.
+- The rest of the reading is only tested: dropping invisible characters, where one word ends, finding places, months and weekdays, which month a day belongs to, the letter in 12a, and a time inside a name. Those tests use texts that are made from known statements, and try each sample place, month and way of writing a time against every other. NOTES.md says what the check can't find.
 
 **Only tested**
-- Reading the facts and the tables, filling the templates, and the screen.
-- That a finished draft can be published, with any listed places and any dates.
+- That a finished draft can be published, and that both notices are then word for word what a plain model writes.
+- That the sample tables change each letter as a Welsh grammar says, and that a bad row is refused.
+- The screen, and that each box holds the language in its heading.
 - Saving the draft, and that both notices appear or neither does, under simulated crashes, power cuts and disk failures.
 - A whole session with 50,000 places, which takes a few seconds to start.
 
@@ -59,7 +73,7 @@ These are CSV files in UTF-8. Those in tables/ are samples, so have a translator
 |-|-|
 | draft, passage, facts, calendar | What the officer enters, and what it means |
 | tables, places, letters, grammar | The translator's tables, and Welsh letter changes |
-| template, compose | Filling the templates |
-| words, lexicon, mentions | Finding and comparing dates, numbers and places |
+| template, choices, compose | Filling the templates |
+| words, lexicon, mentions, figures | Finding and comparing dates, numbers and places |
 | approval, translator | What blocks publication, and what a translator has to do |
 | app, view and its parts, closure_folder, main | The screen and the files |
