@@ -40,7 +40,7 @@ The proofs cover calls that return, so they don't rule out a panic. They take St
 
 **Proved: what a notice says**
 - Each paragraph is a template's wording, the Welsh for the Welsh and the English for the English, with each field replaced by what was entered for that very field. Every street is there, in order, and so is every diversion. A template is left out only if one of its fields is blank. The order of the paragraphs is only tested.
-- A date is read with its day first, and ends with that day, month and year. The last day is never before the first. The weekday, and the spelling of each month, are only tested.
+- A notice gives the day, month and year that were typed, and the hour and minute. A date with slashes is read with its day first. The last day is never before the first. The weekday, and the spelling of each month, are only tested.
 - A place is one from the list that has the name that was typed. Which spellings count as the same name is only tested.
 - Each language's wording and place names come from its own column, and a template has the same fields in both languages. Reading the CSV into rows, and that every row is loaded, are only tested.
 - A new issue is given both notices: the approved Welsh for welsh.txt, and the approved English for english.txt. It's never asked to replace a folder. That the bytes reach the disk is only tested, and so is seeing that nothing has changed since the last issue.
@@ -51,14 +51,14 @@ The proofs cover calls that return, so they don't rule out a panic. They take St
 - A passage is on the translator's list whenever it's stale or in one language alone, and so is a place that's refused as unlisted. Listing a paragraph whose languages differ, and writing the list out, are only tested.
 
 **Proved: letter changes**
-- After a trigger, a name's first letter becomes what its row in that trigger's mutation says, in the same capitals, and the rest is kept. A name with no row is left alone, and so is a road number.
+- After a trigger, a name's first letter becomes what its row in that trigger's mutation says, in the same capitals. The rest is kept, except that the next letter takes a dropped one's capital. A name with no row is left alone, and so is a road number.
 - Each of ch, dd, ff, ng, ll, ph, rh and th is one letter, which only a row for the whole pair can change.
 - An exception that fits always wins over the letter tables. If several fit, the longest name wins, and then the one for that very trigger. Allowing for either apostrophe is only tested.
 - A name never changes the entry before it. Of the template's wording it can change only the word just before it, and only if the tables give that word another form. Finding that word, and which form it takes (ym, i'r), are only tested.
 
 **Checked at every publication**
 - Each finished paragraph states the same dates, numbers and places as its partner. So does each passage by itself, whenever it was reviewed and whatever its template says. It's proved that neither check can be skipped.
-- It's proved that two texts can't pass if one has a figure that the other lacks, or has it in the other half of the day. That's for each word with a digit from 0 to 9, outside a listed name.
+- It's proved that two texts can't pass if one has a figure that the other lacks, or has it in the other half of the day, as Times describes. That's for each word with a digit from 0 to 9, outside a listed name.
 - The rest of the reading is only tested: dropping invisible characters, where one word ends, finding places, months and weekdays, which month a day belongs to, the letter in 12a, and a time inside a name. Those tests use texts that are made from known statements, and try each sample place, month and way of writing a time against every other. NOTES.md says what the check can't find.
 
 **Only tested**
