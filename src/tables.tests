@@ -113,6 +113,10 @@ test "a row that makes no sense is refused, with its line" {
   expect complaint(:places, "Pool Street\n").contains("line")
 }
 
+test "a pair of names can't be for different junctions" {
+  expect complaint(:places, "Junction 23a,Cyffordd 23b\n").contains("different numbers")
+}
+
 test "a template is refused unless both languages have the same fields" {
   expect complaint(:templates, each(`Extra,{town},Tref`, `Extra,{end_date},{start_date}`))
     .contains("don't have the same fields")
