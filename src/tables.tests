@@ -117,6 +117,22 @@ test "a pair of names can't be for different junctions" {
   expect complaint(:places, "Junction 23a,Cyffordd 23b\n").contains("different numbers")
 }
 
+// No two of these are the same number.
+const figures: List<Text> = ["23", "32", "23a", "23b", "2a", "2.3", "A23", "B23", "A23M", "23½"]
+
+test "two names for a place are accepted exactly when they have the same number" {
+  (first, second) = (each(figures), each(figures))
+  (sheet, row) = each(
+    (Sheet.places, "Junction {first},Cyffordd {second.upper_ascii()}\n"),
+    (Sheet.exceptions, "Cyffordd {first},,Gyffordd {second}\n"),
+  )
+  if first == second {
+    expect complaint(sheet, row) == "accepted"
+  } else {
+    expect complaint(sheet, row).contains("different numbers")
+  }
+}
+
 test "a template is refused unless both languages have the same fields" {
   expect complaint(:templates, each(`Extra,{town},Tref`, `Extra,{end_date},{start_date}`))
     .contains("don't have the same fields")
