@@ -274,9 +274,8 @@ table half_of_day(letters: Str) -> HalfOfDay? {
   _             => none
 }
 
-// One letter after a number is part of it, as in house 12a. More are a unit, which is translated.
 fn Reader.number(self, at: Size) -> Match? {
-  (number, ending) = try @words[at].as_number()
-  kept = if ending.char_count() == 1 { ending } else { "" }
+  (number, _) = try @words[at].as_number()
+  kept = words.letters_of_number(@words[at])
   Match { end: at + 1, meanings: [:number(figure: number, letter: kept)] }
 }

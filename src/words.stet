@@ -128,9 +128,18 @@ pub fn Word.as_number(self) -> (Str, Str)? {
   unicode.split_suffix_where(@key, char => unicode.is_letter(char))
 }
 
+// Returns the letters after a figure that are part of its number. One letter is, as in house 12a.
+// More are a unit, which is translated.
+pub fn letters_of_number(word: Word) -> Text {
+  (_, ending) = word.as_number() else return ""
+  if ending.char_count() == 1 { ending } else { "" }
+}
+
 // The numbers in a text, in sorted order.
 pub fn numbers_in(text: Str) -> List<Text> {
-  split(text).filter_map(word => word.as_number().map(((number, _)) => copy number)).sorted()
+  split(text)
+    .filter_map(word => word.as_number().map(((figure, _)) => figure + letters_of_number(word)))
+    .sorted()
 }
 
 expect split("I'r Bala, yr A5.").map(word => word.key) == ["i", "y", "bala", "y", "a5"]
