@@ -50,6 +50,11 @@ test "near misses don't match" {
   expect compare(english, welsh) != ""
 }
 
+test "postcodes that differ in their last letters don't match" {
+  expect compare("Depot, LL57 2DG", "Depo, LL57 2DT")
+    == "only the Welsh has '2DT'; only the English has '2DG'"
+}
+
 test "a number that's added to one language is always noticed" (text: Text, number: u16) {
   if text.contains("{number}") { return }
   known = sample_tables().lexicon
