@@ -55,6 +55,25 @@ test "postcodes that differ in their last letters don't match" {
     == "only the Welsh has '2DT'; only the English has '2DG'"
 }
 
+test "a slip in any one character of a code is noticed" {
+  code = each("LL57 2DG", "sa1 3sn", "SW1A 2AA", "LL572DG", "A470", "T12AB", "X5", "12a")
+  at = each(0..code.size)
+  if code[at] == ' ' { return }
+  slip = code[..at] + (if code[at].is_digit() { "8" } else { "Q" }) + code[at + 1..]
+  expect compare("See {code}.", "Gweler {code.upper_ascii()}.") == ""
+  expect compare("See {code}.", "Gweler {slip}.") != ""
+}
+
+test "a unit or an ordinal after a code is still translated" {
+  (english, welsh) = each(
+    ("A470 2km ahead", "A470 2 gilomedr ymlaen"),
+    ("the A5 2nd exit", "yr A5 2il allanfa"),
+    ("in LL57, 2km away", "yn LL57, 2 gilomedr i ffwrdd"),
+    ("LL57 20mph zone", "parth LL57 20mya"),
+  )
+  expect compare(english, welsh) == ""
+}
+
 test "a number that's added to one language is always noticed" (text: Text, number: u16) {
   if text.contains("{number}") { return }
   known = sample_tables().lexicon
