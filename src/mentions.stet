@@ -276,6 +276,6 @@ table half_of_day(letters: Str) -> HalfOfDay? {
 
 fn Reader.number(self, at: Size) -> Match? {
   (number, _) = try @words[at].as_number()
-  kept = words.letters_of_number(@words[at])
+  kept = words.letters_of_number(@words, at)
   Match { end: at + 1, meanings: [:number(figure: number, letter: kept)] }
 }

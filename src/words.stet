@@ -128,18 +128,31 @@ pub fn Word.as_number(self) -> (Str, Str)? {
   unicode.split_suffix_where(@key, char => unicode.is_letter(char))
 }
 
-// Returns the letters after a figure that are part of its number. One letter is, as in house 12a.
-// More are a unit, which is translated.
-pub fn letters_of_number(word: Word) -> Text {
+// Returns the letters after a figure that are part of its number. One letter is, as in house 12a,
+// and so are all of a code's. Any others are a unit, which is translated.
+pub fn letters_of_number(all: [Word], at: Size) -> Text {
+  word = all[at]
   (_, ending) = word.as_number() else return ""
-  if ending.char_count() == 1 { ending } else { "" }
+  is_code = not word.starts_with_figure() or (at > 0 and is_postcode(all[at - 1], word))
+  if is_code or ending.char_count() == 1 { ending } else { "" }
+}
+
+// As in LL57 2DG. Every Welsh postcode starts with two letters, where a road number has one.
+fn is_postcode(first: Word, second: Word) -> Bool {
+  first.key.bytes is ['a'..='z', 'a'..='z', '0'..='9', ..]
+    and second.key.bytes is ['0'..='9', 'a'..='z', 'a'..='z']
+    and second.is_joined
 }
 
 // The numbers in a text, in sorted order.
 pub fn numbers_in(text: Str) -> List<Text> {
-  split(text)
-    .filter_map(word => word.as_number().map(((figure, _)) => figure + letters_of_number(word)))
-    .sorted()
+  all = split(text)
+  var numbers = List<Text>()
+  for at, word in all {
+    if word.as_number() is some((figure, _)) { numbers.push(figure + letters_of_number(all, at)) }
+  }
+
+  numbers.sorted()
 }
 
 expect split("I'r Bala, yr A5.").map(word => word.key) == ["i", "y", "bala", "y", "a5"]
