@@ -74,6 +74,11 @@ test "a unit or an ordinal after a code is still translated" {
   expect compare(english, welsh) == ""
 }
 
+test "different dates don't match for being written with hyphens, or cut short" {
+  expect compare("From 5-4-2027", "O 4-5-2027") != ""
+  expect compare("From Oct. 5", "O Tach. 5") != ""
+}
+
 test "a number that's added to one language is always noticed" (text: Text, number: u16) {
   if text.contains("{number}") { return }
   known = sample_tables().lexicon
