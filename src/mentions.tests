@@ -79,6 +79,46 @@ test "different dates don't match for being written with hyphens, or cut short" 
   expect compare("From Oct. 5", "O Tach. 5") != ""
 }
 
+// Ways to write a date: D is its day, M its month's number, N its name, S its short name, and Y its
+// year.
+const date_forms: List<Text> = [
+  "D/M/Y", "D.M.Y", "D-M-Y", "0D-M-Y", "Y-M-D", "Y/M/D", "D N Y", "N D, Y", "D S Y", "D S. Y",
+  "S D Y", "S. D, Y", "D-S-Y", "D/S/Y", "D.S.Y", "S/D/Y", "D/N/Y",
+]
+
+fn date_in(form: Str, day: Int, month: Int, language: Language) -> Text {
+  name = calendar.months[month - 1].side(language)
+  form.char_list()
+    .map(char => match char {
+      'D' => "{day}"
+      'M' => "{month}"
+      'N' => copy name
+      'S' => copy name[..3]
+      'Y' => "2027"
+      else => "{char}"
+    })
+    .join("")
+}
+
+test "two dates that are written one way match exactly when they're the same day" {
+  form = each(date_forms)
+  known = sample_tables().lexicon
+  days = [4, 5].flat_map(day => List.filled_by(12, index => (day, index + 1)))
+  var misjudged = List<Pair>()
+  for one in days {
+    for other in days {
+      pair = Pair {
+        welsh: "Tan {date_in(form, one.0, one.1, :welsh)}.",
+        english: "Until {date_in(form, other.0, other.1, :english)}.",
+      }
+
+      if mismatches(pair, known).is_empty() != (one == other) { misjudged.push(pair) }
+    }
+  }
+
+  expect misjudged == []
+}
+
 test "a number that's added to one language is always noticed" (text: Text, number: u16) {
   if text.contains("{number}") { return }
   known = sample_tables().lexicon
