@@ -154,6 +154,7 @@ fn Reader.match_at(self, at: Size) -> Match? {
   @day_then_month(at)
     else @month_then_day(at)
     else @known.match_at(@words, at, @language)
+    else @month_beside_figure(at)
     else @time(at)
     else @number(at)
 }
@@ -164,19 +165,40 @@ fn Reader.day_then_month(self, at: Size) -> Match? {
 
   day = try @day(at)
   next = if @joined_key(at + 1) is some("of" | "o") { at + 2 } else { at + 1 }
-  if @joined_key(next) is none { return none }
+  if not @continues_date(next) { return none }
   (month, end) = try @month(next)
   @with_year(day, month, end)
 }
 
-// As in May 5, May the 5th or Mai y 5ed.
+// As in May 5, Oct. 5, May the 5th or Mai y 5ed.
 fn Reader.month_then_day(self, at: Size) -> Match? {
   claim if result is some(date) { date.meanings.size == 1 and @is_faithful(at, date) }
 
   (month, end) = try @month(at)
   next = if @joined_key(end) is some("the" | "y") { end + 1 } else { end }
-  if @joined_key(next) is none { return none }
+  if not @continues_date(next) { return none }
   @with_year(try @day(next), month, next + 1)
+}
+
+// As in Oct 2027 or 5/6 Oct, where the figure isn't one day.
+fn Reader.month_beside_figure(self, at: Size) -> Match? {
+  claim if result is some(month) { month.meanings.size == 1 and @is_faithful(at, month) }
+
+  follows_figure = at > 0 and @continues_date(at) and @words[at - 1].starts_with_figure()
+  leads_figure = @continues_date(at + 1) and @words[at + 1].starts_with_figure()
+  if not follows_figure and not leads_figure { return none }
+  Match { end: at + 1, meanings: [:month(try @short_month(at))] }
+}
+
+// Whether the word at `at` can be in one date with the word before, as in 5 Oct, 5/Oct or Oct. 5.
+fn Reader.continues_date(self, at: Size) -> Bool {
+  claim if result { at < @words.size }
+
+  word = @words.get(at) else return false
+  gap = @gap_before(at)
+  word.is_joined
+    or gap is "/" | "."
+    or (unicode.trim(gap) == "." and @short_month(at - 1) is not none)
 }
 
 fn Reader.joined_key(self, at: Size) -> Str? {
@@ -211,13 +233,20 @@ fn Reader.month(self, at: Size) -> (Int, Size)? {
     return none
   }
 
+  (try @short_month(at), at + 1)
+}
+
+fn Reader.short_month(self, at: Size) -> Int? {
+  claim if result is not none { at < @words.size and not words.has_digit(@words[at].key) }
+
   word = @words[at]
   if not word.has_capital or word.key.size < 3 { return none }
   index = try calendar.months.find_where(month => {
-    unicode.lower(month.side(@language)).starts_with(word.key)
+    name = unicode.lower(month.side(@language))
+    name.starts_with(word.key) and name != word.key
   })
 
-  (index + 1, at + 1)
+  index + 1
 }
 
 fn Reader.with_year(self, day: Int, month: Int, at: Size) -> Match {

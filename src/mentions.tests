@@ -83,7 +83,7 @@ test "different dates don't match for being written with hyphens, or cut short" 
 // year.
 const date_forms: List<Text> = [
   "D/M/Y", "D.M.Y", "D-M-Y", "0D-M-Y", "Y-M-D", "Y/M/D", "D N Y", "N D, Y", "D S Y", "D S. Y",
-  "S D Y", "S. D, Y", "D-S-Y", "D/S/Y", "D.S.Y", "S/D/Y", "D/N/Y",
+  "S D Y", "S. D, Y", "D-S-Y", "D/S/Y", "D.S.Y", "S/D/Y", "D/N/Y", "D/9 S", "S Y (D)",
 ]
 
 fn date_in(form: Str, day: Int, month: Int, language: Language) -> Text {

@@ -101,16 +101,28 @@ fn is_figure(char: Char) -> Bool { unicode.is_digit(char) or char is '¼'..='¾'
 
 fn is_letter_or_figure(char: Char) -> Bool { unicode.is_letter(char) or is_figure(char) }
 
-// 1.5, 09:30, 5/4/2027 and 2027-04-05 are each one word, so that their parts can't change places.
+// 1.5, 09:30, 5/4/2027 and 5-4-2027 are each one word, so that their parts can't change places.
 fn word_size(text: Str) -> Size {
   if text.slice(0, 10) is some(date) and Date.parse(date) is not none { return date.size }
-  var size: Size = 0
+  var size = last_of_three_figures(text) else 0
   loop {
     size += unicode.split_prefix_where(text[size..], char => is_letter_or_figure(char)).0.size
     if text.bytes[size - 1..] is not [before, '.' | ',' | ':' | '/', after, ..] { return size }
     if not before.is_digit() or not after.is_digit() { return size }
     size += 1
   }
+}
+
+// Finds the 2027 of 5-4-2027. Just two figures with a hyphen between are a range, as in 5-9 April.
+fn last_of_three_figures(text: Str) -> Size? {
+  var rest = text
+  for _ in 0..2 {
+    (digits, after) = unicode.split_prefix_where(rest, char => char.is_digit())
+    if digits.is_empty() { return none }
+    rest = try after.strip_prefix("-")
+  }
+
+  if (try rest.get(0)).is_digit() { text.size - rest.size } else { none }
 }
 
 pub fn Word.is_article(self) -> Bool { @key is "y" | "the" }
