@@ -42,6 +42,10 @@ test "a phone entry can have office hours" {
   expect translator.requests(given, sample_tables()).is_empty()
 }
 
+test "a reference can have a short month" {
+  expect complaints(Draft { ..sample_draft(), reference: "TRO-DEC-12" }) == []
+}
+
 test "a template can give a time" {
   supplied =
     tables_with(:templates, "Office,Our office opens at 9am.,Mae ein swyddfa yn agor am 9am.")

@@ -79,6 +79,11 @@ test "different dates don't match for being written with hyphens, or cut short" 
   expect compare("From Oct. 5", "O Tach. 5") != ""
 }
 
+test "a word that looks like a month doesn't take the figure after it" {
+  expect compare("Until 5 May", "Hyd 5 Mai") == ""
+  expect compare("Tuesday night 6 April", "Nos Fawrth 6 Ebrill") == ""
+}
+
 // Ways to write a date: D is its day, M its month's number, N its name, S its short name, and Y its
 // year.
 const date_forms: List<Text> = [
