@@ -299,6 +299,41 @@ test "just what one language lacks is reported, whatever else both state" (
   expect_differences(shared + more_welsh, more_english + shared.reversed(), sample_tables().lexicon)
 }
 
+// What can come straight before a figure.
+table Lead  | welsh: Str   | english: Str {
+  until     | "Hyd"        | "Until"
+  until_the | "Hyd y"      | "Until the"
+  from      | "O"          | "From"
+  tuesday   | "Mawrth"     | "Tuesday"
+  night     | "Nos Fawrth" | "Tuesday night"
+  monday    | "Dydd Llun"  | "Monday"
+}
+
+test "a date is read the same whatever leads up to it" {
+  lead = each(Lead.all)
+  known = sample_tables().lexicon
+  for month in calendar.months {
+    for other in calendar.months {
+      pair = Pair {
+        welsh: "{lead.welsh} 6 {month.welsh}",
+        english: "{lead.english} 6 {other.english}",
+      }
+
+      expect mismatches(pair, known).is_empty() == (month == other)
+    }
+  }
+}
+
+// The reference and the phone are the same text in both notices.
+test "a text with a month in either language agrees with itself" {
+  (form, language) = (each(date_forms), each(Language.all))
+  known = sample_tables().lexicon
+  for month in 1..=12 {
+    reference = "TRO {date_in(form, 5, month, language)}".upper_ascii()
+    expect mismatches(Pair.same(reference), known) == []
+  }
+}
+
 test "each listed place matches its other name, and no other place's" {
   supplied = sample_tables()
   for place in supplied.places.all {
