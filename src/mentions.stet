@@ -2,7 +2,7 @@
 part figures
 
 import unicode
-import ./bilingual { Language, Pair }
+import ./bilingual { Language, Pair, is_blank }
 import ./calendar
 import ./lexicon { HalfOfDay, Lexicon, Match, Meaning }
 import ./words { Word }
@@ -176,8 +176,21 @@ fn Reader.month_then_day(self, at: Size) -> Match? {
 
   (month, end) = try @month(at)
   next = if @joined_key(end) is some("the" | "y") { end + 1 } else { end }
-  if not @continues_date(next) { return none }
+  if not @continues_date(next) or @is_until(at) or @is_weekday_before_date(at, next) { return none }
   @with_year(try @day(next), month, next + 1)
+}
+
+// Hyd is short for Hydref, but it's also "until" or "length", as in Hyd 5 Mai.
+fn Reader.is_until(self, at: Size) -> Bool {
+  @words[at].key == "hyd" and at + 1 < @words.size and is_blank(@gap_before(at + 1))
+}
+
+// Mawrth is Tuesday in Mawrth 6 Ebrill, but it's March in Mawrth 6 - Ebrill 9.
+fn Reader.is_weekday_before_date(self, at: Size, day_at: Size) -> Bool {
+  @known.match_at(@words, at, @language) is some(name)
+    and name.meanings.any(meaning => meaning is :weekday(_))
+    and @day_then_month(day_at) is not none
+    and @gap_before(day_at + 1).chars.all(char => char.is_space() and char != '\n')
 }
 
 // As in Oct 2027 or 5/6 Oct, where the figure isn't one day.
@@ -186,7 +199,7 @@ fn Reader.month_beside_figure(self, at: Size) -> Match? {
 
   follows_figure = at > 0 and @continues_date(at) and @words[at - 1].starts_with_figure()
   leads_figure = @continues_date(at + 1) and @words[at + 1].starts_with_figure()
-  if not follows_figure and not leads_figure { return none }
+  if not (follows_figure or leads_figure) or @is_until(at) { return none }
   Match { end: at + 1, meanings: [:month(try @short_month(at))] }
 }
 
@@ -236,17 +249,21 @@ fn Reader.month(self, at: Size) -> (Int, Size)? {
   (try @short_month(at), at + 1)
 }
 
+// Like a whole name, it's known in either language wherever it is.
 fn Reader.short_month(self, at: Size) -> Int? {
   claim if result is not none { at < @words.size and not words.has_digit(@words[at].key) }
 
   word = @words[at]
   if not word.has_capital or word.key.size < 3 { return none }
   index = try calendar.months.find_where(month => {
-    name = unicode.lower(month.side(@language))
-    name.starts_with(word.key) and name != word.key
+    is_short_for(word.key, month.welsh) or is_short_for(word.key, month.english)
   })
 
   index + 1
+}
+
+fn is_short_for(key: Str, name: Str) -> Bool {
+  key.size < name.size and name.lower_ascii().starts_with(key)
 }
 
 fn Reader.with_year(self, day: Int, month: Int, at: Size) -> Match {

@@ -81,7 +81,9 @@ test "different dates don't match for being written with hyphens, or cut short" 
 
 test "a word that looks like a month doesn't take the figure after it" {
   expect compare("Until 5 May", "Hyd 5 Mai") == ""
+  expect compare("Length 200 metres", "Hyd 200 metr") == ""
   expect compare("Tuesday night 6 April", "Nos Fawrth 6 Ebrill") == ""
+  expect compare("6 March to 9 April", each("Mawrth 6 - Ebrill 9", "Mawrth 6\nEbrill 9")) == ""
 }
 
 // Ways to write a date: D is its day, M its month's number, N its name, S its short name, and Y its
@@ -98,6 +100,7 @@ fn date_in(form: Str, day: Int, month: Int, language: Language) -> Text {
       'D' => "{day}"
       'M' => "{month}"
       'N' => copy name
+      'S' if name == "Hydref" and form.starts_with("S ") => "Hyd."  // Or else it's "until".
       'S' => copy name[..3]
       'Y' => "2027"
       else => "{char}"
