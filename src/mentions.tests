@@ -348,6 +348,12 @@ test "each listed place matches its other name, and no other place's" {
   }
 }
 
+test "Borth isn't Porth after a word that makes no such change" {
+  known = tables_with(:places, "Porth,Porth\nBorth,Borth\n").lexicon
+  expect describe(mismatches(Pair { welsh: "Parcio yn Borth", english: "Park in Porth" }, known))
+    == "only the Welsh has 'Borth'; only the English has 'Porth'"
+}
+
 test "each month and weekday matches its other name, and no other's" {
   known = sample_tables().lexicon
   names = calendar.months.map(month => Pair { ..month, welsh: "mis {month.welsh}" })
