@@ -354,6 +354,28 @@ test "Borth isn't Porth after a word that makes no such change" {
     == "only the Welsh has 'Borth'; only the English has 'Porth'"
 }
 
+// Some mutation makes each of these into another. Tesco is listed as never changing.
+const lookalikes: List<Text> = [
+  "Porth", "Borth", "Forth", "Morth", "Phorth", "Celli", "Gelli", "Elli", "Tesco", "Desco",
+]
+
+test "a name passes for another only if it's spelled as that one would be" {
+  supplied = tables_with(:places, lookalikes.map(name => "{name},{name}\n").join(""))
+  var misjudged = List<Pair>()
+  for word, _ in supplied.grammar.triggers {
+    for name in lookalikes {
+      welsh = supplied.grammar.phrase("{word} ", name)
+      for english in lookalikes {
+        fits = welsh.ends_with(" {english}") or welsh == supplied.grammar.phrase("{word} ", english)
+        pair = Pair { welsh, english }
+        if mismatches(pair, supplied.lexicon).is_empty() != fits { misjudged.push(pair) }
+      }
+    }
+  }
+
+  expect misjudged == []
+}
+
 test "each month and weekday matches its other name, and no other's" {
   known = sample_tables().lexicon
   names = calendar.months.map(month => Pair { ..month, welsh: "mis {month.welsh}" })
