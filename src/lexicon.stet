@@ -16,64 +16,68 @@ pub type Meaning =
 
 pub spec fn is_name(meaning: Meaning) -> Bool { meaning is :month(_) | :weekday(_) | :place(_) }
 
-// One spelling can have several meanings. Borth is a place, and it's also Porth after a trigger.
-type Spelling { plain: List<Meaning> = [], mutated: List<Meaning> = [], needs_capital: Bool = true }
+// A Welsh name, and a form that the tables give it.
+data Change { name: Text, form: Text }
+
+// One spelling can have several meanings. Borth is a place, and it's also Porth after i.
+type Spelling {
+  plain: List<Meaning> = [],
+  mutated: List<(Meaning, Change)> = [],
+  needs_capital: Bool = true,
+}
   claim every meaning in @plain { is_name(meaning) }
-  claim every meaning in @mutated { is_name(meaning) }
+  claim every each in @mutated { is_name(each.0) }
 
 pub type Lexicon {
   // The first words of a longer name are here too, with no meanings, so a search knows to go on.
   spellings: Map<Text, Spelling> = Map(),
-  // The triggers, in all of their forms.
-  mutating_words: Set<Text>,
+  rules: Grammar,
 }
 
 // A name that ends just before the word at `end`.
 pub data Match { end: Size, meanings: List<Meaning> }
 
 pub fn Lexicon.new(places: [Pair], rules: Grammar) -> Lexicon {
-  var known = Lexicon { mutating_words: Set.of(rules.triggers.keys() + rules.joins.values()) }
-  for place in places { known.add(place, :place(place), rules) }
+  var known = Lexicon { rules }
+  for place in places { known.add(place, :place(place)) }
   for index, month in calendar.months {
-    known.add(month, :month(index + 1), rules)
-    known.add(Pair { ..month, welsh: "mis {month.welsh}" }, :month(index + 1), rules)
+    known.add(month, :month(index + 1))
+    known.add(Pair { ..month, welsh: "mis {month.welsh}" }, :month(index + 1))
   }
 
   // Mawrth alone may be March or Tuesday, so it's the longer spellings that tell them apart.
   for index, day in calendar.weekdays {
-    known.add(day, :weekday(index + 1), rules)
+    known.add(day, :weekday(index + 1))
     short = Pair { welsh: day.welsh.trim_prefix("dydd "), english: "{day.english}s" }
-    known.add(short, :weekday(index + 1), rules)
+    known.add(short, :weekday(index + 1))
   }
 
   known
 }
 
-fn Lexicon.add(edit self, name: Pair, meaning: Meaning, rules: Grammar) {
+fn Lexicon.add(edit self, name: Pair, meaning: Meaning) {
   proved require is_name(meaning)
 
-  for language in Language.all {
-    @add_spelling(name.side(language), meaning, is_mutated: false)
-  }
+  for language in Language.all { @add_spelling(name.side(language), meaning, change: none) }
 
-  for form in rules.changed_forms(name.welsh) { @add_spelling(form, meaning, is_mutated: true) }
+  for form in @rules.changed_forms(name.welsh) {
+    @add_spelling(form, meaning, Change { name: name.welsh, form })
+  }
 }
 
-fn Lexicon.add_spelling(edit self, name: Str, meaning: Meaning, is_mutated: Bool) {
+fn Lexicon.add_spelling(edit self, name: Str, meaning: Meaning, change: Change?) {
   proved require is_name(meaning)
 
   parts = words.split(words.tidy(name))
-  @add_words(parts, meaning, is_mutated)
+  @add_words(parts, meaning, change)
 
   // Stryd Fawr and A5 are names without their articles too, but Maes is just a word.
   if parts is [first, second, ..] and first.is_article() {
-    if parts.size > 2 or second.as_number() is not none {
-      @add_words(parts[1..], meaning, is_mutated)
-    }
+    if parts.size > 2 or second.as_number() is not none { @add_words(parts[1..], meaning, change) }
   }
 }
 
-fn Lexicon.add_words(edit self, parts: [Word], meaning: Meaning, is_mutated: Bool) {
+fn Lexicon.add_words(edit self, parts: [Word], meaning: Meaning, change: Change?) {
   proved require is_name(meaning)
 
   var key = ""
@@ -81,7 +85,11 @@ fn Lexicon.add_words(edit self, parts: [Word], meaning: Meaning, is_mutated: Boo
     extend_key(edit key, word)
     edit spelling = @spellings.get_or_insert(key, Spelling {})
     if index + 1 < parts.size { continue }
-    if is_mutated { spelling.mutated.push(meaning) } else { spelling.plain.push(meaning) }
+    match change {
+      some(made) => spelling.mutated.push((meaning, made))
+      none => spelling.plain.push(meaning)
+    }
+
     if not has_capital(parts) { spelling.needs_capital = false }
   }
 }
@@ -108,20 +116,35 @@ pub fn Lexicon.match_at(self, text: [Word], start: Size, language: Language) -> 
     every meaning in name.meanings { is_name(meaning) }
   }
 
-  may_be_mutated = language is :welsh and start > 0 and @mutating_words.has(text[start - 1].key)
+  before: Str? = if language is :welsh and start > 0 { text[start - 1].key[..] } else { none }
   var key = "", longest: Match? = none
   for index in start..text.size {
     extend_key(edit key, text[index])
     spelling = @spellings.get(key) else break
     if spelling.needs_capital and not has_capital(text[start..index + 1]) { continue }
-    meanings = if may_be_mutated or spelling.plain.is_empty() {
-      spelling.plain + spelling.mutated
-    } else {
-      spelling.plain
-    }
-
+    meanings = spelling.meanings(before, @rules)
     if not meanings.is_empty() { longest = Match { end: index + 1, meanings } }
   }
 
   longest
+}
+
+// A spelling that's a name itself is another's mutation only if the word before makes that change.
+fn Spelling.meanings(self, before: Str?, rules: Grammar) -> List<Meaning> {
+  claim every meaning in result { is_name(meaning) }
+
+  var meanings = @plain
+  for (meaning, change) in @mutated {
+    if @plain.is_empty() or (before is some(word) and change.follows(word, rules)) {
+      meanings.push(meaning)
+    }
+  }
+
+  meanings
+}
+
+// The word may be a trigger's joined form, as ym is of yn.
+fn Change.follows(self, word: Str, rules: Grammar) -> Bool {
+  if rules.mutate(word, @name) == @form { return true }
+  rules.joins.any((key, joined) => joined == word and rules.mutate(key.0, @name) == @form)
 }
