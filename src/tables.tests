@@ -71,6 +71,20 @@ test "an exception holds whichever apostrophe the name is listed with" {
   expect phrase(given, "i", name) == "i {name}"
 }
 
+// What a notice says after i, for a place that's listed with this Welsh name.
+fn to_place(welsh: Str, exceptions: Str) -> Text {
+  var files = sheets()
+  files[:places] = "english,welsh\nHome,{welsh}\n"
+  files.get_or_insert(:exceptions, "").add(exceptions)
+  given = parse(files)
+  phrase(given, "i", given.places.all[0].welsh)
+}
+
+test "an exception holds for a name with both apostrophes, or a soft hyphen" {
+  expect to_place("Ty’n Pen'r Allt", "Ty'n Pen'r Allt,,\n") == "i Ty’n Pen'r Allt"
+  expect to_place("Penrhos", "Pen\u{ad}rhos,,\n") == "i Penrhos"
+}
+
 test "each apostrophe can still have an exception of its own" {
   given = tables_with(:exceptions, "Pen'r Allt,,\nPen’r Allt,,Penrallt\n")
   expect phrase(given, "i", "Pen'r Allt") == "i Pen'r Allt"
