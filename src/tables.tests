@@ -1,3 +1,4 @@
+import ./mentions
 import ./samples { sample_tables, sheets, tables_with }
 
 fn phrase(given: Tables, word: Str, name: Str) -> Text { given.grammar.phrase("{word} ", name) }
@@ -83,6 +84,30 @@ fn to_place(welsh: Str, exceptions: Str) -> Text {
 test "an exception holds for a name with both apostrophes, or a soft hyphen" {
   expect to_place("Ty’n Pen'r Allt", "Ty'n Pen'r Allt,,\n") == "i Ty’n Pen'r Allt"
   expect to_place("Penrhos", "Pen\u{ad}rhos,,\n") == "i Penrhos"
+}
+
+// These all look the same on a page.
+const spellings: List<Text> = [
+  "Ty'n-y-Pen'r",
+  "Ty’n-y-Pen’r",
+  "Ty’n-y-Pen'r",
+  "Ty'n-y-Pen’r",
+  "Ty'n\u{2011}y\u{2010}Pen'r",
+  "Ty'n-y-Pe\u{ad}n'r",
+  "\u{200b}Ty'n-y-Pen'r",
+  "Ty'n-y-Pen'r\u{feff}",
+]
+
+test "a name is treated the same, whichever way each table or the officer spells it" {
+  (listed, other) = (each(spellings), each(spellings))
+  expect to_place("{listed} Isaf", "").starts_with("i Dy")
+  expect to_place("{listed} Isaf", "{other},,\n").starts_with("i Ty")
+  expect to_place("{listed} Isaf", "{other},o,\n").starts_with("i Dy")
+  expect to_place("{listed} Isaf", "{other},i,Dyn\n") == "i Dyn Isaf"
+
+  given = tables_with(:places, "Home,{listed}\n")
+  expect given.places.look_up(other) is :found(Pair { english: "Home", .. })
+  expect mentions.mismatches(Pair { welsh: "Ger {other}", english: "Home" }, given.lexicon) == []
 }
 
 test "each apostrophe can still have an exception of its own" {
