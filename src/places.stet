@@ -1,6 +1,7 @@
 // The list of place names. A place is its pair of names, since either name alone may be shared.
 import unicode
 import ./bilingual { Pair }
+import ./words
 
 pub type Places { pub readonly all: List<Pair> = [], by_name: Map<Text, List<Pair>> = Map() }
   // The index leads only to a listed place that has that name.
@@ -17,9 +18,10 @@ pub spec fn has_name(place: Pair, key: Str) -> Bool {
 
 pub type Lookup = found(Pair) | unlisted | ambiguous(List<Pair>)
 
-// Names are compared without regard to case, spacing or the shape of an apostrophe.
+// Names are compared without regard to case, spacing, invisible characters, or the shape of an
+// apostrophe or a hyphen.
 pub fn name_key(name: Str) -> Text {
-  unicode.words(unicode.name_key(name)).join(" ").replace("’", "'")
+  unicode.words(unicode.name_key(words.tidy(name))).join(" ").replace("’", "'")
 }
 
 // What an officer types to choose between places that share a name.

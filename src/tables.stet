@@ -39,15 +39,15 @@ pub fn parse(files: Map<Sheet, Text>) -> Tables {
   each_row<TriggerRow>(files, :triggers, row => add_trigger(edit rules, row))
   each_row<JoinRow>(files, :joins, row => add_join(edit rules, row))
   each_row<ExceptionRow>(files, :exceptions, row => add_exception(edit rules, row))
-  add_other_apostrophes(edit rules)
   each_row<PlaceRow>(files, :places, row => add_place(edit listed, row))
+  add_other_spellings(edit rules, listed.all)
   each_row<TemplateRow>(files, :templates, row => templates.push(read_template(row)))
   Tables { grammar: rules, places: listed, templates, lexicon: Lexicon.new(listed.all, rules) }
 }
 
 fn each_row<T: csv.Csv + Owned>(files: Map<Sheet, Text>, sheet: Sheet, add: fn(T) fails BadRow) {
-  // An accent may have been saved as a character of its own, which isn't a letter.
-  text = unicode.nfc(files.get(sheet) else panic("every sheet was read"))
+  // A loose accent or an invisible character would hide a letter, a trigger or an exception.
+  text = words.visible(files.get(sheet) else panic("every sheet was read"))
   var reader = csv.named_reader(text, ',') catch e { fail BadTable { sheet, message: "{e}" } }
   while reader.next() catch e { fail BadTable { sheet, message: "{e}" } } {
     if reader.row.all(cell => cell.is_blank()) { continue }  // Spreadsheets save such rows.
@@ -150,12 +150,18 @@ fn add_exception(edit rules: Grammar, row: ExceptionRow) {
   })
 }
 
-// A spreadsheet may curl the apostrophe in one table and not in another.
-fn add_other_apostrophes(edit rules: Grammar) {
-  for listed in copy rules.exceptions {
-    for name in [listed.name.replace("’", "'"), listed.name.replace("'", "’")] {
-      if name != listed.name and not has_exception(rules, name, listed.after) {
-        rules.exceptions.push(Exception { ..listed, name })
+// A spreadsheet may curl an apostrophe in one table and not in another. So an exception is listed
+// again for each place that spells its name another way.
+fn add_other_spellings(edit rules: Grammar, all: [Pair]) {
+  by_name = rules.exceptions.group_by(listed => places.name_key(listed.name))
+  for place in all {
+    parts = place.welsh.split(' ').list()
+    for count in 1..=parts.size {
+      name = parts[..count].join(" ")
+      for listed in by_name.get(places.name_key(name)) else [] {
+        if name != listed.name and not has_exception(rules, name, listed.after) {
+          rules.exceptions.push(Exception { ..listed, name })
+        }
       }
     }
   }

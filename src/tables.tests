@@ -66,12 +66,6 @@ test "an exception can name a trigger and a form" {
   expect phrase(given, "yn", "Bangor") == "ym Mangor"
 }
 
-test "an exception holds whichever apostrophe the name is listed with" {
-  given = tables_with(:exceptions, each("Pen'r Allt,,\n", "Pen’r Allt,,\n"))
-  name = each("Pen'r Allt", "Pen’r Allt Isaf")
-  expect phrase(given, "i", name) == "i {name}"
-}
-
 // What a notice says after i, for a place that's listed with this Welsh name.
 fn to_place(welsh: Str, exceptions: Str) -> Text {
   var files = sheets()
@@ -79,6 +73,11 @@ fn to_place(welsh: Str, exceptions: Str) -> Text {
   files.get_or_insert(:exceptions, "").add(exceptions)
   given = parse(files)
   phrase(given, "i", given.places.all[0].welsh)
+}
+
+test "an exception holds whichever apostrophe the name is listed with" {
+  name = each("Pen'r Allt", "Pen’r Allt Isaf")
+  expect to_place(name, each("Pen'r Allt,,\n", "Pen’r Allt,,\n")) == "i {name}"
 }
 
 test "an exception holds for a name with both apostrophes, or a soft hyphen" {

@@ -15,13 +15,18 @@ pub data Word {
 }
 
 // Text that's pasted from a word processor can have soft hyphens and loose accents inside a word.
-pub fn tidy(text: Str) -> Text {
-  var visible = ""
+pub fn visible(text: Str) -> Text {
+  var kept = ""
   for char in text.chars {
-    if not unicode.is_default_ignorable(char) { visible.push_char(char) }
+    if not unicode.is_default_ignorable(char) { kept.push_char(char) }
   }
 
-  unicode.nfc(visible)
+  unicode.nfc(kept)
+}
+
+// The visible text, with one kind of hyphen.
+pub fn tidy(text: Str) -> Text {
+  visible(text).replace("\u{2010}", "-").replace("\u{2011}", "-")
 }
 
 pub spec fn has_digit(text: [u8]) -> Bool {
