@@ -54,6 +54,13 @@ test "a review can't start until both languages are written" {
   expect not form.press("\t").contains("Write the English first.")
 }
 
+test "a pasted character that can't be seen isn't a translation" {
+  var form = Form { app: App { page: :text } }
+  screen = form.press("\x1b[200~\u{200b}\x1b[201~\tNo buses.{review}")
+  expect form.app.draft.reason.text.welsh == "\u{200b}"
+  expect screen.contains("the Welsh is missing") and screen.contains("Write the Welsh first.")
+}
+
 test "a fact shows how it was understood, or what's wrong with it" {
   var form = Form {}
   expect form.press("T1\rhigh street, love lane\r").contains("Y Stryd Fawr, Lôn Cariadon")
