@@ -24,6 +24,26 @@ test "an edit in either language blocks publication until the review" {
   expect given.passage(topic).review() and complaints(given) == []
 }
 
+test "an entry with nothing to see in it is treated as an empty one" {
+  unseen = each(" ", "\u{a0}\n", "\u{200b}", "\u{feff} \u{ad}", "\u{2060}\u{200d}", "\u{3164}")
+  var given = sample_draft(), emptied = sample_draft()
+  match each(Field.list()) {
+    :fact(fact) => (given.fact(fact), emptied.fact(fact)) = (unseen, "")
+    :passage(topic) => {
+      language = each(Language.all)
+      (given.passage(topic), emptied.passage(topic)) =
+        (reviewed("Nwy", "Gas"), reviewed("Nwy", "Gas"))
+      given.passage(topic).write(language, unseen)
+      emptied.passage(topic).write(language, "")
+      expect not given.passage(topic).review()
+    }
+  }
+
+  expect complaints(given) == complaints(emptied)
+  expect approve(given, sample_tables())?.notice(:welsh)
+    == approve(emptied, sample_tables())?.notice(:welsh)
+}
+
 test "a review doesn't excuse different numbers" {
   given = Draft { ..sample_draft(), access: reviewed("Hyd at rif 12.", "Up to number 21.") }
   expect complaints(given) == ["Access: only the Welsh has '12'; only the English has '21'"]
