@@ -30,4 +30,7 @@ pub proof fn each_language_has_its_own_side(pair: Pair) {
   claim pair.side(:welsh) == pair.welsh and pair.side(:english) == pair.english
 }
 
-pub fn is_blank(text: Str) -> Bool { unicode.trim(text).is_empty() }
+// Whether there's nothing to see. A paste can leave a zero-width space in a box that looks empty.
+pub fn is_blank(text: Str) -> Bool {
+  text.chars.all(char => char.is_space() or unicode.is_default_ignorable(char))
+}

@@ -40,7 +40,7 @@ pub spec fn are_as_typed(values: [Value], given: Draft, fact: Fact, listed: Plac
     :end_time => values is [:time(at)] and calendar.spells_time(unicode.trim(given.end_time), at)
     :diversions => are_routes(
       values,
-      unicode.trim(given.diversions).lines().filter(line => unicode.trim(line) != ""),
+      unicode.trim(given.diversions).lines().filter(line => not is_blank(line)),
       listed,
     )
     :phone => values is [value] and is_text(value, given.phone)
