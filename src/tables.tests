@@ -151,6 +151,16 @@ test "a row that makes no sense is refused, with its line" {
   expect complaint(:places, "Pool Street\n").contains("line")
 }
 
+test "a table's only row isn't lost for want of a heading" {
+  var files = sheets()
+  files[:exceptions] = "Bangor,,\n"
+  expect parse(files) fails BadTable { sheet: :exceptions, .. }
+}
+
+test "a space in a trigger's last cell doesn't replace the trigger" {
+  expect complaint(:triggers, "ger,,\u{a0}\n") != "accepted"
+}
+
 test "a pair of names can't be for different junctions" {
   expect complaint(:places, "Junction 23a,Cyffordd 23b\n").contains("different numbers")
 }
