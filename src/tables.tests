@@ -161,6 +161,32 @@ test "a space in a trigger's last cell doesn't replace the trigger" {
   expect complaint(:triggers, "ger,,\u{a0}\n") != "accepted"
 }
 
+fn accepts(sheet: Sheet, text: Str) -> Bool {
+  var files = sheets()
+  files[sheet] = text
+  _ = parse(files) catch e { return e.sheet != sheet }
+  true
+}
+
+test "each table needs its heading, however few rows it has" {
+  sheet = each(Sheet.all)
+  lines = (sheets().get(sheet) else panic("it's a sample")).lines().map(line => "{line}\n")
+  count = each(0..=2)
+  expect accepts(sheet, lines[..count + 1].join(""))
+  expect not accepts(sheet, lines[1..count + 1].join(""))
+}
+
+test "no cell of the letter tables or the places can be a space that's not seen" {
+  sheet = each(Sheet.all.filter(other => other is not :templates))
+  files = sheets()
+  [heading, row, ..] =
+    (files.get(sheet) else panic("it's a sample")).lines() else panic("it has rows")
+  var cells = row.split(',').list()
+  column = each(0..cells.size)
+  cells[column] = "\u{a0}"
+  expect not accepts(sheet, "{heading}\n{cells.join(",")}\n")
+}
+
 test "a pair of names can't be for different junctions" {
   expect complaint(:places, "Junction 23a,Cyffordd 23b\n").contains("different numbers")
 }
