@@ -2,7 +2,7 @@
 import csv
 import io
 import unicode
-import ./bilingual { Pair }
+import ./bilingual { Pair, is_blank }
 import ./grammar { Exception, Grammar, Trigger }
 import ./letters
 import ./lexicon { Lexicon }
@@ -49,6 +49,12 @@ fn each_row<T: csv.Csv + Owned>(files: Map<Sheet, Text>, sheet: Sheet, add: fn(T
   // A loose accent or an invisible character would hide a letter, a trigger or an exception.
   text = words.visible(files.get(sheet) else panic("every sheet was read"))
   var reader = csv.named_reader(text, ',') catch e { fail BadTable { sheet, message: "{e}" } }
+  for column in csv.column_names<T>() {
+    if not reader.names.any(name => name.trim() == column) {
+      fail BadTable { sheet, message: "the first line has no heading '{column}'" }
+    }
+  }
+
   while reader.next() catch e { fail BadTable { sheet, message: "{e}" } } {
     if reader.row.all(cell => cell.is_blank()) { continue }  // Spreadsheets save such rows.
     row = reader.decode<T>(csv.RecordOptions { trim_cells: true }) catch e {
@@ -96,6 +102,7 @@ fn read_other_name(cell: Str, first_name: Str) -> Text {
 }
 
 fn add_mutation(edit rules: Grammar, row: MutationRow) {
+  if is_blank(row.mutation) { fail BadRow { message: "it names no mutation" } }
   from = read_letter(row.from)
   to: Text = if row.to.is_empty() { "" } else { read_word(row.to) }
   edit changes = rules.mutations.get_or_insert(unicode.lower(row.mutation), Map())
@@ -114,7 +121,8 @@ fn add_trigger(edit rules: Grammar, row: TriggerRow) {
     fail BadRow { message: "there's no mutation called '{name}'" }
   }
 
-  rules.triggers[word] = Trigger { mutation, with_article: row.with_article }
+  with_article = row.with_article.map(form => read_name(form))
+  rules.triggers[word] = Trigger { mutation, with_article }
 }
 
 fn add_join(edit rules: Grammar, row: JoinRow) {

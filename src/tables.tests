@@ -177,14 +177,19 @@ test "each table needs its heading, however few rows it has" {
 }
 
 test "no cell of the letter tables or the places can be a space that's not seen" {
-  sheet = each(Sheet.all.filter(other => other is not :templates))
-  files = sheets()
-  [heading, row, ..] =
-    (files.get(sheet) else panic("it's a sample")).lines() else panic("it has rows")
+  (sheet, row) = each(
+    (Sheet.mutations, "limited,c,g"),
+    (Sheet.triggers, "na,aspirate,na'r"),
+    (Sheet.joins, "na,a,nac"),
+    (Sheet.exceptions, "Bangor,o,Fangor Fawr"),
+    (Sheet.places, "Corwen,Corwen"),
+  )
+  expect complaint(sheet, row) == "accepted"
+
   var cells = row.split(',').list()
   column = each(0..cells.size)
   cells[column] = "\u{a0}"
-  expect not accepts(sheet, "{heading}\n{cells.join(",")}\n")
+  expect complaint(sheet, cells.join(",")) != "accepted"
 }
 
 test "a pair of names can't be for different junctions" {
