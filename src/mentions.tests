@@ -337,6 +337,21 @@ test "a text with a month in either language agrees with itself" {
   }
 }
 
+// The parts that dates, codes and times are made of, to be put together in any order.
+const pieces: List<Text> = [
+  "5", "31", "2027", "5ed", "9pm", "LL57", "2DG", "Mai", "Oct", "Hyd", "Mawrth", "dydd", "o", "y",
+  " ", "\n", "-", "/", ".", ". ", ",", "½", "ŵ",
+]
+
+test "any jumble of a date's parts agrees with itself, and not once a figure is added" (
+  picks: List<u8>,
+) {
+  text = picks.map(pick => pieces[pick % pieces.size]).join("")
+  known = sample_tables().lexicon
+  expect mismatches(Pair.same(text), known) == []
+  expect mismatches(Pair { welsh: "{text} 8", english: text }, known) != []
+}
+
 test "each listed place matches its other name, and no other place's" {
   supplied = sample_tables()
   for place in supplied.places.all {
