@@ -4,6 +4,13 @@
 - **Who may review a passage?** The spec names no accounts, so anyone at the form may, and no name is recorded.
 - **How far does "the same dates, numbers and places" reach into free text?** It's taken to cover what a program can recognize: figures, the names of months and weekdays, and places that are in the list. A number that's spelled out ("two weeks", "pythefnos"), a unit, a place that isn't listed, and which number or date plays which part in a sentence are left to the reviewer.
 - **Should the order of two times count?** "9am tan 9pm" passes beside "9pm until 9am", since both languages have both times and a translation may reorder them. Which time starts a closure is left to the reviewer.
+- **Should these slips in free text be caught too?** Each pair passes today, and is left to the reviewer. Catching it could also refuse some faithful translations.
+  - Groups of figures in another order: "0300 123 321" and "0300 321 123", or "5 / 4 / 2027" and "4 / 5 / 2027". They could be compared as one number.
+  - Names with no capital: "love lane" and "y stryd fawr", or "5 may" and "5 mehefin". Capitals could be ignored.
+  - Forms that aren't known: "5Apr" and "5Meh", "9 p. m." and "9 y. b.", "B1 1AA" and "B1 1AB", or a short weekday such as "Sat" in one language alone.
+  - "Mawrth" without "dydd" or "mis", which matches either Tuesday or March.
+- **Should a reviewer be able to override a difference?** Today a faithful passage has to be reworded if it's misread, as "In May 3 buses run" and "5 May. 2000 homes" are, or if it has "St. Asaph" for the listed "St Asaph".
+- **Should the reference and the phone be in both languages?** They're copied into both notices, so "01248 123456 (Monday to Friday)" puts English in the Welsh one, and no translator is asked. They could refuse words, or be passages.
 - **Should the form itself be in Welsh too?** Its labels and messages are in English.
 
 ## Rules that must always hold
@@ -28,11 +35,15 @@
 **Reviews**
 - One review covers both languages of a passage, and is refused while their dates, numbers or places differ.
 - A passage that's put back to exactly its reviewed wording, or cleared in both languages, needs no review.
+- A box that has only spaces or invisible characters is blank.
 - Free text is published as it's written, with no letter changes. A control character in it blocks publication.
 
 **Comparing the languages**
 - Order and repetition don't count. There's no way to override a difference, so the text has to be reworded.
-- Figures have to be written alike, so 9:00 doesn't match 09:00. A day, its month and its year are compared as one date.
+- Figures have to be written alike, so 9:00 doesn't match 09:00. Three with hyphens between, as in 5-4-2027, are one figure.
+- One letter after a figure is part of it, as in 12a. So are all the letters of a code such as T12AB, or of a postcode that starts with two letters.
+- A day, its month and its year are compared as one date. Beside a figure, a month may be cut short to three letters or more. But "Hyd 5" means "until 5", so October there is "Hyd. 5" or "5 Hyd".
+- A listed name stands for another's mutation only if the word before makes that change. So "i Borth" may be Porth, and "yn Borth" may not.
 - A time's figure is never a day or a year, so "May 9 pm" is a month and a time. A time counts even where it's part of a listed name, as in "Junction 9 pm", but a listed road number such as A5 isn't a time's figure.
 - A name counts only if it has a capital, unless it's listed with none. So "May" counts as the month, even at the start of a sentence.
 
@@ -40,8 +51,9 @@
 - A paragraph is left out if one of its fields is blank and optional, and is repeated for each diversion.
 - Only a template's own word is a trigger. A name that comes straight after another field is written just as it's listed.
 - In a list of places, only the first and the one after "a" can change their letters. A road number such as B4366 never does.
-- If several exceptions fit, the longest name wins, and then the one for that very trigger. An exception fits in any capitals, and whether a name's apostrophes are all straight or all curly.
-- The form won't start if a table has a bad row, such as a name with a comma, or a pair of names whose numbers differ.
+- If several exceptions fit, the longest name wins, and then the one for that very trigger. An exception fits in any capitals, and with either shape of apostrophe or hyphen.
+- Invisible characters in the tables, such as soft hyphens, are dropped.
+- The form won't start if a table lacks its headings or has a bad row, such as a name with a comma, or a pair of names whose numbers differ, as 23a and 23b do.
 - Templates are taken to come from a translator, so changing one needs no review.
 
 **Files**

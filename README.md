@@ -24,7 +24,7 @@ A figure followed by am, a.m., yb or y.b. is a morning time, and one followed by
 There's one limit. In the Welsh, a plain "am" with a space before it is read as the Welsh word, as in "rhif 9 am 2 ddiwrnod". So **write 9am**, not 9 am. That goes for the reference and the phone too, since they're in both notices.
 
 ## The tables
-These are CSV files in UTF-8. Those in tables/ are samples, so have a translator and a legal officer check them before real use.
+These are CSV files in UTF-8, with headings on the first line. Those in tables/ are samples, so have a translator and a legal officer check them before real use.
 
 | File | Each row has |
 |-|-|
@@ -36,30 +36,30 @@ These are CSV files in UTF-8. Those in tables/ are samples, so have a translator
 | exceptions.csv | A Welsh name, or its first words, that doesn't change. `after` limits that to one trigger, and `becomes` gives a form of its own. |
 
 ## How sure it is
-The proofs cover calls that return, so they don't rule out a panic. They take Stet's libraries, for Unicode, dates, CSV and files, on trust.
+The proofs cover calls that return, so they don't rule out a panic. They take Stet's libraries, for Unicode, dates, CSV and files, on trust. Which text counts as blank is only tested.
 
 **Proved: what a notice says**
-- Each paragraph is a template's wording, the Welsh for the Welsh and the English for the English, with each field replaced by what was entered for that very field. Every street is there, in order, and so is every diversion. A template is left out only if one of its fields is blank. The order of the paragraphs is only tested.
+- Each paragraph is a template's wording, the Welsh for the Welsh and the English for the English, with each field replaced by what was entered for that very field. Every street is there, in order, and so is every diversion. A template is left out only if one of its fields is blank. The order of the paragraphs, and that none is given twice, are only tested.
 - A notice gives the day, month and year that were typed, and the hour and minute. A date with slashes is read with its day first. The last day is never before the first. The weekday, and the spelling of each month, are only tested.
-- A place is one from the list that has the name that was typed. Which spellings count as the same name is only tested.
+- A place is one from the list that has the name that was typed. Which spellings count as the same name is only tested, and so is asking when two places share one.
 - Each language's wording and place names come from its own column, and a template has the same fields in both languages. Reading the CSV into rows, and that every row is loaded, are only tested.
 - A new issue is given both notices: the approved Welsh for welsh.txt, and the approved English for english.txt. It's never asked to replace a folder. That the bytes reach the disk is only tested, and so is seeing that nothing has changed since the last issue.
 
 **Proved: what blocks publication**
-- Nothing is published while a passage is in one language alone, or has wording that differs from its last review. Editing never counts as a review.
+- Nothing is published while a passage is in one language alone, or has wording that differs from its last review. Changing its text never counts as a review. That the form records a review only when it's confirmed is only tested.
 - Nothing is published while the form refuses a fact, or while an entry has no paragraph to go in.
 - A passage is on the translator's list whenever it's stale or in one language alone, and so is a place that's refused as unlisted. Listing a paragraph whose languages differ, and writing the list out, are only tested.
 
 **Proved: letter changes**
 - After a trigger, a name's first letter becomes what its row in that trigger's mutation says, in the same capitals. The rest is kept, except that the next letter takes a dropped one's capital. A name with no row is left alone, and so is a road number.
 - Each of ch, dd, ff, ng, ll, ph, rh and th is one letter, which only a row for the whole pair can change.
-- An exception that fits always wins over the letter tables. If several fit, the longest name wins, and then the one for that very trigger. Allowing for either apostrophe is only tested.
+- An exception that fits always wins over the letter tables. If several fit, the longest name wins, and then the one for that very trigger. Allowing for other shapes of apostrophe or hyphen is only tested.
 - A name never changes the entry before it. Of the template's wording it can change only the word just before it, and only if the tables give that word another form. Finding that word, and which form it takes (ym, i'r), are only tested.
 
 **Checked at every publication**
 - Each finished paragraph states the same dates, numbers and places as its partner. So does each passage by itself, whenever it was reviewed and whatever its template says. It's proved that neither check can be skipped.
 - It's proved that two texts can't pass if one has a figure that the other lacks, or has it in the other half of the day, as Times describes. That's for each word with a digit from 0 to 9, outside a listed name.
-- The rest of the reading is only tested: dropping invisible characters, where one word ends, finding places, months and weekdays, which month a day belongs to, the letter in 12a, and a time inside a name. Those tests use texts that are made from known statements, and try each sample place, month and way of writing a time against every other. NOTES.md says what the check can't find.
+- The rest of the reading is only tested: dropping invisible characters, where one word ends, finding places, months and weekdays, which month a day belongs to, the letters in 12a or a postcode, and the figures and times inside a name. Those tests use texts that are made from known statements, and try each sample place, month and way of writing a time against every other. NOTES.md says what the check can't find.
 
 **Only tested**
 - That a finished draft can be published, and that both notices are then word for word what a plain model writes.
