@@ -109,6 +109,20 @@ test "a saved review doesn't excuse times that are twelve hours apart" with scen
   })
 }
 
+test "a saved review doesn't excuse a night closure beside a day one" with scenarios {
+  in_office(() => {
+    var saved = samples.sample_draft()
+    saved.other = samples.reviewed("Ar gau o 8yh tan 8yb.", "Closed from 8am to 8pm.")
+    write_file("closure/draft.json", closure_folder.draft_json(saved))
+    form = open_form()
+    press(form, publish_keys, "the times are in a different order")
+    close_form(form)
+    expect notices(1) == []
+    expect read_file("closure/for-translator.txt") is some(list)
+      and list.contains("1. Other information: the times are in a different order")
+  })
+}
+
 test "if the disk fails at any point, both notices appear or neither does" with scenarios {
   in_office(() => {
     save_sample_draft()

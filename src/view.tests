@@ -114,6 +114,12 @@ test "a review of times that are twelve hours apart is refused, and both are nam
   expect screen.contains("agree first") and form.app.dialog is none
 }
 
+test "a review of times in another order is refused, and the form says why" {
+  var form = Form { app: App { page: :text } }
+  screen = form.press("Ar gau o 8yh tan 8yb.\tClosed from 8am to 8pm.{review}")
+  expect screen.contains("the times are in a different order") and form.app.dialog is none
+}
+
 test "the form says what's left to do" {
   var form = Form { app: App { draft: sample_draft(), page: :text } }
   expect form.press("").contains("Ready to publish")
