@@ -3,7 +3,8 @@
 import ./app { App }
 import ./approval
 import ./draft { Draft }
-import ./samples { reviewed, sample_tables }
+import ./samples { reviewed, sample_tables, tables_with }
+import ./tables { Tables }
 import ./translator
 
 fn facts_alone() -> Draft {
@@ -17,8 +18,7 @@ fn facts_alone() -> Draft {
 }
 
 // Whether the review is offered. A draft that was saved as reviewed has to fare the same.
-fn is_accepted(welsh: Str, english: Str) -> Bool {
-  supplied = sample_tables()
+fn is_accepted(welsh: Str, english: Str, supplied: Tables = sample_tables()) -> Bool {
   var form = App { draft: facts_alone() }
   form.draft.other.write(:welsh, welsh)
   form.draft.other.write(:english, english)
@@ -49,4 +49,35 @@ test "other things may change places around a time" {
     "Bydd 2 lôn ar gau o 9yb am 3 diwrnod.",
     "For 3 days from 9am, 2 lanes will be closed.",
   )
+}
+
+// No two of these are the same time.
+table Time | welsh: Str        | english: Str {
+  morning  | "8yb"             | "8 a.m."
+  evening  | "8 y.h."          | "8PM"
+  clock    | "20:00"           | "20:00"
+  midnight | "24:00 o'r gloch" | "24:00hrs"
+  both     | "8:00yh"          | "8:00 pm"
+  in_name  | "Cyffordd 9 yh"   | "Junction 9 pm"
+}
+
+test "two lists of times are accepted exactly when they're the same list" {
+  (one, other) = (each(Time.all), each(Time.all))
+  if Int(one) >= Int(other) { return }
+  supplied = tables_with(:places, "Junction 9,Cyffordd 9\n")
+  lists: List<List<Time>> = [[one, other], [other, one], [one, one, other], [one, other, one]]
+  for in_welsh in lists {
+    for in_english in lists {
+      welsh = "Bws 5 ym Mangor: {in_welsh.map(time => time.welsh).join(" tan ")}"
+      english = "{in_english.map(time => time.english).join(" - ")}, in Bangor, bus 5"
+      expect is_accepted(welsh, english, supplied) == (in_welsh == in_english)
+    }
+  }
+}
+
+test "a template may give its times in another order" {
+  supplied = tables_with(:templates, `Late,{start_time} to {end_time},{end_time} o {start_time}`)
+  given = Draft { ..facts_alone(), start_time: "20:00", end_time: "6:00" }
+  expect approval.approve(given, supplied) is some(approved)
+    and approved.notice(:welsh).ends_with("06:00 o 20:00\n")
 }

@@ -108,6 +108,15 @@ pub fn approve(given: Draft, supplied: Tables) -> Approved? {
     }
   }
 
+  // No passage has its times in another order in one language, whenever it was reviewed.
+  claim if result is not none {
+    every topic: Topic {
+      if given.has_entry(:passage(topic)) {
+        mentions.have_times_in_step(given.passage(topic).text, supplied.lexicon)
+      }
+    }
+  }
+
   if not problems(given, supplied).is_empty() { return none }
   prove every paragraph in compose.paragraphs(given, supplied) {
     paragraph_problem(paragraph, given, supplied) is none

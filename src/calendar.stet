@@ -1,5 +1,6 @@
 // Dates and times, as officers type them and as notices give them.
 import time { Date, TimeOfDay }
+import unicode
 import ./bilingual { Language, Pair }
 
 pub const months = [
@@ -57,6 +58,14 @@ pub fn parse_time(typed: Str) -> TimeOfDay? {
   TimeOfDay.of(try hour.parse_digits(10), try minute.parse_digits(10), 0)
 }
 
+// Whether a figure in free text is a time with a colon, or has one in it, as 20:00/06:00 does.
+pub fn has_clock_time(figure: Str) -> Bool {
+  (before, some(after)) = figure.cut(':') else return false
+  (_, hour) = unicode.split_suffix_where(before, char => char.is_digit())
+  (minute, _) = unicode.split_prefix_where(after, char => char.is_digit())
+  parse_time("{hour}:{minute}") is not none or (hour == "24" and minute == "00")
+}
+
 pub fn date_text(date: Date, language: Language) -> Text {
   claim result.ends_with(" {date.day} {months[date.month - 1].side(language)} {date.year}")
 
@@ -102,4 +111,9 @@ test "a date that doesn't exist, or is cut short, is refused" {
 test "a time is on the 24-hour clock" {
   expect parse_time("9:05").map(at => time_text(at)) == "09:05"
   expect parse_time(each("24:00", "9:5", "9", "9:60", "9:00pm")) is none
+}
+
+test "a clock time is told from a scale or a ratio" {
+  expect has_clock_time(each("6:00", "20:00", "24:00", "20:00:30", "20:00/06:00", "t20:00"))
+  expect not has_clock_time(each("1:1250", "1:5", "50:50", "9:60", "9.30", "2000", ""))
 }

@@ -79,6 +79,30 @@ spec fn half_named(letters: [u8]) -> HalfOfDay? {
   if letters is "pm" | "p.m" | "yp" | "y.p" | "yh" | "y.h" { :after_noon } else { none }
 }
 
+// Whether the two languages give the same times, in the same order and as often.
+pub spec fn have_times_in_step(pair: Pair, known: Lexicon) -> Bool {
+  opaque
+  Reader.new(pair.welsh, :welsh, known).timetable()
+    == Reader.new(pair.english, :english, known).timetable()
+}
+
+spec fn Reader.timetable(self) -> List<Time> {
+  range_list(0, @words.size).filter_map(at => @time_given(at))
+}
+
+spec fn Reader.time_given(self, at: Int) -> Time? {
+  word = try @words.get(at)
+  if word.starts_with_figure() and @half_at(at) is some(half) {
+    return Time { figure: figure_of(word), half }
+  }
+
+  if calendar.has_clock_time(figure_of(word)) {
+    Time { figure: figure_of(word), half: none }
+  } else {
+    none
+  }
+}
+
 // Whether the word at `at` is a figure that this meaning states.
 spec fn Reader.gives(self, at: Int, meaning: Meaning) -> Bool {
   word = @words.get(at) else return false

@@ -13,6 +13,9 @@ pub data Mention { text: Text, meanings: List<Meaning> }
 // Something that one language states and the other doesn't.
 pub data Mismatch { only_in: Language, text: Text }
 
+// A clock time such as 20:00 needn't name its half of the day.
+data Time { figure: Text, half: HalfOfDay? }
+
 pub spec fn is_among(mention: Mention, others: [Mention]) -> Bool {
   any meaning in mention.meanings {
     any other in others { other.meanings.has(meaning) }
