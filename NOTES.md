@@ -3,7 +3,6 @@
 ## Open questions about the spec
 - **Who may review a passage?** The spec names no accounts, so anyone at the form may, and no name is recorded.
 - **How far does "the same dates, numbers and places" reach into free text?** It's taken to cover what a program can recognize: figures, the names of months and weekdays, and places that are in the list. A number that's spelled out ("two weeks", "pythefnos"), a unit, a place that isn't listed, and which number or date plays which part in a sentence are left to the reviewer.
-- **Should the order of two times count?** "9am tan 9pm" passes beside "9pm until 9am", since both languages have both times and a translation may reorder them. Which time starts a closure is left to the reviewer.
 - **Should these slips in free text be caught too?** Each pair passes today, and is left to the reviewer. Catching it could also refuse some faithful translations.
   - Groups of figures in another order: "0300 123 321" and "0300 321 123", or "5 / 4 / 2027" and "4 / 5 / 2027". They could be compared as one number.
   - Names with no capital: "love lane" and "y stryd fawr", or "5 may" and "5 mehefin". Capitals could be ignored.
@@ -24,6 +23,7 @@
 8. A time is never published against the other half of the day, even in a passage that was reviewed earlier.
 9. The same time is never reported as a difference, however each language writes it. README.md gives the ways, and the one exception.
 10. Each notice states the facts that I entered, each in its own field, and in that notice's language.
+11. A passage is never published with its times in a different order in the two languages.
 
 ## Other rules
 **Facts**
@@ -39,12 +39,13 @@
 - Free text is published as it's written, with no letter changes. A control character in it blocks publication.
 
 **Comparing the languages**
-- Order and repetition don't count. There's no way to override a difference, so the text has to be reworded.
+- Order and repetition count only for a passage's times, so a template may order its fields freely. There's no way to override a difference, so the text has to be reworded.
 - Figures have to be written alike, so 9:00 doesn't match 09:00. Three with hyphens between, as in 5-4-2027, are one figure.
 - One letter after a figure is part of it, as in 12a. So are all the letters of a code such as T12AB, or of a postcode that starts with two letters.
 - A day, its month and its year are compared as one date. Beside a figure, a month may be cut short to three letters or more. But "Hyd 5" means "until 5", so October there is "Hyd. 5" or "5 Hyd".
 - A listed name stands for another's mutation only if the word before makes that change. So "i Borth" may be Porth, and "yn Borth" may not.
 - A time's figure is never a day or a year, so "May 9 pm" is a month and a time. A time counts even where it's part of a listed name, as in "Junction 9 pm", but a listed road number such as A5 isn't a time's figure.
+- A clock time runs from 0:00 to 24:00, so a scale such as 1:1250 isn't one.
 - A name counts only if it has a capital, unless it's listed with none. So "May" counts as the month, even at the start of a sentence.
 
 **Templates and tables**

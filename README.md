@@ -21,6 +21,8 @@ The closure's folder has `draft.json`, which is saved as you type, and `for-tran
 ## Times
 A figure followed by am, a.m., yb or y.b. is a morning time, and one followed by pm, p.m., yp, y.p., yh or y.h. is after noon. That holds in either language, in capitals or not, and with or without the space or the last full stop. Two times match if their figures are written alike and they're in the same half of the day. A time never matches a bare figure, and words such as "y bore" are left to the reviewer.
 
+A passage's two languages have to give their times in the same order, and as often. For that, a clock time with a colon, such as 20:00, is a time too.
+
 There's one limit. In the Welsh, a plain "am" with a space before it is read as the Welsh word, as in "rhif 9 am 2 ddiwrnod". So **write 9am**, not 9 am. That goes for the reference and the phone too, since they're in both notices.
 
 ## The tables

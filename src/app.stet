@@ -41,7 +41,7 @@ pub fn App.start_review(edit self, topic: Topic, known: Lexicon) {
     :unused => @message = "There's nothing to review."
     :reviewed => @message = "That passage is already reviewed."
     :missing(language) => @message = "Write the {language.title} first."
-    :stale(_) | :both_edited => if mentions.mismatches(passage.text, known).is_empty() {
+    :stale(_) | :both_edited => if mentions.passage_mismatches(passage.text, known).is_empty() {
       @dialog = :review(topic)
     } else {
       @message = "Make the dates, numbers and places agree first."

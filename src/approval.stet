@@ -190,6 +190,7 @@ fn paragraph_problem(paragraph: Paragraph, given: Draft, supplied: Tables) -> Pr
       if paragraph.values.has(:passage(topic)) {
         is_in_agreement(given.passage(topic).text, supplied)
           and has_the_same_times(given.passage(topic).text, supplied)
+          and mentions.have_times_in_step(given.passage(topic).text, supplied.lexicon)
       }
     }
   }
@@ -200,7 +201,7 @@ fn paragraph_problem(paragraph: Paragraph, given: Draft, supplied: Tables) -> Pr
   // The rest of a paragraph can state what a passage lacks, which would hide the difference.
   for topic in Topic.all {
     if not paragraph.values.has(:passage(topic)) { continue }
-    own = mentions.mismatches(given.passage(topic).text, supplied.lexicon)
+    own = mentions.passage_mismatches(given.passage(topic).text, supplied.lexicon)
     if not own.is_empty() { return :mismatch(paragraph, own) }
   }
 

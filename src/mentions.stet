@@ -10,8 +10,9 @@ import ./words { Word }
 // `text` is as it was written.
 pub data Mention { text: Text, meanings: List<Meaning> }
 
-// Something that one language states and the other doesn't.
-pub data Mismatch { only_in: Language, text: Text }
+pub type Mismatch =
+  | only_in(Language, Text)  // One language states this, and the other doesn't.
+  | order_of_times
 
 // A clock time such as 20:00 needn't name its half of the day.
 data Time { figure: Text, half: HalfOfDay? }
@@ -55,11 +56,26 @@ pub fn mismatches(pair: Pair, known: Lexicon) -> List<Mismatch> {
   differences(welsh, english)
 }
 
+// A passage has to give its times in the same order too. A paragraph needn't, since its template
+// may order the fields freely.
+pub fn passage_mismatches(pair: Pair, known: Lexicon) -> List<Mismatch> {
+  claim result.is_empty()
+    == (mismatches(pair, known).is_empty() and have_times_in_step(pair, known))
+
+  found = mismatches(pair, known)
+  welsh = Reader.new(pair.welsh, :welsh, known).times_in_order()
+  english = Reader.new(pair.english, :english, known).times_in_order()
+
+  // A time that one language lacks is named, which says more than that the order differs.
+  is_named = not found.is_empty() and Set.of(welsh) != Set.of(english)
+  if welsh == english or is_named { found } else { found + [:order_of_times] }
+}
+
 fn differences(welsh: [Mention], english: [Mention]) -> List<Mismatch> {
   claim result.is_empty() == are_the_same(welsh, english)
 
-  unmatched(welsh, english).map(mention => Mismatch { only_in: :welsh, text: mention.text })
-    + unmatched(english, welsh).map(mention => Mismatch { only_in: :english, text: mention.text })
+  unmatched(welsh, english).map(mention => Mismatch.only_in(:welsh, mention.text))
+    + unmatched(english, welsh).map(mention => Mismatch.only_in(:english, mention.text))
 }
 
 fn unmatched(ours: [Mention], theirs: [Mention]) -> List<Mention> {
@@ -70,13 +86,22 @@ fn unmatched(ours: [Mention], theirs: [Mention]) -> List<Mention> {
 }
 
 pub fn describe(all: [Mismatch]) -> Text {
-  Language.all
-    .filter_map(language => {
-      texts = Set.of(all.filter(each => each.only_in == language).map(each => "'{each.text}'"))
-      if texts.is_empty() { return none }
-      "only the {language.title} has {texts.keys().join(", ")}"
-    })
-    .join("; ")
+  var clauses = List<Text>()
+  if all.has(:order_of_times) {
+    clauses.push("the times are in a different order, or aren't given as often")
+  }
+
+  for language in Language.all {
+    texts = Set.of(all.filter_map(each => {
+      if each is :only_in(side, text) and side == language { "'{text}'" } else { none }
+    }))
+
+    if not texts.is_empty() {
+      clauses.push("only the {language.title} has {texts.keys().join(", ")}")
+    }
+  }
+
+  clauses.join("; ")
 }
 
 pub fn find(text: Str, language: Language, known: Lexicon) -> List<Mention> {
@@ -141,6 +166,21 @@ fn Reader.times_in_name(self, start: Size, name: Match) -> List<Mention> {
   for at in start..name.end {
     if @words[at].starts_with_figure() and @time(at) is some(time) {
       found.push(@mention(at, time))
+    }
+  }
+
+  found
+}
+
+fn Reader.times_in_order(self) -> List<Time> {
+  claim result == @timetable()
+
+  var found = List<Time>()
+  for at, word in @words {
+    if word.starts_with_figure() and @time(at)?.meanings is some([:time(figure, half)]) {
+      found.push(Time { figure, half })
+    } else if word.as_number() is some((figure, _)) and calendar.has_clock_time(figure) {
+      found.push(Time { figure, half: none })
     }
   }
 

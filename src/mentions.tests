@@ -4,6 +4,11 @@ fn compare(english: Str, welsh: Str) -> Text {
   describe(mismatches(Pair { welsh, english }, sample_tables().lexicon))
 }
 
+fn Mismatch.unmatched(self) -> (Language, Text) {
+  :only_in(language, text) = self else panic("only a passage's times have an order")
+  (language, text)
+}
+
 test "faithful translations match" {
   (english, welsh) = each(
     ("Buses run from Cardiff to Mold.", "Bydd bysiau o Gaerdydd i'r Wyddgrug."),
@@ -186,7 +191,7 @@ test "a time never matches a bare figure, or one that's written another way" {
     for other in ["9:00", "09:00yb", "09:00yh", "9yb", "9yh"] {
       var pair = Pair.same(other)
       pair.side(language) = "9:00{ending.text}"
-      expect mismatches(pair, known).map(found => found.text) == [pair.welsh, pair.english]
+      expect mismatches(pair, known).map(found => found.unmatched().1) == [pair.welsh, pair.english]
     }
   }
 }
@@ -212,7 +217,8 @@ test "a listed name doesn't hide a time" {
     ("Junction 9 pm", "Cyffordd 9 y.h.", []),
     ("the A5 PM peak", "oriau brig y prynhawn ar yr A5", []),
   )
-  expect mismatches(Pair { welsh, english }, known).map(found => found.text[..]) == expected
+  texts = mismatches(Pair { welsh, english }, known).map(found => found.unmatched().1)
+  expect texts.map(text => text[..]) == expected
 }
 
 // What can make a date or a name out of the figure beside it.
@@ -282,7 +288,7 @@ fn expect_differences(in_welsh: [Statement], in_english: [Statement], known: Lex
     english: in_english.map(stated => "It may be closed {stated.english}").join(".\n"),
   }
 
-  expect mismatches(pair, known).map(found => found.only_in)
+  expect mismatches(pair, known).map(found => found.unmatched().0)
     == in_welsh.filter(stated => not in_english.has(stated)).map(_ => Language.welsh)
       + in_english.filter(stated => not in_welsh.has(stated)).map(_ => Language.english)
 }

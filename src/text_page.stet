@@ -23,7 +23,7 @@ fn passage_panel(edit app: App, topic: Topic, given: Tables) {
     }
 
     ui.text("● {passage.status().describe()}", style: style)
-    mismatches = mentions.mismatches(passage.text, given.lexicon)
+    mismatches = mentions.passage_mismatches(passage.text, given.lexicon)
     if not mismatches.is_empty() { ui.text("● {mentions.describe(mismatches)}", style: alarm) }
     if ui.is_pressed(:char('r'), mods: :ctrl, help: "review") {
       app.start_review(topic, given.lexicon)

@@ -92,7 +92,7 @@ fn describe_passage(topic: Topic, given: Draft, supplied: Tables) -> Text {
     if earlier != written.text.side(language) { item.add(quote("{language.title} was", earlier)) }
   }
 
-  mismatches = mentions.mismatches(written.text, supplied.lexicon)
+  mismatches = mentions.passage_mismatches(written.text, supplied.lexicon)
   if written.status() is not :missing(_) { item.add(quote("Note", mentions.describe(mismatches))) }
   item
 }

@@ -22,6 +22,15 @@ test "the list has stale passages, missing ones and new places, each just once" 
     """
 }
 
+test "a passage's note gives the order of its times along with any other difference" {
+  var given = sample_draft()
+  given.other.write(:welsh, "Bws 5, 8yh-8yb.")
+  given.other.write(:english, "Buses, 8am-8pm.")
+  expect list(given, sample_tables()).ends_with(
+    "the times are in a different order, or aren't given as often; only the Welsh has '5'\n"
+  )
+}
+
 test "a template whose languages disagree is on the list" {
   expect list(sample_draft(), tables_with(:templates, "Act,Act 1984,Deddf 1948"))
     .contains("1. Act: only the Welsh has '1948'; only the English has '1984'.")
