@@ -123,6 +123,21 @@ test "a saved review doesn't excuse a night closure beside a day one" with scena
   })
 }
 
+test "a saved phone with words opens whole, and blocks publication" with scenarios {
+  in_office(() => {
+    phone = each("01248 123456 (office hours)", "01248 123456 ext 22")
+    saved = closure_folder.draft_json(Draft { ..samples.sample_draft(), phone })
+    write_file("closure/draft.json", saved)
+    form = open_form()
+    press(form, "", phone)
+    expect screen(form).contains("words belong in Other information")
+    press(form, publish_keys, "Before publishing")
+    expect screen(form).contains("words belong in Other information")
+    close_form(form)
+    expect notices(1) == [] and read_file("closure/draft.json") == saved
+  })
+}
+
 test "if the disk fails at any point, both notices appear or neither does" with scenarios {
   in_office(() => {
     save_sample_draft()
