@@ -9,7 +9,6 @@
   - Forms that aren't known: "5Apr" and "5Meh", "9 p. m." and "9 y. b.", "B1 1AA" and "B1 1AB", or a short weekday such as "Sat" in one language alone.
   - "Mawrth" without "dydd" or "mis", which matches either Tuesday or March.
 - **Should a reviewer be able to override a difference?** Today a faithful passage has to be reworded if it's misread, as "In May 3 buses run" and "5 May. 2000 homes" are, or if it has "St. Asaph" for the listed "St Asaph".
-- **Should the reference and the phone be in both languages?** They're copied into both notices, so "01248 123456 (Monday to Friday)" puts English in the Welsh one, and no translator is asked. They could refuse words, or be passages.
 - **Should the form itself be in Welsh too?** Its labels and messages are in English.
 
 ## Rules that must always hold
@@ -24,11 +23,13 @@
 9. The same time is never reported as a difference, however each language writes it. README.md gives the ways, and the one exception.
 10. Each notice states the facts that I entered, each in its own field, and in that notice's language.
 11. A passage is never published with its times in a different order in the two languages.
+12. No word that I type in the phone box reaches a notice.
 
 ## Other rules
 **Facts**
 - A date has its day first and a four-digit year, or is written as 2027-04-05. It may be in the past, but the last day can't be before the first.
 - The daily hours need both times or neither, and may run overnight.
+- A phone with words isn't put on the translator's list, since the officer can mend it. "9 am" counts as having one.
 - A place that isn't listed blocks publication, and goes on the translator's list.
 - Where places share a name, the officer gives the other name or both, as in `Church Street / Heol yr Eglwys`.
 

@@ -16,6 +16,8 @@ The argument is a folder for one closure, which is made if it's new. The tables 
 
 Tab goes to the next box, Ctrl-T goes to the next page and Ctrl-Q quits. To try it, type `T1`, `Love Lane, High Street`, `Bangor`, `5/4/2027` and `9/4/2027`, with Enter after each, and press F3, p and y. The Welsh notice says "ar Lôn Cariadon a'r Stryd Fawr ym Mangor".
 
+The reference and the phone are copied into both notices as they're typed. The reference is a code, and may have any letters. The phone may have only those of a time, such as 9am, so words go in Other information.
+
 The closure's folder has `draft.json`, which is saved as you type, and `for-translator.txt`, which is kept up to date with it. Each publication adds a folder such as `issue-1`, with `welsh.txt` and `english.txt`.
 
 ## Times

@@ -4,6 +4,7 @@ import unicode
 import ./bilingual { Pair, is_blank }
 import ./calendar
 import ./draft { Draft, Fact }
+import ./mentions
 import ./places { Places }
 
 pub type Value =
@@ -19,6 +20,7 @@ pub type Fault =
   | ends_before_start
   | needs_both_times
   | not_one_place
+  | has_words
   | unlisted(Text)
   | ambiguous(List<Pair>)
 
@@ -83,6 +85,7 @@ pub fn read(given: Draft, fact: Fact, listed: Places) -> Entry {
   if is_blank(given.fact(fact)) { return blank_entry(given, fact) }
   typed = unicode.trim(given.fact(fact))
   match fact {
+    :phone if mentions.has_words(typed) => :refused([:has_words])
     :reference | :phone => :filled([:verbatim(Pair.same(typed))])
     :streets => read_places([typed], listed)
     :town => if names_in(typed).size > 1 {
@@ -161,6 +164,7 @@ pub fn Fault.describe(self) -> Text {
     :ends_before_start => "is before the first day"
     :needs_both_times => "needs to be filled in, as the other time is"
     :not_one_place => "takes just one place"
+    :has_words => "has letters, but words belong in Other information"
     :unlisted(name) => "'{name}' isn't in the list of places, so it needs a translator"
     :ambiguous(choices) =>
       "could be {choices.map(place => "'{places.full_name(place)}'").join(" or ")}"

@@ -3,6 +3,7 @@ part of view
 
 const label_width = 13
 const route_rows = 4
+const to_the_end = 1_000_000  // More rows than the page can have.
 
 fn facts_page(edit app: App, given: Tables) {
   ui.panel("The closure", height: :fill, padding: (1, 0), () => {
@@ -27,9 +28,17 @@ fn fact_row(edit app: App, fact: Fact, given: Tables) {
       })
     })
 
+    if fact is :phone { show_last_note(app, fact) }
+
     if ui.is_pressed(:down) { move_focus(fact, 1) }
     if ui.is_pressed(:up) { move_focus(fact, -1) }
   })
+}
+
+// The page scrolls only as far as the box with the focus, which can hide the last box's note.
+fn show_last_note(app: App, fact: Fact) {
+  typed: Str = if ui.has_focus(fact.name) { app.draft.fact(fact) } else { "" }
+  if ui.has_changed("typed", typed) and typed != "" { ui.scroll_by("facts", to_the_end) }
 }
 
 fn fact_input(edit app: App, fact: Fact) {

@@ -4,6 +4,7 @@ part figures
 import unicode
 import ./bilingual { Language, Pair, is_blank }
 import ./calendar
+import ./grammar { Grammar }
 import ./lexicon { HalfOfDay, Lexicon, Match, Meaning }
 import ./words { Word }
 
@@ -110,6 +111,27 @@ pub fn find(text: Str, language: Language, known: Lexicon) -> List<Mention> {
 
   Reader.new(text, language, known).find()
 }
+
+const no_places = Lexicon.new([], Grammar {})
+
+// Whether a text has any letter but those of a time. It's read as Welsh, where "9 am" has a word.
+pub fn has_words(text: Str) -> Bool {
+  reader = Reader.new(text, :welsh, no_places)
+  var at: Size = 0
+  while at < reader.words.size {
+    if reader.time(at) is some(time) and time.meanings is [:time(figure, _)] {
+      if has_letter(figure) { return true }
+      at = time.end
+    } else {
+      if has_letter(reader.words[at].key) { return true }
+      at += 1
+    }
+  }
+
+  false
+}
+
+fn has_letter(text: Str) -> Bool { text.chars.any(char => unicode.is_letter(char)) }
 
 type Reader { text: Text, words: List<Word>, language: Language, known: read Lexicon }
   claim every word in @words { words.is_word_of(word, @text) }

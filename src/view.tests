@@ -69,6 +69,17 @@ test "a fact shows how it was understood, or what's wrong with it" {
   expect form.press(up + up + "x").contains("'Bangorx' isn't in the list")
 }
 
+test "a phone's words are refused in view, however many diversions are above it" {
+  diversions = "Bala\n".repeat(each(0..8))
+  var form = Form { app: App { draft: Draft { ..sample_draft(), diversions } } }
+  to_phone = "\t".repeat(Int(Fact.phone))
+  expect form.press(to_phone + " x").contains("words belong in Other information")
+
+  // From the last box, Tab goes round to the first.
+  expect form.press("\t").contains("Reference")
+  expect form.press(to_phone).contains("words belong in Other information")
+}
+
 test "a function key goes to its page" {
   var form = Form {}
   expect form.press("\x1bOQ").contains("Cymraeg") and form.press("\x1bOP").contains("Streets")
