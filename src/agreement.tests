@@ -81,3 +81,15 @@ test "a template may give its times in another order" {
   expect approval.approve(given, supplied) is some(approved)
     and approved.notice(:welsh).ends_with("06:00 o 20:00\n")
 }
+
+test "the groups of a number have to be in the same order" {
+  expect not is_accepted("Ffoniwch 0300 123 321.", "Call 0300 321 123.")
+  expect is_accepted("Ffoniwch 0300 123 321.", "Call (0300) 123 321.")
+  expect not is_accepted("Ar 5 / 4 / 2027.", "On 4 / 5 / 2027.")
+}
+
+test "a time, a date or a list isn't part of the number beside it" {
+  expect is_accepted("Ffoniwch 0300 123 321 9yb-5yp.", "From 9am to 5pm, call 0300 123 321.")
+  expect is_accepted("Ar 5 Mai 2027 12 bws.", "12 buses on 5 May 2027.")
+  expect is_accepted("Bysiau 5, 62 a 67.", "Buses 62, 5 and 67.")
+}
