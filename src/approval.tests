@@ -123,6 +123,11 @@ test "a reference can have a short month" {
   expect complaints(Draft { ..sample_draft(), reference: "TRO-DEC-12" }) == []
 }
 
+test "a template's own number has to have its groups in order" {
+  expect complaints(sample_draft(), tables_with(:templates, "Help,Call 101 12,Ffoniwch 12 101"))
+    == ["Help: only the Welsh has '12 101'; only the English has '101 12'"]
+}
+
 test "a template can give a time" {
   supplied =
     tables_with(:templates, "Office,Our office opens at 9am.,Mae ein swyddfa yn agor am 9am.")

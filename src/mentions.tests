@@ -408,3 +408,79 @@ test "each month and weekday matches its other name, and no other's" {
     }
   }
 }
+
+const joiners: List<Text> = [" ", "  ", "\u{a0}", "\t", "/", " / ", ")", ") ", "] "]
+
+test "two numbers match exactly when they have the same groups in the same order" {
+  (welsh_gap, english_gap) = (each(joiners), each(joiners))
+  known = sample_tables().lexicon
+  numbers: List<List<Text>> = [
+    ["0300", "12", "21"],
+    ["0300", "21", "12"],
+    ["12", "0300", "21"],
+    ["0300", "12", "21", "21"],
+    ["0300", "1221"],
+    ["0300", "1", "221"],
+    ["0300", "12"],
+  ]
+
+  for in_welsh in numbers {
+    for in_english in numbers {
+      pair = Pair {
+        welsh: "Ffoniwch {in_welsh.join(welsh_gap)}.",
+        english: "Call {in_english.join(english_gap)}.",
+      }
+
+      expect mismatches(pair, known).is_empty() == (in_welsh == in_english)
+    }
+  }
+}
+
+test "figures with anything else between them may change places" {
+  gap = each(", ", "; ", ". ", " - ", " (", " & ", " x ", "\n", " /\r\n", "\u{2028}")
+  expect compare("Buses 62{gap}67", "Bysiau 67{gap}62") == ""
+  expect compare("Buses 62{gap}67", "Bysiau 62 67") != ""
+}
+
+test "a number is named whole" {
+  expect compare("Call (0300) 321 123 (or 999).", "Ffoniwch 0300 123 321 (neu 999).")
+    == "only the Welsh has '0300 123 321'; only the English has '(0300) 321 123'"
+}
+
+// Each starts or ends with a figure that's its own, or with a name that might take one.
+table Owner   | welsh: Str      | english: Str {
+  time        | "9 yb"          | "9 am"
+  clock       | "20:00"         | "20:00"
+  date        | "5 Mai"         | "May 5"
+  with_year   | "5 Mai 2027"    | "5 May 2027"
+  of_month    | "5 o Fai"       | "5 of May"
+  month       | "Mai 2027"      | "May 2027"
+  short_month | "Tach. 2027/28" | "Nov 2027/28"
+  days        | "5/6 Tachwedd"  | "Nov 5/6"
+  weekday     | "dydd Mawrth"   | "Tuesday"
+  name_end    | "Cyffordd 9"    | "Junction 9"
+  name_start  | "3 Coron"       | "3 Crowns"
+  house       | "12a"           | "12A"
+  road        | "A470"          | "A470"
+}
+
+test "a number is the same number beside whatever has its own figures" {
+  owner = each(Owner.all)
+  known = tables_with(:places, "Junction 9,Cyffordd 9\n3 Crowns,3 Coron\n").lexicon
+  for number in ["101 123 321", "101 321 123", "123 101 321"] {
+    for pair in [
+      Pair { welsh: "{owner.welsh} 101 123 321", english: "{number}, {owner.english}" },
+      Pair { welsh: "101 123 321 {owner.welsh}", english: "{owner.english}, {number}" },
+      Pair { welsh: "101 123 321, {owner.welsh}", english: "{owner.english} {number}" },
+      Pair { welsh: "{owner.welsh}, 101 123 321", english: "{number} {owner.english}" },
+    ] {
+      expect mismatches(pair, known).is_empty() == (number == "101 123 321")
+    }
+  }
+}
+
+test "a name that's also a month doesn't take a group that can't be a year" {
+  expect compare("Ask May 1234 5678", "Holwch May 5678 1234") != ""
+  expect compare("Ask May 0300 123 321", "0300 123 321: holwch May") == ""
+  expect compare("Tuesday 2027 / 14", "Dydd Mawrth 2027 / 14") == ""
+}
