@@ -4,7 +4,6 @@
 - **Who may review a passage?** The spec names no accounts, so anyone at the form may, and no name is recorded.
 - **How far does "the same dates, numbers and places" reach into free text?** It's taken to cover what a program can recognize: figures, the names of months and weekdays, and places that are in the list. A number that's spelled out ("two weeks", "pythefnos"), a unit, a place that isn't listed, and which number or date plays which part in a sentence are left to the reviewer.
 - **Should these slips in free text be caught too?** Each pair passes today, and is left to the reviewer. Catching it could also refuse some faithful translations.
-  - Groups of figures in another order: "0300 123 321" and "0300 321 123", or "5 / 4 / 2027" and "4 / 5 / 2027". They could be compared as one number.
   - Names with no capital: "love lane" and "y stryd fawr", or "5 may" and "5 mehefin". Capitals could be ignored.
   - Forms that aren't known: "5Apr" and "5Meh", "9 p. m." and "9 y. b.", "B1 1AA" and "B1 1AB", or a short weekday such as "Sat" in one language alone.
   - "Mawrth" without "dydd" or "mis", which matches either Tuesday or March.
@@ -22,7 +21,7 @@
 8. A time is never published against the other half of the day, even in a passage that was reviewed earlier.
 9. The same time is never reported as a difference, however each language writes it. README.md gives the ways, and the one exception.
 10. Each notice states the facts that I entered, each in its own field, and in that notice's language.
-11. A passage is never published with its times in a different order in the two languages.
+11. A passage is never published with its times, or the groups of a number, in a different order in the two languages.
 12. No word that I type in the phone box reaches a notice.
 
 ## Other rules
@@ -40,8 +39,10 @@
 - Free text is published as it's written, with no letter changes. A control character in it blocks publication.
 
 **Comparing the languages**
-- Order and repetition count only for a passage's times, so a template may order its fields freely. There's no way to override a difference, so the text has to be reworded.
+- Order and repetition count only for a passage's times and within one number, so a template may order its fields freely. There's no way to override a difference, so the text has to be reworded.
 - Figures have to be written alike, so 9:00 doesn't match 09:00. Three with hyphens between, as in 5-4-2027, are one figure.
+- Plain figures on one line, with only spaces, slashes or closing brackets between them, are one number, whose groups have to be the same and in the same order. So 5/4/2027 matches 5 / 4 / 2027. That goes for a finished paragraph too, even across two fields.
+- A figure stays out of such a number if it belongs to a time, a listed name or a date with a named month, or if it isn't just digits, as 1.5 and 12a aren't. After a month with no day, a year is four digits that start with 19 or 20.
 - One letter after a figure is part of it, as in 12a. So are all the letters of a code such as T12AB, or of a postcode that starts with two letters.
 - A day, its month and its year are compared as one date. Beside a figure, a month may be cut short to three letters or more. But "Hyd 5" means "until 5", so October there is "Hyd. 5" or "5 Hyd".
 - A listed name stands for another's mutation only if the word before makes that change. So "i Borth" may be Porth, and "yn Borth" may not.

@@ -29,9 +29,30 @@ spec fn are_repeated(ours: Reader, theirs: Reader) -> Bool {
 
 spec fn is_repeated(ours: Reader, at: Int, theirs: Reader) -> Bool {
   word = ours.words.get(at) else return false
-  any other_at, other in theirs.words {
+  (any other_at, other in theirs.words {
     is_same_figure(word, other) and ours.half_at(at) == theirs.half_at(other_at)
+  })
+    or any figure: Text {
+      ours.is_part_of(at, figure)
+        and any other_at in 0..theirs.words.size { theirs.is_part_of(other_at, figure) }
+    }
+}
+
+// Whether the word is in a run of figures, none of them a time, that spell this number in order.
+spec fn Reader.is_part_of(self, at: Int, figure: Str) -> Bool {
+  opaque
+  any start in 0..=at {
+    any end in at + 1..=@words.size {
+      @groups(start, end) == figure and every inside in start..end { @half_at(inside) is none }
+    }
   }
+}
+
+spec fn Reader.groups(self, start: Int, end: Int) -> [u8] {
+  decreases end
+
+  last = @words.get(end - 1) else return []
+  if end - 1 <= start { figure_of(last).bytes } else { @groups(start, end - 1) + "/" + last.key }
 }
 
 // The day in 05 Mai is the day in 5th May.
@@ -107,7 +128,7 @@ spec fn Reader.time_given(self, at: Int) -> Time? {
 spec fn Reader.gives(self, at: Int, meaning: Meaning) -> Bool {
   word = @words.get(at) else return false
   match meaning {
-    :number(figure, _) => figure_of(word) == figure and @half_at(at) is none
+    :number(figure, _) => @is_part_of(at, figure)
     :time(figure, half) => figure_of(word) == figure and @half_at(at) == some(half)
     :date(day, _, year) => @gives_day(at, day) or (year is some(figure) and @gives_year(at, figure))
     :month(_) | :weekday(_) | :place(_) => false

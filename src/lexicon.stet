@@ -7,6 +7,7 @@ import ./words { Word }
 pub type HalfOfDay = morning | after_noon
 
 pub type Meaning =
+  // A number's groups have slashes between them here, however they were written.
   | number(figure: Text, letter: Text)
   | time(figure: Text, half: HalfOfDay)
   | date(day: Int, month: Int, year: Text?)

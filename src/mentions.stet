@@ -148,12 +148,13 @@ fn Reader.find(self) -> List<Mention> {
   claim every mention in result { is_clear(mention.meanings) }
   claim @is_all_read_as(result)
 
-  var found = List<Mention>(), at: Size = 0
+  var found = List<Mention>(), at: Size = 0, follows_month = false
   while at < @words.size {
     invariant at <= @words.size and @is_read_as(found, at)
 
-    matched = @match_at(at) else {
+    matched = @match_at(at, follows_month) else {
       at += 1
+      follows_month = false
       continue
     }
 
@@ -163,6 +164,7 @@ fn Reader.find(self) -> List<Mention> {
     }
 
     at = matched.end
+    follows_month = matched.meanings.any(meaning => meaning is :month(_))
   }
 
   found
@@ -172,12 +174,15 @@ fn Reader.mention(self, at: Size, matched: Match) -> Mention {
   claim result.meanings == matched.meanings
 
   last = matched.end - 1
-  var end = @words[last].end
+  var start = @words[at].start, end = @words[last].end
+
+  // The opening bracket of (0300) 123 is shown with the closing one.
+  if @text[..start].ends_with("(") and @text[start..end].has(')') { start -= 1 }
 
   // The last full stop of 9 p.m. is part of the time.
   is_dotted_time = matched.meanings is [:time(_, _)] and last > at and @gap_before(last) == "."
   if is_dotted_time and @text[end..].starts_with(".") { end += 1 }
-  Mention { text: @text[@words[at].start..end], meanings: matched.meanings }
+  Mention { text: @text[start..end], meanings: matched.meanings }
 }
 
 // A name mustn't hide a time, so "Junction 9 pm" states both. A road number such as A5 isn't one.
@@ -212,7 +217,7 @@ fn Reader.times_in_order(self) -> List<Time> {
 fn Reader.gap_before(self, at: Size) -> Str { @text[@words[at - 1].end..@words[at].start] }
 
 // A day and its month are one mention, so "5 May to 6 June" doesn't pass for "6 May to 5 June".
-fn Reader.match_at(self, at: Size) -> Match? {
+fn Reader.match_at(self, at: Size, follows_month: Bool) -> Match? {
   claim if result is some(matched) { is_clear(matched.meanings) and @is_faithful(at, matched) }
   claim if result is none { not @has_own_figure(at) }
 
@@ -221,7 +226,7 @@ fn Reader.match_at(self, at: Size) -> Match? {
     else @known.match_at(@words, at, @language)
     else @month_beside_figure(at)
     else @time(at)
-    else @number(at)
+    else @number(at, follows_month)
 }
 
 // As in 5 May, 5th of May or 5ed o Fai.
@@ -229,10 +234,13 @@ fn Reader.day_then_month(self, at: Size) -> Match? {
   claim if result is some(date) { date.meanings.size == 1 and @is_faithful(at, date) }
 
   day = try @day(at)
-  next = if @joined_key(at + 1) is some("of" | "o") { at + 2 } else { at + 1 }
-  if not @continues_date(next) { return none }
-  (month, end) = try @month(next)
+  (month, end) = try @month_after_day(at)
   @with_year(day, month, end)
+}
+
+fn Reader.month_after_day(self, at: Size) -> (Int, Size)? {
+  next = if @joined_key(at + 1) is some("of" | "o") { at + 2 } else { at + 1 }
+  if @continues_date(next) { @month(next) } else { none }
 }
 
 // As in May 5, Oct. 5, May the 5th or Mai y 5ed.
@@ -287,14 +295,28 @@ fn Reader.joined_key(self, at: Size) -> Str? {
 fn Reader.day(self, at: Size) -> Int? {
   claim if result is some(day) { @gives_day(at, day) }
 
-  if @time(at) is not none { return none }
-  (number, ending) = try @words[at].as_number()
-  if ending is not "" | "st" | "nd" | "rd" | "th" | "af" | "il" | "ydd" | "ed" | "fed" | "eg"
-      | "ain" {
-    return none
-  }
+  as_day(try @ordinal(at))
+}
 
-  if number.parse_digits(10) is some(day) and 1 <= day <= 31 { Int(day) } else { none }
+// Whether the word is a day, or several, as in 5/6 Oct.
+fn Reader.has_days(self, at: Size) -> Bool {
+  @ordinal(at) is some(figure)
+    and figure.split_in(ascii_set("/,-")).all(part => as_day(part) is not none)
+}
+
+// The figure of 5, 5th or 5ed.
+fn Reader.ordinal(self, at: Size) -> Str? {
+  if @time(at) is not none { return none }
+  (figure, ending) = try @words[at].as_number()
+  if ending is "" | "st" | "nd" | "rd" | "th" | "af" | "il" | "ydd" | "ed" | "fed" | "eg" | "ain" {
+    figure
+  } else {
+    none
+  }
+}
+
+fn as_day(figure: Str) -> Int? {
+  if figure.parse_digits(10) is some(day) and 1 <= day <= 31 { Int(day) } else { none }
 }
 
 // Returns the month, and the position after it. Beside a day, it may be cut short, as in 5 Apr.
@@ -385,8 +407,42 @@ table half_of_day(letters: Str) -> HalfOfDay? {
   _             => none
 }
 
-fn Reader.number(self, at: Size) -> Match? {
-  (number, _) = try @words[at].as_number()
-  kept = words.letters_of_number(@words, at)
-  Match { end: at + 1, meanings: [:number(figure: number, letter: kept)] }
+// The groups of 0300 123 321 are one mention, so that they can't change places.
+fn Reader.number(self, at: Size, follows_month: Bool) -> Match? {
+  (first, _) = try @words[at].as_number()
+  var figure: Text = first, end = at + 1
+  ends_date = follows_month and @continues_date(at) and (@has_days(at) or is_year(first))
+  while not ends_date and @continues_number(end) {
+    figure.add("/{@words[end].key}")
+    end += 1
+  }
+
+  Match { end, meanings: [:number(figure: figure, letter: words.letters_of_number(@words, at))] }
+}
+
+// As in May 2027 or May 2027/28. The 0300 of "Ask May 0300 123 321" isn't one.
+fn is_year(figure: Str) -> Bool {
+  year = figure.cut('/').0
+  year.size == 4 and (year.starts_with("19") or year.starts_with("20"))
+}
+
+// Whether the word at `at` is in one number with the word before.
+fn Reader.continues_number(self, at: Size) -> Bool {
+  at < @words.size
+    and @gap_before(at).chars.all(char => is_between_groups(char))
+    and @is_group(at - 1)
+    and @is_group(at)
+}
+
+fn is_between_groups(char: Char) -> Bool {
+  is_line_break = char is '\n'..='\r' | '\u{85}' | '\u{2028}' | '\u{2029}'
+  char is '/' | ')' | ']' | '}' or (char.is_space() and not is_line_break)
+}
+
+// Whether the word is plain figures, and doesn't start a time, a listed name or a date.
+fn Reader.is_group(self, at: Size) -> Bool {
+  @words[at].key.chars.all(char => unicode.is_digit(char) or char == '/')
+    and @time(at) is none
+    and @known.match_at(@words, at, @language) is none
+    and not (@has_days(at) and @month_after_day(at) is not none)
 }
