@@ -93,3 +93,17 @@ test "a time, a date or a list isn't part of the number beside it" {
   expect is_accepted("Ar 5 Mai 2027 12 bws.", "12 buses on 5 May 2027.")
   expect is_accepted("Bysiau 5, 62 a 67.", "Buses 62, 5 and 67.")
 }
+
+test "a month after its day, or a weekday, needs no capital" {
+  expect not is_accepted("Ar 5 ebrill.", "On 5 june.")
+  expect is_accepted("Ar 5 ebrill.", "On 5 April.")
+  expect not is_accepted("Ar 5 mehefin.", "On 5 may.")
+  expect not is_accepted("Ar gau ddydd llun.", "Closed on friday.")
+  expect is_accepted("Ar gau ddydd llun.", "Closed on Monday.")
+}
+
+test "other words with no capital are just words" {
+  expect is_accepted("Gall bws 5 fod yn hwyr.", "Bus 5 may be late.")
+  expect is_accepted("Gorymdaith y ffermwyr.", "The farmers' march.")
+  expect is_accepted("Gweler llun 2.", "See picture 2.")
+}
