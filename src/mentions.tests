@@ -484,3 +484,57 @@ test "a name that's also a month doesn't take a group that can't be a year" {
   expect compare("Ask May 0300 123 321", "0300 123 321: holwch May") == ""
   expect compare("Tuesday 2027 / 14", "Dydd Mawrth 2027 / 14") == ""
 }
+
+// A name in English, in Welsh, and in each form that the tables give the Welsh.
+fn forms_of(name: Pair, rules: Grammar) -> List<Text> {
+  [name.english, name.welsh] + rules.changed_forms(name.welsh)
+}
+
+test "a month straight after a day is that month in any capitals, unless it's may" {
+  day = each("5 ", "31ain ", "05-", "5/", "5-9 ", "5/6 ", "101 5/6 ")
+  supplied = sample_tables()
+  for month in calendar.months {
+    for form in forms_of(month, supplied.grammar) {
+      for other in calendar.months {
+        pair = Pair {
+          welsh: "Ar {day}{form.lower_ascii()} 2027.",
+          english: "On {day}{other.english} 2027.",
+        }
+
+        expect mismatches(pair, supplied.lexicon).is_empty() == (month == other and form != "May")
+      }
+    }
+  }
+}
+
+test "a weekday's full name is that day in any capitals" {
+  supplied = sample_tables()
+  for day in calendar.weekdays {
+    for form in forms_of(day, supplied.grammar) + ["{day.english}s"] {
+      for other in calendar.weekdays {
+        pair = Pair { welsh: "Tan {form.lower_ascii()}.", english: "Until {other.english}." }
+        expect mismatches(pair, supplied.lexicon).size == if day == other { 0 } else { 2 }
+      }
+    }
+  }
+}
+
+test "any other name with no capital is just words" {
+  (text, states) = each(
+    ("in june", ""),
+    ("june 5", "5"),
+    ("the 5th of june", "5"),
+    ("5, march", "5"),
+    ("32 march", "32"),
+    ("5a march", "5a"),
+    ("5pm march", "5pm"),
+    ("5/4/2027 march", "5/4/2027"),
+    ("the April 5 march", "5 Ebrill"),
+    ("5 apr", "5"),
+    ("5 maw", "5"),
+    ("ym mis mai", ""),
+    ("nos lun, sul, iau", ""),
+    ("5 love lane", "5"),
+  )
+  expect compare(text, states) == "" and compare(states, text) == ""
+}
