@@ -1,4 +1,5 @@
 // Every way to write a listed place, a month or a weekday, in either language.
+import unicode
 import ./bilingual { Language, Pair }
 import ./calendar
 import ./grammar { Grammar }
@@ -32,6 +33,8 @@ type Spelling {
 pub type Lexicon {
   // The first words of a longer name are here too, with no meanings, so a search knows to go on.
   spellings: Map<Text, Spelling> = Map(),
+  // Each month's number, by the key of each form of its full name.
+  months: Map<Text, Int> = Map(),
   rules: Grammar,
 }
 
@@ -44,13 +47,18 @@ pub fn Lexicon.new(places: [Pair], rules: Grammar) -> Lexicon {
   for index, month in calendar.months {
     known.add(month, :month(index + 1))
     known.add(Pair { ..month, welsh: "mis {month.welsh}" }, :month(index + 1))
+    for form in [month.english, month.welsh] + rules.changed_forms(month.welsh) {
+      known.months[unicode.lower(form)] = index + 1
+    }
   }
 
   // Mawrth alone may be March or Tuesday, so it's the longer spellings that tell them apart.
   for index, day in calendar.weekdays {
-    known.add(day, :weekday(index + 1))
-    short = Pair { welsh: day.welsh.trim_prefix("dydd "), english: "{day.english}s" }
-    known.add(short, :weekday(index + 1))
+    // A full name is listed with no capital, so that it needs none. But llun alone is a picture.
+    full = Pair { welsh: day.welsh.lower_ascii(), english: day.english.lower_ascii() }
+    known.add(full, :weekday(index + 1))
+    other = Pair { welsh: day.welsh.trim_prefix("dydd "), english: "{full.english}s" }
+    known.add(other, :weekday(index + 1))
   }
 
   known
@@ -128,6 +136,14 @@ pub fn Lexicon.match_at(self, text: [Word], start: Size, language: Language) -> 
   }
 
   longest
+}
+
+// The month that a word names in full, whatever its capitals. Without one, may is just a word.
+pub fn Lexicon.month_named(self, word: Word) -> Int? {
+  claim if result is not none { not words.has_digit(word.key) }
+
+  if (word.key == "may" and not word.has_capital) or word.as_number() is not none { return none }
+  @months.get(word.key)
 }
 
 // A spelling that's a name itself is another's mutation only if the word before makes that change.

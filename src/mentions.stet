@@ -240,7 +240,11 @@ fn Reader.day_then_month(self, at: Size) -> Match? {
 
 fn Reader.month_after_day(self, at: Size) -> (Int, Size)? {
   next = if @joined_key(at + 1) is some("of" | "o") { at + 2 } else { at + 1 }
-  if @continues_date(next) { @month(next) } else { none }
+  if not @continues_date(next) { return none }
+  if next > at + 1 or @known.match_at(@words, next, @language) is not none { return @month(next) }
+
+  // Straight after its day, a month's full name needs no capital.
+  (try (@short_month(next) else @known.month_named(@words[next])), next + 1)
 }
 
 // As in May 5, Oct. 5, May the 5th or Mai y 5ed.
@@ -266,14 +270,18 @@ fn Reader.is_weekday_before_date(self, at: Size, day_at: Size) -> Bool {
     and @gap_before(day_at + 1).chars.all(char => char.is_space() and char != '\n')
 }
 
-// As in Oct 2027 or 5/6 Oct, where the figure isn't one day.
+// As in Oct 2027, 5/6 Oct or 5/6 june, where the figure isn't one day.
 fn Reader.month_beside_figure(self, at: Size) -> Match? {
   claim if result is some(month) { month.meanings.size == 1 and @is_faithful(at, month) }
 
   follows_figure = at > 0 and @continues_date(at) and @words[at - 1].starts_with_figure()
   leads_figure = @continues_date(at + 1) and @words[at + 1].starts_with_figure()
   if not (follows_figure or leads_figure) or @is_until(at) { return none }
-  Match { end: at + 1, meanings: [:month(try @short_month(at))] }
+  if @short_month(at) is some(month) { return Match { end: at + 1, meanings: [:month(month)] } }
+
+  // One day would have taken this word by now, unless it's another month's, as in April 5 march.
+  if not (follows_figure and @has_days(at - 1) and @day(at - 1) is none) { return none }
+  Match { end: at + 1, meanings: [:month(try @known.month_named(@words[at]))] }
 }
 
 // Whether the word at `at` can be in one date with the word before, as in 5 Oct, 5/Oct or Oct. 5.
