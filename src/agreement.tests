@@ -107,3 +107,12 @@ test "other words with no capital are just words" {
   expect is_accepted("Gorymdaith y ffermwyr.", "The farmers' march.")
   expect is_accepted("Gweler llun 2.", "See picture 2.")
 }
+
+test "a short weekday is compared" {
+  expect not is_accepted("Ar gau Sad.", "Closed Sun.")
+  expect not is_accepted("Ar gau.", "Closed Sat.")
+  expect is_accepted("Ar gau Llun-Gwener.", "Closed Mon-Fri.")
+  expect not is_accepted("Ar gau Llun-Gwener.", "Closed Mon-Sat.")
+  expect is_accepted("Ar gau Maw-Iau.", "Closed Tue-Thu.")
+  expect is_accepted("Ar 5 Maw.", "On 5 March.")
+}
