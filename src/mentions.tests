@@ -538,3 +538,51 @@ test "any other name with no capital is just words" {
   )
   expect compare(text, states) == "" and compare(states, text) == ""
 }
+
+// Each weekday's names, in Welsh and then in English.
+const weekday_names: List<(Text, Text)> = [
+  ("Llun", "Monday Mon"),
+  ("Mawrth Maw", "Tuesday Tue Tues"),
+  ("Mercher Mer", "Wednesday Wed"),
+  ("Iau", "Thursday Thu Thur Thurs"),
+  ("Gwener Gwe", "Friday Fri"),
+  ("Sadwrn Sad", "Saturday Sat"),
+  ("Sul", "Sunday Sun"),
+]
+
+test "two weekdays match exactly when they're the same day, however short their names" {
+  (lead, date) = (each("", "dydd "), each("", " 6 Ebrill", ". 6 Ebrill"))
+  known = sample_tables().lexicon
+  for one, (in_welsh, _) in weekday_names {
+    for other, (_, in_english) in weekday_names {
+      for welsh in in_welsh.words() {
+        for english in in_english.words() {
+          pair = Pair { welsh: lead + welsh + date, english: english.upper_ascii() + date }
+          expect mismatches(pair, known).size == if one == other { 0 } else { 2 }
+        }
+      }
+    }
+  }
+}
+
+test "Maw is read as Mawrth is" {
+  form = each("Maw", "dydd Maw", "mis Maw", "nos Faw", "5 Maw", "Maw 5", "Maw 2027", "Maw 6 Ebrill")
+  (language, known) = (each(Language.all), sample_tables().lexicon)
+  short = find(form, language, known).map(mention => Set.of(mention.meanings))
+  full = find(form.replace("aw", "awrth"), language, known)
+  expect short == full.map(mention => Set.of(mention.meanings))
+}
+
+test "a short weekday is just a word with no capital, or in the other language" {
+  expect compare("We sat in the sun. Sad news from Mer.", "Ynys Mon, y Sun, ffordd mer") == ""
+  expect compare("Short Lane is on the Web.", "Mae Lôn Fer ar y We.") == ""
+}
+
+test "a longer listed name wins over a short weekday" {
+  known = tables_with(:places, "Sun Street,Stryd yr Haul\nWeb Lane,Gwe Isaf\n").lexicon
+  expect mismatches(
+    Pair { welsh: "Stryd yr Haul, Gwe Isaf", english: "Sun Street, Web Lane" },
+    known,
+  ) == []
+  expect mismatches(Pair { welsh: "Sul", english: "Sun Street" }, known).size == 2
+}
