@@ -4,7 +4,7 @@
 - **Who may review a passage?** The spec names no accounts, so anyone at the form may, and no name is recorded.
 - **How far does "the same dates, numbers and places" reach into free text?** It's taken to cover what a program can recognize: figures, the names of months and weekdays, and places that are in the list. A number that's spelled out ("two weeks", "pythefnos"), a unit, a place that isn't listed, and which number or date plays which part in a sentence are left to the reviewer.
 - **Should these slips in free text be caught too?** Each pair passes today, and is left to the reviewer. Catching it could also refuse some faithful translations.
-  - Forms that aren't known: "5Apr" and "5Meh", "9 p. m." and "9 y. b.", "B1 1AA" and "B1 1AB", or a short weekday such as "Sat" in one language alone.
+  - Forms that aren't known: "5Apr" and "5Meh", "9 p. m." and "9 y. b.", or "B1 1AA" and "B1 1AB".
   - "Mawrth" without "dydd" or "mis", which matches either Tuesday or March.
 - **Should a reviewer be able to override a difference?** Today a faithful passage has to be reworded if it's misread, as "In May 3 buses run" and "5 May. 2000 homes" are, or if it has "St. Asaph" for the listed "St Asaph".
 - **Should the form itself be in Welsh too?** Its labels and messages are in English.
@@ -48,6 +48,8 @@
 - A time's figure is never a day or a year, so "May 9 pm" is a month and a time. A time counts even where it's part of a listed name, as in "Junction 9 pm", but a listed road number such as A5 isn't a time's figure.
 - A clock time runs from 0:00 to 24:00, so a scale such as 1:1250 isn't one.
 - A weekday's full name needs no capital, and that includes "fridays". Nor does a month's, in any mutation, straight after a day's figure, except that "may" is just a word. So "5 mai" is a date, and "5th of june" isn't.
+- With a capital, Mon, Tue, Tues, Wed, Thu, Thur, Thurs, Fri, Sat and Sun are weekdays in the English, and Mer, Gwe and Sad are in the Welsh, unless they're in a listed name. Maw is read as Mawrth is, in either language and any mutation.
+- A short weekday in the reference counts in both languages of its paragraph, so TRO-SAT-12 can be published. It doesn't in a passage that quotes the reference.
 - Any other name counts only if it has a capital, unless it's listed with none. So "May" counts as the month, even at the start of a sentence.
 
 **Templates and tables**

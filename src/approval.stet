@@ -17,11 +17,11 @@ pub type Problem =
 // Notices that may be published. Only `approve` makes one, and it can't be kept for later.
 pub check Approved { paragraphs: List<Paragraph> }
 
-pub spec fn is_in_agreement(text: Pair, supplied: Tables) -> Bool {
+pub spec fn is_in_agreement(text: Pair, supplied: Tables, code: Str) -> Bool {
   opaque
   mentions.are_the_same(
-    mentions.find(text.welsh, :welsh, supplied.lexicon),
-    mentions.find(text.english, :english, supplied.lexicon),
+    mentions.find(text.welsh, :welsh, supplied.lexicon, code),
+    mentions.find(text.english, :english, supplied.lexicon, code),
   )
 }
 
@@ -86,7 +86,9 @@ pub fn approve(given: Draft, supplied: Tables) -> Approved? {
 
   // Each paragraph states the same dates, numbers and places as its partner.
   claim if result is some(approved) {
-    every paragraph in approved.paragraphs { is_in_agreement(paragraph.text, supplied) }
+    every paragraph in approved.paragraphs {
+      is_in_agreement(paragraph.text, supplied, paragraph.code())
+    }
   }
 
   // All that was entered has a paragraph.
@@ -102,7 +104,7 @@ pub fn approve(given: Draft, supplied: Tables) -> Approved? {
   claim if result is not none {
     every topic: Topic {
       if given.has_entry(:passage(topic)) {
-        is_in_agreement(given.passage(topic).text, supplied)
+        is_in_agreement(given.passage(topic).text, supplied, code: "")
           and has_the_same_times(given.passage(topic).text, supplied)
       }
     }
@@ -184,18 +186,18 @@ fn omission(given: Draft, field: Field, paragraphs: [Paragraph]) -> Problem? {
 
 // This reads the finished text, so it covers the templates' own wording as well as free text.
 fn paragraph_problem(paragraph: Paragraph, given: Draft, supplied: Tables) -> Problem? {
-  claim if result is none { is_in_agreement(paragraph.text, supplied) }
+  claim if result is none { is_in_agreement(paragraph.text, supplied, paragraph.code()) }
   claim if result is none {
     every topic: Topic {
       if paragraph.values.has(:passage(topic)) {
-        is_in_agreement(given.passage(topic).text, supplied)
+        is_in_agreement(given.passage(topic).text, supplied, code: "")
           and has_the_same_times(given.passage(topic).text, supplied)
           and mentions.have_times_in_step(given.passage(topic).text, supplied.lexicon)
       }
     }
   }
 
-  mismatches = mentions.mismatches(paragraph.text, supplied.lexicon)
+  mismatches = mentions.mismatches(paragraph.text, supplied.lexicon, paragraph.code())
   if not mismatches.is_empty() { return :mismatch(paragraph, mismatches) }
 
   // The rest of a paragraph can state what a passage lacks, which would hide the difference.

@@ -28,6 +28,21 @@ pub const weekdays = [
   Pair { welsh: "dydd Sul", english: "Sunday" },
 ]
 
+// Each is a weekday in one language alone, since Sad is an English word and Mon a Welsh name.
+pub table short_weekday(key: Str) -> (Language, Int)? {
+  "mon"                      => (:english, 1)
+  "tue" or "tues"            => (:english, 2)
+  "wed"                      => (:english, 3)
+  "thu" or "thur" or "thurs" => (:english, 4)
+  "fri"                      => (:english, 5)
+  "sat"                      => (:english, 6)
+  "sun"                      => (:english, 7)
+  "mer"                      => (:welsh, 3)
+  "gwe"                      => (:welsh, 5)
+  "sad"                      => (:welsh, 6)
+  _                          => none
+}
+
 pub spec fn spells_date(typed: Str, date: Date) -> Bool {
   [day, month, year] = typed.parts('/') else return Date.parse(typed) == some(date)
   spells(day, date.day) and spells(month, date.month) and spells(year, date.year)

@@ -11,6 +11,11 @@ import ./template { Template }
 // `name` is its template's, and `values` has what went into each of that template's fields.
 pub data Paragraph { name: Text, values: Map<Field, Value>, text: Pair }
 
+// The reference, if the paragraph gives it.
+pub fn Paragraph.code(self) -> Str {
+  if @values.get(:fact(:reference)) is some(:verbatim(text)) { text.english } else { "" }
+}
+
 // Whether each language is that language's wording, filled from the same values.
 pub spec fn is_filled_from(paragraph: Paragraph, wording: Template, rules: Grammar) -> Bool {
   opaque

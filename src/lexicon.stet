@@ -61,6 +61,10 @@ pub fn Lexicon.new(places: [Pair], rules: Grammar) -> Lexicon {
     known.add(other, :weekday(index + 1))
   }
 
+  // Maw is read as Mawrth is.
+  for name in ["Maw", "mis Maw"] { known.add(Pair.same(name), :month(3)) }
+  for name in ["Maw", "dydd Maw"] { known.add(Pair.same(name), :weekday(2)) }
+
   known
 }
 

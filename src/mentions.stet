@@ -44,15 +44,22 @@ proof fn same_mentions_have_same_times(welsh: [Mention], english: [Mention]) {
   claim if are_the_same(welsh, english) { are_the_same(times(welsh), times(english)) }
 }
 
-pub fn mismatches(pair: Pair, known: Lexicon) -> List<Mismatch> {
-  claim result.is_empty()
-    == are_the_same(find(pair.welsh, :welsh, known), find(pair.english, :english, known))
+// `code` is any text that was copied into both languages. Its short weekdays count in both, or else
+// the reference TRO-SAT-12 would differ from itself.
+pub fn mismatches(pair: Pair, known: Lexicon, code: Str = "") -> List<Mismatch> {
+  claim result.is_empty() == are_the_same(
+    find(pair.welsh, :welsh, known, code),
+    find(pair.english, :english, known, code),
+  )
   claim if result.is_empty() {
-    are_the_same(times(find(pair.welsh, :welsh, known)), times(find(pair.english, :english, known)))
+    are_the_same(
+      times(find(pair.welsh, :welsh, known, code)),
+      times(find(pair.english, :english, known, code)),
+    )
   }
 
-  welsh = find(pair.welsh, :welsh, known)
-  english = find(pair.english, :english, known)
+  welsh = find(pair.welsh, :welsh, known, code)
+  english = find(pair.english, :english, known, code)
   proof same_mentions_have_same_times(welsh, english)
   differences(welsh, english)
 }
@@ -105,11 +112,11 @@ pub fn describe(all: [Mismatch]) -> Text {
   clauses.join("; ")
 }
 
-pub fn find(text: Str, language: Language, known: Lexicon) -> List<Mention> {
+pub fn find(text: Str, language: Language, known: Lexicon, code: Str = "") -> List<Mention> {
   claim every mention in result { is_clear(mention.meanings) }
-  claim Reader.new(text, language, known).is_all_read_as(result)
+  claim Reader.new(text, language, known, code).is_all_read_as(result)
 
-  Reader.new(text, language, known).find()
+  Reader.new(text, language, known, code).find()
 }
 
 const no_places = Lexicon.new([], Grammar {})
@@ -133,15 +140,23 @@ pub fn has_words(text: Str) -> Bool {
 
 fn has_letter(text: Str) -> Bool { text.chars.any(char => unicode.is_letter(char)) }
 
-type Reader { text: Text, words: List<Word>, language: Language, known: read Lexicon }
+type Reader {
+  text: Text,
+  words: List<Word>,
+  language: Language,
+  known: read Lexicon,
+  code_keys: Set<Text>,
+}
   claim every word in @words { words.is_word_of(word, @text) }
   claim words.cover_digits(@words, @text)
 
-fn Reader.new(written: Str, language: Language, known: Lexicon) -> Reader {
+fn Reader.new(written: Str, language: Language, known: Lexicon, code: Str = "") -> Reader {
   claim result.text == words.tidy(written) and result.language == language
 
   text = words.tidy(written)
-  Reader { words: words.split(text), text, language, known }
+  code_keys =
+    Set.of(words.split(words.tidy(code)).filter(word => word.has_capital).map(word => word.key))
+  Reader { words: words.split(text), text, language, known, code_keys }
 }
 
 fn Reader.find(self) -> List<Mention> {
@@ -225,6 +240,7 @@ fn Reader.match_at(self, at: Size, follows_month: Bool) -> Match? {
     else @month_then_day(at)
     else @known.match_at(@words, at, @language)
     else @month_beside_figure(at)
+    else @short_weekday(at)
     else @time(at)
     else @number(at, follows_month)
 }
@@ -282,6 +298,18 @@ fn Reader.month_beside_figure(self, at: Size) -> Match? {
   // One day would have taken this word by now, unless it's another month's, as in April 5 march.
   if not (follows_figure and @has_days(at - 1) and @day(at - 1) is none) { return none }
   Match { end: at + 1, meanings: [:month(try @known.month_named(@words[at]))] }
+}
+
+fn Reader.short_weekday(self, at: Size) -> Match? {
+  claim if result is some(day) { day.meanings.size == 1 and @is_faithful(at, day) }
+
+  word = @words[at]
+  (language, day) = try calendar.short_weekday(word.key)
+  if not word.has_capital or (language != @language and not @code_keys.has(word.key)) {
+    return none
+  }
+
+  Match { end: at + 1, meanings: [:weekday(day)] }
 }
 
 // Whether the word at `at` can be in one date with the word before, as in 5 Oct, 5/Oct or Oct. 5.
