@@ -22,6 +22,7 @@
 10. Each notice states the facts that I entered, each in its own field, and in that notice's language.
 11. A passage is never published with its times, or the groups of a number, in a different order in the two languages.
 12. No word that I type in the phone box reaches a notice.
+13. Nothing is marked as reviewed, or published, until I answer y.
 
 ## Other rules
 **Facts**

@@ -12,6 +12,7 @@ import ./app { App }
 import ./approval
 import ./closure_folder
 import ./draft { Draft }
+import ./passage { Passage }
 import ./tables { BadTable, Tables }
 import ./view
 
@@ -81,15 +82,28 @@ fn publish(folder: Path, ready: Draft, given: Tables) -> Text {
   }
 }
 
+fn show_form(folder: Path, given: Tables, edit state: State) {
+  // Nothing is marked as reviewed, or published, except in answer to y.
+  claim before Passage.review(_) {
+    last ui.is_pressed(key, mods, _) returned true and key == :char('y') and mods == :plain
+  }
+
+  claim before closure_folder.publish(_, _) {
+    last ui.is_pressed(key, mods, _) returned true and key == :char('y') and mods == :plain
+  }
+
+  view.show(edit state.app, given, ready => {
+    state.saved = none  // Publishing saves the draft too.
+    publish(folder, ready, given)
+  })
+
+  autosave(folder, given, edit state)
+}
+
 fn run_on_screen(folder: Path, given: Tables, edit state: State) -> ui.Ending {
   (ending, received) = terminal.full_screen(time_to_stop, screen => with ScreenIo = screen.io() {
     ui.run(edit state, (edit current, edit provider) => with ui.View = edit provider {
-      view.show(edit current.app, given, ready => {
-        current.saved = none  // Publishing saves the draft too.
-        publish(folder, ready, given)
-      })
-
-      autosave(folder, given, edit current)
+      show_form(folder, given, edit current)
     })
   }) catch e {
     fail Failure { message: "can't use the terminal: {e}" }

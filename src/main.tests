@@ -11,7 +11,8 @@ const next_page = "\x14"         // Ctrl-T
 const text_page = "\x1bOQ"       // F2
 const publish_keys = "\x1bORpy"  // F3, p and y
 const quit = "\x11"              // Ctrl-Q
-const review = "\x12"            // Ctrl-R
+const escape = "\x1b"
+const review = "\x12"  // Ctrl-R
 
 fn in_office(scene: fn()) {
   scenarios.run(main, autostart: false, () => {
@@ -68,6 +69,32 @@ test "each change is published as a new issue, once it's reviewed" with scenario
       and cy.ends_with("Rheswm: Nwy\n")
       and en.ends_with("Reason: Gas\n")
     expect notices(1) == first
+  })
+}
+
+test "Escape closes the question, and records no review" with scenarios {
+  in_office(() => {
+    form = open_form()
+    press(form, "T1\rLove Lane\rBangor\r5/4/2027\r9/4/2027", "Ready to publish")
+    press(form, "{text_page}\t\t\t\tGwaith nwy.\tGas works.{review}", "say the same?")
+    form.type_text(escape)
+    expect becomes_true(2s, () => not screen(form).contains("say the same?"))
+    expect screen(form).contains("need a review")
+    press(form, "\x1bORp", "Nothing can be published")
+    form.type_text("y")
+    close_form(form)
+    expect notices(1) == []
+  })
+}
+
+test "Escape closes the question, and publishes nothing" with scenarios {
+  in_office(() => {
+    form = open_form()
+    press(form, "T1\rLove Lane\rBangor\r5/4/2027\r9/4/2027\x1bORp", "Publish both notices")
+    form.type_text(escape)
+    expect becomes_true(2s, () => not screen(form).contains("Publish both notices"))
+    close_form(form)
+    expect notices(1) == []
   })
 }
 

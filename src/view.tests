@@ -4,12 +4,14 @@ import ./samples { sample_draft, sample_tables }
 const next_page = "\x14"  // Ctrl-T
 const down = "\x1b[B"
 const up = "\x1b[A"
+const escape = "\x1b"
 const review = "\x12"  // Ctrl-R
 
 type Form {
   app: App = App {},
   given: Tables = sample_tables(),
   session: ui.Session = ui.Session.new((80, 24)),
+  publications: Int = 0,
 }
 
 // Types the keys, and returns the text on the screen.
@@ -17,7 +19,10 @@ fn Form.press(edit self, keys: Str) -> Text {
   @session.send_keys(keys)
   @session
     .render((edit provider) => with ui.View = edit provider {
-      show(edit @app, @given, _ => "Published.")
+      show(edit @app, @given, _ => {
+        @publications += 1
+        "Published."
+      })
     })
     .text()
 }
@@ -143,6 +148,40 @@ test "publishing asks first, and isn't offered while a passage is stale" {
   expect not form.press("pn").contains("Published.") and form.press("py").contains("Published.")
   form.app.draft.reason.write(:english, "Water works.")
   expect form.press("p").contains("the Welsh is stale") and form.app.dialog is none
+}
+
+// Every ASCII key, alone and with Alt, then the named keys, a paste and a click.
+fn every_key() -> List<Text> {
+  ascii = List.filled_by(128, code => "{Char(u8(code))}")
+  named = [
+    "[A", "[B", "[C", "[D", "[F", "[H", "[Z", "[2~", "[3~", "[5~", "[6~", "OP", "OQ", "OR", "OS",
+    "[200~y\x1b[201~", "[<0;40;12M",
+  ]
+
+  ascii + ascii.map(key => escape + key) + named.map(key => escape + key)
+}
+
+test "only y records a review" {
+  var form = Form {}
+  for key in every_key() {
+    (form.app, form.session) = (App { page: :text }, ui.Session.new((80, 24)))
+    expect form.press("Gwaith nwy.\tGas works.{review}").contains("say the same?")
+    screen = form.press(key)
+    expect form.app.draft.reason.needs_translator() == (key != "y")
+    if key is "y" | "n" | "\x1b" { expect not screen.contains("say the same?") }
+  }
+}
+
+test "only y publishes" {
+  var form = Form {}
+  for key in every_key() {
+    form.app = App { draft: sample_draft(), page: :notices }
+    (form.session, form.publications) = (ui.Session.new((80, 24)), 0)
+    expect form.press("p").contains("Publish both notices")
+    screen = form.press(key)
+    expect form.publications == if key == "y" { 1 } else { 0 }
+    if key is "y" | "n" | "\x1b" { expect not screen.contains("Publish both notices") }
+  }
 }
 
 test "a place is suggested from either language, and chosen with Down and Enter" {
