@@ -219,6 +219,8 @@ fn Reader.times_in_order(self) -> List<Time> {
 
   var found = List<Time>()
   for at, word in @words {
+    invariant found == range_list(0, at).filter_map(earlier => @time_given(earlier))
+
     if word.starts_with_figure() and @time(at)?.meanings is some([:time(figure, half)]) {
       found.push(Time { figure, half })
     } else if word.as_number() is some((figure, _)) and calendar.has_clock_time(figure) {
@@ -445,10 +447,17 @@ table half_of_day(letters: Str) -> HalfOfDay? {
 
 // The groups of 0300 123 321 are one mention, so that they can't change places.
 fn Reader.number(self, at: Size, follows_month: Bool) -> Match? {
+  claim if result is some(number) { number.meanings.size == 1 and @is_faithful(at, number) }
+  claim if result is none { not @has_own_figure(at) }
+  proved require @half_at(at) is none
+
   (first, _) = try @words[at].as_number()
   var figure: Text = first, end = at + 1
   ends_date = follows_month and @continues_date(at) and (@has_days(at) or is_year(first))
   while not ends_date and @continues_number(end) {
+    invariant at < end <= @words.size and figure == @groups(at, end)
+    invariant every inside in at..end { @half_at(inside) is none }
+
     figure.add("/{@words[end].key}")
     end += 1
   }
@@ -464,6 +473,8 @@ fn is_year(figure: Str) -> Bool {
 
 // Whether the word at `at` is in one number with the word before.
 fn Reader.continues_number(self, at: Size) -> Bool {
+  claim if result { at < @words.size and @half_at(at) is none }
+
   at < @words.size
     and @gap_before(at).chars.all(char => is_between_groups(char))
     and @is_group(at - 1)
