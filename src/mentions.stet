@@ -70,13 +70,14 @@ pub fn passage_mismatches(pair: Pair, known: Lexicon) -> List<Mismatch> {
   claim result.is_empty()
     == (mismatches(pair, known).is_empty() and have_times_in_step(pair, known))
 
-  found = mismatches(pair, known)
-  welsh = Reader.new(pair.welsh, :welsh, known).times_in_order()
-  english = Reader.new(pair.english, :english, known).times_in_order()
+  (welsh, english) =
+    (Reader.new(pair.welsh, :welsh, known), Reader.new(pair.english, :english, known))
+  found = differences(welsh.find(), english.find())
+  (in_welsh, in_english) = (welsh.times_in_order(), english.times_in_order())
 
   // A time that one language lacks is named, which says more than that the order differs.
-  is_named = not found.is_empty() and Set.of(welsh) != Set.of(english)
-  if welsh == english or is_named { found } else { found + [:order_of_times] }
+  is_named = not found.is_empty() and Set.of(in_welsh) != Set.of(in_english)
+  if in_welsh == in_english or is_named { found } else { found + [:order_of_times] }
 }
 
 fn differences(welsh: [Mention], english: [Mention]) -> List<Mismatch> {
@@ -145,6 +146,7 @@ type Reader {
   words: List<Word>,
   language: Language,
   known: read Lexicon,
+  // The words with a capital in any code that's copied into both languages.
   code_keys: Set<Text>,
 }
   claim every word in @words { words.is_word_of(word, @text) }

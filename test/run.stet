@@ -77,8 +77,11 @@ fn main() {
   streets = List.filled_by(closed_count, number => ", {made_up(number)} Road").join("")
   press(terminal, edit screen, "{paste(streets)}\rBangor\r5/4/2027\r9/4/2027", "Ready to publish")
 
+  number = "0300 12 321 ".repeat(500)
   welsh = paste("Gwaith nwy yng Nghaernarfon am 3 diwrnod, o 9am tan 5 y.h.\n".repeat(200))
+    + paste("O 5 ebrill, Llun-Gwe: {number}")
   english = paste("Gas works in Caernarfon for 3 days, from 9 a.m. to 5pm.\n".repeat(200))
+    + paste("{number}(Mon-Fri from 5 april) ")
   press(terminal, edit screen, "\x14{welsh}\t{english}", "need a review")
   press(terminal, edit screen, "Thank you.\x12y", "Ready to publish")
   press(terminal, edit screen, "\x14py", "Published both notices in issue-1")
