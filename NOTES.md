@@ -1,13 +1,9 @@
 # Notes
 
 ## Open questions about the spec
-- **Who may review a passage?** The spec names no accounts, so anyone at the form may, and no name is recorded.
-- **How far does "the same dates, numbers and places" reach into free text?** It's taken to cover what a program can recognize: figures, the names of months and weekdays, and places that are in the list. A number that's spelled out ("two weeks", "pythefnos"), a unit, a place that isn't listed, and which number or date plays which part in a sentence are left to the reviewer.
-- **Should these slips in free text be caught too?** Each pair passes today, and is left to the reviewer. Catching it could also refuse some faithful translations.
-  - Forms that aren't known: "5Apr" and "5Meh", "9 p. m." and "9 y. b.", or "B1 1AA" and "B1 1AB".
-  - "Mawrth" without "dydd" or "mis", which matches either Tuesday or March.
-- **Should a reviewer be able to override a difference?** Today a faithful passage has to be reworded if it's misread, as "In May 3 buses run" and "5 May. 2000 homes" are, or if it has "St. Asaph" for the listed "St Asaph".
-- **Should the form itself be in Welsh too?** Its labels and messages are in English.
+- **Should the reference be exempt from short weekdays?** "Sat" is a weekday only in the English, so TRO-SAT-12 would differ from itself and could never be published. It's taken to be a code, so it's let through. A passage that quotes it is refused.
+- **Should a month need a capital after "of" or "o"?** It's taken to, as it isn't straight after the day's figure. So "y 5ed o ebrill" passes beside "the 5th of june".
+- **Should two figures with a hyphen keep their order?** They're taken for a range and not for one number, so "01248-123456" passes beside "123456-01248", and "8-10pm" has just one time.
 
 ## Rules that must always hold
 1. The Welsh and English notices state the same dates, numbers and places, and so does each passage by itself.
@@ -33,25 +29,25 @@
 - Where places share a name, the officer gives the other name or both, as in `Church Street / Heol yr Eglwys`.
 
 **Reviews**
+- Anyone at the form may review, and no name is recorded.
 - One review covers both languages of a passage, and is refused while their dates, numbers or places differ.
 - A passage that's put back to exactly its reviewed wording, or cleared in both languages, needs no review.
 - A box that has only spaces or invisible characters is blank.
 - Free text is published as it's written, with no letter changes. A control character in it blocks publication.
 
 **Comparing the languages**
-- Order and repetition count only for a passage's times and within one number, so a template may order its fields freely. There's no way to override a difference, so the text has to be reworded.
 - Figures have to be written alike, so 9:00 doesn't match 09:00. Three with hyphens between, as in 5-4-2027, are one figure.
-- Plain figures on one line, with only spaces, slashes or closing brackets between them, are one number, whose groups have to be the same and in the same order. So 5/4/2027 matches 5 / 4 / 2027. That goes for a finished paragraph too, even across two fields.
-- A figure stays out of such a number if it belongs to a time, a listed name or a date with a named month, or if it isn't just digits, as 1.5 and 12a aren't. After a month with no day, a year is four digits that start with 19 or 20.
+- What's between a number's groups doesn't count, so 5/4/2027 matches 5 / 4 / 2027. In a finished paragraph, a number can run across two fields.
+- Only digits are plain, so 1.5, 12a and 20mph stay out of the number beside them. After a month with no day, a year is four digits that start with 19 or 20.
 - One letter after a figure is part of it, as in 12a. So are all the letters of a code such as T12AB, or of a postcode that starts with two letters.
 - A day, its month and its year are compared as one date. Beside a figure, a month may be cut short to three letters or more. But "Hyd 5" means "until 5", so October there is "Hyd. 5" or "5 Hyd".
 - A listed name stands for another's mutation only if the word before makes that change. So "i Borth" may be Porth, and "yn Borth" may not.
 - A time's figure is never a day or a year, so "May 9 pm" is a month and a time. A time counts even where it's part of a listed name, as in "Junction 9 pm", but a listed road number such as A5 isn't a time's figure.
 - A clock time runs from 0:00 to 24:00, so a scale such as 1:1250 isn't one.
-- A weekday's full name needs no capital, and that includes "fridays". Nor does a month's, in any mutation, straight after a day's figure, except that "may" is just a word. So "5 mai" is a date, and "5th of june" isn't.
-- With a capital, Mon, Tue, Tues, Wed, Thu, Thur, Thurs, Fri, Sat and Sun are weekdays in the English, and Mer, Gwe and Sad are in the Welsh, unless they're in a listed name. Maw is read as Mawrth is, in either language and any mutation.
-- A short weekday in the reference counts in both languages of its paragraph, so TRO-SAT-12 can be published. It doesn't in a passage that quotes the reference.
-- Any other name counts only if it has a capital, unless it's listed with none. So "May" counts as the month, even at the start of a sentence.
+- With no capital, "fridays" is a weekday, and "5 mai", "5 fehefin" and "5/6 june" have a month.
+- Like Mawrth, Maw is known in either language and any mutation. Mer, Gwe and Sad aren't known when mutated, since Fer and We are words.
+- A short weekday in the reference counts in both languages of its paragraph.
+- A place that's listed with no capital needs none. "May" counts as the month, even at the start of a sentence.
 
 **Templates and tables**
 - A paragraph is left out if one of its fields is blank and optional, and is repeated for each diversion.

@@ -27,6 +27,25 @@ A passage's two languages have to give their times in the same order, and as oft
 
 There's one limit. In the Welsh, a plain "am" with a space before it is read as the Welsh word, as in "rhif 9 am 2 ddiwrnod". So **write 9am**, not 9 am. That goes for the reference and the phone too, since they're in both notices.
 
+## What else is compared
+Both languages have to state the same dates, numbers and listed places. Apart from a passage's times, they may come in any order, and any number of times. A template may order its fields freely.
+
+- **Groups of figures.** Plain figures on one line, with only spaces, a slash or a closing bracket between them, are one number, as in (0300) 123 321. Its groups have to be the same, and in the same order. A figure that belongs to a time, a listed name or a date with a named month stays out of it. Put a comma between figures that are separate numbers.
+- **Capitals.** A weekday's full name needs none, as in "friday" or "ddydd llun". Nor does a month's full name straight after a day's figure, as in "5 ebrill", but "may" is an ordinary word. Other names need a capital, including places, since "new road" may be just words.
+- **Short weekdays.** With a capital, Mon, Tue, Tues, Wed, Thu, Thur, Thurs, Fri, Sat and Sun are weekdays in the English, and so are Mer, Gwe and Sad in the Welsh. Maw is read as Mawrth is. A longer listed name wins.
+
+## Limits
+**A difference can't be overridden.** If faithful text is misread, reword it. That happens with "Sat Nav", "In May 3 buses run", "5 May. 2000 homes" or "5 May: 0300 123 321" (where four digits are taken for the year), "nos wener" beside "friday night", and "St. Asaph" for the listed "St Asaph".
+
+**These are left to the reviewer,** as the form can't see a difference in them:
+- A number that's spelled out, such as "two weeks" or "pythefnos", and units.
+- A place that isn't listed, and a name that needs a capital and has none, such as "love lane", "in june", "5th of june", "5 may" or "sat".
+- A bare Mawrth or Maw, which matches either Tuesday or March.
+- Forms that it doesn't know, such as "5Apr", "9 p. m.", or the last letters of B1 1AA.
+- The order of anything but times and a number's groups. That includes two dates, figures with a hyphen between them as in 01248-123456, and hours that aren't written as times, such as "9.30" or the 8 of "8-10pm".
+
+Anyone at the form may review a passage, and no name is recorded. The form's own labels and messages are in English.
+
 ## The tables
 These are CSV files in UTF-8, with headings on the first line. Those in tables/ are samples, so have a translator and a legal officer check them before real use.
 
@@ -50,9 +69,10 @@ The proofs cover calls that return, so they don't rule out a panic. They take St
 - A new issue is given both notices: the approved Welsh for welsh.txt, and the approved English for english.txt. It's never asked to replace a folder. That the bytes reach the disk is only tested, and so is seeing that nothing has changed since the last issue.
 
 **Proved: what blocks publication**
-- Nothing is published while a passage is in one language alone, or has wording that differs from its last review. Changing its text never counts as a review. That the form records a review only when it's confirmed is only tested.
-- Nothing is published while the form refuses a fact, or while an entry has no paragraph to go in.
-- A passage is on the translator's list whenever it's stale or in one language alone, and so is a place that's refused as unlisted. Listing a paragraph whose languages differ, and writing the list out, are only tested.
+- Nothing is published while a passage is in one language alone, or has wording that differs from its last review. Changing its text never counts as a review.
+- The form records a review, or publishes, only in answer to the key y. That the question is on the screen then, and that n and Escape close it, are only tested.
+- Nothing is published while the form refuses a fact, or while an entry has no paragraph to go in. That it refuses a phone with words is only tested.
+- A passage is on the translator's list whenever it's stale or in one language alone, and so is a place that's refused as unlisted. Listing a paragraph or a reviewed passage whose languages differ, and writing the list out, are only tested.
 
 **Proved: letter changes**
 - After a trigger, a name's first letter becomes what its row in that trigger's mutation says, in the same capitals. The rest is kept, except that the next letter takes a dropped one's capital. A name with no row is left alone, and so is a road number.
@@ -62,8 +82,9 @@ The proofs cover calls that return, so they don't rule out a panic. They take St
 
 **Checked at every publication**
 - Each finished paragraph states the same dates, numbers and places as its partner. So does each passage by itself, whenever it was reviewed and whatever its template says. It's proved that neither check can be skipped.
-- It's proved that two texts can't pass if one has a figure that the other lacks, or has it in the other half of the day, as Times describes. That's for each word with a digit from 0 to 9, outside a listed name.
-- The rest of the reading is only tested: dropping invisible characters, where one word ends, finding places, months and weekdays, which month a day belongs to, the letters in 12a or a postcode, and the figures and times inside a name. Those tests use texts that are made from known statements, and try each sample place, month and way of writing a time against every other. NOTES.md says what the check can't find.
+- It's proved that two texts can't pass if one has a figure that the other lacks, or has it in the other half of the day, as Times describes. That's for each word with a digit from 0 to 9, outside a listed name. A figure may be answered by a run of groups that spells the same number, as 5/4 is by 5 / 4.
+- It's proved that a passage can't pass unless its languages give the same times, in the same order and as often. Which figures with a colon are clock times is only tested.
+- The rest of the reading is only tested: dropping invisible characters, which groups make one number and so keep their order, where one word ends, finding places, months and weekdays, which month a day belongs to, the letters in 12a or a postcode, and the figures and times inside a name. Those tests use texts that are made from known statements, and try each sample place, month and way of writing a time against every other. Limits, above, says what the check can't find.
 
 **Only tested**
 - That a finished draft can be published, and that both notices are then word for word what a plain model writes.
