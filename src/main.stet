@@ -33,6 +33,10 @@ claim never uses files except [
   closure_folder.publish,
 ]
 
+// Reviews and publications come only from the form, which claims that each waits for y.
+claim never uses Passage.review except [show_form]
+claim never uses closure_folder.publish except [show_form]
+
 const save_interval = 500ms
 
 // How long the program has to finish after a signal such as SIGTERM.
