@@ -205,9 +205,6 @@ fn paragraph_problem(paragraph: Paragraph, given: Draft, supplied: Tables) -> Pr
     if not paragraph.values.has(:passage(topic)) { continue }
     own = mentions.passage_mismatches(given.passage(topic).text, supplied.lexicon)
     if not own.is_empty() { return :mismatch(paragraph, own) }
-
-    // The stricter comparison includes the plain one. Saying so spares the prover a long search.
-    prove is_in_agreement(given.passage(topic).text, supplied, code: "")
   }
 
   if Language.all.any(language => has_control_character(paragraph.text.side(language))) {

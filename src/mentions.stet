@@ -68,11 +68,16 @@ pub fn mismatches(pair: Pair, known: Lexicon, code: Str = "") -> List<Mismatch> 
 // may order the fields freely.
 pub fn passage_mismatches(pair: Pair, known: Lexicon) -> List<Mismatch> {
   claim result.is_empty()
-    == (mismatches(pair, known).is_empty() and have_times_in_step(pair, known))
+    == (are_the_same(find(pair.welsh, :welsh, known), find(pair.english, :english, known))
+      and have_times_in_step(pair, known))
+  claim if result.is_empty() {
+    are_the_same(times(find(pair.welsh, :welsh, known)), times(find(pair.english, :english, known)))
+  }
 
   (welsh, english) =
     (Reader.new(pair.welsh, :welsh, known), Reader.new(pair.english, :english, known))
   found = differences(welsh.find(), english.find())
+  proof same_mentions_have_same_times(welsh.find(), english.find())
   (in_welsh, in_english) = (welsh.times_in_order(), english.times_in_order())
 
   // A time that one language lacks is named, which says more than that the order differs.
