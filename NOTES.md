@@ -1,9 +1,9 @@
 # Notes
 
 ## Open questions about the spec
-- **Should the reference be exempt from short weekdays?** "Sat" is a weekday only in the English, so TRO-SAT-12 would differ from itself and could never be published. It's taken to be a code, so it's let through. A passage that quotes it is refused.
-- **Should a month need a capital after "of" or "o"?** It's taken to, as it isn't straight after the day's figure. So "y 5ed o ebrill" passes beside "the 5th of june".
-- **Should two figures with a hyphen keep their order?** They're taken for a range and not for one number, so "01248-123456" passes beside "123456-01248", and "8-10pm" has just one time.
+- **May the sheet put a ' before wording that a spreadsheet would run as a formula?** It's taken to, since a passage such as "- No parking" would otherwise reach the translator as an error. The mark is taken off again in the reply. All other cells have just the wording.
+- **If the facts give a new street by both of its names, are its two rows "for the same place"?** The form can't know that when it sends them, and the reply would always be refused. So both are taken if their answers are the same, and both are refused if they differ in `fixed` or in capitals.
+- **Does an answer need a review if it puts a passage back to exactly its reviewed wording?** It's taken not to, as the same edit by hand needs none. No new review is recorded.
 
 ## Rules that must always hold
 1. The Welsh and English notices state the same dates, numbers and places, and so does each passage by itself.
@@ -19,6 +19,9 @@
 11. A passage is never published with its times, or the groups of a number, in a different order in the two languages.
 12. No word that I type in the phone box reaches a notice.
 13. Nothing is marked as reviewed, or published, until I answer y.
+14. An answer never replaces a passage that I've changed since it was sent.
+15. Taking answers never counts as a review.
+16. Nothing is taken until I answer y. Then every good row is kept, or after a crash none is, and a refused row changes nothing.
 
 ## Other rules
 **Facts**
@@ -46,7 +49,7 @@
 - A clock time runs from 0:00 to 24:00, so a scale such as 1:1250 isn't one.
 - With no capital, "fridays" is a weekday, and "5 mai", "5 fehefin" and "5/6 june" have a month.
 - Like Mawrth, Maw is known in either language and any mutation. Mer, Gwe and Sad aren't known when mutated, since Fer and We are words.
-- A short weekday in the reference counts in both languages of its paragraph.
+- A short weekday in the reference counts in both languages of its paragraph, so TRO-SAT-12 can be published. A passage that quotes it is refused.
 - A place that's listed with no capital needs none. "May" counts as the month, even at the start of a sentence.
 
 **Templates and tables**
@@ -57,6 +60,16 @@
 - Invisible characters in the tables, such as soft hyphens, are dropped.
 - The form won't start if a table lacks its headings or has a bad row, such as a name with a comma, or a pair of names whose numbers differ, as 23a and 23b do.
 - Templates are taken to come from a translator, so changing one needs no review.
+
+**The translator's sheet and reply**
+- A place that's typed in several spellings, such as "Farrar Road" and "farrar road", has one row. A template whose own wording disagrees has none.
+- A passage has to read exactly as it was sent, spaces included. One that was changed and then put back does.
+- Spaces around a heading, a reference, an item or `fixed` don't count. Only `fixed` may be in any capitals.
+- The whole reply is refused if it has one of the seven headings twice, or a row with more or fewer cells than there are headings.
+- A row with another closure's reference doesn't count as a second row for a passage or a place. One with a blank answer does.
+- A place's row is refused if its two sent cells have different names.
+- `fixed` belongs to the whole Welsh name, so it covers another place with that very name, and not a longer one. An exception that's listed for one trigger overrides it only after that trigger.
+- An answered place stays with the closure if the facts stop giving it, or the tables come to list it. If they list it with another partner, the officer chooses, as for any shared name.
 
 **Files**
 - One form at a time can have a closure open, and it saves over any change that's made to draft.json meanwhile.
