@@ -8,9 +8,11 @@ import ./bilingual { Language }
 import ./draft { Draft }
 import ./tables { Tables }
 import ./translator
+import ./worksheet
 
 const draft_file = "draft.json"
 const translator_file = "for-translator.txt"
+const sheet_file = "for-translator.csv"
 const issue_prefix = "issue-"
 
 // Makes the folder if it's new, and keeps other forms out of it until the lock is dropped.
@@ -30,10 +32,11 @@ pub fn load_draft(folder: Path) -> Draft {
 
 pub fn draft_json(draft: Draft) -> Text { json.pretty(json.encode(draft)) + "\n" }
 
-// Saves the draft, and the translator's list that follows from it.
+// Saves the draft, and the translator's list and sheet that follow from it.
 pub fn save_draft(folder: Path, draft: Draft, supplied: Tables) {
   io.save("{folder}/{draft_file}", draft_json(draft))
   io.save("{folder}/{translator_file}", translator.list(draft, supplied))
+  io.save("{folder}/{sheet_file}", worksheet.write(translator.rows(draft, supplied)))
 }
 
 // The name of the folder that holds the notices. `is_new` is false if they were there already.

@@ -169,7 +169,7 @@ test "if the disk fails at any point, both notices appear or neither does" with 
   in_office(() => {
     save_sample_draft()
     form = open_form()
-    set_disk_fault(:error_after(each(0..12)), optional: true)
+    set_disk_fault(:error_after(each(0..16)), optional: true)
     press(form, publish_keys, "Publish")
     wait(1s)
     expect notices(1).size == 2 or (notices(1) == [] and screen(form).contains("Publishing failed"))
@@ -191,6 +191,16 @@ test "the translator's list follows the draft and the tables" with scenarios {
     close_form(open_form())
     expect read_file("closure/for-translator.txt") is some(later)
       and later.contains("Nothing needs")
+  })
+}
+
+test "the translator's sheet follows the draft" with scenarios {
+  in_office(() => {
+    form = open_form()
+    form.type_text("T1\rPool Street")
+    wait(1s)
+    expect read_file("closure/for-translator.csv")
+      == "\u{feff}{samples.headings}\r\nT1,place,Pool Street,Pool Street,,,\r\n"
   })
 }
 

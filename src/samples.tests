@@ -30,6 +30,22 @@ pub fn reviewed(welsh: Str, english: Str) -> Passage {
   written
 }
 
+// A closure with a street that isn't listed, and a reason in English alone.
+pub fn untranslated_draft() -> Draft {
+  var given = Draft {
+    reference: "T1",
+    streets: "Love Lane, Farrar Road",
+    town: "Bangor",
+    start_date: "5/4/2027",
+    end_date: "9/4/2027",
+  }
+
+  given.reason.write(:english, "Gas works at number 12.")
+  given
+}
+
+pub const headings = "reference,item,sent_english,sent_welsh,english,welsh,fixed"
+
 pub fn sample_draft() -> Draft {
   Draft {
     reference: "2027/014",

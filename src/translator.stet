@@ -1,11 +1,15 @@
-// The short list of what still needs a translator.
+// The short list of what still needs a translator, and the sheet on which to answer it.
+import unicode
 import ./approval { Problem }
 import ./bilingual { Language, Pair, is_blank }
 import ./compose { Paragraph }
 import ./draft { Draft, Fact, Topic }
+import ./facts
 import ./mentions { Mismatch }
-import ./passage
+import ./passage { Passage }
+import ./places { Places }
 import ./tables { Sheet, Tables }
+import ./worksheet { Row }
 
 pub type Request =
   | passage(Topic)
@@ -63,6 +67,37 @@ fn disagreement(problem: Problem, waiting: [Topic]) -> Request? {
   :mismatch(paragraph, mismatches) = problem else return none
   if waiting.any(topic => paragraph.values.has(:passage(topic))) { return none }
   :paragraph(paragraph, mismatches)
+}
+
+// The sheet has a row for each passage that's waiting, and then for each unlisted place.
+pub fn rows(given: Draft, supplied: Tables) -> List<Row> {
+  reference = unicode.trim(given.reference)
+  passages = Topic.all.filter(topic => needs_row(given.passage(topic), supplied)).map(topic => {
+    text = given.passage(topic).text
+    Row { reference, item: topic.name, sent: text, answer: text }
+  })
+
+  passages + new_names(given, supplied.places).map(name => {
+    Row { reference, item: worksheet.place_item, sent: Pair.same(name) }
+  })
+}
+
+fn needs_row(written: Passage, supplied: Tables) -> Bool {
+  written.needs_translator()
+    or not mentions.passage_mismatches(written.text, supplied.lexicon).is_empty()
+}
+
+// Only a name's first spelling is sent, since two rows for one place would both be refused.
+fn new_names(given: Draft, listed: Places) -> List<Text> {
+  var by_key = Map<Text, Text>()
+  for fact in Fact.all {
+    :refused(faults) = facts.read(given, fact, listed) else continue
+    for fault in faults {
+      if fault is :unlisted(name) { _ = by_key.get_or_insert(places.name_key(name), name) }
+    }
+  }
+
+  by_key.values()
 }
 
 // The list as a page that can be sent to a translator.

@@ -1,4 +1,7 @@
-import ./samples { sample_draft, sample_tables, tables_with }
+import csv
+import ./samples {
+  headings, reviewed, sample_draft, sample_tables, tables_with, untranslated_draft,
+}
 
 test "the list has stale passages, missing ones and new places, each just once" {
   var given = Draft { ..sample_draft(), streets: "Pool Street", diversions: "Pool Street, Bala" }
@@ -39,4 +42,54 @@ test "a template whose languages disagree is on the list" {
 test "what an officer can mend isn't on the list" {
   expect list(Draft { streets: "Church Street", start_date: "soon" }, sample_tables())
     == "For the translator: road closure\n\nNothing needs a translator.\n"
+}
+
+// The sheet's lines, after its byte order mark and headings.
+fn sheet(given: Draft, supplied: Tables = sample_tables()) -> List<Text> {
+  written = worksheet.write(rows(given, supplied))
+  expect written.starts_with("\u{feff}{headings}\r\n")
+  written.lines()[1..].map(line => "{line}")
+}
+
+test "the sheet has a row for each passage that's waiting, and then for each new place" {
+  expect sheet(untranslated_draft()) == [
+    "T1,reason,Gas works at number 12.,,Gas works at number 12.,,",
+    "T1,place,Farrar Road,Farrar Road,,,",
+  ]
+
+  expect sheet(sample_draft()) == []
+}
+
+test "a reviewed passage is on the sheet if its languages differ, even beside a stale one" {
+  var given = Draft { ..sample_draft(), other: reviewed("Rhif 21.", "Number 12.") }
+  other = "2027/014,other,Number 12.,Rhif 21.,Number 12.,Rhif 21.,"
+  expect sheet(given) == [other]
+
+  given.reason.write(:welsh, "Nwy.")
+  var files = samples.sheets()
+  files[:templates] = "name,english,welsh\nBoth,\{reason} \{other},\{reason} \{other}\n"
+  expect sheet(given, tables.parse(files))
+    == ["2027/014,reason,Gas works.,Nwy.,Gas works.,Nwy.,", other]
+}
+
+test "a new place has one row, however often and in whatever capitals it's typed" {
+  given = Draft {
+    ..sample_draft(),
+    streets: "Pool Street, Church Street",
+    town: "Nefyn",
+    diversions: "Bala, pool  street\nLôn Isaf",
+  }
+
+  expect rows(given, sample_tables()).map(row => row.sent)
+    == ["Pool Street", "Nefyn", "Lôn Isaf"].map(name => Pair.same(name))
+}
+
+test "a template's own difference has no row, as no answer could mend it" {
+  expect sheet(sample_draft(), tables_with(:templates, "Act,1984: \{reason},1948: \{reason}")) == []
+}
+
+test "a spreadsheet won't take a passage for a formula" {
+  var given = sample_draft()
+  given.access.write(:english, "- No parking")
+  expect csv.rows(sheet(given)[0], ',')[0][2] == "'- No parking"
 }
