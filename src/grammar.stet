@@ -16,6 +16,8 @@ pub data Grammar {
   // For each mutation, what each first letter becomes.
   mutations: Map<Text, Map<Text, Text>> = Map(),
   exceptions: List<Exception> = [],
+  // Whole names that keep their first letter, unless an exception fits.
+  fixed: Set<Text> = Set(),
   // What a word becomes before a letter, as yn becomes ym before m.
   joins: Map<(Text, Text), Text> = Map(),
 }
@@ -55,6 +57,7 @@ pub spec fn is_mutated(written: Str, name: Str, word: Str, rules: Grammar) -> Bo
     }
   }
 
+  if rules.fixed.has(name) { return written == name }
   mutation = trigger.mutation else return written == name
   rules.mutations.get(mutation) is some(changes) and follows_row(written, name, changes)
 }
@@ -128,9 +131,15 @@ pub fn Grammar.mutate(self, word: Str, name: Str) -> Text {
       or any other in @exceptions { other.name.size == name.size and other.becomes is not none }
   }
 
+  // Only an exception can change a fixed name.
+  claim if @fixed.has(name) {
+    result == name or any listed in @exceptions { fits(listed, word, name) }
+  }
+
   trigger = @triggers.get(word) else return name
   exceptions = @exceptions.filter(listed => listed.covers(word, name))
   if exceptions.max_by(listed => listed.rank()) is some(best) { return best.apply(name) }
+  if @fixed.has(name) { return name }
   mutation = trigger.mutation else return name
   change_first_letter(name, @mutations.get(mutation) else panic("a trigger's mutation is listed"))
 }

@@ -71,6 +71,20 @@ test "the order of the exceptions doesn't matter" {
   expect rules.mutate("yn", "Tesco Bach") == "Desco Fach" and rules.mutate("i", "Tesco") == "Tesco"
 }
 
+test "a fixed name keeps its first letter, and no longer name does" {
+  rules = Grammar { ..small_grammar(), fixed: Set.of(["Castle Street"]) }
+  word = each("i", "o", "yn")
+  expect rules.phrase("{word} ", "Castle Street") == "{word} Castle Street"
+  expect rules.mutate("i", "Castle Street North") == "Gastle Street North"
+}
+
+test "an exception wins over a fixed name, wherever it fits" {
+  rules = Grammar { ..small_grammar(), fixed: Set.of(["Tesco Bach", "Tesco Lane"]) }
+  expect rules.mutate("i", "Tesco Bach") == "Desco Fach"
+  expect rules.mutate("yn", "Tesco Lane") == "Siop Tesco Lane"
+  expect rules.mutate("i", "Tesco Lane") == "Tesco Lane"
+}
+
 test "a road number never changes" { expect joined("i ", "B4366") == "i B4366" }
 
 test "a name's article joins the word before it, or loses its capital" {
