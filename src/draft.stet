@@ -2,6 +2,7 @@
 import json { Json }
 import ./bilingual { is_blank }
 import ./passage { Passage }
+import ./places { OwnPlace }
 
 pub table Fact | title: Str    | is_required: Bool | hint: Str {
   reference    | "Reference"   | true              | "such as 2027/014"
@@ -61,6 +62,8 @@ pub data Draft {
   reason: Passage = Passage.new(),
   access: Passage = Passage.new(),
   other: Passage = Passage.new(),
+  // The translator's answers, by the `name_key` of the name that was sent.
+  own_places: Map<Text, OwnPlace> = Map(),
 }
 
 pub Draft is Json { is_saved = true }

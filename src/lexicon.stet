@@ -68,6 +68,12 @@ pub fn Lexicon.new(places: [Pair], rules: Grammar) -> Lexicon {
   known
 }
 
+// `rules` have to give the places that are known already the same forms as before.
+pub fn Lexicon.add_places(edit self, places: [Pair], rules: Grammar) {
+  @rules = rules
+  for place in places { @add(place, :place(place)) }
+}
+
 fn Lexicon.add(edit self, name: Pair, meaning: Meaning) {
   proved require is_name(meaning)
 

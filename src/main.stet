@@ -13,6 +13,7 @@ import ./approval
 import ./closure_folder
 import ./draft { Draft }
 import ./passage { Passage }
+import ./places { OwnPlace }
 import ./tables { BadTable, Tables }
 import ./view
 
@@ -45,21 +46,33 @@ const time_to_stop = 5s
 type Failure { message: LogLine }
 
 // `saved` is the draft that the folder's files are known to match. It starts as none, since new
-// tables can change the translator's list.
-type State { app: App, saved: Draft? = none }
+// tables can change the translator's list. `tables` are the shared ones with `own_places` added,
+// and are frozen because the state is copied at every key.
+type State {
+  app: App,
+  saved: Draft? = none,
+  tables: Frozen<Tables>,
+  own_places: Map<Text, OwnPlace> = Map(),
+}
 
-fn save_changes(folder: Path, given: Tables, edit state: State) {
+fn State.update_tables(edit self, shared_tables: Tables) {
+  if @own_places == @app.draft.own_places { return }
+  @own_places = @app.draft.own_places
+  @tables = Frozen.of(shared_tables.with_places(@own_places.values()))
+}
+
+fn save_changes(folder: Path, edit state: State) {
   if state.app.draft == state.saved { return }
   state.saved = none  // A save that fails may have changed some of the files.
-  closure_folder.save_draft(folder, state.app.draft, given)
+  closure_folder.save_draft(folder, state.app.draft, state.tables.value)
   state.saved = state.app.draft
 }
 
 // After a failure the officer can carry on typing, and the save is tried again.
-fn autosave(folder: Path, given: Tables, edit state: State) {
+fn autosave(folder: Path, edit state: State) {
   if ui.every("save", save_interval) {
     state.app.save_error = none
-    save_changes(folder, given, edit state) catch e { state.app.save_error = "{e}" }
+    save_changes(folder, edit state) catch e { state.app.save_error = "{e}" }
   }
 }
 
@@ -86,7 +99,7 @@ fn publish(folder: Path, ready: Draft, given: Tables) -> Text {
   }
 }
 
-fn show_form(folder: Path, given: Tables, edit state: State) {
+fn show_form(folder: Path, edit state: State) {
   // Nothing is marked as reviewed, or published, except in answer to y.
   claim before Passage.review(_) {
     last ui.is_pressed(key, mods, _) returned true and key == :char('y') and mods == :plain
@@ -96,18 +109,19 @@ fn show_form(folder: Path, given: Tables, edit state: State) {
     last ui.is_pressed(key, mods, _) returned true and key == :char('y') and mods == :plain
   }
 
+  given = state.tables.value
   view.show(edit state.app, given, ready => {
     state.saved = none  // Publishing saves the draft too.
     publish(folder, ready, given)
   })
 
-  autosave(folder, given, edit state)
+  autosave(folder, edit state)
 }
 
-fn run_on_screen(folder: Path, given: Tables, edit state: State) -> ui.Ending {
+fn run_on_screen(folder: Path, edit state: State) -> ui.Ending {
   (ending, received) = terminal.full_screen(time_to_stop, screen => with ScreenIo = screen.io() {
     ui.run(edit state, (edit current, edit provider) => with ui.View = edit provider {
-      show_form(folder, given, edit current)
+      show_form(folder, edit current)
     })
   }) catch e {
     fail Failure { message: "can't use the terminal: {e}" }
@@ -130,7 +144,7 @@ fn load_tables(folder: Path) -> Tables {
 }
 
 fn run(folder: Path, tables_folder: Path) -> ui.Ending {
-  given = load_tables(tables_folder)
+  shared_tables = Frozen.of(load_tables(tables_folder))
   _lock = closure_folder.open(folder) catch e {
     if e.reason is :busy {
       fail Failure { message: "that closure is open in another form" }
@@ -146,20 +160,21 @@ fn run(folder: Path, tables_folder: Path) -> ui.Ending {
     }
   }
 
-  var state = State { app: App { draft: saved } }
+  var state = State { app: App { draft: saved }, tables: shared_tables }
+  state.update_tables(shared_tables.value)
 
   // The draft is saved even if the terminal fails while it's in use.
-  ending = run_on_screen(folder, given, edit state) catch failure {
-    save_at_exit(folder, given, edit state)
+  ending = run_on_screen(folder, edit state) catch failure {
+    save_at_exit(folder, edit state)
     fail failure
   }
 
-  save_at_exit(folder, given, edit state)
+  save_at_exit(folder, edit state)
   ending
 }
 
-fn save_at_exit(folder: Path, given: Tables, edit state: State) {
-  save_changes(folder, given, edit state) catch e {
+fn save_at_exit(folder: Path, edit state: State) {
+  save_changes(folder, edit state) catch e {
     Console.print(closure_folder.draft_json(state.app.draft))
     fail Failure { message: "can't save the draft, so it's printed above: {e}" }
   }

@@ -5,6 +5,7 @@ import server/scenarios {
   write_file,
 }
 
+import ./bilingual { Pair }
 import ./samples
 
 const next_page = "\x14"         // Ctrl-T
@@ -201,6 +202,35 @@ test "the translator's sheet follows the draft" with scenarios {
     wait(1s)
     expect read_file("closure/for-translator.csv")
       == "\u{feff}{samples.headings}\r\nT1,place,Pool Street,Pool Street,,,\r\n"
+  })
+}
+
+test "a closure's own place is published from its draft" with scenarios {
+  in_office(() => {
+    var saved = Draft { ..samples.sample_draft(), streets: "Pool Street" }
+    saved.own_places["pool street"] = OwnPlace {
+      name: Pair { english: "Pool Street", welsh: "Pen y Llyn" },
+    }
+
+    write_file("closure/draft.json", closure_folder.draft_json(saved))
+    press(open_form(), publish_keys, "in issue-1")
+    expect notices(1)[0].contains("ar Ben y Llyn ym Mangor")
+  })
+}
+
+test "a draft from before there were answers still opens" with scenarios {
+  in_office(() => {
+    write_file(
+      "closure/draft.json",
+      """
+        \{"reference": "T1", "streets": "Love Lane", "town": "Bangor", "start_date": "5/4/2027",
+         "end_date": "9/4/2027", "start_time": "", "end_time": "", "diversions": "", "phone": "",
+         "reason": \{"text": \{"welsh": "Nwy", "english": "Gas"},
+                    "reviewed": \{"welsh": "Nwy", "english": "Gas"}}}
+        """,
+    )
+    press(open_form(), publish_keys, "in issue-1")
+    expect notices(1)[0].ends_with("Rheswm: Nwy\n")
   })
 }
 

@@ -1,4 +1,5 @@
 // The list of place names. A place is its pair of names, since either name alone may be shared.
+import json { Json }
 import unicode
 import ./bilingual { Pair }
 import ./words
@@ -15,6 +16,12 @@ pub spec fn has_name(place: Pair, key: Str) -> Bool {
     or name_key(place.english) == key
     or name_key(full_name(place)) == key
 }
+
+// A place that the translator has named for one closure. If it's fixed, its Welsh name keeps its
+// first letter.
+pub data OwnPlace { name: Pair, is_fixed: Bool = false }
+
+pub OwnPlace is Json
 
 pub type Lookup = found(Pair) | unlisted | ambiguous(List<Pair>)
 

@@ -6,7 +6,7 @@ import ./bilingual { Pair, is_blank }
 import ./grammar { Exception, Grammar, Trigger }
 import ./letters
 import ./lexicon { Lexicon }
-import ./places { Places }
+import ./places { OwnPlace, Places }
 import ./template { Template }
 import ./words
 
@@ -43,6 +43,24 @@ pub fn parse(files: Map<Sheet, Text>) -> Tables {
   add_other_spellings(edit rules, listed.all)
   each_row<TemplateRow>(files, :templates, row => templates.push(read_template(row)))
   Tables { grammar: rules, places: listed, templates, lexicon: Lexicon.new(listed.all, rules) }
+}
+
+// Returns the tables as they'd be if they listed a closure's own places too.
+pub fn Tables.with_places(self, own: [OwnPlace]) -> Tables {
+  var rules = @grammar, listed = @places, known = @lexicon
+  for place in own {
+    listed.add(place.name)
+    if place.is_fixed {
+      // The tables may have come to list the place, in other capitals.
+      found = listed.look_up(places.full_name(place.name))
+      rules.fixed.add(if found is :found(same) { same.welsh } else { place.name.welsh })
+    }
+  }
+
+  added = listed.all[@places.all.size..]
+  add_other_spellings(edit rules, added)
+  known.add_places(added, rules)
+  Tables { grammar: rules, places: listed, templates: @templates, lexicon: known }
 }
 
 fn each_row<T: csv.Csv + Owned>(files: Map<Sheet, Text>, sheet: Sheet, add: fn(T) fails BadRow) {

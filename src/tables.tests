@@ -1,3 +1,4 @@
+import ./bilingual { Language }
 import ./mentions
 import ./samples { sample_tables, sheets, tables_with }
 
@@ -222,4 +223,62 @@ test "a template is refused unless both languages have the same fields" {
 
 test "a damaged table is read or refused, and never panics" (sheet: Sheet, rows: Text) {
   _ = complaint(sheet, rows)
+}
+
+fn own(english: Str, welsh: Str, is_fixed: Bool = false) -> OwnPlace {
+  OwnPlace { name: Pair { english, welsh }, is_fixed }
+}
+
+test "a closure's own place works just as it would at the end of the list" {
+  (english, welsh) = each(
+    ("Farrar Road", "Ffordd Farrar"),
+    ("Penygroes", "Pen-y-groes"),
+    ("Love Lane", "Lôn Cariadon"),  // The tables have come to list it.
+    ("Upper Bangor", "Bangor"),     // It shares a name.
+    ("Fangor", "Fangor"),           // It's spelled as another's mutation.
+    ("Tesco Lane", "Tesco Lane"),
+    ("Top Hill", "Pen’r Allt Isaf"),  // Its exception has the other apostrophe.
+    ("the C12", "y C12"),
+    ("May", "Mai"),
+  )
+
+  var files = sheets()
+  files.get_or_insert(:exceptions, "").add("Pen'r Allt,i,Ben yr Allt\n")
+  answered = parse(files).with_places([own(english, welsh)])
+  files.get_or_insert(:places, "").add("{english},{welsh}\n")
+  listed = parse(files)
+
+  for name in [english, welsh, "{english} / {welsh}", english[..2]] {
+    expect answered.places.look_up(name) == listed.places.look_up(name)
+    expect answered.places.suggest(name, 5) == listed.places.suggest(name, 5)
+  }
+
+  for word in ["i", "o", "yn", "a", "ger"] {
+    text = phrase(listed, word, welsh)
+    expect phrase(answered, word, welsh) == text
+    for language in Language.all {
+      expect meanings("{text}, {english}", language, answered)
+        == meanings("{text}, {english}", language, listed)
+    }
+  }
+}
+
+fn meanings(text: Str, language: Language, given: Tables) -> List<Set<lexicon.Meaning>> {
+  mentions.find(text, language, given.lexicon).map(mention => Set.of(mention.meanings))
+}
+
+test "a fixed place keeps its first letter, even once the tables list it in other capitals" {
+  parker = [own("Parker Street", "Parker Street", is_fixed: true)]
+  expect phrase(sample_tables().with_places(parker), "ar", "Parker Street") == "ar Parker Street"
+
+  given = tables_with(:places, "Parker street,Parker street\n").with_places(parker)
+  :found(place) = given.places.look_up("Parker Street") else panic("it's one place")
+  expect phrase(given, "ar", place.welsh) == "ar Parker street"
+}
+
+test "another street's name doesn't pass for a fixed one's mutation" {
+  given = tables_with(:places, "Barker Street,Barker Street\n")
+    .with_places([own("Parker Street", "Parker Street", is_fixed: true)])
+  text = Pair { english: "On Parker Street", welsh: "Ar Barker Street" }
+  expect mentions.mismatches(text, given.lexicon).has(:only_in(:english, "Parker Street"))
 }
