@@ -215,7 +215,7 @@ fn paragraph_problem(paragraph: Paragraph, given: Draft, supplied: Tables) -> Pr
 }
 
 // Some of these can hide text, or show a number backward.
-fn has_control_character(text: Str) -> Bool {
+pub fn has_control_character(text: Str) -> Bool {
   text.chars.any(char => char.is_unsafe_to_print() and char is not '\n' | '\t')
 }
 
