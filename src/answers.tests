@@ -3,6 +3,8 @@ import ./samples { headings, reviewed, sample_tables, untranslated_draft }
 const sent = "Gas works at number 12."
 const welsh = "Gwaith nwy ger rhif 12."
 const reason_row = "T1,reason,{sent},,{sent},{welsh},"
+const farrar = "T1,place,Farrar Road,Farrar Road"
+const place_row = "{farrar},Farrar Road,Ffordd Farrar,"
 const other_row = "T1,other,,,No buses.,Dim bysiau.,"
 
 fn reply(lines: [Text], given: Draft = untranslated_draft()) -> Preview {
@@ -90,4 +92,80 @@ test "rows for the same passage are all refused, even if one is blank or has not
   taken = reply([reason_row, other_row, second], given)
   expect taken.verdicts is [:refused(:repeated), :new_wording(:other, _), :refused(_)]
   expect taken.after.reason == given.reason
+}
+
+test "a place is refused for each thing that can be wrong with it" {
+  (line, why) = each<(Text, Refusal)>(
+    ("{farrar},,,", :blank(:welsh)),
+    ("{farrar},Farrar Road,Ffordd \u{202e}Farrar,", :control_character(:welsh)),
+    ("{farrar},Sackville Road,Ffordd Sackville,", :neither_name),
+    (
+      "{farrar},Farrar Road,Ffordd Farrar 2,",
+      :bad_name("'Farrar Road' and 'Ffordd Farrar 2' have different numbers"),
+    ),
+    (
+      "{farrar},Farrar Road,\"Ffordd Farrar, Bangor\",",
+      :bad_name("a name can't have a comma or a control character"),
+    ),
+    ("{place_row}maybe", :bad_fixed),
+    ("{place_row}no", :bad_fixed),
+    ("T1,place,Farrar Road,Heol Farrar,Farrar Road,Heol Farrar,", :sent_two_names),
+    ("T1,place,Love Lane,Love Lane,Love Lane,Lôn Serch,", :listed_already),
+    ("T1,place,Sackville Road,Sackville Road,Sackville Road,Ffordd Sackville,", :not_in_facts),
+    ("T1,place,Farrar,Farrar,Farrar,Farrar,", :not_in_facts),
+  )
+
+  expect refusal(line) == why
+}
+
+fn farrar_road(is_fixed: Bool = false) -> OwnPlace {
+  OwnPlace { name: Pair { english: "Farrar Road", welsh: "Ffordd Farrar" }, is_fixed }
+}
+
+test "a place can be in any of the facts, in either language and any capitals" {
+  typed = each("farrar  ROAD", "Ffordd Far\u{ad}rar")
+  var given = Draft { reference: "T1" }
+  given.fact(each(draft.Fact.streets, :town, :diversions)) = " {typed}"
+  line = "T1,place,{typed},{typed}, Farrar  Road ,Ffordd Far\u{200b}rar, "
+  expect reply([line], given).after.own_places.values() == [farrar_road()]
+}
+
+test "a name that the tables list twice can't be answered" {
+  given = Draft { reference: "T1", diversions: "Bala\nMold, Church Street" }
+  expect reply(["T1,place,Church Street,Church Street,Church Street,Lôn y Llan,"], given).verdicts
+    == [:refused(:listed_already)]
+}
+
+test "a later answer for the same sent name replaces the first" {
+  first = reply(["{farrar},Farrar Road,Fordd Farar,"]).after
+  second = reply([place_row.replace(farrar, farrar.replace("Road", "ROAD"))], first).after
+  expect second.own_places.values() == [farrar_road()]
+  expect reply([place_row], second).verdicts == [:nothing_new]
+
+  third = reply([place_row + each("yes", "Yes", " YES ")], second).after
+  expect third.own_places.values() == [farrar_road(is_fixed: true)]
+  expect reply([place_row], third).after == second
+}
+
+test "rows for the same place are all refused, however its name is spelled" {
+  second = each(place_row, "T1,place,farrar  road,farrar road,Farrar Road,Heol Farrar,")
+  expect reply([place_row, reason_row, second]).verdicts
+    is [:refused(:repeated), :new_wording(_, _), :refused(:repeated)]
+}
+
+test "a place that the facts give by both its names is taken, if its two rows agree" {
+  given = Draft { ..untranslated_draft(), diversions: "Ffordd Farrar" }
+  twin = "T1,place,Ffordd Farrar,Ffordd Farrar,Farrar Road,Ffordd Farrar,"
+  after = reply([place_row, twin], given).after
+  listed = sample_tables().with_places(after.own_places.values()).places
+  expect listed.look_up(each("Farrar Road", "Ffordd Farrar")) == :found(farrar_road().name)
+  expect reply([place_row, "{twin}yes"], given).verdicts
+    == [:refused(:repeated), :refused(:repeated)]
+}
+
+test "a passage's difference allows for a place in the same reply" {
+  access = "T1,access,,,From Farrar Road.,O Heol Farrar.,"
+  expect reply([access]).mismatches.get(:access) == some([])
+  expect reply([access, place_row]).mismatches.get(:access)
+    == some([:only_in(:english, "Farrar Road")])
 }

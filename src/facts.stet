@@ -125,6 +125,13 @@ fn names_in(line: Str) -> List<Str> {
   line.split(',').list().map(name => unicode.trim(name)).filter(name => not name.is_empty())
 }
 
+// The name of each place that the facts give, whether it's listed or not.
+pub fn place_names(given: Draft) -> List<Str> {
+  names_in(given.streets)
+    + names_in(given.town)
+    + given.diversions.lines().flat_map(line => names_in(line))
+}
+
 fn read_places(lines: [Str], listed: Places) -> Entry {
   claim result is not :unused
   claim if result is :filled(values) { are_routes(values, lines, listed) }

@@ -19,7 +19,7 @@ pub fn Sheet.file_name(self) -> Text { "{@name}.csv" }
 pub data BadTable { sheet: Sheet, message: Text }
 
 // What's wrong with the row that's being read.
-type BadRow { message: Text }
+pub data BadRow { message: Text }
 
 data MutationRow is csv.Csv { mutation: Text, from: Text, to: Text }
 data TriggerRow is csv.Csv { word: Text, mutation: Text?, with_article: Text? }
@@ -201,8 +201,13 @@ fn add_place(edit listed: Places, row: PlaceRow) {
         and place.english == unicode.words(row.english).join(" "))
   }
 
-  english = read_name(row.english)
-  listed.add(Pair { welsh: read_other_name(row.welsh, english), english })
+  listed.add(read_place(row.english, row.welsh))
+}
+
+// The cells have to be `words.visible` text.
+pub fn read_place(english_cell: Str, welsh_cell: Str) -> Pair {
+  english = read_name(english_cell)
+  Pair { welsh: read_other_name(welsh_cell, english), english }
 }
 
 fn read_template(row: TemplateRow) -> Template {
