@@ -1,4 +1,5 @@
 // The state of the form, and what the officer can do to it. It knows nothing of the screen.
+import ./answers { Preview }
 import ./approval { Problem }
 import ./bilingual { Pair }
 import ./draft { Draft, Fact, Topic }
@@ -13,7 +14,8 @@ pub table Page | title: Str {
   to_do        | "To do"
 }
 
-pub type Dialog = review(Topic) | publish
+// A preview is frozen because it can be large, and the state is copied at every key.
+pub type Dialog = review(Topic) | publish | answers(Frozen<Preview>)
 
 pub data App {
   draft: Draft = Draft {},
@@ -54,6 +56,13 @@ pub fn App.confirm_review(edit self, topic: Topic) {
   if not @draft.passage(topic).review() {
     panic("a review only starts with both languages written")
   }
+}
+
+pub fn App.take_answers(edit self, shown: Preview) {
+  if @draft != shown.before { panic("nothing can be typed while the answers are shown") }
+  @draft = shown.after
+  @dialog = none
+  @message = "Took {shown.good_count().with_noun("answer", "answers")}."
 }
 
 pub fn App.start_publishing(edit self, problems: [Problem]) {

@@ -8,7 +8,7 @@ import ./bilingual { Language }
 import ./draft { Draft }
 import ./tables { Tables }
 import ./translator
-import ./worksheet
+import ./worksheet { BadReply, Row }
 
 const draft_file = "draft.json"
 const translator_file = "for-translator.txt"
@@ -37,6 +37,14 @@ pub fn save_draft(folder: Path, draft: Draft, supplied: Tables) {
   io.save("{folder}/{draft_file}", draft_json(draft))
   io.save("{folder}/{translator_file}", translator.list(draft, supplied))
   io.save("{folder}/{sheet_file}", worksheet.write(translator.rows(draft, supplied)))
+}
+
+pub fn load_reply(folder: Path) -> List<Row> {
+  reply = io.read("{folder}/{worksheet.reply_file}") catch e {
+    fail if e.reason is :missing { BadReply.missing } else { BadReply.unreadable("{e}") }
+  }
+
+  worksheet.read(reply)
 }
 
 // The name of the folder that holds the notices. `is_new` is false if they were there already.

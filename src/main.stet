@@ -8,6 +8,7 @@ import screen_io { ScreenIo }
 import system
 import terminal
 import extra/term_ui as ui
+import ./answers
 import ./app { App }
 import ./approval
 import ./closure_folder
@@ -99,7 +100,7 @@ fn publish(folder: Path, ready: Draft, given: Tables) -> Text {
   }
 }
 
-fn show_form(folder: Path, edit state: State) {
+fn show_form(folder: Path, shared_tables: Tables, edit state: State) {
   // Nothing is marked as reviewed, or published, except in answer to y.
   claim before Passage.review(_) {
     last ui.is_pressed(key, mods, _) returned true and key == :char('y') and mods == :plain
@@ -110,18 +111,24 @@ fn show_form(folder: Path, edit state: State) {
   }
 
   given = state.tables.value
-  view.show(edit state.app, given, ready => {
-    state.saved = none  // Publishing saves the draft too.
-    publish(folder, ready, given)
-  })
+  view.show(
+    edit state.app,
+    given,
+    ready => {
+      state.saved = none  // Publishing saves the draft too.
+      publish(folder, ready, given)
+    },
+    draft => answers.preview(closure_folder.load_reply(folder), draft, shared_tables),
+  )
 
+  state.update_tables(shared_tables)
   autosave(folder, edit state)
 }
 
-fn run_on_screen(folder: Path, edit state: State) -> ui.Ending {
+fn run_on_screen(folder: Path, shared_tables: Tables, edit state: State) -> ui.Ending {
   (ending, received) = terminal.full_screen(time_to_stop, screen => with ScreenIo = screen.io() {
     ui.run(edit state, (edit current, edit provider) => with ui.View = edit provider {
-      show_form(folder, edit current)
+      show_form(folder, shared_tables, edit current)
     })
   }) catch e {
     fail Failure { message: "can't use the terminal: {e}" }
@@ -164,7 +171,7 @@ fn run(folder: Path, tables_folder: Path) -> ui.Ending {
   state.update_tables(shared_tables.value)
 
   // The draft is saved even if the terminal fails while it's in use.
-  ending = run_on_screen(folder, edit state) catch failure {
+  ending = run_on_screen(folder, shared_tables.value, edit state) catch failure {
     save_at_exit(folder, edit state)
     fail failure
   }

@@ -3,7 +3,7 @@ part of view
 
 const subject_width = 18
 
-fn to_do_page(problems: [Problem]) {
+fn to_do_page(edit app: App, problems: [Problem], open_reply: fn(Draft) -> Preview fails BadReply) {
   ui.panel("Before publishing", height: :fill, padding: (1, 0), () => {
     if problems.is_empty() { return ui.text("Nothing is left to do.", style: good) }
     ui.scroll_list("problems", problems.size, index => {
@@ -15,5 +15,15 @@ fn to_do_page(problems: [Problem]) {
     })
 
     ui.text("What needs a translator is also listed in for-translator.txt.", style: muted)
+    ui.text("Send for-translator.csv, and save the reply as {worksheet.reply_file}.", style: muted)
   })
+
+  if ui.is_pressed(:char('i'), help: "take the translator's answers") {
+    preview = open_reply(app.draft) catch e {
+      app.message = "{worksheet.reply_file} {e.describe()}."
+      return
+    }
+
+    app.dialog = :answers(Frozen.of(preview))
+  }
 }

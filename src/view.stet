@@ -1,10 +1,11 @@
 // What the screen shows, and what each key does.
 //
 // A view runs again after every key or timer, so it changes the state only inside a handler.
-part facts_page, notices_page, suggestions, text_page, to_do_page
+part answers_dialog, facts_page, notices_page, suggestions, text_page, to_do_page
 
 import extra/term_ui as ui
 import extra/tui { Style }
+import ./answers { Preview }
 import ./app { App, Page }
 import ./approval { Problem }
 import ./bilingual { Language, Pair }
@@ -13,8 +14,9 @@ import ./compose
 import ./draft { Draft, Fact, Topic }
 import ./facts { Value }
 import ./mentions
-import ./places { Places }
+import ./places { OwnPlace, Places }
 import ./tables { Tables }
+import ./worksheet { BadReply, Row }
 
 const active = Style { color: :cyan, bold: true }
 const good = Style { color: :green }
@@ -24,7 +26,12 @@ const muted = Style { dim: true }
 const strong = Style { bold: true }
 
 // `publish` is called when the officer has confirmed, and returns the message to show.
-pub fn show(edit app: App, given: Tables, publish: fn(Draft) -> Text) {
+pub fn show(
+  edit app: App,
+  given: Tables,
+  publish: fn(Draft) -> Text,
+  open_reply: fn(Draft) -> Preview fails BadReply,
+) {
   ui.intercept_keys(_ => {
     app.message.clear()
     false
@@ -45,7 +52,7 @@ pub fn show(edit app: App, given: Tables, publish: fn(Draft) -> Text) {
     :facts => facts_page(edit app, given)
     :text => text_page(edit app, given)
     :notices => notices_page(edit app, given, problems)
-    :to_do => to_do_page(problems)
+    :to_do => to_do_page(edit app, problems, open_reply)
   }
 
   if app.save_error is some(reason) { ui.text("Not saved: {reason}", style: alarm) }
@@ -62,6 +69,10 @@ pub fn show(edit app: App, given: Tables, publish: fn(Draft) -> Text) {
     none => {}
     some(:review(topic)) => review_dialog(edit app, topic)
     some(:publish) => publish_dialog(edit app, publish)
+    some(:answers(preview)) => {
+      shown = copy preview  // This shares it, where reading it from `app` would copy all of it.
+      answers_dialog(edit app, shown.value)
+    }
   }
 }
 

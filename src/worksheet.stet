@@ -32,7 +32,15 @@ pub fn write(rows: [Row]) -> Text {
   byte_order_mark + writer.take_text()
 }
 
-pub type BadReply = not_utf8 | not_csv(Text) | no_heading(Column) | heading_twice(Column)
+pub const reply_file = "from-translator.csv"
+
+pub type BadReply =
+  | missing
+  | unreadable(Text)
+  | not_utf8
+  | not_csv(Text)
+  | no_heading(Column)
+  | heading_twice(Column)
 
 // The kind of line ending never counts as a difference, so each one becomes LF.
 pub fn with_plain_lines(text: Str) -> Text { text.replace("\r\n", "\n").replace("\r", "\n") }
@@ -78,6 +86,8 @@ fn position(column: Column, headings: [Text]) -> Size {
 
 pub fn BadReply.describe(self) -> Text {
   match self {
+    :missing => "isn't in the closure's folder"
+    :unreadable(reason) => "can't be read: {reason}"
     :not_utf8 => "isn't in UTF-8, so it needs to be saved again as CSV UTF-8"
     :not_csv(reason) => "isn't CSV: {reason}"
     :no_heading(column) => "has no heading '{column.name}'"

@@ -1,0 +1,68 @@
+// Shows what each row of the translator's reply would do, and asks whether to take the good ones.
+part of view
+
+fn answers_dialog(edit app: App, preview: Preview) {
+  ui.dialog(
+    "answers",
+    "The translator's answers",
+    width: :percent(92),
+    height: :percent(92),
+    () => {
+      language_headings()
+      ui.scroll_list("rows", preview.rows.size, index => show_row(preview, index))
+      ui.separator()
+      count = preview.good_count()
+      if count == 0 {
+        ui.label("There's nothing to take.", style: strong)
+      } else {
+        rows = preview.rows.size.with_noun("row", "rows")
+        ui.label("Take the answers in {count} of {rows}? ↓ scrolls.", style: strong)
+      }
+
+      if ui.is_pressed(:char('y'), help: "yes") { app.take_answers(preview) }
+      if ui.is_pressed(:char('n'), help: "no") or ui.is_pressed(:escape) { app.dialog = none }
+      ui.key_help()
+    },
+  )
+}
+
+fn show_row(preview: Preview, index: Size) {
+  ui.label("")
+  ui.text("{index + 1}. {row_title(preview.rows[index])}", style: strong)
+  match preview.verdicts[index] {
+    :refused(why) => ui.text("● refused: {why.describe()}", style: alarm)
+    :nothing_new => ui.text("● nothing new", style: muted)
+    :new_wording(topic, text) => {
+      ui.label("Before:", style: muted)
+      show_pair(preview.before.passage(topic).text, muted)
+      ui.label("After:", style: good)
+      show_pair(text)
+      mismatches = preview.mismatches.get(topic) else panic("every passage was compared")
+      if not mismatches.is_empty() { ui.text("● {mentions.describe(mismatches)}", style: alarm) }
+    }
+    :new_place(sent_key, place) => {
+      if preview.before.own_places.get(sent_key) is some(earlier) {
+        ui.label("Before:", style: muted)
+        show_place(earlier, muted)
+      } else {
+        ui.label("Before: not listed", style: muted)
+      }
+
+      ui.label("After:", style: good)
+      show_place(place, Style {})
+    }
+  }
+}
+
+fn row_title(row: Row) -> Text {
+  item = row.item.trim()
+  if item == worksheet.place_item { return "Place: {row.sent.english}" }
+  if Topic.from_name(item) is some(topic) { topic.title } else { "'{item}'" }
+}
+
+fn show_place(place: OwnPlace, style: Style) {
+  show_pair(place.name, style)
+  if place.is_fixed {
+    ui.text("fixed: it keeps its first letter, unless an exception fits", style: style)
+  }
+}
