@@ -1,8 +1,9 @@
 // These tests run the real main on a simulated machine, where waiting takes no time.
+import csv
 import extra/tui
 import server/scenarios {
-  HostProcess, becomes_true, read_file, run_command, set_disk_fault, start_command, wait,
-  write_file,
+  HostProcess, becomes_true, read_file, read_file_bytes, run_command, set_disk_fault, start_command,
+  wait, write_file,
 }
 
 import ./bilingual { Pair }
@@ -318,5 +319,267 @@ test "it says so if there's no terminal" with scenarios {
   in_office(() => {
     outcome = run_command("closure")
     expect outcome.exit_code == 1 and outcome.stderr.contains("can't use the terminal")
+  })
+}
+
+// The round trip to the translator.
+
+const facts_page = "\x1bOP"   // F1
+const open_reply = "\x1bOSi"  // F4 and i
+const reply_path = "closure/from-translator.csv"
+const gas_works = "Gas works at number 12."
+const reason_row = "T1,reason,{gas_works},,{gas_works},Gwaith nwy ger rhif 12.,"
+const farrar = "T1,place,Farrar Road,Farrar Road"
+const place_row = "{farrar},Farrar Road,Ffordd Farrar,"
+
+fn open_closure(given: Draft = samples.untranslated_draft()) -> HostProcess {
+  write_file("closure/draft.json", closure_folder.draft_json(given))
+  open_form()
+}
+
+fn write_reply(lines: [Text]) {
+  write_file(reply_path, "\u{feff}{samples.headings}\r\n{lines.join("\r\n")}\r\n")
+}
+
+// The sheet's rows below its headings, once there's been time to save it.
+fn sheet() -> List<Text> {
+  wait(1s)
+  text = read_file("closure/for-translator.csv") else panic("there's always a sheet")
+  expect text.starts_with("\u{feff}{samples.headings}\r\n")
+  csv.rows(text, ',')[1..].map(row => row.join(","))
+}
+
+fn saved_draft() -> Draft {
+  wait(1s)
+  json.decode_saved<Draft>(read_file("closure/draft.json") else panic("it's been saved"))
+}
+
+fn take_reply(form: HostProcess, shown: Str, count: Int) {
+  press(form, open_reply, shown)
+  press(form, "y", "Took {count} answer")
+}
+
+test "a reply is taken, reviewed and published, for this closure alone" with scenarios {
+  in_office(() => {
+    form = open_form()
+    press(form, "T1\rLove Lane, Farrar Road\rBangor\r5/4/2027\r9/4/2027", "Not ready")
+    press(form, "{text_page}\t{gas_works}", gas_works)
+    sent = ["T1,reason,{gas_works},,{gas_works},,", "{farrar},,,"]
+    expect sheet() == sent
+    write_reply([reason_row, place_row])
+    (reply, places) = (read_file_bytes(reply_path), read_file("tables/places.csv"))
+
+    press(form, open_reply, "Take the answers")
+    form.type_text(escape)
+    expect sheet() == sent and saved_draft() == samples.untranslated_draft()
+    expect not screen(form).contains("Take the answers")
+
+    press(form, "iy", "Took 2 answers")
+    expect sheet() is [only] and only.starts_with("T1,reason,{gas_works},Gwaith nwy ger rhif 12.,")
+    press(form, "\x1bORp", "Nothing can be published")
+    press(form, "y{text_page}{review}y", "Ready to publish")
+    expect sheet() == [] and notices(1) == []
+    close_form(form)
+
+    again = open_form()
+    press(again, publish_keys, "in issue-1")
+    expect notices(1)[0].contains("ar Lôn Cariadon a Ffordd Farrar ym Mangor")
+    expect notices(1)[0].contains("Rheswm: Gwaith nwy ger rhif 12.")
+    press(again, open_reply, "nothing to take")
+    expect screen(again).count("nothing new") == 2
+    press(again, "y{publish_keys}", "Nothing has changed since issue-1")
+    expect read_file_bytes(reply_path) == reply and read_file("tables/places.csv") == places
+
+    another = start_command("another", has_terminal: true)
+    press(another, "", "quit")
+    press(another, "T2\rFarrar Road\r", "'Farrar Road' isn't in the list")
+  })
+}
+
+test "a passage whose English I've changed is left alone, and the place is taken" with scenarios {
+  in_office(() => {
+    form = open_closure()
+    press(form, "{text_page}\t\x7f\x7f4.", "number 14.")
+    write_reply([reason_row, place_row])
+    take_reply(form, "refused: the passage has changed since it was sent", 1)
+    expect sheet() == ["T1,reason,Gas works at number 14.,,Gas works at number 14.,,"]
+  })
+}
+
+test "so is one whose Welsh I've begun, until I clear it again" with scenarios {
+  in_office(() => {
+    form = open_closure()
+    press(form, "{text_page}Gwaith", "Gwaith")
+    write_reply([reason_row, place_row])
+    take_reply(form, "refused: the passage has changed since it was sent", 1)
+    expect sheet() == ["T1,reason,{gas_works},Gwaith,{gas_works},Gwaith,"]
+
+    press(form, text_page + "\x7f".repeat(6), "the Welsh is missing")
+    take_reply(form, "1 of 2 rows", 1)
+    expect saved_draft().reason.text.welsh == "Gwaith nwy ger rhif 12."
+  })
+}
+
+test "an answer with the wrong number is taken, and can't be reviewed" with scenarios {
+  in_office(() => {
+    form = open_closure()
+    write_reply([reason_row.replace("rhif 12", "rhif 21"), place_row])
+    take_reply(form, "only the Welsh has '21'; only the English has '12'", 2)
+    press(form, "{text_page}{review}", "agree first")
+    expect sheet() is [only] and only.ends_with("Gwaith nwy ger rhif 21.,")
+    expect read_file("closure/for-translator.txt") is some(list) and list.contains("1. Reason")
+  })
+}
+
+test "a new place is compared in a passage that was reviewed before it came" with scenarios {
+  in_office(() => {
+    (english, welsh) = ("Access from Farrar Road.", "Mynediad o Heol Farrar.")
+    form = open_closure()
+    press(form, "{text_page}\t\t{welsh}\t{english}{review}y", "● reviewed")
+    write_reply([reason_row, place_row])
+    take_reply(form, "2 of 2 rows", 2)
+    press(form, "{text_page}{review}y\x1bORp", "Nothing can be published")
+    expect screen(form).contains("only the English has 'Farrar Road'")
+    expect sheet() == ["T1,access,{english},{welsh},{english},{welsh},"]
+
+    write_reply(["T1,access,{english},{welsh},{english},Mynediad o Ffordd Farrar.,"])
+    take_reply(form, "1 of 1 row?", 1)
+    press(form, "{text_page}\t\t{review}y{publish_keys}", "in issue-1")
+    expect notices(1)[0].contains("Mynediad o Ffordd Farrar.")
+  })
+}
+
+test "a new place's first letter changes, until it's answered again as fixed" with scenarios {
+  in_office(() => {
+    form = open_closure(Draft {
+      ..samples.sample_draft(),
+      reference: "T1",
+      streets: "Parker Street",
+      town: "Penygroes",
+    })
+
+    street = "T1,place,Parker Street,Parker Street,Parker Street,Parker Street,"
+    town = "T1,place,Penygroes,Penygroes,Penygroes,Pen-y-groes,"
+    write_reply([street, town])
+    take_reply(form, "2 of 2 rows", 2)
+    press(form, publish_keys, "in issue-1")
+    expect notices(1)[0].contains("ar Barker Street ym Mhen-y-groes")
+
+    write_reply(["{street}Yes", town])
+    take_reply(form, "1 of 2 rows", 1)
+    press(form, publish_keys, "in issue-2")
+    expect notices(2)[0].contains("ar Parker Street ym Mhen-y-groes")
+  })
+}
+
+test "a new place follows the letter tables and the exceptions" with scenarios {
+  in_office(() => {
+    (streets, names, expected) = each(
+      ("Llys Menai", "Menai Court,Llys Menai", "ar Lys Menai ym"),
+      ("Tesco Lane", "Tesco Lane,Tesco Lane", "ar Tesco Lane ym"),
+    )
+
+    form = open_closure(Draft { ..samples.sample_draft(), reference: "T1", streets })
+    write_reply(["T1,place,{streets},{streets},{names},"])
+    press(form, "{open_reply}y{publish_keys}", "in issue-1")
+    expect notices(1)[0].contains(expected)
+  })
+}
+
+test "a new place is suggested at once, and I'm asked if it shares a name" with scenarios {
+  in_office(() => {
+    form = open_closure()
+    write_reply(["{farrar},Farrar Road,Ffordd Deiniol,"])
+    take_reply(form, "1 of 1 row?", 1)
+    press(form, "{facts_page}\t, farr", "Farrar Road / Ffordd Deiniol")
+    press(
+      form,
+      "\x7f".repeat(4) + "Ffordd Deiniol\t",
+      "could be 'Deiniol Road / Ffordd Deiniol' or",
+    )
+  })
+}
+
+test "a bad row is refused with its reason, and the other row is still taken" with scenarios {
+  in_office(() => {
+    (bad, good, reason) = each<(List<Text>, Text, Text)>(
+      ([reason_row.replace("T1", "T2")], place_row, "its reference isn't this closure's"),
+      ([reason_row.replace("reason", "phone")], place_row, "its item isn't"),
+      (
+        ["T1,reason,{gas_works},,,Gwaith nwy ger rhif 12.,"],
+        place_row,
+        "the English answer is blank",
+      ),
+      ([reason_row, reason_row], place_row, "another row is for the same passage"),
+      (["{farrar},Sackville Road,Ffordd Sackville,"], reason_row, "neither answer is the name"),
+      (
+        ["{farrar},Farrar Road,Ffordd Farrar 2,"],
+        reason_row,
+        "'Farrar Road' and 'Ffordd Farrar 2'",
+      ),
+      (
+        ["{farrar},Farrar Road,\"Ffordd Farrar, Bangor\","],
+        reason_row,
+        "a name can't have a comma",
+      ),
+      (["{place_row}maybe"], reason_row, "fixed has to be yes or blank"),
+      (["T1,place,Love Lane,Love Lane,Love Lane,Lôn Serch,"], reason_row, "the tables list that"),
+      ([place_row.replace("Farrar", "Sackville")], reason_row, "the facts don't give that name"),
+    )
+
+    form = open_closure()
+    write_reply(bad + [good])
+    take_reply(form, "refused: {reason}", 1)
+    saved = saved_draft()
+    if good == place_row {
+      expect saved.own_places.size == 1 and saved.reason == samples.untranslated_draft().reason
+    } else {
+      expect saved.own_places.is_empty() and saved.reason.text.welsh == "Gwaith nwy ger rhif 12."
+    }
+  })
+}
+
+test "a passage of two lines comes back from another spreadsheet with no CR" with scenarios {
+  in_office(() => {
+    (english, welsh) =
+      ("Gas works, \"phase 2\".\nExpect delays.", "Gwaith nwy, \"cam 2\".\nDisgwyliwch oedi.")
+    var given = samples.untranslated_draft()
+    given.reason.write(:english, english)
+    form = open_closure(given)
+    (en, cy) = (english.replace("\"", "\"\""), welsh.replace("\"", "\"\""))
+    write_file(
+      reply_path,
+      """
+        fixed,welsh,english,sent_welsh,sent_english,item,reference,notes
+        ,"{cy}","{en}",,"{en}",reason,T1,Done
+
+        ,Ffordd Farrar,Farrar Road,Farrar Road,Farrar Road,place,T1,
+
+        """.replace("\n", "\r\n"),
+    )
+    take_reply(form, "2 of 2 rows", 2)
+    press(form, "{text_page}{review}y{publish_keys}", "in issue-1")
+    expect notices(1)[0].ends_with("Rheswm: {welsh}\n")
+    expect notices(1)[1].ends_with("Reason: {english}\n")
+    expect not notices(1).any(notice => notice.has('\r'))
+  })
+}
+
+test "a reply that can't be read changes nothing, and the form stays open" with scenarios {
+  in_office(() => {
+    start = "{samples.headings}\n{reason_row}\n"
+    (reply, reason) = each<(List<u8>?, Text)>(
+      (none, "isn't in the closure's folder"),
+      (concat([start, "{farrar},Farrar Road,L", [0xf4], "n Farrar,\n"]), "isn't in UTF-8"),
+      (concat([start, "{farrar},Farrar Road,\"Ffordd,\n"]), "isn't CSV: a quote isn't closed"),
+      (concat([start.replace("sent_welsh", "sent")]), "has no heading 'sent_welsh'"),
+    )
+
+    form = open_closure()
+    if reply is some(contents) { write_file(reply_path, contents) }
+    press(form, open_reply, "from-translator.csv {reason}")
+    form.type_text("y")
+    expect saved_draft() == samples.untranslated_draft()
+    close_form(form)
   })
 }
