@@ -1,4 +1,5 @@
 import ./samples { headings, reviewed, sample_tables, untranslated_draft }
+import ./translator
 
 const sent = "Gas works at number 12."
 const welsh = "Gwaith nwy ger rhif 12."
@@ -168,4 +169,72 @@ test "a passage's difference allows for a place in the same reply" {
   expect reply([access]).mismatches.get(:access) == some([])
   expect reply([access, place_row]).mismatches.get(:access)
     == some([:only_in(:english, "Farrar Road")])
+}
+
+// There are few wordings and names, so that edits and answers often meet.
+table Wording | text: Str {
+  blank       | ""
+  gas         | "Gas, \"12\"."
+  water       | "- Water\n- Gas"
+}
+
+table Street | typed: Str {
+  farrar     | "Farrar Road"
+  small      | "farrar road"
+  in_welsh   | "Ffordd Farrar"
+  listed     | "Love Lane"
+}
+
+type Step =
+  | write(Topic, Language, Wording)
+  | review(Topic)
+  | name_streets(Street, Street)
+  | send
+  | receive(english: Wording, welsh: Wording, is_fixed: Bool)
+
+fn answered(row: Row, english: Wording, in_welsh: Wording, is_fixed: Bool) -> Row {
+  answer = if row.item == "place" {
+    farrar_road().name
+  } else {
+    Pair { english: english.text, welsh: in_welsh.text }
+  }
+
+  Row { ..row, answer, fixed: if is_fixed { "yes" } else { "" } }
+}
+
+test "however edits and replies cross, just the passages I've left alone change" (
+  steps: List<Step>,
+) {
+  shared_tables = sample_tables()
+  var given = untranslated_draft(), as_sent = untranslated_draft()
+  var sheet = translator.rows(given, shared_tables)
+  for step in steps {
+    match step {
+      :write(topic, language, wording) => given.passage(topic).write(language, wording.text)
+      :review(topic) => _ = given.passage(topic).review()
+      :name_streets(first, second) => given.streets = "{first.typed}, {second.typed}"
+      :send => {
+        as_sent = given
+        sheet = translator.rows(given, shared_tables.with_places(given.own_places.values()))
+      }
+      :receive(english, in_welsh, is_fixed) => {
+        filled = sheet.map(row => answered(row, english, in_welsh, is_fixed))
+        rows = worksheet.read(worksheet.write(filled))
+        after = preview(rows, given, shared_tables).after
+        for topic in Topic.all {
+          (was, now) = (given.passage(topic), after.passage(topic))
+          is_taken = sheet.any(row => row.item == topic.name)
+            and was.text == as_sent.passage(topic).text
+            and english is not :blank
+            and in_welsh is not :blank
+          answer = Pair { english: english.text, welsh: in_welsh.text }
+          expect now.text == if is_taken { answer } else { was.text }
+          expect now.reviewed == was.reviewed
+        }
+
+        expect preview(rows, after, shared_tables).good_count() == 0
+        given = after
+      }
+    }
+  }
 }

@@ -583,3 +583,48 @@ test "a reply that can't be read changes nothing, and the form stays open" with 
     close_form(form)
   })
 }
+
+test "y takes the rows that were shown, even if the reply has changed since" with scenarios {
+  in_office(() => {
+    form = open_closure()
+    write_reply([reason_row, place_row])
+    press(form, open_reply, "2 of 2 rows")
+    write_reply([place_row.replace("Ffordd", "Heol"), "T1,other,,,No buses.,Dim bysiau.,"])
+    expect saved_draft() == samples.untranslated_draft()
+    press(form, "y", "Took 2 answers")
+    expect saved_draft() == answered_draft()
+  })
+}
+
+fn answered_draft() -> Draft {
+  var answered = samples.untranslated_draft()
+  answered.reason.write(:welsh, "Gwaith nwy ger rhif 12.")
+  answered.own_places["farrar road"] = OwnPlace {
+    name: Pair { english: "Farrar Road", welsh: "Ffordd Farrar" },
+  }
+
+  answered
+}
+
+test "after any crash, every good row is kept or none is" with scenarios {
+  in_office(() => {
+    form = open_closure()
+    write_reply([reason_row, "T2,other,,,No buses.,Dim bysiau.,", place_row])
+    press(form, open_reply, "2 of 3 rows")
+    simulate(() => {
+      form.type_text("y")
+      wait(1s)
+    })
+
+    form.signal(:kill)
+    _ = form.wait_for_exit(5s)
+    kept = saved_draft()
+    expect kept == samples.untranslated_draft() or kept == answered_draft()
+
+    // The sheet catches up when the closure is opened again, and the reply can still be taken.
+    again = open_form()
+    expect sheet().size == if kept == answered_draft() { 1 } else { 2 }
+    press(again, "{open_reply}y", "Took")
+    expect saved_draft() == answered_draft()
+  })
+}
