@@ -1,5 +1,6 @@
 // Types into the built program, PROGRAM, on a terminal of its own. The tables are far larger than a
 // county's, so this also shows that the form keeps up with them.
+import csv
 import exec
 import io
 import net
@@ -11,6 +12,7 @@ const table_files = embed "../tables/"
 const place_count = 50_000
 const exception_count = 5_000
 const closed_count = 200
+const new_count = 1_000
 
 // A made-up name for each number, such as Cbaq.
 fn made_up(number: Int) -> Text {
@@ -50,8 +52,47 @@ fn press(terminal: net.Conn, edit screen: tui.Pane, keys: Str, text: Str) {
 
 fn paste(text: Str) -> Text { "\x1b[200~{text}\x1b[201~" }
 
-fn check_notice(language: Str, expected: [Str]) {
-  notice = io.read_text("closure/issue-1/{language}.txt")
+fn wait_until_sheet_has(text: Str) {
+  for _ in 0..600 {
+    if io.read_text("closure/for-translator.csv").contains(text) { return }
+    _ = tasks.sleep(100ms)
+  }
+
+  panic("the sheet lacks {text}")
+}
+
+// Fills in the sheet as a translator would.
+fn write_reply() {
+  var reply = csv.Writer.for_programs(',')
+  for sent in csv.rows(io.read_text("closure/for-translator.csv"), ',') {
+    var row = copy sent
+    if row[1] == "place" {
+      (row[4], row[5]) = (sent[2], sent[2].replace("Way", "Uchaf"))
+    } else if row[1] == "access" {
+      row[5] = "Dim mynediad i rif 12.\n".repeat(200)
+    }
+
+    reply.write_row(row)
+  }
+
+  io.save("closure/from-translator.csv", reply.take_text())
+}
+
+fn take_answers(terminal: net.Conn, edit screen: tui.Pane) {
+  streets = List.filled_by(new_count, number => "{made_up(number)} Way").join(", ")
+  press(terminal, edit screen, "\x1bOP{"\t".repeat(7)}{paste(streets)}", "Not ready: 1 to do")
+  access = paste("No access to number 12.\n".repeat(200))
+  press(terminal, edit screen, "\x1bOQ\t\t\t{access}", "the Welsh is missing")
+  wait_until_sheet_has("No access")
+  write_reply()
+  press(terminal, edit screen, "\x1bOSi", "{new_count + 1} of")
+  press(terminal, edit screen, "\x1b[F", "{made_up(new_count - 1)} Uchaf")
+  press(terminal, edit screen, "y", "Took")
+  press(terminal, edit screen, "\x1bOQ\t\t\x12y\x1bORpy", "Published both notices in issue-2")
+}
+
+fn check_notice(issue: Int, language: Str, expected: [Str]) {
+  notice = io.read_text("closure/issue-{issue}/{language}.txt")
   for text in expected {
     if not notice.contains(text) { panic("{language} lacks {text}") }
   }
@@ -85,6 +126,7 @@ fn main() {
   press(terminal, edit screen, "\x14{welsh}\t{english}", "need a review")
   press(terminal, edit screen, "Thank you.\x12y", "Ready to publish")
   press(terminal, edit screen, "\x14py", "Published both notices in issue-1")
+  take_answers(terminal, edit screen)
   terminal.add("\x11".bytes)
 
   // Read to the end, since it can't end while the terminal's buffer is full.
@@ -92,14 +134,15 @@ fn main() {
   if not exec.wait_for_end(child) is :exited(0) { panic("it didn't end cleanly") }
 
   last = made_up(closed_count - 1)
-  check_notice("welsh", [
+  check_notice(1, "welsh", [
     "ar y Stryd Fawr, ",
     " a Ch{last[1..]} Isaf ym Mangor.",
     "o ddydd Llun 5 Ebrill",
   ])
-  check_notice("english", [
+  check_notice(1, "english", [
     "on High Street, ",
     " and {last} Road in Bangor.",
     "from Monday 5 April",
   ])
+  check_notice(2, "welsh", [" a Ch{made_up(new_count - 1)[1..]} Uchaf.", "Mynediad: Dim mynediad"])
 }
