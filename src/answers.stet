@@ -2,7 +2,7 @@
 import unicode
 import ./approval
 import ./bilingual { Language, Pair, is_blank }
-import ./draft { Draft, Topic }
+import ./draft { Draft, Fact, Topic }
 import ./facts
 import ./mentions { Mismatch }
 import ./places { OwnPlace, Places, name_key }
@@ -40,6 +40,59 @@ pub type Preview {
   // How each passage's languages would then differ.
   pub readonly mismatches: Map<Topic, List<Mismatch>>,
 }
+  // No review is recorded or lost, and no fact changes.
+  claim every topic: Topic {
+    @after.passage(topic).reviewed == @before.passage(topic).reviewed
+  }
+  claim every fact: Fact { @after.fact(fact) == @before.fact(fact) }
+
+  // A passage is replaced only by a row's answer, and only if it still reads as that row sent it.
+  claim every topic: Topic {
+    @after.passage(topic).text == @before.passage(topic).text
+      or any row in @rows { may_replace(row, @before, topic, @after.passage(topic).text) }
+  }
+
+  // Every good row is kept just as it's shown, and nothing else changes.
+  claim every verdict in @verdicts { is_kept(verdict, @after) }
+  claim changes_only(@verdicts, @before, @after)
+
+spec fn may_replace(row: Row, given: Draft, topic: Topic, text: Pair) -> Bool {
+  present = given.passage(topic).text
+  unicode.trim(row.reference) == unicode.trim(given.reference)
+    and row.item.trim() == topic.name
+    and with_plain_lines(row.sent.welsh) == with_plain_lines(present.welsh)
+    and with_plain_lines(row.sent.english) == with_plain_lines(present.english)
+    and text == row.answer
+}
+
+// Whether the facts give the name that was sent, the tables don't, and it's one of the place's.
+spec fn may_add(row: Row, given: Draft, listed: Places, key: Str, place: OwnPlace) -> Bool {
+  opaque
+  unicode.trim(row.reference) == unicode.trim(given.reference)
+    and key == name_key(row.sent.english)
+    and (any name in facts.place_names(given) { name_key(name) == key })
+    and listed.look_up(row.sent.english) is :unlisted
+    and (name_key(place.name.english) == key or name_key(place.name.welsh) == key)
+}
+
+spec fn is_kept(verdict: Verdict, after: Draft) -> Bool {
+  match verdict {
+    :refused(_) | :nothing_new => true
+    :new_wording(topic, text) => after.passage(topic).text == text
+    :new_place(key, place) => after.own_places.get(key) == some(place)
+  }
+}
+
+spec fn changes_only(verdicts: [Verdict], before: Draft, after: Draft) -> Bool {
+  (every topic: Topic {
+    after.passage(topic).text == before.passage(topic).text
+      or any verdict in verdicts { verdict == :new_wording(topic, after.passage(topic).text) }
+  })
+    and every key: Text {
+      after.own_places.get(key) == before.own_places.get(key)
+        or any verdict in verdicts { verdict is :new_place(sent_key, _) and sent_key == key }
+    }
+}
 
 // What a row answers.
 type Subject = passage(Topic) | place(sent_key: Text)
@@ -53,7 +106,42 @@ type Survey {
   keys_in_facts: Set<Text>,
 }
 
+spec fn are_in_facts(keys: Set<Text>, given: Draft) -> Bool {
+  opaque
+  every key in keys {
+    any name in facts.place_names(given) { name_key(name) == key }
+  }
+}
+
+spec fn is_about(row: Row, given: Draft, subject: Subject) -> Bool {
+  is_for(row, given) and subject_of(row) == some(subject)
+}
+
+// What a good row changes.
+spec fn target(verdict: Verdict) -> Subject? {
+  match verdict {
+    :refused(_) | :nothing_new => none
+    :new_wording(topic, _) => :passage(topic)
+    :new_place(key, _) => :place(key)
+  }
+}
+
+spec fn have_different_targets(verdicts: [Verdict]) -> Bool {
+  every later in 0..verdicts.size {
+    every earlier in 0..later {
+      target(verdicts[later]) is none or target(verdicts[earlier]) != target(verdicts[later])
+    }
+  }
+}
+
 pub fn preview(rows: [Row], given: Draft, shared_tables: Tables) -> Preview {
+  claim result.rows == rows and result.before == given and result.verdicts.size == rows.size
+  claim every at, verdict in result.verdicts {
+    if verdict is :new_place(key, place) {
+      may_add(rows[at], given, shared_tables.places, key, place)
+    }
+  }
+
   survey = Survey.new(rows, given)
   verdicts = rows.map(row => judge(row, survey, given, shared_tables.places))
   after = with_answers(given, verdicts)
@@ -70,11 +158,22 @@ pub fn Preview.good_count(self) -> Size {
 }
 
 fn Survey.new(rows: [Row], given: Draft) -> Survey {
+  claim every subject: Subject {
+    (result.row_counts.get(subject) else 0) == rows.count(row => is_about(row, given, subject))
+  }
+
+  claim are_in_facts(result.keys_in_facts, given)
+
   var survey = Survey {
     keys_in_facts: Set.of(facts.place_names(given).map(name => name_key(name))),
   }
 
-  for row in rows {
+  for at, row in rows {
+    invariant every subject: Subject {
+      (survey.row_counts.get(subject) else 0)
+        == rows[..at].count(earlier => is_about(earlier, given, subject))
+    }
+
     if not is_for(row, given) { continue }
     subject = subject_of(row) else continue
     survey.row_counts.increment(subject)
@@ -91,6 +190,15 @@ fn Survey.new(rows: [Row], given: Draft) -> Survey {
 fn identity(place: OwnPlace) -> Text { name_key(places.full_name(place.name)) }
 
 fn judge(row: Row, survey: Survey, given: Draft, listed: Places) -> Verdict {
+  claim if result is :new_wording(topic, text) { may_replace(row, given, topic, text) }
+  claim if result is :new_place(key, place) and are_in_facts(survey.keys_in_facts, given) {
+    may_add(row, given, listed, key, place)
+  }
+
+  claim if target(result) is some(subject) {
+    is_about(row, given, subject) and survey.row_counts.get(subject) == some(1)
+  }
+
   if not is_for(row, given) { return :refused(:other_closure) }
   subject = subject_of(row) else return :refused(:unknown_item)
   for language in Language.all {
@@ -156,8 +264,25 @@ fn read_place(row: Row) -> OwnPlace {
 }
 
 fn with_answers(given: Draft, verdicts: [Verdict]) -> Draft {
+  proved require have_different_targets(verdicts)
+  claim every topic: Topic {
+    result.passage(topic).reviewed == given.passage(topic).reviewed
+  }
+
+  claim every fact: Fact { result.fact(fact) == given.fact(fact) }
+  claim every verdict in verdicts { is_kept(verdict, result) }
+  claim changes_only(verdicts, given, result)
+
   var after = given
-  for verdict in verdicts {
+  for at, verdict in verdicts {
+    invariant every topic: Topic {
+      after.passage(topic).reviewed == given.passage(topic).reviewed
+    }
+
+    invariant every fact: Fact { after.fact(fact) == given.fact(fact) }
+    invariant every earlier in verdicts[..at] { is_kept(earlier, after) }
+    invariant changes_only(verdicts[..at], given, after)
+
     match verdict {
       :refused(_) | :nothing_new => {}
       :new_wording(topic, text) => {

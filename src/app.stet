@@ -59,6 +59,9 @@ pub fn App.confirm_review(edit self, topic: Topic) {
 }
 
 pub fn App.take_answers(edit self, shown: Preview) {
+  // The draft becomes what was shown, and was what that was worked out from.
+  claim old @draft == shown.before and @draft == shown.after
+
   if @draft != shown.before { panic("nothing can be typed while the answers are shown") }
   @draft = shown.after
   @dialog = none

@@ -35,9 +35,10 @@ claim never uses files except [
   closure_folder.publish,
 ]
 
-// Reviews and publications come only from the form, which claims that each waits for y.
+// Reviews, publications and answers come only from the form, which claims that each waits for y.
 claim never uses Passage.review except [show_form]
 claim never uses closure_folder.publish except [show_form]
+claim never uses App.take_answers except [show_form]
 
 const save_interval = 500ms
 
@@ -101,12 +102,16 @@ fn publish(folder: Path, ready: Draft, given: Tables) -> Text {
 }
 
 fn show_form(folder: Path, shared_tables: Tables, edit state: State) {
-  // Nothing is marked as reviewed, or published, except in answer to y.
+  // Nothing is marked as reviewed, published or taken, except in answer to y.
   claim before Passage.review(_) {
     last ui.is_pressed(key, mods, _) returned true and key == :char('y') and mods == :plain
   }
 
   claim before closure_folder.publish(_, _) {
+    last ui.is_pressed(key, mods, _) returned true and key == :char('y') and mods == :plain
+  }
+
+  claim before App.take_answers(_, _) {
     last ui.is_pressed(key, mods, _) returned true and key == :char('y') and mods == :plain
   }
 

@@ -71,6 +71,17 @@ fn disagreement(problem: Problem, waiting: [Topic]) -> Request? {
 
 // The sheet has a row for each passage that's waiting, and then for each unlisted place.
 pub fn rows(given: Draft, supplied: Tables) -> List<Row> {
+  // A passage that's stale, in one language alone or differs is sent with its present wording.
+  claim every topic: Topic {
+    written = given.passage(topic)
+    if not passage.is_fit_to_publish(written)
+        or not mentions.passage_mismatches(written.text, supplied.lexicon).is_empty() {
+      any row in result {
+        row.item == topic.name and row.sent == written.text and row.answer == written.text
+      }
+    }
+  }
+
   reference = unicode.trim(given.reference)
   passages = Topic.all.filter(topic => needs_row(given.passage(topic), supplied)).map(topic => {
     text = given.passage(topic).text
