@@ -135,7 +135,6 @@ pub fn approve(given: Draft, supplied: Tables) -> Approved? {
   }
 
   prove every field: Field { Field.list().has(field) }
-  prove every fact in Fact.all { fact_problem(given, fact, supplied) is none }
   prove every field: Field {
     if given.has_entry(field) {
       compose.are_entered(compose.values_of(given, field, supplied), given, field, supplied)

@@ -58,7 +58,6 @@ pub fn paragraphs(given: Draft, supplied: Tables) -> List<Paragraph> {
   }
 
   values = Map.of(Field.list(), field => (field, values_of(given, field, supplied)))
-  prove every field: Field { Field.list().has(field) }
   prove every field: Field { options(values, field) == values_of(given, field, supplied) }
   fill_all(supplied.templates, values, supplied.grammar)
 }
