@@ -1,6 +1,6 @@
 # Bilingual public notice form
 
-A full-screen terminal form for road closures. An officer enters the streets, dates and diversions once, and it writes matching Welsh and English notices. It keeps track of which free text has gone stale, and lists what still needs a translator.
+A full-screen terminal form for road closures. An officer enters the streets, dates and diversions once, and it writes matching Welsh and English notices. It keeps track of which free text has gone stale, lists what still needs a translator, and takes the translator's answers back.
 
     stet build
     tmp/main closures/love-lane
@@ -12,13 +12,38 @@ The argument is a folder for one closure, which is made if it's new. The tables 
 | F1 Facts | Type the facts. Name places in either language, with commas between. Down and Enter choose a suggested place. |
 | F2 Free text | Write the Welsh and English side by side. Ctrl-R and then y marks a passage as reviewed. |
 | F3 Notices | Read both notices. p and then y publishes them. |
-| F4 To do | See what's in the way of publishing. |
+| F4 To do | See what's in the way of publishing. i and then y takes the translator's answers. |
 
 Tab goes to the next box, Ctrl-T goes to the next page and Ctrl-Q quits. To try it, type `T1`, `Love Lane, High Street`, `Bangor`, `5/4/2027` and `9/4/2027`, with Enter after each, and press F3, p and y. The Welsh notice says "ar Lôn Cariadon a'r Stryd Fawr ym Mangor".
 
 The reference and the phone are copied into both notices as they're typed. The reference is a code, and may have any letters. The phone may have only those of a time, such as 9am, so words go in Other information.
 
-The closure's folder has `draft.json`, which is saved as you type, and `for-translator.txt`, which is kept up to date with it. Each publication adds a folder such as `issue-1`, with `welsh.txt` and `english.txt`.
+The closure's folder has `draft.json`, which is saved as you type, and `for-translator.txt` and `for-translator.csv`, which are kept up to date with it. Each publication adds a folder such as `issue-1`, with `welsh.txt` and `english.txt`.
+
+## The round trip to the translator
+1. **Send a copy of `for-translator.csv`.** It has a row for each passage that's stale, in one language alone or whose languages differ, and then for each place that isn't listed. `for-translator.txt` says why each one is there.
+2. **Put the reply in the closure's folder as `from-translator.csv`.** The form never changes that file.
+3. **Press i on To do.** Each row shows the wording before and after, or why it's refused, or that it has nothing new. The arrows and Page Down scroll. y takes all the good rows as they're shown, and n or Escape takes none.
+4. **Review each passage** on F2, as after any edit. An answer whose dates, numbers or places differ is taken, and blocks publication until it's mended.
+
+### What to tell the translator
+> Please change only the columns `english`, `welsh` and `fixed`, and save the sheet as **CSV UTF-8**, with commas. The other columns have to come back exactly as they are, so open them as text if your spreadsheet would turn a reference such as 2027/04 into a date. You may add columns for notes, and delete rows that you aren't answering.
+>
+> - **A passage** (reason, access or other) has its present wording in `english` and `welsh`. Write or correct either, and leave neither blank. Give the same dates, numbers and places in both.
+> - **A place** needs both its names, with any article, and with no mutation or comma. One of them has to be the name that was sent. If it has just one name, write that twice.
+> - **Write yes in `fixed`** if a place's Welsh name must keep its first letter, so that Parker Street doesn't become "Barker Street". Otherwise leave it blank.
+> - A ' before -, +, = or @ stops the spreadsheet from seeing a formula, and isn't published. Keep it, and do the same in your answer.
+
+### What's taken
+| A row | Is refused if |
+|-|-|
+| Any | Its reference isn't this closure's, its item is unknown, an answer is blank or has a control character, or another row is for the same passage or place. |
+| A passage | You've changed either language since it was sent. Send the new sheet. |
+| A place | The facts no longer give the name that was sent, the tables list it, or neither answer is that name. So is a name with a comma, a pair whose numbers differ, and anything in `fixed` but yes or a blank. |
+
+Columns may come in any order. Extra ones, blank rows, a byte order mark and the kind of line ending make no difference. If the file is missing, isn't CSV in UTF-8 or lacks a heading, the form says so and takes nothing. Taking a reply again finds nothing new.
+
+A place is saved in `draft.json`, for this closure alone, and works at once as a listed one does. So a reviewed passage that calls it something else now blocks publication. An exception in the tables wins over `fixed`. To put a slip right, correct the place's row in the reply, and take it again.
 
 ## Times
 A figure followed by am, a.m., yb or y.b. is a morning time, and one followed by pm, p.m., yp, y.p., yh or y.h. is after noon. That holds in either language, in capitals or not, and with or without the space or the last full stop. Two times match if their figures are written alike and they're in the same half of the day. A time never matches a bare figure, and words such as "y bore" are left to the reviewer.
@@ -64,7 +89,7 @@ The proofs cover calls that return, so they don't rule out a panic. They take St
 **Proved: what a notice says**
 - Each paragraph is a template's wording, the Welsh for the Welsh and the English for the English, with each field replaced by what was entered for that very field. Every street is there, in order, and so is every diversion. A template is left out only if one of its fields is blank. The order of the paragraphs, and that none is given twice, are only tested.
 - A notice gives the day, month and year that were typed, and the hour and minute. A date with slashes is read with its day first. The last day is never before the first. The weekday, and the spelling of each month, are only tested.
-- A place is one from the list that has the name that was typed. Which spellings count as the same name is only tested, and so is asking when two places share one.
+- A place is one from the list, with the closure's own places added, that has the name that was typed. Which spellings count as the same name is only tested, and so is asking when two places share one.
 - Each language's wording and place names come from its own column, and a template has the same fields in both languages. Reading the CSV into rows, and that every row is loaded, are only tested.
 - A new issue is given both notices: the approved Welsh for welsh.txt, and the approved English for english.txt. It's never asked to replace a folder. That the bytes reach the disk is only tested, and so is seeing that nothing has changed since the last issue.
 
@@ -74,8 +99,17 @@ The proofs cover calls that return, so they don't rule out a panic. They take St
 - Nothing is published while the form refuses a fact, or while an entry has no paragraph to go in. That it refuses a phone with words is only tested.
 - A passage is on the translator's list whenever it's stale or in one language alone, and so is a place that's refused as unlisted. Listing a paragraph or a reviewed passage whose languages differ, and writing the list out, are only tested.
 
+**Proved: the translator's answers**
+- A passage is replaced only by the answer in a row for that passage and this reference, and only if both languages still read as that row sent them. Reading the reply into rows, and that only line endings are overlooked, are only tested.
+- Taking answers records no review, and changes no fact.
+- The step that takes answers runs only in answer to the key y, and makes the draft just what was worked out at i. That no other key changes the draft, and what the screen shows, are only tested.
+- Every good row is in that draft, and only a good row changes a passage or a place. Which rows count as good is otherwise only tested, and so is saving them all or none.
+- A place is taken only if the facts give the name that was sent, the tables don't list it, and it's one of the place's two names. Splitting the facts into names is only tested, and so is that the place then works as a listed one does.
+- A passage has a row for the sheet, with its present wording, whenever it's stale, in one language alone or differs. The rows for places, and writing the sheet out, are only tested.
+
 **Proved: letter changes**
 - After a trigger, a name's first letter becomes what its row in that trigger's mutation says, in the same capitals. The rest is kept, except that the next letter takes a dropped one's capital. A name with no row is left alone, and so is a road number.
+- Only an exception can change the first letter of a fixed name. That yes in the reply makes a name fixed is only tested.
 - Each of ch, dd, ff, ng, ll, ph, rh and th is one letter, which only a row for the whole pair can change.
 - An exception that fits always wins over the letter tables. If several fit, the longest name wins, and then the one for that very trigger. Allowing for other shapes of apostrophe or hyphen is only tested.
 - A name never changes the entry before it. Of the template's wording it can change only the word just before it, and only if the tables give that word another form. Finding that word, and which form it takes (ym, i'r), are only tested.
@@ -91,7 +125,7 @@ The proofs cover calls that return, so they don't rule out a panic. They take St
 - That the sample tables change each letter as a Welsh grammar says, and that a bad row is refused.
 - The screen, and that each box holds the language in its heading.
 - Saving the draft, and that both notices appear or neither does, under simulated crashes, power cuts and disk failures.
-- A whole session with 50,000 places, which takes a few seconds to start.
+- A whole session with 50,000 places, which takes a few seconds to start, and a reply with 1,000 new streets.
 
 ## The code
 | Modules in src/ | What they have |
@@ -101,4 +135,5 @@ The proofs cover calls that return, so they don't rule out a panic. They take St
 | template, choices, compose | Filling the templates |
 | words, lexicon, mentions, figures | Finding and comparing dates, numbers and places |
 | approval, translator | What blocks publication, and what a translator has to do |
+| worksheet, answers | The translator's sheet as CSV, and which rows of the reply are taken |
 | app, view and its parts, closure_folder, main | The screen and the files |
