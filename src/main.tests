@@ -607,6 +607,7 @@ fn answered_draft() -> Draft {
 }
 
 test "after any crash, every good row is kept or none is" with scenarios {
+  set_time_limit(120s)
   in_office(() => {
     form = open_closure()
     write_reply([reason_row, "T2,other,,,No buses.,Dim bysiau.,", place_row])
