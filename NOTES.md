@@ -1,9 +1,7 @@
 # Notes
 
 ## Open questions about the spec
-- **May the sheet put a ' before wording that a spreadsheet would run as a formula?** It's taken to, since a passage such as "- No parking" would otherwise reach the translator as an error. The mark is taken off again in the reply. All other cells have just the wording.
-- **If the facts give a new street by both of its names, are its two rows "for the same place"?** The form can't know that when it sends them, and the reply would always be refused. So both are taken if their answers are the same, and both are refused if they differ in `fixed` or in capitals.
-- **Does an answer need a review if it puts a passage back to exactly its reviewed wording?** It's taken not to, as the same edit by hand needs none. No new review is recorded.
+- **If a short notice is too long in just one language, does the other lose the same streets?** It's taken to, since rules 1 and 5 cover short notices too. So one of them may leave off a street that it had room for, and if either can't fit there's neither.
 
 ## Rules that must always hold
 1. The Welsh and English notices state the same dates, numbers and places, and so does each passage by itself.
@@ -22,6 +20,8 @@
 14. An answer never replaces a passage that I've changed since it was sent.
 15. Taking answers never counts as a review.
 16. Nothing is taken until I answer y. Then every good row is kept, or after a crash none is, and a refused row changes nothing.
+17. No short notice is longer than 160 characters.
+18. The full notices have every street, and read the same whatever happens to the short ones.
 
 ## Other rules
 **Facts**
@@ -34,7 +34,7 @@
 **Reviews**
 - Anyone at the form may review, and no name is recorded.
 - One review covers both languages of a passage, and is refused while their dates, numbers or places differ.
-- A passage that's put back to exactly its reviewed wording, or cleared in both languages, needs no review.
+- A passage that's put back to exactly its reviewed wording, by hand or by an answer, needs no review. Nor does one that's cleared in both languages.
 - A box that has only spaces or invisible characters is blank.
 - Free text is published as it's written, with no letter changes. A control character in it blocks publication.
 
@@ -61,8 +61,15 @@
 - The form won't start if a table lacks its headings or has a bad row, such as a name with a comma, or a pair of names whose numbers differ, as 23a and 23b do.
 - Templates are taken to come from a translator, so changing one needs no review.
 
+**Short notices**
+- Streets are left off from the end, no more than need be, and nothing else is ever cut.
+- A character is what a reader sees as one, so a letter and a loose accent after it count once.
+- A line break in the reference, which only an edit to draft.json can put there, is written as a space.
+- A fact that can't be used yet is shown by its title, as in the full notices.
+
 **The translator's sheet and reply**
 - A place that's typed in several spellings, such as "Farrar Road" and "farrar road", has one row. A template whose own wording disagrees has none.
+- If the facts give a new street by both of its names, it has two rows. Both are taken if their answers are the same, and both are refused if they differ in `fixed` or in capitals.
 - A passage has to read exactly as it was sent, spaces included. One that was changed and then put back does.
 - Spaces around a heading, a reference, an item or `fixed` don't count. Only `fixed` may be in any capitals.
 - The whole reply is refused if it has one of the seven headings twice, or a row with more or fewer cells than there are headings.
@@ -74,4 +81,4 @@
 **Files**
 - One form at a time can have a closure open, and it saves over any change that's made to draft.json meanwhile.
 - The draft is saved every half second and at exit. If that last save fails, the draft is printed.
-- Publishing the same notices as the latest issue doesn't make a new one.
+- Publishing the same full notices as the latest issue doesn't make a new one, or add short notices to it.
