@@ -30,16 +30,20 @@ pub fn reviewed(welsh: Str, english: Str) -> Passage {
   written
 }
 
-// A closure with a street that isn't listed, and a reason in English alone.
-pub fn untranslated_draft() -> Draft {
-  var given = Draft {
+// A closure with just the facts that are required.
+pub fn plain_draft() -> Draft {
+  Draft {
     reference: "T1",
-    streets: "Love Lane, Farrar Road",
+    streets: "Love Lane",
     town: "Bangor",
     start_date: "5/4/2027",
     end_date: "9/4/2027",
   }
+}
 
+// A closure with a street that isn't listed, and a reason in English alone.
+pub fn untranslated_draft() -> Draft {
+  var given = Draft { ..plain_draft(), streets: "Love Lane, Farrar Road" }
   given.reason.write(:english, "Gas works at number 12.")
   given
 }

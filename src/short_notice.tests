@@ -1,0 +1,51 @@
+import ./samples { plain_draft, reviewed, sample_tables }
+
+const welsh_dates = "o ddydd Llun 5 Ebrill 2027 tan ddydd Gwener 9 Ebrill 2027."
+const english_dates = "from Monday 5 April 2027 to Friday 9 April 2027."
+
+fn text_of(given: Draft) -> Pair? { write(given, sample_tables())?.text }
+
+test "a short notice has the streets, the town and the dates" {
+  expect text_of(plain_draft()) == Pair {
+    welsh: "Cau ffordd T1: Lôn Cariadon ym Mangor, {welsh_dates}",
+    english: "Road closure T1: Love Lane in Bangor, {english_dates}",
+  }
+}
+
+test "it has no hours, diversions, phone or free text" {
+  given = Draft {
+    ..plain_draft(),
+    start_time: "20:00",
+    end_time: "06:00",
+    diversions: "High Street",
+    phone: "01248 123456",
+    reason: reviewed("Gwaith nwy.", "Gas works."),
+  }
+
+  expect text_of(given) == text_of(plain_draft())
+}
+
+test "names change as they do in the full notices" {
+  given = Draft { ..plain_draft(), streets: "Mill Close, the A5, Park Terrace", town: "Cardiff" }
+  expect text_of(given)?.welsh
+    == "Cau ffordd T1: Clos y Felin, yr A5 a Theras y Parc yng Nghaerdydd, {welsh_dates}"
+}
+
+// With Love Lane alone, the Welsh has 95 characters besides the reference, and the English has 84.
+test "an accented letter counts as one character, and ll as two" {
+  (ending, count) = each(("1", 1), ("ô", 1), ("o\u{302}", 1), ("n\u{308}", 1), ("ll", 2))
+  reference = "T".repeat(65 - count) + ending
+  expect text_of(Draft { ..plain_draft(), reference })?.welsh
+    == "Cau ffordd {reference}: Lôn Cariadon ym Mangor, {welsh_dates}"
+  expect text_of(Draft { ..plain_draft(), reference: "T{reference}" }) is none
+}
+
+test "it's one line, even if a saved reference has two" {
+  expect text_of(Draft { ..plain_draft(), reference: "T1\nB" })
+    == text_of(Draft { ..plain_draft(), reference: "T1 B" })
+}
+
+test "an empty draft shows what's required" {
+  expect text_of(Draft {})?.english
+    == "Road closure [Reference]: [Streets] in [Town], from [First day] to [Last day]."
+}
