@@ -1,8 +1,10 @@
 // Compares whole approved notices with a plain model, which shares no code with the program.
 import time { Date }
 import ./approval
+import ./bilingual { Pair }
 import ./draft { Draft }
 import ./samples { reviewed, sample_tables }
+import ./short_notice
 
 // Each place in English, in Welsh, and after the Welsh words ar, yn and a.
 table Place | english: Str | welsh: Str  | after_ar: Str | after_yn: Str    | after_a: Str {
@@ -143,4 +145,40 @@ test "any closure is approved, and each notice is just what the model writes" (c
   approved = approval.approve(closure.typed(), sample_tables()) else panic("it was refused")
   expect approved.notice(:welsh) == closure.welsh()
   expect approved.notice(:english) == closure.english()
+}
+
+// The short notices with the first `count` streets. The first follows a colon, so it's as listed.
+fn Closure.short_with(self, reference: Str, count: Int) -> Pair {
+  first = @streets[0].welsh.replace("y Bala", "Y Bala")
+  var welsh = first + rest_of_welsh_list(@streets), english = english_list(@streets)
+  if count < @streets.size {
+    welsh = first + @streets[1..count].map(place => ", {place.welsh}").join("") + " a ffyrdd eraill"
+    english = @streets[..count].map(place => place.english).join(", ") + " and other roads"
+  }
+
+  Pair {
+    welsh: "Cau ffordd {reference}: {welsh} {@town.after_yn}, "
+      + "o {welsh_date(@first_day())} tan {welsh_date(@last_day())}.",
+    english: "Road closure {reference}: {english} in {@town.english}, "
+      + "from {english_date(@first_day())} to {english_date(@last_day())}.",
+  }
+}
+
+fn Closure.short(self, reference: Str) -> Pair? {
+  for count in reverse 1..@streets.size + 1 {
+    text = @short_with(reference, count)
+    if text.welsh.char_count() <= 160 and text.english.char_count() <= 160 { return text }
+  }
+
+  none
+}
+
+// The reference grows until no short notice fits, so each street is seen to go.
+test "the short notices are just what the model writes" (closure: Closure) {
+  supplied = sample_tables()
+  for size in 1..=90 {
+    reference = "T".repeat(size)
+    expect short_notice.write(Draft { ..closure.typed(), reference }, supplied)?.text
+      == closure.short(reference)
+  }
 }

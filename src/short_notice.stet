@@ -15,13 +15,32 @@ const wording = Template.parse("Short notice", Pair {
   english: `Road closure {reference}: {streets} in {town}, from {start_date} to {end_date}.`,
 })
 
+// It ends a list that's been cut, as one more place would.
+const other_roads = Pair { welsh: "ffyrdd eraill", english: "other roads" }
+
 // Both languages, with no line ending.
 pub type ShortNotice { pub readonly text: Pair }
 
-// Returns none if it's too long in either language.
+// Both languages leave off the same streets, so that they state the same places. Returns none if
+// either is too long even with just the first.
 pub fn write(given: Draft, supplied: Tables) -> ShortNotice? {
   values = Map.of(wording.fields(), field => (field, value_of(given, field, supplied)))
-  if_it_fits(wording.fill(values, supplied.grammar))
+  if if_it_fits(wording.fill(values, supplied.grammar)) is some(whole) { return whole }
+  some(:places(streets)) = values.get(:fact(:streets)) else return none
+
+  // Each street makes it longer, so counting up ends early, however many there are.
+  var longest: ShortNotice? = none
+  for count in 1..streets.size {
+    cut = with_streets(values, streets[..count] + [other_roads])
+    longest = if_it_fits(wording.fill(cut, supplied.grammar)) else return longest
+  }
+
+  longest
+}
+
+fn with_streets(take values: Map<Field, Value>, streets: [Pair]) -> Map<Field, Value> {
+  values[:fact(:streets)] = :places(streets)
+  values
 }
 
 // Each of the wording's fields is required, so it has just one value.

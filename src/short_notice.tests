@@ -1,4 +1,4 @@
-import ./samples { plain_draft, reviewed, sample_tables }
+import ./samples { plain_draft, reviewed, sample_tables, tables_with }
 
 const welsh_dates = "o ddydd Llun 5 Ebrill 2027 tan ddydd Gwener 9 Ebrill 2027."
 const english_dates = "from Monday 5 April 2027 to Friday 9 April 2027."
@@ -48,4 +48,40 @@ test "it's one line, even if a saved reference has two" {
 test "an empty draft shows what's required" {
   expect text_of(Draft {})?.english
     == "Road closure [Reference]: [Streets] in [Town], from [First day] to [Last day]."
+}
+
+test "streets are left off from the end" {
+  streets =
+    "Castle Square, Love Lane, High Street, Garth Hill, Glanrafon, Menai Avenue, Holyhead Road"
+  expect text_of(Draft { ..plain_draft(), streets }) == Pair {
+    welsh: "Cau ffordd T1: Y Maes, Lôn Cariadon, y Stryd Fawr, Allt Garth, Glanrafon "
+      + "a ffyrdd eraill ym Mangor, {welsh_dates}",
+    english: "Road closure T1: Castle Square, Love Lane, High Street, Garth Hill, Glanrafon "
+      + "and other roads in Bangor, {english_dates}",
+  }
+}
+
+test "a last street that's shorter than the words for other roads is kept while it fits" {
+  given = Draft { ..plain_draft(), reference: "T".repeat(57), streets: "Love Lane, Tesco" }
+  expect text_of(given) is some(text) and text.welsh.contains("Lôn Cariadon a Tesco ym")
+  expect text_of(Draft { ..given, reference: "T".repeat(58) }) is none
+}
+
+// A made-up street whose name has `size` letters in one language, and is Hir in the other.
+fn with_long_name(language: Language, size: Int, streets: Str) -> Pair? {
+  var name = Pair.same("Hir")
+  name.side(language) = "H".repeat(size)
+  supplied = tables_with(:places, "{name.english},{name.welsh}")
+  write(Draft { ..plain_draft(), streets }, supplied)?.text
+}
+
+test "a street that's too long in one language is left off in both, and so is each one after it" {
+  expect with_long_name(each(Language.all), 80, "Love Lane, Hir, Tesco") == Pair {
+    welsh: "Cau ffordd T1: Lôn Cariadon a ffyrdd eraill ym Mangor, {welsh_dates}",
+    english: "Road closure T1: Love Lane and other roads in Bangor, {english_dates}",
+  }
+}
+
+test "there's no short notice in one language alone" {
+  expect with_long_name(each(Language.all), 90, each("Hir", "Hir, Love Lane")) is none
 }
