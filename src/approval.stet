@@ -5,6 +5,7 @@ import ./draft { Draft, Fact, Field, Topic }
 import ./facts { Fault, Value }
 import ./mentions { Mismatch }
 import ./passage { Status }
+import ./short_notice { ShortNotice }
 import ./tables { Tables }
 
 pub type Problem =
@@ -15,7 +16,7 @@ pub type Problem =
   | control_character(Paragraph)
 
 // Notices that may be published. Only `approve` makes one, and it can't be kept for later.
-pub check Approved { paragraphs: List<Paragraph> }
+pub check Approved { paragraphs: List<Paragraph>, pub readonly short: ShortNotice? }
 
 pub spec fn is_in_agreement(text: Pair, supplied: Tables, code: Str) -> Bool {
   opaque
@@ -37,6 +38,7 @@ pub fn approve(given: Draft, supplied: Tables) -> Approved? {
   claim (result is not none) == problems(given, supplied).is_empty()
   claim if result is some(approved) {
     identical(approved.paragraphs, compose.paragraphs(given, supplied))
+      and approved.short == short_notice.write(given, supplied)
   }
 
   // Each paragraph is a template, in the Welsh wording for the Welsh and the English for the
@@ -148,7 +150,10 @@ pub fn approve(given: Draft, supplied: Tables) -> Approved? {
     }
   }
 
-  Approved { paragraphs: compose.paragraphs(given, supplied) }
+  Approved {
+    paragraphs: compose.paragraphs(given, supplied),
+    short: short_notice.write(given, supplied),
+  }
 }
 
 pub fn Approved.notice(self, language: Language) -> Text {

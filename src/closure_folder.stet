@@ -50,7 +50,7 @@ pub fn load_reply(folder: Path) -> List<Row> {
 // The name of the folder that holds the notices. `is_new` is false if they were there already.
 pub data Issue { name: Text, is_new: Bool }
 
-// Writes both notices in a new folder, which appears whole or not at all, and never replaces one.
+// Writes the notices in a new folder, which appears whole or not at all, and never replaces one.
 pub fn publish(folder: Path, approved: Approved) -> Issue {
   claim before file_trees.save_tree_with(_, options, _) { not options.replace_target }
   claim never uses files except [files.read, io.sync, file_trees.save_tree_with, add_file]
@@ -59,10 +59,17 @@ pub fn publish(folder: Path, approved: Approved) -> Issue {
   claim before add_file(_, name, text) {
     (name == "welsh.txt" and text == approved.notice(:welsh))
       or (name == "english.txt" and text == approved.notice(:english))
+      or (approved.short is some(short)
+        and ((name == "short-welsh.txt" and text == short.text.welsh + "\n")
+          or (name == "short-english.txt" and text == short.text.english + "\n")))
   }
 
   claim if succeeds and result.is_new {
     add_file(name: "welsh.txt") returned _ and add_file(name: "english.txt") returned _
+  }
+
+  claim if succeeds and result.is_new and approved.short is not none {
+    add_file(name: "short-welsh.txt") returned _ and add_file(name: "short-english.txt") returned _
   }
 
   latest = io.list_names(folder).filter_map(name => issue_number(name)).max() else 0
@@ -78,6 +85,9 @@ pub fn publish(folder: Path, approved: Approved) -> Issue {
     options,
     (edit tree) => for language in Language.all {
       add_file(edit tree, notice_file(language), approved.notice(language))
+      if approved.short is some(short) {
+        add_file(edit tree, "short-{notice_file(language)}", short.text.side(language) + "\n")
+      }
     },
   )
   Issue { name, is_new: true }
@@ -94,6 +104,7 @@ fn issue_number(name: Str) -> u32? {
   u32.of(try digits.parse_digits(10))
 }
 
+// Only the full notices count, since an earlier issue may have no short ones.
 fn holds(issue: Path, approved: Approved) -> Bool {
   for language in Language.all {
     published = io.read("{issue}/{notice_file(language)}") catch io.Error { reason: :missing, .. } {

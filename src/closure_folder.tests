@@ -24,10 +24,13 @@ fn check_after_power_cut(approved: Approved, is_published: Bool) {
   for name in issues {
     expect io.read_text("closure/{name}/welsh.txt") == approved.notice(:welsh)
     expect io.read_text("closure/{name}/english.txt") == approved.notice(:english)
+    short = approved.short else panic("the sample has a short notice")
+    expect io.read_text("closure/{name}/short-welsh.txt") == "{short.text.welsh}\n"
+    expect io.read_text("closure/{name}/short-english.txt") == "{short.text.english}\n"
   }
 }
 
-test "after any crash or power cut, an issue has both notices in full or doesn't exist" {
+test "after any crash or power cut, an issue has all four notices in full or doesn't exist" {
   approved = sample_notices()
   io.make_folders("closure")
   check_after_power_cut(approved, simulate(() => sim.with_crashes(() => try_publishing(approved))))
@@ -37,7 +40,7 @@ test "an issue that a crash left unsynced survives, once it's reported as publis
   approved = sample_notices()
   io.make_folders("closure")
   is_published = simulate(
-    replay: "lost_request(Disk.sync_yielding, 6), crash(Disk.sync, 1)",
+    replay: "lost_request(Disk.sync_yielding, 8), crash(Disk.sync, 1)",
     () => sim.with_crashes(() => try_publishing(approved)),
   )
   check_after_power_cut(approved, is_published)

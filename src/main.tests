@@ -54,6 +54,12 @@ fn notices(issue: Int) -> List<Text> {
   ["welsh", "english"].filter_map(language => read_file("closure/issue-{issue}/{language}.txt"))
 }
 
+fn short_notices(issue: Int) -> List<Text> {
+  ["welsh", "english"].filter_map(
+    language => read_file("closure/issue-{issue}/short-{language}.txt")
+  )
+}
+
 test "each change is published as a new issue, once it's reviewed" with scenarios {
   in_office(() => {
     form = open_form()
@@ -171,10 +177,11 @@ test "if the disk fails at any point, both notices appear or neither does" with 
   in_office(() => {
     save_sample_draft()
     form = open_form()
-    set_disk_fault(:error_after(each(0..16)), optional: true)
+    set_disk_fault(:error_after(each(0..32)), optional: true)
     press(form, publish_keys, "Publish")
     wait(1s)
     expect notices(1).size == 2 or (notices(1) == [] and screen(form).contains("Publishing failed"))
+    expect short_notices(1).size == notices(1).size
 
     set_disk_fault(:ok)
     press(form, publish_keys, "issue-1.")
@@ -627,5 +634,124 @@ test "after any crash, every good row is kept or none is" with scenarios {
     expect sheet().size == if kept == answered_draft() { 1 } else { 2 }
     press(again, "{open_reply}y", "Took")
     expect saved_draft() == answered_draft()
+  })
+}
+
+// The short notices for the residents' alerts.
+
+const welsh_dates = "o ddydd Llun 5 Ebrill 2027 tan ddydd Gwener 9 Ebrill 2027.\n"
+const english_dates = "from Monday 5 April 2027 to Friday 9 April 2027.\n"
+
+fn love_lane_notices() -> List<Text> {
+  [
+    "Cau ffordd T1: Lôn Cariadon ym Mangor, {welsh_dates}",
+    "Road closure T1: Love Lane in Bangor, {english_dates}",
+  ]
+}
+
+test "an issue has the short notices beside the full ones" with scenarios {
+  in_office(() => {
+    press(open_form(), "T1\rLove Lane\rBangor\r5/4/2027\r9/4/2027{publish_keys}", "in issue-1")
+    expect notices(1).size == 2 and short_notices(1) == love_lane_notices()
+  })
+}
+
+test "they leave out the other entries, but wait for a passage's review" with scenarios {
+  in_office(() => {
+    form = open_closure(Draft {
+      ..samples.plain_draft(),
+      start_time: "20:00",
+      end_time: "06:00",
+      diversions: "High Street",
+      phone: "01248 123456",
+    })
+
+    press(form, "{text_page}Nwy\tGas{publish_keys}", "Before publishing")
+    expect notices(1) == [] and short_notices(1) == []
+    press(form, "{text_page}{review}y{publish_keys}", "in issue-1")
+    expect short_notices(1) == love_lane_notices()
+  })
+}
+
+test "they have the translator's names, fixed or not" with scenarios {
+  in_office(() => {
+    streets = "Love Lane, Parker Street"
+    form = open_closure(Draft { ..samples.plain_draft(), streets, town: "Penygroes" })
+    write_reply([
+      "T1,place,Parker Street,Parker Street,Parker Street,Parker Street,yes",
+      "T1,place,Penygroes,Penygroes,Penygroes,Pen-y-groes,",
+    ])
+    press(form, "{open_reply}y{publish_keys}", "in issue-1")
+    expect short_notices(1) == [
+      "Cau ffordd T1: Lôn Cariadon a Parker Street ym Mhen-y-groes, {welsh_dates}",
+      "Road closure T1: Love Lane and Parker Street in Penygroes, {english_dates}",
+    ]
+  })
+}
+
+test "the full notices keep the streets that the short ones leave off" with scenarios {
+  in_office(() => {
+    welsh = "Lôn Cariadon, y Stryd Fawr, Allt Garth, Glanrafon"
+    english = "Castle Square, Love Lane, High Street, Garth Hill, Glanrafon"
+    streets = "{english}, Menai Avenue, Holyhead Road"
+    press(open_closure(Draft { ..samples.plain_draft(), streets }), publish_keys, "in issue-1")
+    expect short_notices(1) == [
+      "Cau ffordd T1: Y Maes, {welsh} a ffyrdd eraill ym Mangor, {welsh_dates}",
+      "Road closure T1: {english} and other roads in Bangor, {english_dates}",
+    ]
+
+    expect notices(1)[0].contains("ar y Maes, {welsh}, Rhodfa Menai a Ffordd Caergybi ym Mangor.")
+    expect notices(1)[1].contains("on {english}, Menai Avenue and Holyhead Road in Bangor.")
+  })
+}
+
+test "160 characters fit, and 161 don't" with scenarios {
+  in_office(() => {
+    (reference, welsh_last, english_last) = each(
+      ("T123456789", "Ffordd Caergybi", "Holyhead Road"),
+      ("T1234567890", "ffyrdd eraill", "other roads"),
+    )
+
+    form = open_closure(Draft {
+      ..samples.plain_draft(),
+      reference,
+      streets: "Love Lane, High Street, Garth Hill, Menai Avenue, Holyhead Road",
+      start_date: "6/9/2027",
+      end_date: "10/9/2027",
+    })
+
+    press(form, publish_keys, "in issue-1")
+    expect short_notices(1) == [
+      "Cau ffordd {reference}: Lôn Cariadon, y Stryd Fawr, Allt Garth, Rhodfa Menai a {welsh_last} "
+        + "ym Mangor, o ddydd Llun 6 Medi 2027 tan ddydd Gwener 10 Medi 2027.\n",
+      "Road closure {reference}: Love Lane, High Street, Garth Hill, Menai Avenue and "
+        + "{english_last} in Bangor, from Monday 6 September 2027 to Friday 10 September 2027.\n",
+    ]
+  })
+}
+
+test "if it's too long for a short notice, the full ones are published alone" with scenarios {
+  in_office(() => {
+    form = open_closure(Draft { ..samples.plain_draft(), reference: "T" + "1".repeat(99) })
+    press(form, publish_keys, "in issue-1")
+    expect notices(1).size == 2 and short_notices(1) == []
+  })
+}
+
+test "an issue from before there were short notices isn't added to" with scenarios {
+  in_office(() => {
+    earlier =
+      approval.approve(samples.plain_draft(), samples.sample_tables()) else panic("it's ready")
+    write_file("closure/issue-1/welsh.txt", earlier.notice(:welsh))
+    write_file("closure/issue-1/english.txt", earlier.notice(:english))
+    form = open_closure(samples.plain_draft())
+    press(form, publish_keys, "Nothing has changed since issue-1")
+    expect short_notices(1) == [] and notices(2) == []
+
+    press(form, "{facts_page}\t\t\t\t{"\x7f".repeat(8)}16/4/2027{publish_keys}", "in issue-2")
+    expect short_notices(1) == [] and notices(2).size == 2
+    expect short_notices(2) is [welsh, english]
+      and welsh.ends_with("tan ddydd Gwener 16 Ebrill 2027.\n")
+      and english.ends_with("to Friday 16 April 2027.\n")
   })
 }

@@ -24,23 +24,18 @@ pub type ShortNotice { pub readonly text: Pair }
 // Both languages leave off the same streets, so that they state the same places. Returns none if
 // either is too long even with just the first.
 pub fn write(given: Draft, supplied: Tables) -> ShortNotice? {
-  values = Map.of(wording.fields(), field => (field, value_of(given, field, supplied)))
+  var values = Map.of(wording.fields(), field => (field, value_of(given, field, supplied)))
   if if_it_fits(wording.fill(values, supplied.grammar)) is some(whole) { return whole }
-  some(:places(streets)) = values.get(:fact(:streets)) else return none
+  some(:places(streets)) = copy values.get(:fact(:streets)) else return none
 
   // Each street makes it longer, so counting up ends early, however many there are.
   var longest: ShortNotice? = none
   for count in 1..streets.size {
-    cut = with_streets(values, streets[..count] + [other_roads])
-    longest = if_it_fits(wording.fill(cut, supplied.grammar)) else return longest
+    values[:fact(:streets)] = :places(streets[..count] + [other_roads])
+    longest = if_it_fits(wording.fill(values, supplied.grammar)) else return longest
   }
 
   longest
-}
-
-fn with_streets(take values: Map<Field, Value>, streets: [Pair]) -> Map<Field, Value> {
-  values[:fact(:streets)] = :places(streets)
-  values
 }
 
 // Each of the wording's fields is required, so it has just one value.
