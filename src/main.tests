@@ -733,6 +733,7 @@ test "160 characters fit, and 161 don't" with scenarios {
 test "if it's too long for a short notice, the full ones are published alone" with scenarios {
   in_office(() => {
     form = open_closure(Draft { ..samples.plain_draft(), reference: "T" + "1".repeat(99) })
+    press(form, "\x1bOR", "too long for a short notice")
     press(form, publish_keys, "in issue-1")
     expect notices(1).size == 2 and short_notices(1) == []
   })

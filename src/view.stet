@@ -15,6 +15,7 @@ import ./draft { Draft, Fact, Topic }
 import ./facts { Value }
 import ./mentions
 import ./places { OwnPlace, Places }
+import ./short_notice
 import ./tables { Tables }
 import ./worksheet { BadReply, Row }
 
