@@ -144,5 +144,7 @@ fn main() {
     " and {last} Road in Bangor.",
     "from Monday 5 April",
   ])
+  check_notice(1, "short-welsh", [": Y Stryd Fawr, ", " {made_up(2)} Isaf a ffyrdd eraill ym"])
+  check_notice(1, "short-english", [": High Street, ", " {made_up(2)} Road and other roads in"])
   check_notice(2, "welsh", [" a Ch{made_up(new_count - 1)[1..]} Uchaf.", "Mynediad: Dim mynediad"])
 }
