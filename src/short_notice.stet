@@ -8,7 +8,7 @@ import ./tables { Tables }
 import ./template { Template }
 
 // The most that the alerts service takes.
-pub const max_characters = 160
+const max_characters = 160
 
 const wording = Template.parse("Short notice", Pair {
   welsh: `Cau ffordd {reference}: {streets} yn {town}, o {start_date} tan {end_date}.`,
@@ -20,26 +20,78 @@ const other_roads = Pair { welsh: "ffyrdd eraill", english: "other roads" }
 
 // Both languages, with no line ending.
 pub type ShortNotice { pub readonly text: Pair }
+  claim is_short(@text)
+
+pub spec fn is_short(text: Pair) -> Bool {
+  unicode.grapheme_count(text.welsh) <= 160 and unicode.grapheme_count(text.english) <= 160
+}
 
 // Both languages leave off the same streets, so that they state the same places. Returns none if
 // either is too long even with just the first.
 pub fn write(given: Draft, supplied: Tables) -> ShortNotice? {
-  var values = Map.of(wording.fields(), field => (field, value_of(given, field, supplied)))
-  if if_it_fits(wording.fill(values, supplied.grammar)) is some(whole) { return whole }
-  some(:places(streets)) = copy values.get(:fact(:streets)) else return none
+  spec entered = value_of(given, :fact(:streets), supplied)
+  spec whole = with_streets(entered, given, supplied)
+
+  // Nothing is left off a notice that fits.
+  claim if is_short(whole) { result?.text == whole }
+
+  // Otherwise it has the first few streets, and the next wouldn't fit.
+  claim if not is_short(whole) and result is some(notice) {
+    entered is :places(all) and any count in 1..all.size {
+      notice.text == with_first(count, all, given, supplied)
+        and (count + 1 == all.size or not is_short(with_first(count + 1, all, given, supplied)))
+    }
+  }
+
+  claim if result is none and entered is :places(all) and all.size > 1 {
+    not is_short(with_first(1, all, given, supplied))
+  }
+
+  streets = value_of(given, :fact(:streets), supplied)
+  if if_it_fits(with_streets(streets, given, supplied)) is some(notice) { return notice }
+  :places(all) = streets else return none
 
   // Each street makes it longer, so counting up ends early, however many there are.
   var longest: ShortNotice? = none
-  for count in 1..streets.size {
-    values[:fact(:streets)] = :places(streets[..count] + [other_roads])
-    longest = if_it_fits(wording.fill(values, supplied.grammar)) else return longest
+  for count in 1..all.size {
+    invariant match longest {
+      none => count == 1
+      some(notice) => count > 1 and notice.text == with_first(count - 1, all, given, supplied)
+    }
+
+    longest = if_it_fits(with_first(count, all, given, supplied)) else return longest
   }
 
   longest
 }
 
+fn with_first(count: Size, streets: [Pair], given: Draft, supplied: Tables) -> Pair {
+  with_streets(:places(streets[..count] + [other_roads]), given, supplied)
+}
+
+fn with_streets(streets: Value, given: Draft, supplied: Tables) -> Pair {
+  // Each language is its own wording, filled from the same values.
+  claim any values: Map<Field, Value> {
+    result.welsh == template.filled(wording.welsh, :welsh, values, supplied.grammar)
+      and result.english == template.filled(wording.english, :english, values, supplied.grammar)
+      and every field, value in values {
+        value == if field is :fact(:streets) { streets } else { value_of(given, field, supplied) }
+      }
+  }
+
+  values = Map.of(wording.fields(), field => {
+    (field, if field is :fact(:streets) { streets } else { value_of(given, field, supplied) })
+  })
+
+  wording.fill(values, supplied.grammar)
+}
+
 // Each of the wording's fields is required, so it has just one value.
 fn value_of(given: Draft, field: Field, supplied: Tables) -> Value {
+  // A place or a date is the very one that the full notices have.
+  claim compose.values_of(given, field, supplied).first() is some(entered)
+    and if entered is :verbatim(_) { result is :verbatim(_) } else { result == entered }
+
   value = compose.values_of(given, field, supplied)[0]
   :verbatim(text) = value else return value
   :verbatim(Pair { welsh: text.welsh.replace("\n", " "), english: text.english.replace("\n", " ") })
