@@ -1,6 +1,6 @@
 # Bilingual public notice form
 
-A full-screen terminal form for road closures. An officer enters the streets, dates and diversions once, and it writes matching Welsh and English notices. It keeps track of which free text has gone stale, lists what still needs a translator, and takes the translator's answers back.
+A full-screen terminal form for road closures. An officer enters the streets, dates and diversions once, and it writes matching Welsh and English notices, in full and as a short alert. It keeps track of which free text has gone stale, lists what still needs a translator, and takes the translator's answers back.
 
     stet build
     tmp/main closures/love-lane
@@ -11,14 +11,24 @@ The argument is a folder for one closure, which is made if it's new. The tables 
 |-|-|
 | F1 Facts | Type the facts. Name places in either language, with commas between. Down and Enter choose a suggested place. |
 | F2 Free text | Write the Welsh and English side by side. Ctrl-R and then y marks a passage as reviewed. |
-| F3 Notices | Read both notices. p and then y publishes them. |
+| F3 Notices | Read both notices, and the short ones under them. p and then y publishes them. |
 | F4 To do | See what's in the way of publishing. i and then y takes the translator's answers. |
 
 Tab goes to the next box, Ctrl-T goes to the next page and Ctrl-Q quits. To try it, type `T1`, `Love Lane, High Street`, `Bangor`, `5/4/2027` and `9/4/2027`, with Enter after each, and press F3, p and y. The Welsh notice says "ar Lôn Cariadon a'r Stryd Fawr ym Mangor".
 
 The reference and the phone are copied into both notices as they're typed. The reference is a code, and may have any letters. The phone may have only those of a time, such as 9am, so words go in Other information.
 
-The closure's folder has `draft.json`, which is saved as you type, and `for-translator.txt` and `for-translator.csv`, which are kept up to date with it. Each publication adds a folder such as `issue-1`, with `welsh.txt` and `english.txt`.
+The closure's folder has `draft.json`, which is saved as you type, and `for-translator.txt` and `for-translator.csv`, which are kept up to date with it. Each publication adds a folder such as `issue-1`, with `welsh.txt` and `english.txt`, and the short notices in `short-welsh.txt` and `short-english.txt`.
+
+## Short notices
+These are for the residents' alerts. Each is one line, with a fixed wording that isn't in the tables:
+
+    Cau ffordd {reference}: {streets} yn {town}, o {start_date} tan {end_date}.
+    Road closure {reference}: {streets} in {town}, from {start_date} to {end_date}.
+
+The fields are written as in the full notices. Each line has 160 characters at most, where ô is one and ll is two. If either is too long, both leave off the same streets from the end, as few as they can, and finish the list with "a ffyrdd eraill" or "and other roads". If either is still too long with only the first street, there's neither. Notices then says so, and the full notices are published as usual.
+
+Only a change to the full notices makes a new issue, so an earlier issue is never given short ones.
 
 ## The round trip to the translator
 1. **Send a copy of `for-translator.csv`.** It has a row for each passage that's stale, in one language alone or whose languages differ, and then for each place that isn't listed. `for-translator.txt` says why each one is there.
@@ -93,6 +103,12 @@ The proofs cover calls that return, so they don't rule out a panic. They take St
 - Each language's wording and place names come from its own column, and a template has the same fields in both languages. Reading the CSV into rows, and that every row is loaded, are only tested.
 - A new issue is given both notices: the approved Welsh for welsh.txt, and the approved English for english.txt. It's never asked to replace a folder. That the bytes reach the disk is only tested, and so is seeing that nothing has changed since the last issue.
 
+**Proved: the short notices**
+- Neither is longer than 160 characters.
+- Both are filled from the same values, so they have the same streets. Their places and dates are those of the full notices. Their wording, copying the reference, and that a cut list is the first streets and then "other roads", are only tested.
+- Nothing is left off if both fit with every street. Otherwise one more street wouldn't fit, and there's no short notice only if the first alone doesn't. That several more wouldn't fit either is only tested.
+- A new issue is given both short notices, each in its own language's file, or neither if they're too long. What's proved above about the full notices holds either way.
+
 **Proved: what blocks publication**
 - Nothing is published while a passage is in one language alone, or has wording that differs from its last review. Changing its text never counts as a review.
 - The form records a review, or publishes, only in answer to the key y. That the question is on the screen then, and that n and Escape close it, are only tested.
@@ -115,16 +131,16 @@ The proofs cover calls that return, so they don't rule out a panic. They take St
 - A name never changes the entry before it. Of the template's wording it can change only the word just before it, and only if the tables give that word another form. Finding that word, and which form it takes (ym, i'r), are only tested.
 
 **Checked at every publication**
-- Each finished paragraph states the same dates, numbers and places as its partner. So does each passage by itself, whenever it was reviewed and whatever its template says. It's proved that neither check can be skipped.
+- Each finished paragraph of the full notices states the same dates, numbers and places as its partner. So does each passage by itself, whenever it was reviewed and whatever its template says. It's proved that neither check can be skipped.
 - It's proved that two texts can't pass if one has a figure that the other lacks, or has it in the other half of the day, as Times describes. That's for each word with a digit from 0 to 9, outside a listed name. A figure may be answered by a run of groups that spells the same number, as 5/4 is by 5 / 4.
 - It's proved that a passage can't pass unless its languages give the same times, in the same order and as often. Which figures with a colon are clock times is only tested.
 - The rest of the reading is only tested: dropping invisible characters, which groups make one number and so keep their order, where one word ends, finding places, months and weekdays, which month a day belongs to, the letters in 12a or a postcode, and the figures and times inside a name. Those tests use texts that are made from known statements, and try each sample place, month and way of writing a time against every other. Limits, above, says what the check can't find.
 
 **Only tested**
-- That a finished draft can be published, and that both notices are then word for word what a plain model writes.
+- That a finished draft can be published, and that the full and the short notices are then word for word what a plain model writes.
 - That the sample tables change each letter as a Welsh grammar says, and that a bad row is refused.
 - The screen, and that each box holds the language in its heading.
-- Saving the draft, and that both notices appear or neither does, under simulated crashes, power cuts and disk failures.
+- Saving the draft, and that all of an issue's notices appear or none does, under simulated crashes, power cuts and disk failures.
 - A whole session with 50,000 places, which takes a few seconds to start, and a reply with 1,000 new streets.
 
 ## The code
@@ -132,7 +148,7 @@ The proofs cover calls that return, so they don't rule out a panic. They take St
 |-|-|
 | draft, passage, facts, calendar | What the officer enters, and what it means |
 | tables, places, letters, grammar | The translator's tables, and Welsh letter changes |
-| template, choices, compose | Filling the templates |
+| template, choices, compose, short_notice | Filling the templates, and cutting the short notices to fit |
 | words, lexicon, mentions, figures | Finding and comparing dates, numbers and places |
 | approval, translator | What blocks publication, and what a translator has to do |
 | worksheet, answers | The translator's sheet as CSV, and which rows of the reply are taken |
