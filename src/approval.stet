@@ -137,6 +137,14 @@ pub fn approve(given: Draft, supplied: Tables) -> Approved? {
   }
 
   prove every field: Field { Field.list().has(field) }
+
+  // Each passage is in a paragraph, so it was checked with that. Saying so steadies the proof.
+  prove every topic: Topic {
+    if given.has_entry(:passage(topic)) {
+      any paragraph in compose.paragraphs(given, supplied) { paragraph.values.has(:passage(topic)) }
+    }
+  }
+
   prove every field: Field {
     if given.has_entry(field) {
       compose.are_entered(compose.values_of(given, field, supplied), given, field, supplied)
