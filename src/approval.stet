@@ -122,6 +122,8 @@ pub fn approve(given: Draft, supplied: Tables) -> Approved? {
   }
 
   if not problems(given, supplied).is_empty() { return none }
+
+  // With no problems, each paragraph passed its own check.
   prove every paragraph in compose.paragraphs(given, supplied) {
     paragraph_problem(paragraph, given, supplied) is none
   }
