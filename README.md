@@ -94,46 +94,54 @@ These are CSV files in UTF-8, with headings on the first line. Those in tables/ 
 | exceptions.csv | A Welsh name, or its first words, that doesn't change. `after` limits that to one trigger, and `becomes` gives a form of its own. |
 
 ## How sure it is
-The proofs cover calls that return, so they don't rule out a panic. They take Stet's libraries, for Unicode, dates, CSV and files, on trust. Which text counts as blank is only tested.
+The proofs cover calls that return, so they don't rule out a panic. They take Stet's libraries, for Unicode, dates, CSV and files, on trust. REVIEWS.md lists the known bugs, all in parts that aren't proved.
+
+Several of the rules below rely on these jobs, which are only tested:
+- Reading every row of the tables and the reply, and turning the tables' rows into letter rules and exceptions.
+- Deciding which text is blank, and which spellings are the same name.
+- Finding every place that's listed, and asking when two share a name.
+- Finding the word before a name, which may be a trigger.
 
 **Proved: what a notice says**
-- Each paragraph is a template's wording, the Welsh for the Welsh and the English for the English, with each field replaced by what was entered for that very field. Every street is there, in order, and so is every diversion. A template is left out only if one of its fields is blank. The order of the paragraphs, and that none is given twice, are only tested.
+- Each paragraph is a template's wording in that notice's language, with each field replaced by what was entered for it. Every street is there, in the order that was typed.
+- Every diversion has a paragraph, and a template is left out only if one of its fields is blank. The order of the paragraphs, and that none is given twice, are only tested.
 - A notice gives the day, month and year that were typed, and the hour and minute. A date with slashes is read with its day first. The last day is never before the first. The weekday, and the spelling of each month, are only tested.
-- A place is one from the list, with the closure's own places added, that has the name that was typed. Which spellings count as the same name is only tested, and so is asking when two places share one.
-- Each language's wording and place names come from its own column, and a template has the same fields in both languages. Reading the CSV into rows, and that every row is loaded, are only tested.
+- Each place in the facts is written as a listed place that has the name that was typed. Adding the translator's answers to that list is only tested.
+- In templates.csv and places.csv, each language is read from its own column. A template has the same fields in both languages.
 - A new issue is given both notices: the approved Welsh for welsh.txt, and the approved English for english.txt. It's never asked to replace a folder. That the bytes reach the disk is only tested, and so is seeing that nothing has changed since the last issue.
 
 **Proved: the short notices**
-- Neither is longer than 160 characters.
-- Both are filled from the same values, so they have the same streets. Their places and dates are those of the full notices. Their wording, copying the reference, and that a cut list is the first streets and then "other roads", are only tested.
-- Nothing is left off if both fit with every street. Otherwise one more street wouldn't fit, and there's no short notice only if the first alone doesn't. That several more wouldn't fit either is only tested.
+- Neither is longer than 160 characters, counted as a reader sees them. The alerts service may count a pasted accent as one more.
+- Both name the same streets. Their town and dates are those of the full notices, and so are their streets if none is left off. Their wording, copying the reference, and that a cut list is the first streets and then "other roads", are only tested.
+- Nothing is left off if both fit with every street. If the list is cut, one more street would make one of them too long. That several more would too is only tested.
+- There are short notices whenever both fit with just the first street and "other roads".
 - A new issue is given both short notices, each in its own language's file, or neither if they're too long. What's proved above about the full notices holds either way.
 
 **Proved: what blocks publication**
 - Nothing is published while a passage is in one language alone, or has wording that differs from its last review. Changing its text never counts as a review.
-- The form records a review, or publishes, only in answer to the key y. That the question is on the screen then, and that n and Escape close it, are only tested.
+- The form records a review, or publishes, only in answer to the key y. That it asks first, that it reviews the passage that it showed, and that n and Escape close the question, are only tested.
 - Nothing is published while the form refuses a fact, or while an entry has no paragraph to go in. That it refuses a phone with words is only tested.
 - A passage is on the translator's list whenever it's stale or in one language alone, and so is a place that's refused as unlisted. Listing a paragraph or a reviewed passage whose languages differ, and writing the list out, are only tested.
 
 **Proved: the translator's answers**
-- A passage is replaced only by the answer in a row for that passage and this reference, and only if both languages still read as that row sent them. Reading the reply into rows, and that only line endings are overlooked, are only tested.
+- A passage is replaced only by the answer in a row for that passage and this reference, and only if both languages still read as that row sent them. That this comparison overlooks nothing but line endings is only tested.
 - Taking answers records no review, and changes no fact.
-- The step that takes answers runs only in answer to the key y, and makes the draft just what was worked out at i. That no other key changes the draft, and what the screen shows, are only tested.
-- Every good row is in that draft, and only a good row changes a passage or a place. Which rows count as good is otherwise only tested, and so is saving them all or none.
-- A place is taken only if the facts give the name that was sent, the tables don't list it, and it's one of the place's two names. Splitting the facts into names is only tested, and so is that the place then works as a listed one does.
+- Answers are taken only at the key y, and the draft is then just what was worked out at i. That no other key changes the draft meanwhile, and what the screen shows, are only tested.
+- Every row that the form accepts goes into the draft, and no other row changes it. Apart from the rules here, which rows it accepts is only tested. So is saving them all or none.
+- A place is taken only if the facts give the name that was sent, the tables don't list it, and it's one of the place's two names. Splitting the facts into names is only tested. So is that the notices then use the translator's two names and `fixed`, and **a correction can fail to reach them** if the place was sent under both its names (bug 2 in REVIEWS.md).
 - A passage has a row for the sheet, with its present wording, whenever it's stale, in one language alone or differs. The rows for places, and writing the sheet out, are only tested.
 
 **Proved: letter changes**
-- After a trigger, a name's first letter becomes what its row in that trigger's mutation says, in the same capitals. The rest is kept, except that the next letter takes a dropped one's capital. A name with no row is left alone, and so is a road number.
-- Only an exception can change the first letter of a fixed name. That yes in the reply makes a name fixed is only tested.
+- After a trigger, a name's first letter changes as that trigger's mutation says, in the same capitals. The rest of the name is kept, except that the next letter takes a dropped one's capital. A letter that the mutation doesn't list is left alone, and so is a road number.
+- Only an exception can change the first letter of a fixed name.
 - Each of ch, dd, ff, ng, ll, ph, rh and th is one letter, which only a row for the whole pair can change.
 - An exception that fits always wins over the letter tables. If several fit, the longest name wins, and then the one for that very trigger. Allowing for other shapes of apostrophe or hyphen is only tested.
-- A name never changes the entry before it. Of the template's wording it can change only the word just before it, and only if the tables give that word another form. Finding that word, and which form it takes (ym, i'r), are only tested.
+- A name never changes the entry before it. Of the template's wording it can change only the word just before it, and only if the tables give that word another form. Which form it takes (ym, i'r) is only tested.
 
 **Checked at every publication**
-- Each finished paragraph of the full notices states the same dates, numbers and places as its partner. So does each passage by itself, whenever it was reviewed and whatever its template says. It's proved that neither check can be skipped.
-- It's proved that two texts can't pass if one has a figure that the other lacks, or has it in the other half of the day, as Times describes. That's for each word with a digit from 0 to 9, outside a listed name. A figure may be answered by a run of groups that spells the same number, as 5/4 is by 5 / 4.
-- It's proved that a passage can't pass unless its languages give the same times, in the same order and as often. Which figures with a colon are clock times is only tested.
+- Each finished paragraph of the full notices states the same dates, numbers and places as its partner, as far as the form can read them. So does each passage by itself, whenever it was reviewed and whatever its template says. It's proved that neither check can be skipped.
+- It's proved that two texts can't pass if one has a figure that the other lacks, or has it in the other half of the day, as Times describes. A figure is any word with a digit from 0 to 9, outside a listed name. A number's groups may be spaced differently, as in 5/4 and 5 / 4.
+- It's proved that a passage can't pass unless its languages give the same times, in the same order and as often. Hours such as 20.00 or 0800 don't count as times. Which figures with a colon are clock times is only tested.
 - The rest of the reading is only tested: dropping invisible characters, which groups make one number and so keep their order, where one word ends, finding places, months and weekdays, which month a day belongs to, the letters in 12a or a postcode, and the figures and times inside a name. Those tests use texts that are made from known statements, and try each sample place, month and way of writing a time against every other. Limits, above, says what the check can't find.
 
 **Only tested**
