@@ -46,3 +46,71 @@ Two more aren't named anywhere:
 - The sheet's round trip with bullets, quotes, tabs and formulas. Replies that were cut short, empty, in UTF-16, a pipe, a link to the sheet itself, or replaced between i and y.
 - Drafts that were cut short or empty, a second form through a link, a folder deleted in use, one closure inside another, and a hang-up. If the latest issue is a link out of the folder, publishing fails and says so.
 - 20,000 streets, 2,000 diversions and a 90 KB passage, each opened and published in about a second or less.
+
+## 7 January 2027, a second review, at f743288
+The code is the same, so the three bugs above are still open, and the numbers go on from them. Each case was seen in the built program, on a real terminal, with the same tables and facts unless it says otherwise.
+
+### Bugs, worst first
+**4. Different dates are published, if a number and a hyphen come before a date that starts with its month.**
+- Input: Review and publish this Reason, whose third line differs:
+
+      Cam 1 - Ebrill 5       Phase 1 - April 5
+      Cam 2 - Ebrill 12      Phase 2 - April 12
+      Cam 3 - Mai 12         Phase 3 - May 5
+
+- Right answer: It's refused, by rule 1 in NOTES.md. With colons for the hyphens, the form does say "only the Welsh has 'Mai 12'; only the English has 'May 5'". This isn't the known gap about order, since neither date is anywhere in the other language.
+- What it did: It took the review and published both. It also published "Bws 9 - 5 Ebrill" beside "Bus 5 - April 9".
+- The faithful "Bws 5 - 9 Ebrill" is refused beside that English, which is said to have '5 - April'. So it is with a line break for each hyphen. "Cam 1 - Mawrth 6 Ebrill" is refused beside "Phase 1 - Tuesday 6 April" too.
+
+**5. What was typed is lost at a clean exit, if draft.json was replaced or deleted after the last edit.**
+- Input: Type the facts, and a second later copy draft.json elsewhere. Change the last day to 16/4/2027, and write and review the Reason "Gwaith nwy" / "Gas works". A second later put the copy back, as a restore or a file sync might. Press Ctrl-Q, open the closure again, and publish.
+- Right answer: 16 April and the Reason are kept. NOTES.md says that the form "saves over any change that's made to draft.json meanwhile", that the draft is saved at exit, and that what's typed isn't lost (rule 7).
+- What it did: It showed both edits to the end, gave no warning and exited with 0. The notice was then published with 9 April and no Reason. If draft.json is deleted instead, the form exits with 0 and leaves no draft at all.
+
+**6. A listed place passes beside a different place that's spelled like one of its mutations, even in the English.**
+- Input: Add `Porth,Porth` to places.csv, and leave Borth unlisted. Review and publish "Parciwch ym Mhorth." beside "Park in Borth."
+- Right answer: It's refused, as it is beside "Park in Tonypandy.", which isn't listed either. Only the Welsh has the listed Porth, and README.md says that both have to state the same listed places.
+- What it did: It published both. It also published "Parciwch yn Borth." beside "Park in Porth.", though yn makes no such change.
+- It happens to a name that never changes, too. With the street Parker Street answered as fixed, "Dim parcio ar Barker Street." is published beside "No parking on Parker Street." With it listed as an exception, so is "Defnyddiwch Parker Street." beside "Use Barker Street."
+
+**7. A town is taken for a street, across a dash or a blank line.**
+- Input: Review and publish "Ffordd Caergybi ar gau" (Holyhead Road is closed) beside "Holyhead - Road closed".
+- Right answer: It's refused, since one names the street and the other the town, and both are listed.
+- What it did: It published both, and refused the faithful "Caergybi - Ffordd ar gau". It also found Holyhead Road in "Go through Holyhead", a blank line, and "Road signs will be up".
+
+**8. A trigger straight after an opening ' changes nothing.**
+- Input: Add this row to templates.csv: `Signs,Follow the signs 'To {town}'.,Dilynwch yr arwyddion 'I {town}'.`
+- Right answer: `'I Fangor'`, or for Mold `'I'r Wyddgrug'`, as when the quote is ‘ or ".
+- What it did: It published `'I Bangor'` and `'I yr Wyddgrug'`, with no warning.
+
+### Gaps for the owner to decide
+These follow from what README.md or NOTES.md says, and aren't in the list above.
+- **A slip in `fixed` can't be corrected once the tables list the place.** Take Penygroes / Pen-y-groes with yes by mistake, and then add it to places.csv, as for-translator.txt asked. The correction is refused, and "yn Pen-y-groes" is published.
+- **A reply that keeps the sheet's name is erased.** If it's put in the folder as for-translator.csv, opening the form saves over it within a second.
+- **More faithful text that's refused,** with no override:
+  - "5-9 Ebrill" and "April 5-9".
+  - "nos Fawrth 6 a nos Fercher 7 Ebrill" and "the nights of Tuesday 6 and Wednesday 7 April".
+  - "Hyd: 5 diwrnod" and "Duration: 5 days", after a line that ends with a year.
+  - "Mae'r Maes Parcio ar gau" and "The Car Park is closed".
+  - "50c yr awr" and "50p an hour".
+- **More differences that pass,** once reviewed:
+  - "9.y.b." and "9.p.m.", though rule 8 says never.
+  - "Ebrill 2028 tan Mai 2027" and "April 2027 to May 2028".
+  - "Stryd yr Eglwys a Heol yr Eglwys", which are two streets, and one "Church Street".
+  - English in both boxes, or each language in the other's box.
+- **Words in the reference reach the Welsh,** as in "Cau ffordd T1 night works only".
+
+These aren't named anywhere:
+- **A template's heading can be a trigger.** "FFYRDD I'W CAU", a blank line and `{streets}` give "FFYRDD I'W CAU'R" and then "Stryd Fawr".
+- **A field that starts a template's second sentence gets no capital,** as in "Take care. the A5 will be shut."
+- **The facts aren't compared with each other.** "Love Lane, Lôn Cariadon" is published as "Lôn Cariadon a Lôn Cariadon", and a closed street may be its own diversion.
+- **An issue's number can be used twice.** Rename the latest, `issue-2`, to `issue-2 sent`, and the next change is published as another `issue-2`.
+
+### Tried, and nothing found
+- 600 random closures over 31 odd names, with brackets, apostrophes, figures, capitals, months and weekdays in them. None had a false difference on the translator's list. These ran with no terminal.
+- Pastes with tabs, line breaks, escape codes and direction marks. Nothing was dropped or run together, and each control character that was tried blocked publication.
+- A whole session's keys in one burst, undo after taking answers, and choosing a suggestion from another line of the diversions.
+- Scrolling Notices through a 60-line passage at 80 by 24, and resizing to 1 by 1 and back with the question open.
+- Another program's draft.json, and tables with an extra comma, an open quote, a row cut short or a link out of their folder. Each stops the form with a message.
+- A folder in place of the sheet, and a file in place of an issue. Publishing fails and says so.
+- Long lists of exceptions. 5,000 places with 4,000 exceptions start in 0.3 seconds, and 50,000 with 25,000 in about 12.
