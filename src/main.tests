@@ -2,8 +2,8 @@
 import csv
 import extra/tui
 import server/scenarios {
-  HostProcess, becomes_true, read_file, read_file_bytes, run_command, set_disk_fault, start_command,
-  wait, write_file,
+  HostProcess, becomes_true, main_host, read_file, read_file_bytes, run_command, set_disk_fault,
+  start_command, wait, write_file,
 }
 
 import ./bilingual { Pair }
@@ -755,4 +755,60 @@ test "an issue from before there were short notices isn't added to" with scenari
       and welsh.ends_with("tan ddydd Gwener 16 Ebrill 2027.\n")
       and english.ends_with("to Friday 16 April 2027.\n")
   })
+}
+
+// What happens to the folder while the form is open.
+
+const mold_facts = "T2\rHigh Street\rMold\r3/5/2027\r7/5/2027"
+
+// Every file below a folder, by its path.
+fn files_in(folder: Str) -> Map<Text, List<u8>> {
+  var files = main_host().edit_disk(disk => disk.files)
+  files.retain((path, _) => path.starts_with("{folder}/"))
+  files
+}
+
+// Publishes T2 from a second form, and returns the files that it leaves.
+fn publish_another_closure(is_left_open: Bool) -> Map<Text, List<u8>> {
+  second = open_form()
+  press(second, "{mold_facts}{publish_keys}", "in issue-1")
+  if is_left_open { wait(1s) } else { close_form(second) }
+  expect files_in("closure").size == 7
+  files_in("closure")
+}
+
+test "a form follows its folder to a new name, and spares the closure at the old one"
+    with scenarios {
+  in_office(() => {
+    first = open_form()
+    press(first, "T1\rLove Lane\rBangor\r5/4/2027\r", "Monday 5 April")
+    io.rename("closure", "love-lane")
+    others = publish_another_closure(is_left_open: each(true, false))
+
+    first.type_text("9/4/2027{publish_keys}")
+    close_form(first)
+    expect files_in("closure") == others
+    expect read_file("love-lane/draft.json") == closure_folder.draft_json(samples.plain_draft())
+    expect read_file("love-lane/issue-1/short-welsh.txt") == love_lane_notices()[0]
+  })
+}
+
+test "a form whose folder is deleted says so, publishes nothing and prints its draft"
+    with scenarios {
+  in_office(() => {
+    first = open_form()
+    press(first, "T1\rLove Lane\rBangor\r5/4/2027\r", "Monday 5 April")
+    io.remove_tree("closure")
+    others = publish_another_closure(is_left_open: each(true, false))
+
+    press(first, "9/4/2027", "Not saved")
+    press(first, publish_keys, "Publishing failed")
+    first.type_text(quit)
+    expect first.wait_for_exit(5s) == 1 and has_printed(first, samples.plain_draft())
+    expect files_in("closure") == others
+  })
+}
+
+fn has_printed(form: HostProcess, shown: Draft) -> Bool {
+  form.terminal_output().replace("\r\n", "\n").contains(closure_folder.draft_json(shown))
 }
