@@ -34,6 +34,8 @@ pub fn draft_json(draft: Draft) -> Text { json.pretty(json.encode(draft)) + "\n"
 
 // Saves the draft, and the translator's list and sheet that follow from it.
 pub fn save_draft(folder: Path, draft: Draft, supplied: Tables) {
+  claim never uses files except [io.Folder.save]
+
   io.save("{folder}/{draft_file}", draft_json(draft))
   io.save("{folder}/{translator_file}", translator.list(draft, supplied))
   io.save("{folder}/{sheet_file}", worksheet.write(translator.rows(draft, supplied)))
@@ -53,7 +55,7 @@ pub data Issue { name: Text, is_new: Bool }
 // Writes the notices in a new folder, which appears whole or not at all, and never replaces one.
 pub fn publish(folder: Path, approved: Approved) -> Issue {
   claim before file_trees.save_tree_with(_, options, _) { not options.replace_target }
-  claim never uses files except [files.read, io.sync, file_trees.save_tree_with, add_file]
+  claim never uses files except [files.read, io.Folder.sync, file_trees.save_tree_in_with, add_file]
 
   // Each file is given its own language's notice, and a new issue has both.
   claim before add_file(_, name, text) {

@@ -156,6 +156,9 @@ fn load_tables(folder: Path) -> Tables {
 }
 
 fn run(folder: Path, tables_folder: Path) -> ui.Ending {
+  // Every write goes through an open folder, and this is the only one that's open to edit.
+  claim closure_folder.open.calls.size <= 1
+
   shared_tables = Frozen.of(load_tables(tables_folder))
   _lock = closure_folder.open(folder) catch e {
     if e.reason is :busy {
