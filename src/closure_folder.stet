@@ -1,6 +1,8 @@
-// The folder that holds one closure's files.
+// The folder that holds one closure's files. It's held open, since its path may come to name
+// another closure's folder.
+import file_details
 import file_trees
-import io
+import io { Folder }
 import json
 import system
 import ./approval { Approved }
@@ -16,16 +18,15 @@ const sheet_file = "for-translator.csv"
 const issue_prefix = "issue-"
 
 // Makes the folder if it's new, and keeps other forms out of it until the lock is dropped.
-pub fn open(folder: Path) -> io.Lock {
-  io.make_folders(folder)
-  io.lock("{folder}/", wait: 0s)
+pub fn open(path: Path) -> (Folder, io.Lock) {
+  folder = Folder.open_or_create(path)
+  lock = folder.lock(wait: 0s)
+  (folder, lock)
 }
 
 // A damaged draft is a failure, since starting afresh would save over it.
-pub fn load_draft(folder: Path) -> Draft {
-  saved = io.read("{folder}/{draft_file}") catch io.Error { reason: :missing, .. } {
-    return Draft {}
-  }
+pub fn load_draft(folder: Folder) -> Draft {
+  saved = folder.read(draft_file) catch io.Error { reason: :missing, .. } { return Draft {} }
 
   json.decode_saved<Draft>(saved)
 }
@@ -33,16 +34,23 @@ pub fn load_draft(folder: Path) -> Draft {
 pub fn draft_json(draft: Draft) -> Text { json.pretty(json.encode(draft)) + "\n" }
 
 // Saves the draft, and the translator's list and sheet that follow from it.
-pub fn save_draft(folder: Path, draft: Draft, supplied: Tables) {
-  claim never uses files except [io.Folder.save]
+pub fn save_draft(folder: Folder, draft: Draft, supplied: Tables) {
+  claim never uses files except [Folder.save]
 
-  io.save("{folder}/{draft_file}", draft_json(draft))
-  io.save("{folder}/{translator_file}", translator.list(draft, supplied))
-  io.save("{folder}/{sheet_file}", worksheet.write(translator.rows(draft, supplied)))
+  folder.save(draft_file, draft_json(draft))
+  folder.save(translator_file, translator.list(draft, supplied))
+  folder.save(sheet_file, worksheet.write(translator.rows(draft, supplied)))
 }
 
-pub fn load_reply(folder: Path) -> List<Row> {
-  reply = io.read("{folder}/{worksheet.reply_file}") catch e {
+// A Folder follows no link, so this gives the name that one leads to. A name outside the folder is
+// still refused when it's used.
+fn follow_link(folder: Folder, name: Str) -> Text {
+  if folder.stat(name)?.kind is not some(:link) { return name }
+  system.decode_file_name(file_details.link_target_in(folder, name))
+}
+
+pub fn load_reply(folder: Folder) -> List<Row> {
+  reply = folder.read(follow_link(folder, worksheet.reply_file)) catch e {
     fail if e.reason is :missing { BadReply.missing } else { BadReply.unreadable("{e}") }
   }
 
@@ -53,9 +61,9 @@ pub fn load_reply(folder: Path) -> List<Row> {
 pub data Issue { name: Text, is_new: Bool }
 
 // Writes the notices in a new folder, which appears whole or not at all, and never replaces one.
-pub fn publish(folder: Path, approved: Approved) -> Issue {
-  claim before file_trees.save_tree_with(_, options, _) { not options.replace_target }
-  claim never uses files except [files.read, io.Folder.sync, file_trees.save_tree_in_with, add_file]
+pub fn publish(folder: Folder, approved: Approved) -> Issue {
+  claim before file_trees.save_tree_in_with(_, _, options, _) { not options.replace_target }
+  claim never uses files except [files.read, Folder.sync, file_trees.save_tree_in_with, add_file]
 
   // Each file is given its own language's notice, and a new issue has both.
   claim before add_file(_, name, text) {
@@ -74,16 +82,17 @@ pub fn publish(folder: Path, approved: Approved) -> Issue {
     add_file(name: "short-welsh.txt") returned _ and add_file(name: "short-english.txt") returned _
   }
 
-  latest = io.list_names(folder).filter_map(name => issue_number(name)).max() else 0
-  if holds("{folder}/{issue_prefix}{latest}", approved) {
-    io.sync(folder)  // The run that wrote it may have stopped before its name reached the disk.
+  latest = folder.list_names().filter_map(name => issue_number(name)).max() else 0
+  if holds(folder, follow_link(folder, "{issue_prefix}{latest}"), approved) {
+    folder.sync()  // The run that wrote it may have stopped before its name reached the disk.
     return Issue { name: "{issue_prefix}{latest}", is_new: false }
   }
 
   name = "{issue_prefix}{Int(latest) + 1}"
   options = system.TreeOptions { max_total_bytes: Size.largest(), mode: 0o666 }
-  file_trees.save_tree_with(
-    "{folder}/{name}",
+  file_trees.save_tree_in_with(
+    folder,
+    name,
     options,
     (edit tree) => for language in Language.all {
       add_file(edit tree, notice_file(language), approved.notice(language))
@@ -107,12 +116,10 @@ fn issue_number(name: Str) -> u32? {
 }
 
 // Only the full notices count, since an earlier issue may have no short ones.
-fn holds(issue: Path, approved: Approved) -> Bool {
+fn holds(folder: Folder, issue: Str, approved: Approved) -> Bool {
   for language in Language.all {
-    published = io.read("{issue}/{notice_file(language)}") catch io.Error { reason: :missing, .. } {
-      return false
-    }
-
+    file = "{issue}/{notice_file(language)}"
+    published = folder.read(file) catch io.Error { reason: :missing, .. } { return false }
     if published != approved.notice(language) { return false }
   }
 

@@ -2,7 +2,7 @@
 //
 // A form that makes Welsh and English road closure notices from one set of facts.
 import cli
-import io
+import io { Folder }
 import json
 import screen_io { ScreenIo }
 import system
@@ -63,7 +63,7 @@ fn State.update_tables(edit self, shared_tables: Tables) {
   @tables = Frozen.of(shared_tables.with_places(@own_places.values()))
 }
 
-fn save_changes(folder: Path, edit state: State) {
+fn save_changes(folder: Folder, edit state: State) {
   if state.app.draft == state.saved { return }
   state.saved = none  // A save that fails may have changed some of the files.
   closure_folder.save_draft(folder, state.app.draft, state.tables.value)
@@ -71,7 +71,7 @@ fn save_changes(folder: Path, edit state: State) {
 }
 
 // After a failure the officer can carry on typing, and the save is tried again.
-fn autosave(folder: Path, edit state: State) {
+fn autosave(folder: Folder, edit state: State) {
   if ui.every("save", save_interval) {
     state.app.save_error = none
     save_changes(folder, edit state) catch e { state.app.save_error = "{e}" }
@@ -79,7 +79,7 @@ fn autosave(folder: Path, edit state: State) {
 }
 
 // Returns the message for the officer.
-fn publish(folder: Path, ready: Draft, given: Tables) -> Text {
+fn publish(folder: Folder, ready: Draft, given: Tables) -> Text {
   // What's written is what was approved for this very draft.
   claim before closure_folder.publish(_, notices) {
     approval.approve(ready, given) returned some(notices)
@@ -101,7 +101,7 @@ fn publish(folder: Path, ready: Draft, given: Tables) -> Text {
   }
 }
 
-fn show_form(folder: Path, shared_tables: Tables, edit state: State) {
+fn show_form(folder: Folder, shared_tables: Tables, edit state: State) {
   // Nothing is marked as reviewed, published or taken, except in answer to y.
   claim before Passage.review(_) {
     last ui.is_pressed(key, mods, _) returned true and key == :char('y') and mods == :plain
@@ -130,7 +130,7 @@ fn show_form(folder: Path, shared_tables: Tables, edit state: State) {
   autosave(folder, edit state)
 }
 
-fn run_on_screen(folder: Path, shared_tables: Tables, edit state: State) -> ui.Ending {
+fn run_on_screen(folder: Folder, shared_tables: Tables, edit state: State) -> ui.Ending {
   (ending, received) = terminal.full_screen(time_to_stop, screen => with ScreenIo = screen.io() {
     ui.run(edit state, (edit current, edit provider) => with ui.View = edit provider {
       show_form(folder, shared_tables, edit current)
@@ -155,12 +155,12 @@ fn load_tables(folder: Path) -> Tables {
   }
 }
 
-fn run(folder: Path, tables_folder: Path) -> ui.Ending {
+fn run(closure: Path, tables_folder: Path) -> ui.Ending {
   // Every write goes through an open folder, and this is the only one that's open to edit.
   claim closure_folder.open.calls.size <= 1
 
   shared_tables = Frozen.of(load_tables(tables_folder))
-  _lock = closure_folder.open(folder) catch e {
+  (folder, _lock) = closure_folder.open(closure) catch e {
     if e.reason is :busy {
       fail Failure { message: "that closure is open in another form" }
     }
@@ -188,7 +188,7 @@ fn run(folder: Path, tables_folder: Path) -> ui.Ending {
   ending
 }
 
-fn save_at_exit(folder: Path, edit state: State) {
+fn save_at_exit(folder: Folder, edit state: State) {
   save_changes(folder, edit state) catch e {
     Console.print(closure_folder.draft_json(state.app.draft))
     fail Failure { message: "can't save the draft, so it's printed above: {e}" }

@@ -809,6 +809,18 @@ test "a form whose folder is deleted says so, publishes nothing and prints its d
   })
 }
 
+test "the reply is read from the form's own folder, under its new name" with scenarios {
+  in_office(() => {
+    form = open_closure()
+    write_reply([reason_row, place_row])
+    io.rename("closure", "love-lane")
+    write_reply(["T1,other,,,No buses.,Dim bysiau.,"])
+    take_reply(form, "2 of 2 rows", 2)
+    close_form(form)
+    expect read_file("love-lane/draft.json") == closure_folder.draft_json(answered_draft())
+  })
+}
+
 fn has_printed(form: HostProcess, shown: Draft) -> Bool {
   form.terminal_output().replace("\r\n", "\n").contains(closure_folder.draft_json(shown))
 }
