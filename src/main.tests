@@ -824,3 +824,28 @@ test "the reply is read from the form's own folder, under its new name" with sce
 fn has_printed(form: HostProcess, shown: Draft) -> Bool {
   form.terminal_output().replace("\r\n", "\n").contains(closure_folder.draft_json(shown))
 }
+
+test "my edits outlast an older draft that's put back, or a deleted one" with scenarios {
+  in_office(() => {
+    form = open_form()
+    press(form, "T1\rLove Lane\rBangor\r5/4/2027\r9/4/2027", "Ready to publish")
+    older = closure_folder.draft_json(saved_draft())
+    press(
+      form,
+      "{"\x7f".repeat(8)}16/4/2027{text_page}Gwaith nwy\tGas works{review}y",
+      "● reviewed",
+    )
+    wait(2s)
+    if each(true, false) {
+      write_file("closure/draft.json", older)
+    } else {
+      io.remove("closure/draft.json")
+    }
+
+    close_form(form)
+
+    press(open_form(), publish_keys, "in issue-1")
+    expect notices(1)[0].contains("tan ddydd Gwener 16 Ebrill 2027")
+    expect notices(1)[0].contains("Rheswm: Gwaith nwy")
+  })
+}
