@@ -159,6 +159,10 @@ fn run(closure: Path, tables_folder: Path) -> ui.Ending {
   // Every write goes through an open folder, and this is the only one that's open to edit.
   claim closure_folder.open.calls.size <= 1
 
+  // However the form ends, the last save comes after it.
+  claim after run_on_screen(_, _, _) returned _ { save_at_exit called }
+  claim after run_on_screen(_, _, _) failed _ { save_at_exit called }
+
   shared_tables = Frozen.of(load_tables(tables_folder))
   (folder, _lock) = closure_folder.open(closure) catch e {
     if e.reason is :busy {
@@ -189,6 +193,10 @@ fn run(closure: Path, tables_folder: Path) -> ui.Ending {
 }
 
 fn save_at_exit(folder: Folder, edit state: State) {
+  // The draft is saved now or printed, whatever was saved before.
+  claim closure_folder.save_draft(draft: state.app.draft) returned _
+    or Console.print(closure_folder.draft_json(state.app.draft)) called
+
   save_changes(folder, edit state) catch e {
     Console.print(closure_folder.draft_json(state.app.draft))
     fail Failure { message: "can't save the draft, so it's printed above: {e}" }

@@ -849,3 +849,46 @@ test "my edits outlast an older draft that's put back, or a deleted one" with sc
     expect notices(1)[0].contains("Rheswm: Gwaith nwy")
   })
 }
+
+type Mishap =
+  | older_draft
+  | damaged_draft
+  | no_draft
+  | folder_for_draft
+  | renamed
+  | deleted
+  | full_disk
+
+test "whatever befalls a saved draft, and however the form ends, it's saved or printed"
+    with scenarios {
+  in_office(() => {
+    form = open_closure(samples.plain_draft())
+    press(form, each("", "4"), "T1")
+    shown = saved_draft()
+    mishap = each(Mishap.all)
+    if mishap is not :renamed { io.remove("closure/draft.json") }
+    match mishap {
+      :older_draft => write_file("closure/draft.json", closure_folder.draft_json(Draft {}))
+      :damaged_draft => write_file("closure/draft.json", "shopping list")
+      :no_draft => {}
+      :folder_for_draft => io.make_folders("closure/draft.json")
+      :renamed => io.rename("closure", "love-lane")
+      :deleted => io.remove_tree("closure")
+      :full_disk => set_disk_fault(:full)
+    }
+
+    if each<Text?>(quit, "\x03", none) is some(key) {
+      form.type_text(key)
+    } else {
+      form.signal(:term)
+    }
+
+    expect form.wait_for_exit(5s) is not none
+    can_save = mishap is not :folder_for_draft | :deleted | :full_disk
+    expect has_printed(form, shown) == not can_save
+    folder = if mishap is :renamed { "love-lane" } else { "closure" }
+    if can_save {
+      expect read_file("{folder}/draft.json") == closure_folder.draft_json(shown)
+    }
+  })
+}
