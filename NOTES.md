@@ -23,6 +23,7 @@
 17. No short notice is longer than 160 characters.
 18. The full notices have every street, and read the same whatever happens to the short ones.
 19. A form never changes another closure's files.
+20. When I quit, what the form last showed is saved or printed.
 
 ## Other rules
 **Facts**
@@ -80,8 +81,8 @@
 - An answered place stays with the closure if the facts stop giving it, or the tables come to list it. If they list it with another partner, the officer chooses, as for any shared name.
 
 **Files**
-- One form at a time can have a closure open, and it saves over any change that's made to draft.json meanwhile.
+- One form at a time can have a closure open. At its next save, it saves over any change that's made to draft.json meanwhile.
 - The form follows its folder to a new name, though its messages give the old one. If the folder is deleted, it says that it can't save, and publishes nothing.
 - The reply or the latest issue may be a link that gives another name in the folder, such as `reply-2.csv`. No other link in the folder is followed.
-- The draft is saved every half second and at exit. If that last save fails, the draft is printed.
+- The draft is saved within half a second of an edit, and always at exit. If that last save fails, the draft is printed.
 - Publishing the same full notices as the latest issue doesn't make a new one, or add short notices to it.

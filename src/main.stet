@@ -47,7 +47,7 @@ const time_to_stop = 5s
 
 type Failure { message: LogLine }
 
-// `saved` is the draft that the folder's files are known to match. It starts as none, since new
+// `saved` is the draft that the folder's files were last written from. It starts as none, since new
 // tables can change the translator's list. `tables` are the shared ones with `own_places` added,
 // and are frozen because the state is copied at every key.
 type State {
@@ -184,20 +184,20 @@ fn run(closure: Path, tables_folder: Path) -> ui.Ending {
 
   // The draft is saved even if the terminal fails while it's in use.
   ending = run_on_screen(folder, shared_tables.value, edit state) catch failure {
-    save_at_exit(folder, edit state)
+    save_at_exit(folder, state)
     fail failure
   }
 
-  save_at_exit(folder, edit state)
+  save_at_exit(folder, state)
   ending
 }
 
-fn save_at_exit(folder: Folder, edit state: State) {
-  // The draft is saved now or printed, whatever was saved before.
+fn save_at_exit(folder: Folder, state: State) {
+  // The draft is saved now or printed, since something else may have changed what was saved before.
   claim closure_folder.save_draft(draft: state.app.draft) returned _
     or Console.print(closure_folder.draft_json(state.app.draft)) called
 
-  save_changes(folder, edit state) catch e {
+  closure_folder.save_draft(folder, state.app.draft, state.tables.value) catch e {
     Console.print(closure_folder.draft_json(state.app.draft))
     fail Failure { message: "can't save the draft, so it's printed above: {e}" }
   }
