@@ -586,3 +586,86 @@ test "a longer listed name wins over a short weekday" {
   ) == []
   expect mismatches(Pair { welsh: "Sul", english: "Sun Street" }, known).size == 2
 }
+
+// What can come between a figure and a month, and keeps them apart as a dash does.
+const dividers: List<Text> = [
+  " - ",
+  " -",
+  "- ",
+  "\u{a0}\u{2011}\t",
+  " -- ",
+  " -\n",
+  "\n- ",
+  "\n-",
+  "\n\n",
+  "\n \u{200b}\n",
+  "\r\n\r\n",
+  "-\n\n",
+  "\u{2028}\u{2028}",
+]
+
+// What can come between the parts of one date.
+const wraps: List<Text> = [" ", "-", "\n", " \n  ", "\r\n", "-\n"]
+
+fn meanings_in(text: Str, language: Language, known: Lexicon) -> List<List<Meaning>> {
+  find(text, language, known).map(mention => mention.meanings)
+}
+
+test "a hyphen with a space, or a blank line, divides a date's parts just as a dash does" (
+  picks: List<(u8, Bool)>,
+  language: Language,
+) {
+  parts = [
+    "5", "31", "5/6", "2027", "5ed", "Mai", "mai", "Oct", "Oct.", "Hyd", "Mawrth", "mis", "o", "y",
+  ]
+  text = picks
+    .map(((pick, is_divided)) => "{if is_divided { "–" } else { " " }}{parts[pick % parts.size]}")
+    .join("")
+  known = sample_tables().lexicon
+  for divider in dividers {
+    expect meanings_in(text.replace("–", divider), language, known)
+      == meanings_in(text, language, known)
+  }
+}
+
+type Day = Int where 1 <= it <= 31
+type Month = Int where 1 <= it <= 12
+
+// A line of a list, such as "Phase 3 - May 5". `form` and `divider` choose how it's written.
+data Phase { number: Day, day: Day, month: Month, form: u8, divider: u8 }
+
+test "each line of a list states its own number and its own date" (
+  list: List<Phase>,
+  language: Language,
+) {
+  forms: List<Text> = ["D N", "N D", "D S", "S D", "S. D", "N y D", "D o N", "N-D"]
+  gaps = dividers + ["\n", "\r\n", " \n "]
+  var text = "", stated = List<List<Meaning>>()
+  for phase in list {
+    date = date_in(forms[phase.form % forms.size], phase.day, phase.month, language)
+    text.add("Cam {phase.number}{gaps[phase.divider % gaps.size]}{date}\n")
+    stated.push([:number(figure: "{phase.number}", letter: "")])
+    stated.push([:date(day: phase.day, month: phase.month, year: none)])
+  }
+
+  expect meanings_in(text, language, sample_tables().lexicon) == stated
+}
+
+test "a date is the same date wherever it wraps" {
+  form = each(
+    "5_May 2027",
+    "5 May_2027",
+    "May_5, 2027",
+    "5th_of May 2027",
+    "5ed o_Fai 2027",
+    "May the_5th 2027",
+  )
+  expect meanings_in(form.replace("_", each(wraps)), each(Language.all), sample_tables().lexicon)
+    == [[:date(day: 5, month: 5, year: "2027")]]
+}
+
+test "a wrapped date keeps its day, unless its month has another on its own line" {
+  after = each(" 9am", " 2027", " - 9 May", ", 9 May", "\n9 May", " 62", " 12a", " to 9 May")
+  expect compare("From 5\nApril{after}", "From 5 April{after}") == ""
+  expect compare("Phase 1\nApril 5/6", "Cam 1: 5/6 Ebrill") == ""
+}
