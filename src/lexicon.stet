@@ -141,7 +141,11 @@ pub fn Lexicon.match_at(self, text: [Word], start: Size, language: Language) -> 
     extend_key(edit key, text[index])
     spelling = @spellings.get(key) else break
     if spelling.needs_capital and not has_capital(text[start..index + 1]) { continue }
-    meanings = spelling.meanings(before, @rules)
+    var meanings = spelling.meanings(before, @rules)
+    if text[start + 1..index + 1].any(word => word.is_set_apart()) {
+      meanings.retain(meaning => meaning is :place(_))
+    }
+
     if not meanings.is_empty() { longest = Match { end: index + 1, meanings } }
   }
 

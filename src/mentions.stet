@@ -264,12 +264,23 @@ fn Reader.day_then_month(self, at: Size) -> Match? {
 }
 
 fn Reader.month_after_day(self, at: Size) -> (Int, Size)? {
-  next = if @joined_key(at + 1) is some("of" | "o") { at + 2 } else { at + 1 }
+  next = if @date_key(at + 1) is some("of" | "o") { at + 2 } else { at + 1 }
   if not @continues_date(next) { return none }
-  if next > at + 1 or @known.match_at(@words, next, @language) is not none { return @month(next) }
+  (month, end) = if next > at + 1 or @known.match_at(@words, next, @language) is not none {
+    try @month(next)
+  } else {
+    // Straight after its day, a month's full name needs no capital.
+    (try (@short_month(next) else @known.month_named(@words[next])), next + 1)
+  }
 
-  // Straight after its day, a month's full name needs no capital.
-  (try (@short_month(next) else @known.month_named(@words[next])), next + 1)
+  // A month that has a day on its own line takes none from the line before.
+  has_own_day =
+    @after_month(end) is some(day_at) and @has_days(day_at) and @is_one_line(end - 1, day_at)
+  if has_own_day and not @is_one_line(at, end - 1) { none } else { (month, end) }
+}
+
+fn Reader.is_one_line(self, first: Size, last: Size) -> Bool {
+  @words[first + 1..last + 1].all(word => word.line_breaks == 0)
 }
 
 // As in May 5, Oct. 5, May the 5th or Mai y 5ed.
@@ -277,14 +288,20 @@ fn Reader.month_then_day(self, at: Size) -> Match? {
   claim if result is some(date) { date.meanings.size == 1 and @is_faithful(at, date) }
 
   (month, end) = try @month(at)
-  next = if @joined_key(end) is some("the" | "y") { end + 1 } else { end }
-  if not @continues_date(next) or @is_until(at) or @is_weekday_before_date(at, next) { return none }
+  next = try @after_month(end)
+  if @is_until(at) or @is_weekday_before_date(at, next) { return none }
   @with_year(try @day(next), month, next + 1)
+}
+
+// Where the day would be, after a month that ends just before the word at `end`.
+fn Reader.after_month(self, end: Size) -> Size? {
+  next = if @date_key(end) is some("the" | "y") { end + 1 } else { end }
+  if @continues_date(next) { next } else { none }
 }
 
 // Hyd is short for Hydref, but it's also "until" or "length", as in Hyd 5 Mai.
 fn Reader.is_until(self, at: Size) -> Bool {
-  @words[at].key == "hyd" and at + 1 < @words.size and is_blank(@gap_before(at + 1))
+  @words[at].key == "hyd" and @continues_date(at + 1) and is_blank(@gap_before(at + 1))
 }
 
 // Mawrth is Tuesday in Mawrth 6 Ebrill, but it's March in Mawrth 6 - Ebrill 9.
@@ -326,15 +343,17 @@ fn Reader.continues_date(self, at: Size) -> Bool {
   claim if result { at < @words.size }
 
   word = @words.get(at) else return false
+  if word.is_set_apart() { return false }
   gap = @gap_before(at)
   word.is_joined
     or gap is "/" | "."
     or (unicode.trim(gap) == "." and @short_month(at - 1) is not none)
 }
 
-fn Reader.joined_key(self, at: Size) -> Str? {
+// The key of a word that could link a day and its month, as "of" does.
+fn Reader.date_key(self, at: Size) -> Str? {
   word = try @words.get(at)
-  if word.is_joined { word.key[..] } else { none }
+  if word.is_joined and not word.is_set_apart() { word.key[..] } else { none }
 }
 
 fn Reader.day(self, at: Size) -> Int? {
@@ -427,7 +446,7 @@ fn Reader.time(self, at: Size) -> Match? {
   (figure, ending) = try @words[at].as_number()
   var letters: Text = ending, end = at + 1
   if ending.is_empty() {
-    if @joined_key(end) is none { return none }
+    if not (try @words.get(end)).is_joined { return none }
     letters = @text[@words[end].start..@words[end].end].lower_ascii()  // A key would make yr a y.
 
     // In Welsh, "am" by itself is a word, as in "rhif 9 am 2 ddiwrnod".
@@ -489,8 +508,7 @@ fn Reader.continues_number(self, at: Size) -> Bool {
 }
 
 fn is_between_groups(char: Char) -> Bool {
-  is_line_break = char is '\n'..='\r' | '\u{85}' | '\u{2028}' | '\u{2029}'
-  char is '/' | ')' | ']' | '}' or (char.is_space() and not is_line_break)
+  char is '/' | ')' | ']' | '}' or (char.is_space() and not words.is_line_break(char))
 }
 
 // Whether the word is plain figures, and doesn't start a time, a listed name or a date.

@@ -642,7 +642,9 @@ test "each line of a list states its own number and its own date" (
   gaps = dividers + ["\n", "\r\n", " \n "]
   var text = "", stated = List<List<Meaning>>()
   for phase in list {
-    date = date_in(forms[phase.form % forms.size], phase.day, phase.month, language)
+    var form = forms[phase.form % forms.size]
+    if phase.month == 5 { form = form.replace(".", "") }  // May isn't cut short.
+    date = date_in(form, phase.day, phase.month, language)
     text.add("Cam {phase.number}{gaps[phase.divider % gaps.size]}{date}\n")
     stated.push([:number(figure: "{phase.number}", letter: "")])
     stated.push([:date(day: phase.day, month: phase.month, year: none)])
@@ -668,4 +670,9 @@ test "a wrapped date keeps its day, unless its month has another on its own line
   after = each(" 9am", " 2027", " - 9 May", ", 9 May", "\n9 May", " 62", " 12a", " to 9 May")
   expect compare("From 5\nApril{after}", "From 5 April{after}") == ""
   expect compare("Phase 1\nApril 5/6", "Cam 1: 5/6 Ebrill") == ""
+}
+
+test "Hyd and mis aren't read with a word that's set apart from them" {
+  expect compare("For 5 months - May", "Am 5 mis - Mai") == ""
+  expect compare("5/6 Oct\n\n5 buses", "5/6 Hyd\n\n5 bws") == ""
 }

@@ -10,8 +10,11 @@ pub data Word {
   // It's in lower case, and Welsh's three forms of the article (y, yr and 'r) are all "y".
   key: Text,
   has_capital: Bool,
-  // Whether it could be in one name or date with the word before, as it can't after a comma.
+  // Whether only spaces, hyphens and apostrophes are between it and the word before.
   is_joined: Bool,
+  // How many line breaks are between them.
+  line_breaks: Size,
+  follows_spaced_hyphen: Bool,
 }
 
 // Text that's pasted from a word processor can have soft hyphens and loose accents inside a word.
@@ -73,6 +76,8 @@ pub fn split(text: Str) -> List<Word> {
       key: key_of(written, gap),
       has_capital: letters.starts_with_capital(written),
       is_joined: gap.chars.all(char => char.is_space() or char is '-' | '\'' | '’'),
+      line_breaks: count_line_breaks(gap),
+      follows_spaced_hyphen: has_spaced_hyphen(gap),
     })
 
     rest = from_word[size..]
@@ -86,6 +91,23 @@ fn split_gap(text: Str) -> (Str, Str) {
 
   unicode.split_prefix_where(text, char => not is_letter_or_figure(char))
 }
+
+pub fn is_line_break(char: Char) -> Bool {
+  char is '\n'..='\r' | '\u{85}' | '\u{2028}' | '\u{2029}'
+}
+
+fn count_line_breaks(gap: Str) -> Size {
+  gap.chars.filter(char => is_line_break(char)).size - gap.count("\r\n")
+}
+
+// A hyphen that starts a line is spaced, but one that just ends a line is where the text wraps.
+fn has_spaced_hyphen(gap: Str) -> Bool {
+  (before, some(after)) = gap.cut('-') else return false
+  (rest_of_line, next_lines) = unicode.split_prefix_where(after, char => not is_line_break(char))
+  has_space(before) or has_space(rest_of_line) or next_lines.has('-')
+}
+
+fn has_space(text: Str) -> Bool { text.chars.any(char => char.is_space()) }
 
 fn key_of(written: Str, gap: Str) -> Text {
   claim has_digit(result) == has_digit(written)
@@ -131,6 +153,11 @@ fn last_of_three_figures(text: Str) -> Size? {
 }
 
 pub fn Word.is_article(self) -> Bool { @key is "y" | "the" }
+
+pub fn Word.follows_blank_line(self) -> Bool { @line_breaks > 1 }
+
+// Whether what's before the word does the job of a dash, as in "Phase 3 - May 5".
+pub fn Word.is_set_apart(self) -> Bool { @follows_spaced_hyphen or @follows_blank_line() }
 
 pub fn Word.starts_with_figure(self) -> Bool {
   @key.chars.first() is some(char) and is_figure(char)
