@@ -147,3 +147,20 @@ test "a date may have hyphens, or wrap over one line break, but not over a blank
   expect not is_accepted("Ar 5\nEbrill a 6\nMai", "On 6\nApril and 5\nMay")
   expect not is_accepted("Ar 5 Ebrill", "On 5\n\nApril")
 }
+
+test "a town isn't taken for a street, across a spaced hyphen or a blank line" {
+  expect not is_accepted("Ffordd Caergybi ar gau", "Holyhead - Road closed")
+  expect is_accepted("Caergybi - Ffordd ar gau", "Holyhead - Road closed")
+  expect is_accepted(
+    "Ewch drwy Gaergybi\n\nBydd arwyddion ffyrdd",
+    "Go through Holyhead\n\nRoad signs will be up",
+  )
+}
+
+test "a name may wrap, lose its hyphens, or be listed with a spaced one" {
+  expect is_accepted("Ar Ffordd Caergybi.", "On Holyhead\nRoad.")
+  expect is_accepted("Ym Metws y Coed.", "In Betws-y-coed.")
+  supplied = tables_with(:places, "Quarry Road - North,Ffordd y Chwarel - Gogledd\n")
+  expect is_accepted("Ar Ffordd y Chwarel - Gogledd.", "On Quarry Road - North.", supplied)
+  expect not is_accepted("Ar gau.", "On Quarry Road - North.", supplied)
+}
