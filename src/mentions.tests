@@ -676,3 +676,44 @@ test "Hyd and mis aren't read with a word that's set apart from them" {
   expect compare("For 5 months - May", "Am 5 mis - Mai") == ""
   expect compare("5/6 Oct\n\n5 buses", "5/6 Hyd\n\n5 bws") == ""
 }
+
+// The first two have the same words, and the last two have other marks between theirs.
+const marked_places = """
+  Quarry Road - North,Clos y Chwarel - Gogledd
+  Quarry Road North,Clos y Chwarel Gogledd
+  St. Asaph,Llanelwy
+  Mill Lane (East),Lôn y Felin (Dwyrain)
+
+  """
+
+// Whether the whole text is read as this one place.
+fn is_read_as_place(text: Str, place: Pair, known: Lexicon) -> Bool {
+  reader = Reader.new(text, :welsh, known)
+  known.match_at(reader.words, 0, :welsh) is some(name)
+    and name.end == reader.words.size
+    and name.meanings.has(:place(place))
+}
+
+test "a name is read across a wrap or a hyphen that it's listed with, and no other divider" {
+  supplied = tables_with(:places, marked_places)
+  var misjudged = List<Text>()
+  for place in supplied.places.all {
+    for name in forms_of(place, supplied.grammar) {
+      parts = words.split(name)
+      for at in 1..parts.size {
+        (start, end) = (parts[at - 1].end, parts[at].start)
+        marks = name[start..end].replace("-", "").replace(" ", "")
+        for gap in dividers + wraps {
+          is_own_hyphen =
+            name[start..end].has('-') and words.tidy(gap).has('-') and gap.count("\n") < 2
+          text = name[..start] + marks + gap + name[end..]
+          if is_read_as_place(text, place, supplied.lexicon) != (wraps.has(gap) or is_own_hyphen) {
+            misjudged.push(text)
+          }
+        }
+      }
+    }
+  }
+
+  expect misjudged == []
+}
