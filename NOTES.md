@@ -47,6 +47,7 @@
 - One letter after a figure is part of it, as in 12a. So are all the letters of a code such as T12AB, or of a postcode that starts with two letters.
 - A day, its month and its year are compared as one date. Beside a figure, a month may be cut short to three letters or more. But "Hyd 5" means "until 5", so October there is "Hyd. 5" or "5 Hyd".
 - A hyphen with a space before or after it, or a blank line, separates a figure from a month as a dash does. None of the three separates a year from the day and month before it, or a figure from am or pm.
+- A name isn't read across a blank line, or across such a hyphen unless it's listed with a hyphen there. It may be written without its hyphens.
 - A hyphen that starts a line counts as having a space before it. One that ends a line, straight after a word, is just a wrap.
 - A month with a day after it on the same line takes no day from the line before. That includes "May the 5th" and "May 5/6".
 - A listed name stands for another's mutation only if the word before makes that change. So "i Borth" may be Porth, and "yn Borth" may not.

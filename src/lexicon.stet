@@ -21,14 +21,17 @@ pub spec fn is_name(meaning: Meaning) -> Bool { meaning is :month(_) | :weekday(
 // A Welsh name, and a form that the tables give it.
 data Change { name: Text, form: Text }
 
+// A meaning, and the position of each word that has a hyphen before it as the name is listed.
+data Listing { meaning: Meaning, hyphens: List<Size> }
+
 // One spelling can have several meanings. Borth is a place, and it's also Porth after i.
 type Spelling {
-  plain: List<Meaning> = [],
-  mutated: List<(Meaning, Change)> = [],
+  plain: List<Listing> = [],
+  mutated: List<(Listing, Change)> = [],
   needs_capital: Bool = true,
 }
-  claim every meaning in @plain { is_name(meaning) }
-  claim every each in @mutated { is_name(each.0) }
+  claim every listed in @plain { is_name(listed.meaning) }
+  claim every each in @mutated { is_name(each.0.meaning) }
 
 pub type Lexicon {
   // The first words of a longer name are here too, with no meanings, so a search knows to go on.
@@ -99,14 +102,16 @@ fn Lexicon.add_spelling(edit self, name: Str, meaning: Meaning, change: Change?)
 fn Lexicon.add_words(edit self, parts: [Word], meaning: Meaning, change: Change?) {
   proved require is_name(meaning)
 
-  var key = ""
+  var key = "", hyphens = List<Size>()
   for index, word in parts {
     extend_key(edit key, word)
+    if word.hyphen is not :absent { hyphens.push(index) }
     edit spelling = @spellings.get_or_insert(key, Spelling {})
     if index + 1 < parts.size { continue }
+    listed = Listing { meaning, hyphens }
     match change {
-      some(made) => spelling.mutated.push((meaning, made))
-      none => spelling.plain.push(meaning)
+      some(made) => spelling.mutated.push((listed, made))
+      none => spelling.plain.push(listed)
     }
 
     if not has_capital(parts) { spelling.needs_capital = false }
@@ -141,11 +146,7 @@ pub fn Lexicon.match_at(self, text: [Word], start: Size, language: Language) -> 
     extend_key(edit key, text[index])
     spelling = @spellings.get(key) else break
     if spelling.needs_capital and not has_capital(text[start..index + 1]) { continue }
-    var meanings = spelling.meanings(before, @rules)
-    if text[start + 1..index + 1].any(word => word.is_set_apart()) {
-      meanings.retain(meaning => meaning is :place(_))
-    }
-
+    meanings = spelling.meanings(text[start..index + 1], before, @rules)
     if not meanings.is_empty() { longest = Match { end: index + 1, meanings } }
   }
 
@@ -161,17 +162,32 @@ pub fn Lexicon.month_named(self, word: Word) -> Int? {
 }
 
 // A spelling that's a name itself is another's mutation only if the word before makes that change.
-fn Spelling.meanings(self, before: Str?, rules: Grammar) -> List<Meaning> {
+fn Spelling.meanings(self, written: [Word], before: Str?, rules: Grammar) -> List<Meaning> {
   claim every meaning in result { is_name(meaning) }
 
-  var meanings = @plain
-  for (meaning, change) in @mutated {
-    if @plain.is_empty() or (before is some(word) and change.follows(word, rules)) {
+  var meanings = @plain.filter_map(listed => listed.meaning_of(written))
+  is_name_itself = not meanings.is_empty()
+  for (listed, change) in @mutated {
+    meaning = listed.meaning_of(written) else continue
+    if not is_name_itself or (before is some(word) and change.follows(word, rules)) {
       meanings.push(meaning)
     }
   }
 
   meanings
+}
+
+// A name isn't read across a blank line, or across a spaced hyphen unless it's listed with one
+// there.
+fn Listing.meaning_of(self, written: [Word]) -> Meaning? {
+  for at in 1..written.size {
+    word = written[at]
+    if word.follows_blank_line() or (word.hyphen is :spaced and not @hyphens.has(at)) {
+      return none
+    }
+  }
+
+  @meaning
 }
 
 // The word may be a trigger's joined form, as ym is of yn.

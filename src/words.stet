@@ -3,6 +3,9 @@ import time { Date }
 import unicode
 import ./letters
 
+// A hyphen with a space before or after it does the job of a dash, as in "Phase 3 - May 5".
+pub type Hyphen = absent | unspaced | spaced
+
 pub data Word {
   // Its bytes in the text.
   start: Size,
@@ -12,9 +15,9 @@ pub data Word {
   has_capital: Bool,
   // Whether only spaces, hyphens and apostrophes are between it and the word before.
   is_joined: Bool,
-  // How many line breaks are between them.
+  // The line breaks and any hyphen between them.
   line_breaks: Size,
-  follows_spaced_hyphen: Bool,
+  hyphen: Hyphen,
 }
 
 // Text that's pasted from a word processor can have soft hyphens and loose accents inside a word.
@@ -77,7 +80,7 @@ pub fn split(text: Str) -> List<Word> {
       has_capital: letters.starts_with_capital(written),
       is_joined: gap.chars.all(char => char.is_space() or char is '-' | '\'' | '’'),
       line_breaks: count_line_breaks(gap),
-      follows_spaced_hyphen: has_spaced_hyphen(gap),
+      hyphen: hyphen_in(gap),
     })
 
     rest = from_word[size..]
@@ -101,10 +104,14 @@ fn count_line_breaks(gap: Str) -> Size {
 }
 
 // A hyphen that starts a line is spaced, but one that just ends a line is where the text wraps.
-fn has_spaced_hyphen(gap: Str) -> Bool {
-  (before, some(after)) = gap.cut('-') else return false
+fn hyphen_in(gap: Str) -> Hyphen {
+  (before, some(after)) = gap.cut('-') else return :absent
   (rest_of_line, next_lines) = unicode.split_prefix_where(after, char => not is_line_break(char))
-  has_space(before) or has_space(rest_of_line) or next_lines.has('-')
+  if has_space(before) or has_space(rest_of_line) or next_lines.has('-') {
+    :spaced
+  } else {
+    :unspaced
+  }
 }
 
 fn has_space(text: Str) -> Bool { text.chars.any(char => char.is_space()) }
@@ -156,8 +163,7 @@ pub fn Word.is_article(self) -> Bool { @key is "y" | "the" }
 
 pub fn Word.follows_blank_line(self) -> Bool { @line_breaks > 1 }
 
-// Whether what's before the word does the job of a dash, as in "Phase 3 - May 5".
-pub fn Word.is_set_apart(self) -> Bool { @follows_spaced_hyphen or @follows_blank_line() }
+pub fn Word.is_set_apart(self) -> Bool { @hyphen is :spaced or @follows_blank_line() }
 
 pub fn Word.starts_with_figure(self) -> Bool {
   @key.chars.first() is some(char) and is_figure(char)
