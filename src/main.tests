@@ -892,3 +892,69 @@ test "whatever befalls a saved draft, and however the form ends, it's saved or p
     }
   })
 }
+
+// A town that was sent under both its names.
+
+fn twice_named_town() -> Draft {
+  Draft { ..samples.plain_draft(), town: "Penygroes", diversions: "Pen-y-groes" }
+}
+
+fn town_row(sent: Str, answer: Str) -> Text { "T1,place,{sent},{sent},Penygroes,{answer}" }
+
+fn town_rows(answer: Str) -> List<Text> {
+  ["Penygroes", "Pen-y-groes"].map(sent => town_row(sent, answer))
+}
+
+fn expect_corrected_town(form: HostProcess) {
+  press(form, publish_keys, "in issue-1")
+  expect notices(1)[0].contains("ym Mhen-y-groes")
+    and short_notices(1)[0].contains("ym Mhen-y-groes")
+  close_form(form)
+
+  again = open_form()
+  press(again, publish_keys, "Nothing has changed since issue-1")
+  press(again, open_reply, "nothing to take")
+  expect screen(again).contains("nothing new") and not screen(again).contains("refused")
+}
+
+test "either of a place's rows corrects its capitals or fixed" with scenarios {
+  in_office(() => {
+    form = open_closure(twice_named_town())
+    write_reply(town_rows(each("Pen-y-groes,yes", "pen-y-groes,")))
+    take_reply(form, "2 of 2 rows", 2)
+    write_reply([each(town_rows("Pen-y-groes,"))])
+    take_reply(form, "1 of 1 row?", 1)
+    expect_corrected_town(form)
+  })
+}
+
+test "a correction reaches the notices, though the place's other row is refused" with scenarios {
+  in_office(() => {
+    form = open_closure(twice_named_town())
+    write_reply(town_rows("Pen-y-groes,yes"))
+    take_reply(form, "2 of 2 rows", 2)
+    press(form, "{facts_page}{"\t".repeat(7)}\x05{"\x7f".repeat(11)}Penygroes", "Ready to publish")
+    expect saved_draft().diversions == "Penygroes"
+    write_reply(town_rows("Pen-y-groes,"))
+    take_reply(form, "refused: the facts don't give that name", 1)
+    expect_corrected_town(form)
+  })
+}
+
+test "a saved draft that has a slip beside its correction is mended by that row" with scenarios {
+  in_office(() => {
+    corrected = each("Penygroes", "Pen-y-groes")
+    var saved = twice_named_town()
+    for sent in ["Penygroes", "Pen-y-groes"] {
+      name = Pair { english: "Penygroes", welsh: "Pen-y-groes" }
+      saved.own_places[sent.lower_ascii()] = OwnPlace { name, is_fixed: sent != corrected }
+    }
+
+    form = open_closure(saved)
+    write_reply([town_row(corrected, "Pen-y-groes,")])
+    press(form, open_reply, "1 of 1 row?")
+    expect screen(form).cut_text("After:").0.contains("fixed")
+    press(form, "y", "Took 1 answer")
+    expect_corrected_town(form)
+  })
+}
