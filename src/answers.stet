@@ -56,6 +56,20 @@ pub type Preview {
   claim every verdict in @verdicts { is_kept(verdict, @after) }
   claim changes_only(@verdicts, @before, @after)
 
+  // No earlier answer is left to override a place that's taken.
+  claim every verdict in @verdicts {
+    if verdict is :new_place(_, place) { is_only_answer(place, @after) }
+  }
+
+// Whether every answer with this place's two names has its capitals and its `fixed`.
+spec fn is_only_answer(place: OwnPlace, given: Draft) -> Bool {
+  every key: Text {
+    if given.own_places.get(key) is some(other) and identity(other) == identity(place) {
+      other == place
+    }
+  }
+}
+
 spec fn may_replace(row: Row, given: Draft, topic: Topic, text: Pair) -> Bool {
   present = given.passage(topic).text
   unicode.trim(row.reference) == unicode.trim(given.reference)

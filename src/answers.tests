@@ -238,3 +238,32 @@ test "however edits and replies cross, just the passages I've left alone change"
     }
   }
 }
+
+// Ways to answer for one town, and what each makes of it after yn.
+table Version | cells: Str                  | phrase: Str {
+  right       | "Penygroes,Pen-y-groes,"    | "ym Mhen-y-groes"
+  fixed       | "Penygroes,Pen-y-groes,yes" | "yn Pen-y-groes"
+  small       | "penygroes,pen-y-groes,"    | "ym mhen-y-groes"
+  capitals    | "Penygroes,Pen-Y-Groes,yes" | "yn Pen-Y-Groes"
+}
+
+table Sent | typed: Str {
+  english  | "Penygroes"
+  welsh    | "Pen-y-groes"
+}
+
+test "a place is written as its latest answer says, whichever name each was sent under" (
+  replies: List<(Sent, Version)>,
+) {
+  shared_tables = sample_tables()
+  var given = Draft { ..reply([place_row]).after, town: "Penygroes", diversions: "Pen-y-groes" }
+  for (name, version) in replies {
+    rows = worksheet.read("{headings}\nT1,place,{name.typed},{name.typed},{version.cells}")
+    given = preview(rows, given, shared_tables).after
+    supplied = shared_tables.with_places(given.own_places.values())
+    expect supplied.places.look_up(given.town) is :found(town)
+      and supplied.grammar.phrase("yn ", town.welsh) == version.phrase
+    expect preview(rows, given, shared_tables).verdicts == [:nothing_new]
+    expect given.own_places.get("farrar road") == farrar_road()
+  }
+}
