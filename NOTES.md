@@ -24,6 +24,7 @@
 18. The full notices have every street, and read the same whatever happens to the short ones.
 19. A form never changes another closure's files.
 20. When I quit, what the form last showed is saved or printed.
+21. A place's earlier answer never overrides its correction.
 
 ## Other rules
 **Facts**
@@ -76,6 +77,7 @@
 **The translator's sheet and reply**
 - A place that's typed in several spellings, such as "Farrar Road" and "farrar road", has one row. A template whose own wording disagrees has none.
 - If the facts give a new street by both of its names, it has two rows. Both are taken if their answers are the same, and both are refused if they differ in `fixed` or in capitals.
+- A place's row that's taken replaces the capitals and `fixed` of every earlier answer with the same two names, whichever name that was sent under. It has nothing new only if none of them differs from it. Before shows each answer that it replaces.
 - A passage has to read exactly as it was sent, spaces included. One that was changed and then put back does.
 - Spaces around a heading, a reference, an item or `fixed` don't count. Only `fixed` may be in any capitals.
 - The whole reply is refused if it has one of the seven headings twice, or a row with more or fewer cells than there are headings.

@@ -52,21 +52,19 @@ pub type Preview {
       or any row in @rows { may_replace(row, @before, topic, @after.passage(topic).text) }
   }
 
-  // Every good row is kept just as it's shown, and nothing else changes.
+  // Every good row is kept just as it's shown, and nothing changes but what it corrects.
   claim every verdict in @verdicts { is_kept(verdict, @after) }
   claim changes_only(@verdicts, @before, @after)
 
   // No earlier answer is left to override a place that's taken.
   claim every verdict in @verdicts {
-    if verdict is :new_place(_, place) { is_only_answer(place, @after) }
+    if verdict is :new_place(_, place) { is_only_answer(place, @after.own_places) }
   }
 
 // Whether every answer with this place's two names has its capitals and its `fixed`.
-spec fn is_only_answer(place: OwnPlace, given: Draft) -> Bool {
+spec fn is_only_answer(place: OwnPlace, answers: Map<Text, OwnPlace>) -> Bool {
   every key: Text {
-    if given.own_places.get(key) is some(other) and identity(other) == identity(place) {
-      other == place
-    }
+    if answers.get(key) is some(other) and identity(other) == identity(place) { other == place }
   }
 }
 
@@ -104,8 +102,17 @@ spec fn changes_only(verdicts: [Verdict], before: Draft, after: Draft) -> Bool {
   })
     and every key: Text {
       after.own_places.get(key) == before.own_places.get(key)
-        or any verdict in verdicts { verdict is :new_place(sent_key, _) and sent_key == key }
+        or (any verdict in verdicts { verdict is :new_place(sent_key, _) and sent_key == key })
+        or is_corrected(before.own_places.get(key), after.own_places.get(key), verdicts)
     }
+}
+
+// Whether an answer has been replaced by a good row that has the same two names.
+spec fn is_corrected(before: OwnPlace?, after: OwnPlace?, verdicts: [Verdict]) -> Bool {
+  before is some(earlier)
+    and after is some(later)
+    and identity(earlier) == identity(later)
+    and any verdict in verdicts { verdict is :new_place(_, place) and place == later }
 }
 
 // What a row answers.
@@ -116,7 +123,9 @@ type Survey {
   row_counts: Map<Subject, Int> = Map(),
   // The different answers for each place. The facts can give a place by both of its names, and then
   // it has a row for each.
-  versions: Map<Text, Set<OwnPlace>> = Map(),
+  versions: Map<Text, List<OwnPlace>> = Map(),
+  // The answers that the draft has for each place.
+  earlier: Map<Text, List<OwnPlace>>,
   keys_in_facts: Set<Text>,
 }
 
@@ -148,6 +157,19 @@ spec fn have_different_targets(verdicts: [Verdict]) -> Bool {
   }
 }
 
+// Whether any two good rows with the same two names are alike.
+spec fn agree_on_places(verdicts: [Verdict]) -> Bool {
+  every one in verdicts {
+    every other in verdicts {
+      if one is :new_place(_, ours)
+          and other is :new_place(_, theirs)
+          and identity(ours) == identity(theirs) {
+        ours == theirs
+      }
+    }
+  }
+}
+
 pub fn preview(rows: [Row], given: Draft, shared_tables: Tables) -> Preview {
   claim result.rows == rows and result.before == given and result.verdicts.size == rows.size
   claim every at, verdict in result.verdicts {
@@ -171,6 +193,13 @@ pub fn Preview.good_count(self) -> Size {
   @verdicts.count(verdict => verdict is not :refused(_) | :nothing_new)
 }
 
+// The different answers that a good row's place would replace.
+pub fn Preview.replaced_by(self, place: OwnPlace) -> List<OwnPlace> {
+  Set.of(@before.own_places.filter_map((key, earlier) => {
+    if @after.own_places.get(key) == place { earlier } else { none }
+  })).keys()
+}
+
 fn Survey.new(rows: [Row], given: Draft) -> Survey {
   claim every subject: Subject {
     (result.row_counts.get(subject) else 0) == rows.count(row => is_about(row, given, subject))
@@ -179,6 +208,7 @@ fn Survey.new(rows: [Row], given: Draft) -> Survey {
   claim are_in_facts(result.keys_in_facts, given)
 
   var survey = Survey {
+    earlier: given.own_places.values().group_by(place => identity(place)),
     keys_in_facts: Set.of(facts.place_names(given).map(name => name_key(name))),
   }
 
@@ -193,7 +223,7 @@ fn Survey.new(rows: [Row], given: Draft) -> Survey {
     survey.row_counts.increment(subject)
     if subject is :place(_) {
       place = read_place(row) catch _ { continue }  // `judge` gives the reason.
-      survey.versions.get_or_insert(identity(place), Set()).add(place)
+      survey.versions.get_or_insert(identity(place), []).push_unique(place)
     }
   }
 
@@ -209,6 +239,7 @@ fn judge(row: Row, survey: Survey, given: Draft, listed: Places) -> Verdict {
     may_add(row, given, listed, key, place)
   }
 
+  claim if result is :new_place(_, place) { survey.versions.get(identity(place)) == some([place]) }
   claim if target(result) is some(subject) {
     is_about(row, given, subject) and survey.row_counts.get(subject) == some(1)
   }
@@ -251,8 +282,9 @@ fn reads_as(text: Pair, other: Pair) -> Bool {
 
 fn judge_place(row: Row, sent_key: Str, survey: Survey, given: Draft, listed: Places) -> Verdict {
   place = read_place(row) catch why { return :refused(why) }
-  if survey.versions.get(identity(place))?.size != 1 { return :refused(:repeated) }
-  if given.own_places.get(sent_key) == place { return :nothing_new }
+  if survey.versions.get(identity(place)) != some([place]) { return :refused(:repeated) }
+  corrects_another = (survey.earlier.get(identity(place)) else []).any(other => other != place)
+  if given.own_places.get(sent_key) == place and not corrects_another { return :nothing_new }
   if not survey.keys_in_facts.has(sent_key) { return :refused(:not_in_facts) }
   if listed.look_up(row.sent.english) is not :unlisted { return :refused(:listed_already) }
   :new_place(sent_key: sent_key, place: place)
@@ -278,7 +310,7 @@ fn read_place(row: Row) -> OwnPlace {
 }
 
 fn with_answers(given: Draft, verdicts: [Verdict]) -> Draft {
-  proved require have_different_targets(verdicts)
+  proved require have_different_targets(verdicts), agree_on_places(verdicts)
   claim every topic: Topic {
     result.passage(topic).reviewed == given.passage(topic).reviewed
   }
@@ -286,8 +318,11 @@ fn with_answers(given: Draft, verdicts: [Verdict]) -> Draft {
   claim every fact: Fact { result.fact(fact) == given.fact(fact) }
   claim every verdict in verdicts { is_kept(verdict, result) }
   claim changes_only(verdicts, given, result)
+  claim every verdict in verdicts {
+    if verdict is :new_place(_, place) { is_only_answer(place, result.own_places) }
+  }
 
-  var after = given
+  var after = Draft { ..given, own_places: corrected(given.own_places, verdicts) }
   for at, verdict in verdicts {
     invariant every topic: Topic {
       after.passage(topic).reviewed == given.passage(topic).reviewed
@@ -295,7 +330,10 @@ fn with_answers(given: Draft, verdicts: [Verdict]) -> Draft {
 
     invariant every fact: Fact { after.fact(fact) == given.fact(fact) }
     invariant every earlier in verdicts[..at] { is_kept(earlier, after) }
-    invariant changes_only(verdicts[..at], given, after)
+    invariant changes_only(verdicts, given, after)
+    invariant every each in verdicts {
+      if each is :new_place(_, place) { is_only_answer(place, after.own_places) }
+    }
 
     match verdict {
       :refused(_) | :nothing_new => {}
@@ -308,6 +346,47 @@ fn with_answers(given: Draft, verdicts: [Verdict]) -> Draft {
   }
 
   after
+}
+
+// A good row replaces each answer with the same two names, whichever name that was sent under.
+fn corrected(earlier: Map<Text, OwnPlace>, verdicts: [Verdict]) -> Map<Text, OwnPlace> {
+  proved require agree_on_places(verdicts)
+  claim every key: Text {
+    result.get(key) == earlier.get(key) or is_corrected(earlier.get(key), result.get(key), verdicts)
+  }
+
+  claim every verdict in verdicts {
+    if verdict is :new_place(_, place) { is_only_answer(place, result) }
+  }
+
+  var taken = Map<Text, OwnPlace>(), all = earlier
+  for at, verdict in verdicts {
+    invariant every key, place in taken {
+      identity(place) == key
+        and any each in verdicts { each is :new_place(_, same) and same == place }
+    }
+
+    invariant every each in verdicts[..at] {
+      if each is :new_place(_, place) { taken.get(identity(place)) == some(place) }
+    }
+
+    if verdict is :new_place(_, place) { taken[identity(place)] = place }
+  }
+
+  for key, place in earlier {
+    invariant every other: Text {
+      all.get(other)
+        == if earlier.get(other) is some(was) and not _rest.has(other) {
+          some(taken.get(identity(was)) else was)
+        } else {
+          earlier.get(other)
+        }
+    }
+
+    if taken.get(identity(place)) is some(later) { all[key] = later }
+  }
+
+  all
 }
 
 pub fn Refusal.describe(self) -> Text {

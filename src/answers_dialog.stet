@@ -40,14 +40,10 @@ fn show_row(preview: Preview, index: Size) {
       mismatches = preview.mismatches.get(topic) else panic("every passage was compared")
       if not mismatches.is_empty() { ui.text("● {mentions.describe(mismatches)}", style: alarm) }
     }
-    :new_place(sent_key, place) => {
-      if preview.before.own_places.get(sent_key) is some(earlier) {
-        ui.label("Before:", style: muted)
-        show_place(earlier, muted)
-      } else {
-        ui.label("Before: not listed", style: muted)
-      }
-
+    :new_place(_, place) => {
+      replaced = preview.replaced_by(place)
+      ui.label(if replaced.is_empty() { "Before: not listed" } else { "Before:" }, style: muted)
+      for earlier in replaced { show_place(earlier, muted) }
       ui.label("After:", style: good)
       show_place(place, Style {})
     }
