@@ -7,6 +7,7 @@ import server/scenarios {
 }
 
 import ./bilingual { Pair }
+import ./draft { Fact }
 import ./samples
 
 const next_page = "\x14"         // Ctrl-T
@@ -956,5 +957,42 @@ test "a saved draft that has a slip beside its correction is mended by that row"
     expect screen(form).cut_text("After:").0.contains("fixed")
     press(form, "y", "Took 1 answer")
     expect_corrected_town(form)
+  })
+}
+
+// Slips in the facts.
+
+// The draft has to open whole, show the reason on Facts and on To do, and publish nothing.
+fn expect_refused(saved: Draft, typed: Str, reason: Str) {
+  form = open_closure(saved)
+  press(form, "", reason)
+  expect screen(form).contains(typed)
+  press(form, publish_keys, "Before publishing")
+  expect screen(form).contains(reason) and sheet() == []
+  close_form(form)
+  expect notices(1) == [] and saved_draft() == saved
+  expect read_file("closure/for-translator.txt") is some(list) and list.contains("Nothing needs")
+}
+
+test "a year outside 1900 to 2099 blocks publication" with scenarios {
+  in_office(() => {
+    (fact, typed) = each<(Fact, Text)>(
+      (:start_date, "5/4/0227"),
+      (:start_date, "0027-04-05"),
+      (:start_date, "31/12/1899"),
+      (:end_date, "1/1/2100"),
+      (:end_date, "9/4/0227"),
+    )
+
+    var saved = samples.plain_draft()
+    saved.fact(fact) = typed
+    expect_refused(saved, typed, "has a year outside 1900 to 2099")
+  })
+}
+
+test "a closure may run from 1900 to 2099" with scenarios {
+  in_office(() => {
+    press(open_form(), "T1\rLove Lane\rBangor\r1/1/1900\r31/12/2099{publish_keys}", "in issue-1")
+    expect notices(1)[1].contains("from Monday 1 January 1900 to Thursday 31 December 2099")
   })
 }
