@@ -74,6 +74,13 @@ pub fn read(given: Draft, fact: Fact, listed: Places) -> Entry {
     not is_blank(given.fact(fact)) and are_as_typed(values, given, fact, listed)
   }
 
+  // No date is used unless its year is from 1900 to 2099.
+  claim if result is :filled(values) {
+    every value in values {
+      if value is :date(day) { 1900 <= day.year <= 2099 }
+    }
+  }
+
   // A closure never ends before it starts.
   claim if fact is :end_date and result is :filled([:date(last)]) {
     if calendar.parse_date(unicode.trim(given.start_date)) is some(first) { first <= last }

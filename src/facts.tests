@@ -32,3 +32,14 @@ test "the hours need both ends, and may run overnight" {
   expect entry(Draft { start_time: "22:00" }, :end_time) == :refused([:needs_both_times])
   expect entry(Draft { start_time: "22:00", end_time: "6:00" }, :end_time) is :filled(_)
 }
+
+test "a date is taken exactly when its year is from 1900 to 2099" {
+  (fact, listed) = (each(Fact.start_date, Fact.end_date), sample_tables().places)
+  for year in 0..=9999 {
+    for typed in ["1/1/{year.zero_pad(4)}", "{year.zero_pad(4)}-12-31"] {
+      var given = Draft {}
+      given.fact(fact) = typed
+      expect (read(given, fact, listed) is :filled(_)) == (1900 <= year <= 2099)
+    }
+  }
+}
