@@ -28,7 +28,7 @@
 
 ## Other rules
 **Facts**
-- A date has its day first and a four-digit year, or is written as 2027-04-05. It may be in the past, but the last day can't be before the first.
+- A date has its day first and a four-digit year, or is written as 2027-04-05. Its year has to be from 1900 to 2099. It may be in the past, but the last day can't be before the first.
 - The daily hours need both times or neither, and may run overnight.
 - A phone with words isn't put on the translator's list, since the officer can mend it. "9 am" counts as having one.
 - A place that isn't listed blocks publication, and goes on the translator's list.

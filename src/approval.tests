@@ -1,6 +1,5 @@
-import time { Date }
 import ./places
-import ./samples { reviewed, sample_draft, sample_tables, sheets, tables_with }
+import ./samples { Day, date_of, reviewed, sample_draft, sample_tables, sheets, tables_with }
 import ./translator
 
 fn complaints(given: Draft, supplied: Tables = sample_tables()) -> List<Text> {
@@ -210,12 +209,12 @@ test "a control character isn't published" {
 
 fn digits(text: Str) -> List<u8> { text.bytes.filter(byte => byte.is_digit()) }
 
-test "any listed places and any dates can be published" (
+test "any listed places and any dates from 1900 to 2099 can be published" (
   street: u8,
   others: List<u8>,
   town: u8,
-  start: Date,
-  end: Date,
+  start: Day,
+  end: Day,
 ) {
   supplied = sample_tables()
   all = supplied.places.all
@@ -224,8 +223,8 @@ test "any listed places and any dates can be published" (
     ..sample_draft(),
     streets: streets.map(place => places.full_name(place)).join(","),
     town: places.full_name(all[town % all.size]),
-    start_date: "{min(start, end)}",
-    end_date: "{max(start, end)}",
+    start_date: "{date_of(min(start, end))}",
+    end_date: "{date_of(max(start, end))}",
   }
 
   approved = approve(given, supplied) else panic("{complaints(given)}")

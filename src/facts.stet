@@ -7,6 +7,9 @@ import ./draft { Draft, Fact }
 import ./mentions
 import ./places { Places }
 
+const first_year = 1900
+const last_year = 2099
+
 pub type Value =
   | verbatim(Pair)  // It goes into the notices as it was typed.
   | date(Date)
@@ -16,6 +19,7 @@ pub type Value =
 pub type Fault =
   | required
   | not_a_date
+  | unlikely_year
   | not_a_time
   | ends_before_start
   | needs_both_times
@@ -119,6 +123,7 @@ fn blank_entry(given: Draft, fact: Fact) -> Entry {
 
 fn read_date(typed: Str, not_before: Date?) -> Entry {
   date = calendar.parse_date(typed) else return :refused([:not_a_date])
+  if not first_year <= date.year <= last_year { return :refused([:unlikely_year]) }
   if not_before is some(start) and date < start { return :refused([:ends_before_start]) }
   :filled([:date(date)])
 }
@@ -174,6 +179,7 @@ pub fn Fault.describe(self) -> Text {
   match self {
     :required => "needs to be filled in"
     :not_a_date => "isn't a date such as 5/4/2027"
+    :unlikely_year => "has a year outside {first_year} to {last_year}"
     :not_a_time => "isn't a time such as 18:30"
     :ends_before_start => "is before the first day"
     :needs_both_times => "needs to be filled in, as the other time is"

@@ -3,7 +3,7 @@ import time { Date }
 import ./approval
 import ./bilingual { Pair }
 import ./draft { Draft }
-import ./samples { reviewed, sample_tables }
+import ./samples { Day, date_of, reviewed, sample_tables }
 import ./short_notice
 
 // Each place in English, in Welsh, and after the Welsh words ar, yn and a.
@@ -26,7 +26,7 @@ data Closure {
   number: u16,
   streets: Route,
   town: Place,
-  days: (Date, Date),
+  days: (Day, Day),
   hours: ((Hour, Minute), (Hour, Minute))?,
   diversions: Routes,
   phone: u32?,
@@ -35,9 +35,9 @@ data Closure {
   has_other: Bool,
 }
 
-fn Closure.first_day(self) -> Date { min(@days.0, @days.1) }
+fn Closure.first_day(self) -> Date { date_of(min(@days.0, @days.1)) }
 
-fn Closure.last_day(self) -> Date { max(@days.0, @days.1) }
+fn Closure.last_day(self) -> Date { date_of(max(@days.0, @days.1)) }
 
 fn clock(at: (Hour, Minute)) -> Text { "{at.0.zero_pad(2)}:{at.1.zero_pad(2)}" }
 

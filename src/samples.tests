@@ -1,4 +1,5 @@
 // The tables that come with the program, and a closure, for other tests to use.
+import time { Date }
 import ./draft { Draft }
 import ./passage { Passage }
 import ./tables { Sheet, Tables }
@@ -28,6 +29,13 @@ pub fn reviewed(welsh: Str, english: Str) -> Passage {
   written.write(:english, english)
   expect written.review()
   written
+}
+
+// Any day that a closure may have, counted from 1/1/1900 to 31/12/2099.
+pub type Day = Int where 0 <= it <= 73_048
+
+pub fn date_of(day: Day) -> Date {
+  Date.of(1900, 1, 1)?.plus_days(day) else panic("that's a date")
 }
 
 // A closure with just the facts that are required.
