@@ -996,3 +996,25 @@ test "a closure may run from 1900 to 2099" with scenarios {
     expect notices(1)[1].contains("from Monday 1 January 1900 to Thursday 31 December 2099")
   })
 }
+
+test "a street that's given twice blocks publication" with scenarios {
+  in_office(() => {
+    streets = each("Love Lane, Lôn Cariadon", "Love Lane, High Street, love lane")
+    saved = Draft { ..samples.plain_draft(), streets }
+    expect_refused(saved, streets, "gives 'Love Lane / Lôn Cariadon' more than once")
+  })
+}
+
+test "two streets may share a name, and a diversion may repeat one" with scenarios {
+  in_office(() => {
+    form = open_closure(Draft {
+      ..samples.plain_draft(),
+      streets: "Stryd yr Eglwys, Heol yr Eglwys",
+      diversions: "High Street, Garth Hill, High Street",
+    })
+
+    press(form, publish_keys, "in issue-1")
+    expect notices(1)[1].contains("on Church Street and Church Street in")
+    expect notices(1)[1].contains("via High Street, Garth Hill and High Street.")
+  })
+}
