@@ -73,10 +73,19 @@ spec fn are_named(found: [Pair], names: [Str], listed: Places) -> Bool {
     and every index, name in names { listed.look_up(name) == :found(found[index]) }
 }
 
+spec fn are_different(found: [Pair]) -> Bool {
+  every later in 0..found.size {
+    every earlier in 0..later { found[earlier] != found[later] }
+  }
+}
+
 pub fn read(given: Draft, fact: Fact, listed: Places) -> Entry {
   claim if result is :filled(values) {
     not is_blank(given.fact(fact)) and are_as_typed(values, given, fact, listed)
   }
+
+  // No street is closed twice.
+  claim if fact is :streets and result is :filled([:places(streets)]) { are_different(streets) }
 
   // No date is used unless its year is from 1900 to 2099.
   claim if result is :filled(values) {

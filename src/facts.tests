@@ -43,3 +43,35 @@ test "a date is taken exactly when its year is from 1900 to 2099" {
     }
   }
 }
+
+// Ways to type a street, and which street each is.
+table Typed | text: Str                        | street: Str {
+  love_lane | "Love Lane"                      | "Love Lane / Lôn Cariadon"
+  in_welsh  | "lôn  CARIADON"                  | "Love Lane / Lôn Cariadon"
+  church    | "Stryd yr Eglwys"                | "Church Street / Stryd yr Eglwys"
+  other     | "Heol yr Eglwys"                 | "Church Street / Heol yr Eglwys"
+  in_full   | "Church Street / Heol yr Eglwys" | "Church Street / Heol yr Eglwys"
+  glanrafon | "Glanrafon"                      | "Glanrafon / Glanrafon"
+}
+
+test "just the streets that are given again are named, each of them once" (
+  first: Typed,
+  others: List<Typed>,
+  has_new_street: Bool,
+) {
+  all = [first] + others
+  typed = all.map(each => each.text).join(", ") + if has_new_street { ", Pool Street" } else { "" }
+  given = Draft { streets: typed, diversions: typed }
+  repeated = Set.of(all.map(each => "{each.street}"))
+    .keys()
+    .filter(street => all.count(each => each.street == street) > 1)
+  new: List<Text> = if has_new_street { [Fault.unlisted("Pool Street").describe()] } else { [] }
+  expect reasons(given, :diversions) == new
+  expect reasons(given, :streets).sorted()
+    == (new + repeated.map(street => "gives '{street}' more than once")).sorted()
+}
+
+fn reasons(given: Draft, fact: Fact) -> List<Text> {
+  :refused(faults) = entry(given, fact) else return []
+  faults.map(fault => fault.describe())
+}
