@@ -32,6 +32,7 @@
 - The daily hours need both times or neither, and may run overnight.
 - A phone with words isn't put on the translator's list, since the officer can mend it. "9 am" counts as having one.
 - A place that isn't listed blocks publication, and goes on the translator's list.
+- Streets can't give the same place twice, under either name, and that isn't put on the translator's list. Two places may share a name, and a diversion may repeat a street. A name that isn't listed is seen to be repeated only once it's been answered.
 - Where places share a name, the officer gives the other name or both, as in `Church Street / Heol yr Eglwys`.
 
 **Reviews**

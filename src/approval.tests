@@ -218,7 +218,7 @@ test "any listed places and any dates from 1900 to 2099 can be published" (
 ) {
   supplied = sample_tables()
   all = supplied.places.all
-  streets = ([street] + others).map(number => all[number % all.size])
+  streets = Set.of(([street] + others).map(number => all[number % all.size])).keys()
   given = Draft {
     ..sample_draft(),
     streets: streets.map(place => places.full_name(place)).join(","),

@@ -27,6 +27,7 @@ pub type Fault =
   | has_words
   | unlisted(Text)
   | ambiguous(List<Pair>)
+  | repeated(Pair)
 
 // Only the diversions have more than one value, which is one for each route.
 pub type Entry = unused | filled(List<Value>) | refused(List<Fault>)
@@ -107,7 +108,7 @@ pub fn read(given: Draft, fact: Fact, listed: Places) -> Entry {
   match fact {
     :phone if mentions.has_words(typed) => :refused([:has_words])
     :reference | :phone => :filled([:verbatim(Pair.same(typed))])
-    :streets => read_places([typed], listed)
+    :streets => read_streets(typed, listed)
     :town => if names_in(typed).size > 1 {
       :refused([:not_one_place])
     } else {
@@ -153,18 +154,46 @@ pub fn place_names(given: Draft) -> List<Str> {
     + given.diversions.lines().flat_map(line => names_in(line))
 }
 
+fn read_streets(line: Str, listed: Places) -> Entry {
+  claim result is not :unused
+  claim if result is :filled(values) {
+    values is [:places(streets)] and is_route(values[0], line, listed) and are_different(streets)
+  }
+
+  var faults = List<Fault>()
+  streets = read_route(line, listed, edit faults)
+  for place in repeated(streets) { faults.push(:repeated(place)) }
+  if faults.is_empty() { :filled([:places(streets)]) } else { :refused(faults) }
+}
+
+fn repeated(found: [Pair]) -> List<Pair> {
+  claim if result.is_empty() { are_different(found) }
+
+  var seen = Set<Pair>(), again = Set<Pair>()
+  for at, place in found {
+    invariant every earlier in found[..at] { seen.has(earlier) }
+    invariant if again.is_empty() { are_different(found[..at]) }
+
+    if seen.has(place) { again.add(place) } else { seen.add(place) }
+  }
+
+  again.keys()
+}
+
 fn read_places(lines: [Str], listed: Places) -> Entry {
   claim result is not :unused
   claim if result is :filled(values) { are_routes(values, lines, listed) }
 
   var values = List<Value>(), faults = List<Fault>()
-  for line in lines { values.push(read_route(line, listed, edit faults)) }
+  for line in lines { values.push(:places(read_route(line, listed, edit faults))) }
 
   if faults.is_empty() { :filled(values) } else { :refused(faults) }
 }
 
-fn read_route(line: Str, listed: Places, edit faults: List<Fault>) -> Value {
-  claim if faults.is_empty() { (old faults).is_empty() and is_route(result, line, listed) }
+fn read_route(line: Str, listed: Places, edit faults: List<Fault>) -> List<Pair> {
+  claim if faults.is_empty() {
+    (old faults).is_empty() and is_route(:places(result), line, listed)
+  }
 
   var found = List<Pair>()
   names = names_in(line)
@@ -181,7 +210,7 @@ fn read_route(line: Str, listed: Places, edit faults: List<Fault>) -> Value {
     }
   }
 
-  :places(found)
+  found
 }
 
 pub fn Fault.describe(self) -> Text {
@@ -197,5 +226,6 @@ pub fn Fault.describe(self) -> Text {
     :unlisted(name) => "'{name}' isn't in the list of places, so it needs a translator"
     :ambiguous(choices) =>
       "could be {choices.map(place => "'{places.full_name(place)}'").join(" or ")}"
+    :repeated(place) => "gives '{places.full_name(place)}' more than once"
   }
 }

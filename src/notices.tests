@@ -39,6 +39,11 @@ fn Closure.first_day(self) -> Date { date_of(min(@days.0, @days.1)) }
 
 fn Closure.last_day(self) -> Date { date_of(max(@days.0, @days.1)) }
 
+// A street can't be closed twice, though a diversion may repeat one.
+fn Closure.with_each_street_once(self) -> Closure {
+  Closure { ..self, streets: Set.of(@streets).keys() }
+}
+
 fn clock(at: (Hour, Minute)) -> Text { "{at.0.zero_pad(2)}:{at.1.zero_pad(2)}" }
 
 fn Closure.typed(self) -> Draft {
@@ -141,7 +146,12 @@ fn Closure.welsh(self) -> Text {
   text
 }
 
-test "any closure is approved, and each notice is just what the model writes" (closure: Closure) {
+test "any closure is approved, and each notice is just what the model writes" (drawn: Closure) {
+  closure = drawn.with_each_street_once()
+  if closure != drawn {
+    expect approval.approve(drawn.typed(), sample_tables()) is none
+  }
+
   approved = approval.approve(closure.typed(), sample_tables()) else panic("it was refused")
   expect approved.notice(:welsh) == closure.welsh()
   expect approved.notice(:english) == closure.english()
@@ -174,7 +184,8 @@ fn Closure.short(self, reference: Str) -> Pair? {
 }
 
 // The reference grows until no short notice fits, so each street is seen to go.
-test "the short notices are just what the model writes" (closure: Closure) {
+test "the short notices are just what the model writes" (drawn: Closure) {
+  closure = drawn.with_each_street_once()
   supplied = sample_tables()
   for size in 1..=90 {
     reference = "T".repeat(size)
