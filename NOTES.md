@@ -1,7 +1,8 @@
 # Notes
 
 ## Open questions about the spec
-- **If a short notice is too long in just one language, does the other lose the same streets?** It's taken to, since rules 1 and 5 cover short notices too. So one of them may leave off a street that it had room for, and if either can't fit there's neither.
+- **Is "Betws - y - coed" the listed Betws-y-coed?** It's taken to be, since that name is listed with a hyphen at each of those points, though with no spaces.
+- **Should a spaced hyphen or a blank line keep a year from the date before it?** They're taken not to, since a dash doesn't. So "5 May - 2000 homes" is read as 5 May 2000.
 
 ## Rules that must always hold
 1. The Welsh and English notices state the same dates, numbers and places, and so does each passage by itself.
@@ -48,7 +49,7 @@
 - Only digits are plain, so 1.5, 12a and 20mph stay out of the number beside them. After a month with no day, a year is four digits that start with 19 or 20.
 - One letter after a figure is part of it, as in 12a. So are all the letters of a code such as T12AB, or of a postcode that starts with two letters.
 - A day, its month and its year are compared as one date. Beside a figure, a month may be cut short to three letters or more. But "Hyd 5" means "until 5", so October there is "Hyd. 5" or "5 Hyd".
-- A hyphen with a space before or after it, or a blank line, separates a figure from a month as a dash does. None of the three separates a year from the day and month before it, or a figure from am or pm.
+- A hyphen with a space before or after it, or a blank line, separates a figure from a month as a dash does. Neither separates a figure from am or pm.
 - A name isn't read across a blank line, or across such a hyphen unless it's listed with a hyphen there. It may be written without its hyphens.
 - A hyphen that starts a line counts as having a space before it. One that ends a line, straight after a word, is just a wrap.
 - A month with a day after it on the same line takes no day from the line before. That includes "May the 5th" and "May 5/6".
@@ -71,6 +72,7 @@
 
 **Short notices**
 - Streets are left off from the end, no more than need be, and nothing else is ever cut.
+- Both lose the same streets, so one may leave off a street that it had room for. If either can't fit, there's neither.
 - A character is what a reader sees as one, so a letter and a loose accent after it count once.
 - A line break in the reference, which only an edit to draft.json can put there, is written as a space.
 - A fact that can't be used yet is shown by its title, as in the full notices.

@@ -16,9 +16,11 @@ The argument is a folder for one closure, which is made if it's new. The tables 
 
 Tab goes to the next box, Ctrl-T goes to the next page and Ctrl-Q quits. To try it, type `T1`, `Love Lane, High Street`, `Bangor`, `5/4/2027` and `9/4/2027`, with Enter after each, and press F3, p and y. The Welsh notice says "ar Lôn Cariadon a'r Stryd Fawr ym Mangor".
 
-The reference and the phone are copied into both notices as they're typed. The reference is a code, and may have any letters. The phone may have only those of a time, such as 9am, so words go in Other information.
+The reference and the phone are copied into both notices as they're typed. The reference is a code, and may have any letters. The phone may have only those of a time, such as 9am, so words go in Other information. A year has to be from 1900 to 2099, and Streets can't give the same place twice.
 
 The closure's folder has `draft.json`, which is saved as you type, and `for-translator.txt` and `for-translator.csv`, which are kept up to date with it. Each publication adds a folder such as `issue-1`, with `welsh.txt` and `english.txt`, and the short notices in `short-welsh.txt` and `short-english.txt`.
+
+If the folder is renamed while the form is open, the form follows it. At exit the draft is saved once more, over any change to `draft.json`. If it can't be, as when the folder has been deleted, it's printed.
 
 ## Short notices
 These are for the residents' alerts. Each is one line, with a fixed wording that isn't in the tables:
@@ -53,7 +55,7 @@ Only a change to the full notices makes a new issue, so an earlier issue is neve
 
 Columns may come in any order. Extra ones, blank rows, a byte order mark and the kind of line ending make no difference. If the file is missing, isn't CSV in UTF-8 or lacks a heading, the form says so and takes nothing. Taking a reply again finds nothing new.
 
-A place is saved in `draft.json`, for this closure alone, and works at once as a listed one does. So a reviewed passage that calls it something else now blocks publication. An exception in the tables wins over `fixed`. To put a slip right, correct the place's row in the reply, and take it again.
+A place is saved in `draft.json`, for this closure alone, and works at once as a listed one does. So a reviewed passage that calls it something else now blocks publication. An exception in the tables wins over `fixed`. To put a slip right, correct the place's row in the reply, and take it again. If the place was sent under both its names, either row corrects its capitals and `fixed`.
 
 ## Times
 A figure followed by am, a.m., yb or y.b. is a morning time, and one followed by pm, p.m., yp, y.p., yh or y.h. is after noon. That holds in either language, in capitals or not, and with or without the space or the last full stop. Two times match if their figures are written alike and they're in the same half of the day. A time never matches a bare figure, and words such as "y bore" are left to the reviewer.
@@ -66,11 +68,16 @@ There's one limit. In the Welsh, a plain "am" with a space before it is read as 
 Both languages have to state the same dates, numbers and listed places. Apart from a passage's times, they may come in any order, and any number of times. A template may order its fields freely.
 
 - **Groups of figures.** Plain figures on one line, with only spaces, a slash or a closing bracket between them, are one number, as in (0300) 123 321. Its groups have to be the same, and in the same order. A figure that belongs to a time, a listed name or a date with a named month stays out of it. Put a comma between figures that are separate numbers.
+- **Hyphens and blank lines.** A hyphen with a space before or after it separates a figure from a month, as in "Phase 3 - May 5". It also ends a name, as in "Holyhead - Road closed", unless the name is listed with that hyphen. A blank line does both.
 - **Capitals.** A weekday's full name needs none, as in "friday" or "ddydd llun". Nor does a month's full name straight after a day's figure, as in "5 ebrill", but "may" is an ordinary word. Other names need a capital, including places, since "new road" may be just words.
 - **Short weekdays.** With a capital, Mon, Tue, Tues, Wed, Thu, Thur, Thurs, Fri, Sat and Sun are weekdays in the English, and so are Mer, Gwe and Sad in the Welsh. Maw is read as Mawrth is. A longer listed name wins.
 
 ## Limits
 **A difference can't be overridden.** If faithful text is misread, reword it. That happens with "Sat Nav", "In May 3 buses run", "5 May. 2000 homes" or "5 May: 0300 123 321" (where four digits are taken for the year), "nos wener" beside "friday night", and "St. Asaph" for the listed "St Asaph".
+
+**The form can't tell a wrapped date or name from two separate lines.** To keep two lines apart, end the first with a full stop, or leave a blank line between them.
+- **A date may wrap over one line break,** so "Phase 3" and then "May" on the next line is 3 May. But a month with a day straight after it, on the same line, takes no day from the line before. So "Phase 3" and then "May 5" is 5 May.
+- **A name may wrap over one line break,** so "Holyhead" and then "Road closed" on the next line is Holyhead Road.
 
 **These are left to the reviewer,** as the form can't see a difference in them:
 - A number that's spelled out, such as "two weeks" or "pythefnos", and units.
@@ -103,12 +110,16 @@ Several of the rules below rely on these jobs, which are only tested:
 - Finding the word before a name, which may be a trigger.
 
 **Proved: what a notice says**
-- Each paragraph is a template's wording in that notice's language, with each field replaced by what was entered for it. Every street is there, in the order that was typed.
+- Each paragraph is a template's wording in that notice's language, with each field replaced by what was entered for it. Every street is there, in the order that was typed, and no listed place is there twice as a street.
 - Every diversion has a paragraph, and a template is left out only if one of its fields is blank. The order of the paragraphs, and that none is given twice, are only tested.
-- A notice gives the day, month and year that were typed, and the hour and minute. A date with slashes is read with its day first. The last day is never before the first. The weekday, and the spelling of each month, are only tested.
+- A notice gives the day, month and year that were typed, and the hour and minute. A date with slashes is read with its day first. Each year is from 1900 to 2099, and the last day is never before the first. The weekday, and the spelling of each month, are only tested.
 - Each place in the facts is written as a listed place that has the name that was typed. Adding the translator's answers to that list is only tested.
 - In templates.csv and places.csv, each language is read from its own column. A template has the same fields in both languages.
 - A new issue is given both notices: the approved Welsh for welsh.txt, and the approved English for english.txt. It's never asked to replace a folder. That the bytes reach the disk is only tested, and so is seeing that nothing has changed since the last issue.
+
+**Proved: the closure's files**
+- A form opens one closure's folder, once, and every write goes through that open folder and never by a path. That it stays the same folder when it's renamed, and what happens if it's deleted, are only tested.
+- Whenever the form ends, short of a panic or a kill, it saves the draft as it then is, or prints it. That this is what the screen last showed is only tested.
 
 **Proved: the short notices**
 - Neither is longer than 160 characters, counted as a reader sees them. The alerts service may count a pasted accent as one more.
@@ -127,8 +138,8 @@ Several of the rules below rely on these jobs, which are only tested:
 - A passage is replaced only by the answer in a row for that passage and this reference, and only if both languages still read as that row sent them. That this comparison overlooks nothing but line endings is only tested.
 - Taking answers records no review, and changes no fact.
 - Answers are taken only at the key y, and the draft is then just what was worked out at i. That no other key changes the draft meanwhile, and what the screen shows, are only tested.
-- Every row that the form accepts goes into the draft, and no other row changes it. Apart from the rules here, which rows it accepts is only tested. So is saving them all or none.
-- A place is taken only if the facts give the name that was sent, the tables don't list it, and it's one of the place's two names. Splitting the facts into names is only tested. So is that the notices then use the translator's two names and `fixed`, and **a correction can fail to reach them** if the place was sent under both its names (bug 2 in REVIEWS.md).
+- Every row that the form accepts goes into the draft, and no other row changes it. Once a place's row is taken, every answer with the same two names has that row's capitals and `fixed`. Apart from the rules here, which rows it accepts, and which have nothing new, is only tested. So is saving them all or none.
+- A place is taken only if the facts give the name that was sent, the tables don't list it, and it's one of the place's two names. Splitting the facts into names is only tested. So is that the notices then use the translator's two names and `fixed`.
 - A passage has a row for the sheet, with its present wording, whenever it's stale, in one language alone or differs. The rows for places, and writing the sheet out, are only tested.
 
 **Proved: letter changes**
@@ -142,7 +153,7 @@ Several of the rules below rely on these jobs, which are only tested:
 - Each finished paragraph of the full notices states the same dates, numbers and places as its partner, as far as the form can read them. So does each passage by itself, whenever it was reviewed and whatever its template says. It's proved that neither check can be skipped.
 - It's proved that two texts can't pass if one has a figure that the other lacks, or has it in the other half of the day, as Times describes. A figure is any word with a digit from 0 to 9, outside a listed name. A number's groups may be spaced differently, as in 5/4 and 5 / 4.
 - It's proved that a passage can't pass unless its languages give the same times, in the same order and as often. Hours such as 20.00 or 0800 don't count as times. Which figures with a colon are clock times is only tested.
-- The rest of the reading is only tested: dropping invisible characters, which groups make one number and so keep their order, where one word ends, finding places, months and weekdays, which month a day belongs to, the letters in 12a or a postcode, and the figures and times inside a name. Those tests use texts that are made from known statements, and try each sample place, month and way of writing a time against every other. Limits, above, says what the check can't find.
+- The rest of the reading is only tested: dropping invisible characters, which groups make one number and so keep their order, where one word ends, finding places, months and weekdays, which month a day belongs to, what a hyphen or a line break separates, the letters in 12a or a postcode, and the figures and times inside a name. Those tests use texts that are made from known statements, and try each sample place, month and way of writing a time against every other. Limits, above, says what the check can't find.
 
 **Only tested**
 - That a finished draft can be published, and that the full and the short notices are then word for word what a plain model writes.

@@ -1,4 +1,5 @@
 # Reviews
+**Bugs 3, 6 and 8 are still open.** Bugs 1, 2, 4, 5 and 7 have been fixed since these reviews, and so have two of the gaps: a year such as 0227, and a street that's given twice.
 
 ## 7 January 2027, at b779d47
 Each case was seen in the built program, on a real terminal. Unless it says otherwise, it has the sample tables and the facts T1, Love Lane, Bangor, 5/4/2027 and 9/4/2027.
