@@ -75,7 +75,7 @@ Both languages have to state the same dates, numbers and listed places. Apart fr
 ## Limits
 **A difference can't be overridden.** If faithful text is misread, reword it. That happens with "Sat Nav", "In May 3 buses run", "5 May. 2000 homes" or "5 May: 0300 123 321" (where four digits are taken for the year), "nos wener" beside "friday night", and "St. Asaph" for the listed "St Asaph".
 
-**The form can't tell a wrapped date or name from two separate lines.** To keep two lines apart, end the first with a full stop, or leave a blank line between them.
+**The form can't tell a wrapped date or name from two separate lines.** To keep two lines apart, leave a blank line between them.
 - **A date may wrap over one line break,** so "Phase 3" and then "May" on the next line is 3 May. But a month with a day straight after it, on the same line, takes no day from the line before. So "Phase 3" and then "May 5" is 5 May.
 - **A name may wrap over one line break,** so "Holyhead" and then "Road closed" on the next line is Holyhead Road.
 
