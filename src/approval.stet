@@ -147,6 +147,16 @@ pub fn approve(given: Draft, supplied: Tables) -> Approved? {
     }
   }
 
+  // No fact is refused, so each field's values are what was entered. This steadies the proof too.
+  prove every fact: Fact { facts.read(given, fact, supplied.places) is not :refused(_) }
+  prove every field: Field {
+    if given.has_entry(field) {
+      compose.are_entered(compose.values_of(given, field, supplied), given, field, supplied)
+    } else {
+      compose.values_of(given, field, supplied).is_empty()
+    }
+  }
+
   prove every field: Field {
     if given.has_entry(field) {
       compose.are_entered(compose.values_of(given, field, supplied), given, field, supplied)
