@@ -157,19 +157,6 @@ pub fn approve(given: Draft, supplied: Tables) -> Approved? {
     }
   }
 
-  prove every field: Field {
-    if given.has_entry(field) {
-      compose.are_entered(compose.values_of(given, field, supplied), given, field, supplied)
-        and compose.state_just(
-          compose.paragraphs(given, supplied),
-          field,
-          compose.values_of(given, field, supplied),
-        )
-    } else {
-      compose.values_of(given, field, supplied).is_empty()
-    }
-  }
-
   Approved {
     paragraphs: compose.paragraphs(given, supplied),
     short: short_notice.write(given, supplied),
