@@ -119,7 +119,7 @@ Several of the rules below rely on these jobs, which are only tested:
 
 **Proved: the closure's files**
 - A form opens one closure's folder, once, and every write goes through that open folder and never by a path. That it stays the same folder when it's renamed, and what happens if it's deleted, are only tested.
-- Whenever the form ends, short of a panic or a kill, it saves the draft as it then is, or prints it. That this is what the screen last showed is only tested.
+- Whenever the form ends, short of a panic or a kill, it saves the draft once more, or prints it. That it's the draft that the screen last showed is only tested.
 
 **Proved: the short notices**
 - Neither is longer than 160 characters, counted as a reader sees them. The alerts service may count a pasted accent as one more.
