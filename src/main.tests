@@ -9,13 +9,10 @@ import server/scenarios {
 import ./bilingual { Pair }
 import ./draft { Fact }
 import ./samples
-
-const next_page = "\x14"         // Ctrl-T
-const text_page = "\x1bOQ"       // F2
-const publish_keys = "\x1bORpy"  // F3, p and y
-const quit = "\x11"              // Ctrl-Q
-const escape = "\x1b"
-const review = "\x12"  // Ctrl-R
+import /test/keyboard {
+  backspace, end_of_line, escape, facts_key, interrupt, next_page, notices_key, publish_keys, quit,
+  reply_keys, review, text_key,
+}
 
 fn in_office(scene: fn()) {
   scenarios.run(main, autostart: false, () => {
@@ -71,9 +68,9 @@ test "each change is published as a new issue, once it's reviewed" with scenario
       and english.contains("on High Street in Ruthin.\n\nThe")
     press(form, publish_keys, "Nothing has changed since issue-1")
 
-    press(form, "{text_page}Nwy\tGas{publish_keys}", "need a review")
+    press(form, "{text_key}Nwy\tGas{publish_keys}", "need a review")
     expect notices(2) == []
-    press(form, "{text_page}{review}y{publish_keys}", "in issue-2")
+    press(form, "{text_key}{review}y{publish_keys}", "in issue-2")
     expect notices(2) is [cy, en]
       and cy.ends_with("Rheswm: Nwy\n")
       and en.ends_with("Reason: Gas\n")
@@ -85,11 +82,11 @@ test "Escape closes the question, and records no review" with scenarios {
   in_office(() => {
     form = open_form()
     press(form, "T1\rLove Lane\rBangor\r5/4/2027\r9/4/2027", "Ready to publish")
-    press(form, "{text_page}\t\t\t\tGwaith nwy.\tGas works.{review}", "say the same?")
+    press(form, "{text_key}\t\t\t\tGwaith nwy.\tGas works.{review}", "say the same?")
     form.type_text(escape)
     expect becomes_true(2s, () => not screen(form).contains("say the same?"))
     expect screen(form).contains("need a review")
-    press(form, "\x1bORp", "Nothing can be published")
+    press(form, "{notices_key}p", "Nothing can be published")
     form.type_text("y")
     close_form(form)
     expect notices(1) == []
@@ -99,7 +96,7 @@ test "Escape closes the question, and records no review" with scenarios {
 test "Escape closes the question, and publishes nothing" with scenarios {
   in_office(() => {
     form = open_form()
-    press(form, "T1\rLove Lane\rBangor\r5/4/2027\r9/4/2027\x1bORp", "Publish both notices")
+    press(form, "T1\rLove Lane\rBangor\r5/4/2027\r9/4/2027{notices_key}p", "Publish both notices")
     form.type_text(escape)
     expect becomes_true(2s, () => not screen(form).contains("Publish both notices"))
     close_form(form)
@@ -122,7 +119,7 @@ test "the same times are reviewed, and published as they were typed" with scenar
     (welsh, english) = ("Dim mynediad rhwng 9am a 5pm.", "No access between 9am and 5pm.")
     form = open_form()
     press(form, "T1\rLove Lane\rBangor\r5/4/2027\r9/4/2027", "Ready to publish")
-    press(form, "{text_page}\t\t{welsh}\t{english}", english)
+    press(form, "{text_key}\t\t{welsh}\t{english}", english)
     expect not screen(form).contains("only the")
     press(form, "{review}y{publish_keys}", "in issue-1")
     expect notices(1) is [cy, en]
@@ -255,7 +252,7 @@ test "a stale passage is still stale after a restart" with scenarios {
 test "what was typed survives Ctrl-C, SIGTERM and, a second later, a kill" with scenarios {
   in_office(() => {
     first = open_form()
-    first.type_text("un\x03")
+    first.type_text("un{interrupt}")
     expect first.wait_for_exit(5s) == 130
 
     second = open_form()
@@ -332,8 +329,6 @@ test "it says so if there's no terminal" with scenarios {
 
 // The round trip to the translator.
 
-const facts_page = "\x1bOP"   // F1
-const open_reply = "\x1bOSi"  // F4 and i
 const reply_path = "closure/from-translator.csv"
 const gas_works = "Gas works at number 12."
 const reason_row = "T1,reason,{gas_works},,{gas_works},Gwaith nwy ger rhif 12.,"
@@ -363,7 +358,7 @@ fn saved_draft() -> Draft {
 }
 
 fn take_reply(form: HostProcess, shown: Str, count: Int) {
-  press(form, open_reply, shown)
+  press(form, reply_keys, shown)
   press(form, "y", "Took {count} answer")
 }
 
@@ -371,21 +366,21 @@ test "a reply is taken, reviewed and published, for this closure alone" with sce
   in_office(() => {
     form = open_form()
     press(form, "T1\rLove Lane, Farrar Road\rBangor\r5/4/2027\r9/4/2027", "Not ready")
-    press(form, "{text_page}\t{gas_works}", gas_works)
+    press(form, "{text_key}\t{gas_works}", gas_works)
     sent = ["T1,reason,{gas_works},,{gas_works},,", "{farrar},,,"]
     expect sheet() == sent
     write_reply([reason_row, place_row])
     (reply, places) = (read_file_bytes(reply_path), read_file("tables/places.csv"))
 
-    press(form, open_reply, "Take the answers")
+    press(form, reply_keys, "Take the answers")
     form.type_text(escape)
     expect sheet() == sent and saved_draft() == samples.untranslated_draft()
     expect not screen(form).contains("Take the answers")
 
     press(form, "iy", "Took 2 answers")
     expect sheet() is [only] and only.starts_with("T1,reason,{gas_works},Gwaith nwy ger rhif 12.,")
-    press(form, "\x1bORp", "Nothing can be published")
-    press(form, "y{text_page}{review}y", "Ready to publish")
+    press(form, "{notices_key}p", "Nothing can be published")
+    press(form, "y{text_key}{review}y", "Ready to publish")
     expect sheet() == [] and notices(1) == []
     close_form(form)
 
@@ -393,7 +388,7 @@ test "a reply is taken, reviewed and published, for this closure alone" with sce
     press(again, publish_keys, "in issue-1")
     expect notices(1)[0].contains("ar Lôn Cariadon a Ffordd Farrar ym Mangor")
     expect notices(1)[0].contains("Rheswm: Gwaith nwy ger rhif 12.")
-    press(again, open_reply, "nothing to take")
+    press(again, reply_keys, "nothing to take")
     expect screen(again).count("nothing new") == 2
     press(again, "y{publish_keys}", "Nothing has changed since issue-1")
     expect read_file_bytes(reply_path) == reply and read_file("tables/places.csv") == places
@@ -407,7 +402,7 @@ test "a reply is taken, reviewed and published, for this closure alone" with sce
 test "a passage whose English I've changed is left alone, and the place is taken" with scenarios {
   in_office(() => {
     form = open_closure()
-    press(form, "{text_page}\t\x7f\x7f4.", "number 14.")
+    press(form, "{text_key}\t{backspace}{backspace}4.", "number 14.")
     write_reply([reason_row, place_row])
     take_reply(form, "refused: the passage has changed since it was sent", 1)
     expect sheet() == ["T1,reason,Gas works at number 14.,,Gas works at number 14.,,"]
@@ -417,12 +412,12 @@ test "a passage whose English I've changed is left alone, and the place is taken
 test "so is one whose Welsh I've begun, until I clear it again" with scenarios {
   in_office(() => {
     form = open_closure()
-    press(form, "{text_page}Gwaith", "Gwaith")
+    press(form, "{text_key}Gwaith", "Gwaith")
     write_reply([reason_row, place_row])
     take_reply(form, "refused: the passage has changed since it was sent", 1)
     expect sheet() == ["T1,reason,{gas_works},Gwaith,{gas_works},Gwaith,"]
 
-    press(form, text_page + "\x7f".repeat(6), "the Welsh is missing")
+    press(form, text_key + backspace.repeat(6), "the Welsh is missing")
     take_reply(form, "1 of 2 rows", 1)
     expect saved_draft().reason.text.welsh == "Gwaith nwy ger rhif 12."
   })
@@ -433,7 +428,7 @@ test "an answer with the wrong number is taken, and can't be reviewed" with scen
     form = open_closure()
     write_reply([reason_row.replace("rhif 12", "rhif 21"), place_row])
     take_reply(form, "only the Welsh has '21'; only the English has '12'", 2)
-    press(form, "{text_page}{review}", "agree first")
+    press(form, "{text_key}{review}", "agree first")
     expect sheet() is [only] and only.ends_with("Gwaith nwy ger rhif 21.,")
     expect read_file("closure/for-translator.txt") is some(list) and list.contains("1. Reason")
   })
@@ -443,16 +438,16 @@ test "a new place is compared in a passage that was reviewed before it came" wit
   in_office(() => {
     (english, welsh) = ("Access from Farrar Road.", "Mynediad o Heol Farrar.")
     form = open_closure()
-    press(form, "{text_page}\t\t{welsh}\t{english}{review}y", "● reviewed")
+    press(form, "{text_key}\t\t{welsh}\t{english}{review}y", "● reviewed")
     write_reply([reason_row, place_row])
     take_reply(form, "2 of 2 rows", 2)
-    press(form, "{text_page}{review}y\x1bORp", "Nothing can be published")
+    press(form, "{text_key}{review}y{notices_key}p", "Nothing can be published")
     expect screen(form).contains("only the English has 'Farrar Road'")
     expect sheet() == ["T1,access,{english},{welsh},{english},{welsh},"]
 
     write_reply(["T1,access,{english},{welsh},{english},Mynediad o Ffordd Farrar.,"])
     take_reply(form, "1 of 1 row?", 1)
-    press(form, "{text_page}\t\t{review}y{publish_keys}", "in issue-1")
+    press(form, "{text_key}\t\t{review}y{publish_keys}", "in issue-1")
     expect notices(1)[0].contains("Mynediad o Ffordd Farrar.")
   })
 }
@@ -489,7 +484,7 @@ test "a new place follows the letter tables and the exceptions" with scenarios {
 
     form = open_closure(Draft { ..samples.sample_draft(), reference: "T1", streets })
     write_reply(["T1,place,{streets},{streets},{names},"])
-    press(form, "{open_reply}y{publish_keys}", "in issue-1")
+    press(form, "{reply_keys}y{publish_keys}", "in issue-1")
     expect notices(1)[0].contains(expected)
   })
 }
@@ -499,10 +494,10 @@ test "a new place is suggested at once, and I'm asked if it shares a name" with 
     form = open_closure()
     write_reply(["{farrar},Farrar Road,Ffordd Deiniol,"])
     take_reply(form, "1 of 1 row?", 1)
-    press(form, "{facts_page}\t, farr", "Farrar Road / Ffordd Deiniol")
+    press(form, "{facts_key}\t, farr", "Farrar Road / Ffordd Deiniol")
     press(
       form,
-      "\x7f".repeat(4) + "Ffordd Deiniol\t",
+      backspace.repeat(4) + "Ffordd Deiniol\t",
       "could be 'Deiniol Road / Ffordd Deiniol' or",
     )
   })
@@ -566,7 +561,7 @@ test "a passage of two lines comes back from another spreadsheet with no CR" wit
         """.replace("\n", "\r\n"),
     )
     take_reply(form, "2 of 2 rows", 2)
-    press(form, "{text_page}{review}y{publish_keys}", "in issue-1")
+    press(form, "{text_key}{review}y{publish_keys}", "in issue-1")
     expect notices(1)[0].ends_with("Rheswm: {welsh}\n")
     expect notices(1)[1].ends_with("Reason: {english}\n")
     expect not notices(1).any(notice => notice.has('\r'))
@@ -585,7 +580,7 @@ test "a reply that can't be read changes nothing, and the form stays open" with 
 
     form = open_closure()
     if reply is some(contents) { write_file(reply_path, contents) }
-    press(form, open_reply, "from-translator.csv {reason}")
+    press(form, reply_keys, "from-translator.csv {reason}")
     form.type_text("y")
     expect saved_draft() == samples.untranslated_draft()
     close_form(form)
@@ -596,7 +591,7 @@ test "y takes the rows that were shown, even if the reply has changed since" wit
   in_office(() => {
     form = open_closure()
     write_reply([reason_row, place_row])
-    press(form, open_reply, "2 of 2 rows")
+    press(form, reply_keys, "2 of 2 rows")
     write_reply([place_row.replace("Ffordd", "Heol"), "T1,other,,,No buses.,Dim bysiau.,"])
     expect saved_draft() == samples.untranslated_draft()
     press(form, "y", "Took 2 answers")
@@ -619,7 +614,7 @@ test "after any crash, every good row is kept or none is" with scenarios {
   in_office(() => {
     form = open_closure()
     write_reply([reason_row, "T2,other,,,No buses.,Dim bysiau.,", place_row])
-    press(form, open_reply, "2 of 3 rows")
+    press(form, reply_keys, "2 of 3 rows")
     simulate(() => {
       form.type_text("y")
       wait(1s)
@@ -633,7 +628,7 @@ test "after any crash, every good row is kept or none is" with scenarios {
     // The sheet catches up when the closure is opened again, and the reply can still be taken.
     again = open_form()
     expect sheet().size == if kept == answered_draft() { 1 } else { 2 }
-    press(again, "{open_reply}y", "Took")
+    press(again, "{reply_keys}y", "Took")
     expect saved_draft() == answered_draft()
   })
 }
@@ -667,9 +662,9 @@ test "they leave out the other entries, but wait for a passage's review" with sc
       phone: "01248 123456",
     })
 
-    press(form, "{text_page}Nwy\tGas{publish_keys}", "Before publishing")
+    press(form, "{text_key}Nwy\tGas{publish_keys}", "Before publishing")
     expect notices(1) == [] and short_notices(1) == []
-    press(form, "{text_page}{review}y{publish_keys}", "in issue-1")
+    press(form, "{text_key}{review}y{publish_keys}", "in issue-1")
     expect short_notices(1) == love_lane_notices()
   })
 }
@@ -682,7 +677,7 @@ test "they have the translator's names, fixed or not" with scenarios {
       "T1,place,Parker Street,Parker Street,Parker Street,Parker Street,yes",
       "T1,place,Penygroes,Penygroes,Penygroes,Pen-y-groes,",
     ])
-    press(form, "{open_reply}y{publish_keys}", "in issue-1")
+    press(form, "{reply_keys}y{publish_keys}", "in issue-1")
     expect short_notices(1) == [
       "Cau ffordd T1: Lôn Cariadon a Parker Street ym Mhen-y-groes, {welsh_dates}",
       "Road closure T1: Love Lane and Parker Street in Penygroes, {english_dates}",
@@ -734,7 +729,7 @@ test "160 characters fit, and 161 don't" with scenarios {
 test "if it's too long for a short notice, the full ones are published alone" with scenarios {
   in_office(() => {
     form = open_closure(Draft { ..samples.plain_draft(), reference: "T" + "1".repeat(99) })
-    press(form, "\x1bOR", "too long for a short notice")
+    press(form, notices_key, "too long for a short notice")
     press(form, publish_keys, "in issue-1")
     expect notices(1).size == 2 and short_notices(1) == []
   })
@@ -750,7 +745,7 @@ test "an issue from before there were short notices isn't added to" with scenari
     press(form, publish_keys, "Nothing has changed since issue-1")
     expect short_notices(1) == [] and notices(2) == []
 
-    press(form, "{facts_page}\t\t\t\t{"\x7f".repeat(8)}16/4/2027{publish_keys}", "in issue-2")
+    press(form, "{facts_key}\t\t\t\t{backspace.repeat(8)}16/4/2027{publish_keys}", "in issue-2")
     expect short_notices(1) == [] and notices(2).size == 2
     expect short_notices(2) is [welsh, english]
       and welsh.ends_with("tan ddydd Gwener 16 Ebrill 2027.\n")
@@ -833,7 +828,7 @@ test "my edits outlast an older draft that's put back, or a deleted one" with sc
     older = closure_folder.draft_json(saved_draft())
     press(
       form,
-      "{"\x7f".repeat(8)}16/4/2027{text_page}Gwaith nwy\tGas works{review}y",
+      "{backspace.repeat(8)}16/4/2027{text_key}Gwaith nwy\tGas works{review}y",
       "● reviewed",
     )
     wait(2s)
@@ -878,7 +873,7 @@ test "whatever befalls a saved draft, and however the form ends, it's saved or p
       :full_disk => set_disk_fault(:full)
     }
 
-    if each<Text?>(quit, "\x03", none) is some(key) {
+    if each<Text?>(quit, interrupt, none) is some(key) {
       form.type_text(key)
     } else {
       form.signal(:term)
@@ -914,7 +909,7 @@ fn expect_corrected_town(form: HostProcess) {
 
   again = open_form()
   press(again, publish_keys, "Nothing has changed since issue-1")
-  press(again, open_reply, "nothing to take")
+  press(again, reply_keys, "nothing to take")
   expect screen(again).contains("nothing new") and not screen(again).contains("refused")
 }
 
@@ -934,7 +929,11 @@ test "a correction reaches the notices, though the place's other row is refused"
     form = open_closure(twice_named_town())
     write_reply(town_rows("Pen-y-groes,yes"))
     take_reply(form, "2 of 2 rows", 2)
-    press(form, "{facts_page}{"\t".repeat(7)}\x05{"\x7f".repeat(11)}Penygroes", "Ready to publish")
+    press(
+      form,
+      "{facts_key}{"\t".repeat(7)}{end_of_line}{backspace.repeat(11)}Penygroes",
+      "Ready to publish",
+    )
     expect saved_draft().diversions == "Penygroes"
     write_reply(town_rows("Pen-y-groes,"))
     take_reply(form, "refused: the facts don't give that name", 1)
@@ -953,7 +952,7 @@ test "a saved draft that has a slip beside its correction is mended by that row"
 
     form = open_closure(saved)
     write_reply([town_row(corrected, "Pen-y-groes,")])
-    press(form, open_reply, "1 of 1 row?")
+    press(form, reply_keys, "1 of 1 row?")
     expect screen(form).cut_text("After:").0.contains("fixed")
     press(form, "y", "Took 1 answer")
     expect_corrected_town(form)

@@ -1,11 +1,9 @@
 // A Session runs the view with no terminal.
 import ./samples { headings, plain_draft, sample_draft, sample_tables, untranslated_draft }
-
-const next_page = "\x14"  // Ctrl-T
-const down = "\x1b[B"
-const up = "\x1b[A"
-const escape = "\x1b"
-const review = "\x12"  // Ctrl-R
+import /test/keyboard {
+  backspace, down, end_key, escape, every_key, facts_key, next_page, paste, publish_keys, review,
+  text_key, up,
+}
 
 type Form {
   app: App = App {},
@@ -67,7 +65,7 @@ test "a review can't start until both languages are written" {
 
 test "a pasted character that can't be seen isn't a translation" {
   var form = Form { app: App { page: :text } }
-  screen = form.press("\x1b[200~\u{200b}\x1b[201~\tNo buses.{review}")
+  screen = form.press(paste("\u{200b}") + "\tNo buses.{review}")
   expect form.app.draft.reason.text.welsh == "\u{200b}"
   expect screen.contains("the Welsh is missing") and screen.contains("Write the Welsh first.")
 }
@@ -93,7 +91,7 @@ test "a phone's words are refused in view, however many diversions are above it"
 
 test "a function key goes to its page" {
   var form = Form {}
-  expect form.press("\x1bOQ").contains("Cymraeg") and form.press("\x1bOP").contains("Streets")
+  expect form.press(text_key).contains("Cymraeg") and form.press(facts_key).contains("Streets")
 }
 
 test "the notices are shown side by side, and scroll" {
@@ -101,7 +99,7 @@ test "the notices are shown side by side, and scroll" {
   expect form.press("")
     .lines()
     .any(line => line.contains("CAU FFORDD") and line.contains("CLOSURE"))
-  expect form.press("\x1b[F").contains("ffoniwch")
+  expect form.press(end_key).contains("ffoniwch")
 }
 
 test "the short notices are under the full ones" {
@@ -120,13 +118,13 @@ test "the short notices are under the full ones" {
 
   expect not screen.contains("too long")
   form.app.draft = sample_draft()
-  expect shows_in_order(form.press("\x1b[F"), ["ffoniwch", "Cau ffordd 2027/014"])
+  expect shows_in_order(form.press(end_key), ["ffoniwch", "Cau ffordd 2027/014"])
 }
 
 test "if there's no short notice, the page says so wherever it's scrolled to" {
   draft = Draft { ..sample_draft(), reference: "T" + "1".repeat(99) }
   var form = Form { app: App { draft, page: :notices } }
-  screen = form.press(each("", "\x1b[F"))
+  screen = form.press(each("", end_key))
   expect screen.contains("too long for a short notice") and screen.contains("Ready to publish")
   expect not screen.contains("Road closure")
 }
@@ -136,7 +134,7 @@ test "a passage can't be reviewed while its numbers differ" {
   expect form.press("Am 3 wythnos\tFor 2")
     .contains("only the Welsh has '3'; only the English has '2'")
   expect form.press(review).contains("agree first")
-  expect form.press("\x7f3 weeks{review}y").contains("● reviewed")
+  expect form.press("{backspace}3 weeks{review}y").contains("● reviewed")
 }
 
 fn can_review(welsh: Str, english: Str) -> Bool {
@@ -183,17 +181,6 @@ test "publishing asks first, and isn't offered while a passage is stale" {
   expect form.press("p").contains("the Welsh is stale") and form.app.dialog is none
 }
 
-// Every ASCII key, alone and with Alt, then the named keys, a paste and a click.
-fn every_key() -> List<Text> {
-  ascii = List.filled_by(128, code => "{Char(u8(code))}")
-  named = [
-    "[A", "[B", "[C", "[D", "[F", "[H", "[Z", "[2~", "[3~", "[5~", "[6~", "OP", "OQ", "OR", "OS",
-    "[200~y\x1b[201~", "[<0;40;12M",
-  ]
-
-  ascii + ascii.map(key => escape + key) + named.map(key => escape + key)
-}
-
 test "only y records a review" {
   var form = Form {}
   for key in every_key() {
@@ -201,7 +188,7 @@ test "only y records a review" {
     expect form.press("Gwaith nwy.\tGas works.{review}").contains("say the same?")
     screen = form.press(key)
     expect form.app.draft.reason.needs_translator() == (key != "y")
-    if key is "y" | "n" | "\x1b" { expect not screen.contains("say the same?") }
+    if key is "y" | "n" or key == escape { expect not screen.contains("say the same?") }
   }
 }
 
@@ -213,7 +200,7 @@ test "only y publishes" {
     expect form.press("p").contains("Publish both notices")
     screen = form.press(key)
     expect form.publications == if key == "y" { 1 } else { 0 }
-    if key is "y" | "n" | "\x1b" { expect not screen.contains("Publish both notices") }
+    if key is "y" | "n" or key == escape { expect not screen.contains("Publish both notices") }
   }
 }
 
@@ -234,7 +221,7 @@ test "only y takes the answers, and no key reaches the form behind them" {
     screen = form.press(key)
     expect (form.app.draft == untranslated_draft()) == (key != "y") and form.app.page is :to_do
     expect form.app.draft.reason.needs_translator()
-    if key is "y" | "n" | "\x1b" { expect not screen.contains("Take the answers") }
+    if key is "y" | "n" or key == escape { expect not screen.contains("Take the answers") }
   }
 }
 
@@ -317,17 +304,17 @@ test "Enter alone keeps a name that's new to the list" {
 
 // These take a walk through every page, and keep the dates, numbers and places in play.
 table Key   | sequence: Str {
-  facts     | "\x1bOP"
-  text      | "\x1bOQ"
+  facts     | facts_key
+  text      | text_key
   tab       | "\t"
   enter     | "\r"
-  backspace | "\x7f"
-  down      | "\x1b[B"
-  up        | "\x1b[A"
+  backspace | backspace
+  down      | down
+  up        | up
   letter    | "b"
   figure    | "7"
-  review    | "\x1bOQ\x12y"
-  publish   | "\x1bORpy"
+  review    | "{text_key}{review}y"
+  publish   | publish_keys
 }
 
 test "whatever is typed, only the wording that was last reviewed is published" (keys: List<Key>) {

@@ -7,6 +7,9 @@ import net
 import settings
 import tasks
 import extra/tui
+import ./keyboard {
+  end_key, facts_key, next_page, paste, publish_keys, quit, reply_keys, review, text_key,
+}
 
 const table_files = embed "../tables/"
 const place_count = 50_000
@@ -50,8 +53,6 @@ fn press(terminal: net.Conn, edit screen: tui.Pane, keys: Str, text: Str) {
   Console.print("{Clock.monotonic() - started} until it showed {text}")
 }
 
-fn paste(text: Str) -> Text { "\x1b[200~{text}\x1b[201~" }
-
 fn wait_until_sheet_has(text: Str) {
   for _ in 0..600 {
     if io.read_text("closure/for-translator.csv").contains(text) { return }
@@ -80,15 +81,20 @@ fn write_reply() {
 
 fn take_answers(terminal: net.Conn, edit screen: tui.Pane) {
   streets = List.filled_by(new_count, number => "{made_up(number)} Way").join(", ")
-  press(terminal, edit screen, "\x1bOP{"\t".repeat(7)}{paste(streets)}", "Not ready: 1 to do")
+  press(terminal, edit screen, "{facts_key}{"\t".repeat(7)}{paste(streets)}", "Not ready: 1 to do")
   access = paste("No access to number 12.\n".repeat(200))
-  press(terminal, edit screen, "\x1bOQ\t\t\t{access}", "the Welsh is missing")
+  press(terminal, edit screen, "{text_key}\t\t\t{access}", "the Welsh is missing")
   wait_until_sheet_has("No access")
   write_reply()
-  press(terminal, edit screen, "\x1bOSi", "{new_count + 1} of")
-  press(terminal, edit screen, "\x1b[F", "{made_up(new_count - 1)} Uchaf")
+  press(terminal, edit screen, reply_keys, "{new_count + 1} of")
+  press(terminal, edit screen, end_key, "{made_up(new_count - 1)} Uchaf")
   press(terminal, edit screen, "y", "Took")
-  press(terminal, edit screen, "\x1bOQ\t\t\x12y\x1bORpy", "Published both notices in issue-2")
+  press(
+    terminal,
+    edit screen,
+    "{text_key}\t\t{review}y{publish_keys}",
+    "Published both notices in issue-2",
+  )
 }
 
 fn check_notice(issue: Int, language: Str, expected: [Str]) {
@@ -123,11 +129,11 @@ fn main() {
     + paste("O 5 ebrill, Llun-Gwe: {number}")
   english = paste("Gas works in Caernarfon for 3 days, from 9 a.m. to 5pm.\n".repeat(200))
     + paste("{number}(Mon-Fri from 5 april) ")
-  press(terminal, edit screen, "\x14{welsh}\t{english}", "need a review")
-  press(terminal, edit screen, "Thank you.\x12y", "Ready to publish")
-  press(terminal, edit screen, "\x14py", "Published both notices in issue-1")
+  press(terminal, edit screen, "{next_page}{welsh}\t{english}", "need a review")
+  press(terminal, edit screen, "Thank you.{review}y", "Ready to publish")
+  press(terminal, edit screen, "{next_page}py", "Published both notices in issue-1")
   take_answers(terminal, edit screen)
-  terminal.add("\x11".bytes)
+  terminal.add(quit.bytes)
 
   // Read to the end, since it can't end while the terminal's buffer is full.
   while tasks.limit_waits(60s, () => terminal.next()) is not none {}
