@@ -3,29 +3,19 @@
 import ./app { App }
 import ./approval
 import ./draft { Draft }
-import ./samples { reviewed, sample_tables, tables_with }
+import ./samples { plain_draft, reviewed, sample_tables, tables_with }
 import ./tables { Tables }
 import ./translator
 
-fn facts_alone() -> Draft {
-  Draft {
-    reference: "T1",
-    streets: "Love Lane",
-    town: "Bangor",
-    start_date: "5/4/2027",
-    end_date: "9/4/2027",
-  }
-}
-
 // Whether the review is offered. A draft that was saved as reviewed has to fare the same.
 fn is_accepted(welsh: Str, english: Str, supplied: Tables = sample_tables()) -> Bool {
-  var form = App { draft: facts_alone() }
+  var form = App { draft: plain_draft() }
   form.draft.other.write(:welsh, welsh)
   form.draft.other.write(:english, english)
   form.start_review(:other, supplied.lexicon)
   is_offered = form.dialog is not none
 
-  saved = Draft { ..facts_alone(), other: reviewed(welsh, english) }
+  saved = Draft { ..plain_draft(), other: reviewed(welsh, english) }
   expect translator.list(saved, supplied).contains("1. Other information: ") == not is_offered
   match approval.approve(saved, supplied) {
     none => expect not is_offered
@@ -77,7 +67,7 @@ test "two lists of times are accepted exactly when they're the same list" {
 
 test "a template may give its times in another order" {
   supplied = tables_with(:templates, `Late,{start_time} to {end_time},{end_time} o {start_time}`)
-  given = Draft { ..facts_alone(), start_time: "20:00", end_time: "6:00" }
+  given = Draft { ..plain_draft(), start_time: "20:00", end_time: "6:00" }
   expect approval.approve(given, supplied) is some(approved)
     and approved.notice(:welsh).ends_with("06:00 o 20:00\n")
 }
@@ -135,7 +125,7 @@ test "the dates that differ in a list of phases are named" {
   gap = each(" - ", "\n")
   welsh = "Cam 1 - Ebrill 5\nCam 2 - Ebrill 12\nCam 3 - Mai 12"
   other = reviewed(welsh.replace(" - ", gap), phases.replace(" - ", gap))
-  expect approval.problems(Draft { ..facts_alone(), other }, sample_tables())
+  expect approval.problems(Draft { ..plain_draft(), other }, sample_tables())
       .map(problem => problem.describe())
     == ["only the Welsh has 'Mai 12'; only the English has 'May 5'"]
 }

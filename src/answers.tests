@@ -1,12 +1,8 @@
-import ./samples { headings, reviewed, sample_tables, untranslated_draft }
+import ./samples {
+  farrar, farrar_road, gas_works, gwaith_nwy, headings, other_row, place_row, reason_row, reviewed,
+  sample_tables, untranslated_draft, wrong_number_row,
+}
 import ./translator
-
-const sent = "Gas works at number 12."
-const welsh = "Gwaith nwy ger rhif 12."
-const reason_row = "T1,reason,{sent},,{sent},{welsh},"
-const farrar = "T1,place,Farrar Road,Farrar Road"
-const place_row = "{farrar},Farrar Road,Ffordd Farrar,"
-const other_row = "T1,other,,,No buses.,Dim bysiau.,"
 
 fn reply(lines: [Text], given: Draft = untranslated_draft()) -> Preview {
   preview(worksheet.read("{headings}\n{lines.join("\n")}"), given, sample_tables())
@@ -27,8 +23,8 @@ test "an answer replaces both languages, and then needs a review" {
 test "an answer doesn't replace a passage that has changed in either language" {
   (language, text) = each<(Language, Text)>(
     (:english, "Gas works at number 14."),
-    (:english, "{sent} "),
-    (:english, sent.lower_ascii()),
+    (:english, "{gas_works} "),
+    (:english, gas_works.lower_ascii()),
     (:english, ""),
     (:welsh, "Gwaith"),
   )
@@ -40,7 +36,7 @@ test "an answer doesn't replace a passage that has changed in either language" {
 }
 
 test "an answer that's in the form already has nothing new, and its review stands" {
-  given = Draft { ..untranslated_draft(), reason: reviewed(welsh, sent) }
+  given = Draft { ..untranslated_draft(), reason: reviewed(gwaith_nwy, gas_works) }
   taken = reply([reason_row], given)
   expect taken.verdicts == [:nothing_new] and taken.after == given and taken.good_count() == 0
 }
@@ -62,7 +58,7 @@ test "the kind of line ending never counts as a difference" {
 }
 
 test "an answer whose numbers differ is taken, and the difference is given" {
-  taken = reply([reason_row.replace("rhif 12", "rhif 21")])
+  taken = reply([wrong_number_row])
   expect taken.after.reason.text.welsh == "Gwaith nwy ger rhif 21."
   expect taken.mismatches.get(:reason) == some([:only_in(:welsh, "21"), :only_in(:english, "12")])
 }
@@ -76,19 +72,19 @@ fn refusal(line: Str) -> Refusal? {
 }
 
 test refusal {
-  "T2,reason,{sent},,{sent},{welsh},"         => :other_closure
-  ",reason,{sent},,{sent},{welsh},"           => :other_closure
-  "T2,other,,,Buses.,Bysiau.,"                => :other_closure
-  "T1,phone,,,1,1,"                           => :unknown_item
-  "T1,reason,{sent},,,{welsh},"               => :blank(:english)
-  "T1,reason,{sent},,{sent},\u{200b} ,"       => :blank(:welsh)
-  "T1,reason,{sent},,{sent},rhif \u{202e}21," => :control_character(:welsh)
-  "T1,reason,{sent},,\x1b{sent},{welsh},"     => :control_character(:english)
-  "T1,reason,{sent},,{sent},Nwy\t12,"         => none
+  "T2,reason,{gas_works},,{gas_works},{gwaith_nwy},"     => :other_closure
+  ",reason,{gas_works},,{gas_works},{gwaith_nwy},"       => :other_closure
+  "T2,other,,,Buses.,Bysiau.,"                           => :other_closure
+  "T1,phone,,,1,1,"                                      => :unknown_item
+  "T1,reason,{gas_works},,,{gwaith_nwy},"                => :blank(:english)
+  "T1,reason,{gas_works},,{gas_works},\u{200b} ,"        => :blank(:welsh)
+  "T1,reason,{gas_works},,{gas_works},rhif \u{202e}21,"  => :control_character(:welsh)
+  "T1,reason,{gas_works},,\x1b{gas_works},{gwaith_nwy}," => :control_character(:english)
+  "T1,reason,{gas_works},,{gas_works},Nwy\t12,"          => none
 }
 
 test "rows for the same passage are all refused, even if one is blank or has nothing new" {
-  second = each(reason_row, "T1,reason,{sent},,{sent},,", "T1, reason,,,Gas.,Nwy.,")
+  second = each(reason_row, "T1,reason,{gas_works},,{gas_works},,", "T1, reason,,,Gas.,Nwy.,")
   given = each(untranslated_draft(), reply([reason_row]).after)
   taken = reply([reason_row, other_row, second], given)
   expect taken.verdicts is [:refused(:repeated), :new_wording(:other, _), :refused(_)]
@@ -117,10 +113,6 @@ test "a place is refused for each thing that can be wrong with it" {
   )
 
   expect refusal(line) == why
-}
-
-fn farrar_road(is_fixed: Bool = false) -> OwnPlace {
-  OwnPlace { name: Pair { english: "Farrar Road", welsh: "Ffordd Farrar" }, is_fixed }
 }
 
 test "a place can be in any of the facts, in either language and any capitals" {

@@ -8,15 +8,22 @@ import server/scenarios {
 
 import ./bilingual { Pair }
 import ./draft { Fact }
-import ./samples
+import ./samples {
+  answered_draft, farrar, gas_works, gwaith_nwy, headings, other_row, place_row, plain_draft,
+  reason_row, reviewed, sample_draft, sample_tables, table_files, untranslated_draft,
+  wrong_number_row,
+}
 import /test/keyboard {
   backspace, end_of_line, escape, facts_key, interrupt, next_page, notices_key, publish_keys, quit,
   reply_keys, review, text_key,
 }
 
+// The keys that fill in the facts of `plain_draft`.
+const plain_facts = "T1\rLove Lane\rBangor\r5/4/2027\r9/4/2027"
+
 fn in_office(scene: fn()) {
   scenarios.run(main, autostart: false, () => {
-    for (name, contents) in samples.table_files { write_file("tables/{name}", contents) }
+    for (name, contents) in table_files { write_file("tables/{name}", contents) }
     scene()
   })
 }
@@ -39,13 +46,19 @@ fn open_form() -> HostProcess {
   form
 }
 
+// Opens the form on a closure that was saved earlier.
+fn open_closure(saved: Draft) -> HostProcess {
+  write_draft(saved)
+  open_form()
+}
+
+fn write_draft(draft: Draft) {
+  write_file("closure/draft.json", closure_folder.draft_json(draft))
+}
+
 fn close_form(form: HostProcess) {
   form.type_text(quit)
   expect form.wait_for_exit(5s) == 0
-}
-
-fn save_sample_draft() {
-  write_file("closure/draft.json", closure_folder.draft_json(samples.sample_draft()))
 }
 
 fn notices(issue: Int) -> List<Text> {
@@ -81,7 +94,7 @@ test "each change is published as a new issue, once it's reviewed" with scenario
 test "Escape closes the question, and records no review" with scenarios {
   in_office(() => {
     form = open_form()
-    press(form, "T1\rLove Lane\rBangor\r5/4/2027\r9/4/2027", "Ready to publish")
+    press(form, plain_facts, "Ready to publish")
     press(form, "{text_key}\t\t\t\tGwaith nwy.\tGas works.{review}", "say the same?")
     form.type_text(escape)
     expect becomes_true(2s, () => not screen(form).contains("say the same?"))
@@ -96,7 +109,7 @@ test "Escape closes the question, and records no review" with scenarios {
 test "Escape closes the question, and publishes nothing" with scenarios {
   in_office(() => {
     form = open_form()
-    press(form, "T1\rLove Lane\rBangor\r5/4/2027\r9/4/2027{notices_key}p", "Publish both notices")
+    press(form, "{plain_facts}{notices_key}p", "Publish both notices")
     form.type_text(escape)
     expect becomes_true(2s, () => not screen(form).contains("Publish both notices"))
     close_form(form)
@@ -106,7 +119,7 @@ test "Escape closes the question, and publishes nothing" with scenarios {
 
 test "a passage that's edited in the saved file is stale too" with scenarios {
   in_office(() => {
-    saved = closure_folder.draft_json(samples.sample_draft())
+    saved = closure_folder.draft_json(sample_draft())
     (start, some(rest)) = saved.cut_text("Gas") else panic("the sample's reason is gas works")
     write_file("closure/draft.json", "{start}Water{rest}")
     press(open_form(), publish_keys, "the Welsh is stale")
@@ -118,7 +131,7 @@ test "the same times are reviewed, and published as they were typed" with scenar
   in_office(() => {
     (welsh, english) = ("Dim mynediad rhwng 9am a 5pm.", "No access between 9am and 5pm.")
     form = open_form()
-    press(form, "T1\rLove Lane\rBangor\r5/4/2027\r9/4/2027", "Ready to publish")
+    press(form, plain_facts, "Ready to publish")
     press(form, "{text_key}\t\t{welsh}\t{english}", english)
     expect not screen(form).contains("only the")
     press(form, "{review}y{publish_keys}", "in issue-1")
@@ -130,10 +143,9 @@ test "the same times are reviewed, and published as they were typed" with scenar
 
 test "a saved review doesn't excuse times that are twelve hours apart" with scenarios {
   in_office(() => {
-    var saved = samples.sample_draft()
-    saved.access = samples.reviewed("Ar gau tan 9am.", "Closed until 9 p.m.")
-    write_file("closure/draft.json", closure_folder.draft_json(saved))
-    form = open_form()
+    var saved = sample_draft()
+    saved.access = reviewed("Ar gau tan 9am.", "Closed until 9 p.m.")
+    form = open_closure(saved)
     press(form, publish_keys, "only the Welsh has '9am'; only the English has '9 p.m.'")
     close_form(form)
     expect notices(1) == []
@@ -144,10 +156,9 @@ test "a saved review doesn't excuse times that are twelve hours apart" with scen
 
 test "a saved review doesn't excuse a night closure beside a day one" with scenarios {
   in_office(() => {
-    var saved = samples.sample_draft()
-    saved.other = samples.reviewed("Ar gau o 8yh tan 8yb.", "Closed from 8am to 8pm.")
-    write_file("closure/draft.json", closure_folder.draft_json(saved))
-    form = open_form()
+    var saved = sample_draft()
+    saved.other = reviewed("Ar gau o 8yh tan 8yb.", "Closed from 8am to 8pm.")
+    form = open_closure(saved)
     press(form, publish_keys, "the times are in a different order")
     close_form(form)
     expect notices(1) == []
@@ -159,22 +170,20 @@ test "a saved review doesn't excuse a night closure beside a day one" with scena
 test "a saved phone with words opens whole, and blocks publication" with scenarios {
   in_office(() => {
     phone = each("01248 123456 (office hours)", "01248 123456 ext 22")
-    saved = closure_folder.draft_json(Draft { ..samples.sample_draft(), phone })
-    write_file("closure/draft.json", saved)
-    form = open_form()
+    saved = Draft { ..sample_draft(), phone }
+    form = open_closure(saved)
     press(form, "", phone)
     expect screen(form).contains("words belong in Other information")
     press(form, publish_keys, "Before publishing")
     expect screen(form).contains("words belong in Other information")
     close_form(form)
-    expect notices(1) == [] and read_file("closure/draft.json") == saved
+    expect notices(1) == [] and read_file("closure/draft.json") == closure_folder.draft_json(saved)
   })
 }
 
 test "if the disk fails at any point, both notices appear or neither does" with scenarios {
   in_office(() => {
-    save_sample_draft()
-    form = open_form()
+    form = open_closure(sample_draft())
     set_disk_fault(:error_after(each(0..32)), optional: true)
     press(form, publish_keys, "Publish")
     wait(1s)
@@ -207,19 +216,18 @@ test "the translator's sheet follows the draft" with scenarios {
     form.type_text("T1\rPool Street")
     wait(1s)
     expect read_file("closure/for-translator.csv")
-      == "\u{feff}{samples.headings}\r\nT1,place,Pool Street,Pool Street,,,\r\n"
+      == "\u{feff}{headings}\r\nT1,place,Pool Street,Pool Street,,,\r\n"
   })
 }
 
 test "a closure's own place is published from its draft" with scenarios {
   in_office(() => {
-    var saved = Draft { ..samples.sample_draft(), streets: "Pool Street" }
+    var saved = Draft { ..sample_draft(), streets: "Pool Street" }
     saved.own_places["pool street"] = OwnPlace {
       name: Pair { english: "Pool Street", welsh: "Pen y Llyn" },
     }
 
-    write_file("closure/draft.json", closure_folder.draft_json(saved))
-    press(open_form(), publish_keys, "in issue-1")
+    press(open_closure(saved), publish_keys, "in issue-1")
     expect notices(1)[0].contains("ar Ben y Llyn ym Mangor")
   })
 }
@@ -330,25 +338,16 @@ test "it says so if there's no terminal" with scenarios {
 // The round trip to the translator.
 
 const reply_path = "closure/from-translator.csv"
-const gas_works = "Gas works at number 12."
-const reason_row = "T1,reason,{gas_works},,{gas_works},Gwaith nwy ger rhif 12.,"
-const farrar = "T1,place,Farrar Road,Farrar Road"
-const place_row = "{farrar},Farrar Road,Ffordd Farrar,"
-
-fn open_closure(given: Draft = samples.untranslated_draft()) -> HostProcess {
-  write_file("closure/draft.json", closure_folder.draft_json(given))
-  open_form()
-}
 
 fn write_reply(lines: [Text]) {
-  write_file(reply_path, "\u{feff}{samples.headings}\r\n{lines.join("\r\n")}\r\n")
+  write_file(reply_path, "\u{feff}{headings}\r\n{lines.join("\r\n")}\r\n")
 }
 
 // The sheet's rows below its headings, once there's been time to save it.
 fn sheet() -> List<Text> {
   wait(1s)
   text = read_file("closure/for-translator.csv") else panic("there's always a sheet")
-  expect text.starts_with("\u{feff}{samples.headings}\r\n")
+  expect text.starts_with("\u{feff}{headings}\r\n")
   csv.rows(text, ',')[1..].map(row => row.join(","))
 }
 
@@ -374,11 +373,11 @@ test "a reply is taken, reviewed and published, for this closure alone" with sce
 
     press(form, reply_keys, "Take the answers")
     form.type_text(escape)
-    expect sheet() == sent and saved_draft() == samples.untranslated_draft()
+    expect sheet() == sent and saved_draft() == untranslated_draft()
     expect not screen(form).contains("Take the answers")
 
     press(form, "iy", "Took 2 answers")
-    expect sheet() is [only] and only.starts_with("T1,reason,{gas_works},Gwaith nwy ger rhif 12.,")
+    expect sheet() is [only] and only.starts_with("T1,reason,{gas_works},{gwaith_nwy},")
     press(form, "{notices_key}p", "Nothing can be published")
     press(form, "y{text_key}{review}y", "Ready to publish")
     expect sheet() == [] and notices(1) == []
@@ -387,7 +386,7 @@ test "a reply is taken, reviewed and published, for this closure alone" with sce
     again = open_form()
     press(again, publish_keys, "in issue-1")
     expect notices(1)[0].contains("ar Lôn Cariadon a Ffordd Farrar ym Mangor")
-    expect notices(1)[0].contains("Rheswm: Gwaith nwy ger rhif 12.")
+    expect notices(1)[0].contains("Rheswm: {gwaith_nwy}")
     press(again, reply_keys, "nothing to take")
     expect screen(again).count("nothing new") == 2
     press(again, "y{publish_keys}", "Nothing has changed since issue-1")
@@ -401,7 +400,7 @@ test "a reply is taken, reviewed and published, for this closure alone" with sce
 
 test "a passage whose English I've changed is left alone, and the place is taken" with scenarios {
   in_office(() => {
-    form = open_closure()
+    form = open_closure(untranslated_draft())
     press(form, "{text_key}\t{backspace}{backspace}4.", "number 14.")
     write_reply([reason_row, place_row])
     take_reply(form, "refused: the passage has changed since it was sent", 1)
@@ -411,7 +410,7 @@ test "a passage whose English I've changed is left alone, and the place is taken
 
 test "so is one whose Welsh I've begun, until I clear it again" with scenarios {
   in_office(() => {
-    form = open_closure()
+    form = open_closure(untranslated_draft())
     press(form, "{text_key}Gwaith", "Gwaith")
     write_reply([reason_row, place_row])
     take_reply(form, "refused: the passage has changed since it was sent", 1)
@@ -419,14 +418,14 @@ test "so is one whose Welsh I've begun, until I clear it again" with scenarios {
 
     press(form, text_key + backspace.repeat(6), "the Welsh is missing")
     take_reply(form, "1 of 2 rows", 1)
-    expect saved_draft().reason.text.welsh == "Gwaith nwy ger rhif 12."
+    expect saved_draft().reason.text.welsh == gwaith_nwy
   })
 }
 
 test "an answer with the wrong number is taken, and can't be reviewed" with scenarios {
   in_office(() => {
-    form = open_closure()
-    write_reply([reason_row.replace("rhif 12", "rhif 21"), place_row])
+    form = open_closure(untranslated_draft())
+    write_reply([wrong_number_row, place_row])
     take_reply(form, "only the Welsh has '21'; only the English has '12'", 2)
     press(form, "{text_key}{review}", "agree first")
     expect sheet() is [only] and only.ends_with("Gwaith nwy ger rhif 21.,")
@@ -437,7 +436,7 @@ test "an answer with the wrong number is taken, and can't be reviewed" with scen
 test "a new place is compared in a passage that was reviewed before it came" with scenarios {
   in_office(() => {
     (english, welsh) = ("Access from Farrar Road.", "Mynediad o Heol Farrar.")
-    form = open_closure()
+    form = open_closure(untranslated_draft())
     press(form, "{text_key}\t\t{welsh}\t{english}{review}y", "● reviewed")
     write_reply([reason_row, place_row])
     take_reply(form, "2 of 2 rows", 2)
@@ -455,7 +454,7 @@ test "a new place is compared in a passage that was reviewed before it came" wit
 test "a new place's first letter changes, until it's answered again as fixed" with scenarios {
   in_office(() => {
     form = open_closure(Draft {
-      ..samples.sample_draft(),
+      ..sample_draft(),
       reference: "T1",
       streets: "Parker Street",
       town: "Penygroes",
@@ -482,7 +481,7 @@ test "a new place follows the letter tables and the exceptions" with scenarios {
       ("Tesco Lane", "Tesco Lane,Tesco Lane", "ar Tesco Lane ym"),
     )
 
-    form = open_closure(Draft { ..samples.sample_draft(), reference: "T1", streets })
+    form = open_closure(Draft { ..sample_draft(), reference: "T1", streets })
     write_reply(["T1,place,{streets},{streets},{names},"])
     press(form, "{reply_keys}y{publish_keys}", "in issue-1")
     expect notices(1)[0].contains(expected)
@@ -491,7 +490,7 @@ test "a new place follows the letter tables and the exceptions" with scenarios {
 
 test "a new place is suggested at once, and I'm asked if it shares a name" with scenarios {
   in_office(() => {
-    form = open_closure()
+    form = open_closure(untranslated_draft())
     write_reply(["{farrar},Farrar Road,Ffordd Deiniol,"])
     take_reply(form, "1 of 1 row?", 1)
     press(form, "{facts_key}\t, farr", "Farrar Road / Ffordd Deiniol")
@@ -508,11 +507,7 @@ test "a bad row is refused with its reason, and the other row is still taken" wi
     (bad, good, reason) = each<(List<Text>, Text, Text)>(
       ([reason_row.replace("T1", "T2")], place_row, "its reference isn't this closure's"),
       ([reason_row.replace("reason", "phone")], place_row, "its item isn't"),
-      (
-        ["T1,reason,{gas_works},,,Gwaith nwy ger rhif 12.,"],
-        place_row,
-        "the English answer is blank",
-      ),
+      (["T1,reason,{gas_works},,,{gwaith_nwy},"], place_row, "the English answer is blank"),
       ([reason_row, reason_row], place_row, "another row is for the same passage"),
       (["{farrar},Sackville Road,Ffordd Sackville,"], reason_row, "neither answer is the name"),
       (
@@ -530,14 +525,14 @@ test "a bad row is refused with its reason, and the other row is still taken" wi
       ([place_row.replace("Farrar", "Sackville")], reason_row, "the facts don't give that name"),
     )
 
-    form = open_closure()
+    form = open_closure(untranslated_draft())
     write_reply(bad + [good])
     take_reply(form, "refused: {reason}", 1)
     saved = saved_draft()
     if good == place_row {
-      expect saved.own_places.size == 1 and saved.reason == samples.untranslated_draft().reason
+      expect saved.own_places.size == 1 and saved.reason == untranslated_draft().reason
     } else {
-      expect saved.own_places.is_empty() and saved.reason.text.welsh == "Gwaith nwy ger rhif 12."
+      expect saved.own_places.is_empty() and saved.reason.text.welsh == gwaith_nwy
     }
   })
 }
@@ -546,7 +541,7 @@ test "a passage of two lines comes back from another spreadsheet with no CR" wit
   in_office(() => {
     (english, welsh) =
       ("Gas works, \"phase 2\".\nExpect delays.", "Gwaith nwy, \"cam 2\".\nDisgwyliwch oedi.")
-    var given = samples.untranslated_draft()
+    var given = untranslated_draft()
     given.reason.write(:english, english)
     form = open_closure(given)
     (en, cy) = (english.replace("\"", "\"\""), welsh.replace("\"", "\"\""))
@@ -570,7 +565,7 @@ test "a passage of two lines comes back from another spreadsheet with no CR" wit
 
 test "a reply that can't be read changes nothing, and the form stays open" with scenarios {
   in_office(() => {
-    start = "{samples.headings}\n{reason_row}\n"
+    start = "{headings}\n{reason_row}\n"
     (reply, reason) = each<(List<u8>?, Text)>(
       (none, "isn't in the closure's folder"),
       (concat([start, "{farrar},Farrar Road,L", [0xf4], "n Farrar,\n"]), "isn't in UTF-8"),
@@ -578,41 +573,31 @@ test "a reply that can't be read changes nothing, and the form stays open" with 
       (concat([start.replace("sent_welsh", "sent")]), "has no heading 'sent_welsh'"),
     )
 
-    form = open_closure()
+    form = open_closure(untranslated_draft())
     if reply is some(contents) { write_file(reply_path, contents) }
     press(form, reply_keys, "from-translator.csv {reason}")
     form.type_text("y")
-    expect saved_draft() == samples.untranslated_draft()
+    expect saved_draft() == untranslated_draft()
     close_form(form)
   })
 }
 
 test "y takes the rows that were shown, even if the reply has changed since" with scenarios {
   in_office(() => {
-    form = open_closure()
+    form = open_closure(untranslated_draft())
     write_reply([reason_row, place_row])
     press(form, reply_keys, "2 of 2 rows")
-    write_reply([place_row.replace("Ffordd", "Heol"), "T1,other,,,No buses.,Dim bysiau.,"])
-    expect saved_draft() == samples.untranslated_draft()
+    write_reply([place_row.replace("Ffordd", "Heol"), other_row])
+    expect saved_draft() == untranslated_draft()
     press(form, "y", "Took 2 answers")
     expect saved_draft() == answered_draft()
   })
 }
 
-fn answered_draft() -> Draft {
-  var answered = samples.untranslated_draft()
-  answered.reason.write(:welsh, "Gwaith nwy ger rhif 12.")
-  answered.own_places["farrar road"] = OwnPlace {
-    name: Pair { english: "Farrar Road", welsh: "Ffordd Farrar" },
-  }
-
-  answered
-}
-
 test "after any crash, every good row is kept or none is" with scenarios {
   set_time_limit(120s)
   in_office(() => {
-    form = open_closure()
+    form = open_closure(untranslated_draft())
     write_reply([reason_row, "T2,other,,,No buses.,Dim bysiau.,", place_row])
     press(form, reply_keys, "2 of 3 rows")
     simulate(() => {
@@ -623,7 +608,7 @@ test "after any crash, every good row is kept or none is" with scenarios {
     form.signal(:kill)
     _ = form.wait_for_exit(5s)
     kept = saved_draft()
-    expect kept == samples.untranslated_draft() or kept == answered_draft()
+    expect kept == untranslated_draft() or kept == answered_draft()
 
     // The sheet catches up when the closure is opened again, and the reply can still be taken.
     again = open_form()
@@ -647,7 +632,7 @@ fn love_lane_notices() -> List<Text> {
 
 test "an issue has the short notices beside the full ones" with scenarios {
   in_office(() => {
-    press(open_form(), "T1\rLove Lane\rBangor\r5/4/2027\r9/4/2027{publish_keys}", "in issue-1")
+    press(open_form(), "{plain_facts}{publish_keys}", "in issue-1")
     expect notices(1).size == 2 and short_notices(1) == love_lane_notices()
   })
 }
@@ -655,7 +640,7 @@ test "an issue has the short notices beside the full ones" with scenarios {
 test "they leave out the other entries, but wait for a passage's review" with scenarios {
   in_office(() => {
     form = open_closure(Draft {
-      ..samples.plain_draft(),
+      ..plain_draft(),
       start_time: "20:00",
       end_time: "06:00",
       diversions: "High Street",
@@ -672,7 +657,7 @@ test "they leave out the other entries, but wait for a passage's review" with sc
 test "they have the translator's names, fixed or not" with scenarios {
   in_office(() => {
     streets = "Love Lane, Parker Street"
-    form = open_closure(Draft { ..samples.plain_draft(), streets, town: "Penygroes" })
+    form = open_closure(Draft { ..plain_draft(), streets, town: "Penygroes" })
     write_reply([
       "T1,place,Parker Street,Parker Street,Parker Street,Parker Street,yes",
       "T1,place,Penygroes,Penygroes,Penygroes,Pen-y-groes,",
@@ -690,7 +675,7 @@ test "the full notices keep the streets that the short ones leave off" with scen
     welsh = "Lôn Cariadon, y Stryd Fawr, Allt Garth, Glanrafon"
     english = "Castle Square, Love Lane, High Street, Garth Hill, Glanrafon"
     streets = "{english}, Menai Avenue, Holyhead Road"
-    press(open_closure(Draft { ..samples.plain_draft(), streets }), publish_keys, "in issue-1")
+    press(open_closure(Draft { ..plain_draft(), streets }), publish_keys, "in issue-1")
     expect short_notices(1) == [
       "Cau ffordd T1: Y Maes, {welsh} a ffyrdd eraill ym Mangor, {welsh_dates}",
       "Road closure T1: {english} and other roads in Bangor, {english_dates}",
@@ -709,7 +694,7 @@ test "160 characters fit, and 161 don't" with scenarios {
     )
 
     form = open_closure(Draft {
-      ..samples.plain_draft(),
+      ..plain_draft(),
       reference,
       streets: "Love Lane, High Street, Garth Hill, Menai Avenue, Holyhead Road",
       start_date: "6/9/2027",
@@ -728,7 +713,7 @@ test "160 characters fit, and 161 don't" with scenarios {
 
 test "if it's too long for a short notice, the full ones are published alone" with scenarios {
   in_office(() => {
-    form = open_closure(Draft { ..samples.plain_draft(), reference: "T" + "1".repeat(99) })
+    form = open_closure(Draft { ..plain_draft(), reference: "T" + "1".repeat(99) })
     press(form, notices_key, "too long for a short notice")
     press(form, publish_keys, "in issue-1")
     expect notices(1).size == 2 and short_notices(1) == []
@@ -737,11 +722,10 @@ test "if it's too long for a short notice, the full ones are published alone" wi
 
 test "an issue from before there were short notices isn't added to" with scenarios {
   in_office(() => {
-    earlier =
-      approval.approve(samples.plain_draft(), samples.sample_tables()) else panic("it's ready")
+    earlier = approval.approve(plain_draft(), sample_tables()) else panic("it's ready")
     write_file("closure/issue-1/welsh.txt", earlier.notice(:welsh))
     write_file("closure/issue-1/english.txt", earlier.notice(:english))
-    form = open_closure(samples.plain_draft())
+    form = open_closure(plain_draft())
     press(form, publish_keys, "Nothing has changed since issue-1")
     expect short_notices(1) == [] and notices(2) == []
 
@@ -784,7 +768,7 @@ test "a form follows its folder to a new name, and spares the closure at the old
     first.type_text("9/4/2027{publish_keys}")
     close_form(first)
     expect files_in("closure") == others
-    expect read_file("love-lane/draft.json") == closure_folder.draft_json(samples.plain_draft())
+    expect read_file("love-lane/draft.json") == closure_folder.draft_json(plain_draft())
     expect read_file("love-lane/issue-1/short-welsh.txt") == love_lane_notices()[0]
   })
 }
@@ -800,17 +784,17 @@ test "a form whose folder is deleted says so, publishes nothing and prints its d
     press(first, "9/4/2027", "Not saved")
     press(first, publish_keys, "Publishing failed")
     first.type_text(quit)
-    expect first.wait_for_exit(5s) == 1 and has_printed(first, samples.plain_draft())
+    expect first.wait_for_exit(5s) == 1 and has_printed(first, plain_draft())
     expect files_in("closure") == others
   })
 }
 
 test "the reply is read from the form's own folder, under its new name" with scenarios {
   in_office(() => {
-    form = open_closure()
+    form = open_closure(untranslated_draft())
     write_reply([reason_row, place_row])
     io.rename("closure", "love-lane")
-    write_reply(["T1,other,,,No buses.,Dim bysiau.,"])
+    write_reply([other_row])
     take_reply(form, "2 of 2 rows", 2)
     close_form(form)
     expect read_file("love-lane/draft.json") == closure_folder.draft_json(answered_draft())
@@ -824,19 +808,15 @@ fn has_printed(form: HostProcess, shown: Draft) -> Bool {
 test "my edits outlast an older draft that's put back, or a deleted one" with scenarios {
   in_office(() => {
     form = open_form()
-    press(form, "T1\rLove Lane\rBangor\r5/4/2027\r9/4/2027", "Ready to publish")
-    older = closure_folder.draft_json(saved_draft())
+    press(form, plain_facts, "Ready to publish")
+    older = saved_draft()
     press(
       form,
       "{backspace.repeat(8)}16/4/2027{text_key}Gwaith nwy\tGas works{review}y",
       "● reviewed",
     )
     wait(2s)
-    if each(true, false) {
-      write_file("closure/draft.json", older)
-    } else {
-      io.remove("closure/draft.json")
-    }
+    if each(true, false) { write_draft(older) } else { io.remove("closure/draft.json") }
 
     close_form(form)
 
@@ -858,13 +838,13 @@ type Mishap =
 test "whatever befalls a saved draft, and however the form ends, it's saved or printed"
     with scenarios {
   in_office(() => {
-    form = open_closure(samples.plain_draft())
+    form = open_closure(plain_draft())
     press(form, each("", "4"), "T1")
     shown = saved_draft()
     mishap = each(Mishap.all)
     if mishap is not :renamed { io.remove("closure/draft.json") }
     match mishap {
-      :older_draft => write_file("closure/draft.json", closure_folder.draft_json(Draft {}))
+      :older_draft => write_draft(Draft {})
       :damaged_draft => write_file("closure/draft.json", "shopping list")
       :no_draft => {}
       :folder_for_draft => io.make_folders("closure/draft.json")
@@ -892,7 +872,7 @@ test "whatever befalls a saved draft, and however the form ends, it's saved or p
 // A town that was sent under both its names.
 
 fn twice_named_town() -> Draft {
-  Draft { ..samples.plain_draft(), town: "Penygroes", diversions: "Pen-y-groes" }
+  Draft { ..plain_draft(), town: "Penygroes", diversions: "Pen-y-groes" }
 }
 
 fn town_row(sent: Str, answer: Str) -> Text { "T1,place,{sent},{sent},Penygroes,{answer}" }
@@ -983,7 +963,7 @@ test "a year outside 1900 to 2099 blocks publication" with scenarios {
       (:end_date, "9/4/0227"),
     )
 
-    var saved = samples.plain_draft()
+    var saved = plain_draft()
     saved.fact(fact) = typed
     expect_refused(saved, typed, "has a year outside 1900 to 2099")
   })
@@ -999,7 +979,7 @@ test "a closure may run from 1900 to 2099" with scenarios {
 test "a street that's given twice blocks publication" with scenarios {
   in_office(() => {
     streets = each("Love Lane, Lôn Cariadon", "Love Lane, High Street, love lane")
-    saved = Draft { ..samples.plain_draft(), streets }
+    saved = Draft { ..plain_draft(), streets }
     expect_refused(saved, streets, "gives 'Love Lane / Lôn Cariadon' more than once")
   })
 }
@@ -1007,7 +987,7 @@ test "a street that's given twice blocks publication" with scenarios {
 test "two streets may share a name, and a diversion may repeat one" with scenarios {
   in_office(() => {
     form = open_closure(Draft {
-      ..samples.plain_draft(),
+      ..plain_draft(),
       streets: "Stryd yr Eglwys, Heol yr Eglwys",
       diversions: "High Street, Garth Hill, High Street",
     })

@@ -1,7 +1,9 @@
-// The tables that come with the program, and a closure, for other tests to use.
+// The tables that come with the program, and some closures and replies, for other tests to use.
 import time { Date }
+import ./bilingual { Pair }
 import ./draft { Draft }
 import ./passage { Passage }
+import ./places { OwnPlace }
 import ./tables { Sheet, Tables }
 
 pub const table_files = embed "../tables/"
@@ -49,15 +51,6 @@ pub fn plain_draft() -> Draft {
   }
 }
 
-// A closure with a street that isn't listed, and a reason in English alone.
-pub fn untranslated_draft() -> Draft {
-  var given = Draft { ..plain_draft(), streets: "Love Lane, Farrar Road" }
-  given.reason.write(:english, "Gas works at number 12.")
-  given
-}
-
-pub const headings = "reference,item,sent_english,sent_welsh,english,welsh,fixed"
-
 pub fn sample_draft() -> Draft {
   Draft {
     reference: "2027/014",
@@ -71,4 +64,34 @@ pub fn sample_draft() -> Draft {
     phone: "01632 960123",
     reason: reviewed("Gwaith nwy.", "Gas works."),
   }
+}
+
+pub const gas_works = "Gas works at number 12."
+pub const gwaith_nwy = "Gwaith nwy ger rhif 12."
+
+// A closure with a street that isn't listed, and a reason in English alone.
+pub fn untranslated_draft() -> Draft {
+  var given = Draft { ..plain_draft(), streets: "Love Lane, Farrar Road" }
+  given.reason.write(:english, gas_works)
+  given
+}
+
+// The lines of a reply for that closure. `farrar` is a place's row as far as its answer.
+pub const headings = "reference,item,sent_english,sent_welsh,english,welsh,fixed"
+pub const reason_row = "T1,reason,{gas_works},,{gas_works},{gwaith_nwy},"
+pub const wrong_number_row = "T1,reason,{gas_works},,{gas_works},Gwaith nwy ger rhif 21.,"
+pub const other_row = "T1,other,,,No buses.,Dim bysiau.,"
+pub const farrar = "T1,place,Farrar Road,Farrar Road"
+pub const place_row = "{farrar},Farrar Road,Ffordd Farrar,"
+
+pub fn farrar_road(is_fixed: Bool = false) -> OwnPlace {
+  OwnPlace { name: Pair { english: "Farrar Road", welsh: "Ffordd Farrar" }, is_fixed }
+}
+
+// That closure, once `reason_row` and `place_row` have been taken.
+pub fn answered_draft() -> Draft {
+  var answered = untranslated_draft()
+  answered.reason.write(:welsh, gwaith_nwy)
+  answered.own_places["farrar road"] = farrar_road()
+  answered
 }

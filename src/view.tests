@@ -1,5 +1,8 @@
 // A Session runs the view with no terminal.
-import ./samples { headings, plain_draft, sample_draft, sample_tables, untranslated_draft }
+import ./samples {
+  headings, place_row, plain_draft, sample_draft, sample_tables, untranslated_draft,
+  wrong_number_row,
+}
 import /test/keyboard {
   backspace, down, end_key, escape, every_key, facts_key, next_page, paste, publish_keys, review,
   text_key, up,
@@ -204,9 +207,6 @@ test "only y publishes" {
   }
 }
 
-const reason_row = "T1,reason,Gas works at number 12.,,Gas works at number 12.,Nwy ger rhif 21.,"
-const place_row = "T1,place,Farrar Road,Farrar Road,Farrar Road,Ffordd Farrar,"
-
 fn Form.start_with_reply(edit self, lines: [Text]) {
   @app = App { draft: untranslated_draft(), page: :to_do }
   @session = ui.Session.new((80, 24))
@@ -216,7 +216,7 @@ fn Form.start_with_reply(edit self, lines: [Text]) {
 test "only y takes the answers, and no key reaches the form behind them" {
   var form = Form {}
   for key in every_key() {
-    form.start_with_reply([reason_row, place_row])
+    form.start_with_reply([wrong_number_row, place_row])
     expect form.press("i").contains("Take the answers in 2 of 2 rows?")
     screen = form.press(key)
     expect (form.app.draft == untranslated_draft()) == (key != "y") and form.app.page is :to_do
@@ -234,13 +234,13 @@ fn shows_in_order(screen: Str, texts: [Str]) -> Bool {
 
 test "each good row is shown before and after, with any difference" {
   var form = Form {}
-  form.start_with_reply([reason_row, place_row])
+  form.start_with_reply([wrong_number_row, place_row])
   expect shows_in_order(form.press("i"), [
     "1. Reason",
     "Before:",
     "Gas works at number 12.",
     "After:",
-    "Nwy ger rhif 21.",
+    "Gwaith nwy ger rhif 21.",
     "Gas works at number 12.",
     "only the Welsh has '21'; only the English has '12'",
     "2. Place: Farrar Road",
