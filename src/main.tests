@@ -1,74 +1,98 @@
-// These tests run the real main on a simulated machine, where waiting takes no time.
 import csv
 import extra/tui
 import server/scenarios {
-  HostProcess, becomes_true, main_host, read_file, read_file_bytes, run_command, set_disk_fault,
-  start_command, wait, write_file,
+  HostProcess, becomes_true, read_file, read_file_bytes, run_command, set_disk_fault, start_command,
+  wait, write_file,
 }
-
 import ./bilingual { Pair }
 import ./draft { Fact }
 import ./samples {
-  answered_draft, farrar, gas_works, gwaith_nwy, headings, other_row, place_row, plain_draft,
-  reason_row, reviewed, sample_draft, sample_tables, table_files, untranslated_draft,
-  wrong_number_row,
+  answered_draft, english_dates, farrar, gas_works, gwaith_nwy, headings, other_row, place_row,
+  plain_draft, plain_short_notices, reason_row, reviewed, sample_draft, sample_tables, table_files,
+  untranslated_draft, welsh_dates, wrong_number_row,
 }
 import /test/keyboard {
-  backspace, end_of_line, escape, facts_key, interrupt, next_page, notices_key, publish_keys, quit,
-  reply_keys, review, text_key,
+  backspace, end_of_line, escape, facts_key, next_page, notices_key, publish_keys, quit, reply_keys,
+  review, text_key,
 }
 
+// Runs the real main on a simulated machine, where waiting takes no time. The tests of each rule
+// use these helpers, and those here are just of starting the form.
 // The keys that fill in the facts of `plain_draft`.
-const plain_facts = "T1\rLove Lane\rBangor\r5/4/2027\r9/4/2027"
+pub const plain_facts = "T1\rLove Lane\rBangor\r5/4/2027\r9/4/2027"
 
-fn in_office(scene: fn()) {
+pub fn in_office(scene: fn()) {
   scenarios.run(main, autostart: false, () => {
     for (name, contents) in table_files { write_file("tables/{name}", contents) }
     scene()
   })
 }
 
-fn screen(form: HostProcess) -> Text {
+pub fn screen(form: HostProcess) -> Text {
   var pane = tui.Pane.new(80, 24, 0)
   _ = pane.push(form.terminal_output().bytes)
   pane.frame(0).text()
 }
 
 // Types the keys, and waits for the screen to show the text.
-fn press(form: HostProcess, keys: Str, expected: Str) {
+pub fn press(form: HostProcess, keys: Str, expected: Str) {
   form.type_text(keys)
   expect becomes_true(2s, () => screen(form).contains(expected))
 }
 
-fn open_form() -> HostProcess {
+pub fn open_form() -> HostProcess {
   form = start_command("closure", has_terminal: true)
   press(form, "", "quit")
   form
 }
 
 // Opens the form on a closure that was saved earlier.
-fn open_closure(saved: Draft) -> HostProcess {
+pub fn open_closure(saved: Draft) -> HostProcess {
   write_draft(saved)
   open_form()
 }
 
-fn write_draft(draft: Draft) {
+pub fn write_draft(draft: Draft) {
   write_file("closure/draft.json", closure_folder.draft_json(draft))
 }
 
-fn close_form(form: HostProcess) {
+pub fn close_form(form: HostProcess) {
   form.type_text(quit)
   expect form.wait_for_exit(5s) == 0
 }
 
-fn notices(issue: Int) -> List<Text> {
+pub fn notices(issue: Int) -> List<Text> {
   ["welsh", "english"].filter_map(language => read_file("closure/issue-{issue}/{language}.txt"))
 }
 
-fn short_notices(issue: Int) -> List<Text> {
+pub fn short_notices(issue: Int) -> List<Text> {
   ["welsh", "english"].filter_map(
     language => read_file("closure/issue-{issue}/short-{language}.txt")
   )
+}
+
+pub fn saved_draft() -> Draft {
+  wait(1s)
+  json.decode_saved<Draft>(read_file("closure/draft.json") else panic("it's been saved"))
+}
+
+// The sheet's rows below its headings, once there's been time to save it.
+pub fn saved_sheet() -> List<Text> {
+  wait(1s)
+  text = read_file("closure/for-translator.csv") else panic("there's always a sheet")
+  expect text.starts_with("\u{feff}{headings}\r\n")
+  csv.rows(text, ',')[1..].map(row => row.join(","))
+}
+
+pub const reply_path = "closure/from-translator.csv"
+
+pub fn write_reply(lines: [Text]) {
+  write_file(reply_path, "\u{feff}{headings}\r\n{lines.join("\r\n")}\r\n")
+}
+
+pub fn take_reply(form: HostProcess, shown: Str, count: Int) {
+  press(form, reply_keys, shown)
+  press(form, "y", "Took {count} answer")
 }
 
 test "each change is published as a new issue, once it's reviewed" with scenarios {
@@ -232,88 +256,12 @@ test "a closure's own place is published from its draft" with scenarios {
   })
 }
 
-test "a draft from before there were answers still opens" with scenarios {
-  in_office(() => {
-    write_file(
-      "closure/draft.json",
-      """
-        \{"reference": "T1", "streets": "Love Lane", "town": "Bangor", "start_date": "5/4/2027",
-         "end_date": "9/4/2027", "start_time": "", "end_time": "", "diversions": "", "phone": "",
-         "reason": \{"text": \{"welsh": "Nwy", "english": "Gas"},
-                    "reviewed": \{"welsh": "Nwy", "english": "Gas"}}}
-        """,
-    )
-    press(open_form(), publish_keys, "in issue-1")
-    expect notices(1)[0].ends_with("Rheswm: Nwy\n")
-  })
-}
-
 test "a stale passage is still stale after a restart" with scenarios {
   in_office(() => {
     first = open_form()
     press(first, "{next_page}Nwy\tGas{review}y works", "the Welsh is stale")
     close_form(first)
     press(open_form(), next_page, "the Welsh is stale")
-  })
-}
-
-test "what was typed survives Ctrl-C, SIGTERM and, a second later, a kill" with scenarios {
-  in_office(() => {
-    first = open_form()
-    first.type_text("un{interrupt}")
-    expect first.wait_for_exit(5s) == 130
-
-    second = open_form()
-    press(second, " dau", "un dau")
-    second.signal(:term)
-    _ = second.wait_for_exit(5s)
-
-    third = open_form()
-    press(third, " tri", "un dau tri")
-    wait(1s)
-    third.signal(:kill)
-    _ = third.wait_for_exit(5s)
-    press(open_form(), "", "un dau tri")
-  })
-}
-
-test "two officers can't have one closure open" with scenarios {
-  in_office(() => {
-    first = open_form()
-    second = start_command("closure", has_terminal: true)
-    press(first, "Nwy", "Nwy")
-    expect second.wait_for_exit(5s) == 1 and screen(second).contains("open in another form")
-    close_form(first)
-    press(open_form(), "", "Nwy")
-  })
-}
-
-test "a full disk is reported, and the draft is saved once there's room" with scenarios {
-  in_office(() => {
-    form = open_form()
-    set_disk_fault(:full)
-    press(form, "Nwy", "Not saved")
-    set_disk_fault(:ok)
-    expect becomes_true(2s, () => not screen(form).contains("Not saved"))
-    expect read_file("closure/draft.json") is some(saved) and saved.contains("Nwy")
-  })
-}
-
-test "a draft that can't be saved at the end is printed" with scenarios {
-  in_office(() => {
-    form = open_form()
-    set_disk_fault(:full)
-    form.type_text("Nwy" + quit)
-    expect form.wait_for_exit(5s) == 1 and form.terminal_output().contains(`"reference": "Nwy"`)
-  })
-}
-
-test "a damaged draft is left alone" with scenarios {
-  in_office(() => {
-    write_file("closure/draft.json", "shopping list")
-    outcome = run_command("closure")
-    expect outcome.exit_code == 1 and outcome.stderr.contains("the draft is damaged")
-    expect read_file("closure/draft.json") == "shopping list"
   })
 }
 
@@ -335,52 +283,26 @@ test "it says so if there's no terminal" with scenarios {
   })
 }
 
-// The round trip to the translator.
-
-const reply_path = "closure/from-translator.csv"
-
-fn write_reply(lines: [Text]) {
-  write_file(reply_path, "\u{feff}{headings}\r\n{lines.join("\r\n")}\r\n")
-}
-
-// The sheet's rows below its headings, once there's been time to save it.
-fn sheet() -> List<Text> {
-  wait(1s)
-  text = read_file("closure/for-translator.csv") else panic("there's always a sheet")
-  expect text.starts_with("\u{feff}{headings}\r\n")
-  csv.rows(text, ',')[1..].map(row => row.join(","))
-}
-
-fn saved_draft() -> Draft {
-  wait(1s)
-  json.decode_saved<Draft>(read_file("closure/draft.json") else panic("it's been saved"))
-}
-
-fn take_reply(form: HostProcess, shown: Str, count: Int) {
-  press(form, reply_keys, shown)
-  press(form, "y", "Took {count} answer")
-}
-
 test "a reply is taken, reviewed and published, for this closure alone" with scenarios {
   in_office(() => {
     form = open_form()
     press(form, "T1\rLove Lane, Farrar Road\rBangor\r5/4/2027\r9/4/2027", "Not ready")
     press(form, "{text_key}\t{gas_works}", gas_works)
     sent = ["T1,reason,{gas_works},,{gas_works},,", "{farrar},,,"]
-    expect sheet() == sent
+    expect saved_sheet() == sent
     write_reply([reason_row, place_row])
     (reply, places) = (read_file_bytes(reply_path), read_file("tables/places.csv"))
 
     press(form, reply_keys, "Take the answers")
     form.type_text(escape)
-    expect sheet() == sent and saved_draft() == untranslated_draft()
+    expect saved_sheet() == sent and saved_draft() == untranslated_draft()
     expect not screen(form).contains("Take the answers")
 
     press(form, "iy", "Took 2 answers")
-    expect sheet() is [only] and only.starts_with("T1,reason,{gas_works},{gwaith_nwy},")
+    expect saved_sheet() is [only] and only.starts_with("T1,reason,{gas_works},{gwaith_nwy},")
     press(form, "{notices_key}p", "Nothing can be published")
     press(form, "y{text_key}{review}y", "Ready to publish")
-    expect sheet() == [] and notices(1) == []
+    expect saved_sheet() == [] and notices(1) == []
     close_form(form)
 
     again = open_form()
@@ -404,7 +326,7 @@ test "a passage whose English I've changed is left alone, and the place is taken
     press(form, "{text_key}\t{backspace}{backspace}4.", "number 14.")
     write_reply([reason_row, place_row])
     take_reply(form, "refused: the passage has changed since it was sent", 1)
-    expect sheet() == ["T1,reason,Gas works at number 14.,,Gas works at number 14.,,"]
+    expect saved_sheet() == ["T1,reason,Gas works at number 14.,,Gas works at number 14.,,"]
   })
 }
 
@@ -414,7 +336,7 @@ test "so is one whose Welsh I've begun, until I clear it again" with scenarios {
     press(form, "{text_key}Gwaith", "Gwaith")
     write_reply([reason_row, place_row])
     take_reply(form, "refused: the passage has changed since it was sent", 1)
-    expect sheet() == ["T1,reason,{gas_works},Gwaith,{gas_works},Gwaith,"]
+    expect saved_sheet() == ["T1,reason,{gas_works},Gwaith,{gas_works},Gwaith,"]
 
     press(form, text_key + backspace.repeat(6), "the Welsh is missing")
     take_reply(form, "1 of 2 rows", 1)
@@ -428,7 +350,7 @@ test "an answer with the wrong number is taken, and can't be reviewed" with scen
     write_reply([wrong_number_row, place_row])
     take_reply(form, "only the Welsh has '21'; only the English has '12'", 2)
     press(form, "{text_key}{review}", "agree first")
-    expect sheet() is [only] and only.ends_with("Gwaith nwy ger rhif 21.,")
+    expect saved_sheet() is [only] and only.ends_with("Gwaith nwy ger rhif 21.,")
     expect read_file("closure/for-translator.txt") is some(list) and list.contains("1. Reason")
   })
 }
@@ -442,7 +364,7 @@ test "a new place is compared in a passage that was reviewed before it came" wit
     take_reply(form, "2 of 2 rows", 2)
     press(form, "{text_key}{review}y{notices_key}p", "Nothing can be published")
     expect screen(form).contains("only the English has 'Farrar Road'")
-    expect sheet() == ["T1,access,{english},{welsh},{english},{welsh},"]
+    expect saved_sheet() == ["T1,access,{english},{welsh},{english},{welsh},"]
 
     write_reply(["T1,access,{english},{welsh},{english},Mynediad o Ffordd Farrar.,"])
     take_reply(form, "1 of 1 row?", 1)
@@ -612,28 +534,16 @@ test "after any crash, every good row is kept or none is" with scenarios {
 
     // The sheet catches up when the closure is opened again, and the reply can still be taken.
     again = open_form()
-    expect sheet().size == if kept == answered_draft() { 1 } else { 2 }
+    expect saved_sheet().size == if kept == answered_draft() { 1 } else { 2 }
     press(again, "{reply_keys}y", "Took")
     expect saved_draft() == answered_draft()
   })
 }
 
-// The short notices for the residents' alerts.
-
-const welsh_dates = "o ddydd Llun 5 Ebrill 2027 tan ddydd Gwener 9 Ebrill 2027.\n"
-const english_dates = "from Monday 5 April 2027 to Friday 9 April 2027.\n"
-
-fn love_lane_notices() -> List<Text> {
-  [
-    "Cau ffordd T1: Lôn Cariadon ym Mangor, {welsh_dates}",
-    "Road closure T1: Love Lane in Bangor, {english_dates}",
-  ]
-}
-
 test "an issue has the short notices beside the full ones" with scenarios {
   in_office(() => {
     press(open_form(), "{plain_facts}{publish_keys}", "in issue-1")
-    expect notices(1).size == 2 and short_notices(1) == love_lane_notices()
+    expect notices(1).size == 2 and short_notices(1) == plain_short_notices
   })
 }
 
@@ -650,7 +560,7 @@ test "they leave out the other entries, but wait for a passage's review" with sc
     press(form, "{text_key}Nwy\tGas{publish_keys}", "Before publishing")
     expect notices(1) == [] and short_notices(1) == []
     press(form, "{text_key}{review}y{publish_keys}", "in issue-1")
-    expect short_notices(1) == love_lane_notices()
+    expect short_notices(1) == plain_short_notices
   })
 }
 
@@ -664,8 +574,8 @@ test "they have the translator's names, fixed or not" with scenarios {
     ])
     press(form, "{reply_keys}y{publish_keys}", "in issue-1")
     expect short_notices(1) == [
-      "Cau ffordd T1: Lôn Cariadon a Parker Street ym Mhen-y-groes, {welsh_dates}",
-      "Road closure T1: Love Lane and Parker Street in Penygroes, {english_dates}",
+      "Cau ffordd T1: Lôn Cariadon a Parker Street ym Mhen-y-groes, {welsh_dates}\n",
+      "Road closure T1: Love Lane and Parker Street in Penygroes, {english_dates}\n",
     ]
   })
 }
@@ -677,8 +587,8 @@ test "the full notices keep the streets that the short ones leave off" with scen
     streets = "{english}, Menai Avenue, Holyhead Road"
     press(open_closure(Draft { ..plain_draft(), streets }), publish_keys, "in issue-1")
     expect short_notices(1) == [
-      "Cau ffordd T1: Y Maes, {welsh} a ffyrdd eraill ym Mangor, {welsh_dates}",
-      "Road closure T1: {english} and other roads in Bangor, {english_dates}",
+      "Cau ffordd T1: Y Maes, {welsh} a ffyrdd eraill ym Mangor, {welsh_dates}\n",
+      "Road closure T1: {english} and other roads in Bangor, {english_dates}\n",
     ]
 
     expect notices(1)[0].contains("ar y Maes, {welsh}, Rhodfa Menai a Ffordd Caergybi ym Mangor.")
@@ -736,140 +646,6 @@ test "an issue from before there were short notices isn't added to" with scenari
       and english.ends_with("to Friday 16 April 2027.\n")
   })
 }
-
-// What happens to the folder while the form is open.
-
-const mold_facts = "T2\rHigh Street\rMold\r3/5/2027\r7/5/2027"
-
-// Every file below a folder, by its path.
-fn files_in(folder: Str) -> Map<Text, List<u8>> {
-  var files = main_host().edit_disk(disk => disk.files)
-  files.retain((path, _) => path.starts_with("{folder}/"))
-  files
-}
-
-// Publishes T2 from a second form, and returns the files that it leaves.
-fn publish_another_closure(is_left_open: Bool) -> Map<Text, List<u8>> {
-  second = open_form()
-  press(second, "{mold_facts}{publish_keys}", "in issue-1")
-  if is_left_open { wait(1s) } else { close_form(second) }
-  expect files_in("closure").size == 7
-  files_in("closure")
-}
-
-test "a form follows its folder to a new name, and spares the closure at the old one"
-    with scenarios {
-  in_office(() => {
-    first = open_form()
-    press(first, "T1\rLove Lane\rBangor\r5/4/2027\r", "Monday 5 April")
-    io.rename("closure", "love-lane")
-    others = publish_another_closure(is_left_open: each(true, false))
-
-    first.type_text("9/4/2027{publish_keys}")
-    close_form(first)
-    expect files_in("closure") == others
-    expect read_file("love-lane/draft.json") == closure_folder.draft_json(plain_draft())
-    expect read_file("love-lane/issue-1/short-welsh.txt") == love_lane_notices()[0]
-  })
-}
-
-test "a form whose folder is deleted says so, publishes nothing and prints its draft"
-    with scenarios {
-  in_office(() => {
-    first = open_form()
-    press(first, "T1\rLove Lane\rBangor\r5/4/2027\r", "Monday 5 April")
-    io.remove_tree("closure")
-    others = publish_another_closure(is_left_open: each(true, false))
-
-    press(first, "9/4/2027", "Not saved")
-    press(first, publish_keys, "Publishing failed")
-    first.type_text(quit)
-    expect first.wait_for_exit(5s) == 1 and has_printed(first, plain_draft())
-    expect files_in("closure") == others
-  })
-}
-
-test "the reply is read from the form's own folder, under its new name" with scenarios {
-  in_office(() => {
-    form = open_closure(untranslated_draft())
-    write_reply([reason_row, place_row])
-    io.rename("closure", "love-lane")
-    write_reply([other_row])
-    take_reply(form, "2 of 2 rows", 2)
-    close_form(form)
-    expect read_file("love-lane/draft.json") == closure_folder.draft_json(answered_draft())
-  })
-}
-
-fn has_printed(form: HostProcess, shown: Draft) -> Bool {
-  form.terminal_output().replace("\r\n", "\n").contains(closure_folder.draft_json(shown))
-}
-
-test "my edits outlast an older draft that's put back, or a deleted one" with scenarios {
-  in_office(() => {
-    form = open_form()
-    press(form, plain_facts, "Ready to publish")
-    older = saved_draft()
-    press(
-      form,
-      "{backspace.repeat(8)}16/4/2027{text_key}Gwaith nwy\tGas works{review}y",
-      "● reviewed",
-    )
-    wait(2s)
-    if each(true, false) { write_draft(older) } else { io.remove("closure/draft.json") }
-
-    close_form(form)
-
-    press(open_form(), publish_keys, "in issue-1")
-    expect notices(1)[0].contains("tan ddydd Gwener 16 Ebrill 2027")
-    expect notices(1)[0].contains("Rheswm: Gwaith nwy")
-  })
-}
-
-type Mishap =
-  | older_draft
-  | damaged_draft
-  | no_draft
-  | folder_for_draft
-  | renamed
-  | deleted
-  | full_disk
-
-test "whatever befalls a saved draft, and however the form ends, it's saved or printed"
-    with scenarios {
-  in_office(() => {
-    form = open_closure(plain_draft())
-    press(form, each("", "4"), "T1")
-    shown = saved_draft()
-    mishap = each(Mishap.all)
-    if mishap is not :renamed { io.remove("closure/draft.json") }
-    match mishap {
-      :older_draft => write_draft(Draft {})
-      :damaged_draft => write_file("closure/draft.json", "shopping list")
-      :no_draft => {}
-      :folder_for_draft => io.make_folders("closure/draft.json")
-      :renamed => io.rename("closure", "love-lane")
-      :deleted => io.remove_tree("closure")
-      :full_disk => set_disk_fault(:full)
-    }
-
-    if each<Text?>(quit, interrupt, none) is some(key) {
-      form.type_text(key)
-    } else {
-      form.signal(:term)
-    }
-
-    expect form.wait_for_exit(5s) is not none
-    can_save = mishap is not :folder_for_draft | :deleted | :full_disk
-    expect has_printed(form, shown) == not can_save
-    folder = if mishap is :renamed { "love-lane" } else { "closure" }
-    if can_save {
-      expect read_file("{folder}/draft.json") == closure_folder.draft_json(shown)
-    }
-  })
-}
-
-// A town that was sent under both its names.
 
 fn twice_named_town() -> Draft {
   Draft { ..plain_draft(), town: "Penygroes", diversions: "Pen-y-groes" }
@@ -939,15 +715,13 @@ test "a saved draft that has a slip beside its correction is mended by that row"
   })
 }
 
-// Slips in the facts.
-
 // The draft has to open whole, show the reason on Facts and on To do, and publish nothing.
 fn expect_refused(saved: Draft, typed: Str, reason: Str) {
   form = open_closure(saved)
   press(form, "", reason)
   expect screen(form).contains(typed)
   press(form, publish_keys, "Before publishing")
-  expect screen(form).contains(reason) and sheet() == []
+  expect screen(form).contains(reason) and saved_sheet() == []
   close_form(form)
   expect notices(1) == [] and saved_draft() == saved
   expect read_file("closure/for-translator.txt") is some(list) and list.contains("Nothing needs")

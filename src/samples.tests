@@ -95,3 +95,12 @@ pub fn answered_draft() -> Draft {
   answered.own_places["farrar road"] = farrar_road()
   answered
 }
+
+pub const welsh_dates = "o ddydd Llun 5 Ebrill 2027 tan ddydd Gwener 9 Ebrill 2027."
+pub const english_dates = "from Monday 5 April 2027 to Friday 9 April 2027."
+
+// The short notices of `plain_draft`, as they are in their files.
+pub const plain_short_notices: List<Text> = [
+  "Cau ffordd T1: Lôn Cariadon ym Mangor, {welsh_dates}\n",
+  "Road closure T1: Love Lane in Bangor, {english_dates}\n",
+]

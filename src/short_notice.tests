@@ -1,7 +1,4 @@
-import ./samples { plain_draft, reviewed, sample_tables, tables_with }
-
-const welsh_dates = "o ddydd Llun 5 Ebrill 2027 tan ddydd Gwener 9 Ebrill 2027."
-const english_dates = "from Monday 5 April 2027 to Friday 9 April 2027."
+import ./samples { english_dates, plain_draft, reviewed, sample_tables, tables_with, welsh_dates }
 
 fn text_of(given: Draft) -> Pair? { write(given, sample_tables())?.text }
 
