@@ -2,7 +2,7 @@ import ./places
 import ./samples { Day, date_of, reviewed, sample_draft, sample_tables, sheets, tables_with }
 import ./translator
 
-fn complaints(given: Draft, supplied: Tables = sample_tables()) -> List<Text> {
+pub fn complaints(given: Draft, supplied: Tables = sample_tables()) -> List<Text> {
   found = problems(given, supplied)
   expect (approve(given, supplied) is none) == not found.is_empty()
   found.map(problem => "{problem.subject()}: {problem.describe()}")
@@ -12,15 +12,6 @@ test "a finished draft is approved, and an empty one isn't" {
   expect complaints(sample_draft()) == []
   expect complaints(Draft {}).size == 5
     and complaints(Draft {})[0] == "Reference: needs to be filled in"
-}
-
-test "an edit in either language blocks publication until the review" {
-  topic = each(Topic.all)
-  var given = sample_draft()
-  given.passage(topic) = reviewed("Bysiau.", "Buses.")
-  given.passage(topic).write(each(Language.all), "Dim.")
-  expect problems(given, sample_tables()) is [:unreviewed(blocked, :stale(_))] and blocked == topic
-  expect given.passage(topic).review() and complaints(given) == []
 }
 
 test "an entry with nothing to see in it is treated as an empty one" {

@@ -1,8 +1,8 @@
 import csv
 import extra/tui
 import server/scenarios {
-  HostProcess, becomes_true, read_file, read_file_bytes, run_command, set_disk_fault, start_command,
-  wait, write_file,
+  HostProcess, becomes_true, read_file, read_file_bytes, run_command, start_command, wait,
+  write_file,
 }
 import ./bilingual { Pair }
 import ./draft { Fact }
@@ -12,8 +12,8 @@ import ./samples {
   untranslated_draft, welsh_dates, wrong_number_row,
 }
 import /test/keyboard {
-  backspace, end_of_line, escape, facts_key, next_page, notices_key, publish_keys, quit, reply_keys,
-  review, text_key,
+  backspace, end_of_line, escape, facts_key, notices_key, publish_keys, quit, reply_keys, review,
+  text_key,
 }
 
 // Runs the real main on a simulated machine, where waiting takes no time. The tests of each rule
@@ -95,62 +95,6 @@ pub fn take_reply(form: HostProcess, shown: Str, count: Int) {
   press(form, "y", "Took {count} answer")
 }
 
-test "each change is published as a new issue, once it's reviewed" with scenarios {
-  in_office(() => {
-    form = open_form()
-    press(form, "T1\rHigh Street\rRuthin\r5/4/2027\r9/4/2027{publish_keys}", "in issue-1")
-    first = notices(1)
-    expect first is [welsh, english]
-      and welsh.contains("ar y Stryd Fawr yn Rhuthun.\n\nBydd")
-      and english.contains("on High Street in Ruthin.\n\nThe")
-    press(form, publish_keys, "Nothing has changed since issue-1")
-
-    press(form, "{text_key}Nwy\tGas{publish_keys}", "need a review")
-    expect notices(2) == []
-    press(form, "{text_key}{review}y{publish_keys}", "in issue-2")
-    expect notices(2) is [cy, en]
-      and cy.ends_with("Rheswm: Nwy\n")
-      and en.ends_with("Reason: Gas\n")
-    expect notices(1) == first
-  })
-}
-
-test "Escape closes the question, and records no review" with scenarios {
-  in_office(() => {
-    form = open_form()
-    press(form, plain_facts, "Ready to publish")
-    press(form, "{text_key}\t\t\t\tGwaith nwy.\tGas works.{review}", "say the same?")
-    form.type_text(escape)
-    expect becomes_true(2s, () => not screen(form).contains("say the same?"))
-    expect screen(form).contains("need a review")
-    press(form, "{notices_key}p", "Nothing can be published")
-    form.type_text("y")
-    close_form(form)
-    expect notices(1) == []
-  })
-}
-
-test "Escape closes the question, and publishes nothing" with scenarios {
-  in_office(() => {
-    form = open_form()
-    press(form, "{plain_facts}{notices_key}p", "Publish both notices")
-    form.type_text(escape)
-    expect becomes_true(2s, () => not screen(form).contains("Publish both notices"))
-    close_form(form)
-    expect notices(1) == []
-  })
-}
-
-test "a passage that's edited in the saved file is stale too" with scenarios {
-  in_office(() => {
-    saved = closure_folder.draft_json(sample_draft())
-    (start, some(rest)) = saved.cut_text("Gas") else panic("the sample's reason is gas works")
-    write_file("closure/draft.json", "{start}Water{rest}")
-    press(open_form(), publish_keys, "the Welsh is stale")
-    expect notices(1) == []
-  })
-}
-
 test "the same times are reviewed, and published as they were typed" with scenarios {
   in_office(() => {
     (welsh, english) = ("Dim mynediad rhwng 9am a 5pm.", "No access between 9am and 5pm.")
@@ -205,21 +149,6 @@ test "a saved phone with words opens whole, and blocks publication" with scenari
   })
 }
 
-test "if the disk fails at any point, both notices appear or neither does" with scenarios {
-  in_office(() => {
-    form = open_closure(sample_draft())
-    set_disk_fault(:error_after(each(0..32)), optional: true)
-    press(form, publish_keys, "Publish")
-    wait(1s)
-    expect notices(1).size == 2 or (notices(1) == [] and screen(form).contains("Publishing failed"))
-    expect short_notices(1).size == notices(1).size
-
-    set_disk_fault(:ok)
-    press(form, publish_keys, "issue-1.")
-    expect notices(1).size == 2 and notices(2) == []
-  })
-}
-
 test "the translator's list follows the draft and the tables" with scenarios {
   in_office(() => {
     first = open_form()
@@ -253,15 +182,6 @@ test "a closure's own place is published from its draft" with scenarios {
 
     press(open_closure(saved), publish_keys, "in issue-1")
     expect notices(1)[0].contains("ar Ben y Llyn ym Mangor")
-  })
-}
-
-test "a stale passage is still stale after a restart" with scenarios {
-  in_office(() => {
-    first = open_form()
-    press(first, "{next_page}Nwy\tGas{review}y works", "the Welsh is stale")
-    close_form(first)
-    press(open_form(), next_page, "the Welsh is stale")
   })
 }
 

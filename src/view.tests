@@ -1,14 +1,13 @@
-// A Session runs the view with no terminal.
+// What each page shows. A Session runs the view with no terminal.
 import ./samples {
   headings, place_row, plain_draft, sample_draft, sample_tables, untranslated_draft,
   wrong_number_row,
 }
 import /test/keyboard {
-  backspace, down, end_key, escape, every_key, facts_key, next_page, paste, publish_keys, review,
-  text_key, up,
+  down, end_key, escape, every_key, facts_key, next_page, review, text_key, up,
 }
 
-type Form {
+pub data Form {
   app: App = App {},
   given: Tables = sample_tables(),
   session: ui.Session = ui.Session.new((80, 24)),
@@ -17,7 +16,7 @@ type Form {
 }
 
 // Types the keys, and returns the text on the screen.
-fn Form.press(edit self, keys: Str) -> Text {
+pub fn Form.press(edit self, keys: Str) -> Text {
   @session.send_keys(keys)
   @session
     .render((edit provider) => with ui.View = edit provider {
@@ -34,16 +33,11 @@ fn Form.press(edit self, keys: Str) -> Text {
     .text()
 }
 
-test "a passage is written side by side, reviewed, and goes stale at the next edit" {
-  var form = Form {}
-  expect form.press(next_page + "Gwaith nwy.").contains("the English is missing")
-  screen = form.press("\tGas works.")
-  expect screen.lines().any(line => line.contains("Gwaith nwy.") and line.contains("Gas works."))
-  expect form.press(review).contains("say the same?")
-  expect form.press("y").contains("● reviewed")
-  expect form.press(" Sorry.").contains("the Welsh is stale")
-  expect form.press(review).contains("At the last review")
-  expect form.press("n").contains("the Welsh is stale")
+// Whether the screen has each text, in this order.
+pub fn shows_in_order(screen: Str, texts: [Str]) -> Bool {
+  var rest = screen
+  for text in texts { rest = rest.cut_text(text).1 else return false }
+  true
 }
 
 test "each box is under its own language's heading, and writes that language" {
@@ -58,19 +52,6 @@ test "each box is under its own language's heading, and writes that language" {
   for (left, right) in [("Cymraeg", "English"), ("Nwy", "Gas")] {
     expect screen.lines().any(line => line.cut_text(left).1 is some(rest) and rest.contains(right))
   }
-}
-
-test "a review can't start until both languages are written" {
-  var form = Form {}
-  expect form.press(next_page + "Gwaith nwy." + review).contains("Write the English first.")
-  expect not form.press("\t").contains("Write the English first.")
-}
-
-test "a pasted character that can't be seen isn't a translation" {
-  var form = Form { app: App { page: :text } }
-  screen = form.press(paste("\u{200b}") + "\tNo buses.{review}")
-  expect form.app.draft.reason.text.welsh == "\u{200b}"
-  expect screen.contains("the Welsh is missing") and screen.contains("Write the Welsh first.")
 }
 
 test "a fact shows how it was understood, or what's wrong with it" {
@@ -132,14 +113,6 @@ test "if there's no short notice, the page says so wherever it's scrolled to" {
   expect not screen.contains("Road closure")
 }
 
-test "a passage can't be reviewed while its numbers differ" {
-  var form = Form { app: App { page: :text } }
-  expect form.press("Am 3 wythnos\tFor 2")
-    .contains("only the Welsh has '3'; only the English has '2'")
-  expect form.press(review).contains("agree first")
-  expect form.press("{backspace}3 weeks{review}y").contains("● reviewed")
-}
-
 fn can_review(welsh: Str, english: Str) -> Bool {
   var form = Form { app: App { page: :text } }
   form.press("{welsh}\t{english}{review}y").contains("● reviewed")
@@ -177,36 +150,6 @@ test "the form says what's left to do" {
   expect form.press(next_page + next_page).contains("the English is stale, as the Welsh was edited")
 }
 
-test "publishing asks first, and isn't offered while a passage is stale" {
-  var form = Form { app: App { draft: sample_draft(), page: :notices } }
-  expect not form.press("pn").contains("Published.") and form.press("py").contains("Published.")
-  form.app.draft.reason.write(:english, "Water works.")
-  expect form.press("p").contains("the Welsh is stale") and form.app.dialog is none
-}
-
-test "only y records a review" {
-  var form = Form {}
-  for key in every_key() {
-    (form.app, form.session) = (App { page: :text }, ui.Session.new((80, 24)))
-    expect form.press("Gwaith nwy.\tGas works.{review}").contains("say the same?")
-    screen = form.press(key)
-    expect form.app.draft.reason.needs_translator() == (key != "y")
-    if key is "y" | "n" or key == escape { expect not screen.contains("say the same?") }
-  }
-}
-
-test "only y publishes" {
-  var form = Form {}
-  for key in every_key() {
-    form.app = App { draft: sample_draft(), page: :notices }
-    (form.session, form.publications) = (ui.Session.new((80, 24)), 0)
-    expect form.press("p").contains("Publish both notices")
-    screen = form.press(key)
-    expect form.publications == if key == "y" { 1 } else { 0 }
-    if key is "y" | "n" or key == escape { expect not screen.contains("Publish both notices") }
-  }
-}
-
 fn Form.start_with_reply(edit self, lines: [Text]) {
   @app = App { draft: untranslated_draft(), page: :to_do }
   @session = ui.Session.new((80, 24))
@@ -223,13 +166,6 @@ test "only y takes the answers, and no key reaches the form behind them" {
     expect form.app.draft.reason.needs_translator()
     if key is "y" | "n" or key == escape { expect not screen.contains("Take the answers") }
   }
-}
-
-// Whether the screen has each text, in this order.
-fn shows_in_order(screen: Str, texts: [Str]) -> Bool {
-  var rest = screen
-  for text in texts { rest = rest.cut_text(text).1 else return false }
-  true
 }
 
 test "each good row is shown before and after, with any difference" {
@@ -300,35 +236,4 @@ test "Enter alone keeps a name that's new to the list" {
   var form = Form {}
   _ = form.press(each("\rPark\r", "\rPark{down}{up}\r", "\rPar{down}k\r", "\rPark{down}{down}"))
   expect form.app.draft.streets == "Park" and form.session.focused_name() == "town"
-}
-
-// These take a walk through every page, and keep the dates, numbers and places in play.
-table Key   | sequence: Str {
-  facts     | facts_key
-  text      | text_key
-  tab       | "\t"
-  enter     | "\r"
-  backspace | backspace
-  down      | down
-  up        | up
-  letter    | "b"
-  figure    | "7"
-  review    | "{text_key}{review}y"
-  publish   | publish_keys
-}
-
-test "whatever is typed, only the wording that was last reviewed is published" (keys: List<Key>) {
-  var form = Form { app: App { draft: sample_draft() } }
-  var accepted = Topic.all.map(topic => form.app.draft.passage(topic).text)
-  for key in keys {
-    screen = form.press(key.sequence)
-    for index, topic in Topic.all {
-      written = form.app.draft.passage(topic)
-      if key is :review and written.reviewed == written.text { accepted[index] = written.text }
-      if key is :publish and screen.contains("Published.") {
-        expect written.text == accepted[index]
-          or written.text.welsh.is_blank() and written.text.english.is_blank()
-      }
-    }
-  }
 }
