@@ -1,4 +1,9 @@
-import ./samples { sample_tables }
+import server/scenarios { read_file }
+import ./main {
+  close_form, in_office, notices, open_closure, open_form, press, saved_draft, saved_sheet, screen,
+}
+import ./samples { plain_draft, sample_tables }
+import /test/keyboard { publish_keys }
 
 fn entry(given: Draft, fact: Fact) -> Entry { read(given, fact, sample_tables().places) }
 
@@ -74,4 +79,61 @@ test "just the streets that are given again are named, each of them once" (
 fn reasons(given: Draft, fact: Fact) -> List<Text> {
   :refused(faults) = entry(given, fact) else return []
   faults.map(fault => fault.describe())
+}
+
+// The draft has to open whole, show the reason on Facts and on To do, and publish nothing.
+fn expect_refused(saved: Draft, typed: Str, reason: Str) {
+  form = open_closure(saved)
+  press(form, "", reason)
+  expect screen(form).contains(typed)
+  press(form, publish_keys, "Before publishing")
+  expect screen(form).contains(reason) and saved_sheet() == []
+  close_form(form)
+  expect notices(1) == [] and saved_draft() == saved
+  expect read_file("closure/for-translator.txt") is some(list) and list.contains("Nothing needs")
+}
+
+test "a year outside 1900 to 2099 blocks publication" with scenarios {
+  in_office(() => {
+    (fact, typed) = each<(Fact, Text)>(
+      (:start_date, "5/4/0227"),
+      (:start_date, "0027-04-05"),
+      (:start_date, "31/12/1899"),
+      (:end_date, "1/1/2100"),
+      (:end_date, "9/4/0227"),
+    )
+
+    var saved = plain_draft()
+    saved.fact(fact) = typed
+    expect_refused(saved, typed, "has a year outside 1900 to 2099")
+  })
+}
+
+test "a closure may run from 1900 to 2099" with scenarios {
+  in_office(() => {
+    press(open_form(), "T1\rLove Lane\rBangor\r1/1/1900\r31/12/2099{publish_keys}", "in issue-1")
+    expect notices(1)[1].contains("from Monday 1 January 1900 to Thursday 31 December 2099")
+  })
+}
+
+test "a street that's given twice blocks publication" with scenarios {
+  in_office(() => {
+    streets = each("Love Lane, Lôn Cariadon", "Love Lane, High Street, love lane")
+    saved = Draft { ..plain_draft(), streets }
+    expect_refused(saved, streets, "gives 'Love Lane / Lôn Cariadon' more than once")
+  })
+}
+
+test "two streets may share a name, and a diversion may repeat one" with scenarios {
+  in_office(() => {
+    form = open_closure(Draft {
+      ..plain_draft(),
+      streets: "Stryd yr Eglwys, Heol yr Eglwys",
+      diversions: "High Street, Garth Hill, High Street",
+    })
+
+    press(form, publish_keys, "in issue-1")
+    expect notices(1)[1].contains("on Church Street and Church Street in")
+    expect notices(1)[1].contains("via High Street, Garth Hill and High Street.")
+  })
 }

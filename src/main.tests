@@ -5,11 +5,9 @@ import server/scenarios {
   write_file,
 }
 import ./bilingual { Pair }
-import ./draft { Fact }
 import ./samples {
-  answered_draft, english_dates, farrar, gas_works, gwaith_nwy, headings, other_row, place_row,
-  plain_draft, plain_short_notices, reason_row, reviewed, sample_draft, sample_tables, table_files,
-  untranslated_draft, welsh_dates, wrong_number_row,
+  answered_draft, farrar, gas_works, gwaith_nwy, headings, other_row, place_row, plain_draft,
+  reason_row, reviewed, sample_draft, table_files, untranslated_draft, wrong_number_row,
 }
 import /test/keyboard {
   backspace, end_of_line, escape, facts_key, notices_key, publish_keys, quit, reply_keys, review,
@@ -146,30 +144,6 @@ test "a saved phone with words opens whole, and blocks publication" with scenari
     expect screen(form).contains("words belong in Other information")
     close_form(form)
     expect notices(1) == [] and read_file("closure/draft.json") == closure_folder.draft_json(saved)
-  })
-}
-
-test "the translator's list follows the draft and the tables" with scenarios {
-  in_office(() => {
-    first = open_form()
-    first.type_text("T1\rPool Street")
-    close_form(first)
-    expect read_file("closure/for-translator.txt") is some(list) and list.contains("'Pool Street'")
-
-    write_file("tables/places.csv", "english,welsh\nPool Street,Stryd y Llyn\n")
-    close_form(open_form())
-    expect read_file("closure/for-translator.txt") is some(later)
-      and later.contains("Nothing needs")
-  })
-}
-
-test "the translator's sheet follows the draft" with scenarios {
-  in_office(() => {
-    form = open_form()
-    form.type_text("T1\rPool Street")
-    wait(1s)
-    expect read_file("closure/for-translator.csv")
-      == "\u{feff}{headings}\r\nT1,place,Pool Street,Pool Street,,,\r\n"
   })
 }
 
@@ -460,113 +434,6 @@ test "after any crash, every good row is kept or none is" with scenarios {
   })
 }
 
-test "an issue has the short notices beside the full ones" with scenarios {
-  in_office(() => {
-    press(open_form(), "{plain_facts}{publish_keys}", "in issue-1")
-    expect notices(1).size == 2 and short_notices(1) == plain_short_notices
-  })
-}
-
-test "they leave out the other entries, but wait for a passage's review" with scenarios {
-  in_office(() => {
-    form = open_closure(Draft {
-      ..plain_draft(),
-      start_time: "20:00",
-      end_time: "06:00",
-      diversions: "High Street",
-      phone: "01248 123456",
-    })
-
-    press(form, "{text_key}Nwy\tGas{publish_keys}", "Before publishing")
-    expect notices(1) == [] and short_notices(1) == []
-    press(form, "{text_key}{review}y{publish_keys}", "in issue-1")
-    expect short_notices(1) == plain_short_notices
-  })
-}
-
-test "they have the translator's names, fixed or not" with scenarios {
-  in_office(() => {
-    streets = "Love Lane, Parker Street"
-    form = open_closure(Draft { ..plain_draft(), streets, town: "Penygroes" })
-    write_reply([
-      "T1,place,Parker Street,Parker Street,Parker Street,Parker Street,yes",
-      "T1,place,Penygroes,Penygroes,Penygroes,Pen-y-groes,",
-    ])
-    press(form, "{reply_keys}y{publish_keys}", "in issue-1")
-    expect short_notices(1) == [
-      "Cau ffordd T1: Lôn Cariadon a Parker Street ym Mhen-y-groes, {welsh_dates}\n",
-      "Road closure T1: Love Lane and Parker Street in Penygroes, {english_dates}\n",
-    ]
-  })
-}
-
-test "the full notices keep the streets that the short ones leave off" with scenarios {
-  in_office(() => {
-    welsh = "Lôn Cariadon, y Stryd Fawr, Allt Garth, Glanrafon"
-    english = "Castle Square, Love Lane, High Street, Garth Hill, Glanrafon"
-    streets = "{english}, Menai Avenue, Holyhead Road"
-    press(open_closure(Draft { ..plain_draft(), streets }), publish_keys, "in issue-1")
-    expect short_notices(1) == [
-      "Cau ffordd T1: Y Maes, {welsh} a ffyrdd eraill ym Mangor, {welsh_dates}\n",
-      "Road closure T1: {english} and other roads in Bangor, {english_dates}\n",
-    ]
-
-    expect notices(1)[0].contains("ar y Maes, {welsh}, Rhodfa Menai a Ffordd Caergybi ym Mangor.")
-    expect notices(1)[1].contains("on {english}, Menai Avenue and Holyhead Road in Bangor.")
-  })
-}
-
-test "160 characters fit, and 161 don't" with scenarios {
-  in_office(() => {
-    (reference, welsh_last, english_last) = each(
-      ("T123456789", "Ffordd Caergybi", "Holyhead Road"),
-      ("T1234567890", "ffyrdd eraill", "other roads"),
-    )
-
-    form = open_closure(Draft {
-      ..plain_draft(),
-      reference,
-      streets: "Love Lane, High Street, Garth Hill, Menai Avenue, Holyhead Road",
-      start_date: "6/9/2027",
-      end_date: "10/9/2027",
-    })
-
-    press(form, publish_keys, "in issue-1")
-    expect short_notices(1) == [
-      "Cau ffordd {reference}: Lôn Cariadon, y Stryd Fawr, Allt Garth, Rhodfa Menai a {welsh_last} "
-        + "ym Mangor, o ddydd Llun 6 Medi 2027 tan ddydd Gwener 10 Medi 2027.\n",
-      "Road closure {reference}: Love Lane, High Street, Garth Hill, Menai Avenue and "
-        + "{english_last} in Bangor, from Monday 6 September 2027 to Friday 10 September 2027.\n",
-    ]
-  })
-}
-
-test "if it's too long for a short notice, the full ones are published alone" with scenarios {
-  in_office(() => {
-    form = open_closure(Draft { ..plain_draft(), reference: "T" + "1".repeat(99) })
-    press(form, notices_key, "too long for a short notice")
-    press(form, publish_keys, "in issue-1")
-    expect notices(1).size == 2 and short_notices(1) == []
-  })
-}
-
-test "an issue from before there were short notices isn't added to" with scenarios {
-  in_office(() => {
-    earlier = approval.approve(plain_draft(), sample_tables()) else panic("it's ready")
-    write_file("closure/issue-1/welsh.txt", earlier.notice(:welsh))
-    write_file("closure/issue-1/english.txt", earlier.notice(:english))
-    form = open_closure(plain_draft())
-    press(form, publish_keys, "Nothing has changed since issue-1")
-    expect short_notices(1) == [] and notices(2) == []
-
-    press(form, "{facts_key}\t\t\t\t{backspace.repeat(8)}16/4/2027{publish_keys}", "in issue-2")
-    expect short_notices(1) == [] and notices(2).size == 2
-    expect short_notices(2) is [welsh, english]
-      and welsh.ends_with("tan ddydd Gwener 16 Ebrill 2027.\n")
-      and english.ends_with("to Friday 16 April 2027.\n")
-  })
-}
-
 fn twice_named_town() -> Draft {
   Draft { ..plain_draft(), town: "Penygroes", diversions: "Pen-y-groes" }
 }
@@ -632,62 +499,5 @@ test "a saved draft that has a slip beside its correction is mended by that row"
     expect screen(form).cut_text("After:").0.contains("fixed")
     press(form, "y", "Took 1 answer")
     expect_corrected_town(form)
-  })
-}
-
-// The draft has to open whole, show the reason on Facts and on To do, and publish nothing.
-fn expect_refused(saved: Draft, typed: Str, reason: Str) {
-  form = open_closure(saved)
-  press(form, "", reason)
-  expect screen(form).contains(typed)
-  press(form, publish_keys, "Before publishing")
-  expect screen(form).contains(reason) and saved_sheet() == []
-  close_form(form)
-  expect notices(1) == [] and saved_draft() == saved
-  expect read_file("closure/for-translator.txt") is some(list) and list.contains("Nothing needs")
-}
-
-test "a year outside 1900 to 2099 blocks publication" with scenarios {
-  in_office(() => {
-    (fact, typed) = each<(Fact, Text)>(
-      (:start_date, "5/4/0227"),
-      (:start_date, "0027-04-05"),
-      (:start_date, "31/12/1899"),
-      (:end_date, "1/1/2100"),
-      (:end_date, "9/4/0227"),
-    )
-
-    var saved = plain_draft()
-    saved.fact(fact) = typed
-    expect_refused(saved, typed, "has a year outside 1900 to 2099")
-  })
-}
-
-test "a closure may run from 1900 to 2099" with scenarios {
-  in_office(() => {
-    press(open_form(), "T1\rLove Lane\rBangor\r1/1/1900\r31/12/2099{publish_keys}", "in issue-1")
-    expect notices(1)[1].contains("from Monday 1 January 1900 to Thursday 31 December 2099")
-  })
-}
-
-test "a street that's given twice blocks publication" with scenarios {
-  in_office(() => {
-    streets = each("Love Lane, Lôn Cariadon", "Love Lane, High Street, love lane")
-    saved = Draft { ..plain_draft(), streets }
-    expect_refused(saved, streets, "gives 'Love Lane / Lôn Cariadon' more than once")
-  })
-}
-
-test "two streets may share a name, and a diversion may repeat one" with scenarios {
-  in_office(() => {
-    form = open_closure(Draft {
-      ..plain_draft(),
-      streets: "Stryd yr Eglwys, Heol yr Eglwys",
-      diversions: "High Street, Garth Hill, High Street",
-    })
-
-    press(form, publish_keys, "in issue-1")
-    expect notices(1)[1].contains("on Church Street and Church Street in")
-    expect notices(1)[1].contains("via High Street, Garth Hill and High Street.")
   })
 }

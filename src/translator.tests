@@ -1,4 +1,6 @@
 import csv
+import server/scenarios { read_file, wait, write_file }
+import ./main { close_form, in_office, open_form }
 import ./samples {
   headings, reviewed, sample_draft, sample_tables, tables_with, untranslated_draft,
 }
@@ -92,4 +94,28 @@ test "a spreadsheet won't take a passage for a formula" {
   var given = sample_draft()
   given.access.write(:english, "- No parking")
   expect csv.rows(sheet(given)[0], ',')[0][2] == "'- No parking"
+}
+
+test "the translator's list follows the draft and the tables" with scenarios {
+  in_office(() => {
+    first = open_form()
+    first.type_text("T1\rPool Street")
+    close_form(first)
+    expect read_file("closure/for-translator.txt") is some(list) and list.contains("'Pool Street'")
+
+    write_file("tables/places.csv", "english,welsh\nPool Street,Stryd y Llyn\n")
+    close_form(open_form())
+    expect read_file("closure/for-translator.txt") is some(later)
+      and later.contains("Nothing needs")
+  })
+}
+
+test "the translator's sheet follows the draft" with scenarios {
+  in_office(() => {
+    form = open_form()
+    form.type_text("T1\rPool Street")
+    wait(1s)
+    expect read_file("closure/for-translator.csv")
+      == "\u{feff}{headings}\r\nT1,place,Pool Street,Pool Street,,,\r\n"
+  })
 }

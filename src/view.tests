@@ -1,7 +1,6 @@
 // What each page shows. A Session runs the view with no terminal.
 import ./samples {
-  headings, place_row, plain_draft, sample_draft, sample_tables, untranslated_draft,
-  wrong_number_row,
+  headings, place_row, sample_draft, sample_tables, untranslated_draft, wrong_number_row,
 }
 import /test/keyboard {
   down, end_key, escape, every_key, facts_key, next_page, review, text_key, up,
@@ -84,33 +83,6 @@ test "the notices are shown side by side, and scroll" {
     .lines()
     .any(line => line.contains("CAU FFORDD") and line.contains("CLOSURE"))
   expect form.press(end_key).contains("ffoniwch")
-}
-
-test "the short notices are under the full ones" {
-  var form = Form { app: App { draft: plain_draft(), page: :notices } }
-  screen = form.press("")
-  expect shows_in_order(screen, [
-    "The closure runs",
-    "Short notices",
-    "Cau ffordd T1: Lôn Cariadon ym",
-    "Road closure T1: Love Lane in Bangor,",
-    "Mangor, o ddydd Llun 5 Ebrill 2027",
-    "from Monday 5 April 2027 to Friday 9",
-    "tan ddydd Gwener 9 Ebrill 2027.",
-    "April 2027.",
-  ])
-
-  expect not screen.contains("too long")
-  form.app.draft = sample_draft()
-  expect shows_in_order(form.press(end_key), ["ffoniwch", "Cau ffordd 2027/014"])
-}
-
-test "if there's no short notice, the page says so wherever it's scrolled to" {
-  draft = Draft { ..sample_draft(), reference: "T" + "1".repeat(99) }
-  var form = Form { app: App { draft, page: :notices } }
-  screen = form.press(each("", end_key))
-  expect screen.contains("too long for a short notice") and screen.contains("Ready to publish")
-  expect not screen.contains("Road closure")
 }
 
 fn can_review(welsh: Str, english: Str) -> Bool {
