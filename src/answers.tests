@@ -1,70 +1,27 @@
+// The translator's reply as a whole. passage_answers.tests and place_answers.tests have each kind
+// of row.
+import extra/term_ui as ui
+import server/scenarios { read_file, read_file_bytes, start_command, wait, write_file }
+import ./app { App }
+import ./main {
+  close_form, in_office, notices, open_closure, open_form, press, reply_path, saved_draft,
+  saved_sheet, screen, take_reply, write_reply,
+}
 import ./samples {
-  farrar, farrar_road, gas_works, gwaith_nwy, headings, other_row, place_row, reason_row, reviewed,
+  answered_draft, farrar, gas_works, gwaith_nwy, headings, other_row, place_row, reason_row,
   sample_tables, untranslated_draft, wrong_number_row,
 }
-import ./translator
+import ./view { Form, shows_in_order }
+import /test/keyboard {
+  down, escape, every_key, notices_key, publish_keys, reply_keys, review, text_key,
+}
 
-fn reply(lines: [Text], given: Draft = untranslated_draft()) -> Preview {
+pub fn reply(lines: [Text], given: Draft = untranslated_draft()) -> Preview {
   preview(worksheet.read("{headings}\n{lines.join("\n")}"), given, sample_tables())
 }
 
-test "an answer replaces both languages, and then needs a review" {
-  topic = each(Topic.all)
-  var given = untranslated_draft()
-  given.passage(topic) = reviewed("Nwy.", "Gas.")
-  given.passage(topic).write(:english, "Watter.")
-  after = reply([" T1 , {topic.name} ,Watter.,Nwy.,Water.,Dŵr.,maybe"], given).after
-
-  given.passage(topic).write(:english, "Water.")
-  given.passage(topic).write(:welsh, "Dŵr.")
-  expect after == given and after.passage(topic).status() is :both_edited
-}
-
-test "an answer doesn't replace a passage that has changed in either language" {
-  (language, text) = each<(Language, Text)>(
-    (:english, "Gas works at number 14."),
-    (:english, "{gas_works} "),
-    (:english, gas_works.lower_ascii()),
-    (:english, ""),
-    (:welsh, "Gwaith"),
-  )
-
-  var given = untranslated_draft()
-  given.reason.write(language, text)
-  taken = reply([reason_row], given)
-  expect taken.verdicts == [:refused(:changed_since_sent)] and taken.after == given
-}
-
-test "an answer that's in the form already has nothing new, and its review stands" {
-  given = Draft { ..untranslated_draft(), reason: reviewed(gwaith_nwy, gas_works) }
-  taken = reply([reason_row], given)
-  expect taken.verdicts == [:nothing_new] and taken.after == given and taken.good_count() == 0
-}
-
-test "a stale passage that comes back as it was sent is still stale" {
-  var given = Draft { ..untranslated_draft(), reason: reviewed("Nwy.", "Gas.") }
-  given.reason.write(:english, "Gas!")
-  taken = reply(["T1,reason,Gas!,Nwy.,Gas!,Nwy.,"], given)
-  expect taken.verdicts == [:nothing_new] and taken.after.reason.status() == :stale(:welsh)
-}
-
-test "the kind of line ending never counts as a difference" {
-  (ours, theirs) = (each("\n", "\r\n", "\r"), each("\n", "\r\n", "\r"))
-  var given = untranslated_draft()
-  given.reason.write(:english, "Gas.{ours}Sorry.")
-  english = "\"Gas.{theirs}Sorry.\""
-  taken = reply(["T1,reason,{english},,{english},\"Nwy.{theirs}Sori.\","], given)
-  expect taken.after.reason.text == Pair { english: "Gas.\nSorry.", welsh: "Nwy.\nSori." }
-}
-
-test "an answer whose numbers differ is taken, and the difference is given" {
-  taken = reply([wrong_number_row])
-  expect taken.after.reason.text.welsh == "Gwaith nwy ger rhif 21."
-  expect taken.mismatches.get(:reason) == some([:only_in(:welsh, "21"), :only_in(:english, "12")])
-}
-
 // Why a row is refused. It has to change nothing, and leave a good row to be taken.
-fn refusal(line: Str) -> Refusal? {
+pub fn refusal(line: Str) -> Refusal? {
   taken = reply([line, other_row])
   [:refused(why), :new_wording(:other, _)] = taken.verdicts else return none
   expect taken.after == reply([other_row]).after
@@ -83,179 +40,204 @@ test refusal {
   "T1,reason,{gas_works},,{gas_works},Nwy\t12,"          => none
 }
 
-test "rows for the same passage are all refused, even if one is blank or has nothing new" {
-  second = each(reason_row, "T1,reason,{gas_works},,{gas_works},,", "T1, reason,,,Gas.,Nwy.,")
-  given = each(untranslated_draft(), reply([reason_row]).after)
-  taken = reply([reason_row, other_row, second], given)
-  expect taken.verdicts is [:refused(:repeated), :new_wording(:other, _), :refused(_)]
-  expect taken.after.reason == given.reason
-}
+test "a bad row is refused with its reason, and the other row is still taken" with scenarios {
+  in_office(() => {
+    (bad, good, reason) = each<(List<Text>, Text, Text)>(
+      ([reason_row.replace("T1", "T2")], place_row, "its reference isn't this closure's"),
+      ([reason_row.replace("reason", "phone")], place_row, "its item isn't"),
+      (["T1,reason,{gas_works},,,{gwaith_nwy},"], place_row, "the English answer is blank"),
+      ([reason_row, reason_row], place_row, "another row is for the same passage"),
+      (["{farrar},Sackville Road,Ffordd Sackville,"], reason_row, "neither answer is the name"),
+      (
+        ["{farrar},Farrar Road,Ffordd Farrar 2,"],
+        reason_row,
+        "'Farrar Road' and 'Ffordd Farrar 2'",
+      ),
+      (
+        ["{farrar},Farrar Road,\"Ffordd Farrar, Bangor\","],
+        reason_row,
+        "a name can't have a comma",
+      ),
+      (["{place_row}maybe"], reason_row, "fixed has to be yes or blank"),
+      (["T1,place,Love Lane,Love Lane,Love Lane,Lôn Serch,"], reason_row, "the tables list that"),
+      ([place_row.replace("Farrar", "Sackville")], reason_row, "the facts don't give that name"),
+    )
 
-test "a place is refused for each thing that can be wrong with it" {
-  (line, why) = each<(Text, Refusal)>(
-    ("{farrar},,,", :blank(:welsh)),
-    ("{farrar},Farrar Road,Ffordd \u{202e}Farrar,", :control_character(:welsh)),
-    ("{farrar},Sackville Road,Ffordd Sackville,", :neither_name),
-    (
-      "{farrar},Farrar Road,Ffordd Farrar 2,",
-      :bad_name("'Farrar Road' and 'Ffordd Farrar 2' have different numbers"),
-    ),
-    (
-      "{farrar},Farrar Road,\"Ffordd Farrar, Bangor\",",
-      :bad_name("a name can't have a comma or a control character"),
-    ),
-    ("{place_row}maybe", :bad_fixed),
-    ("{place_row}no", :bad_fixed),
-    ("T1,place,Farrar Road,Heol Farrar,Farrar Road,Heol Farrar,", :sent_two_names),
-    ("T1,place,Love Lane,Love Lane,Love Lane,Lôn Serch,", :listed_already),
-    ("T1,place,Sackville Road,Sackville Road,Sackville Road,Ffordd Sackville,", :not_in_facts),
-    ("T1,place,Farrar,Farrar,Farrar,Farrar,", :not_in_facts),
-  )
-
-  expect refusal(line) == why
-}
-
-test "a place can be in any of the facts, in either language and any capitals" {
-  typed = each("farrar  ROAD", "Ffordd Far\u{ad}rar")
-  var given = Draft { reference: "T1" }
-  given.fact(each(draft.Fact.streets, :town, :diversions)) = " {typed}"
-  line = "T1,place,{typed},{typed}, Farrar  Road ,Ffordd Far\u{200b}rar, "
-  expect reply([line], given).after.own_places.values() == [farrar_road()]
-}
-
-test "a name that the tables list twice can't be answered" {
-  given = Draft { reference: "T1", diversions: "Bala\nMold, Church Street" }
-  expect reply(["T1,place,Church Street,Church Street,Church Street,Lôn y Llan,"], given).verdicts
-    == [:refused(:listed_already)]
-}
-
-test "a later answer for the same sent name replaces the first" {
-  first = reply(["{farrar},Farrar Road,Fordd Farar,"]).after
-  second = reply([place_row.replace(farrar, farrar.replace("Road", "ROAD"))], first).after
-  expect second.own_places.values() == [farrar_road()]
-  expect reply([place_row], second).verdicts == [:nothing_new]
-
-  third = reply([place_row + each("yes", "Yes", " YES ")], second).after
-  expect third.own_places.values() == [farrar_road(is_fixed: true)]
-  expect reply([place_row], third).after == second
-}
-
-test "rows for the same place are all refused, however its name is spelled" {
-  second = each(place_row, "T1,place,farrar  road,farrar road,Farrar Road,Heol Farrar,")
-  expect reply([place_row, reason_row, second]).verdicts
-    is [:refused(:repeated), :new_wording(_, _), :refused(:repeated)]
-}
-
-test "a place that the facts give by both its names is taken, if its two rows agree" {
-  given = Draft { ..untranslated_draft(), diversions: "Ffordd Farrar" }
-  twin = "T1,place,Ffordd Farrar,Ffordd Farrar,Farrar Road,Ffordd Farrar,"
-  after = reply([place_row, twin], given).after
-  listed = sample_tables().with_places(after.own_places.values()).places
-  expect listed.look_up(each("Farrar Road", "Ffordd Farrar")) == :found(farrar_road().name)
-  expect reply([place_row, "{twin}yes"], given).verdicts
-    == [:refused(:repeated), :refused(:repeated)]
-}
-
-test "a passage's difference allows for a place in the same reply" {
-  access = "T1,access,,,From Farrar Road.,O Heol Farrar.,"
-  expect reply([access]).mismatches.get(:access) == some([])
-  expect reply([access, place_row]).mismatches.get(:access)
-    == some([:only_in(:english, "Farrar Road")])
-}
-
-// There are few wordings and names, so that edits and answers often meet.
-table Wording | text: Str {
-  blank       | ""
-  gas         | "Gas, \"12\"."
-  water       | "- Water\n- Gas"
-}
-
-table Street | typed: Str {
-  farrar     | "Farrar Road"
-  small      | "farrar road"
-  in_welsh   | "Ffordd Farrar"
-  listed     | "Love Lane"
-}
-
-type Step =
-  | write(Topic, Language, Wording)
-  | review(Topic)
-  | name_streets(Street, Street)
-  | send
-  | receive(english: Wording, welsh: Wording, is_fixed: Bool)
-
-fn answered(row: Row, english: Wording, in_welsh: Wording, is_fixed: Bool) -> Row {
-  answer = if row.item == "place" {
-    farrar_road().name
-  } else {
-    Pair { english: english.text, welsh: in_welsh.text }
-  }
-
-  Row { ..row, answer, fixed: if is_fixed { "yes" } else { "" } }
-}
-
-test "however edits and replies cross, just the passages I've left alone change" (
-  steps: List<Step>,
-) {
-  shared_tables = sample_tables()
-  var given = untranslated_draft(), as_sent = untranslated_draft()
-  var sheet = translator.rows(given, shared_tables)
-  for step in steps {
-    match step {
-      :write(topic, language, wording) => given.passage(topic).write(language, wording.text)
-      :review(topic) => _ = given.passage(topic).review()
-      :name_streets(first, second) => given.streets = "{first.typed}, {second.typed}"
-      :send => {
-        as_sent = given
-        sheet = translator.rows(given, shared_tables.with_places(given.own_places.values()))
-      }
-      :receive(english, in_welsh, is_fixed) => {
-        filled = sheet.map(row => answered(row, english, in_welsh, is_fixed))
-        rows = worksheet.read(worksheet.write(filled))
-        after = preview(rows, given, shared_tables).after
-        for topic in Topic.all {
-          (was, now) = (given.passage(topic), after.passage(topic))
-          is_taken = sheet.any(row => row.item == topic.name)
-            and was.text == as_sent.passage(topic).text
-            and english is not :blank
-            and in_welsh is not :blank
-          answer = Pair { english: english.text, welsh: in_welsh.text }
-          expect now.text == if is_taken { answer } else { was.text }
-          expect now.reviewed == was.reviewed
-        }
-
-        expect preview(rows, after, shared_tables).good_count() == 0
-        given = after
-      }
+    form = open_closure(untranslated_draft())
+    write_reply(bad + [good])
+    take_reply(form, "refused: {reason}", 1)
+    saved = saved_draft()
+    if good == place_row {
+      expect saved.own_places.size == 1 and saved.reason == untranslated_draft().reason
+    } else {
+      expect saved.own_places.is_empty() and saved.reason.text.welsh == gwaith_nwy
     }
+  })
+}
+
+test "a reply that can't be read changes nothing, and the form stays open" with scenarios {
+  in_office(() => {
+    start = "{headings}\n{reason_row}\n"
+    (reply, reason) = each<(List<u8>?, Text)>(
+      (none, "isn't in the closure's folder"),
+      (concat([start, "{farrar},Farrar Road,L", [0xf4], "n Farrar,\n"]), "isn't in UTF-8"),
+      (concat([start, "{farrar},Farrar Road,\"Ffordd,\n"]), "isn't CSV: a quote isn't closed"),
+      (concat([start.replace("sent_welsh", "sent")]), "has no heading 'sent_welsh'"),
+    )
+
+    form = open_closure(untranslated_draft())
+    if reply is some(contents) { write_file(reply_path, contents) }
+    press(form, reply_keys, "from-translator.csv {reason}")
+    form.type_text("y")
+    expect saved_draft() == untranslated_draft()
+    close_form(form)
+  })
+}
+
+test "a reply is taken, reviewed and published, for this closure alone" with scenarios {
+  in_office(() => {
+    form = open_form()
+    press(form, "T1\rLove Lane, Farrar Road\rBangor\r5/4/2027\r9/4/2027", "Not ready")
+    press(form, "{text_key}\t{gas_works}", gas_works)
+    sent = ["T1,reason,{gas_works},,{gas_works},,", "{farrar},,,"]
+    expect saved_sheet() == sent
+    write_reply([reason_row, place_row])
+    (reply, places) = (read_file_bytes(reply_path), read_file("tables/places.csv"))
+
+    press(form, reply_keys, "Take the answers")
+    form.type_text(escape)
+    expect saved_sheet() == sent and saved_draft() == untranslated_draft()
+    expect not screen(form).contains("Take the answers")
+
+    press(form, "iy", "Took 2 answers")
+    expect saved_sheet() is [only] and only.starts_with("T1,reason,{gas_works},{gwaith_nwy},")
+    press(form, "{notices_key}p", "Nothing can be published")
+    press(form, "y{text_key}{review}y", "Ready to publish")
+    expect saved_sheet() == [] and notices(1) == []
+    close_form(form)
+
+    again = open_form()
+    press(again, publish_keys, "in issue-1")
+    expect notices(1)[0].contains("ar Lôn Cariadon a Ffordd Farrar ym Mangor")
+    expect notices(1)[0].contains("Rheswm: {gwaith_nwy}")
+    press(again, reply_keys, "nothing to take")
+    expect screen(again).count("nothing new") == 2
+    press(again, "y{publish_keys}", "Nothing has changed since issue-1")
+    expect read_file_bytes(reply_path) == reply and read_file("tables/places.csv") == places
+
+    another = start_command("another", has_terminal: true)
+    press(another, "", "quit")
+    press(another, "T2\rFarrar Road\r", "'Farrar Road' isn't in the list")
+  })
+}
+
+fn Form.start_with_reply(edit self, lines: [Text]) {
+  @app = App { draft: untranslated_draft(), page: :to_do }
+  @session = ui.Session.new((80, 24))
+  @reply = "{headings}\n{lines.join("\n")}"
+}
+
+test "each good row is shown before and after, with any difference" {
+  var form = Form {}
+  form.start_with_reply([wrong_number_row, place_row])
+  expect shows_in_order(form.press("i"), [
+    "1. Reason",
+    "Before:",
+    "Gas works at number 12.",
+    "After:",
+    "Gwaith nwy ger rhif 21.",
+    "Gas works at number 12.",
+    "only the Welsh has '21'; only the English has '12'",
+    "2. Place: Farrar Road",
+    "Before: not listed",
+    "After:",
+    "Ffordd Farrar",
+    "Farrar Road",
+  ])
+
+  expect form.press("y").contains("Took 2 answers.")
+  form.reply = form.reply.replace("Ffordd Farrar,", "Heol Farrar,yes") + "\nT1,phone,,,1,1,"
+  expect shows_in_order(form.press("i"), [
+    "1. Reason",
+    "nothing new",
+    "Before:",
+    "Ffordd Farrar",
+    "After:",
+    "Heol Farrar",
+    "fixed",
+    "3. 'phone'",
+    "refused: its item isn't",
+    "1 of 3 rows",
+  ])
+}
+
+test "every line of a long reply can be scrolled to, and the question stays in view" {
+  lines = List.filled_by(40, number => "Llinell {number}.")
+  refused = List.filled_by(20, number => "T2,place,Street {number}.,,,,")
+  var form = Form {}
+  form.start_with_reply(["T1,other,,,Lines.,\"{lines.join("\n")}\","] + refused)
+  var seen = form.press("i")
+  for _ in 0..150 {
+    screen = form.press(down)
+    expect screen.contains("1 of 21 rows?")
+    seen.add(screen)
+  }
+
+  expect lines.all(line => seen.contains(line))
+  expect every number in 0..20 { seen.contains("Place: Street {number}.") }
+}
+
+test "a reply with no rows has nothing to take" {
+  var form = Form {}
+  form.start_with_reply([])
+  expect form.press("i").contains("There's nothing to take.")
+  expect form.press("y").contains("Took 0 answers.") and form.app.draft == untranslated_draft()
+}
+
+test "only y takes the answers, and no key reaches the form behind them" {
+  var form = Form {}
+  for key in every_key() {
+    form.start_with_reply([wrong_number_row, place_row])
+    expect form.press("i").contains("Take the answers in 2 of 2 rows?")
+    screen = form.press(key)
+    expect (form.app.draft == untranslated_draft()) == (key != "y") and form.app.page is :to_do
+    expect form.app.draft.reason.needs_translator()
+    if key is "y" | "n" or key == escape { expect not screen.contains("Take the answers") }
   }
 }
 
-// Ways to answer for one town, and what each makes of it after yn.
-table Version | cells: Str                  | phrase: Str {
-  right       | "Penygroes,Pen-y-groes,"    | "ym Mhen-y-groes"
-  fixed       | "Penygroes,Pen-y-groes,yes" | "yn Pen-y-groes"
-  small       | "penygroes,pen-y-groes,"    | "ym mhen-y-groes"
-  capitals    | "Penygroes,Pen-Y-Groes,yes" | "yn Pen-Y-Groes"
+test "y takes the rows that were shown, even if the reply has changed since" with scenarios {
+  in_office(() => {
+    form = open_closure(untranslated_draft())
+    write_reply([reason_row, place_row])
+    press(form, reply_keys, "2 of 2 rows")
+    write_reply([place_row.replace("Ffordd", "Heol"), other_row])
+    expect saved_draft() == untranslated_draft()
+    press(form, "y", "Took 2 answers")
+    expect saved_draft() == answered_draft()
+  })
 }
 
-table Sent | typed: Str {
-  english  | "Penygroes"
-  welsh    | "Pen-y-groes"
-}
+test "after any crash, every good row is kept or none is" with scenarios {
+  set_time_limit(120s)
+  in_office(() => {
+    form = open_closure(untranslated_draft())
+    write_reply([reason_row, "T2,other,,,No buses.,Dim bysiau.,", place_row])
+    press(form, reply_keys, "2 of 3 rows")
+    simulate(() => {
+      form.type_text("y")
+      wait(1s)
+    })
 
-test "a place is written as its latest answer says, whichever name each was sent under" (
-  replies: List<(Sent, Version)>,
-) {
-  shared_tables = sample_tables()
-  var given = Draft { ..reply([place_row]).after, town: "Penygroes", diversions: "Pen-y-groes" }
-  for (name, version) in replies {
-    rows = worksheet.read("{headings}\nT1,place,{name.typed},{name.typed},{version.cells}")
-    given = preview(rows, given, shared_tables).after
-    supplied = shared_tables.with_places(given.own_places.values())
-    expect supplied.places.look_up(given.town) is :found(town)
-      and supplied.grammar.phrase("yn ", town.welsh) == version.phrase
-    expect preview(rows, given, shared_tables).verdicts == [:nothing_new]
-    expect given.own_places.get("farrar road") == farrar_road()
-  }
+    form.signal(:kill)
+    _ = form.wait_for_exit(5s)
+    kept = saved_draft()
+    expect kept == untranslated_draft() or kept == answered_draft()
+
+    // The sheet catches up when the closure is opened again, and the reply can still be taken.
+    again = open_form()
+    expect saved_sheet().size == if kept == answered_draft() { 1 } else { 2 }
+    press(again, "{reply_keys}y", "Took")
+    expect saved_draft() == answered_draft()
+  })
 }

@@ -1,10 +1,6 @@
 // What each page shows. A Session runs the view with no terminal.
-import ./samples {
-  headings, place_row, sample_draft, sample_tables, untranslated_draft, wrong_number_row,
-}
-import /test/keyboard {
-  down, end_key, escape, every_key, facts_key, next_page, review, text_key, up,
-}
+import ./samples { sample_draft, sample_tables }
+import /test/keyboard { down, end_key, facts_key, next_page, review, text_key, up }
 
 pub data Form {
   app: App = App {},
@@ -120,81 +116,6 @@ test "the form says what's left to do" {
   expect form.press("").contains("Ready to publish")
   expect form.press("!").contains("Not ready: 1 to do")
   expect form.press(next_page + next_page).contains("the English is stale, as the Welsh was edited")
-}
-
-fn Form.start_with_reply(edit self, lines: [Text]) {
-  @app = App { draft: untranslated_draft(), page: :to_do }
-  @session = ui.Session.new((80, 24))
-  @reply = "{headings}\n{lines.join("\n")}"
-}
-
-test "only y takes the answers, and no key reaches the form behind them" {
-  var form = Form {}
-  for key in every_key() {
-    form.start_with_reply([wrong_number_row, place_row])
-    expect form.press("i").contains("Take the answers in 2 of 2 rows?")
-    screen = form.press(key)
-    expect (form.app.draft == untranslated_draft()) == (key != "y") and form.app.page is :to_do
-    expect form.app.draft.reason.needs_translator()
-    if key is "y" | "n" or key == escape { expect not screen.contains("Take the answers") }
-  }
-}
-
-test "each good row is shown before and after, with any difference" {
-  var form = Form {}
-  form.start_with_reply([wrong_number_row, place_row])
-  expect shows_in_order(form.press("i"), [
-    "1. Reason",
-    "Before:",
-    "Gas works at number 12.",
-    "After:",
-    "Gwaith nwy ger rhif 21.",
-    "Gas works at number 12.",
-    "only the Welsh has '21'; only the English has '12'",
-    "2. Place: Farrar Road",
-    "Before: not listed",
-    "After:",
-    "Ffordd Farrar",
-    "Farrar Road",
-  ])
-
-  expect form.press("y").contains("Took 2 answers.")
-  form.reply = form.reply.replace("Ffordd Farrar,", "Heol Farrar,yes") + "\nT1,phone,,,1,1,"
-  expect shows_in_order(form.press("i"), [
-    "1. Reason",
-    "nothing new",
-    "Before:",
-    "Ffordd Farrar",
-    "After:",
-    "Heol Farrar",
-    "fixed",
-    "3. 'phone'",
-    "refused: its item isn't",
-    "1 of 3 rows",
-  ])
-}
-
-test "every line of a long reply can be scrolled to, and the question stays in view" {
-  lines = List.filled_by(40, number => "Llinell {number}.")
-  refused = List.filled_by(20, number => "T2,place,Street {number}.,,,,")
-  var form = Form {}
-  form.start_with_reply(["T1,other,,,Lines.,\"{lines.join("\n")}\","] + refused)
-  var seen = form.press("i")
-  for _ in 0..150 {
-    screen = form.press(down)
-    expect screen.contains("1 of 21 rows?")
-    seen.add(screen)
-  }
-
-  expect lines.all(line => seen.contains(line))
-  expect every number in 0..20 { seen.contains("Place: Street {number}.") }
-}
-
-test "a reply with no rows has nothing to take" {
-  var form = Form {}
-  form.start_with_reply([])
-  expect form.press("i").contains("There's nothing to take.")
-  expect form.press("y").contains("Took 0 answers.") and form.app.draft == untranslated_draft()
 }
 
 test "a place is suggested from either language, and chosen with Down and Enter" {

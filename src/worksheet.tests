@@ -63,7 +63,7 @@ fn comes_back(text: Str) -> Bool {
 
 test "any wording comes back as it was sent" (text: Text) { expect comes_back(text) }
 
-test "so does each short run of the signs that CSV or a spreadsheet treats specially" {
+test "each short run of the signs that CSV or a spreadsheet treats specially comes back as sent" {
   signs = ["", "'", "\"", ",", ";", "=", "-", "+", "@", "\t", "\n", "\r", " ", "a", "1"]
   start = each(signs) + each(signs)
   for third in signs {
