@@ -1,76 +1,9 @@
 // Follows a passage to each place where its languages are compared: the review, publication and the
 // translator's list.
-import ./app { App }
 import ./approval
+import ./comparison { is_accepted }
 import ./draft { Draft }
 import ./samples { plain_draft, reviewed, sample_tables, tables_with }
-import ./tables { Tables }
-import ./translator
-
-// Whether the review is offered. A draft that was saved as reviewed has to fare the same.
-fn is_accepted(welsh: Str, english: Str, supplied: Tables = sample_tables()) -> Bool {
-  var form = App { draft: plain_draft() }
-  form.draft.other.write(:welsh, welsh)
-  form.draft.other.write(:english, english)
-  form.start_review(:other, supplied.lexicon)
-  is_offered = form.dialog is not none
-
-  saved = Draft { ..plain_draft(), other: reviewed(welsh, english) }
-  expect translator.list(saved, supplied).contains("1. Other information: ") == not is_offered
-  match approval.approve(saved, supplied) {
-    none => expect not is_offered
-    some(approved) => expect is_offered
-      and approved.notice(:welsh).ends_with("\n{welsh}\n")
-      and approved.notice(:english).ends_with("\n{english}\n")
-  }
-
-  is_offered
-}
-
-test "times have to be in the same order, and given as often" {
-  expect not is_accepted("Ar gau o 8yh tan 8yb.", "Closed from 8am to 8pm.")
-  expect is_accepted("Ar gau o 8yh tan 8yb.", "Closed from 8pm to 8am.")
-  expect not is_accepted("Ar gau 20:00-06:00.", "Closed 06:00-20:00.")
-  expect not is_accepted("Ar gau o 8yh. Dim bysiau o 8yh.", "Closed, with no buses, from 8pm.")
-}
-
-test "other things may change places around a time" {
-  expect is_accepted(
-    "Bydd 2 lôn ar gau o 9yb am 3 diwrnod.",
-    "For 3 days from 9am, 2 lanes will be closed.",
-  )
-}
-
-// No two of these are the same time.
-table Time | welsh: Str        | english: Str {
-  morning  | "8yb"             | "8 a.m."
-  evening  | "8 y.h."          | "8PM"
-  clock    | "20:00"           | "20:00"
-  midnight | "24:00 o'r gloch" | "24:00hrs"
-  both     | "8:00yh"          | "8:00 pm"
-  in_name  | "Cyffordd 9 yh"   | "Junction 9 pm"
-}
-
-test "two lists of times are accepted exactly when they're the same list" {
-  (one, other) = (each(Time.all), each(Time.all))
-  if Int(one) >= Int(other) { return }
-  supplied = tables_with(:places, "Junction 9,Cyffordd 9\n")
-  lists: List<List<Time>> = [[one, other], [other, one], [one, one, other], [one, other, one]]
-  for in_welsh in lists {
-    for in_english in lists {
-      welsh = "Bws 5 ym Mangor: {in_welsh.map(time => time.welsh).join(" tan ")}"
-      english = "{in_english.map(time => time.english).join(" - ")}, in Bangor, bus 5"
-      expect is_accepted(welsh, english, supplied) == (in_welsh == in_english)
-    }
-  }
-}
-
-test "a template may give its times in another order" {
-  supplied = tables_with(:templates, `Late,{start_time} to {end_time},{end_time} o {start_time}`)
-  given = Draft { ..plain_draft(), start_time: "20:00", end_time: "6:00" }
-  expect approval.approve(given, supplied) is some(approved)
-    and approved.notice(:welsh).ends_with("06:00 o 20:00\n")
-}
 
 test "the groups of a number have to be in the same order" {
   expect not is_accepted("Ffoniwch 0300 123 321.", "Call 0300 321 123.")

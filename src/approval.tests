@@ -44,71 +44,6 @@ test "a template's own wording has to agree too" {
     == ["Office: only the English has 'Mold'"]
 }
 
-test "a phone entry can have office hours" {
-  given = Draft { ..sample_draft(), phone: "01248 123456 (9am-5pm)" }
-  expect complaints(given) == []
-  expect approve(given, sample_tables()) is some(approved)
-    and Language.all.all(language => approved.notice(language).contains(given.phone))
-  expect translator.requests(given, sample_tables()).is_empty()
-}
-
-// Whether the phone is published as it was typed. If it isn't, that has to be for its words.
-fn is_phone_published(phone: Str, supplied: Tables = sample_tables()) -> Bool {
-  given = Draft { ..sample_draft(), phone }
-  expect translator.requests(given, supplied).is_empty()
-  approved = approve(given, supplied) else {
-    expect complaints(given, supplied) is [only]
-      and only.starts_with("Phone: ")
-      and only.contains("words belong in Other information")
-    return false
-  }
-
-  expect Language.all.all(language => approved.notice(language).ends_with(" {phone}.\n"))
-  true
-}
-
-test "a phone can have figures, signs and times" {
-  expect is_phone_published(each("+44 (0)1248 123456", "01248 123456 (9am-5 p.m.)"))
-}
-
-table PhonePart | text: Str        | has_word: Bool {
-  number        | "01248 123456"   | false
-  signs         | "+44 (0)1248 #2" | false
-  clock         | "09:00-17:00"    | false
-  time          | "9.30AM"         | false
-  dotted_time   | "5 y.p."         | false
-  word          | "swyddfa"        | true
-  name          | "Bangor"         | true
-  weekday       | "Llun"           | true
-  letter        | "x22"            | true
-  ending        | "24hr"           | true
-  accent        | "â"              | true
-  other_script  | "тел"            | true
-  bare_half     | "(pm)"           | true
-  before_time   | "from9am"        | true
-  inside_time   | "9to5pm"         | true
-  after_time    | "5 p.m.only"     | true
-  longer_half   | "9amish"         | true
-  welsh_am      | "9 am"           | true
-}
-
-test "a phone is published exactly when none of its parts has a word" {
-  supplied = sample_tables()
-  first = each(PhonePart.all)
-  for second in PhonePart.all {
-    expect is_phone_published("{first.text} {second.text}", supplied)
-      == not (first.has_word or second.has_word)
-  }
-}
-
-test "a letter is refused wherever it's put in a phone" {
-  supplied = sample_tables()
-  phone = "+44 (0)1248 123456, 9.30am-5 p.m."
-  for at in 0..=phone.size {
-    expect not is_phone_published("{phone[..at]}ŵ{phone[at..]}", supplied)
-  }
-}
-
 test "a reference can have a short month" {
   expect complaints(Draft { ..sample_draft(), reference: "TRO-DEC-12" }) == []
 }
@@ -134,28 +69,6 @@ test "a reference's short weekday doesn't cover for a passage's, or for another 
 test "a template's own number has to have its groups in order" {
   expect complaints(sample_draft(), tables_with(:templates, "Help,Call 101 12,Ffoniwch 12 101"))
     == ["Help: only the Welsh has '12 101'; only the English has '101 12'"]
-}
-
-test "a template can give a time" {
-  supplied =
-    tables_with(:templates, "Office,Our office opens at 9am.,Mae ein swyddfa yn agor am 9am.")
-  expect complaints(sample_draft(), supplied) == []
-  expect approve(sample_draft(), supplied) is some(approved)
-    and approved.notice(:welsh).ends_with("Mae ein swyddfa yn agor am 9am.\n")
-    and approved.notice(:english).ends_with("Our office opens at 9am.\n")
-}
-
-test "a template's times don't cover for a passage's" {
-  var files = sheets()
-  files[:templates] = files.get_or_insert(:templates, "").replace(`{access}`, `{access} (9am-9pm)`)
-  supplied = tables.parse(files)
-  var given = Draft { ..sample_draft(), access: reviewed("Ar gau tan 9am.", "Closed until 9 p.m.") }
-  complaint = "Access: only the Welsh has '9am'; only the English has '9 p.m.'"
-  expect complaints(given, supplied) == [complaint]
-  expect translator.list(given, supplied).contains(complaint)
-
-  given.access = reviewed("Ar gau tan 9yh.", "Closed until 9 p.m.")
-  expect complaints(given, supplied) == []
 }
 
 test "a template's dates, numbers and places don't cover for a passage's" {

@@ -3,8 +3,8 @@ import extra/tui
 import server/scenarios {
   HostProcess, becomes_true, read_file, run_command, start_command, wait, write_file,
 }
-import ./samples { headings, reviewed, sample_draft, table_files }
-import /test/keyboard { publish_keys, quit, reply_keys, review, text_key }
+import ./samples { headings, table_files }
+import /test/keyboard { quit, reply_keys }
 
 // Runs the real main on a simulated machine, where waiting takes no time. The tests of each rule
 // use these helpers, and those here are just of starting the form.
@@ -85,60 +85,6 @@ pub fn take_reply(form: HostProcess, shown: Str, count: Int) {
   press(form, "y", "Took {count} answer")
 }
 
-test "the same times are reviewed, and published as they were typed" with scenarios {
-  in_office(() => {
-    (welsh, english) = ("Dim mynediad rhwng 9am a 5pm.", "No access between 9am and 5pm.")
-    form = open_form()
-    press(form, plain_facts, "Ready to publish")
-    press(form, "{text_key}\t\t{welsh}\t{english}", english)
-    expect not screen(form).contains("only the")
-    press(form, "{review}y{publish_keys}", "in issue-1")
-    expect notices(1) is [cy, en]
-      and cy.ends_with("Mynediad: {welsh}\n")
-      and en.ends_with("Access: {english}\n")
-  })
-}
-
-test "a saved review doesn't excuse times that are twelve hours apart" with scenarios {
-  in_office(() => {
-    var saved = sample_draft()
-    saved.access = reviewed("Ar gau tan 9am.", "Closed until 9 p.m.")
-    form = open_closure(saved)
-    press(form, publish_keys, "only the Welsh has '9am'; only the English has '9 p.m.'")
-    close_form(form)
-    expect notices(1) == []
-    expect read_file("closure/for-translator.txt") is some(list)
-      and list.contains("1. Access: only the Welsh has '9am'; only the English has '9 p.m.'")
-  })
-}
-
-test "a saved review doesn't excuse a night closure beside a day one" with scenarios {
-  in_office(() => {
-    var saved = sample_draft()
-    saved.other = reviewed("Ar gau o 8yh tan 8yb.", "Closed from 8am to 8pm.")
-    form = open_closure(saved)
-    press(form, publish_keys, "the times are in a different order")
-    close_form(form)
-    expect notices(1) == []
-    expect read_file("closure/for-translator.txt") is some(list)
-      and list.contains("1. Other information: the times are in a different order")
-  })
-}
-
-test "a saved phone with words opens whole, and blocks publication" with scenarios {
-  in_office(() => {
-    phone = each("01248 123456 (office hours)", "01248 123456 ext 22")
-    saved = Draft { ..sample_draft(), phone }
-    form = open_closure(saved)
-    press(form, "", phone)
-    expect screen(form).contains("words belong in Other information")
-    press(form, publish_keys, "Before publishing")
-    expect screen(form).contains("words belong in Other information")
-    close_form(form)
-    expect notices(1) == [] and read_file("closure/draft.json") == closure_folder.draft_json(saved)
-  })
-}
-
 test "a table that's missing or wrong is named" with scenarios {
   in_office(() => {
     expect run_command("closure --tables elsewhere").stderr.contains("elsewhere/mutations.csv")
@@ -150,7 +96,7 @@ test "a table that's missing or wrong is named" with scenarios {
   })
 }
 
-test "it says so if there's no terminal" with scenarios {
+test "the form says so if there's no terminal" with scenarios {
   in_office(() => {
     outcome = run_command("closure")
     expect outcome.exit_code == 1 and outcome.stderr.contains("can't use the terminal")

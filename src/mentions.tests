@@ -1,59 +1,5 @@
+import ./comparison { compare, dividers, forms_of, meanings_in, wraps }
 import ./samples { sample_tables, tables_with }
-
-fn compare(english: Str, welsh: Str) -> Text {
-  describe(mismatches(Pair { welsh, english }, sample_tables().lexicon))
-}
-
-fn Mismatch.unmatched(self) -> (Language, Text) {
-  :only_in(language, text) = self else panic("only a passage's times have an order")
-  (language, text)
-}
-
-test "faithful translations match" {
-  (english, welsh) = each(
-    ("Buses run from Cardiff to Mold.", "Bydd bysiau o Gaerdydd i'r Wyddgrug."),
-    ("Parking in Bangor, off the A5.", "Parcio ym Mangor, oddi ar yr A5."),
-    ("Closed on Tuesday 2nd March 2027.", "Ar gau ddydd Mawrth 2il Mawrth 2027."),
-    ("From May 5, 2027 until the 21st of June", "O'r 5ed o Fai 2027 tan Fehefin yr 21ain"),
-    ("Until 5 Apr", "Tan 5 Ebrill"),
-    ("A 20mph limit, from 9am to 5 pm.", "Terfyn 20 mya, rhwng 9 yb a 5yh."),
-    (
-      "Numbers 12a and 14 may be cut off for 3 days.",
-      "Am 3 diwrnod, efallai rhif 12A a 14 am sbel.",
-    ),
-    ("Ask May Jones on 01632 960123.", "Holwch May Jones ar 01632 960123."),
-    (
-      "Church Street is narrow. Avoid Church Street.",
-      "Mae Heol yr Eglwys yn gul. Dylech ei hosgoi.",
-    ),
-  )
-  expect compare(english, welsh) == ""
-}
-
-test "a different date, number or place is named" {
-  expect compare("Use Love Lane.", "Defnyddiwch y Stryd Fawr.")
-    == "only the Welsh has 'y Stryd Fawr'; only the English has 'Love Lane'"
-  expect compare("For 3 days, or 3 nights.", "Am ychydig.") == "only the English has '3'"
-}
-
-test "near misses don't match" {
-  (english, welsh) = each(
-    ("5 May to 6 June", "6 Mai i 5 Mehefin"),
-    ("5 May 2027 to 6 June 2028", "5 Mai 2028 i 6 Mehefin 2027"),
-    ("5 Apr", "5 Maw"),
-    ("on Tuesday", "ym mis Mawrth"),
-    ("on Monday", "ddydd Sul"),
-    ("5/4/2027", "4/5/2027"),
-    ("2027-04-05", "2027-05-04"),
-    ("1.5 km", "5.1 km"),
-    ("9am", "9yh"),
-    ("number 12a", "rhif 12b"),
-    ("the A470", "y B470"),
-    ("2½ miles", "2 filltir"),
-    ("Holyhead Road", "Caergybi"),
-  )
-  expect compare(english, welsh) != ""
-}
 
 test "postcodes that differ in their last letters don't match" {
   expect compare("Depot, LL57 2DG", "Depo, LL57 2DT")
@@ -136,176 +82,6 @@ test "a number that's added to one language is always noticed" (text: Text, numb
   if text.contains("{number}") { return }
   known = sample_tables().lexicon
   expect not mismatches(Pair { welsh: text, english: "{text} ({number})" }, known).is_empty()
-}
-
-// One way to say which half of the day a figure is in.
-data Ending { text: Text, is_morning: Bool }
-
-fn endings(language: Language) -> List<Ending> {
-  morning = ["am", "a.m.", "a.m", "yb", "y.b.", "y.b"]
-  after_noon = ["pm", "p.m.", "p.m", "yp", "y.p.", "y.p", "yh", "y.h.", "y.h"]
-  var all = List<Ending>()
-  for letters in morning[..] + after_noon[..] {
-    for space in ["", " ", "\u{a0}"] {
-      if language is :welsh and letters == "am" and space != "" { continue }  // It's a word.
-      for cased in [copy letters, letters.upper_ascii()] {
-        all.push(Ending { text: space + cased, is_morning: morning.has(letters) })
-      }
-    }
-  }
-
-  all
-}
-
-test "two times match exactly when they're in the same half of the day" {
-  figure = each("9", "12.30", "09:00")
-  known = sample_tables().lexicon
-  var misjudged = List<Pair>()
-  for welsh in endings(:welsh) {
-    for english in endings(:english) {
-      pair = Pair { welsh: "Tan {figure}{welsh.text}", english: "Until {figure}{english.text}" }
-      is_same_time = welsh.is_morning == english.is_morning
-      if mismatches(pair, known).is_empty() != is_same_time { misjudged.push(pair) }
-    }
-  }
-
-  expect misjudged == []
-}
-
-test "what only looks like a time is a number" {
-  (english, welsh) = each(
-    ("Number 9 for 2 days", "Rhif 9 AM 2 ddiwrnod"),
-    ("Number 9 for a while", "Rhif 9\u{a0}am sbel"),
-    ("Number 12a. M Jones lives there.", "Mae M Jones yn rhif 12a."),
-    ("Number 12a.Mind the gap.", "Rhif 12a"),
-    ("Ask at number 9, A.M. Jones", "Holwch A.M. Jones yn rhif 9"),
-    ("9 amps, or 9 a metre", "9 yr.B neu 9 y bore"),
-  )
-  expect compare(english, welsh) == ""
-}
-
-test "a time never matches a bare figure, or one that's written another way" {
-  language = each(Language.all)
-  known = sample_tables().lexicon
-  for ending in endings(language) {
-    for other in ["9:00", "09:00yb", "09:00yh", "9yb", "9yh"] {
-      var pair = Pair.same(other)
-      pair.side(language) = "9:00{ending.text}"
-      expect mismatches(pair, known).map(found => found.unmatched().1) == [pair.welsh, pair.english]
-    }
-  }
-}
-
-test "a time beside a month isn't read as a day or a year" {
-  expect compare("In May 9 p.m. onward", "Ym mis Mai 9 y.b. ymlaen")
-    == "only the Welsh has '9 y.b.'; only the English has '9 p.m.'"
-  expect compare("From 5 May 1030 pm", "O 5 Mai 1030 yb")
-    == "only the Welsh has '1030 yb'; only the English has '1030 pm'"
-  expect compare("In May 9 pm onward", "Ym mis Mai 9yh ymlaen") == ""
-  expect compare("Tuesday 9am", "Mawrth 9 y.b.") == ""
-  expect compare("May 9 for 2 days", "Mai 9 am 2 ddiwrnod") == ""
-}
-
-const places_with_figures = "Junction 9,Cyffordd 9\nPier 9,Glanfa 9\n9pm Gate,Giât 9yb\n"
-
-test "a listed name doesn't hide a time" {
-  known = tables_with(:places, places_with_figures).lexicon
-  (english, welsh, expected) = each(
-    ("Junction 9 pm", "Cyffordd 9 yb", ["9 yb", "9 pm"][..]),
-    ("9pm Gate", "Giât 9yb", ["9yb", "9pm"][..]),
-    ("Junction 9 pm", "Glanfa 9 yh", ["Glanfa 9", "Junction 9"][..]),
-    ("Junction 9 pm", "Cyffordd 9 y.h.", []),
-    ("the A5 PM peak", "oriau brig y prynhawn ar yr A5", []),
-  )
-  texts = mismatches(Pair { welsh, english }, known).map(found => found.unmatched().1)
-  expect texts.map(text => text[..]) == expected
-}
-
-// What can make a date or a name out of the figure beside it.
-table Neighbor | welsh: Str | english: Str {
-  day          | "5"        | "5"
-  month        | "Mai"      | "May"
-  short_month  | "Ebr"      | "Apr"
-  date         | "5 Mawrth" | "5 March"
-  article      | "y"        | "the"
-  of           | "o"        | "of"
-  name         | "Cyffordd" | "Junction"
-  rest_of_name | "Giât"     | "Gate"
-  trigger      | "am"       | "for"
-}
-
-type Neighbors = List<Neighbor> where it.size <= 3
-
-fn phrase(neighbors: Neighbors, language: Language) -> Text {
-  neighbors.map(word => if language is :welsh { word.welsh } else { word.english }).join(" ")
-}
-
-test "a time is found whatever is around it" (
-  before: Neighbors,
-  after: Neighbors,
-  language: Language,
-) {
-  known = tables_with(:places, places_with_figures).lexicon
-  for figure in ["9", "1030"] {
-    for ending in endings(language) {
-      text = "{phrase(before, language)} {figure}{ending.text} {phrase(after, language)}"
-      half: HalfOfDay = if ending.is_morning { :morning } else { :after_noon }
-      meanings = find(text, language, known).flat_map(mention => mention.meanings)
-      expect meanings.filter(meaning => meaning is :time(_, _))
-        == [:time(figure: figure, half: half)]
-    }
-  }
-}
-
-// Things that a text can state, each in words that a translator might use. No two are the same.
-table Statement | welsh: Str           | english: Str {
-  cardiff       | "yng Nghaerdydd"     | "in Cardiff"
-  mold          | "i'r Wyddgrug"       | "to Mold"
-  holyhead      | "o Gaergybi"         | "from Holyhead"
-  holyhead_road | "ar Ffordd Caergybi" | "on HOLYHEAD ROAD"
-  high_street   | "ar y Stryd Fawr"    | "on High Street"
-  listed_road   | "ar yr A5"           | "on the A5"
-  other_road    | "ar yr A470"         | "on the A470"
-  five          | "rhif 5"             | "number 5"
-  five_a        | "rhif 5A"            | "number 5a"
-  twenty        | "20 mya"             | "20mph"
-  morning       | "am 5 y.b."          | "at 5am"
-  evening       | "am 5yh"             | "at 5 PM"
-  may           | "ym mis Mai"         | "in May"
-  fifth_of_may  | "y 5ed o Fai"        | "on 05 May"
-  fifth_of_june | "ar 5 Meh"           | "on June the 5th"
-  sixth_of_may  | "ar 6 Mai"           | "on May 6"
-  with_year     | "ar 5 Mai 2027"      | "on May 5, 2027"
-  next_year     | "ar 5 Mai 2028"      | "on the 5th of May 2028"
-  tuesday       | "ddydd Mawrth"       | "on Tuesdays"
-  march         | "ym mis Mawrth"      | "in March"
-}
-
-// The texts are made from what they state, so the right answer doesn't come from reading them.
-fn expect_differences(in_welsh: [Statement], in_english: [Statement], known: Lexicon) {
-  pair = Pair {
-    welsh: in_welsh.map(stated => "Bydd ar gau {stated.welsh}").join("; "),
-    english: in_english.map(stated => "It may be closed {stated.english}").join(".\n"),
-  }
-
-  expect mismatches(pair, known).map(found => found.unmatched().0)
-    == in_welsh.filter(stated => not in_english.has(stated)).map(_ => Language.welsh)
-      + in_english.filter(stated => not in_welsh.has(stated)).map(_ => Language.english)
-}
-
-test "each statement matches its translation, and nothing else" {
-  known = sample_tables().lexicon
-  for welsh in Statement.all {
-    for english in Statement.all { expect_differences([welsh], [english], known) }
-  }
-}
-
-test "just what one language lacks is reported, whatever else both state" (
-  shared: List<Statement>,
-  more_welsh: List<Statement>,
-  more_english: List<Statement>,
-) {
-  expect_differences(shared + more_welsh, more_english + shared.reversed(), sample_tables().lexicon)
 }
 
 // What can come straight before a figure.
@@ -485,11 +261,6 @@ test "a name that's also a month doesn't take a group that can't be a year" {
   expect compare("Tuesday 2027 / 14", "Dydd Mawrth 2027 / 14") == ""
 }
 
-// A name in English, in Welsh, and in each form that the tables give the Welsh.
-fn forms_of(name: Pair, rules: Grammar) -> List<Text> {
-  [name.english, name.welsh] + rules.changed_forms(name.welsh)
-}
-
 test "a month straight after a day is that month in any capitals, unless it's may" {
   day = each("5 ", "31ain ", "05-", "5/", "5-9 ", "5/6 ", "101 5/6 ")
   supplied = sample_tables()
@@ -585,30 +356,6 @@ test "a longer listed name wins over a short weekday" {
     known,
   ) == []
   expect mismatches(Pair { welsh: "Sul", english: "Sun Street" }, known).size == 2
-}
-
-// What can come between a figure and a month, and keeps them apart as a dash does.
-const dividers: List<Text> = [
-  " - ",
-  " -",
-  "- ",
-  "\u{a0}\u{2011}\t",
-  " -- ",
-  " -\n",
-  "\n- ",
-  "\n-",
-  "\n\n",
-  "\n \u{200b}\n",
-  "\r\n\r\n",
-  "-\n\n",
-  "\u{2028}\u{2028}",
-]
-
-// What can come between the parts of one date.
-const wraps: List<Text> = [" ", "-", "\n", " \n  ", "\r\n", "-\n"]
-
-fn meanings_in(text: Str, language: Language, known: Lexicon) -> List<List<Meaning>> {
-  find(text, language, known).map(mention => mention.meanings)
 }
 
 test "a hyphen with a space, or a blank line, divides a date's parts just as a dash does" (

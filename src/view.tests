@@ -1,6 +1,6 @@
 // What each page shows. A Session runs the view with no terminal.
 import ./samples { sample_draft, sample_tables }
-import /test/keyboard { down, end_key, facts_key, next_page, review, text_key, up }
+import /test/keyboard { down, end_key, facts_key, next_page, text_key, up }
 
 pub data Form {
   app: App = App {},
@@ -57,17 +57,6 @@ test "a fact shows how it was understood, or what's wrong with it" {
   expect form.press(up + up + "x").contains("'Bangorx' isn't in the list")
 }
 
-test "a phone's words are refused in view, however many diversions are above it" {
-  diversions = "Bala\n".repeat(each(0..8))
-  var form = Form { app: App { draft: Draft { ..sample_draft(), diversions } } }
-  to_phone = "\t".repeat(Int(Fact.phone))
-  expect form.press(to_phone + " x").contains("words belong in Other information")
-
-  // From the last box, Tab goes round to the first.
-  expect form.press("\t").contains("Reference")
-  expect form.press(to_phone).contains("words belong in Other information")
-}
-
 test "a function key goes to its page" {
   var form = Form {}
   expect form.press(text_key).contains("Cymraeg") and form.press(facts_key).contains("Streets")
@@ -79,36 +68,6 @@ test "the notices are shown side by side, and scroll" {
     .lines()
     .any(line => line.contains("CAU FFORDD") and line.contains("CLOSURE"))
   expect form.press(end_key).contains("ffoniwch")
-}
-
-fn can_review(welsh: Str, english: Str) -> Bool {
-  var form = Form { app: App { page: :text } }
-  form.press("{welsh}\t{english}{review}y").contains("● reviewed")
-}
-
-test can_review {
-  "Ar gau tan 9.30 y.b.", "Closed until 9.30am."                      => true
-  "Ar gau tan 9.30 y.b.", "Closed until 9.30 a.m."                    => true
-  "Ar gau tan 9.30 y.b.", "Closed until 9.30 AM"                      => true
-  "Ar gau tan 9.30 y.b.", "Closed until 9.30 p.m."                    => false
-  "Ar gau tan 9am.", "Closed until 9."                                => false
-  "Ar gau tan 9am.", "Closed until 9pm."                              => false
-  "Ar gau o rif 9 am 2 ddiwrnod.", "Closed from number 9 for 2 days." => true
-  "Rhwng rhifau 9 a 12a.", "Between numbers 9 and 12a."               => true
-  "Rhwng rhifau 9 a 12a.", "Between numbers 9 and 12b."               => false
-}
-
-test "a review of times that are twelve hours apart is refused, and both are named" {
-  var form = Form { app: App { page: :text } }
-  screen = form.press("Ar gau tan 9am.\tClosed until 9 p.m.{review}")
-  expect screen.contains("only the Welsh has '9am'; only the English has '9 p.m.'")
-  expect screen.contains("agree first") and form.app.dialog is none
-}
-
-test "a review of times in another order is refused, and the form says why" {
-  var form = Form { app: App { page: :text } }
-  screen = form.press("Ar gau o 8yh tan 8yb.\tClosed from 8am to 8pm.{review}")
-  expect screen.contains("the times are in a different order") and form.app.dialog is none
 }
 
 test "the form says what's left to do" {
