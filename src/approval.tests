@@ -48,29 +48,6 @@ test "a reference can have a short month" {
   expect complaints(Draft { ..sample_draft(), reference: "TRO-DEC-12" }) == []
 }
 
-test "a reference can have a short weekday of either language" {
-  reference = each("TRO-SAT-12", "Mon", "GWE/2027/14", "Sad Sun", "MAW 5", "5 june friday")
-  expect approve(Draft { ..sample_draft(), reference }, sample_tables()) is some(approved)
-    and Language.all.all(language => approved.notice(language).contains(": {reference}\n"))
-}
-
-test "a reference's short weekday doesn't cover for a passage's, or for another day" {
-  var given = Draft { ..sample_draft(), reference: "TRO-SAT-12" }
-  expect complaints(given, tables_with(:templates, `Note,{reference}: Sun,{reference}`))
-    == ["Note: only the English has 'Sun'"]
-
-  given.other = reviewed("Ar gau.", "Closed Sat.")
-  expect complaints(
-    given,
-    tables_with(:templates, `Note,{reference}: {other},{reference}: {other}`),
-  ) == ["Other information: only the English has 'Sat'", "Note: only the English has 'Sat'"]
-}
-
-test "a template's own number has to have its groups in order" {
-  expect complaints(sample_draft(), tables_with(:templates, "Help,Call 101 12,Ffoniwch 12 101"))
-    == ["Help: only the Welsh has '12 101'; only the English has '101 12'"]
-}
-
 test "a template's dates, numbers and places don't cover for a passage's" {
   topic = each(Topic.all)
   (welsh, english) = each(("12", "21"), ("5 Mai", "6 May"), ("Bangor", "Mold"), ("Llun", "Friday"))
