@@ -44,10 +44,6 @@ test "a template's own wording has to agree too" {
     == ["Office: only the English has 'Mold'"]
 }
 
-test "a reference can have a short month" {
-  expect complaints(Draft { ..sample_draft(), reference: "TRO-DEC-12" }) == []
-}
-
 test "a template's dates, numbers and places don't cover for a passage's" {
   topic = each(Topic.all)
   (welsh, english) = each(("12", "21"), ("5 Mai", "6 May"), ("Bangor", "Mold"), ("Llun", "Friday"))

@@ -1,5 +1,12 @@
-import ./comparison { compare, dividers, forms_of, meanings_in, wraps }
-import ./samples { sample_tables }
+// A day, its month and its year are one date, however it's written and wherever it wraps.
+import ./approval { complaints }
+import ./bilingual { Language, Pair }
+import ./calendar
+import ./comparison { compare, dividers, forms_of, is_accepted, meanings_in, wraps }
+import ./draft { Draft }
+import ./lexicon { Meaning }
+import ./mentions { mismatches }
+import ./samples { plain_draft, reviewed, sample_draft, sample_tables }
 
 test "different dates don't match for being written with hyphens, or cut short" {
   expect compare("From 5-4-2027", "O 4-5-2027") != ""
@@ -138,11 +145,11 @@ test "a hyphen with a space, or a blank line, divides a date's parts just as a d
   }
 }
 
-type Day = Int where 1 <= it <= 31
+type DayOfMonth = Int where 1 <= it <= 31
 type Month = Int where 1 <= it <= 12
 
 // A line of a list, such as "Phase 3 - May 5". `form` and `divider` choose how it's written.
-data Phase { number: Day, day: Day, month: Month, form: u8, divider: u8 }
+data Phase { number: DayOfMonth, day: DayOfMonth, month: Month, form: u8, divider: u8 }
 
 test "each line of a list states its own number and its own date" (
   list: List<Phase>,
@@ -185,4 +192,39 @@ test "a wrapped date keeps its day, unless its month has another on its own line
 test "Hyd and mis aren't read with a word that's set apart from them" {
   expect compare("For 5 months - May", "Am 5 mis - Mai") == ""
   expect compare("5/6 Oct\n\n5 buses", "5/6 Hyd\n\n5 bws") == ""
+}
+
+const phases = "Phase 1 - April 5\nPhase 2 - April 12\nPhase 3 - May 5"
+
+test "a date doesn't take the number of its phase or its bus" {
+  gap = each(" - ", "\n")
+  (welsh, english, is_faithful) = each(
+    ("Cam 1 - Ebrill 5\nCam 2 - Ebrill 12\nCam 3 - Mai 12", phases, false),
+    ("Cam 1 - 5 Ebrill\nCam 2 - 12 Ebrill\nCam 3 - 5 Mai", phases, true),
+    ("Bws 5 - 9 Ebrill", "Bus 5 - April 9", true),
+    ("Bws 9 - 5 Ebrill", "Bus 5 - April 9", false),
+    ("Cam 1 - Mawrth 6 Ebrill", "Phase 1 - Tuesday 6 April", true),
+  )
+  expect is_accepted(welsh.replace(" - ", gap), english.replace(" - ", gap)) == is_faithful
+}
+
+test "the dates that differ in a list of phases are named" {
+  gap = each(" - ", "\n")
+  welsh = "Cam 1 - Ebrill 5\nCam 2 - Ebrill 12\nCam 3 - Mai 12"
+  other = reviewed(welsh.replace(" - ", gap), phases.replace(" - ", gap))
+  expect approval.problems(Draft { ..plain_draft(), other }, sample_tables())
+      .map(problem => problem.describe())
+    == ["only the Welsh has 'Mai 12'; only the English has 'May 5'"]
+}
+
+test "a date may have hyphens, or wrap over one line break, but not over a blank line" {
+  expect is_accepted("Ar 5 Ebrill 2027.", each("On 5-Apr-2027.", "On 5\nApril 2027."))
+  expect is_accepted("5 - 9 Ebrill", "5 to 9 April")
+  expect is_accepted("5 Ebrill - 9 Mai", "April 5 - May 9")
+  expect not is_accepted("Ar 5\nEbrill a 6\nMai", "On 6\nApril and 5\nMay")
+  expect not is_accepted("Ar 5 Ebrill", "On 5\n\nApril")
+}
+
+test "a reference can have a short month" {
+  expect complaints(Draft { ..sample_draft(), reference: "TRO-DEC-12" }) == []
 }
