@@ -228,3 +228,9 @@ test "a date may have hyphens, or wrap over one line break, but not over a blank
 test "a reference can have a short month" {
   expect complaints(Draft { ..sample_draft(), reference: "TRO-DEC-12" }) == []
 }
+
+test "a spaced hyphen doesn't keep a year from its date" {
+  expect is_accepted("5 Mai 2000", "5 May - 2000 homes")
+  expect not is_accepted("2000 o gartrefi, 5 Mai", "5 May - 2000 homes")
+  expect is_accepted("2000 o gartrefi, 5 Mai", "2000 homes, 5 May")
+}

@@ -1,7 +1,7 @@
 import csv
 import extra/tui
 import server/scenarios {
-  HostProcess, becomes_true, read_file, run_command, start_command, wait, write_file,
+  HostProcess, becomes_true, main_host, read_file, run_command, start_command, wait, write_file,
 }
 import ./samples { headings, table_files }
 import /test/keyboard { quit, reply_keys }
@@ -59,6 +59,13 @@ pub fn short_notices(issue: Int) -> List<Text> {
   ["welsh", "english"].filter_map(
     language => read_file("closure/issue-{issue}/short-{language}.txt")
   )
+}
+
+// Every file below a folder, by its path.
+pub fn files_in(folder: Str) -> Map<Text, List<u8>> {
+  var files = main_host().edit_disk(disk => disk.files)
+  files.retain((path, _) => path.starts_with("{folder}/"))
+  files
 }
 
 pub fn saved_draft() -> Draft {

@@ -65,6 +65,11 @@ test "a name may wrap, lose its hyphens, or be listed with a spaced one" {
   expect not is_accepted("Ar gau.", "On Quarry Road - North.", supplied)
 }
 
+test "a name's own hyphens may have spaces around them" {
+  expect is_accepted("Ym Metws-y-coed.", "In Betws - y - coed.")
+  expect not is_accepted("Ar gau.", "In Betws - y - coed.")
+}
+
 // The first two have the same words, and the last two have other marks between theirs.
 const marked_places = """
   Quarry Road - North,Clos y Chwarel - Gogledd

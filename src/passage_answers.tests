@@ -8,8 +8,8 @@ import ./main {
   write_reply,
 }
 import ./samples {
-  farrar_road, gas_works, gwaith_nwy, other_row, place_row, reason_row, reviewed, sample_tables,
-  untranslated_draft, wrong_number_row,
+  farrar_road, gas_works, gwaith_nwy, other_row, place_row, plain_draft, reason_row, reviewed,
+  sample_tables, untranslated_draft, wrong_number_row,
 }
 import ./translator
 import ./worksheet { Row }
@@ -212,4 +212,16 @@ test "however edits and replies cross, just the passages I've left alone change"
       }
     }
   }
+}
+
+test "an answer that puts the reviewed wording back needs no new review" with scenarios {
+  in_office(() => {
+    var saved = Draft { ..plain_draft(), reason: reviewed("Gwaith nwy.", "Gas works.") }
+    saved.reason.write(:english, "Gas wroks.")
+    form = open_closure(saved)
+    write_reply(["T1,reason,Gas wroks.,Gwaith nwy.,Gas works.,Gwaith nwy.,"])
+    take_reply(form, "1 of 1 row?", 1)
+    press(form, publish_keys, "in issue-1")
+    expect notices(1)[1].ends_with("Reason: Gas works.\n")
+  })
 }

@@ -1,5 +1,6 @@
 // Which of the translator's rows for places are taken, and how a later one corrects an earlier one.
-import server/scenarios { HostProcess }
+import io
+import server/scenarios { HostProcess, start_command, write_file }
 import ./answers { Refusal, refusal, reply }
 import ./bilingual { Pair }
 import ./draft { Draft }
@@ -10,7 +11,7 @@ import ./main {
 import ./places { OwnPlace }
 import ./samples {
   farrar, farrar_road, headings, place_row, plain_draft, reason_row, sample_draft, sample_tables,
-  untranslated_draft,
+  table_files, untranslated_draft,
 }
 import ./worksheet
 import /test/keyboard {
@@ -258,4 +259,41 @@ test "a place is written as its latest answer says, whichever name each was sent
     expect answers.preview(rows, given, shared_tables).verdicts == [:nothing_new]
     expect given.own_places.get("farrar road") == farrar_road()
   }
+}
+
+test "a new street that's given by both its names is seen to be repeated once it's answered"
+    with scenarios {
+  in_office(() => {
+    form = open_closure(Draft { ..plain_draft(), streets: "Farrar Road, Ffordd Farrar" })
+    expect saved_sheet().size == 2
+    write_reply([place_row, "T1,place,Ffordd Farrar,Ffordd Farrar,Farrar Road,Ffordd Farrar,"])
+    take_reply(form, "2 of 2 rows", 2)
+    expect screen(form).contains("gives 'Farrar Road / Ffordd Farrar' more than once")
+    press(form, "{notices_key}p", "Nothing can be published")
+    form.type_text("y")
+    expect saved_sheet() == [] and notices(1) == []
+  })
+}
+
+test "I choose, if the tables come to list an answered place with another partner" with scenarios {
+  in_office(() => {
+    first = open_closure(Draft { ..plain_draft(), streets: "Farrar Road" })
+    write_reply([place_row])
+    take_reply(first, "1 of 1 row?", 1)
+    close_form(first)
+
+    for (name, contents) in table_files { write_file("newer/{name}", contents) }
+    io.append_lines("newer/places.csv", "Farrar Road,Heol Farrar\n")
+    form = start_command("closure --tables newer", has_terminal: true)
+    press(form, "", "quit")
+    press(form, "{notices_key}p", "Nothing can be published")
+    unwrapped = screen(form).replace("│", " ").words().list().join(" ")
+    expect unwrapped.contains(
+      "could be 'Farrar Road / Heol Farrar' or 'Farrar Road / Ffordd Farrar'"
+    )
+
+    press(form, "{facts_key}\t{backspace.repeat(11)}Ffordd Farrar{publish_keys}", "in issue-1")
+    expect notices(1)[0].contains("ar Ffordd Farrar ym Mangor")
+    expect notices(1)[1].contains("on Farrar Road in Bangor")
+  })
 }

@@ -2,13 +2,16 @@
 import extra/term_ui as ui
 import server/scenarios { becomes_true, set_disk_fault, wait }
 import ./app { App }
+import ./draft { Fact }
 import ./main {
-  close_form, in_office, notices, open_closure, open_form, plain_facts, press, screen,
+  close_form, files_in, in_office, notices, open_closure, open_form, plain_facts, press, screen,
   short_notices,
 }
-import ./samples { sample_draft }
+import ./samples { plain_draft, sample_draft }
 import ./view { Form }
-import /test/keyboard { escape, every_key, notices_key, publish_keys, review, text_key }
+import /test/keyboard {
+  backspace, escape, every_key, facts_key, notices_key, publish_keys, review, text_key,
+}
 
 test "publishing asks first, and isn't offered while a passage is stale" {
   var form = Form { app: App { draft: sample_draft(), page: :notices } }
@@ -72,5 +75,22 @@ test "if the disk fails at any point, both notices appear or neither does" with 
     set_disk_fault(:ok)
     press(form, publish_keys, "issue-1.")
     expect notices(1).size == 2 and notices(2) == []
+  })
+}
+
+test "going back to an earlier issue's wording makes a new issue" with scenarios {
+  in_office(() => {
+    form = open_closure(plain_draft())
+    press(form, publish_keys, "in issue-1")
+    last_day = facts_key + "\t".repeat(Int(Fact.end_date))
+    press(form, "{last_day}{backspace.repeat(8)}16/4/2027{publish_keys}", "in issue-2")
+    press(
+      form,
+      "{last_day}{backspace.repeat(9)}9/4/2027{publish_keys}",
+      "Published both notices in issue-3.",
+    )
+    expect files_in("closure/issue-3").size == 4
+    expect notices(3) == notices(1) and short_notices(3) == short_notices(1)
+    expect notices(2)[0].contains("16 Ebrill")
   })
 }

@@ -5,9 +5,9 @@ import ./app { App }
 import ./approval { complaints }
 import ./bilingual { Language }
 import ./closure_folder
-import ./draft { Topic }
+import ./draft { Draft, Topic }
 import ./main { close_form, in_office, notices, open_form, plain_facts, press, screen }
-import ./samples { reviewed, sample_draft, sample_tables }
+import ./samples { plain_draft, reviewed, sample_draft, sample_tables }
 import ./view { Form }
 import /test/keyboard {
   backspace, down, escape, every_key, facts_key, next_page, notices_key, paste, publish_keys,
@@ -131,4 +131,13 @@ test "whatever is typed, only the wording that was last reviewed is published" (
       }
     }
   }
+}
+
+test "a blank passage, or a reviewed one, isn't offered for review" {
+  (tabs, message) =
+    each(("", "There's nothing to review."), ("\t\t", "That passage is already reviewed."))
+  draft = Draft { ..plain_draft(), access: reviewed("Ar droed.", "On foot.") }
+  var form = Form { app: App { draft, page: :text } }
+  screen = form.press(tabs + review)
+  expect screen.contains(message) and not screen.contains("say the same?")
 }

@@ -1,14 +1,15 @@
 // What I type isn't lost, and a form never changes another closure's files.
+import file_details
 import io
 import server/scenarios {
-  HostProcess, becomes_true, main_host, read_file, run_command, set_disk_fault, start_command, wait,
+  HostProcess, becomes_true, read_file, run_command, set_disk_fault, start_command, wait,
   write_file,
 }
 import ./closure_folder
 import ./draft { Draft }
 import ./main {
-  close_form, in_office, notices, open_closure, open_form, plain_facts, press, saved_draft, screen,
-  take_reply, write_draft, write_reply,
+  close_form, files_in, in_office, notices, open_closure, open_form, plain_facts, press,
+  saved_draft, screen, take_reply, write_draft, write_reply,
 }
 import ./samples {
   answered_draft, other_row, place_row, plain_draft, plain_short_notices, reason_row, reviewed,
@@ -162,13 +163,6 @@ test "two officers can't have one closure open" with scenarios {
 
 const mold_facts = "T2\rHigh Street\rMold\r3/5/2027\r7/5/2027"
 
-// Every file below a folder, by its path.
-fn files_in(folder: Str) -> Map<Text, List<u8>> {
-  var files = main_host().edit_disk(disk => disk.files)
-  files.retain((path, _) => path.starts_with("{folder}/"))
-  files
-}
-
 // Publishes T2 from a second form, and returns the files that it leaves.
 fn publish_another_closure(is_left_open: Bool) -> Map<Text, List<u8>> {
   second = open_form()
@@ -219,5 +213,17 @@ test "the reply is read from the form's own folder, under its new name" with sce
     take_reply(form, "2 of 2 rows", 2)
     close_form(form)
     expect read_file("love-lane/draft.json") == closure_folder.draft_json(answered_draft())
+  })
+}
+
+test "a closure whose draft is a link to another's doesn't open" with scenarios {
+  in_office(() => {
+    close_form(open_closure(plain_draft()))
+    others = files_in("closure")
+    io.make_folders("b")
+    file_details.make_symlink("../closure/draft.json", "b/draft.json")
+    form = start_command("b", has_terminal: true)
+    expect form.wait_for_exit(5s) == 1 and screen(form).contains("can't read the draft")
+    expect files_in("closure") == others and io.list_names("b") == ["draft.json"]
   })
 }

@@ -2,7 +2,7 @@ import csv
 import server/scenarios { read_file, wait, write_file }
 import ./main { close_form, in_office, open_form }
 import ./samples {
-  headings, reviewed, sample_draft, sample_tables, tables_with, untranslated_draft,
+  headings, plain_draft, reviewed, sample_draft, sample_tables, tables_with, untranslated_draft,
 }
 
 test "the list has stale passages, missing ones and new places, each just once" {
@@ -84,6 +84,19 @@ test "a new place has one row, however often and in whatever capitals it's typed
 
   expect rows(given, sample_tables()).map(row => row.sent)
     == ["Pool Street", "Nefyn", "Lôn Isaf"].map(name => Pair.same(name))
+}
+
+test "a new place is on the list in each of its spellings, and on the sheet in the first" {
+  given = Draft { ..plain_draft(), streets: "Farrar Road", diversions: "farrar road" }
+  expect list(given, sample_tables()) == """
+    For the translator: road closure T1
+
+    1. Place name: add 'Farrar Road' to places.csv, in both languages.
+
+    2. Place name: add 'farrar road' to places.csv, in both languages.
+
+    """
+  expect sheet(given) == ["T1,place,Farrar Road,Farrar Road,,,"]
 }
 
 test "a template's own difference has no row, as no answer could mend it" {

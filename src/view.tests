@@ -1,5 +1,5 @@
 // What each page shows. A Session runs the view with no terminal.
-import ./samples { sample_draft, sample_tables }
+import ./samples { plain_draft, sample_draft, sample_tables }
 import /test/keyboard { down, end_key, facts_key, next_page, text_key, up }
 
 pub data Form {
@@ -88,4 +88,9 @@ test "Enter alone keeps a name that's new to the list" {
   var form = Form {}
   _ = form.press(each("\rPark\r", "\rPark{down}{up}\r", "\rPar{down}k\r", "\rPark{down}{down}"))
   expect form.app.draft.streets == "Park" and form.session.focused_name() == "town"
+}
+
+test "Ctrl-T goes round from the last page to the first" {
+  var form = Form { app: App { draft: plain_draft(), page: :to_do } }
+  expect form.press(next_page).contains("Streets") and form.app.page is :facts
 }
