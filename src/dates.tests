@@ -234,3 +234,34 @@ test "a spaced hyphen doesn't keep a year from its date" {
   expect not is_accepted("2000 o gartrefi, 5 Mai", "5 May - 2000 homes")
   expect is_accepted("2000 o gartrefi, 5 Mai", "2000 homes, 5 May")
 }
+
+// Whether each text has its date, with this gap in it:
+// - `plain`: 5_May is 5 May.
+// - `with_of`: 5_of May is 5 May.
+// - `hyd`: Hyd_5 is 5 October, and not "until 5".
+// - `tuesday`: Mawrth 6_Ebrill is Tuesday 6 April, and not 6 March and then April.
+table Between     | text: Str  | plain: Bool | with_of: Bool | hyd: Bool | tuesday: Bool {
+  space           | " "        | true        | true          | false     | true
+  carriage_return | "\r"       | true        | true          | false     | true
+  line_separator  | "\u{2028}" | true        | true          | false     | true
+  line_feed       | "\n"       | true        | true          | false     | false
+  hyphen          | "-"        | true        | true          | true      | false
+  slash           | "/"        | true        | false         | true      | false
+  full_stop       | "."        | true        | false         | true      | false
+  stop_and_space  | ". "       | false       | false         | true      | false
+  spaced_hyphen   | " - "      | false       | false         | false     | false
+  blank_line      | "\r\r"     | false       | false         | false     | false
+}
+
+fn has_date(text: Str, day: Int, month: Int) -> Bool {
+  meanings_in(text, :welsh, sample_tables().lexicon)
+    .has([:date(day: day, month: month, year: none)])
+}
+
+test "each part of a date has its own gaps that it can be read across" {
+  gap = each(Between.all)
+  expect has_date("5{gap.text}May", 5, 5) == gap.plain
+  expect has_date("5{gap.text}of May", 5, 5) == gap.with_of
+  expect has_date("Hyd{gap.text}5", 5, 10) == gap.hyd
+  expect has_date("Mawrth 6{gap.text}Ebrill", 6, 4) == gap.tuesday
+}
