@@ -2,9 +2,10 @@
 import unicode
 import ./approval
 import ./bilingual { Language, Pair, is_blank }
+import ./comparison
 import ./draft { Draft, Fact, Topic }
 import ./facts
-import ./mentions { Mismatch }
+import ./mismatch { Mismatch }
 import ./places { OwnPlace, Places, name_key }
 import ./tables { Tables }
 import ./words
@@ -183,7 +184,7 @@ pub fn preview(rows: [Row], given: Draft, shared_tables: Tables) -> Preview {
   after = with_answers(given, verdicts)
   known = shared_tables.with_places(after.own_places.values()).lexicon
   mismatches = Map.of(Topic.all, topic => {
-    (topic, mentions.passage_mismatches(after.passage(topic).text, known))
+    (topic, comparison.passage_mismatches(after.passage(topic).text, known))
   })
 
   Preview { rows, verdicts, before: given, after, mismatches }

@@ -38,7 +38,7 @@ fn show_row(preview: Preview, index: Size) {
       ui.label("After:", style: good)
       show_pair(text)
       mismatches = preview.mismatches.get(topic) else panic("every passage was compared")
-      if not mismatches.is_empty() { ui.text("● {mentions.describe(mismatches)}", style: alarm) }
+      if not mismatches.is_empty() { ui.text("● {mismatch.describe(mismatches)}", style: alarm) }
     }
     :new_place(_, place) => {
       replaced = preview.replaced_by(place)

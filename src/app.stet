@@ -2,9 +2,9 @@
 import ./answers { Preview }
 import ./approval { Problem }
 import ./bilingual { Pair }
+import ./comparison
 import ./draft { Draft, Fact, Topic }
 import ./lexicon { Lexicon }
-import ./mentions
 import ./places { Places }
 
 pub table Page | title: Str {
@@ -43,7 +43,7 @@ pub fn App.start_review(edit self, topic: Topic, known: Lexicon) {
     :unused => @message = "There's nothing to review."
     :reviewed => @message = "That passage is already reviewed."
     :missing(language) => @message = "Write the {language.title} first."
-    :stale(_) | :both_edited => if mentions.passage_mismatches(passage.text, known).is_empty() {
+    :stale(_) | :both_edited => if comparison.passage_mismatches(passage.text, known).is_empty() {
       @dialog = :review(topic)
     } else {
       @message = "Make the dates, numbers and places agree first."

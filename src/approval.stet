@@ -1,9 +1,11 @@
 // Decides whether a draft may be published, and lists what's in the way.
 import ./bilingual { Language, Pair }
+import ./comparison
 import ./compose { Paragraph }
 import ./draft { Draft, Fact, Field, Topic }
 import ./facts { Fault, Value }
-import ./mentions { Mismatch }
+import ./mentions
+import ./mismatch { Mismatch }
 import ./passage { Status }
 import ./short_notice { ShortNotice }
 import ./tables { Tables }
@@ -29,8 +31,8 @@ pub spec fn is_in_agreement(text: Pair, supplied: Tables, code: Str) -> Bool {
 pub spec fn has_the_same_times(text: Pair, supplied: Tables) -> Bool {
   opaque
   mentions.are_the_same(
-    mentions.times(mentions.find(text.welsh, :welsh, supplied.lexicon)),
-    mentions.times(mentions.find(text.english, :english, supplied.lexicon)),
+    comparison.times(mentions.find(text.welsh, :welsh, supplied.lexicon)),
+    comparison.times(mentions.find(text.english, :english, supplied.lexicon)),
   )
 }
 
@@ -208,13 +210,13 @@ fn paragraph_problem(paragraph: Paragraph, given: Draft, supplied: Tables) -> Pr
     }
   }
 
-  mismatches = mentions.mismatches(paragraph.text, supplied.lexicon, paragraph.code())
+  mismatches = comparison.mismatches(paragraph.text, supplied.lexicon, paragraph.code())
   if not mismatches.is_empty() { return :mismatch(paragraph, mismatches) }
 
   // The rest of a paragraph can state what a passage lacks, which would hide the difference.
   for topic in Topic.all {
     if not paragraph.values.has(:passage(topic)) { continue }
-    own = mentions.passage_mismatches(given.passage(topic).text, supplied.lexicon)
+    own = comparison.passage_mismatches(given.passage(topic).text, supplied.lexicon)
     if not own.is_empty() { return :mismatch(paragraph, own) }
   }
 
@@ -244,7 +246,7 @@ pub fn Problem.describe(self) -> Text {
     :fact(_, faults) => faults.map(fault => fault.describe()).join("; ")
     :unreviewed(_, status) => status.describe()
     :left_out(_) => "would be left out, as no template that can be filled has a field for it"
-    :mismatch(_, mismatches) => mentions.describe(mismatches)
+    :mismatch(_, mismatches) => mismatch.describe(mismatches)
     :control_character(_) => "has a control character, so it needs to be typed again"
   }
 }

@@ -1,16 +1,16 @@
-// Whether the two languages state the same things. dates.tests, times.tests, numbers.tests and
-// names.tests try each kind of statement, with these helpers.
 import ./app { App }
 import ./approval
-import ./bilingual { Language, Pair }
+import ./bilingual { Language }
 import ./draft { Draft }
 import ./grammar { Grammar }
-import ./lexicon { Lexicon, Meaning }
-import ./mentions { Mismatch, describe, find, mismatches }
+import ./lexicon { Meaning }
+import ./mismatch { describe }
 import ./samples { plain_draft, reviewed, sample_tables }
 import ./tables { Tables }
 import ./translator
 
+// Whether the two languages state the same things. dates.tests, times.tests, numbers.tests and
+// names.tests try each kind of statement, with these helpers.
 // The differences, in the form's words.
 pub fn compare(english: Str, welsh: Str) -> Text {
   describe(mismatches(Pair { welsh, english }, sample_tables().lexicon))

@@ -2,10 +2,9 @@
 import ./approval { complaints }
 import ./bilingual { Language, Pair }
 import ./calendar
-import ./comparison { compare, dividers, forms_of, is_accepted, meanings_in, wraps }
+import ./comparison { compare, dividers, forms_of, is_accepted, meanings_in, mismatches, wraps }
 import ./draft { Draft }
 import ./lexicon { Meaning }
-import ./mentions { mismatches }
 import ./samples { plain_draft, reviewed, sample_draft, sample_tables }
 
 test "different dates don't match for being written with hyphens, or cut short" {

@@ -4,7 +4,7 @@ import unicode
 import ./bilingual { Pair, is_blank }
 import ./calendar
 import ./draft { Draft, Fact }
-import ./mentions
+import ./phone
 import ./places { Places }
 
 const first_year = 1900
@@ -106,7 +106,7 @@ pub fn read(given: Draft, fact: Fact, listed: Places) -> Entry {
   if is_blank(given.fact(fact)) { return blank_entry(given, fact) }
   typed = unicode.trim(given.fact(fact))
   match fact {
-    :phone if mentions.has_words(typed) => :refused([:has_words])
+    :phone if phone.has_words(typed) => :refused([:has_words])
     :reference | :phone => :filled([:verbatim(Pair.same(typed))])
     :streets => read_streets(typed, listed)
     :town => if names_in(typed).size > 1 {

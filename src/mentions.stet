@@ -1,22 +1,17 @@
-// Finds the dates, numbers and places that a text states, and compares the two languages'.
+// Finds the dates, numbers and places that a text states.
 part figures
 
 import unicode
 import ./bilingual { Language, Pair, is_blank }
 import ./calendar
-import ./grammar { Grammar }
 import ./lexicon { HalfOfDay, Lexicon, Match, Meaning }
 import ./words { Word }
 
 // `text` is as it was written.
 pub data Mention { text: Text, meanings: List<Meaning> }
 
-pub type Mismatch =
-  | only_in(Language, Text)  // One language states this, and the other doesn't.
-  | order_of_times
-
 // A clock time such as 20:00 needn't name its half of the day.
-data Time { figure: Text, half: HalfOfDay? }
+pub data Time { figure: Text, half: HalfOfDay? }
 
 pub spec fn is_among(mention: Mention, others: [Mention]) -> Bool {
   any meaning in mention.meanings {
@@ -29,93 +24,9 @@ pub spec fn are_the_same(welsh: [Mention], english: [Mention]) -> Bool {
     and (every mention in english { is_among(mention, welsh) })
 }
 
-pub spec fn times(found: [Mention]) -> List<Mention> {
-  found.filter(mention => mention.meanings is [:time(_, _)])
-}
-
 // Only a name can have several meanings, so a time can't be matched by anything but a time.
-spec fn is_clear(meanings: [Meaning]) -> Bool {
+pub spec fn is_clear(meanings: [Meaning]) -> Bool {
   meanings.size == 1 or every meaning in meanings { lexicon.is_name(meaning) }
-}
-
-proof fn same_mentions_have_same_times(welsh: [Mention], english: [Mention]) {
-  require every mention in welsh { is_clear(mention.meanings) }
-  require every mention in english { is_clear(mention.meanings) }
-  claim if are_the_same(welsh, english) { are_the_same(times(welsh), times(english)) }
-}
-
-// `code` is any text that was copied into both languages. Its short weekdays count in both, or else
-// the reference TRO-SAT-12 would differ from itself.
-pub fn mismatches(pair: Pair, known: Lexicon, code: Str = "") -> List<Mismatch> {
-  claim result.is_empty() == are_the_same(
-    find(pair.welsh, :welsh, known, code),
-    find(pair.english, :english, known, code),
-  )
-  claim if result.is_empty() {
-    are_the_same(
-      times(find(pair.welsh, :welsh, known, code)),
-      times(find(pair.english, :english, known, code)),
-    )
-  }
-
-  welsh = find(pair.welsh, :welsh, known, code)
-  english = find(pair.english, :english, known, code)
-  proof same_mentions_have_same_times(welsh, english)
-  differences(welsh, english)
-}
-
-// A passage has to give its times in the same order too. A paragraph needn't, since its template
-// may order the fields freely.
-pub fn passage_mismatches(pair: Pair, known: Lexicon) -> List<Mismatch> {
-  claim result.is_empty()
-    == (are_the_same(find(pair.welsh, :welsh, known), find(pair.english, :english, known))
-      and have_times_in_step(pair, known))
-  claim if result.is_empty() {
-    are_the_same(times(find(pair.welsh, :welsh, known)), times(find(pair.english, :english, known)))
-  }
-
-  (welsh, english) =
-    (Reader.new(pair.welsh, :welsh, known), Reader.new(pair.english, :english, known))
-  found = differences(welsh.find(), english.find())
-  proof same_mentions_have_same_times(welsh.find(), english.find())
-  (in_welsh, in_english) = (welsh.times_in_order(), english.times_in_order())
-
-  // A time that one language lacks is named, which says more than that the order differs.
-  is_named = not found.is_empty() and Set.of(in_welsh) != Set.of(in_english)
-  if in_welsh == in_english or is_named { found } else { found + [:order_of_times] }
-}
-
-fn differences(welsh: [Mention], english: [Mention]) -> List<Mismatch> {
-  claim result.is_empty() == are_the_same(welsh, english)
-
-  unmatched(welsh, english).map(mention => Mismatch.only_in(:welsh, mention.text))
-    + unmatched(english, welsh).map(mention => Mismatch.only_in(:english, mention.text))
-}
-
-fn unmatched(ours: [Mention], theirs: [Mention]) -> List<Mention> {
-  claim result.is_empty() == every mention in ours { is_among(mention, theirs) }
-
-  stated = Set.of(theirs.flat_map(mention => mention.meanings))
-  ours.filter(mention => not mention.meanings.any(meaning => stated.has(meaning)))
-}
-
-pub fn describe(all: [Mismatch]) -> Text {
-  var clauses = List<Text>()
-  if all.has(:order_of_times) {
-    clauses.push("the times are in a different order, or aren't given as often")
-  }
-
-  for language in Language.all {
-    texts = Set.of(all.filter_map(each => {
-      if each is :only_in(side, text) and side == language { "'{text}'" } else { none }
-    }))
-
-    if not texts.is_empty() {
-      clauses.push("only the {language.title} has {texts.keys().join(", ")}")
-    }
-  }
-
-  clauses.join("; ")
 }
 
 pub fn find(text: Str, language: Language, known: Lexicon, code: Str = "") -> List<Mention> {
@@ -125,30 +36,9 @@ pub fn find(text: Str, language: Language, known: Lexicon, code: Str = "") -> Li
   Reader.new(text, language, known, code).find()
 }
 
-const no_places = Lexicon.new([], Grammar {})
-
-// Whether a text has any letter but those of a time. It's read as Welsh, where "9 am" has a word.
-pub fn has_words(text: Str) -> Bool {
-  reader = Reader.new(text, :welsh, no_places)
-  var at: Size = 0
-  while at < reader.words.size {
-    if reader.time(at) is some(time) and time.meanings is [:time(figure, _)] {
-      if has_letter(figure) { return true }
-      at = time.end
-    } else {
-      if has_letter(reader.words[at].key) { return true }
-      at += 1
-    }
-  }
-
-  false
-}
-
-fn has_letter(text: Str) -> Bool { text.chars.any(char => unicode.is_letter(char)) }
-
-type Reader {
+pub type Reader {
   text: Text,
-  words: List<Word>,
+  pub readonly words: List<Word>,
   language: Language,
   known: read Lexicon,
   // The words with a capital in any code that's copied into both languages.
@@ -157,7 +47,7 @@ type Reader {
   claim every word in @words { words.is_word_of(word, @text) }
   claim words.cover_digits(@words, @text)
 
-fn Reader.new(written: Str, language: Language, known: Lexicon, code: Str = "") -> Reader {
+pub fn Reader.new(written: Str, language: Language, known: Lexicon, code: Str = "") -> Reader {
   claim result.text == words.tidy(written) and result.language == language
 
   text = words.tidy(written)
@@ -166,7 +56,7 @@ fn Reader.new(written: Str, language: Language, known: Lexicon, code: Str = "") 
   Reader { words: words.split(text), text, language, known, code_keys }
 }
 
-fn Reader.find(self) -> List<Mention> {
+pub fn Reader.find(self) -> List<Mention> {
   claim every mention in result { is_clear(mention.meanings) }
   claim @is_all_read_as(result)
 
@@ -221,7 +111,7 @@ fn Reader.times_in_name(self, start: Size, name: Match) -> List<Mention> {
   found
 }
 
-fn Reader.times_in_order(self) -> List<Time> {
+pub fn Reader.times_in_order(self) -> List<Time> {
   claim result == @timetable()
 
   var found = List<Time>()
@@ -434,7 +324,7 @@ fn Reader.with_year(self, day: Int, month: Int, at: Size) -> Match {
 }
 
 // A figure and then its half of the day, as in 9am, 5 PM, 9.30 y.b. or 9p.m
-fn Reader.time(self, at: Size) -> Match? {
+pub fn Reader.time(self, at: Size) -> Match? {
   claim (result is none) == (@half_at(at) is none)
   claim if result is some(time) {
     time.meanings is [meaning]

@@ -2,10 +2,11 @@
 import ./approval { complaints }
 import ./bilingual { Language, Pair }
 import ./calendar
-import ./comparison { compare, dividers, forms_of, is_accepted, wraps }
+import ./comparison { compare, dividers, forms_of, is_accepted, mismatches, wraps }
 import ./draft { Draft }
 import ./lexicon { Lexicon }
-import ./mentions { describe, find, mismatches }
+import ./mentions { find }
+import ./mismatch { describe }
 import ./samples { reviewed, sample_draft, sample_tables, tables_with }
 import ./words
 

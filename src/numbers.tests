@@ -1,8 +1,7 @@
 // Numbers match only with the same figures, letters and groups.
 import ./approval { complaints }
 import ./bilingual { Pair }
-import ./comparison { compare, is_accepted }
-import ./mentions { mismatches }
+import ./comparison { compare, is_accepted, mismatches }
 import ./samples { sample_draft, sample_tables, tables_with }
 
 test "a number that's added to one language is always noticed" (text: Text, number: u16) {

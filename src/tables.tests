@@ -1,4 +1,5 @@
 import ./bilingual { Language }
+import ./comparison
 import ./mentions
 import ./samples { sample_tables, sheets, tables_with }
 
@@ -107,7 +108,7 @@ test "a name is treated the same, whichever way each table or the officer spells
 
   given = tables_with(:places, "Home,{listed}\n")
   expect given.places.look_up(other) is :found(Pair { english: "Home", .. })
-  expect mentions.mismatches(Pair { welsh: "Ger {other}", english: "Home" }, given.lexicon) == []
+  expect comparison.mismatches(Pair { welsh: "Ger {other}", english: "Home" }, given.lexicon) == []
 }
 
 test "each apostrophe can still have an exception of its own" {
@@ -280,5 +281,5 @@ test "another street's name doesn't pass for a fixed one's mutation" {
   given = tables_with(:places, "Barker Street,Barker Street\n")
     .with_places([own("Parker Street", "Parker Street", is_fixed: true)])
   text = Pair { english: "On Parker Street", welsh: "Ar Barker Street" }
-  expect mentions.mismatches(text, given.lexicon).has(:only_in(:english, "Parker Street"))
+  expect comparison.mismatches(text, given.lexicon).has(:only_in(:english, "Parker Street"))
 }

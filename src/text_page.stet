@@ -23,8 +23,8 @@ fn passage_panel(edit app: App, topic: Topic, given: Tables) {
     }
 
     ui.text("● {passage.status().describe()}", style: style)
-    mismatches = mentions.passage_mismatches(passage.text, given.lexicon)
-    if not mismatches.is_empty() { ui.text("● {mentions.describe(mismatches)}", style: alarm) }
+    mismatches = comparison.passage_mismatches(passage.text, given.lexicon)
+    if not mismatches.is_empty() { ui.text("● {mismatch.describe(mismatches)}", style: alarm) }
     if ui.is_pressed(:char('r'), mods: :ctrl, help: "review") {
       app.start_review(topic, given.lexicon)
     }

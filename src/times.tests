@@ -1,21 +1,21 @@
-// The same time always matches, and one in another half of the day or another order never does.
 import server/scenarios { read_file }
 import ./app { App }
 import ./approval { complaints }
 import ./bilingual { Language, Pair }
-import ./comparison { compare, is_accepted, only_in }
+import ./comparison { compare, is_accepted, mismatches, only_in }
 import ./draft { Draft }
 import ./lexicon { HalfOfDay }
 import ./main {
   close_form, in_office, notices, open_closure, open_form, plain_facts, press, screen,
 }
-import ./mentions { find, mismatches }
+import ./mentions { find }
 import ./samples { plain_draft, reviewed, sample_draft, sample_tables, tables_with }
 import ./tables
 import ./translator
 import ./view { Form }
 import /test/keyboard { publish_keys, review, text_key }
 
+// The same time always matches, and one in another half of the day or another order never does.
 // One way to say which half of the day a figure is in.
 data Ending { text: Text, is_morning: Bool }
 

@@ -2,10 +2,11 @@
 import unicode
 import ./approval { Problem }
 import ./bilingual { Language, Pair, is_blank }
+import ./comparison
 import ./compose { Paragraph }
 import ./draft { Draft, Fact, Topic }
 import ./facts
-import ./mentions { Mismatch }
+import ./mismatch { Mismatch }
 import ./passage { Passage }
 import ./places { Places }
 import ./tables { Sheet, Tables }
@@ -75,7 +76,7 @@ pub fn rows(given: Draft, supplied: Tables) -> List<Row> {
   claim every topic: Topic {
     written = given.passage(topic)
     if not passage.is_fit_to_publish(written)
-        or not mentions.passage_mismatches(written.text, supplied.lexicon).is_empty() {
+        or not comparison.passage_mismatches(written.text, supplied.lexicon).is_empty() {
       any row in result {
         row.item == topic.name and row.sent == written.text and row.answer == written.text
       }
@@ -95,7 +96,7 @@ pub fn rows(given: Draft, supplied: Tables) -> List<Row> {
 
 fn needs_row(written: Passage, supplied: Tables) -> Bool {
   written.needs_translator()
-    or not mentions.passage_mismatches(written.text, supplied.lexicon).is_empty()
+    or not comparison.passage_mismatches(written.text, supplied.lexicon).is_empty()
 }
 
 // Only a name's first spelling is sent, since two rows for one place would both be refused.
@@ -125,7 +126,7 @@ fn describe(request: Request, given: Draft, supplied: Tables) -> Text {
     :passage(topic) => describe_passage(topic, given, supplied)
     :place(name) => "Place name: add '{name}' to {Sheet.places.file_name()}, in both languages.\n"
     :paragraph(paragraph, mismatches) => {
-      "{paragraph.name}: {mentions.describe(mismatches)}.\n{quote_both(paragraph.text)}"
+      "{paragraph.name}: {mismatch.describe(mismatches)}.\n{quote_both(paragraph.text)}"
     }
   }
 }
@@ -138,8 +139,8 @@ fn describe_passage(topic: Topic, given: Draft, supplied: Tables) -> Text {
     if earlier != written.text.side(language) { item.add(quote("{language.title} was", earlier)) }
   }
 
-  mismatches = mentions.passage_mismatches(written.text, supplied.lexicon)
-  if written.status() is not :missing(_) { item.add(quote("Note", mentions.describe(mismatches))) }
+  mismatches = comparison.passage_mismatches(written.text, supplied.lexicon)
+  if written.status() is not :missing(_) { item.add(quote("Note", mismatch.describe(mismatches))) }
   item
 }
 

@@ -10,10 +10,11 @@ import ./app { App, Page }
 import ./approval { Problem }
 import ./bilingual { Language, Pair }
 import ./calendar
+import ./comparison
 import ./compose
 import ./draft { Draft, Fact, Topic }
 import ./facts { Value }
-import ./mentions
+import ./mismatch
 import ./places { OwnPlace, Places }
 import ./short_notice
 import ./tables { Tables }

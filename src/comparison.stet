@@ -1,0 +1,70 @@
+// Compares the dates, numbers and places that the two languages state.
+import ./bilingual { Pair }
+import ./lexicon { Lexicon }
+import ./mentions { Mention, Reader, are_the_same, find, have_times_in_step, is_among, is_clear }
+import ./mismatch { Mismatch }
+
+pub spec fn times(found: [Mention]) -> List<Mention> {
+  found.filter(mention => mention.meanings is [:time(_, _)])
+}
+
+proof fn same_mentions_have_same_times(welsh: [Mention], english: [Mention]) {
+  require every mention in welsh { is_clear(mention.meanings) }
+  require every mention in english { is_clear(mention.meanings) }
+  claim if are_the_same(welsh, english) { are_the_same(times(welsh), times(english)) }
+}
+
+// `code` is any text that was copied into both languages. Its short weekdays count in both, or else
+// the reference TRO-SAT-12 would differ from itself.
+pub fn mismatches(pair: Pair, known: Lexicon, code: Str = "") -> List<Mismatch> {
+  claim result.is_empty() == are_the_same(
+    find(pair.welsh, :welsh, known, code),
+    find(pair.english, :english, known, code),
+  )
+  claim if result.is_empty() {
+    are_the_same(
+      times(find(pair.welsh, :welsh, known, code)),
+      times(find(pair.english, :english, known, code)),
+    )
+  }
+
+  welsh = find(pair.welsh, :welsh, known, code)
+  english = find(pair.english, :english, known, code)
+  proof same_mentions_have_same_times(welsh, english)
+  differences(welsh, english)
+}
+
+// A passage has to give its times in the same order too. A paragraph needn't, since its template
+// may order the fields freely.
+pub fn passage_mismatches(pair: Pair, known: Lexicon) -> List<Mismatch> {
+  claim result.is_empty()
+    == (are_the_same(find(pair.welsh, :welsh, known), find(pair.english, :english, known))
+      and have_times_in_step(pair, known))
+  claim if result.is_empty() {
+    are_the_same(times(find(pair.welsh, :welsh, known)), times(find(pair.english, :english, known)))
+  }
+
+  (welsh, english) =
+    (Reader.new(pair.welsh, :welsh, known), Reader.new(pair.english, :english, known))
+  found = differences(welsh.find(), english.find())
+  proof same_mentions_have_same_times(welsh.find(), english.find())
+  (in_welsh, in_english) = (welsh.times_in_order(), english.times_in_order())
+
+  // A time that one language lacks is named, which says more than that the order differs.
+  is_named = not found.is_empty() and Set.of(in_welsh) != Set.of(in_english)
+  if in_welsh == in_english or is_named { found } else { found + [:order_of_times] }
+}
+
+fn differences(welsh: [Mention], english: [Mention]) -> List<Mismatch> {
+  claim result.is_empty() == are_the_same(welsh, english)
+
+  unmatched(welsh, english).map(mention => Mismatch.only_in(:welsh, mention.text))
+    + unmatched(english, welsh).map(mention => Mismatch.only_in(:english, mention.text))
+}
+
+fn unmatched(ours: [Mention], theirs: [Mention]) -> List<Mention> {
+  claim result.is_empty() == every mention in ours { is_among(mention, theirs) }
+
+  stated = Set.of(theirs.flat_map(mention => mention.meanings))
+  ours.filter(mention => not mention.meanings.any(meaning => stated.has(meaning)))
+}
