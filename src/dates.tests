@@ -1,10 +1,7 @@
 // A day, its month and its year are one date, however it's written and wherever it wraps.
 import ./approval { complaints }
-import ./bilingual { Language, Pair }
-import ./calendar
 import ./comparison { compare, dividers, forms_of, is_accepted, meanings_in, mismatches, wraps }
 import ./draft { Draft }
-import ./lexicon { Meaning }
 import ./samples { plain_draft, reviewed, sample_draft, sample_tables }
 
 test "different dates don't match for being written with hyphens, or cut short" {

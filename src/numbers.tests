@@ -1,6 +1,5 @@
 // Numbers match only with the same figures, letters and groups.
 import ./approval { complaints }
-import ./bilingual { Pair }
 import ./comparison { compare, is_accepted, mismatches }
 import ./samples { sample_draft, sample_tables, tables_with }
 

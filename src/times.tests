@@ -1,14 +1,11 @@
 import server/scenarios { read_file }
 import ./app { App }
 import ./approval { complaints }
-import ./bilingual { Language, Pair }
 import ./comparison { compare, is_accepted, mismatches, only_in }
 import ./draft { Draft }
-import ./lexicon { HalfOfDay }
 import ./main {
   close_form, in_office, notices, open_closure, open_form, plain_facts, press, screen,
 }
-import ./mentions { find }
 import ./samples { plain_draft, reviewed, sample_draft, sample_tables, tables_with }
 import ./tables
 import ./translator
