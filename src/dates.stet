@@ -1,6 +1,55 @@
 // Reads a date, a month or a weekday.
 part of mentions
 
+// How closely a gap links two words of a date, from the closest down. Four questions depend on it,
+// and each stops at a different point:
+// - `is_weekday_before_date` takes just a space.
+// - `is_until` takes a wrap too.
+// - `date_key` takes a hyphen as well.
+// - `continues_date` takes a mark besides, and a spaced full stop after a short month.
+type Link =
+  | space        // 5 May
+  | wrap         // 5, and May on the next line
+  | hyphen       // 5-May, or with an apostrophe
+  | mark         // 5/May or 5.May
+  | spaced_stop  // Oct. 5
+  | apart        // 5 - May, a blank line, or anything else
+
+// Only LF makes a wrap here, so any other line break, such as a lone CR or U+2028, is a space. That
+// differs from `is_one_line` and from a blank line, which count every kind.
+fn link_of(gap: Gap) -> Link {
+  if gap.has_spaced_hyphen() or gap.has_blank_line() { return :apart }
+  if gap.is_blank() {
+    return if gap.text.has('\n') { :wrap } else { :space }
+  }
+
+  if gap.is_joining() { return :hyphen }
+  if gap.text is "/" | "." { return :mark }
+  if unicode.trim(gap.text) == "." { :spaced_stop } else { :apart }
+}
+
+fn Reader.link_before(self, at: Size) -> Link {
+  claim if result is not :apart { at < @words.size }
+
+  if @words.get(at) is some(word) { link_of(word.gap) } else { :apart }
+}
+
+// Whether the word at `at` can be in one date with the word before, as in 5 Oct, 5/Oct or Oct. 5.
+fn Reader.continues_date(self, at: Size) -> Bool {
+  claim if result { at < @words.size }
+
+  match @link_before(at) {
+    :space | :wrap | :hyphen | :mark => true
+    :spaced_stop => @short_month(at - 1) is not none
+    :apart => false
+  }
+}
+
+// The key of a word that could link a day and its month, as "of" does.
+fn Reader.date_key(self, at: Size) -> Str? {
+  if @link_before(at) is :space | :wrap | :hyphen { @words[at].key[..] } else { none }
+}
+
 // As in 5 May, 5th of May or 5ed o Fai.
 fn Reader.day_then_month(self, at: Size) -> Match? {
   claim if result is some(date) { date.meanings.size == 1 and @is_faithful(at, date) }
@@ -27,7 +76,7 @@ fn Reader.month_after_day(self, at: Size) -> (Int, Size)? {
 }
 
 fn Reader.is_one_line(self, first: Size, last: Size) -> Bool {
-  @words[first + 1..last + 1].all(word => word.line_breaks == 0)
+  @words[first + 1..last + 1].all(word => not word.gap.has_line_break())
 }
 
 // As in May 5, Oct. 5, May the 5th or Mai y 5ed.
@@ -48,7 +97,7 @@ fn Reader.after_month(self, end: Size) -> Size? {
 
 // Hyd is short for Hydref, but it's also "until" or "length", as in Hyd 5 Mai.
 fn Reader.is_until(self, at: Size) -> Bool {
-  @words[at].key == "hyd" and @continues_date(at + 1) and is_blank(@gap_before(at + 1))
+  @words[at].key == "hyd" and @link_before(at + 1) is :space | :wrap
 }
 
 // Mawrth is Tuesday in Mawrth 6 Ebrill, but it's March in Mawrth 6 - Ebrill 9.
@@ -56,15 +105,16 @@ fn Reader.is_weekday_before_date(self, at: Size, day_at: Size) -> Bool {
   @known.match_at(@words, at, @language) is some(name)
     and name.meanings.any(meaning => meaning is :weekday(_))
     and @day_then_month(day_at) is not none
-    and @gap_before(day_at + 1).chars.all(char => char.is_space() and char != '\n')
+    and @link_before(day_at + 1) is :space
 }
 
 // As in Oct 2027, 5/6 Oct or 5/6 june, where the figure isn't one day.
 fn Reader.month_beside_figure(self, at: Size) -> Match? {
   claim if result is some(month) { month.meanings.size == 1 and @is_faithful(at, month) }
 
-  follows_figure = at > 0 and @continues_date(at) and @words[at - 1].starts_with_figure()
-  leads_figure = @continues_date(at + 1) and @words[at + 1].starts_with_figure()
+  follows_figure = at > 0 and @words[at - 1].starts_with_figure() and @continues_date(at)
+  leads_figure =
+    @words.get(at + 1) is some(next) and next.starts_with_figure() and @continues_date(at + 1)
   if not (follows_figure or leads_figure) or @is_until(at) { return none }
   if @short_month(at) is some(month) { return Match { end: at + 1, meanings: [:month(month)] } }
 
@@ -83,24 +133,6 @@ fn Reader.short_weekday(self, at: Size) -> Match? {
   }
 
   Match { end: at + 1, meanings: [:weekday(day)] }
-}
-
-// Whether the word at `at` can be in one date with the word before, as in 5 Oct, 5/Oct or Oct. 5.
-fn Reader.continues_date(self, at: Size) -> Bool {
-  claim if result { at < @words.size }
-
-  word = @words.get(at) else return false
-  if word.is_set_apart() { return false }
-  gap = @gap_before(at)
-  word.is_joined
-    or gap is "/" | "."
-    or (unicode.trim(gap) == "." and @short_month(at - 1) is not none)
-}
-
-// The key of a word that could link a day and its month, as "of" does.
-fn Reader.date_key(self, at: Size) -> Str? {
-  word = try @words.get(at)
-  if word.is_joined and not word.is_set_apart() { word.key[..] } else { none }
 }
 
 fn Reader.day(self, at: Size) -> Int? {

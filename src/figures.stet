@@ -85,7 +85,7 @@ spec fn Reader.half_at(self, at: Int) -> HalfOfDay? {
   next = try @words.get(at + 1)
   letters = (try @text.slice(next.start, next.end)).lower_ascii()
   is_welsh_word = @language is :welsh and letters == "am" and word.end != next.start
-  if next.is_joined and not is_welsh_word { @half_from(letters, at + 1) } else { none }
+  if next.gap.is_joining() and not is_welsh_word { @half_from(letters, at + 1) } else { none }
 }
 
 spec fn Reader.half_from(self, letters: Str, at: Int) -> HalfOfDay? {

@@ -105,7 +105,7 @@ fn Lexicon.add_words(edit self, parts: [Word], meaning: Meaning, change: Change?
   var key = "", hyphens = List<Size>()
   for index, word in parts {
     extend_key(edit key, word)
-    if word.hyphen is not :absent { hyphens.push(index) }
+    if word.gap.has_hyphen() { hyphens.push(index) }
     edit spelling = @spellings.get_or_insert(key, Spelling {})
     if index + 1 < parts.size { continue }
     listed = Listing { meaning, hyphens }
@@ -120,7 +120,7 @@ fn Lexicon.add_words(edit self, parts: [Word], meaning: Meaning, change: Change?
 
 fn extend_key(edit key: Text, word: Word) {
   if not key.is_empty() {
-    key.add(if word.is_joined { " " } else { "," })
+    key.add(if word.gap.is_joining() { " " } else { "," })
   }
 
   key.add(word.key)
@@ -181,10 +181,8 @@ fn Spelling.meanings(self, written: [Word], before: Str?, rules: Grammar) -> Lis
 // there.
 fn Listing.meaning_of(self, written: [Word]) -> Meaning? {
   for at in 1..written.size {
-    word = written[at]
-    if word.follows_blank_line() or (word.hyphen is :spaced and not @hyphens.has(at)) {
-      return none
-    }
+    gap = written[at].gap
+    if gap.has_blank_line() or (gap.has_spaced_hyphen() and not @hyphens.has(at)) { return none }
   }
 
   @meaning

@@ -4,8 +4,9 @@
 part dates, figures, numbers, times
 
 import unicode
-import ./bilingual { Language, Pair, is_blank }
+import ./bilingual { Language, Pair }
 import ./calendar
+import ./gap { Gap }
 import ./lexicon { HalfOfDay, Lexicon, Match, Meaning }
 import ./words { Word }
 
@@ -45,6 +46,7 @@ pub type Reader {
 }
   claim every word in @words { words.is_word_of(word, @text) }
   claim words.cover_digits(@words, @text)
+  claim words.have_their_gaps(@words, @text)
 
 pub fn Reader.new(written: Str, language: Language, known: Lexicon, code: Str = "") -> Reader {
   claim result.text == words.tidy(written) and result.language == language
@@ -91,12 +93,10 @@ fn Reader.mention(self, at: Size, matched: Match) -> Mention {
   if @text[..start].ends_with("(") and @text[start..end].has(')') { start -= 1 }
 
   // The last full stop of 9 p.m. is part of the time.
-  is_dotted_time = matched.meanings is [:time(_, _)] and last > at and @gap_before(last) == "."
+  is_dotted_time = matched.meanings is [:time(_, _)] and last > at and @words[last].gap.text == "."
   if is_dotted_time and @text[end..].starts_with(".") { end += 1 }
   Mention { text: @text[start..end], meanings: matched.meanings }
 }
-
-fn Reader.gap_before(self, at: Size) -> Str { @text[@words[at - 1].end..@words[at].start] }
 
 // A day and its month are one mention, so "5 May to 6 June" doesn't pass for "6 May to 5 June".
 fn Reader.match_at(self, at: Size, follows_month: Bool) -> Match? {

@@ -31,14 +31,7 @@ fn is_year(figure: Str) -> Bool {
 fn Reader.continues_number(self, at: Size) -> Bool {
   claim if result { at < @words.size and @half_at(at) is none }
 
-  at < @words.size
-    and @gap_before(at).chars.all(char => is_between_groups(char))
-    and @is_group(at - 1)
-    and @is_group(at)
-}
-
-fn is_between_groups(char: Char) -> Bool {
-  char is '/' | ')' | ']' | '}' or (char.is_space() and not words.is_line_break(char))
+  at < @words.size and @words[at].gap.is_between_groups() and @is_group(at - 1) and @is_group(at)
 }
 
 // Whether the word is plain figures, and doesn't start a time, a listed name or a date.

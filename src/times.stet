@@ -17,15 +17,16 @@ pub fn Reader.time(self, at: Size) -> Match? {
   (figure, ending) = try @words[at].as_number()
   var letters: Text = ending, end = at + 1
   if ending.is_empty() {
-    if not (try @words.get(end)).is_joined { return none }
-    letters = @text[@words[end].start..@words[end].end].lower_ascii()  // A key would make yr a y.
+    next = try @words.get(end)
+    if not next.gap.is_joining() { return none }
+    letters = @text[next.start..next.end].lower_ascii()  // A key would make yr a y.
 
     // In Welsh, "am" by itself is a word, as in "rhif 9 am 2 ddiwrnod".
-    if @language is :welsh and letters == "am" and @gap_before(end) != "" { return none }
+    if @language is :welsh and letters == "am" and next.gap.text != "" { return none }
     end += 1
   }
 
-  if letters.size == 1 and end < @words.size and @gap_before(end) == "." {
+  if letters.size == 1 and end < @words.size and @words[end].gap.text == "." {
     letters.add(".{@words[end].key}")
     end += 1
   }

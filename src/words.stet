@@ -1,10 +1,8 @@
 // Splits text into words and figures, for finding the dates, numbers and places in it.
 import time { Date }
 import unicode
+import ./gap { Gap }
 import ./letters
-
-// A hyphen with a space before or after it does the job of a dash, as in "Phase 3 - May 5".
-pub type Hyphen = absent | unspaced | spaced
 
 pub data Word {
   // Its bytes in the text.
@@ -13,11 +11,8 @@ pub data Word {
   // It's in lower case, and Welsh's three forms of the article (y, yr and 'r) are all "y".
   key: Text,
   has_capital: Bool,
-  // Whether only spaces, hyphens and apostrophes are between it and the word before.
-  is_joined: Bool,
-  // The line breaks and any hyphen between them.
-  line_breaks: Size,
-  hyphen: Hyphen,
+  // What's between it and the word before, or the start of the text.
+  gap: Gap,
 }
 
 // Text that's pasted from a word processor can have soft hyphens and loose accents inside a word.
@@ -55,13 +50,24 @@ pub spec fn cover_digits(all: [Word], text: Str) -> Bool {
   }
 }
 
+// Whether each word's gap is all of the text between it and the word before.
+pub spec fn have_their_gaps(all: [Word], text: Str) -> Bool {
+  every at in 1..all.size {
+    all[at - 1].end <= all[at].start <= text.size
+      and all[at].gap.text == text.bytes[all[at - 1].end..all[at].start]
+  }
+}
+
 pub fn split(text: Str) -> List<Word> {
   claim every word in result { is_word_of(word, text) }
   claim cover_digits(result, text)
+  claim have_their_gaps(result, text)
 
   var found = List<Word>(), rest = text
   loop {
     invariant rest.size <= text.size and rest == text.bytes[text.size - rest.size..]
+    invariant have_their_gaps(found, text)
+    invariant if found.last() is some(last) { last.end == text.size - rest.size }
     invariant every at in 0..text.size - rest.size {
       if '0' <= text[at] <= '9' {
         any word in found { word.start <= at < word.end }
@@ -78,9 +84,7 @@ pub fn split(text: Str) -> List<Word> {
       end: start + size,
       key: key_of(written, gap),
       has_capital: letters.starts_with_capital(written),
-      is_joined: gap.chars.all(char => char.is_space() or char is '-' | '\'' | '’'),
-      line_breaks: count_line_breaks(gap),
-      hyphen: hyphen_in(gap),
+      gap: Gap { text: gap },
     })
 
     rest = from_word[size..]
@@ -94,27 +98,6 @@ fn split_gap(text: Str) -> (Str, Str) {
 
   unicode.split_prefix_where(text, char => not is_letter_or_figure(char))
 }
-
-pub fn is_line_break(char: Char) -> Bool {
-  char is '\n'..='\r' | '\u{85}' | '\u{2028}' | '\u{2029}'
-}
-
-fn count_line_breaks(gap: Str) -> Size {
-  gap.chars.filter(char => is_line_break(char)).size - gap.count("\r\n")
-}
-
-// A hyphen that starts a line is spaced, but one that just ends a line is where the text wraps.
-fn hyphen_in(gap: Str) -> Hyphen {
-  (before, some(after)) = gap.cut('-') else return :absent
-  (rest_of_line, next_lines) = unicode.split_prefix_where(after, char => not is_line_break(char))
-  if has_space(before) or has_space(rest_of_line) or next_lines.has('-') {
-    :spaced
-  } else {
-    :unspaced
-  }
-}
-
-fn has_space(text: Str) -> Bool { text.chars.any(char => char.is_space()) }
 
 fn key_of(written: Str, gap: Str) -> Text {
   claim has_digit(result) == has_digit(written)
@@ -161,10 +144,6 @@ fn last_of_three_figures(text: Str) -> Size? {
 
 pub fn Word.is_article(self) -> Bool { @key is "y" | "the" }
 
-pub fn Word.follows_blank_line(self) -> Bool { @line_breaks > 1 }
-
-pub fn Word.is_set_apart(self) -> Bool { @hyphen is :spaced or @follows_blank_line() }
-
 pub fn Word.starts_with_figure(self) -> Bool {
   @key.chars.first() is some(char) and is_figure(char)
 }
@@ -191,7 +170,7 @@ pub fn letters_of_number(all: [Word], at: Size) -> Text {
 fn is_postcode(first: Word, second: Word) -> Bool {
   first.key.bytes is ['a'..='z', 'a'..='z', '0'..='9', ..]
     and second.key.bytes is ['0'..='9', 'a'..='z', 'a'..='z']
-    and second.is_joined
+    and second.gap.is_joining()
 }
 
 // The numbers in a text, in sorted order.
@@ -206,7 +185,7 @@ pub fn numbers_in(text: Str) -> List<Text> {
 }
 
 expect split("I'r Bala, yr A5.").map(word => word.key) == ["i", "y", "bala", "y", "a5"]
-expect split("Pen-y-bont, Bala").map(word => word.is_joined) == [true, true, true, false]
+expect split("Pen-y-bont, Bala").map(word => word.gap.is_joining()) == [true, true, true, false]
 expect numbers_in("1.5km, 10-20, 2027-04-05, 2½. 3") == ["1.5", "10", "20", "2027-04-05", "2½", "3"]
 expect tidy("Lo\u{302}n Car\u{ad}iadon") == "Lôn Cariadon"
 
