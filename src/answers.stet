@@ -1,4 +1,6 @@
 // Decides which rows of the translator's reply can be taken, and what the draft would then be.
+part answer_rules
+
 import unicode
 import ./approval
 import ./bilingual { Language, Pair, is_blank }
@@ -62,60 +64,6 @@ pub type Preview {
     if verdict is :new_place(_, place) { is_only_answer(place, @after.own_places) }
   }
 
-// Whether every answer with this place's two names has its capitals and its `fixed`.
-spec fn is_only_answer(place: OwnPlace, answers: Map<Text, OwnPlace>) -> Bool {
-  every key: Text {
-    if answers.get(key) is some(other) and identity(other) == identity(place) { other == place }
-  }
-}
-
-spec fn may_replace(row: Row, given: Draft, topic: Topic, text: Pair) -> Bool {
-  present = given.passage(topic).text
-  unicode.trim(row.reference) == unicode.trim(given.reference)
-    and row.item.trim() == topic.name
-    and with_plain_lines(row.sent.welsh) == with_plain_lines(present.welsh)
-    and with_plain_lines(row.sent.english) == with_plain_lines(present.english)
-    and text == row.answer
-}
-
-// Whether the facts give the name that was sent, the tables don't, and it's one of the place's.
-spec fn may_add(row: Row, given: Draft, listed: Places, key: Str, place: OwnPlace) -> Bool {
-  opaque
-  unicode.trim(row.reference) == unicode.trim(given.reference)
-    and key == name_key(row.sent.english)
-    and (any name in facts.place_names(given) { name_key(name) == key })
-    and listed.look_up(row.sent.english) is :unlisted
-    and (name_key(place.name.english) == key or name_key(place.name.welsh) == key)
-}
-
-spec fn is_kept(verdict: Verdict, after: Draft) -> Bool {
-  match verdict {
-    :refused(_) | :nothing_new => true
-    :new_wording(topic, text) => after.passage(topic).text == text
-    :new_place(key, place) => after.own_places.get(key) == some(place)
-  }
-}
-
-spec fn changes_only(verdicts: [Verdict], before: Draft, after: Draft) -> Bool {
-  (every topic: Topic {
-    after.passage(topic).text == before.passage(topic).text
-      or any verdict in verdicts { verdict == :new_wording(topic, after.passage(topic).text) }
-  })
-    and every key: Text {
-      after.own_places.get(key) == before.own_places.get(key)
-        or (any verdict in verdicts { verdict is :new_place(sent_key, _) and sent_key == key })
-        or is_corrected(before.own_places.get(key), after.own_places.get(key), verdicts)
-    }
-}
-
-// Whether an answer has been replaced by a good row that has the same two names.
-spec fn is_corrected(before: OwnPlace?, after: OwnPlace?, verdicts: [Verdict]) -> Bool {
-  before is some(earlier)
-    and after is some(later)
-    and identity(earlier) == identity(later)
-    and any verdict in verdicts { verdict is :new_place(_, place) and place == later }
-}
-
 // What a row answers.
 type Subject = passage(Topic) | place(sent_key: Text)
 
@@ -128,47 +76,6 @@ type Survey {
   // The answers that the draft has for each place.
   earlier: Map<Text, List<OwnPlace>>,
   keys_in_facts: Set<Text>,
-}
-
-spec fn are_in_facts(keys: Set<Text>, given: Draft) -> Bool {
-  opaque
-  every key in keys {
-    any name in facts.place_names(given) { name_key(name) == key }
-  }
-}
-
-spec fn is_about(row: Row, given: Draft, subject: Subject) -> Bool {
-  is_for(row, given) and subject_of(row) == some(subject)
-}
-
-// What a good row changes.
-spec fn target(verdict: Verdict) -> Subject? {
-  match verdict {
-    :refused(_) | :nothing_new => none
-    :new_wording(topic, _) => :passage(topic)
-    :new_place(key, _) => :place(key)
-  }
-}
-
-spec fn have_different_targets(verdicts: [Verdict]) -> Bool {
-  every later in 0..verdicts.size {
-    every earlier in 0..later {
-      target(verdicts[later]) is none or target(verdicts[earlier]) != target(verdicts[later])
-    }
-  }
-}
-
-// Whether any two good rows with the same two names are alike.
-spec fn agree_on_places(verdicts: [Verdict]) -> Bool {
-  every one in verdicts {
-    every other in verdicts {
-      if one is :new_place(_, ours)
-          and other is :new_place(_, theirs)
-          and identity(ours) == identity(theirs) {
-        ours == theirs
-      }
-    }
-  }
 }
 
 pub fn preview(rows: [Row], given: Draft, shared_tables: Tables) -> Preview {
