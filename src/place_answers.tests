@@ -232,6 +232,16 @@ test "a saved draft that has a slip beside its correction is mended by that row"
   })
 }
 
+test "a sent name's own row wins over another row's correction, in either order" {
+  given = reply(town_rows("Pen-y-groes,yes"), twice_named_town()).after
+  rows: List<Text> = [town_row("Penygroes", "Y Groes,"), town_row("Pen-y-groes", "Pen-y-groes,")]
+  taken = reply(each(rows, rows.reversed()), given)
+  renamed = OwnPlace { name: Pair { english: "Penygroes", welsh: "Y Groes" } }
+  corrected = OwnPlace { name: Pair { english: "Penygroes", welsh: "Pen-y-groes" } }
+  expect taken.after.own_places.values() == [renamed, corrected]
+  expect taken.replaced_by(each(renamed, corrected)) == [OwnPlace { ..corrected, is_fixed: true }]
+}
+
 // Ways to answer for one town, and what each makes of it after yn.
 table Version | cells: Str                  | phrase: Str {
   right       | "Penygroes,Pen-y-groes,"    | "ym Mhen-y-groes"
