@@ -48,13 +48,6 @@ spec fn is_corrected(before: OwnPlace?, after: OwnPlace?, verdicts: [Verdict]) -
     and any verdict in verdicts { verdict is :new_place(_, place) and place == later }
 }
 
-// Whether every answer with this place's two names has its capitals and its `fixed`.
-spec fn is_only_answer(place: OwnPlace, answers: Map<Text, OwnPlace>) -> Bool {
-  every key: Text {
-    if answers.get(key) is some(other) and identity(other) == identity(place) { other == place }
-  }
-}
-
 spec fn are_in_facts(keys: Set<Text>, given: Draft) -> Bool {
   opaque
   every key in keys {

@@ -8,6 +8,7 @@ import ./comparison
 import ./draft { Draft, Fact, Topic }
 import ./facts
 import ./mismatch { Mismatch }
+import ./own_places { Versions, identity, is_only_answer }
 import ./places { OwnPlace, Places, name_key }
 import ./tables { Tables }
 import ./words
@@ -42,6 +43,7 @@ pub type Preview {
   pub readonly after: Draft,
   // How each passage's languages would then differ.
   pub readonly mismatches: Map<Topic, List<Mismatch>>,
+  replaced: Map<OwnPlace, List<OwnPlace>>,
 }
   // No review is recorded or lost, and no fact changes.
   claim every topic: Topic {
@@ -67,14 +69,11 @@ pub type Preview {
 // What a row answers.
 type Subject = passage(Topic) | place(sent_key: Text)
 
-// What has to be known of the whole reply, and of the facts, to judge one row.
+// What has to be known of the whole reply, and of the draft, to judge one row.
 type Survey {
-  row_counts: Map<Subject, Int> = Map(),
-  // The different answers for each place. The facts can give a place by both of its names, and then
-  // it has a row for each.
-  versions: Map<Text, List<OwnPlace>> = Map(),
-  // The answers that the draft has for each place.
-  earlier: Map<Text, List<OwnPlace>>,
+  row_counts: Map<Subject, Int>,
+  in_reply: Versions,
+  in_draft: Versions,
   keys_in_facts: Set<Text>,
 }
 
@@ -88,13 +87,13 @@ pub fn preview(rows: [Row], given: Draft, shared_tables: Tables) -> Preview {
 
   survey = Survey.new(rows, given)
   verdicts = rows.map(row => judge(row, survey, given, shared_tables.places))
-  after = with_answers(given, verdicts)
+  (after, replaced) = with_answers(given, verdicts)
   known = shared_tables.with_places(after.own_places.values()).lexicon
   mismatches = Map.of(Topic.all, topic => {
     (topic, comparison.passage_mismatches(after.passage(topic).text, known))
   })
 
-  Preview { rows, verdicts, before: given, after, mismatches }
+  Preview { rows, verdicts, before: given, after, mismatches, replaced }
 }
 
 pub fn Preview.good_count(self) -> Size {
@@ -102,11 +101,7 @@ pub fn Preview.good_count(self) -> Size {
 }
 
 // The different answers that a good row's place would replace.
-pub fn Preview.replaced_by(self, place: OwnPlace) -> List<OwnPlace> {
-  Set.of(@before.own_places.filter_map((key, earlier) => {
-    if @after.own_places.get(key) == place { earlier } else { none }
-  })).keys()
-}
+pub fn Preview.replaced_by(self, place: OwnPlace) -> [OwnPlace] { @replaced.get(place) else [] }
 
 fn Survey.new(rows: [Row], given: Draft) -> Survey {
   claim every subject: Subject {
@@ -115,31 +110,29 @@ fn Survey.new(rows: [Row], given: Draft) -> Survey {
 
   claim are_in_facts(result.keys_in_facts, given)
 
-  var survey = Survey {
-    earlier: given.own_places.values().group_by(place => identity(place)),
-    keys_in_facts: Set.of(facts.place_names(given).map(name => name_key(name))),
-  }
-
+  var row_counts = Map<Subject, Int>(), answered = List<OwnPlace>()
   for at, row in rows {
     invariant every subject: Subject {
-      (survey.row_counts.get(subject) else 0)
+      (row_counts.get(subject) else 0)
         == rows[..at].count(earlier => is_about(earlier, given, subject))
     }
 
     if not is_for(row, given) { continue }
     subject = subject_of(row) else continue
-    survey.row_counts.increment(subject)
+    row_counts.increment(subject)
     if subject is :place(_) {
       place = read_place(row) catch _ { continue }  // `judge` gives the reason.
-      survey.versions.get_or_insert(identity(place), []).push_unique(place)
+      answered.push(place)
     }
   }
 
-  survey
+  Survey {
+    row_counts,
+    in_reply: Versions.new(answered),
+    in_draft: Versions.new(given.own_places.values()),
+    keys_in_facts: Set.of(facts.place_names(given).map(name => name_key(name))),
+  }
 }
-
-// The list of places takes two pairs of names for one place if they have the same key.
-fn identity(place: OwnPlace) -> Text { name_key(places.full_name(place.name)) }
 
 fn judge(row: Row, survey: Survey, given: Draft, listed: Places) -> Verdict {
   claim if result is :new_wording(topic, text) { may_replace(row, given, topic, text) }
@@ -147,7 +140,7 @@ fn judge(row: Row, survey: Survey, given: Draft, listed: Places) -> Verdict {
     may_add(row, given, listed, key, place)
   }
 
-  claim if result is :new_place(_, place) { survey.versions.get(identity(place)) == some([place]) }
+  claim if result is :new_place(_, place) { survey.in_reply.of(place) == [place] }
   claim if target(result) is some(subject) {
     is_about(row, given, subject) and survey.row_counts.get(subject) == some(1)
   }
@@ -190,8 +183,8 @@ fn reads_as(text: Pair, other: Pair) -> Bool {
 
 fn judge_place(row: Row, sent_key: Str, survey: Survey, given: Draft, listed: Places) -> Verdict {
   place = read_place(row) catch why { return :refused(why) }
-  if survey.versions.get(identity(place)) != some([place]) { return :refused(:repeated) }
-  corrects_another = (survey.earlier.get(identity(place)) else []).any(other => other != place)
+  if survey.in_reply.of(place) != [place] { return :refused(:repeated) }
+  corrects_another = survey.in_draft.of(place).any(other => other != place)
   if given.own_places.get(sent_key) == place and not corrects_another { return :nothing_new }
   if not survey.keys_in_facts.has(sent_key) { return :refused(:not_in_facts) }
   if listed.look_up(row.sent.english) is not :unlisted { return :refused(:listed_already) }
@@ -217,31 +210,33 @@ fn read_place(row: Row) -> OwnPlace {
   OwnPlace { name, is_fixed }
 }
 
-fn with_answers(given: Draft, verdicts: [Verdict]) -> Draft {
+// Returns the draft with every good row in it, and the earlier answers that each place replaces.
+fn with_answers(given: Draft, verdicts: [Verdict]) -> (Draft, Map<OwnPlace, List<OwnPlace>>) {
   proved require have_different_targets(verdicts), agree_on_places(verdicts)
   claim every topic: Topic {
-    result.passage(topic).reviewed == given.passage(topic).reviewed
+    result.0.passage(topic).reviewed == given.passage(topic).reviewed
   }
 
-  claim every fact: Fact { result.fact(fact) == given.fact(fact) }
-  claim every verdict in verdicts { is_kept(verdict, result) }
-  claim changes_only(verdicts, given, result)
+  claim every fact: Fact { result.0.fact(fact) == given.fact(fact) }
+  claim every verdict in verdicts { is_kept(verdict, result.0) }
+  claim changes_only(verdicts, given, result.0)
   claim every verdict in verdicts {
-    if verdict is :new_place(_, place) { is_only_answer(place, result.own_places) }
+    if verdict is :new_place(_, place) { is_only_answer(place, result.0.own_places) }
   }
 
-  var after = Draft { ..given, own_places: corrected(given.own_places, verdicts) }
+  var after = given, taken = Map<Text, OwnPlace>()
   for at, verdict in verdicts {
     invariant every topic: Topic {
       after.passage(topic).reviewed == given.passage(topic).reviewed
     }
 
     invariant every fact: Fact { after.fact(fact) == given.fact(fact) }
-    invariant every earlier in verdicts[..at] { is_kept(earlier, after) }
-    invariant changes_only(verdicts, given, after)
-    invariant every each in verdicts {
-      if each is :new_place(_, place) { is_only_answer(place, after.own_places) }
+    invariant every earlier in verdicts[..at] {
+      is_kept(earlier, Draft { ..after, own_places: taken })
     }
+
+    invariant changes_only(verdicts, given, after)
+    invariant every key, place in taken { verdicts.has(:new_place(sent_key: key, place: place)) }
 
     match verdict {
       :refused(_) | :nothing_new => {}
@@ -249,52 +244,13 @@ fn with_answers(given: Draft, verdicts: [Verdict]) -> Draft {
         after.passage(topic).write(:welsh, text.welsh)
         after.passage(topic).write(:english, text.english)
       }
-      :new_place(sent_key, place) => after.own_places[sent_key] = place
+      :new_place(sent_key, place) => taken[sent_key] = place
     }
   }
 
-  after
-}
-
-// A good row replaces each answer with the same two names, whichever name that was sent under.
-fn corrected(earlier: Map<Text, OwnPlace>, verdicts: [Verdict]) -> Map<Text, OwnPlace> {
-  proved require agree_on_places(verdicts)
-  claim every key: Text {
-    result.get(key) == earlier.get(key) or is_corrected(earlier.get(key), result.get(key), verdicts)
-  }
-
-  claim every verdict in verdicts {
-    if verdict is :new_place(_, place) { is_only_answer(place, result) }
-  }
-
-  var taken = Map<Text, OwnPlace>(), all = earlier
-  for at, verdict in verdicts {
-    invariant every key, place in taken {
-      identity(place) == key
-        and any each in verdicts { each is :new_place(_, same) and same == place }
-    }
-
-    invariant every each in verdicts[..at] {
-      if each is :new_place(_, place) { taken.get(identity(place)) == some(place) }
-    }
-
-    if verdict is :new_place(_, place) { taken[identity(place)] = place }
-  }
-
-  for key, place in earlier {
-    invariant every other: Text {
-      all.get(other)
-        == if earlier.get(other) is some(was) and not _rest.has(other) {
-          some(taken.get(identity(was)) else was)
-        } else {
-          earlier.get(other)
-        }
-    }
-
-    if taken.get(identity(place)) is some(later) { all[key] = later }
-  }
-
-  all
+  updated = own_places.update(given.own_places, taken)
+  after.own_places = updated.answers
+  (after, updated.replaced)
 }
 
 pub fn Refusal.describe(self) -> Text {

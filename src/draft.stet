@@ -62,7 +62,7 @@ pub data Draft {
   reason: Passage = Passage.new(),
   access: Passage = Passage.new(),
   other: Passage = Passage.new(),
-  // The translator's answers, by the `name_key` of the name that was sent.
+  // The translator's answers, by sent key, which own_places.stet explains.
   own_places: Map<Text, OwnPlace> = Map(),
 }
 
