@@ -20,19 +20,17 @@ pub type Problem =
 // Notices that may be published. Only `approve` makes one, and it can't be kept for later.
 pub check Approved { paragraphs: List<Paragraph>, pub readonly short: ShortNotice? }
 
+// Whether both languages state the same dates, numbers and places. That covers times, as these
+// show:
+// - `comparison.agreement_means_the_same_times`: each time that's found is matched by a time, even
+//   if it's inside a listed name.
+// - `mentions.agreement_means_the_same_figures`: no figure outside a name was missed, or put in the
+//   other half of the day. It's about the words of the text, and not just what was found in them.
 pub spec fn is_in_agreement(text: Pair, supplied: Tables, code: Str) -> Bool {
   opaque
   mentions.are_the_same(
     mentions.find(text.welsh, :welsh, supplied.lexicon, code),
     mentions.find(text.english, :english, supplied.lexicon, code),
-  )
-}
-
-pub spec fn has_the_same_times(text: Pair, supplied: Tables) -> Bool {
-  opaque
-  mentions.are_the_same(
-    comparison.times(mentions.find(text.welsh, :welsh, supplied.lexicon)),
-    comparison.times(mentions.find(text.english, :english, supplied.lexicon)),
   )
 }
 
@@ -53,12 +51,13 @@ pub fn approve(given: Draft, supplied: Tables) -> Approved? {
     }
   }
 
-  // Each field states all that was entered for it, and nothing else.
+  // All that was entered is in a paragraph, in its own field, and no field states anything else.
   claim if result is some(approved) {
     every field: Field {
       if given.has_entry(field) {
         any values: List<Value> {
-          compose.are_entered(values, given, field, supplied)
+          not values.is_empty()
+            and compose.are_entered(values, given, field, supplied)
             and compose.state_just(approved.paragraphs, field, values)
         }
       } else {
@@ -95,26 +94,17 @@ pub fn approve(given: Draft, supplied: Tables) -> Approved? {
     }
   }
 
-  // All that was entered has a paragraph.
-  claim if result is some(approved) {
-    every field in Field.list() {
-      if given.has_entry(field) {
-        approved.paragraphs.any(paragraph => paragraph.values.has(field))
-      }
-    }
-  }
-
-  // So does each passage by itself, times included, whenever it was reviewed.
+  // So does each passage by itself, whenever it was reviewed.
   claim if result is not none {
     every topic: Topic {
       if given.has_entry(:passage(topic)) {
         is_in_agreement(given.passage(topic).text, supplied, code: "")
-          and has_the_same_times(given.passage(topic).text, supplied)
       }
     }
   }
 
-  // No passage has its times in another order in one language, whenever it was reviewed.
+  // Agreement ignores order and repeats. This adds that a passage gives its times in the same order
+  // in both languages, and as often.
   claim if result is not none {
     every topic: Topic {
       if given.has_entry(:passage(topic)) {
@@ -204,7 +194,6 @@ fn paragraph_problem(paragraph: Paragraph, given: Draft, supplied: Tables) -> Pr
     every topic: Topic {
       if paragraph.values.has(:passage(topic)) {
         is_in_agreement(given.passage(topic).text, supplied, code: "")
-          and has_the_same_times(given.passage(topic).text, supplied)
           and mentions.have_times_in_step(given.passage(topic).text, supplied.lexicon)
       }
     }

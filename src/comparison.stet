@@ -4,8 +4,22 @@ import ./lexicon { Lexicon }
 import ./mentions { Mention, Reader, are_the_same, find, have_times_in_step, is_among, is_clear }
 import ./mismatch { Mismatch }
 
-pub spec fn times(found: [Mention]) -> List<Mention> {
+spec fn times(found: [Mention]) -> List<Mention> {
   found.filter(mention => mention.meanings is [:time(_, _)])
+}
+
+// If two texts pass the comparison, their times would pass it by themselves.
+pub proof fn agreement_means_the_same_times(pair: Pair, known: Lexicon, code: Str) {
+  claim if find(pair.welsh, :welsh, known, code) returns welsh {
+    if find(pair.english, :english, known, code) returns english {
+      if are_the_same(welsh, english) { are_the_same(times(welsh), times(english)) }
+    }
+  }
+
+  same_mentions_have_same_times(
+    find(pair.welsh, :welsh, known, code),
+    find(pair.english, :english, known, code),
+  )
 }
 
 proof fn same_mentions_have_same_times(welsh: [Mention], english: [Mention]) {
@@ -21,16 +35,9 @@ pub fn mismatches(pair: Pair, known: Lexicon, code: Str = "") -> List<Mismatch> 
     find(pair.welsh, :welsh, known, code),
     find(pair.english, :english, known, code),
   )
-  claim if result.is_empty() {
-    are_the_same(
-      times(find(pair.welsh, :welsh, known, code)),
-      times(find(pair.english, :english, known, code)),
-    )
-  }
 
   welsh = find(pair.welsh, :welsh, known, code)
   english = find(pair.english, :english, known, code)
-  proof same_mentions_have_same_times(welsh, english)
   differences(welsh, english)
 }
 
@@ -40,14 +47,10 @@ pub fn passage_mismatches(pair: Pair, known: Lexicon) -> List<Mismatch> {
   claim result.is_empty()
     == (are_the_same(find(pair.welsh, :welsh, known), find(pair.english, :english, known))
       and have_times_in_step(pair, known))
-  claim if result.is_empty() {
-    are_the_same(times(find(pair.welsh, :welsh, known)), times(find(pair.english, :english, known)))
-  }
 
   (welsh, english) =
     (Reader.new(pair.welsh, :welsh, known), Reader.new(pair.english, :english, known))
   found = differences(welsh.find(), english.find())
-  proof same_mentions_have_same_times(welsh.find(), english.find())
   (in_welsh, in_english) = (welsh.times_in_order(), english.times_in_order())
 
   // A time that one language lacks is named, which says more than that the order differs.
