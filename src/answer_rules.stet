@@ -11,12 +11,12 @@ spec fn may_replace(row: Row, given: Draft, topic: Topic, text: Pair) -> Bool {
 }
 
 // Whether the facts give the name that was sent, the tables don't, and it's one of the place's.
-spec fn may_add(row: Row, given: Draft, listed: Places, key: Str, place: OwnPlace) -> Bool {
+spec fn may_add(row: Row, given: Draft, shared_places: Places, key: Str, place: OwnPlace) -> Bool {
   opaque
   unicode.trim(row.reference) == unicode.trim(given.reference)
     and key == name_key(row.sent.english)
     and (any name in facts.place_names(given) { name_key(name) == key })
-    and listed.look_up(row.sent.english) is :unlisted
+    and shared_places.look_up(row.sent.english) is :unlisted
     and (name_key(place.name.english) == key or name_key(place.name.welsh) == key)
 }
 

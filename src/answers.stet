@@ -134,10 +134,10 @@ fn Survey.new(rows: [Row], given: Draft) -> Survey {
   }
 }
 
-fn judge(row: Row, survey: Survey, given: Draft, listed: Places) -> Verdict {
+fn judge(row: Row, survey: Survey, given: Draft, shared_places: Places) -> Verdict {
   claim if result is :new_wording(topic, text) { may_replace(row, given, topic, text) }
   claim if result is :new_place(key, place) and are_in_facts(survey.keys_in_facts, given) {
-    may_add(row, given, listed, key, place)
+    may_add(row, given, shared_places, key, place)
   }
 
   claim if result is :new_place(_, place) { survey.in_reply.of(place) == [place] }
@@ -156,7 +156,7 @@ fn judge(row: Row, survey: Survey, given: Draft, listed: Places) -> Verdict {
   if survey.row_counts.get(subject) != 1 { return :refused(:repeated) }
   match subject {
     :passage(topic) => judge_passage(row, topic, given.passage(topic).text)
-    :place(sent_key) => judge_place(row, sent_key, survey, given, listed)
+    :place(sent_key) => judge_place(row, sent_key, survey, given, shared_places)
   }
 }
 
@@ -181,13 +181,19 @@ fn reads_as(text: Pair, other: Pair) -> Bool {
     and with_plain_lines(text.english) == with_plain_lines(other.english)
 }
 
-fn judge_place(row: Row, sent_key: Str, survey: Survey, given: Draft, listed: Places) -> Verdict {
+fn judge_place(
+  row: Row,
+  sent_key: Str,
+  survey: Survey,
+  given: Draft,
+  shared_places: Places,
+) -> Verdict {
   place = read_place(row) catch why { return :refused(why) }
   if survey.in_reply.of(place) != [place] { return :refused(:repeated) }
   corrects_another = survey.in_draft.of(place).any(other => other != place)
   if given.own_places.get(sent_key) == place and not corrects_another { return :nothing_new }
   if not survey.keys_in_facts.has(sent_key) { return :refused(:not_in_facts) }
-  if listed.look_up(row.sent.english) is not :unlisted { return :refused(:listed_already) }
+  if shared_places.look_up(row.sent.english) is not :unlisted { return :refused(:listed_already) }
   :new_place(sent_key: sent_key, place: place)
 }
 

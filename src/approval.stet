@@ -26,28 +26,26 @@ pub check Approved { paragraphs: List<Paragraph>, pub readonly short: ShortNotic
 //   if it's inside a listed name.
 // - `mentions.agreement_means_the_same_figures`: no figure outside a name was missed, or put in the
 //   other half of the day. It's about the words of the text, and not just what was found in them.
-pub spec fn is_in_agreement(text: Pair, supplied: Tables, code: Str) -> Bool {
+pub spec fn is_in_agreement(text: Pair, tables: Tables, code: Str) -> Bool {
   opaque
   mentions.are_the_same(
-    mentions.find(text.welsh, :welsh, supplied.lexicon, code),
-    mentions.find(text.english, :english, supplied.lexicon, code),
+    mentions.find(text.welsh, :welsh, tables.lexicon, code),
+    mentions.find(text.english, :english, tables.lexicon, code),
   )
 }
 
-pub fn approve(given: Draft, supplied: Tables) -> Approved? {
-  claim (result is not none) == problems(given, supplied).is_empty()
+pub fn approve(given: Draft, tables: Tables) -> Approved? {
+  claim (result is not none) == problems(given, tables).is_empty()
   claim if result is some(approved) {
-    identical(approved.paragraphs, compose.paragraphs(given, supplied))
-      and approved.short == short_notice.write(given, supplied)
+    identical(approved.paragraphs, compose.paragraphs(given, tables))
+      and approved.short == short_notice.write(given, tables)
   }
 
   // Each paragraph is a template, in the Welsh wording for the Welsh and the English for the
   // English.
   claim if result is some(approved) {
     every paragraph in approved.paragraphs {
-      any wording in supplied.templates {
-        compose.is_filled_from(paragraph, wording, supplied.grammar)
-      }
+      any wording in tables.templates { compose.is_filled_from(paragraph, wording, tables.grammar) }
     }
   }
 
@@ -57,7 +55,7 @@ pub fn approve(given: Draft, supplied: Tables) -> Approved? {
       if given.has_entry(field) {
         any values: List<Value> {
           not values.is_empty()
-            and compose.are_entered(values, given, field, supplied)
+            and compose.are_entered(values, given, field, tables)
             and compose.state_just(approved.paragraphs, field, values)
         }
       } else {
@@ -68,10 +66,10 @@ pub fn approve(given: Draft, supplied: Tables) -> Approved? {
 
   // A template is left out only if one of its fields is blank.
   claim if result is some(approved) {
-    every wording in supplied.templates {
+    every wording in tables.templates {
       if every slot in wording.english.slots { given.has_entry(slot.field) } {
         any paragraph in approved.paragraphs {
-          compose.is_filled_from(paragraph, wording, supplied.grammar)
+          compose.is_filled_from(paragraph, wording, tables.grammar)
         }
       }
     }
@@ -84,13 +82,13 @@ pub fn approve(given: Draft, supplied: Tables) -> Approved? {
 
   // No fact is missing or wrong, so no notice has a preview's placeholder.
   claim if result is not none {
-    every fact: Fact { facts.read(given, fact, supplied.places) is not :refused(_) }
+    every fact: Fact { facts.read(given, fact, tables.places) is not :refused(_) }
   }
 
   // Each paragraph states the same dates, numbers and places as its partner.
   claim if result is some(approved) {
     every paragraph in approved.paragraphs {
-      is_in_agreement(paragraph.text, supplied, paragraph.code())
+      is_in_agreement(paragraph.text, tables, paragraph.code())
     }
   }
 
@@ -98,7 +96,7 @@ pub fn approve(given: Draft, supplied: Tables) -> Approved? {
   claim if result is not none {
     every topic: Topic {
       if given.has_entry(:passage(topic)) {
-        is_in_agreement(given.passage(topic).text, supplied, code: "")
+        is_in_agreement(given.passage(topic).text, tables, code: "")
       }
     }
   }
@@ -108,25 +106,25 @@ pub fn approve(given: Draft, supplied: Tables) -> Approved? {
   claim if result is not none {
     every topic: Topic {
       if given.has_entry(:passage(topic)) {
-        mentions.have_times_in_step(given.passage(topic).text, supplied.lexicon)
+        mentions.have_times_in_step(given.passage(topic).text, tables.lexicon)
       }
     }
   }
 
-  if not problems(given, supplied).is_empty() { return none }
+  if not problems(given, tables).is_empty() { return none }
 
   // With no problems, each paragraph passed its own check.
-  prove every paragraph in compose.paragraphs(given, supplied) {
-    paragraph_problem(paragraph, given, supplied) is none
+  prove every paragraph in compose.paragraphs(given, tables) {
+    paragraph_problem(paragraph, given, tables) is none
   }
 
   prove every field in Field.list() {
-    omission(given, field, compose.paragraphs(given, supplied)) is none
+    omission(given, field, compose.paragraphs(given, tables)) is none
   }
 
   prove every field: Field {
-    if compose.paragraphs(given, supplied).any(paragraph => paragraph.values.has(field)) {
-      not compose.values_of(given, field, supplied).is_empty()
+    if compose.paragraphs(given, tables).any(paragraph => paragraph.values.has(field)) {
+      not compose.values_of(given, field, tables).is_empty()
     }
   }
 
@@ -135,23 +133,23 @@ pub fn approve(given: Draft, supplied: Tables) -> Approved? {
   // Each passage is in a paragraph, so it was checked with that. Saying so steadies the proof.
   prove every topic: Topic {
     if given.has_entry(:passage(topic)) {
-      any paragraph in compose.paragraphs(given, supplied) { paragraph.values.has(:passage(topic)) }
+      any paragraph in compose.paragraphs(given, tables) { paragraph.values.has(:passage(topic)) }
     }
   }
 
   // No fact is refused, so each field's values are what was entered. This steadies the proof too.
-  prove every fact: Fact { facts.read(given, fact, supplied.places) is not :refused(_) }
+  prove every fact: Fact { facts.read(given, fact, tables.places) is not :refused(_) }
   prove every field: Field {
     if given.has_entry(field) {
-      compose.are_entered(compose.values_of(given, field, supplied), given, field, supplied)
+      compose.are_entered(compose.values_of(given, field, tables), given, field, tables)
     } else {
-      compose.values_of(given, field, supplied).is_empty()
+      compose.values_of(given, field, tables).is_empty()
     }
   }
 
   Approved {
-    paragraphs: compose.paragraphs(given, supplied),
-    short: short_notice.write(given, supplied),
+    paragraphs: compose.paragraphs(given, tables),
+    short: short_notice.write(given, tables),
   }
 }
 
@@ -164,16 +162,16 @@ pub fn Approved.notice(self, language: Language) -> Text {
   @paragraphs.map(paragraph => "{paragraph.text.side(language)}\n").join("\n")
 }
 
-pub fn problems(given: Draft, supplied: Tables) -> List<Problem> {
-  paragraphs = compose.paragraphs(given, supplied)
-  Fact.all.filter_map(fact => fact_problem(given, fact, supplied))
+pub fn problems(given: Draft, tables: Tables) -> List<Problem> {
+  paragraphs = compose.paragraphs(given, tables)
+  Fact.all.filter_map(fact => fact_problem(given, fact, tables))
     + Topic.all.filter_map(topic => passage_problem(given, topic))
     + Field.list().filter_map(field => omission(given, field, paragraphs))
-    + paragraphs.filter_map(paragraph => paragraph_problem(paragraph, given, supplied))
+    + paragraphs.filter_map(paragraph => paragraph_problem(paragraph, given, tables))
 }
 
-fn fact_problem(given: Draft, fact: Fact, supplied: Tables) -> Problem? {
-  :refused(faults) = facts.read(given, fact, supplied.places) else return none
+fn fact_problem(given: Draft, fact: Fact, tables: Tables) -> Problem? {
+  :refused(faults) = facts.read(given, fact, tables.places) else return none
   :fact(fact, faults)
 }
 
@@ -188,24 +186,24 @@ fn omission(given: Draft, field: Field, paragraphs: [Paragraph]) -> Problem? {
 }
 
 // This reads the finished text, so it covers the templates' own wording as well as free text.
-fn paragraph_problem(paragraph: Paragraph, given: Draft, supplied: Tables) -> Problem? {
-  claim if result is none { is_in_agreement(paragraph.text, supplied, paragraph.code()) }
+fn paragraph_problem(paragraph: Paragraph, given: Draft, tables: Tables) -> Problem? {
+  claim if result is none { is_in_agreement(paragraph.text, tables, paragraph.code()) }
   claim if result is none {
     every topic: Topic {
       if paragraph.values.has(:passage(topic)) {
-        is_in_agreement(given.passage(topic).text, supplied, code: "")
-          and mentions.have_times_in_step(given.passage(topic).text, supplied.lexicon)
+        is_in_agreement(given.passage(topic).text, tables, code: "")
+          and mentions.have_times_in_step(given.passage(topic).text, tables.lexicon)
       }
     }
   }
 
-  mismatches = comparison.mismatches(paragraph.text, supplied.lexicon, paragraph.code())
+  mismatches = comparison.mismatches(paragraph.text, tables.lexicon, paragraph.code())
   if not mismatches.is_empty() { return :mismatch(paragraph, mismatches) }
 
   // The rest of a paragraph can state what a passage lacks, which would hide the difference.
   for topic in Topic.all {
     if not paragraph.values.has(:passage(topic)) { continue }
-    own = comparison.passage_mismatches(given.passage(topic).text, supplied.lexicon)
+    own = comparison.passage_mismatches(given.passage(topic).text, tables.lexicon)
     if not own.is_empty() { return :mismatch(paragraph, own) }
   }
 

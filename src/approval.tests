@@ -2,9 +2,9 @@ import ./places
 import ./samples { Day, date_of, reviewed, sample_draft, sample_tables, sheets, tables_with }
 import ./translator
 
-pub fn complaints(given: Draft, supplied: Tables = sample_tables()) -> List<Text> {
-  found = problems(given, supplied)
-  expect (approve(given, supplied) is none) == not found.is_empty()
+pub fn complaints(given: Draft, tables: Tables = sample_tables()) -> List<Text> {
+  found = problems(given, tables)
+  expect (approve(given, tables) is none) == not found.is_empty()
   found.map(problem => "{problem.subject()}: {problem.describe()}")
 }
 
@@ -50,16 +50,16 @@ test "a template's dates, numbers and places don't cover for a passage's" {
   var files = sheets()
   files[:templates] = files.get_or_insert(:templates, "")
     .replace("\{{topic.name}}", "\{{topic.name}} ({welsh}; {english})")
-  supplied = tables.parse(files)
+  tables = tables.parse(files)
 
   var given = sample_draft()
   given.passage(topic) = reviewed("Gweler {welsh}.", "See {english}.")
   complaint = "{topic.title}: only the Welsh has '{welsh}'; only the English has '{english}'"
-  expect complaints(given, supplied) == [complaint]
-  expect translator.list(given, supplied).contains(complaint)
+  expect complaints(given, tables) == [complaint]
+  expect translator.list(given, tables).contains(complaint)
 
   given.passage(topic) = reviewed("Gweler {english}.", "See {english}.")
-  expect complaints(given, supplied) == []
+  expect complaints(given, tables) == []
 }
 
 test "a place that's listed after a review is compared too" {
@@ -93,8 +93,8 @@ test "any listed places and any dates from 1900 to 2099 can be published" (
   start: Day,
   end: Day,
 ) {
-  supplied = sample_tables()
-  all = supplied.places.all
+  tables = sample_tables()
+  all = tables.places.all
   streets = Set.of(([street] + others).map(number => all[number % all.size])).keys()
   given = Draft {
     ..sample_draft(),
@@ -104,7 +104,7 @@ test "any listed places and any dates from 1900 to 2099 can be published" (
     end_date: "{date_of(max(start, end))}",
   }
 
-  approved = approve(given, supplied) else panic("{complaints(given)}")
+  approved = approve(given, tables) else panic("{complaints(given)}")
   (welsh, english) = (approved.notice(:welsh), approved.notice(:english))
 
   // These don't rely on the program's own comparison. A mutation never reaches a name's end.
@@ -115,11 +115,11 @@ test "any listed places and any dates from 1900 to 2099 can be published" (
 }
 
 test "each listed place is recognized after each trigger" {
-  supplied = sample_tables()
-  for place in supplied.places.all {
-    for word, _ in supplied.grammar.triggers {
-      welsh = supplied.grammar.phrase("{word} ", place.welsh)
-      expect mentions.find(welsh, :welsh, supplied.lexicon) is [only]
+  tables = sample_tables()
+  for place in tables.places.all {
+    for word, _ in tables.grammar.triggers {
+      welsh = tables.grammar.phrase("{word} ", place.welsh)
+      expect mentions.find(welsh, :welsh, tables.lexicon) is [only]
         and only.meanings.has(:place(place))
     }
   }

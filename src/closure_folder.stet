@@ -34,12 +34,12 @@ pub fn load_draft(folder: Folder) -> Draft {
 pub fn draft_json(draft: Draft) -> Text { json.pretty(json.encode(draft)) + "\n" }
 
 // Saves the draft, and the translator's list and sheet that follow from it.
-pub fn save_draft(folder: Folder, draft: Draft, supplied: Tables) {
+pub fn save_draft(folder: Folder, draft: Draft, tables: Tables) {
   claim never uses files except [Folder.save]
 
   folder.save(draft_file, draft_json(draft))
-  folder.save(translator_file, translator.list(draft, supplied))
-  folder.save(sheet_file, worksheet.write(translator.rows(draft, supplied)))
+  folder.save(translator_file, translator.list(draft, tables))
+  folder.save(sheet_file, worksheet.write(translator.rows(draft, tables)))
 }
 
 // A Folder follows no link, so this gives the name that one leads to. A name outside the folder is

@@ -23,16 +23,16 @@ pub fn only_in(found: Mismatch) -> (Language, Text) {
 
 // Whether the review is offered. A draft that was saved as reviewed has to fare the same, at
 // publication and on the translator's list.
-pub fn is_accepted(welsh: Str, english: Str, supplied: Tables = sample_tables()) -> Bool {
+pub fn is_accepted(welsh: Str, english: Str, tables: Tables = sample_tables()) -> Bool {
   var form = App { draft: plain_draft() }
   form.draft.other.write(:welsh, welsh)
   form.draft.other.write(:english, english)
-  form.start_review(:other, supplied.lexicon)
+  form.start_review(:other, tables.lexicon)
   is_offered = form.dialog is not none
 
   saved = Draft { ..plain_draft(), other: reviewed(welsh, english) }
-  expect translator.list(saved, supplied).contains("1. Other information: ") == not is_offered
-  match approval.approve(saved, supplied) {
+  expect translator.list(saved, tables).contains("1. Other information: ") == not is_offered
+  match approval.approve(saved, tables) {
     none => expect not is_offered
     some(approved) => expect is_offered
       and approved.notice(:welsh).ends_with("\n{welsh}\n")

@@ -1,8 +1,8 @@
 import ./bilingual { Language }
 import ./samples { sample_draft, sample_tables, tables_with }
 
-fn lines(given: Draft, language: Language, supplied: Tables = sample_tables()) -> List<Text> {
-  paragraphs(given, supplied).map(paragraph => paragraph.text.side(language))
+fn lines(given: Draft, language: Language, tables: Tables = sample_tables()) -> List<Text> {
+  paragraphs(given, tables).map(paragraph => paragraph.text.side(language))
 }
 
 test "one set of facts fills both notices" {
@@ -40,14 +40,14 @@ test "an empty draft shows what's required, and leaves out what's optional" {
 }
 
 test "fields can come in another order, and a paragraph begins with a capital" {
-  supplied = tables_with(:templates, `Short,{town}: {end_date},{end_date}: {town}`)
-  expect lines(sample_draft(), :welsh, supplied).last() == "Dydd Gwener 9 Ebrill 2027: Bangor"
+  tables = tables_with(:templates, `Short,{town}: {end_date},{end_date}: {town}`)
+  expect lines(sample_draft(), :welsh, tables).last() == "Dydd Gwener 9 Ebrill 2027: Bangor"
 }
 
 test "the last word of an entry isn't a trigger for the field after it" {
-  supplied = tables_with(:templates, `Short,{reference} {town},{reference} {town}`)
+  tables = tables_with(:templates, `Short,{reference} {town},{reference} {town}`)
   (reference, town) = each(("T1/A", "Abergele"), ("T1/A", "Tywyn"), ("14 yn", "Bangor"))
-  expect lines(Draft { ..sample_draft(), reference, town }, :welsh, supplied).last()
+  expect lines(Draft { ..sample_draft(), reference, town }, :welsh, tables).last()
     == "{reference} {town}"
 }
 

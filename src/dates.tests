@@ -109,16 +109,16 @@ test "any jumble of a date's parts agrees with itself, and not once a figure is 
 
 test "a month straight after a day is that month in any capitals, unless it's may" {
   day = each("5 ", "31ain ", "05-", "5/", "5-9 ", "5/6 ", "101 5/6 ")
-  supplied = sample_tables()
+  tables = sample_tables()
   for month in calendar.months {
-    for form in forms_of(month, supplied.grammar) {
+    for form in forms_of(month, tables.grammar) {
       for other in calendar.months {
         pair = Pair {
           welsh: "Ar {day}{form.lower_ascii()} 2027.",
           english: "On {day}{other.english} 2027.",
         }
 
-        expect mismatches(pair, supplied.lexicon).is_empty() == (month == other and form != "May")
+        expect mismatches(pair, tables.lexicon).is_empty() == (month == other and form != "May")
       }
     }
   }

@@ -5,17 +5,17 @@ const label_width = 13
 const route_rows = 4
 const to_the_end = 1_000_000  // More rows than the page can have.
 
-fn facts_page(edit app: App, given: Tables) {
+fn facts_page(edit app: App, tables: Tables) {
   ui.panel("The closure", height: :fill, padding: (1, 0), () => {
     ui.scroll(
       "facts",
       takes_focus: false,
-      () => for fact in Fact.all { fact_row(edit app, fact, given) },
+      () => for fact in Fact.all { fact_row(edit app, fact, tables) },
     )
   })
 }
 
-fn fact_row(edit app: App, fact: Fact, given: Tables) {
+fn fact_row(edit app: App, fact: Fact, tables: Tables) {
   ui.component(fact.name, () => {
     ui.row(() => {
       style = if ui.has_focus(fact.name) { active } else { Style {} }
@@ -23,8 +23,8 @@ fn fact_row(edit app: App, fact: Fact, given: Tables) {
       ui.column(width: :fill, () => {
         fact_input(edit app, fact)
         takes_places = fact is :streets | :town | :diversions
-        is_suggesting = takes_places and suggest_places(edit app, fact, given.places)
-        if not is_suggesting { fact_note(app, fact, given) }
+        is_suggesting = takes_places and suggest_places(edit app, fact, tables.places)
+        if not is_suggesting { fact_note(app, fact, tables) }
       })
     })
 
@@ -58,8 +58,8 @@ fn move_focus(from: Fact, steps: Int) {
 }
 
 // Shows how an entry was understood, or what's wrong with it.
-fn fact_note(app: App, fact: Fact, given: Tables) {
-  match facts.read(app.draft, fact, given.places) {
+fn fact_note(app: App, fact: Fact, tables: Tables) {
+  match facts.read(app.draft, fact, tables.places) {
     :unused => {}
     :filled(values) => for value in values {
       if understood_as(value) is some(note) { ui.text(note, style: good) }

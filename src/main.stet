@@ -79,16 +79,16 @@ fn autosave(folder: Folder, edit state: State) {
 }
 
 // Returns the message for the officer.
-fn publish(folder: Folder, ready: Draft, given: Tables) -> Text {
+fn publish(folder: Folder, ready: Draft, tables: Tables) -> Text {
   // What's written is what was approved for this very draft.
   claim before closure_folder.publish(_, notices) {
-    approval.approve(ready, given) returned some(notices)
+    approval.approve(ready, tables) returned some(notices)
   }
 
-  approved = approval.approve(ready, given) else panic("the form only offers a draft that's ready")
+  approved = approval.approve(ready, tables) else panic("the form only offers a draft that's ready")
   issue = {
     // The draft goes first, so that no crash leaves a notice that's newer than its draft.
-    closure_folder.save_draft(folder, ready, given)
+    closure_folder.save_draft(folder, ready, tables)
     closure_folder.publish(folder, approved)
   } catch e {
     return "Publishing failed: {e}"
@@ -115,13 +115,13 @@ fn show_form(folder: Folder, shared_tables: Tables, edit state: State) {
     last ui.is_pressed(key, mods, _) returned true and key == :char('y') and mods == :plain
   }
 
-  given = state.tables.value
+  tables = state.tables.value
   view.show(
     edit state.app,
-    given,
+    tables,
     ready => {
       state.saved = none  // Publishing saves the draft too.
-      publish(folder, ready, given)
+      publish(folder, ready, tables)
     },
     draft => answers.preview(closure_folder.load_reply(folder), draft, shared_tables),
   )

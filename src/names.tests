@@ -11,11 +11,11 @@ import ./samples { reviewed, sample_draft, sample_tables, tables_with }
 import ./words
 
 test "each listed place matches its other name, and no other place's" {
-  supplied = sample_tables()
-  for place in supplied.places.all {
-    for other in supplied.places.all {
+  tables = sample_tables()
+  for place in tables.places.all {
+    for other in tables.places.all {
       pair = Pair { welsh: "Ger {place.welsh}.", english: "Near {other.english}." }
-      expect mismatches(pair, supplied.lexicon).size
+      expect mismatches(pair, tables.lexicon).size
         == if place.english == other.english { 0 } else { 2 }
     }
   }
@@ -33,15 +33,15 @@ const lookalikes: List<Text> = [
 ]
 
 test "a name passes for another only if it's spelled as that one would be" {
-  supplied = tables_with(:places, lookalikes.map(name => "{name},{name}\n").join(""))
+  tables = tables_with(:places, lookalikes.map(name => "{name},{name}\n").join(""))
   var misjudged = List<Pair>()
-  for word, _ in supplied.grammar.triggers {
+  for word, _ in tables.grammar.triggers {
     for name in lookalikes {
-      welsh = supplied.grammar.phrase("{word} ", name)
+      welsh = tables.grammar.phrase("{word} ", name)
       for english in lookalikes {
-        fits = welsh.ends_with(" {english}") or welsh == supplied.grammar.phrase("{word} ", english)
+        fits = welsh.ends_with(" {english}") or welsh == tables.grammar.phrase("{word} ", english)
         pair = Pair { welsh, english }
-        if mismatches(pair, supplied.lexicon).is_empty() != fits { misjudged.push(pair) }
+        if mismatches(pair, tables.lexicon).is_empty() != fits { misjudged.push(pair) }
       }
     }
   }
@@ -61,9 +61,9 @@ test "a town isn't taken for a street, across a spaced hyphen or a blank line" {
 test "a name may wrap, lose its hyphens, or be listed with a spaced one" {
   expect is_accepted("Ar Ffordd Caergybi.", "On Holyhead\nRoad.")
   expect is_accepted("Ym Metws y Coed.", "In Betws-y-coed.")
-  supplied = tables_with(:places, "Quarry Road - North,Ffordd y Chwarel - Gogledd\n")
-  expect is_accepted("Ar Ffordd y Chwarel - Gogledd.", "On Quarry Road - North.", supplied)
-  expect not is_accepted("Ar gau.", "On Quarry Road - North.", supplied)
+  tables = tables_with(:places, "Quarry Road - North,Ffordd y Chwarel - Gogledd\n")
+  expect is_accepted("Ar Ffordd y Chwarel - Gogledd.", "On Quarry Road - North.", tables)
+  expect not is_accepted("Ar gau.", "On Quarry Road - North.", tables)
 }
 
 test "a name's own hyphens may have spaces around them" {
@@ -89,10 +89,10 @@ fn is_read_as_place(text: Str, place: Pair, known: Lexicon) -> Bool {
 }
 
 test "a name is read across a wrap or a hyphen that it's listed with, and no other divider" {
-  supplied = tables_with(:places, marked_places)
+  tables = tables_with(:places, marked_places)
   var misjudged = List<Text>()
-  for place in supplied.places.all {
-    for name in forms_of(place, supplied.grammar) {
+  for place in tables.places.all {
+    for name in forms_of(place, tables.grammar) {
       parts = words.split(name)
       for at in 1..parts.size {
         (start, end) = (parts[at - 1].end, parts[at].start)
@@ -101,7 +101,7 @@ test "a name is read across a wrap or a hyphen that it's listed with, and no oth
           is_own_hyphen =
             name[start..end].has('-') and words.tidy(gap).has('-') and gap.count("\n") < 2
           text = name[..start] + marks + gap + name[end..]
-          if is_read_as_place(text, place, supplied.lexicon) != (wraps.has(gap) or is_own_hyphen) {
+          if is_read_as_place(text, place, tables.lexicon) != (wraps.has(gap) or is_own_hyphen) {
             misjudged.push(text)
           }
         }
@@ -125,12 +125,12 @@ test "each month and weekday matches its other name, and no other's" {
 }
 
 test "a weekday's full name is that day in any capitals" {
-  supplied = sample_tables()
+  tables = sample_tables()
   for day in calendar.weekdays {
-    for form in forms_of(day, supplied.grammar) + ["{day.english}s"] {
+    for form in forms_of(day, tables.grammar) + ["{day.english}s"] {
       for other in calendar.weekdays {
         pair = Pair { welsh: "Tan {form.lower_ascii()}.", english: "Until {other.english}." }
-        expect mismatches(pair, supplied.lexicon).size == if day == other { 0 } else { 2 }
+        expect mismatches(pair, tables.lexicon).size == if day == other { 0 } else { 2 }
       }
     }
   }

@@ -186,10 +186,10 @@ fn Closure.short(self, reference: Str) -> Pair? {
 // The reference grows until no short notice fits, so each street is seen to go.
 test "the short notices are just what the model writes" (drawn: Closure) {
   closure = drawn.with_each_street_once()
-  supplied = sample_tables()
+  tables = sample_tables()
   for size in 1..=90 {
     reference = "T".repeat(size)
-    expect short_notice.write(Draft { ..closure.typed(), reference }, supplied)?.text
+    expect short_notice.write(Draft { ..closure.typed(), reference }, tables)?.text
       == closure.short(reference)
   }
 }

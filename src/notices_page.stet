@@ -1,9 +1,9 @@
 // The page that shows both notices, a paragraph beside its partner, and then the short ones.
 part of view
 
-fn notices_page(edit app: App, given: Tables, problems: [Problem]) {
-  paragraphs = compose.paragraphs(app.draft, given)
-  short = short_notice.write(app.draft, given)
+fn notices_page(edit app: App, tables: Tables, problems: [Problem]) {
+  paragraphs = compose.paragraphs(app.draft, tables)
+  short = short_notice.write(app.draft, tables)
   ui.panel("The notices", height: :fill, padding: (1, 0), () => {
     language_headings()
     ui.scroll_list("notices", paragraphs.size + if short is none { 0 } else { 1 }, index => {

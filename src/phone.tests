@@ -21,11 +21,11 @@ test "a phone entry can have office hours" {
 }
 
 // Whether the phone is published as it was typed. If it isn't, that has to be for its words.
-fn is_phone_published(phone: Str, supplied: Tables = sample_tables()) -> Bool {
+fn is_phone_published(phone: Str, tables: Tables = sample_tables()) -> Bool {
   given = Draft { ..sample_draft(), phone }
-  expect translator.requests(given, supplied).is_empty()
-  approved = approval.approve(given, supplied) else {
-    expect complaints(given, supplied) is [only]
+  expect translator.requests(given, tables).is_empty()
+  approved = approval.approve(given, tables) else {
+    expect complaints(given, tables) is [only]
       and only.starts_with("Phone: ")
       and only.contains("words belong in Other information")
     return false
@@ -61,19 +61,19 @@ table PhonePart | text: Str        | has_word: Bool {
 }
 
 test "a phone is published exactly when none of its parts has a word" {
-  supplied = sample_tables()
+  tables = sample_tables()
   first = each(PhonePart.all)
   for second in PhonePart.all {
-    expect is_phone_published("{first.text} {second.text}", supplied)
+    expect is_phone_published("{first.text} {second.text}", tables)
       == not (first.has_word or second.has_word)
   }
 }
 
 test "a letter is refused wherever it's put in a phone" {
-  supplied = sample_tables()
+  tables = sample_tables()
   phone = "+44 (0)1248 123456, 9.30am-5 p.m."
   for at in 0..=phone.size {
-    expect not is_phone_published("{phone[..at]}ŵ{phone[at..]}", supplied)
+    expect not is_phone_published("{phone[..at]}ŵ{phone[at..]}", tables)
   }
 }
 

@@ -263,9 +263,9 @@ test "a place is written as its latest answer says, whichever name each was sent
   for (name, version) in replies {
     rows = worksheet.read("{headings}\nT1,place,{name.typed},{name.typed},{version.cells}")
     given = answers.preview(rows, given, shared_tables).after
-    supplied = shared_tables.with_places(given.own_places.values())
-    expect supplied.places.look_up(given.town) is :found(town)
-      and supplied.grammar.phrase("yn ", town.welsh) == version.phrase
+    tables = shared_tables.with_places(given.own_places.values())
+    expect tables.places.look_up(given.town) is :found(town)
+      and tables.grammar.phrase("yn ", town.welsh) == version.phrase
     expect answers.preview(rows, given, shared_tables).verdicts == [:nothing_new]
     expect given.own_places.get("farrar road") == farrar_road()
   }

@@ -81,8 +81,8 @@ test "a last street that's shorter than the words for other roads is kept while 
 fn with_long_name(language: Language, size: Int, streets: Str) -> Pair? {
   var name = Pair.same("Hir")
   name.side(language) = "H".repeat(size)
-  supplied = tables_with(:places, "{name.english},{name.welsh}")
-  write(Draft { ..plain_draft(), streets }, supplied)?.text
+  tables = tables_with(:places, "{name.english},{name.welsh}")
+  write(Draft { ..plain_draft(), streets }, tables)?.text
 }
 
 test "a street that's too long in one language is left off in both, and so is each one after it" {

@@ -10,6 +10,9 @@ import ./places { OwnPlace, Places }
 import ./template { Template }
 import ./words
 
+// `shared_tables` always means those that were read from the tables' folder, which every closure
+// shares. `tables` means those that one closure is written with: the same, with its own places
+// added.
 pub data Tables { grammar: Grammar, places: Places, templates: List<Template>, lexicon: Lexicon }
 
 pub type Sheet = mutations | triggers | joins | exceptions | places | templates

@@ -3,7 +3,7 @@ import ./comparison
 import ./mentions
 import ./samples { sample_tables, sheets, tables_with }
 
-fn phrase(given: Tables, word: Str, name: Str) -> Text { given.grammar.phrase("{word} ", name) }
+fn phrase(tables: Tables, word: Str, name: Str) -> Text { tables.grammar.phrase("{word} ", name) }
 
 fn complaint(sheet: Sheet, rows: Str) -> Text {
   _ = tables_with(sheet, rows) catch e { return e.message }
@@ -58,14 +58,15 @@ test "a translator can add a mutation that spares ll and rh" {
   var files = sheets()
   files.get_or_insert(:mutations, "").add("Limited,C,G\n,,\n")
   files.get_or_insert(:triggers, "").add(" Un , limited ,\r\n")
-  given = parse(files)
-  expect phrase(given, "un", "Cilfach") == "un Gilfach" and phrase(given, "un", "Llan") == "un Llan"
+  tables = parse(files)
+  expect phrase(tables, "un", "Cilfach") == "un Gilfach"
+    and phrase(tables, "un", "Llan") == "un Llan"
 }
 
 test "an exception can name a trigger and a form" {
-  given = tables_with(:exceptions, "Bangor,O,Fangor Fawr\n")
-  expect phrase(given, "o", "Bangor") == "o Fangor Fawr"
-  expect phrase(given, "yn", "Bangor") == "ym Mangor"
+  tables = tables_with(:exceptions, "Bangor,O,Fangor Fawr\n")
+  expect phrase(tables, "o", "Bangor") == "o Fangor Fawr"
+  expect phrase(tables, "yn", "Bangor") == "ym Mangor"
 }
 
 // What a notice says after i, for a place that's listed with this Welsh name.
@@ -73,8 +74,8 @@ fn to_place(welsh: Str, exceptions: Str) -> Text {
   var files = sheets()
   files[:places] = "english,welsh\nHome,{welsh}\n"
   files.get_or_insert(:exceptions, "").add(exceptions)
-  given = parse(files)
-  phrase(given, "i", given.places.all[0].welsh)
+  tables = parse(files)
+  phrase(tables, "i", tables.places.all[0].welsh)
 }
 
 test "an exception holds whichever apostrophe the name is listed with" {
@@ -106,24 +107,24 @@ test "a name is treated the same, whichever way each table or the officer spells
   expect to_place("{listed} Isaf", "{other},o,\n").starts_with("i Dy")
   expect to_place("{listed} Isaf", "{other},i,Dyn\n") == "i Dyn Isaf"
 
-  given = tables_with(:places, "Home,{listed}\n")
-  expect given.places.look_up(other) is :found(Pair { english: "Home", .. })
-  expect comparison.mismatches(Pair { welsh: "Ger {other}", english: "Home" }, given.lexicon) == []
+  tables = tables_with(:places, "Home,{listed}\n")
+  expect tables.places.look_up(other) is :found(Pair { english: "Home", .. })
+  expect comparison.mismatches(Pair { welsh: "Ger {other}", english: "Home" }, tables.lexicon) == []
 }
 
 test "each apostrophe can still have an exception of its own" {
-  given = tables_with(:exceptions, "Pen'r Allt,,\nPen’r Allt,,Penrallt\n")
-  expect phrase(given, "i", "Pen'r Allt") == "i Pen'r Allt"
-  expect phrase(given, "i", "Pen’r Allt") == "i Penrallt"
+  tables = tables_with(:exceptions, "Pen'r Allt,,\nPen’r Allt,,Penrallt\n")
+  expect phrase(tables, "i", "Pen'r Allt") == "i Pen'r Allt"
+  expect phrase(tables, "i", "Pen’r Allt") == "i Penrallt"
 }
 
 test "a column is known by its heading, and not by its position" {
   var files = sheets()
   files[:places] = "welsh,english\nYr Wyddgrug,Mold\n"
   files[:templates] = "welsh,name,english\nAr gau,Heading,Closed\n"
-  given = parse(files)
-  expect given.places.all == [Pair { welsh: "Yr Wyddgrug", english: "Mold" }]
-  expect given.templates.map(only => only.fill(Map(), given.grammar))
+  tables = parse(files)
+  expect tables.places.all == [Pair { welsh: "Yr Wyddgrug", english: "Mold" }]
+  expect tables.templates.map(only => only.fill(Map(), tables.grammar))
     == [Pair { welsh: "Ar gau", english: "Closed" }]
 }
 
@@ -264,22 +265,22 @@ test "a closure's own place works just as it would at the end of the list" {
   }
 }
 
-fn meanings(text: Str, language: Language, given: Tables) -> List<Set<lexicon.Meaning>> {
-  mentions.find(text, language, given.lexicon).map(mention => Set.of(mention.meanings))
+fn meanings(text: Str, language: Language, tables: Tables) -> List<Set<lexicon.Meaning>> {
+  mentions.find(text, language, tables.lexicon).map(mention => Set.of(mention.meanings))
 }
 
 test "a fixed place keeps its first letter, even once the tables list it in other capitals" {
   parker = [own("Parker Street", "Parker Street", is_fixed: true)]
   expect phrase(sample_tables().with_places(parker), "ar", "Parker Street") == "ar Parker Street"
 
-  given = tables_with(:places, "Parker street,Parker street\n").with_places(parker)
-  :found(place) = given.places.look_up("Parker Street") else panic("it's one place")
-  expect phrase(given, "ar", place.welsh) == "ar Parker street"
+  tables = tables_with(:places, "Parker street,Parker street\n").with_places(parker)
+  :found(place) = tables.places.look_up("Parker Street") else panic("it's one place")
+  expect phrase(tables, "ar", place.welsh) == "ar Parker street"
 }
 
 test "another street's name doesn't pass for a fixed one's mutation" {
-  given = tables_with(:places, "Barker Street,Barker Street\n")
+  tables = tables_with(:places, "Barker Street,Barker Street\n")
     .with_places([own("Parker Street", "Parker Street", is_fixed: true)])
   text = Pair { english: "On Parker Street", welsh: "Ar Barker Street" }
-  expect comparison.mismatches(text, given.lexicon).has(:only_in(:english, "Parker Street"))
+  expect comparison.mismatches(text, tables.lexicon).has(:only_in(:english, "Parker Street"))
 }

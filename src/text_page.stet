@@ -3,16 +3,16 @@ part of view
 
 const passage_rows = 6
 
-fn text_page(edit app: App, given: Tables) {
+fn text_page(edit app: App, tables: Tables) {
   ui.column(padding: (1, 0), () => language_headings())
   ui.scroll(
     "passages",
     takes_focus: false,
-    () => for topic in Topic.all { passage_panel(edit app, topic, given) },
+    () => for topic in Topic.all { passage_panel(edit app, topic, tables) },
   )
 }
 
-fn passage_panel(edit app: App, topic: Topic, given: Tables) {
+fn passage_panel(edit app: App, topic: Topic, tables: Tables) {
   ui.panel(topic.title, height: :fit, () => {
     side_by_side(language => passage_input(edit app, topic, language))
     passage = app.draft.passage(topic)
@@ -23,10 +23,10 @@ fn passage_panel(edit app: App, topic: Topic, given: Tables) {
     }
 
     ui.text("● {passage.status().describe()}", style: style)
-    mismatches = comparison.passage_mismatches(passage.text, given.lexicon)
+    mismatches = comparison.passage_mismatches(passage.text, tables.lexicon)
     if not mismatches.is_empty() { ui.text("● {mismatch.describe(mismatches)}", style: alarm) }
     if ui.is_pressed(:char('r'), mods: :ctrl, help: "review") {
-      app.start_review(topic, given.lexicon)
+      app.start_review(topic, tables.lexicon)
     }
   })
 }

@@ -184,10 +184,10 @@ test "a saved review doesn't excuse times that are twelve hours apart" with scen
 }
 
 test "a template can give a time" {
-  supplied =
+  tables =
     tables_with(:templates, "Office,Our office opens at 9am.,Mae ein swyddfa yn agor am 9am.")
-  expect complaints(sample_draft(), supplied) == []
-  expect approval.approve(sample_draft(), supplied) is some(approved)
+  expect complaints(sample_draft(), tables) == []
+  expect approval.approve(sample_draft(), tables) is some(approved)
     and approved.notice(:welsh).ends_with("Mae ein swyddfa yn agor am 9am.\n")
     and approved.notice(:english).ends_with("Our office opens at 9am.\n")
 }
@@ -195,14 +195,14 @@ test "a template can give a time" {
 test "a template's times don't cover for a passage's" {
   var files = samples.sheets()
   files[:templates] = files.get_or_insert(:templates, "").replace(`{access}`, `{access} (9am-9pm)`)
-  supplied = tables.parse(files)
+  tables = tables.parse(files)
   var given = Draft { ..sample_draft(), access: reviewed("Ar gau tan 9am.", "Closed until 9 p.m.") }
   complaint = "Access: only the Welsh has '9am'; only the English has '9 p.m.'"
-  expect complaints(given, supplied) == [complaint]
-  expect translator.list(given, supplied).contains(complaint)
+  expect complaints(given, tables) == [complaint]
+  expect translator.list(given, tables).contains(complaint)
 
   given.access = reviewed("Ar gau tan 9yh.", "Closed until 9 p.m.")
-  expect complaints(given, supplied) == []
+  expect complaints(given, tables) == []
 }
 
 test "times have to be in the same order, and given as often" {
@@ -232,7 +232,7 @@ table TimeWording | welsh: Str        | english: Str {
 test "two lists of times are accepted exactly when they're the same list" {
   (one, other) = (each(TimeWording.all), each(TimeWording.all))
   if Int(one) >= Int(other) { return }
-  supplied = tables_with(:places, "Junction 9,Cyffordd 9\n")
+  tables = tables_with(:places, "Junction 9,Cyffordd 9\n")
   lists: List<List<TimeWording>> = [
     [one, other],
     [other, one],
@@ -243,15 +243,15 @@ test "two lists of times are accepted exactly when they're the same list" {
     for in_english in lists {
       welsh = "Bws 5 ym Mangor: {in_welsh.map(time => time.welsh).join(" tan ")}"
       english = "{in_english.map(time => time.english).join(" - ")}, in Bangor, bus 5"
-      expect is_accepted(welsh, english, supplied) == (in_welsh == in_english)
+      expect is_accepted(welsh, english, tables) == (in_welsh == in_english)
     }
   }
 }
 
 test "a template may give its times in another order" {
-  supplied = tables_with(:templates, `Late,{start_time} to {end_time},{end_time} o {start_time}`)
+  tables = tables_with(:templates, `Late,{start_time} to {end_time},{end_time} o {start_time}`)
   given = Draft { ..plain_draft(), start_time: "20:00", end_time: "6:00" }
-  expect approval.approve(given, supplied) is some(approved)
+  expect approval.approve(given, tables) is some(approved)
     and approved.notice(:welsh).ends_with("06:00 o 20:00\n")
 }
 

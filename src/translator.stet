@@ -18,14 +18,14 @@ pub type Request =
   // A finished paragraph whose languages disagree.
   | paragraph(Paragraph, List<Mismatch>)
 
-pub fn requests(given: Draft, supplied: Tables) -> List<Request> {
+pub fn requests(given: Draft, tables: Tables) -> List<Request> {
   // A passage is listed exactly when it's stale, or written in one language alone.
   claim every topic: Topic {
     result.has(:passage(topic)) == not passage.is_fit_to_publish(given.passage(topic))
   }
 
   // A place is listed whenever it blocks publication by not being in the list of places.
-  claim every problem in approval.problems(given, supplied) {
+  claim every problem in approval.problems(given, tables) {
     if problem is :fact(_, faults) {
       every fault in faults {
         if fault is :unlisted(name) { result.has(:place(name)) }
@@ -34,7 +34,7 @@ pub fn requests(given: Draft, supplied: Tables) -> List<Request> {
   }
 
   waiting = Topic.all.filter(topic => given.passage(topic).needs_translator())
-  problems = approval.problems(given, supplied)
+  problems = approval.problems(given, tables)
   waiting.map(topic => Request.passage(topic))
     + unlisted_places(problems).map(name => Request.place(name))
     + problems.filter_map(problem => disagreement(problem, waiting))
@@ -71,12 +71,12 @@ fn disagreement(problem: Problem, waiting: [Topic]) -> Request? {
 }
 
 // The sheet has a row for each passage that's waiting, and then for each unlisted place.
-pub fn rows(given: Draft, supplied: Tables) -> List<Row> {
+pub fn rows(given: Draft, tables: Tables) -> List<Row> {
   // A passage that's stale, in one language alone or differs is sent with its present wording.
   claim every topic: Topic {
     written = given.passage(topic)
     if not passage.is_fit_to_publish(written)
-        or not comparison.passage_mismatches(written.text, supplied.lexicon).is_empty() {
+        or not comparison.passage_mismatches(written.text, tables.lexicon).is_empty() {
       any row in result {
         row.item == topic.name and row.sent == written.text and row.answer == written.text
       }
@@ -84,19 +84,19 @@ pub fn rows(given: Draft, supplied: Tables) -> List<Row> {
   }
 
   reference = unicode.trim(given.reference)
-  passages = Topic.all.filter(topic => needs_row(given.passage(topic), supplied)).map(topic => {
+  passages = Topic.all.filter(topic => needs_row(given.passage(topic), tables)).map(topic => {
     text = given.passage(topic).text
     Row { reference, item: topic.name, sent: text, answer: text }
   })
 
-  passages + new_names(given, supplied.places).map(name => {
+  passages + new_names(given, tables.places).map(name => {
     Row { reference, item: worksheet.place_item, sent: Pair.same(name) }
   })
 }
 
-fn needs_row(written: Passage, supplied: Tables) -> Bool {
+fn needs_row(written: Passage, tables: Tables) -> Bool {
   written.needs_translator()
-    or not comparison.passage_mismatches(written.text, supplied.lexicon).is_empty()
+    or not comparison.passage_mismatches(written.text, tables.lexicon).is_empty()
 }
 
 // Only a name's first spelling is sent, since two rows for one place would both be refused.
@@ -113,17 +113,17 @@ fn new_names(given: Draft, listed: Places) -> List<Text> {
 }
 
 // The list as a page that can be sent to a translator.
-pub fn list(given: Draft, supplied: Tables) -> Text {
-  items = requests(given, supplied).map(request => describe(request, given, supplied))
+pub fn list(given: Draft, tables: Tables) -> Text {
+  items = requests(given, tables).map(request => describe(request, given, tables))
   var page = "For the translator: road closure {given.reference}".trim() + "\n"
   if items.is_empty() { page.add("\nNothing needs a translator.\n") }
   for index, item in items { page.add("\n{index + 1}. {item}") }
   page
 }
 
-fn describe(request: Request, given: Draft, supplied: Tables) -> Text {
+fn describe(request: Request, given: Draft, tables: Tables) -> Text {
   match request {
-    :passage(topic) => describe_passage(topic, given, supplied)
+    :passage(topic) => describe_passage(topic, given, tables)
     :place(name) => "Place name: add '{name}' to {Sheet.places.file_name()}, in both languages.\n"
     :paragraph(paragraph, mismatches) => {
       "{paragraph.name}: {mismatch.describe(mismatches)}.\n{quote_both(paragraph.text)}"
@@ -131,7 +131,7 @@ fn describe(request: Request, given: Draft, supplied: Tables) -> Text {
   }
 }
 
-fn describe_passage(topic: Topic, given: Draft, supplied: Tables) -> Text {
+fn describe_passage(topic: Topic, given: Draft, tables: Tables) -> Text {
   written = given.passage(topic)
   var item = "{topic.title}: {written.status().describe()}.\n{quote_both(written.text)}"
   for language in Language.all {
@@ -139,7 +139,7 @@ fn describe_passage(topic: Topic, given: Draft, supplied: Tables) -> Text {
     if earlier != written.text.side(language) { item.add(quote("{language.title} was", earlier)) }
   }
 
-  mismatches = comparison.passage_mismatches(written.text, supplied.lexicon)
+  mismatches = comparison.passage_mismatches(written.text, tables.lexicon)
   if written.status() is not :missing(_) { item.add(quote("Note", mismatch.describe(mismatches))) }
   item
 }

@@ -47,8 +47,8 @@ test "what an officer can mend isn't on the list" {
 }
 
 // The sheet's lines, after its byte order mark and headings.
-fn sheet(given: Draft, supplied: Tables = sample_tables()) -> List<Text> {
-  written = worksheet.write(rows(given, supplied))
+fn sheet(given: Draft, tables: Tables = sample_tables()) -> List<Text> {
+  written = worksheet.write(rows(given, tables))
   expect written.starts_with("\u{feff}{headings}\r\n")
   written.lines()[1..].map(line => "{line}")
 }

@@ -30,7 +30,7 @@ const strong = Style { bold: true }
 // `publish` is called when the officer has confirmed, and returns the message to show.
 pub fn show(
   edit app: App,
-  given: Tables,
+  tables: Tables,
   publish: fn(Draft) -> Text,
   open_reply: fn(Draft) -> Preview fails BadReply,
 ) {
@@ -39,7 +39,7 @@ pub fn show(
     false
   })
 
-  problems = approval.problems(app.draft, given)
+  problems = approval.problems(app.draft, tables)
   ui.row(() => {
     page_titles(edit app)
     ui.spacer()
@@ -51,9 +51,9 @@ pub fn show(
   })
 
   match app.page {
-    :facts => facts_page(edit app, given)
-    :text => text_page(edit app, given)
-    :notices => notices_page(edit app, given, problems)
+    :facts => facts_page(edit app, tables)
+    :text => text_page(edit app, tables)
+    :notices => notices_page(edit app, tables, problems)
     :to_do => to_do_page(edit app, problems, open_reply)
   }
 

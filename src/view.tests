@@ -4,7 +4,7 @@ import /test/keyboard { down, end_key, facts_key, next_page, text_key, up }
 
 pub data Form {
   app: App = App {},
-  given: Tables = sample_tables(),
+  tables: Tables = sample_tables(),
   session: ui.Session = ui.Session.new((80, 24)),
   publications: Int = 0,
   reply: Text = "",
@@ -17,12 +17,12 @@ pub fn Form.press(edit self, keys: Str) -> Text {
     .render((edit provider) => with ui.View = edit provider {
       show(
         edit @app,
-        @given,
+        @tables,
         _ => {
           @publications += 1
           "Published."
         },
-        draft => answers.preview(worksheet.read(@reply), draft, @given),
+        draft => answers.preview(worksheet.read(@reply), draft, @tables),
       )
     })
     .text()
