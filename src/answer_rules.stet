@@ -1,9 +1,9 @@
 // What it means to take a reply faithfully. Only claims use this.
 part of answers
 
-spec fn may_replace(row: Row, given: Draft, topic: Topic, text: Pair) -> Bool {
-  present = given.passage(topic).text
-  unicode.trim(row.reference) == unicode.trim(given.reference)
+spec fn may_replace(row: Row, draft: Draft, topic: Topic, text: Pair) -> Bool {
+  present = draft.passage(topic).text
+  unicode.trim(row.reference) == unicode.trim(draft.reference)
     and row.item.trim() == topic.name
     and with_plain_lines(row.sent.welsh) == with_plain_lines(present.welsh)
     and with_plain_lines(row.sent.english) == with_plain_lines(present.english)
@@ -11,11 +11,11 @@ spec fn may_replace(row: Row, given: Draft, topic: Topic, text: Pair) -> Bool {
 }
 
 // Whether the facts give the name that was sent, the tables don't, and it's one of the place's.
-spec fn may_add(row: Row, given: Draft, shared_places: Places, key: Str, place: OwnPlace) -> Bool {
+spec fn may_add(row: Row, draft: Draft, shared_places: Places, key: Str, place: OwnPlace) -> Bool {
   opaque
-  unicode.trim(row.reference) == unicode.trim(given.reference)
+  unicode.trim(row.reference) == unicode.trim(draft.reference)
     and key == name_key(row.sent.english)
-    and (any name in facts.place_names(given) { name_key(name) == key })
+    and (any name in facts.place_names(draft) { name_key(name) == key })
     and shared_places.look_up(row.sent.english) is :unlisted
     and (name_key(place.name.english) == key or name_key(place.name.welsh) == key)
 }
@@ -48,15 +48,15 @@ spec fn is_corrected(before: OwnPlace?, after: OwnPlace?, verdicts: [Verdict]) -
     and any verdict in verdicts { verdict is :new_place(_, place) and place == later }
 }
 
-spec fn are_in_facts(keys: Set<Text>, given: Draft) -> Bool {
+spec fn are_in_facts(keys: Set<Text>, draft: Draft) -> Bool {
   opaque
   every key in keys {
-    any name in facts.place_names(given) { name_key(name) == key }
+    any name in facts.place_names(draft) { name_key(name) == key }
   }
 }
 
-spec fn is_about(row: Row, given: Draft, subject: Subject) -> Bool {
-  is_for(row, given) and subject_of(row) == some(subject)
+spec fn is_about(row: Row, draft: Draft, subject: Subject) -> Bool {
+  is_for(row, draft) and subject_of(row) == some(subject)
 }
 
 // What a good row changes.

@@ -77,23 +77,23 @@ type Survey {
   keys_in_facts: Set<Text>,
 }
 
-pub fn preview(rows: [Row], given: Draft, shared_tables: Tables) -> Preview {
-  claim result.rows == rows and result.before == given and result.verdicts.size == rows.size
+pub fn preview(rows: [Row], draft: Draft, shared_tables: Tables) -> Preview {
+  claim result.rows == rows and result.before == draft and result.verdicts.size == rows.size
   claim every at, verdict in result.verdicts {
     if verdict is :new_place(key, place) {
-      may_add(rows[at], given, shared_tables.places, key, place)
+      may_add(rows[at], draft, shared_tables.places, key, place)
     }
   }
 
-  survey = Survey.new(rows, given)
-  verdicts = rows.map(row => judge(row, survey, given, shared_tables.places))
-  (after, replaced) = with_answers(given, verdicts)
+  survey = Survey.new(rows, draft)
+  verdicts = rows.map(row => judge(row, survey, draft, shared_tables.places))
+  (after, replaced) = with_answers(draft, verdicts)
   known = shared_tables.with_places(after.own_places.values()).lexicon
   mismatches = Map.of(Topic.all, topic => {
     (topic, comparison.passage_mismatches(after.passage(topic).text, known))
   })
 
-  Preview { rows, verdicts, before: given, after, mismatches, replaced }
+  Preview { rows, verdicts, before: draft, after, mismatches, replaced }
 }
 
 pub fn Preview.good_count(self) -> Size {
@@ -103,21 +103,21 @@ pub fn Preview.good_count(self) -> Size {
 // The different answers that a good row's place would replace.
 pub fn Preview.replaced_by(self, place: OwnPlace) -> [OwnPlace] { @replaced.get(place) else [] }
 
-fn Survey.new(rows: [Row], given: Draft) -> Survey {
+fn Survey.new(rows: [Row], draft: Draft) -> Survey {
   claim every subject: Subject {
-    (result.row_counts.get(subject) else 0) == rows.count(row => is_about(row, given, subject))
+    (result.row_counts.get(subject) else 0) == rows.count(row => is_about(row, draft, subject))
   }
 
-  claim are_in_facts(result.keys_in_facts, given)
+  claim are_in_facts(result.keys_in_facts, draft)
 
   var row_counts = Map<Subject, Int>(), answered = List<OwnPlace>()
   for at, row in rows {
     invariant every subject: Subject {
       (row_counts.get(subject) else 0)
-        == rows[..at].count(earlier => is_about(earlier, given, subject))
+        == rows[..at].count(earlier => is_about(earlier, draft, subject))
     }
 
-    if not is_for(row, given) { continue }
+    if not is_for(row, draft) { continue }
     subject = subject_of(row) else continue
     row_counts.increment(subject)
     if subject is :place(_) {
@@ -129,23 +129,23 @@ fn Survey.new(rows: [Row], given: Draft) -> Survey {
   Survey {
     row_counts,
     in_reply: Versions.new(answered),
-    in_draft: Versions.new(given.own_places.values()),
-    keys_in_facts: Set.of(facts.place_names(given).map(name => name_key(name))),
+    in_draft: Versions.new(draft.own_places.values()),
+    keys_in_facts: Set.of(facts.place_names(draft).map(name => name_key(name))),
   }
 }
 
-fn judge(row: Row, survey: Survey, given: Draft, shared_places: Places) -> Verdict {
-  claim if result is :new_wording(topic, text) { may_replace(row, given, topic, text) }
-  claim if result is :new_place(key, place) and are_in_facts(survey.keys_in_facts, given) {
-    may_add(row, given, shared_places, key, place)
+fn judge(row: Row, survey: Survey, draft: Draft, shared_places: Places) -> Verdict {
+  claim if result is :new_wording(topic, text) { may_replace(row, draft, topic, text) }
+  claim if result is :new_place(key, place) and are_in_facts(survey.keys_in_facts, draft) {
+    may_add(row, draft, shared_places, key, place)
   }
 
   claim if result is :new_place(_, place) { survey.in_reply.of(place) == [place] }
   claim if target(result) is some(subject) {
-    is_about(row, given, subject) and survey.row_counts.get(subject) == some(1)
+    is_about(row, draft, subject) and survey.row_counts.get(subject) == some(1)
   }
 
-  if not is_for(row, given) { return :refused(:other_closure) }
+  if not is_for(row, draft) { return :refused(:other_closure) }
   subject = subject_of(row) else return :refused(:unknown_item)
   for language in Language.all {
     answer = row.answer.side(language)
@@ -155,13 +155,13 @@ fn judge(row: Row, survey: Survey, given: Draft, shared_places: Places) -> Verdi
 
   if survey.row_counts.get(subject) != 1 { return :refused(:repeated) }
   match subject {
-    :passage(topic) => judge_passage(row, topic, given.passage(topic).text)
-    :place(sent_key) => judge_place(row, sent_key, survey, given, shared_places)
+    :passage(topic) => judge_passage(row, topic, draft.passage(topic).text)
+    :place(sent_key) => judge_place(row, sent_key, survey, draft, shared_places)
   }
 }
 
-fn is_for(row: Row, given: Draft) -> Bool {
-  unicode.trim(row.reference) == unicode.trim(given.reference)
+fn is_for(row: Row, draft: Draft) -> Bool {
+  unicode.trim(row.reference) == unicode.trim(draft.reference)
 }
 
 fn subject_of(row: Row) -> Subject? {
@@ -185,13 +185,13 @@ fn judge_place(
   row: Row,
   sent_key: Str,
   survey: Survey,
-  given: Draft,
+  draft: Draft,
   shared_places: Places,
 ) -> Verdict {
   place = read_place(row) catch why { return :refused(why) }
   if survey.in_reply.of(place) != [place] { return :refused(:repeated) }
   corrects_another = survey.in_draft.of(place).any(other => other != place)
-  if given.own_places.get(sent_key) == place and not corrects_another { return :nothing_new }
+  if draft.own_places.get(sent_key) == place and not corrects_another { return :nothing_new }
   if not survey.keys_in_facts.has(sent_key) { return :refused(:not_in_facts) }
   if shared_places.look_up(row.sent.english) is not :unlisted { return :refused(:listed_already) }
   :new_place(sent_key: sent_key, place: place)
@@ -217,31 +217,31 @@ fn read_place(row: Row) -> OwnPlace {
 }
 
 // Returns the draft with every good row in it, and the earlier answers that each place replaces.
-fn with_answers(given: Draft, verdicts: [Verdict]) -> (Draft, Map<OwnPlace, List<OwnPlace>>) {
+fn with_answers(draft: Draft, verdicts: [Verdict]) -> (Draft, Map<OwnPlace, List<OwnPlace>>) {
   proved require have_different_targets(verdicts), agree_on_places(verdicts)
   claim every topic: Topic {
-    result.0.passage(topic).reviewed == given.passage(topic).reviewed
+    result.0.passage(topic).reviewed == draft.passage(topic).reviewed
   }
 
-  claim every fact: Fact { result.0.fact(fact) == given.fact(fact) }
+  claim every fact: Fact { result.0.fact(fact) == draft.fact(fact) }
   claim every verdict in verdicts { is_kept(verdict, result.0) }
-  claim changes_only(verdicts, given, result.0)
+  claim changes_only(verdicts, draft, result.0)
   claim every verdict in verdicts {
     if verdict is :new_place(_, place) { is_only_answer(place, result.0.own_places) }
   }
 
-  var after = given, taken = Map<Text, OwnPlace>()
+  var after = draft, taken = Map<Text, OwnPlace>()
   for at, verdict in verdicts {
     invariant every topic: Topic {
-      after.passage(topic).reviewed == given.passage(topic).reviewed
+      after.passage(topic).reviewed == draft.passage(topic).reviewed
     }
 
-    invariant every fact: Fact { after.fact(fact) == given.fact(fact) }
+    invariant every fact: Fact { after.fact(fact) == draft.fact(fact) }
     invariant every earlier in verdicts[..at] {
       is_kept(earlier, Draft { ..after, own_places: taken })
     }
 
-    invariant changes_only(verdicts, given, after)
+    invariant changes_only(verdicts, draft, after)
     invariant every key, place in taken { verdicts.has(:new_place(sent_key: key, place: place)) }
 
     match verdict {
@@ -254,7 +254,7 @@ fn with_answers(given: Draft, verdicts: [Verdict]) -> (Draft, Map<OwnPlace, List
     }
   }
 
-  updated = own_places.update(given.own_places, taken)
+  updated = own_places.update(draft.own_places, taken)
   after.own_places = updated.answers
   (after, updated.replaced)
 }

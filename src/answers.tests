@@ -16,8 +16,8 @@ import /test/keyboard {
   down, escape, every_key, notices_key, publish_keys, reply_keys, review, text_key,
 }
 
-pub fn reply(lines: [Text], given: Draft = untranslated_draft()) -> Preview {
-  preview(worksheet.read("{headings}\n{lines.join("\n")}"), given, sample_tables())
+pub fn reply(lines: [Text], draft: Draft = untranslated_draft()) -> Preview {
+  preview(worksheet.read("{headings}\n{lines.join("\n")}"), draft, sample_tables())
 }
 
 // Why a row is refused. It has to change nothing, and leave a good row to be taken.

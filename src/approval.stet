@@ -34,11 +34,11 @@ pub spec fn is_in_agreement(text: Pair, tables: Tables, code: Str) -> Bool {
   )
 }
 
-pub fn approve(given: Draft, tables: Tables) -> Approved? {
-  claim (result is not none) == problems(given, tables).is_empty()
+pub fn approve(draft: Draft, tables: Tables) -> Approved? {
+  claim (result is not none) == problems(draft, tables).is_empty()
   claim if result is some(approved) {
-    identical(approved.paragraphs, compose.paragraphs(given, tables))
-      and approved.short == short_notice.write(given, tables)
+    identical(approved.paragraphs, compose.paragraphs(draft, tables))
+      and approved.short == short_notice.write(draft, tables)
   }
 
   // Each paragraph is a template, in the Welsh wording for the Welsh and the English for the
@@ -52,10 +52,10 @@ pub fn approve(given: Draft, tables: Tables) -> Approved? {
   // All that was entered is in a paragraph, in its own field, and no field states anything else.
   claim if result is some(approved) {
     every field: Field {
-      if given.has_entry(field) {
+      if draft.has_entry(field) {
         any values: List<Value> {
           not values.is_empty()
-            and compose.are_entered(values, given, field, tables)
+            and compose.are_entered(values, draft, field, tables)
             and compose.state_just(approved.paragraphs, field, values)
         }
       } else {
@@ -67,7 +67,7 @@ pub fn approve(given: Draft, tables: Tables) -> Approved? {
   // A template is left out only if one of its fields is blank.
   claim if result is some(approved) {
     every wording in tables.templates {
-      if every slot in wording.english.slots { given.has_entry(slot.field) } {
+      if every slot in wording.english.slots { draft.has_entry(slot.field) } {
         any paragraph in approved.paragraphs {
           compose.is_filled_from(paragraph, wording, tables.grammar)
         }
@@ -77,12 +77,12 @@ pub fn approve(given: Draft, tables: Tables) -> Approved? {
 
   // No passage is stale, or in one language alone.
   claim if result is not none {
-    every topic: Topic { passage.is_fit_to_publish(given.passage(topic)) }
+    every topic: Topic { passage.is_fit_to_publish(draft.passage(topic)) }
   }
 
   // No fact is missing or wrong, so no notice has a preview's placeholder.
   claim if result is not none {
-    every fact: Fact { facts.read(given, fact, tables.places) is not :refused(_) }
+    every fact: Fact { facts.read(draft, fact, tables.places) is not :refused(_) }
   }
 
   // Each paragraph states the same dates, numbers and places as its partner.
@@ -95,8 +95,8 @@ pub fn approve(given: Draft, tables: Tables) -> Approved? {
   // So does each passage by itself, whenever it was reviewed.
   claim if result is not none {
     every topic: Topic {
-      if given.has_entry(:passage(topic)) {
-        is_in_agreement(given.passage(topic).text, tables, code: "")
+      if draft.has_entry(:passage(topic)) {
+        is_in_agreement(draft.passage(topic).text, tables, code: "")
       }
     }
   }
@@ -105,26 +105,26 @@ pub fn approve(given: Draft, tables: Tables) -> Approved? {
   // in both languages, and as often.
   claim if result is not none {
     every topic: Topic {
-      if given.has_entry(:passage(topic)) {
-        mentions.have_times_in_step(given.passage(topic).text, tables.lexicon)
+      if draft.has_entry(:passage(topic)) {
+        mentions.have_times_in_step(draft.passage(topic).text, tables.lexicon)
       }
     }
   }
 
-  if not problems(given, tables).is_empty() { return none }
+  if not problems(draft, tables).is_empty() { return none }
 
   // With no problems, each paragraph passed its own check.
-  prove every paragraph in compose.paragraphs(given, tables) {
-    paragraph_problem(paragraph, given, tables) is none
+  prove every paragraph in compose.paragraphs(draft, tables) {
+    paragraph_problem(paragraph, draft, tables) is none
   }
 
   prove every field in Field.list() {
-    omission(given, field, compose.paragraphs(given, tables)) is none
+    omission(draft, field, compose.paragraphs(draft, tables)) is none
   }
 
   prove every field: Field {
-    if compose.paragraphs(given, tables).any(paragraph => paragraph.values.has(field)) {
-      not compose.values_of(given, field, tables).is_empty()
+    if compose.paragraphs(draft, tables).any(paragraph => paragraph.values.has(field)) {
+      not compose.values_of(draft, field, tables).is_empty()
     }
   }
 
@@ -132,24 +132,24 @@ pub fn approve(given: Draft, tables: Tables) -> Approved? {
 
   // Each passage is in a paragraph, so it was checked with that. Saying so steadies the proof.
   prove every topic: Topic {
-    if given.has_entry(:passage(topic)) {
-      any paragraph in compose.paragraphs(given, tables) { paragraph.values.has(:passage(topic)) }
+    if draft.has_entry(:passage(topic)) {
+      any paragraph in compose.paragraphs(draft, tables) { paragraph.values.has(:passage(topic)) }
     }
   }
 
   // No fact is refused, so each field's values are what was entered. This steadies the proof too.
-  prove every fact: Fact { facts.read(given, fact, tables.places) is not :refused(_) }
+  prove every fact: Fact { facts.read(draft, fact, tables.places) is not :refused(_) }
   prove every field: Field {
-    if given.has_entry(field) {
-      compose.are_entered(compose.values_of(given, field, tables), given, field, tables)
+    if draft.has_entry(field) {
+      compose.are_entered(compose.values_of(draft, field, tables), draft, field, tables)
     } else {
-      compose.values_of(given, field, tables).is_empty()
+      compose.values_of(draft, field, tables).is_empty()
     }
   }
 
   Approved {
-    paragraphs: compose.paragraphs(given, tables),
-    short: short_notice.write(given, tables),
+    paragraphs: compose.paragraphs(draft, tables),
+    short: short_notice.write(draft, tables),
   }
 }
 
@@ -162,37 +162,37 @@ pub fn Approved.notice(self, language: Language) -> Text {
   @paragraphs.map(paragraph => "{paragraph.text.side(language)}\n").join("\n")
 }
 
-pub fn problems(given: Draft, tables: Tables) -> List<Problem> {
-  paragraphs = compose.paragraphs(given, tables)
-  Fact.all.filter_map(fact => fact_problem(given, fact, tables))
-    + Topic.all.filter_map(topic => passage_problem(given, topic))
-    + Field.list().filter_map(field => omission(given, field, paragraphs))
-    + paragraphs.filter_map(paragraph => paragraph_problem(paragraph, given, tables))
+pub fn problems(draft: Draft, tables: Tables) -> List<Problem> {
+  paragraphs = compose.paragraphs(draft, tables)
+  Fact.all.filter_map(fact => fact_problem(draft, fact, tables))
+    + Topic.all.filter_map(topic => passage_problem(draft, topic))
+    + Field.list().filter_map(field => omission(draft, field, paragraphs))
+    + paragraphs.filter_map(paragraph => paragraph_problem(paragraph, draft, tables))
 }
 
-fn fact_problem(given: Draft, fact: Fact, tables: Tables) -> Problem? {
-  :refused(faults) = facts.read(given, fact, tables.places) else return none
+fn fact_problem(draft: Draft, fact: Fact, tables: Tables) -> Problem? {
+  :refused(faults) = facts.read(draft, fact, tables.places) else return none
   :fact(fact, faults)
 }
 
-fn passage_problem(given: Draft, topic: Topic) -> Problem? {
-  written = given.passage(topic)
+fn passage_problem(draft: Draft, topic: Topic) -> Problem? {
+  written = draft.passage(topic)
   if written.needs_translator() { :unreviewed(topic, written.status()) } else { none }
 }
 
-fn omission(given: Draft, field: Field, paragraphs: [Paragraph]) -> Problem? {
+fn omission(draft: Draft, field: Field, paragraphs: [Paragraph]) -> Problem? {
   is_shown = paragraphs.any(paragraph => paragraph.values.has(field))
-  if given.has_entry(field) and not is_shown { :left_out(field) } else { none }
+  if draft.has_entry(field) and not is_shown { :left_out(field) } else { none }
 }
 
 // This reads the finished text, so it covers the templates' own wording as well as free text.
-fn paragraph_problem(paragraph: Paragraph, given: Draft, tables: Tables) -> Problem? {
+fn paragraph_problem(paragraph: Paragraph, draft: Draft, tables: Tables) -> Problem? {
   claim if result is none { is_in_agreement(paragraph.text, tables, paragraph.code()) }
   claim if result is none {
     every topic: Topic {
       if paragraph.values.has(:passage(topic)) {
-        is_in_agreement(given.passage(topic).text, tables, code: "")
-          and mentions.have_times_in_step(given.passage(topic).text, tables.lexicon)
+        is_in_agreement(draft.passage(topic).text, tables, code: "")
+          and mentions.have_times_in_step(draft.passage(topic).text, tables.lexicon)
       }
     }
   }
@@ -203,7 +203,7 @@ fn paragraph_problem(paragraph: Paragraph, given: Draft, tables: Tables) -> Prob
   // The rest of a paragraph can state what a passage lacks, which would hide the difference.
   for topic in Topic.all {
     if not paragraph.values.has(:passage(topic)) { continue }
-    own = comparison.passage_mismatches(given.passage(topic).text, tables.lexicon)
+    own = comparison.passage_mismatches(draft.passage(topic).text, tables.lexicon)
     if not own.is_empty() { return :mismatch(paragraph, own) }
   }
 

@@ -2,9 +2,9 @@ import ./places
 import ./samples { Day, date_of, reviewed, sample_draft, sample_tables, sheets, tables_with }
 import ./translator
 
-pub fn complaints(given: Draft, tables: Tables = sample_tables()) -> List<Text> {
-  found = problems(given, tables)
-  expect (approve(given, tables) is none) == not found.is_empty()
+pub fn complaints(draft: Draft, tables: Tables = sample_tables()) -> List<Text> {
+  found = problems(draft, tables)
+  expect (approve(draft, tables) is none) == not found.is_empty()
   found.map(problem => "{problem.subject()}: {problem.describe()}")
 }
 
@@ -16,27 +16,27 @@ test "a finished draft is approved, and an empty one isn't" {
 
 test "an entry with nothing to see in it is treated as an empty one" {
   unseen = each(" ", "\u{a0}\n", "\u{200b}", "\u{feff} \u{ad}", "\u{2060}\u{200d}", "\u{3164}")
-  var given = sample_draft(), emptied = sample_draft()
+  var draft = sample_draft(), emptied = sample_draft()
   match each(Field.list()) {
-    :fact(fact) => (given.fact(fact), emptied.fact(fact)) = (unseen, "")
+    :fact(fact) => (draft.fact(fact), emptied.fact(fact)) = (unseen, "")
     :passage(topic) => {
       language = each(Language.all)
-      (given.passage(topic), emptied.passage(topic)) =
+      (draft.passage(topic), emptied.passage(topic)) =
         (reviewed("Nwy", "Gas"), reviewed("Nwy", "Gas"))
-      given.passage(topic).write(language, unseen)
+      draft.passage(topic).write(language, unseen)
       emptied.passage(topic).write(language, "")
-      expect not given.passage(topic).review()
+      expect not draft.passage(topic).review()
     }
   }
 
-  expect complaints(given) == complaints(emptied)
-  expect approve(given, sample_tables())?.notice(:welsh)
+  expect complaints(draft) == complaints(emptied)
+  expect approve(draft, sample_tables())?.notice(:welsh)
     == approve(emptied, sample_tables())?.notice(:welsh)
 }
 
 test "a review doesn't excuse different numbers" {
-  given = Draft { ..sample_draft(), access: reviewed("Hyd at rif 12.", "Up to number 21.") }
-  expect complaints(given) == ["Access: only the Welsh has '12'; only the English has '21'"]
+  draft = Draft { ..sample_draft(), access: reviewed("Hyd at rif 12.", "Up to number 21.") }
+  expect complaints(draft) == ["Access: only the Welsh has '12'; only the English has '21'"]
 }
 
 test "a template's own wording has to agree too" {
@@ -52,25 +52,25 @@ test "a template's dates, numbers and places don't cover for a passage's" {
     .replace("\{{topic.name}}", "\{{topic.name}} ({welsh}; {english})")
   tables = tables.parse(files)
 
-  var given = sample_draft()
-  given.passage(topic) = reviewed("Gweler {welsh}.", "See {english}.")
+  var draft = sample_draft()
+  draft.passage(topic) = reviewed("Gweler {welsh}.", "See {english}.")
   complaint = "{topic.title}: only the Welsh has '{welsh}'; only the English has '{english}'"
-  expect complaints(given, tables) == [complaint]
-  expect translator.list(given, tables).contains(complaint)
+  expect complaints(draft, tables) == [complaint]
+  expect translator.list(draft, tables).contains(complaint)
 
-  given.passage(topic) = reviewed("Gweler {english}.", "See {english}.")
-  expect complaints(given, tables) == []
+  draft.passage(topic) = reviewed("Gweler {english}.", "See {english}.")
+  expect complaints(draft, tables) == []
 }
 
 test "a place that's listed after a review is compared too" {
   var files = sheets()
   files.get_or_insert(:templates, "").add(`Note,Corwen: {other},Corwen: {other}`)
   files[:templates] = files.get_or_insert(:templates, "").replace(`{other},{other}`, "Note,Nodyn")
-  given = Draft { ..sample_draft(), other: reviewed("Dim bysiau.", "No buses to Corwen.") }
-  expect complaints(given, tables.parse(files)) == []
+  draft = Draft { ..sample_draft(), other: reviewed("Dim bysiau.", "No buses to Corwen.") }
+  expect complaints(draft, tables.parse(files)) == []
 
   files.get_or_insert(:places, "").add("Corwen,Corwen\n")
-  expect complaints(given, tables.parse(files)) == ["Note: only the English has 'Corwen'"]
+  expect complaints(draft, tables.parse(files)) == ["Note: only the English has 'Corwen'"]
 }
 
 test "an entry can't be dropped along with a paragraph that isn't used" {
@@ -80,8 +80,8 @@ test "an entry can't be dropped along with a paragraph that isn't used" {
 }
 
 test "a control character isn't published" {
-  given = Draft { ..sample_draft(), phone: each("\u{202e}01632", "01632\x1b") }
-  expect problems(given, sample_tables()) is [:control_character(_)]
+  draft = Draft { ..sample_draft(), phone: each("\u{202e}01632", "01632\x1b") }
+  expect problems(draft, sample_tables()) is [:control_character(_)]
 }
 
 fn digits(text: Str) -> List<u8> { text.bytes.filter(byte => byte.is_digit()) }
@@ -96,7 +96,7 @@ test "any listed places and any dates from 1900 to 2099 can be published" (
   tables = sample_tables()
   all = tables.places.all
   streets = Set.of(([street] + others).map(number => all[number % all.size])).keys()
-  given = Draft {
+  draft = Draft {
     ..sample_draft(),
     streets: streets.map(place => places.full_name(place)).join(","),
     town: places.full_name(all[town % all.size]),
@@ -104,7 +104,7 @@ test "any listed places and any dates from 1900 to 2099 can be published" (
     end_date: "{date_of(max(start, end))}",
   }
 
-  approved = approve(given, tables) else panic("{complaints(given)}")
+  approved = approve(draft, tables) else panic("{complaints(draft)}")
   (welsh, english) = (approved.notice(:welsh), approved.notice(:english))
 
   // These don't rely on the program's own comparison. A mutation never reaches a name's end.

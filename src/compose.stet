@@ -38,7 +38,7 @@ pub spec fn state_just(all: [Paragraph], field: Field, values: [Value]) -> Bool 
     }
 }
 
-pub fn paragraphs(given: Draft, tables: Tables) -> List<Paragraph> {
+pub fn paragraphs(draft: Draft, tables: Tables) -> List<Paragraph> {
   claim every paragraph in result {
     any wording in tables.templates { is_filled_from(paragraph, wording, tables.grammar) }
   }
@@ -46,19 +46,19 @@ pub fn paragraphs(given: Draft, tables: Tables) -> List<Paragraph> {
   // A field that's in any paragraph has all of its values stated, so no diversion is dropped.
   claim every field: Field {
     if result.any(paragraph => paragraph.values.has(field)) {
-      state_just(result, field, values_of(given, field, tables))
-        and not values_of(given, field, tables).is_empty()
+      state_just(result, field, values_of(draft, field, tables))
+        and not values_of(draft, field, tables).is_empty()
     }
   }
 
   // A template is left out only if one of its fields has no value.
   claim every wording in tables.templates {
-    (any slot in wording.english.slots { values_of(given, slot.field, tables).is_empty() })
+    (any slot in wording.english.slots { values_of(draft, slot.field, tables).is_empty() })
       or any paragraph in result { is_filled_from(paragraph, wording, tables.grammar) }
   }
 
-  values = Map.of(Field.list(), field => (field, values_of(given, field, tables)))
-  prove every field: Field { options(values, field) == values_of(given, field, tables) }
+  values = Map.of(Field.list(), field => (field, values_of(draft, field, tables)))
+  prove every field: Field { options(values, field) == values_of(draft, field, tables) }
   fill_all(tables.templates, values, tables.grammar)
 }
 
@@ -105,34 +105,34 @@ fn fill(wording: Template, values: Map<Field, List<Value>>, rules: Grammar) -> L
 }
 
 // Whether `values` are just what the officer typed for this field.
-pub spec fn are_entered(values: [Value], given: Draft, field: Field, tables: Tables) -> Bool {
+pub spec fn are_entered(values: [Value], draft: Draft, field: Field, tables: Tables) -> Bool {
   opaque
   match field {
-    :fact(fact) => facts.are_as_typed(values, given, fact, tables.places)
+    :fact(fact) => facts.are_as_typed(values, draft, fact, tables.places)
     :passage(topic) => values is [:verbatim(text)]
-      and text.welsh == unicode.trim(given.passage(topic).text.welsh)
-      and text.english == unicode.trim(given.passage(topic).text.english)
+      and text.welsh == unicode.trim(draft.passage(topic).text.welsh)
+      and text.english == unicode.trim(draft.passage(topic).text.english)
   }
 }
 
 // A fact that can't be used yet is shown by its title.
-pub fn values_of(given: Draft, field: Field, tables: Tables) -> List<Value> {
-  claim if not (field is :fact(fact) and facts.read(given, fact, tables.places) is :refused(_)) {
-    if given.has_entry(field) {
-      are_entered(result, given, field, tables)
+pub fn values_of(draft: Draft, field: Field, tables: Tables) -> List<Value> {
+  claim if not (field is :fact(fact) and facts.read(draft, fact, tables.places) is :refused(_)) {
+    if draft.has_entry(field) {
+      are_entered(result, draft, field, tables)
     } else {
       result.is_empty()
     }
   }
 
   match field {
-    :fact(fact) => match facts.read(given, fact, tables.places) {
+    :fact(fact) => match facts.read(draft, fact, tables.places) {
       :unused => []
       :filled(values) => values
       :refused(_) => [:verbatim(Pair.same("[{fact.title}]"))]
     }
     :passage(topic) => {
-      passage = given.passage(topic)
+      passage = draft.passage(topic)
       if passage.status() is :unused { return [] }
       text = passage.text
       [:verbatim(Pair { welsh: unicode.trim(text.welsh), english: unicode.trim(text.english) })]

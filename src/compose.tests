@@ -1,8 +1,8 @@
 import ./bilingual { Language }
 import ./samples { sample_draft, sample_tables, tables_with }
 
-fn lines(given: Draft, language: Language, tables: Tables = sample_tables()) -> List<Text> {
-  paragraphs(given, tables).map(paragraph => paragraph.text.side(language))
+fn lines(draft: Draft, language: Language, tables: Tables = sample_tables()) -> List<Text> {
+  paragraphs(draft, tables).map(paragraph => paragraph.text.side(language))
 }
 
 test "one set of facts fills both notices" {
@@ -52,7 +52,7 @@ test "the last word of an entry isn't a trigger for the field after it" {
 }
 
 test "braces in free text aren't fields" {
-  var given = sample_draft()
-  given.reason.write(:english, ` {town} `)
-  expect lines(given, :english).has(`Reason: {town}`)
+  var draft = sample_draft()
+  draft.reason.write(:english, ` {town} `)
+  expect lines(draft, :english).has(`Reason: {town}`)
 }

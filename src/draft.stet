@@ -91,13 +91,13 @@ pub fn Draft.passage(self, topic: Topic) -> edit Passage {
 }
 
 // Other claims name an entry by `fact` or `passage`, as the code does.
-pub proof fn each_field_has_its_own_entry(given: Draft) {
-  claim given.fact(:reference) == given.reference and given.fact(:phone) == given.phone
-  claim given.fact(:streets) == given.streets and given.fact(:town) == given.town
-  claim given.fact(:start_date) == given.start_date and given.fact(:end_date) == given.end_date
-  claim given.fact(:start_time) == given.start_time and given.fact(:end_time) == given.end_time
-  claim given.fact(:diversions) == given.diversions and given.passage(:reason) == given.reason
-  claim given.passage(:access) == given.access and given.passage(:other) == given.other
+pub proof fn each_field_has_its_own_entry(draft: Draft) {
+  claim draft.fact(:reference) == draft.reference and draft.fact(:phone) == draft.phone
+  claim draft.fact(:streets) == draft.streets and draft.fact(:town) == draft.town
+  claim draft.fact(:start_date) == draft.start_date and draft.fact(:end_date) == draft.end_date
+  claim draft.fact(:start_time) == draft.start_time and draft.fact(:end_time) == draft.end_time
+  claim draft.fact(:diversions) == draft.diversions and draft.passage(:reason) == draft.reason
+  claim draft.passage(:access) == draft.access and draft.passage(:other) == draft.other
 }
 
 pub fn Draft.has_entry(self, field: Field) -> Bool {

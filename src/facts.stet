@@ -33,24 +33,24 @@ pub type Fault =
 pub type Entry = unused | filled(List<Value>) | refused(List<Fault>)
 
 // Whether `values` are just what was typed in this fact's own box.
-pub spec fn are_as_typed(values: [Value], given: Draft, fact: Fact, listed: Places) -> Bool {
+pub spec fn are_as_typed(values: [Value], draft: Draft, fact: Fact, listed: Places) -> Bool {
   opaque
   match fact {
-    :reference => values is [value] and is_text(value, given.reference)
-    :streets => values is [value] and is_route(value, unicode.trim(given.streets), listed)
-    :town => values is [value] and is_route(value, unicode.trim(given.town), listed)
+    :reference => values is [value] and is_text(value, draft.reference)
+    :streets => values is [value] and is_route(value, unicode.trim(draft.streets), listed)
+    :town => values is [value] and is_route(value, unicode.trim(draft.town), listed)
     :start_date =>
-      values is [:date(day)] and calendar.spells_date(unicode.trim(given.start_date), day)
-    :end_date => values is [:date(day)] and calendar.spells_date(unicode.trim(given.end_date), day)
+      values is [:date(day)] and calendar.spells_date(unicode.trim(draft.start_date), day)
+    :end_date => values is [:date(day)] and calendar.spells_date(unicode.trim(draft.end_date), day)
     :start_time =>
-      values is [:time(at)] and calendar.spells_time(unicode.trim(given.start_time), at)
-    :end_time => values is [:time(at)] and calendar.spells_time(unicode.trim(given.end_time), at)
+      values is [:time(at)] and calendar.spells_time(unicode.trim(draft.start_time), at)
+    :end_time => values is [:time(at)] and calendar.spells_time(unicode.trim(draft.end_time), at)
     :diversions => are_routes(
       values,
-      unicode.trim(given.diversions).lines().filter(line => not is_blank(line)),
+      unicode.trim(draft.diversions).lines().filter(line => not is_blank(line)),
       listed,
     )
-    :phone => values is [value] and is_text(value, given.phone)
+    :phone => values is [value] and is_text(value, draft.phone)
   }
 }
 
@@ -80,9 +80,9 @@ spec fn are_different(found: [Pair]) -> Bool {
   }
 }
 
-pub fn read(given: Draft, fact: Fact, listed: Places) -> Entry {
+pub fn read(draft: Draft, fact: Fact, listed: Places) -> Entry {
   claim if result is :filled(values) {
-    not is_blank(given.fact(fact)) and are_as_typed(values, given, fact, listed)
+    not is_blank(draft.fact(fact)) and are_as_typed(values, draft, fact, listed)
   }
 
   // No street is closed twice.
@@ -97,14 +97,14 @@ pub fn read(given: Draft, fact: Fact, listed: Places) -> Entry {
 
   // A closure never ends before it starts.
   claim if fact is :end_date and result is :filled([:date(last)]) {
-    if calendar.parse_date(unicode.trim(given.start_date)) is some(first) { first <= last }
+    if calendar.parse_date(unicode.trim(draft.start_date)) is some(first) { first <= last }
   }
 
   // Nothing that's required or was typed is passed over.
-  claim if result is :unused { not fact.is_required and is_blank(given.fact(fact)) }
+  claim if result is :unused { not fact.is_required and is_blank(draft.fact(fact)) }
 
-  if is_blank(given.fact(fact)) { return blank_entry(given, fact) }
-  typed = unicode.trim(given.fact(fact))
+  if is_blank(draft.fact(fact)) { return blank_entry(draft, fact) }
+  typed = unicode.trim(draft.fact(fact))
   match fact {
     :phone if phone.has_words(typed) => :refused([:has_words])
     :reference | :phone => :filled([:verbatim(Pair.same(typed))])
@@ -116,14 +116,14 @@ pub fn read(given: Draft, fact: Fact, listed: Places) -> Entry {
     }
     :diversions => read_places(typed.lines().filter(line => not is_blank(line)), listed)
     :start_date => read_date(typed, not_before: none)
-    :end_date => read_date(typed, not_before: calendar.parse_date(unicode.trim(given.start_date)))
+    :end_date => read_date(typed, not_before: calendar.parse_date(unicode.trim(draft.start_date)))
     :start_time | :end_time => read_time(typed)
   }
 }
 
-fn blank_entry(given: Draft, fact: Fact) -> Entry {
+fn blank_entry(draft: Draft, fact: Fact) -> Entry {
   if fact.is_required { return :refused([:required]) }
-  has_a_time = not is_blank(given.start_time) or not is_blank(given.end_time)
+  has_a_time = not is_blank(draft.start_time) or not is_blank(draft.end_time)
   if fact is :start_time | :end_time and has_a_time {
     :refused([:needs_both_times])
   } else {
@@ -148,10 +148,10 @@ fn names_in(line: Str) -> List<Str> {
 }
 
 // The name of each place that the facts give, whether it's listed or not.
-pub fn place_names(given: Draft) -> List<Str> {
-  names_in(given.streets)
-    + names_in(given.town)
-    + given.diversions.lines().flat_map(line => names_in(line))
+pub fn place_names(draft: Draft) -> List<Str> {
+  names_in(draft.streets)
+    + names_in(draft.town)
+    + draft.diversions.lines().flat_map(line => names_in(line))
 }
 
 fn read_streets(line: Str, listed: Places) -> Entry {

@@ -5,7 +5,7 @@ import ./main {
 import ./samples { plain_draft, sample_tables }
 import /test/keyboard { publish_keys }
 
-fn entry(given: Draft, fact: Fact) -> Entry { read(given, fact, sample_tables().places) }
+fn entry(draft: Draft, fact: Fact) -> Entry { read(draft, fact, sample_tables().places) }
 
 const bala = Pair { welsh: "Y Bala", english: "Bala" }
 const bangor = Pair { welsh: "Bangor", english: "Bangor" }
@@ -42,9 +42,9 @@ test "a date is taken exactly when its year is from 1900 to 2099" {
   (fact, listed) = (each(Fact.start_date, Fact.end_date), sample_tables().places)
   for year in 0..=9999 {
     for typed in ["1/1/{year.zero_pad(4)}", "{year.zero_pad(4)}-12-31"] {
-      var given = Draft {}
-      given.fact(fact) = typed
-      expect (read(given, fact, listed) is :filled(_)) == (1900 <= year <= 2099)
+      var draft = Draft {}
+      draft.fact(fact) = typed
+      expect (read(draft, fact, listed) is :filled(_)) == (1900 <= year <= 2099)
     }
   }
 }
@@ -66,18 +66,18 @@ test "just the streets that are given again are named, each of them once" (
 ) {
   all = [first] + others
   typed = all.map(each => each.text).join(", ") + if has_new_street { ", Pool Street" } else { "" }
-  given = Draft { streets: typed, diversions: typed }
+  draft = Draft { streets: typed, diversions: typed }
   repeated = Set.of(all.map(each => "{each.street}"))
     .keys()
     .filter(street => all.count(each => each.street == street) > 1)
   new: List<Text> = if has_new_street { [Fault.unlisted("Pool Street").describe()] } else { [] }
-  expect reasons(given, :diversions) == new
-  expect reasons(given, :streets).sorted()
+  expect reasons(draft, :diversions) == new
+  expect reasons(draft, :streets).sorted()
     == (new + repeated.map(street => "gives '{street}' more than once")).sorted()
 }
 
-fn reasons(given: Draft, fact: Fact) -> List<Text> {
-  :refused(faults) = entry(given, fact) else return []
+fn reasons(draft: Draft, fact: Fact) -> List<Text> {
+  :refused(faults) = entry(draft, fact) else return []
   faults.map(fault => fault.describe())
 }
 

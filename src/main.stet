@@ -79,16 +79,16 @@ fn autosave(folder: Folder, edit state: State) {
 }
 
 // Returns the message for the officer.
-fn publish(folder: Folder, ready: Draft, tables: Tables) -> Text {
+fn publish(folder: Folder, draft: Draft, tables: Tables) -> Text {
   // What's written is what was approved for this very draft.
   claim before closure_folder.publish(_, notices) {
-    approval.approve(ready, tables) returned some(notices)
+    approval.approve(draft, tables) returned some(notices)
   }
 
-  approved = approval.approve(ready, tables) else panic("the form only offers a draft that's ready")
+  approved = approval.approve(draft, tables) else panic("the form only offers a draft that's ready")
   issue = {
     // The draft goes first, so that no crash leaves a notice that's newer than its draft.
-    closure_folder.save_draft(folder, ready, tables)
+    closure_folder.save_draft(folder, draft, tables)
     closure_folder.publish(folder, approved)
   } catch e {
     return "Publishing failed: {e}"
@@ -119,9 +119,9 @@ fn show_form(folder: Folder, shared_tables: Tables, edit state: State) {
   view.show(
     edit state.app,
     tables,
-    ready => {
+    draft => {
       state.saved = none  // Publishing saves the draft too.
-      publish(folder, ready, tables)
+      publish(folder, draft, tables)
     },
     draft => answers.preview(closure_folder.load_reply(folder), draft, shared_tables),
   )

@@ -234,13 +234,13 @@ test "a reference can have a short weekday of either language" {
 }
 
 test "a reference's short weekday doesn't cover for a passage's, or for another day" {
-  var given = Draft { ..sample_draft(), reference: "TRO-SAT-12" }
-  expect complaints(given, tables_with(:templates, `Note,{reference}: Sun,{reference}`))
+  var draft = Draft { ..sample_draft(), reference: "TRO-SAT-12" }
+  expect complaints(draft, tables_with(:templates, `Note,{reference}: Sun,{reference}`))
     == ["Note: only the English has 'Sun'"]
 
-  given.other = reviewed("Ar gau.", "Closed Sat.")
+  draft.other = reviewed("Ar gau.", "Closed Sat.")
   expect complaints(
-    given,
+    draft,
     tables_with(:templates, `Note,{reference}: {other},{reference}: {other}`),
   ) == ["Other information: only the English has 'Sat'", "Note: only the English has 'Sat'"]
 }

@@ -48,7 +48,7 @@ fn clock(at: (Hour, Minute)) -> Text { "{at.0.zero_pad(2)}:{at.1.zero_pad(2)}" }
 
 fn Closure.typed(self) -> Draft {
   last = @last_day()
-  var given = Draft {
+  var draft = Draft {
     reference: " T{@number} ",
     streets: @streets.map(place => place.english).join(", "),
     town: @town.welsh,
@@ -58,14 +58,14 @@ fn Closure.typed(self) -> Draft {
   }
 
   if @hours is some((from, until)) {
-    (given.start_time, given.end_time) = (clock(from), clock(until))
+    (draft.start_time, draft.end_time) = (clock(from), clock(until))
   }
 
-  if @phone is some(phone) { given.phone = "0{phone}" }
-  if @has_reason { given.reason = reviewed("Nwy.", "Gas.") }
-  if @has_access { given.access = reviewed("Ar droed.\n", " On foot.") }
-  if @has_other { given.other = reviewed("Dim bysiau.", "No buses.") }
-  given
+  if @phone is some(phone) { draft.phone = "0{phone}" }
+  if @has_reason { draft.reason = reviewed("Nwy.", "Gas.") }
+  if @has_access { draft.access = reviewed("Ar droed.\n", " On foot.") }
+  if @has_other { draft.other = reviewed("Dim bysiau.", "No buses.") }
+  draft
 }
 
 fn english_list(route: Route) -> Text {

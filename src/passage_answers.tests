@@ -17,26 +17,26 @@ import /test/keyboard { backspace, publish_keys, review, text_key }
 
 test "an answer replaces both languages, and then needs a review" {
   topic = each(Topic.all)
-  var given = untranslated_draft()
-  given.passage(topic) = reviewed("Nwy.", "Gas.")
-  given.passage(topic).write(:english, "Watter.")
-  after = reply([" T1 , {topic.name} ,Watter.,Nwy.,Water.,Dŵr.,maybe"], given).after
+  var draft = untranslated_draft()
+  draft.passage(topic) = reviewed("Nwy.", "Gas.")
+  draft.passage(topic).write(:english, "Watter.")
+  after = reply([" T1 , {topic.name} ,Watter.,Nwy.,Water.,Dŵr.,maybe"], draft).after
 
-  given.passage(topic).write(:english, "Water.")
-  given.passage(topic).write(:welsh, "Dŵr.")
-  expect after == given and after.passage(topic).status() is :both_edited
+  draft.passage(topic).write(:english, "Water.")
+  draft.passage(topic).write(:welsh, "Dŵr.")
+  expect after == draft and after.passage(topic).status() is :both_edited
 }
 
 test "an answer that's in the form already has nothing new, and its review stands" {
-  given = Draft { ..untranslated_draft(), reason: reviewed(gwaith_nwy, gas_works) }
-  taken = reply([reason_row], given)
-  expect taken.verdicts == [:nothing_new] and taken.after == given and taken.good_count() == 0
+  draft = Draft { ..untranslated_draft(), reason: reviewed(gwaith_nwy, gas_works) }
+  taken = reply([reason_row], draft)
+  expect taken.verdicts == [:nothing_new] and taken.after == draft and taken.good_count() == 0
 }
 
 test "a stale passage that comes back as it was sent is still stale" {
-  var given = Draft { ..untranslated_draft(), reason: reviewed("Nwy.", "Gas.") }
-  given.reason.write(:english, "Gas!")
-  taken = reply(["T1,reason,Gas!,Nwy.,Gas!,Nwy.,"], given)
+  var draft = Draft { ..untranslated_draft(), reason: reviewed("Nwy.", "Gas.") }
+  draft.reason.write(:english, "Gas!")
+  taken = reply(["T1,reason,Gas!,Nwy.,Gas!,Nwy.,"], draft)
   expect taken.verdicts == [:nothing_new] and taken.after.reason.status() == :stale(:welsh)
 }
 
@@ -49,10 +49,10 @@ test "an answer doesn't replace a passage that has changed in either language" {
     (:welsh, "Gwaith"),
   )
 
-  var given = untranslated_draft()
-  given.reason.write(language, text)
-  taken = reply([reason_row], given)
-  expect taken.verdicts == [:refused(:changed_since_sent)] and taken.after == given
+  var draft = untranslated_draft()
+  draft.reason.write(language, text)
+  taken = reply([reason_row], draft)
+  expect taken.verdicts == [:refused(:changed_since_sent)] and taken.after == draft
 }
 
 test "a passage whose English I've changed is left alone, and the place is taken" with scenarios {
@@ -81,10 +81,10 @@ test "a passage whose Welsh I've begun is left alone, until I clear it again" wi
 
 test "the kind of line ending never counts as a difference" {
   (ours, theirs) = (each("\n", "\r\n", "\r"), each("\n", "\r\n", "\r"))
-  var given = untranslated_draft()
-  given.reason.write(:english, "Gas.{ours}Sorry.")
+  var draft = untranslated_draft()
+  draft.reason.write(:english, "Gas.{ours}Sorry.")
   english = "\"Gas.{theirs}Sorry.\""
-  taken = reply(["T1,reason,{english},,{english},\"Nwy.{theirs}Sori.\","], given)
+  taken = reply(["T1,reason,{english},,{english},\"Nwy.{theirs}Sori.\","], draft)
   expect taken.after.reason.text == Pair { english: "Gas.\nSorry.", welsh: "Nwy.\nSori." }
 }
 
@@ -92,9 +92,9 @@ test "a passage of two lines comes back from another spreadsheet with no CR" wit
   in_office(() => {
     (english, welsh) =
       ("Gas works, \"phase 2\".\nExpect delays.", "Gwaith nwy, \"cam 2\".\nDisgwyliwch oedi.")
-    var given = untranslated_draft()
-    given.reason.write(:english, english)
-    form = open_closure(given)
+    var draft = untranslated_draft()
+    draft.reason.write(:english, english)
+    form = open_closure(draft)
     (en, cy) = (english.replace("\"", "\"\""), welsh.replace("\"", "\"\""))
     write_file(
       reply_path,
@@ -140,10 +140,10 @@ test "a passage's difference allows for a place in the same reply" {
 
 test "rows for the same passage are all refused, even if one is blank or has nothing new" {
   second = each(reason_row, "T1,reason,{gas_works},,{gas_works},,", "T1, reason,,,Gas.,Nwy.,")
-  given = each(untranslated_draft(), reply([reason_row]).after)
-  taken = reply([reason_row, other_row, second], given)
+  draft = each(untranslated_draft(), reply([reason_row]).after)
+  taken = reply([reason_row, other_row, second], draft)
   expect taken.verdicts is [:refused(:repeated), :new_wording(:other, _), :refused(_)]
-  expect taken.after.reason == given.reason
+  expect taken.after.reason == draft.reason
 }
 
 // There are few wordings and names, so that edits and answers often meet.
@@ -181,23 +181,23 @@ test "however edits and replies cross, just the passages I've left alone change"
   steps: List<Step>,
 ) {
   shared_tables = sample_tables()
-  var given = untranslated_draft(), as_sent = untranslated_draft()
-  var sheet = translator.rows(given, shared_tables)
+  var draft = untranslated_draft(), as_sent = untranslated_draft()
+  var sheet = translator.rows(draft, shared_tables)
   for step in steps {
     match step {
-      :write(topic, language, wording) => given.passage(topic).write(language, wording.text)
-      :review(topic) => _ = given.passage(topic).review()
-      :name_streets(first, second) => given.streets = "{first.typed}, {second.typed}"
+      :write(topic, language, wording) => draft.passage(topic).write(language, wording.text)
+      :review(topic) => _ = draft.passage(topic).review()
+      :name_streets(first, second) => draft.streets = "{first.typed}, {second.typed}"
       :send => {
-        as_sent = given
-        sheet = translator.rows(given, shared_tables.with_places(given.own_places.values()))
+        as_sent = draft
+        sheet = translator.rows(draft, shared_tables.with_places(draft.own_places.values()))
       }
       :receive(english, in_welsh, is_fixed) => {
         filled = sheet.map(row => answered(row, english, in_welsh, is_fixed))
         rows = worksheet.read(worksheet.write(filled))
-        after = answers.preview(rows, given, shared_tables).after
+        after = answers.preview(rows, draft, shared_tables).after
         for topic in Topic.all {
-          (was, now) = (given.passage(topic), after.passage(topic))
+          (was, now) = (draft.passage(topic), after.passage(topic))
           is_taken = sheet.any(row => row.item == topic.name)
             and was.text == as_sent.passage(topic).text
             and english is not :blank
@@ -208,7 +208,7 @@ test "however edits and replies cross, just the passages I've left alone change"
         }
 
         expect answers.preview(rows, after, shared_tables).good_count() == 0
-        given = after
+        draft = after
       }
     }
   }

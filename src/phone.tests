@@ -13,19 +13,19 @@ import ./view { Form }
 import /test/keyboard { publish_keys }
 
 test "a phone entry can have office hours" {
-  given = Draft { ..sample_draft(), phone: "01248 123456 (9am-5pm)" }
-  expect complaints(given) == []
-  expect approval.approve(given, sample_tables()) is some(approved)
-    and Language.all.all(language => approved.notice(language).contains(given.phone))
-  expect translator.requests(given, sample_tables()).is_empty()
+  draft = Draft { ..sample_draft(), phone: "01248 123456 (9am-5pm)" }
+  expect complaints(draft) == []
+  expect approval.approve(draft, sample_tables()) is some(approved)
+    and Language.all.all(language => approved.notice(language).contains(draft.phone))
+  expect translator.requests(draft, sample_tables()).is_empty()
 }
 
 // Whether the phone is published as it was typed. If it isn't, that has to be for its words.
 fn is_phone_published(phone: Str, tables: Tables = sample_tables()) -> Bool {
-  given = Draft { ..sample_draft(), phone }
-  expect translator.requests(given, tables).is_empty()
-  approved = approval.approve(given, tables) else {
-    expect complaints(given, tables) is [only]
+  draft = Draft { ..sample_draft(), phone }
+  expect translator.requests(draft, tables).is_empty()
+  approved = approval.approve(draft, tables) else {
+    expect complaints(draft, tables) is [only]
       and only.starts_with("Phone: ")
       and only.contains("words belong in Other information")
     return false

@@ -3,7 +3,7 @@ import io
 import server/scenarios { HostProcess, start_command, write_file }
 import ./answers { Refusal, refusal, reply }
 import ./bilingual { Pair }
-import ./draft { Draft }
+import ./draft { Draft, Fact }
 import ./main {
   close_form, in_office, notices, open_closure, open_form, press, saved_draft, saved_sheet, screen,
   short_notices, take_reply, write_reply,
@@ -44,15 +44,15 @@ test "a place is refused for each thing that can be wrong with it" {
 
 test "a place can be in any of the facts, in either language and any capitals" {
   typed = each("farrar  ROAD", "Ffordd Far\u{ad}rar")
-  var given = Draft { reference: "T1" }
-  given.fact(each(draft.Fact.streets, :town, :diversions)) = " {typed}"
+  var draft = Draft { reference: "T1" }
+  draft.fact(each(Fact.streets, :town, :diversions)) = " {typed}"
   line = "T1,place,{typed},{typed}, Farrar  Road ,Ffordd Far\u{200b}rar, "
-  expect reply([line], given).after.own_places.values() == [farrar_road()]
+  expect reply([line], draft).after.own_places.values() == [farrar_road()]
 }
 
 test "a name that the tables list twice can't be answered" {
-  given = Draft { reference: "T1", diversions: "Bala\nMold, Church Street" }
-  expect reply(["T1,place,Church Street,Church Street,Church Street,Lôn y Llan,"], given).verdicts
+  draft = Draft { reference: "T1", diversions: "Bala\nMold, Church Street" }
+  expect reply(["T1,place,Church Street,Church Street,Church Street,Lôn y Llan,"], draft).verdicts
     == [:refused(:listed_already)]
 }
 
@@ -63,12 +63,12 @@ test "rows for the same place are all refused, however its name is spelled" {
 }
 
 test "a place that the facts give by both its names is taken, if its two rows agree" {
-  given = Draft { ..untranslated_draft(), diversions: "Ffordd Farrar" }
+  draft = Draft { ..untranslated_draft(), diversions: "Ffordd Farrar" }
   twin = "T1,place,Ffordd Farrar,Ffordd Farrar,Farrar Road,Ffordd Farrar,"
-  after = reply([place_row, twin], given).after
+  after = reply([place_row, twin], draft).after
   listed = sample_tables().with_places(after.own_places.values()).places
   expect listed.look_up(each("Farrar Road", "Ffordd Farrar")) == :found(farrar_road().name)
-  expect reply([place_row, "{twin}yes"], given).verdicts
+  expect reply([place_row, "{twin}yes"], draft).verdicts
     == [:refused(:repeated), :refused(:repeated)]
 }
 
@@ -233,9 +233,9 @@ test "a saved draft that has a slip beside its correction is mended by that row"
 }
 
 test "a sent name's own row wins over another row's correction, in either order" {
-  given = reply(town_rows("Pen-y-groes,yes"), twice_named_town()).after
+  draft = reply(town_rows("Pen-y-groes,yes"), twice_named_town()).after
   rows: List<Text> = [town_row("Penygroes", "Y Groes,"), town_row("Pen-y-groes", "Pen-y-groes,")]
-  taken = reply(each(rows, rows.reversed()), given)
+  taken = reply(each(rows, rows.reversed()), draft)
   renamed = OwnPlace { name: Pair { english: "Penygroes", welsh: "Y Groes" } }
   corrected = OwnPlace { name: Pair { english: "Penygroes", welsh: "Pen-y-groes" } }
   expect taken.after.own_places.values() == [renamed, corrected]
@@ -259,15 +259,15 @@ test "a place is written as its latest answer says, whichever name each was sent
   replies: List<(Sent, Version)>,
 ) {
   shared_tables = sample_tables()
-  var given = Draft { ..reply([place_row]).after, town: "Penygroes", diversions: "Pen-y-groes" }
+  var draft = Draft { ..reply([place_row]).after, town: "Penygroes", diversions: "Pen-y-groes" }
   for (name, version) in replies {
     rows = worksheet.read("{headings}\nT1,place,{name.typed},{name.typed},{version.cells}")
-    given = answers.preview(rows, given, shared_tables).after
-    tables = shared_tables.with_places(given.own_places.values())
-    expect tables.places.look_up(given.town) is :found(town)
+    draft = answers.preview(rows, draft, shared_tables).after
+    tables = shared_tables.with_places(draft.own_places.values())
+    expect tables.places.look_up(draft.town) is :found(town)
       and tables.grammar.phrase("yn ", town.welsh) == version.phrase
-    expect answers.preview(rows, given, shared_tables).verdicts == [:nothing_new]
-    expect given.own_places.get("farrar road") == farrar_road()
+    expect answers.preview(rows, draft, shared_tables).verdicts == [:nothing_new]
+    expect draft.own_places.get("farrar road") == farrar_road()
   }
 }
 

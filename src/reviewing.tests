@@ -94,12 +94,12 @@ test "a passage that's edited in the saved file is stale too" with scenarios {
 
 test "an edit in either language blocks publication until the review" {
   topic = each(Topic.all)
-  var given = sample_draft()
-  given.passage(topic) = reviewed("Bysiau.", "Buses.")
-  given.passage(topic).write(each(Language.all), "Dim.")
-  expect approval.problems(given, sample_tables()) is [:unreviewed(blocked, :stale(_))]
+  var draft = sample_draft()
+  draft.passage(topic) = reviewed("Bysiau.", "Buses.")
+  draft.passage(topic).write(each(Language.all), "Dim.")
+  expect approval.problems(draft, sample_tables()) is [:unreviewed(blocked, :stale(_))]
     and blocked == topic
-  expect given.passage(topic).review() and complaints(given) == []
+  expect draft.passage(topic).review() and complaints(draft) == []
 }
 
 // These take a walk through every page, and keep the dates, numbers and places in play.

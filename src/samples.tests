@@ -71,9 +71,9 @@ pub const gwaith_nwy = "Gwaith nwy ger rhif 12."
 
 // A closure with a street that isn't listed, and a reason in English alone.
 pub fn untranslated_draft() -> Draft {
-  var given = Draft { ..plain_draft(), streets: "Love Lane, Farrar Road" }
-  given.reason.write(:english, gas_works)
-  given
+  var draft = Draft { ..plain_draft(), streets: "Love Lane, Farrar Road" }
+  draft.reason.write(:english, gas_works)
+  draft
 }
 
 // The lines of a reply for that closure. `farrar` is a place's row as far as its answer.

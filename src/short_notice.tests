@@ -13,7 +13,7 @@ import /test/keyboard {
   backspace, end_key, facts_key, notices_key, publish_keys, reply_keys, review, text_key,
 }
 
-fn text_of(given: Draft) -> Pair? { write(given, sample_tables())?.text }
+fn text_of(draft: Draft) -> Pair? { write(draft, sample_tables())?.text }
 
 test "a short notice has the streets, the town and the dates" {
   expect text_of(plain_draft()) == Pair {
@@ -23,7 +23,7 @@ test "a short notice has the streets, the town and the dates" {
 }
 
 test "a short notice has no hours, diversions, phone or free text" {
-  given = Draft {
+  draft = Draft {
     ..plain_draft(),
     start_time: "20:00",
     end_time: "06:00",
@@ -32,12 +32,12 @@ test "a short notice has no hours, diversions, phone or free text" {
     reason: reviewed("Gwaith nwy.", "Gas works."),
   }
 
-  expect text_of(given) == text_of(plain_draft())
+  expect text_of(draft) == text_of(plain_draft())
 }
 
 test "names change in a short notice as they do in the full notices" {
-  given = Draft { ..plain_draft(), streets: "Mill Close, the A5, Park Terrace", town: "Cardiff" }
-  expect text_of(given)?.welsh
+  draft = Draft { ..plain_draft(), streets: "Mill Close, the A5, Park Terrace", town: "Cardiff" }
+  expect text_of(draft)?.welsh
     == "Cau ffordd T1: Clos y Felin, yr A5 a Theras y Parc yng Nghaerdydd, {welsh_dates}"
 }
 
@@ -72,9 +72,9 @@ test "a short notice leaves off streets from the end" {
 }
 
 test "a last street that's shorter than the words for other roads is kept while it fits" {
-  given = Draft { ..plain_draft(), reference: "T".repeat(57), streets: "Love Lane, Tesco" }
-  expect text_of(given) is some(text) and text.welsh.contains("Lôn Cariadon a Tesco ym")
-  expect text_of(Draft { ..given, reference: "T".repeat(58) }) is none
+  draft = Draft { ..plain_draft(), reference: "T".repeat(57), streets: "Love Lane, Tesco" }
+  expect text_of(draft) is some(text) and text.welsh.contains("Lôn Cariadon a Tesco ym")
+  expect text_of(Draft { ..draft, reference: "T".repeat(58) }) is none
 }
 
 // A made-up street whose name has `size` letters in one language, and is Hir in the other.

@@ -196,13 +196,13 @@ test "a template's times don't cover for a passage's" {
   var files = samples.sheets()
   files[:templates] = files.get_or_insert(:templates, "").replace(`{access}`, `{access} (9am-9pm)`)
   tables = tables.parse(files)
-  var given = Draft { ..sample_draft(), access: reviewed("Ar gau tan 9am.", "Closed until 9 p.m.") }
+  var draft = Draft { ..sample_draft(), access: reviewed("Ar gau tan 9am.", "Closed until 9 p.m.") }
   complaint = "Access: only the Welsh has '9am'; only the English has '9 p.m.'"
-  expect complaints(given, tables) == [complaint]
-  expect translator.list(given, tables).contains(complaint)
+  expect complaints(draft, tables) == [complaint]
+  expect translator.list(draft, tables).contains(complaint)
 
-  given.access = reviewed("Ar gau tan 9yh.", "Closed until 9 p.m.")
-  expect complaints(given, tables) == []
+  draft.access = reviewed("Ar gau tan 9yh.", "Closed until 9 p.m.")
+  expect complaints(draft, tables) == []
 }
 
 test "times have to be in the same order, and given as often" {
@@ -250,8 +250,8 @@ test "two lists of times are accepted exactly when they're the same list" {
 
 test "a template may give its times in another order" {
   tables = tables_with(:templates, `Late,{start_time} to {end_time},{end_time} o {start_time}`)
-  given = Draft { ..plain_draft(), start_time: "20:00", end_time: "6:00" }
-  expect approval.approve(given, tables) is some(approved)
+  draft = Draft { ..plain_draft(), start_time: "20:00", end_time: "6:00" }
+  expect approval.approve(draft, tables) is some(approved)
     and approved.notice(:welsh).ends_with("06:00 o 20:00\n")
 }
 

@@ -18,14 +18,14 @@ pub type Request =
   // A finished paragraph whose languages disagree.
   | paragraph(Paragraph, List<Mismatch>)
 
-pub fn requests(given: Draft, tables: Tables) -> List<Request> {
+pub fn requests(draft: Draft, tables: Tables) -> List<Request> {
   // A passage is listed exactly when it's stale, or written in one language alone.
   claim every topic: Topic {
-    result.has(:passage(topic)) == not passage.is_fit_to_publish(given.passage(topic))
+    result.has(:passage(topic)) == not passage.is_fit_to_publish(draft.passage(topic))
   }
 
   // A place is listed whenever it blocks publication by not being in the list of places.
-  claim every problem in approval.problems(given, tables) {
+  claim every problem in approval.problems(draft, tables) {
     if problem is :fact(_, faults) {
       every fault in faults {
         if fault is :unlisted(name) { result.has(:place(name)) }
@@ -33,8 +33,8 @@ pub fn requests(given: Draft, tables: Tables) -> List<Request> {
     }
   }
 
-  waiting = Topic.all.filter(topic => given.passage(topic).needs_translator())
-  problems = approval.problems(given, tables)
+  waiting = Topic.all.filter(topic => draft.passage(topic).needs_translator())
+  problems = approval.problems(draft, tables)
   waiting.map(topic => Request.passage(topic))
     + unlisted_places(problems).map(name => Request.place(name))
     + problems.filter_map(problem => disagreement(problem, waiting))
@@ -71,10 +71,10 @@ fn disagreement(problem: Problem, waiting: [Topic]) -> Request? {
 }
 
 // The sheet has a row for each passage that's waiting, and then for each unlisted place.
-pub fn rows(given: Draft, tables: Tables) -> List<Row> {
+pub fn rows(draft: Draft, tables: Tables) -> List<Row> {
   // A passage that's stale, in one language alone or differs is sent with its present wording.
   claim every topic: Topic {
-    written = given.passage(topic)
+    written = draft.passage(topic)
     if not passage.is_fit_to_publish(written)
         or not comparison.passage_mismatches(written.text, tables.lexicon).is_empty() {
       any row in result {
@@ -83,13 +83,13 @@ pub fn rows(given: Draft, tables: Tables) -> List<Row> {
     }
   }
 
-  reference = unicode.trim(given.reference)
-  passages = Topic.all.filter(topic => needs_row(given.passage(topic), tables)).map(topic => {
-    text = given.passage(topic).text
+  reference = unicode.trim(draft.reference)
+  passages = Topic.all.filter(topic => needs_row(draft.passage(topic), tables)).map(topic => {
+    text = draft.passage(topic).text
     Row { reference, item: topic.name, sent: text, answer: text }
   })
 
-  passages + new_names(given, tables.places).map(name => {
+  passages + new_names(draft, tables.places).map(name => {
     Row { reference, item: worksheet.place_item, sent: Pair.same(name) }
   })
 }
@@ -100,10 +100,10 @@ fn needs_row(written: Passage, tables: Tables) -> Bool {
 }
 
 // Only a name's first spelling is sent, since two rows for one place would both be refused.
-fn new_names(given: Draft, listed: Places) -> List<Text> {
+fn new_names(draft: Draft, listed: Places) -> List<Text> {
   var by_key = Map<Text, Text>()
   for fact in Fact.all {
-    :refused(faults) = facts.read(given, fact, listed) else continue
+    :refused(faults) = facts.read(draft, fact, listed) else continue
     for fault in faults {
       if fault is :unlisted(name) { _ = by_key.get_or_insert(places.name_key(name), name) }
     }
@@ -113,17 +113,17 @@ fn new_names(given: Draft, listed: Places) -> List<Text> {
 }
 
 // The list as a page that can be sent to a translator.
-pub fn list(given: Draft, tables: Tables) -> Text {
-  items = requests(given, tables).map(request => describe(request, given, tables))
-  var page = "For the translator: road closure {given.reference}".trim() + "\n"
+pub fn list(draft: Draft, tables: Tables) -> Text {
+  items = requests(draft, tables).map(request => describe(request, draft, tables))
+  var page = "For the translator: road closure {draft.reference}".trim() + "\n"
   if items.is_empty() { page.add("\nNothing needs a translator.\n") }
   for index, item in items { page.add("\n{index + 1}. {item}") }
   page
 }
 
-fn describe(request: Request, given: Draft, tables: Tables) -> Text {
+fn describe(request: Request, draft: Draft, tables: Tables) -> Text {
   match request {
-    :passage(topic) => describe_passage(topic, given, tables)
+    :passage(topic) => describe_passage(topic, draft, tables)
     :place(name) => "Place name: add '{name}' to {Sheet.places.file_name()}, in both languages.\n"
     :paragraph(paragraph, mismatches) => {
       "{paragraph.name}: {mismatch.describe(mismatches)}.\n{quote_both(paragraph.text)}"
@@ -131,8 +131,8 @@ fn describe(request: Request, given: Draft, tables: Tables) -> Text {
   }
 }
 
-fn describe_passage(topic: Topic, given: Draft, tables: Tables) -> Text {
-  written = given.passage(topic)
+fn describe_passage(topic: Topic, draft: Draft, tables: Tables) -> Text {
+  written = draft.passage(topic)
   var item = "{topic.title}: {written.status().describe()}.\n{quote_both(written.text)}"
   for language in Language.all {
     earlier = written.reviewed.side(language)

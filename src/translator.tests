@@ -6,10 +6,10 @@ import ./samples {
 }
 
 test "the list has stale passages, missing ones and new places, each just once" {
-  var given = Draft { ..sample_draft(), streets: "Pool Street", diversions: "Pool Street, Bala" }
-  given.reason.write(:english, "Gas works.\nThey take 3 days.")
-  given.other.write(:welsh, "Ffoniwch 101.")
-  expect list(given, sample_tables()) == """
+  var draft = Draft { ..sample_draft(), streets: "Pool Street", diversions: "Pool Street, Bala" }
+  draft.reason.write(:english, "Gas works.\nThey take 3 days.")
+  draft.other.write(:welsh, "Ffoniwch 101.")
+  expect list(draft, sample_tables()) == """
     For the translator: road closure 2027/014
 
     1. Reason: the Welsh is stale, as the English was edited.
@@ -28,10 +28,10 @@ test "the list has stale passages, missing ones and new places, each just once" 
 }
 
 test "a passage's note gives the order of its times along with any other difference" {
-  var given = sample_draft()
-  given.other.write(:welsh, "Bws 5, 8yh-8yb.")
-  given.other.write(:english, "Buses, 8am-8pm.")
-  expect list(given, sample_tables()).ends_with(
+  var draft = sample_draft()
+  draft.other.write(:welsh, "Bws 5, 8yh-8yb.")
+  draft.other.write(:english, "Buses, 8am-8pm.")
+  expect list(draft, sample_tables()).ends_with(
     "the times are in a different order, or aren't given as often; only the Welsh has '5'\n"
   )
 }
@@ -47,8 +47,8 @@ test "what an officer can mend isn't on the list" {
 }
 
 // The sheet's lines, after its byte order mark and headings.
-fn sheet(given: Draft, tables: Tables = sample_tables()) -> List<Text> {
-  written = worksheet.write(rows(given, tables))
+fn sheet(draft: Draft, tables: Tables = sample_tables()) -> List<Text> {
+  written = worksheet.write(rows(draft, tables))
   expect written.starts_with("\u{feff}{headings}\r\n")
   written.lines()[1..].map(line => "{line}")
 }
@@ -63,32 +63,32 @@ test "the sheet has a row for each passage that's waiting, and then for each new
 }
 
 test "a reviewed passage is on the sheet if its languages differ, even beside a stale one" {
-  var given = Draft { ..sample_draft(), other: reviewed("Rhif 21.", "Number 12.") }
+  var draft = Draft { ..sample_draft(), other: reviewed("Rhif 21.", "Number 12.") }
   other = "2027/014,other,Number 12.,Rhif 21.,Number 12.,Rhif 21.,"
-  expect sheet(given) == [other]
+  expect sheet(draft) == [other]
 
-  given.reason.write(:welsh, "Nwy.")
+  draft.reason.write(:welsh, "Nwy.")
   var files = samples.sheets()
   files[:templates] = "name,english,welsh\nBoth,\{reason} \{other},\{reason} \{other}\n"
-  expect sheet(given, tables.parse(files))
+  expect sheet(draft, tables.parse(files))
     == ["2027/014,reason,Gas works.,Nwy.,Gas works.,Nwy.,", other]
 }
 
 test "a new place has one row, however often and in whatever capitals it's typed" {
-  given = Draft {
+  draft = Draft {
     ..sample_draft(),
     streets: "Pool Street, Church Street",
     town: "Nefyn",
     diversions: "Bala, pool  street\nLôn Isaf",
   }
 
-  expect rows(given, sample_tables()).map(row => row.sent)
+  expect rows(draft, sample_tables()).map(row => row.sent)
     == ["Pool Street", "Nefyn", "Lôn Isaf"].map(name => Pair.same(name))
 }
 
 test "a new place is on the list in each of its spellings, and on the sheet in the first" {
-  given = Draft { ..plain_draft(), streets: "Farrar Road", diversions: "farrar road" }
-  expect list(given, sample_tables()) == """
+  draft = Draft { ..plain_draft(), streets: "Farrar Road", diversions: "farrar road" }
+  expect list(draft, sample_tables()) == """
     For the translator: road closure T1
 
     1. Place name: add 'Farrar Road' to places.csv, in both languages.
@@ -96,7 +96,7 @@ test "a new place is on the list in each of its spellings, and on the sheet in t
     2. Place name: add 'farrar road' to places.csv, in both languages.
 
     """
-  expect sheet(given) == ["T1,place,Farrar Road,Farrar Road,,,"]
+  expect sheet(draft) == ["T1,place,Farrar Road,Farrar Road,,,"]
 }
 
 test "a template's own difference has no row, as no answer could mend it" {
@@ -104,9 +104,9 @@ test "a template's own difference has no row, as no answer could mend it" {
 }
 
 test "a spreadsheet won't take a passage for a formula" {
-  var given = sample_draft()
-  given.access.write(:english, "- No parking")
-  expect csv.rows(sheet(given)[0], ',')[0][2] == "'- No parking"
+  var draft = sample_draft()
+  draft.access.write(:english, "- No parking")
+  expect csv.rows(sheet(draft)[0], ',')[0][2] == "'- No parking"
 }
 
 test "the translator's list follows the draft and the tables" with scenarios {
