@@ -26,11 +26,11 @@ pub check Approved { paragraphs: List<Paragraph>, pub readonly short: ShortNotic
 //   if it's inside a listed name.
 // - `mentions.agreement_means_the_same_figures`: no figure outside a name was missed, or put in the
 //   other half of the day. It's about the words of the text, and not just what was found in them.
-pub spec fn is_in_agreement(text: Pair, tables: Tables, code: Str) -> Bool {
+pub spec fn is_in_agreement(text: Pair, tables: Tables, reference: Str) -> Bool {
   opaque
   mentions.are_the_same(
-    mentions.find(text.welsh, :welsh, tables.lexicon, code),
-    mentions.find(text.english, :english, tables.lexicon, code),
+    mentions.find(text.welsh, :welsh, tables.lexicon, reference),
+    mentions.find(text.english, :english, tables.lexicon, reference),
   )
 }
 
@@ -88,7 +88,7 @@ pub fn approve(draft: Draft, tables: Tables) -> Approved? {
   // Each paragraph states the same dates, numbers and places as its partner.
   claim if result is some(approved) {
     every paragraph in approved.paragraphs {
-      is_in_agreement(paragraph.text, tables, paragraph.code())
+      is_in_agreement(paragraph.text, tables, paragraph.reference())
     }
   }
 
@@ -96,7 +96,7 @@ pub fn approve(draft: Draft, tables: Tables) -> Approved? {
   claim if result is not none {
     every topic: Topic {
       if draft.has_entry(:passage(topic)) {
-        is_in_agreement(draft.passage(topic).text, tables, code: "")
+        is_in_agreement(draft.passage(topic).text, tables, reference: "")
       }
     }
   }
@@ -187,17 +187,20 @@ fn omission(draft: Draft, field: Field, paragraphs: [Paragraph]) -> Problem? {
 
 // This reads the finished text, so it covers the templates' own wording as well as free text.
 fn paragraph_problem(paragraph: Paragraph, draft: Draft, tables: Tables) -> Problem? {
-  claim if result is none { is_in_agreement(paragraph.text, tables, paragraph.code()) }
+  claim if result is none {
+    is_in_agreement(paragraph.text, tables, paragraph.reference())
+  }
+
   claim if result is none {
     every topic: Topic {
       if paragraph.values.has(:passage(topic)) {
-        is_in_agreement(draft.passage(topic).text, tables, code: "")
+        is_in_agreement(draft.passage(topic).text, tables, reference: "")
           and mentions.have_times_in_step(draft.passage(topic).text, tables.lexicon)
       }
     }
   }
 
-  mismatches = comparison.mismatches(paragraph.text, tables.lexicon, paragraph.code())
+  mismatches = comparison.mismatches(paragraph.text, tables.lexicon, paragraph.reference())
   if not mismatches.is_empty() { return :mismatch(paragraph, mismatches) }
 
   // The rest of a paragraph can state what a passage lacks, which would hide the difference.

@@ -9,16 +9,16 @@ spec fn times(found: [Mention]) -> List<Mention> {
 }
 
 // If two texts pass the comparison, their times would pass it by themselves.
-pub proof fn agreement_means_the_same_times(pair: Pair, known: Lexicon, code: Str) {
-  claim if find(pair.welsh, :welsh, known, code) returns welsh {
-    if find(pair.english, :english, known, code) returns english {
+pub proof fn agreement_means_the_same_times(pair: Pair, known: Lexicon, reference: Str) {
+  claim if find(pair.welsh, :welsh, known, reference) returns welsh {
+    if find(pair.english, :english, known, reference) returns english {
       if are_the_same(welsh, english) { are_the_same(times(welsh), times(english)) }
     }
   }
 
   same_mentions_have_same_times(
-    find(pair.welsh, :welsh, known, code),
-    find(pair.english, :english, known, code),
+    find(pair.welsh, :welsh, known, reference),
+    find(pair.english, :english, known, reference),
   )
 }
 
@@ -28,16 +28,16 @@ proof fn same_mentions_have_same_times(welsh: [Mention], english: [Mention]) {
   claim if are_the_same(welsh, english) { are_the_same(times(welsh), times(english)) }
 }
 
-// `code` is any text that was copied into both languages. Its short weekdays count in both, or else
-// the reference TRO-SAT-12 would differ from itself.
-pub fn mismatches(pair: Pair, known: Lexicon, code: Str = "") -> List<Mismatch> {
+// `reference` is the closure's, if it was copied into both languages. Its short weekdays count in
+// both, or else TRO-SAT-12 would differ from itself.
+pub fn mismatches(pair: Pair, known: Lexicon, reference: Str = "") -> List<Mismatch> {
   claim result.is_empty() == are_the_same(
-    find(pair.welsh, :welsh, known, code),
-    find(pair.english, :english, known, code),
+    find(pair.welsh, :welsh, known, reference),
+    find(pair.english, :english, known, reference),
   )
 
-  welsh = find(pair.welsh, :welsh, known, code)
-  english = find(pair.english, :english, known, code)
+  welsh = find(pair.welsh, :welsh, known, reference)
+  english = find(pair.english, :english, known, reference)
   differences(welsh, english)
 }
 

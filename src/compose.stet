@@ -12,7 +12,7 @@ import ./template { Template }
 pub data Paragraph { name: Text, values: Map<Field, Value>, text: Pair }
 
 // The reference, if the paragraph gives it.
-pub fn Paragraph.code(self) -> Str {
+pub fn Paragraph.reference(self) -> Str {
   if @values.get(:fact(:reference)) is some(:verbatim(text)) { text.english } else { "" }
 }
 

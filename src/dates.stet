@@ -128,7 +128,7 @@ fn Reader.short_weekday(self, at: Size) -> Match? {
 
   word = @words[at]
   (language, day) = try calendar.short_weekday(word.key)
-  if not word.has_capital or (language != @language and not @code_keys.has(word.key)) {
+  if not word.has_capital or (language != @language and not @reference_keys.has(word.key)) {
     return none
   }
 

@@ -84,7 +84,7 @@ fn Exception.apply(self, name: Str) -> Text {
 fn Exception.rank(self) -> (Int, Bool) { (@name.size, @after is not none) }
 
 // The letter in a road number such as B4366 is part of the number.
-fn is_code(word: Str) -> Bool { word.bytes.any(byte => byte.is_digit()) }
+fn is_road_number(word: Str) -> Bool { word.bytes.any(byte => byte.is_digit()) }
 
 // Whether `written` is `name` with its first letter replaced as its row in `changes` says, in the
 // same capitals. A name that has no row is left alone, and so is a road number.
@@ -116,7 +116,7 @@ pub fn change_first_letter(name: Str, changes: Map<Text, Text>) -> Text {
   (letter, rest) = letters.split_first(name)
   changed = changes.get(unicode.lower(letter)) else return name
   first_word = name.cut(' ').0
-  if is_code(first_word) { return name }
+  if is_road_number(first_word) { return name }
   if changed.is_empty() { return letters.cased_like(rest, letter) }
   letters.cased_like(changed, first_word) + rest
 }

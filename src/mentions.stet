@@ -29,11 +29,11 @@ pub spec fn is_clear(meanings: [Meaning]) -> Bool {
   meanings.size == 1 or every meaning in meanings { lexicon.is_name(meaning) }
 }
 
-pub fn find(text: Str, language: Language, known: Lexicon, code: Str = "") -> List<Mention> {
+pub fn find(text: Str, language: Language, known: Lexicon, reference: Str = "") -> List<Mention> {
   claim every mention in result { is_clear(mention.meanings) }
-  claim Reader.new(text, language, known, code).is_all_read_as(result)
+  claim Reader.new(text, language, known, reference).is_all_read_as(result)
 
-  Reader.new(text, language, known, code).find()
+  Reader.new(text, language, known, reference).find()
 }
 
 pub type Reader {
@@ -41,20 +41,21 @@ pub type Reader {
   pub readonly words: List<Word>,
   language: Language,
   known: read Lexicon,
-  // The words with a capital in any code that's copied into both languages.
-  code_keys: Set<Text>,
+  // The words with a capital in the reference, if that's copied into both languages.
+  reference_keys: Set<Text>,
 }
   claim every word in @words { words.is_word_of(word, @text) }
   claim words.cover_digits(@words, @text)
   claim words.have_their_gaps(@words, @text)
 
-pub fn Reader.new(written: Str, language: Language, known: Lexicon, code: Str = "") -> Reader {
+pub fn Reader.new(written: Str, language: Language, known: Lexicon, reference: Str = "") -> Reader {
   claim result.text == words.tidy(written) and result.language == language
 
   text = words.tidy(written)
-  code_keys =
-    Set.of(words.split(words.tidy(code)).filter(word => word.has_capital).map(word => word.key))
-  Reader { words: words.split(text), text, language, known, code_keys }
+  reference_keys = Set.of(
+    words.split(words.tidy(reference)).filter(word => word.has_capital).map(word => word.key)
+  )
+  Reader { words: words.split(text), text, language, known, reference_keys }
 }
 
 pub fn Reader.find(self) -> List<Mention> {

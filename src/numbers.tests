@@ -14,16 +14,16 @@ test "postcodes that differ in their last letters don't match" {
     == "only the Welsh has '2DT'; only the English has '2DG'"
 }
 
-test "a slip in any one character of a code is noticed" {
-  code = each("LL57 2DG", "sa1 3sn", "SW1A 2AA", "LL572DG", "A470", "T12AB", "X5", "12a")
-  at = each(0..code.size)
-  if code[at] == ' ' { return }
-  slip = code[..at] + (if code[at].is_digit() { "8" } else { "Q" }) + code[at + 1..]
-  expect compare("See {code}.", "Gweler {code.upper_ascii()}.") == ""
-  expect compare("See {code}.", "Gweler {slip}.") != ""
+test "a slip in any one character of a postcode, road or house number is noticed" {
+  label = each("LL57 2DG", "sa1 3sn", "SW1A 2AA", "LL572DG", "A470", "T12AB", "X5", "12a")
+  at = each(0..label.size)
+  if label[at] == ' ' { return }
+  slip = label[..at] + (if label[at].is_digit() { "8" } else { "Q" }) + label[at + 1..]
+  expect compare("See {label}.", "Gweler {label.upper_ascii()}.") == ""
+  expect compare("See {label}.", "Gweler {slip}.") != ""
 }
 
-test "a unit or an ordinal after a code is still translated" {
+test "a unit or an ordinal after a postcode or a road number is still translated" {
   (english, welsh) = each(
     ("A470 2km ahead", "A470 2 gilomedr ymlaen"),
     ("the A5 2nd exit", "yr A5 2il allanfa"),

@@ -158,12 +158,12 @@ pub fn Word.as_number(self) -> (Str, Str)? {
 }
 
 // Returns the letters after a figure that are part of its number. One letter is, as in house 12a,
-// and so are all of a code's. Any others are a unit, which is translated.
+// and so are all those of T12AB or a postcode. Any others are a unit, which is translated.
 pub fn letters_of_number(all: [Word], at: Size) -> Text {
   word = all[at]
   (_, ending) = word.as_number() else return ""
-  is_code = not word.starts_with_figure() or (at > 0 and is_postcode(all[at - 1], word))
-  if is_code or ending.char_count() == 1 { ending } else { "" }
+  is_never_unit = not word.starts_with_figure() or (at > 0 and is_postcode(all[at - 1], word))
+  if is_never_unit or ending.char_count() == 1 { ending } else { "" }
 }
 
 // As in LL57 2DG. Every Welsh postcode starts with two letters, where a road number has one.
