@@ -47,12 +47,15 @@ const time_to_stop = 5s
 
 type Failure { message: LogLine }
 
-// `saved` is the draft that the folder's files were last written from. It starts as none, since new
-// tables can change the translator's list. `tables` are the shared ones with `own_places` added,
-// and are frozen because the state is copied at every key.
+// What's known of the draft, the translator's list and the sheet that are in the folder.
+type Files = written_from(Draft) | need_writing
+
+// The files need writing at the start, since new tables can change the translator's list. `tables`
+// are the shared ones with `own_places` added, and are frozen because the state is copied at every
+// key.
 type State {
   app: App,
-  saved: Draft? = none,
+  files: Files = :need_writing,
   tables: Frozen<Tables>,
   own_places: Map<Text, OwnPlace> = Map(),
 }
@@ -64,10 +67,10 @@ fn State.update_tables(edit self, shared_tables: Tables) {
 }
 
 fn save_changes(folder: Folder, edit state: State) {
-  if state.app.draft == state.saved { return }
-  state.saved = none  // A save that fails may have changed some of the files.
+  if state.files is :written_from(draft) and draft == state.app.draft { return }
+  state.files = :need_writing  // A save that fails may have changed some of the files.
   closure_folder.save_draft(folder, state.app.draft, state.tables.value)
-  state.saved = state.app.draft
+  state.files = :written_from(state.app.draft)
 }
 
 // After a failure the officer can carry on typing, and the save is tried again.
@@ -120,7 +123,7 @@ fn show_form(folder: Folder, shared_tables: Tables, edit state: State) {
     edit state.app,
     tables,
     draft => {
-      state.saved = none  // Publishing saves the draft too.
+      state.files = :need_writing  // Publishing saves the draft too.
       publish(folder, draft, tables)
     },
     draft => answers.preview(closure_folder.load_reply(folder), draft, shared_tables),
@@ -172,14 +175,14 @@ fn run(closure: Path, tables_folder: Path) -> ui.Ending {
     fail Failure { message: "can't open the closure: {e}" }
   }
 
-  saved = closure_folder.load_draft(folder) catch e {
+  draft = closure_folder.load_draft(folder) catch e {
     fail match e {
       io.Error(problem) => Failure { message: "can't read the draft: {problem}" }
       json.Error(problem) => Failure { message: "the draft is damaged: {problem}" }
     }
   }
 
-  var state = State { app: App { draft: saved }, tables: shared_tables }
+  var state = State { app: App { draft }, tables: shared_tables }
   state.update_tables(shared_tables.value)
 
   // The draft is saved even if the terminal fails while it's in use.
