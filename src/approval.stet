@@ -164,10 +164,14 @@ pub fn Approved.notice(self, language: Language) -> Text {
 
 pub fn problems(draft: Draft, tables: Tables) -> List<Problem> {
   paragraphs = compose.paragraphs(draft, tables)
-  Fact.all.filter_map(fact => fact_problem(draft, fact, tables))
+  fact_problems(draft, tables)
     + Topic.all.filter_map(topic => passage_problem(draft, topic))
     + Field.list().filter_map(field => omission(draft, field, paragraphs))
     + paragraphs.filter_map(paragraph => paragraph_problem(paragraph, draft, tables))
+}
+
+pub fn fact_problems(draft: Draft, tables: Tables) -> List<Problem> {
+  Fact.all.filter_map(fact => fact_problem(draft, fact, tables))
 }
 
 fn fact_problem(draft: Draft, fact: Fact, tables: Tables) -> Problem? {

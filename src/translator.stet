@@ -4,11 +4,10 @@ import ./approval { Problem }
 import ./bilingual { Language, Pair, is_blank }
 import ./comparison
 import ./compose { Paragraph }
-import ./draft { Draft, Fact, Topic }
-import ./facts
+import ./draft { Draft, Topic }
 import ./mismatch { Mismatch }
 import ./passage { Passage }
-import ./places { Places }
+import ./places
 import ./tables { Sheet, Tables }
 import ./worksheet { Row }
 
@@ -40,6 +39,7 @@ pub fn requests(draft: Draft, tables: Tables) -> List<Request> {
     + problems.filter_map(problem => disagreement(problem, waiting))
 }
 
+// Each spelling of each name that the facts give and the tables lack, in the order of the facts.
 fn unlisted_places(problems: [Problem]) -> List<Text> {
   claim every problem in problems {
     if problem is :fact(_, faults) {
@@ -89,7 +89,8 @@ pub fn rows(draft: Draft, tables: Tables) -> List<Row> {
     Row { reference, item: topic.name, sent: text, answer: text }
   })
 
-  passages + new_names(draft, tables.places).map(name => {
+  names = first_spellings(unlisted_places(approval.fact_problems(draft, tables)))
+  passages + names.map(name => {
     Row { reference, item: worksheet.place_item, sent: Pair.same(name) }
   })
 }
@@ -100,15 +101,9 @@ fn needs_row(written: Passage, tables: Tables) -> Bool {
 }
 
 // Only a name's first spelling is sent, since two rows for one place would both be refused.
-fn new_names(draft: Draft, listed: Places) -> List<Text> {
+fn first_spellings(names: [Text]) -> List<Text> {
   var by_key = Map<Text, Text>()
-  for fact in Fact.all {
-    :refused(faults) = facts.read(draft, fact, listed) else continue
-    for fault in faults {
-      if fault is :unlisted(name) { _ = by_key.get_or_insert(places.name_key(name), name) }
-    }
-  }
-
+  for name in names { _ = by_key.get_or_insert(places.name_key(name), name) }
   by_key.values()
 }
 
