@@ -20,8 +20,7 @@ fn answers_dialog(edit app: App, preview: Preview) {
       }
 
       if ui.is_pressed(:char('y'), help: "yes") { app.take_answers(preview) }
-      if ui.is_pressed(:char('n'), help: "no") or ui.is_pressed(:escape) { app.dialog = none }
-      ui.key_help()
+      offer_no(edit app)
     },
   )
 }

@@ -33,7 +33,6 @@ fn publish_dialog(edit app: App, publish: fn(Draft) -> Text) {
       app.message = publish(app.draft)
     }
 
-    if ui.is_pressed(:char('n'), help: "no") or ui.is_pressed(:escape) { app.dialog = none }
-    ui.key_help()
+    offer_no(edit app)
   })
 }

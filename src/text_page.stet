@@ -58,7 +58,6 @@ fn review_dialog(edit app: App, topic: Topic) {
     ui.separator()
     ui.label("Do the Welsh and the English say the same?", style: strong)
     if ui.is_pressed(:char('y'), help: "yes, mark it reviewed") { app.confirm_review(topic) }
-    if ui.is_pressed(:char('n'), help: "no") or ui.is_pressed(:escape) { app.dialog = none }
-    ui.key_help()
+    offer_no(edit app)
   })
 }

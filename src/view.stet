@@ -78,6 +78,12 @@ pub fn show(
   }
 }
 
+// Each dialog ends with this, after its own y. It closes on n or Escape, and lists its keys.
+fn offer_no(edit app: App) {
+  if ui.is_pressed(:char('n'), help: "no") or ui.is_pressed(:escape) { app.dialog = none }
+  ui.key_help()
+}
+
 // Each page has a function key, from F1 on.
 fn page_titles(edit app: App) {
   ui.row(
