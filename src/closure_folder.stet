@@ -13,8 +13,6 @@ import ./translator
 import ./worksheet { BadReply, Row }
 
 const draft_file = "draft.json"
-const translator_file = "for-translator.txt"
-const sheet_file = "for-translator.csv"
 const issue_prefix = "issue-"
 
 // Makes the folder if it's new, and keeps other forms out of it until the lock is dropped.
@@ -38,8 +36,8 @@ pub fn save_draft(folder: Folder, draft: Draft, tables: Tables) {
   claim never uses files except [Folder.save]
 
   folder.save(draft_file, draft_json(draft))
-  folder.save(translator_file, translator.list(draft, tables))
-  folder.save(sheet_file, worksheet.write(translator.rows(draft, tables)))
+  folder.save(translator.list_file, translator.list(draft, tables))
+  folder.save(translator.sheet_file, worksheet.write(translator.rows(draft, tables)))
 }
 
 // A Folder follows no link, so this gives the name that one leads to. A name outside the folder is
@@ -50,7 +48,7 @@ fn follow_link(folder: Folder, name: Str) -> Text {
 }
 
 pub fn load_reply(folder: Folder) -> List<Row> {
-  reply = folder.read(follow_link(folder, worksheet.reply_file)) catch e {
+  reply = folder.read(follow_link(folder, translator.reply_file)) catch e {
     fail if e.reason is :missing { BadReply.missing } else { BadReply.unreadable("{e}") }
   }
 

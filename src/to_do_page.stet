@@ -14,13 +14,13 @@ fn to_do_page(edit app: App, problems: [Problem], open_reply: fn(Draft) -> Previ
       })
     })
 
-    ui.text("What needs a translator is also listed in for-translator.txt.", style: muted)
-    ui.text("Send for-translator.csv, and save the reply as {worksheet.reply_file}.", style: muted)
+    ui.text("What needs a translator is also listed in {list_file}.", style: muted)
+    ui.text("Send {sheet_file}, and save the reply as {reply_file}.", style: muted)
   })
 
   if ui.is_pressed(:char('i'), help: "take the translator's answers") {
     preview = open_reply(app.draft) catch e {
-      app.message = "{worksheet.reply_file} {e.describe()}."
+      app.message = "{reply_file} {e.describe()}."
       return
     }
 

@@ -11,6 +11,11 @@ import ./places
 import ./tables { Sheet, Tables }
 import ./worksheet { Row }
 
+// The names of the translator's files, in the closure's folder.
+pub const list_file = "for-translator.txt"
+pub const sheet_file = "for-translator.csv"
+pub const reply_file = "from-translator.csv"
+
 pub type Request =
   | passage(Topic)
   | place(Text)

@@ -18,6 +18,7 @@ import ./mismatch
 import ./places { OwnPlace, Places }
 import ./short_notice
 import ./tables { Tables }
+import ./translator { list_file, reply_file, sheet_file }
 import ./worksheet { BadReply, Row }
 
 const active = Style { color: :cyan, bold: true }

@@ -94,3 +94,11 @@ test "Ctrl-T goes round from the last page to the first" {
   var form = Form { app: App { draft: plain_draft(), page: :to_do } }
   expect form.press(next_page).contains("Streets") and form.app.page is :facts
 }
+
+test "To do names the translator's files" {
+  var form = Form { app: App { page: :to_do } }
+  expect shows_in_order(form.press(""), [
+    "What needs a translator is also listed in for-translator.txt.",
+    "Send for-translator.csv, and save the reply as from-translator.csv.",
+  ])
+}

@@ -32,8 +32,6 @@ pub fn write(rows: [Row]) -> Text {
   byte_order_mark + writer.take_text()
 }
 
-pub const reply_file = "from-translator.csv"
-
 pub type BadReply =
   | missing
   | unreadable(Text)
