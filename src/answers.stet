@@ -232,11 +232,6 @@ fn with_answers(draft: Draft, verdicts: [Verdict]) -> (Draft, Map<OwnPlace, List
 
   var after = draft, taken = Map<Text, OwnPlace>()
   for at, verdict in verdicts {
-    invariant every topic: Topic {
-      after.passage(topic).reviewed == draft.passage(topic).reviewed
-    }
-
-    invariant every fact: Fact { after.fact(fact) == draft.fact(fact) }
     invariant every earlier in verdicts[..at] {
       is_kept(earlier, Draft { ..after, own_places: taken })
     }

@@ -66,13 +66,15 @@ pub fn split(text: Str) -> List<Word> {
   var found = List<Word>(), rest = text
   loop {
     invariant rest.size <= text.size and rest == text.bytes[text.size - rest.size..]
-    invariant have_their_gaps(found, text)
-    invariant if found.last() is some(last) { last.end == text.size - rest.size }
     invariant every at in 0..text.size - rest.size {
       if '0' <= text[at] <= '9' {
         any word in found { word.start <= at < word.end }
       }
     }
+
+    // The next gap starts where the last word ended.
+    invariant have_their_gaps(found, text)
+    invariant if found.last() is some(last) { last.end == text.size - rest.size }
 
     (gap, from_word) = split_gap(rest)
     if from_word.is_empty() { return found }
