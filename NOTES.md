@@ -1,6 +1,8 @@
 # Notes
 
 ## Rules that must always hold
+README.md's limits give the known cases in which the form falls short of these.
+
 1. The Welsh and English notices state the same dates, numbers and places, and so does each passage by itself, whenever it was reviewed. A time is never published against the other half of the day, and a passage never has its times, or the groups of a number, in a different order in the two languages.
 2. The same time is never reported as a difference, however each language writes it. README.md gives the ways, and the one exception.
 3. Each notice states the facts that I entered, each in its own field, and in that notice's language. The full notices have every street, and nothing that I type is silently left out of them.

@@ -44,7 +44,7 @@ Only a change to the full notices makes a new issue, so an earlier issue is neve
 > - **A passage** (reason, access or other) has its present wording in `english` and `welsh`. Write or correct either, and leave neither blank. Give the same dates, numbers and places in both.
 > - **A place** needs both its names, with any article, and with no mutation or comma. One of them has to be the name that was sent. If it has just one name, write that twice.
 > - **Write yes in `fixed`** if a place's Welsh name must keep its first letter, so that Parker Street doesn't become "Barker Street". Otherwise leave it blank.
-> - A ' before -, +, = or @ stops the spreadsheet from seeing a formula, and isn't published. Keep it, and do the same in your answer.
+> - A ' at the start of a line, before -, +, = or @, stops the spreadsheet from seeing a formula, and isn't published. Keep those in the sheet, and do the same in your answer. Don't add one anywhere else, as it may be published.
 
 ### What's taken
 | A row | Is refused if |
@@ -86,6 +86,23 @@ Both languages have to state the same dates, numbers and listed places. Apart fr
 - Forms that it doesn't know, such as "5Apr", "9 p. m.", or the last letters of B1 1AA.
 - The order of anything but times and a number's groups. That includes two dates, figures with a hyphen between them as in 01248-123456, and hours that aren't written as times, such as "9.30" or the 8 of "8-10pm".
 
+**Some differences get past the form,** so the reviewer has to look for them:
+- Free text isn't compared with the facts. If you change the last day, a passage that says "until 9 April" is still marked as reviewed. Read the passages again after changing a fact, or leave the closure's dates out of them.
+- An unlisted name passes for a listed place if it's spelled like one of that place's mutations, even in the English. With Porth listed, "ym Mhorth" passes beside "in Borth". So does "Barker Street" beside a Parker Street that never changes. Add the other place to places.csv, and the form tells them apart.
+- "9.y.b." passes beside "9.p.m.", since a full stop straight after the figure hides the time. Write "9 y.b." and "9 p.m.".
+
+**A template's wording can come out wrong,** with no warning, so read the notices after changing one:
+- A trigger straight after an opening ' changes nothing, so `'I {town}'` gives "'I Bangor'". Open the quotation with ‘ or " instead.
+- A heading's last word can be a trigger for a field below it, so "FFYRDD I'W CAU" becomes "FFYRDD I'W CAU'R" above Y Stryd Fawr. Give the heading a row of its own, or end it with a colon.
+- A field that starts a second sentence gets no capital, as in "Take care. the A5 will be shut." Start that sentence with a word, or give it a row of its own.
+
+**The reply, the issues and the screen** have these limits:
+- A ' that the translator adds in the middle of a line, as in "Ffoniwch '+44", can be published. Delete it when you review the passage.
+- A reply that's saved in the closure's folder as `for-translator.csv` is erased, since the form writes that file. Rename it to `from-translator.csv` before you put it there.
+- A slip in `fixed` can't be corrected from the reply once the tables list the place. Open the closure with `--tables` naming a copy that doesn't list it, and take the corrected row. Or close the form, and change `is_fixed` in `draft.json`.
+- Renaming the latest issue lets its number be used again. Copy it instead, or leave an empty folder with its old name.
+- A long passage can push the review's question below the screen, where y still answers it. Page Down reaches it.
+
 Anyone at the form may review a passage, and no name is recorded. The form's own labels and messages are in English.
 
 ## The tables
@@ -101,7 +118,7 @@ These are CSV files in UTF-8, with headings on the first line. Those in tables/ 
 | exceptions.csv | A Welsh name, or its first words, that doesn't change. `after` limits that to one trigger, and `becomes` gives a form of its own. |
 
 ## How sure it is
-The proofs cover calls that return, so they don't rule out a panic. They take Stet's libraries, for Unicode, dates, CSV and files, on trust. REVIEWS.md lists the known bugs, all in parts that aren't proved.
+The proofs cover calls that return, so they don't rule out a panic. They take Stet's libraries, for Unicode, dates, CSV and files, on trust.
 
 Several of the rules below rely on these jobs, which are only tested:
 - Reading every row of the tables and the reply, and turning the tables' rows into letter rules and exceptions.
