@@ -1,3 +1,5 @@
+// Whether the two languages state the same things. dates.tests, times.tests, numbers.tests and
+// names.tests try each kind of statement, with these helpers.
 import ./app { App }
 import ./approval
 import ./bilingual { Language }
@@ -9,8 +11,6 @@ import ./samples { plain_draft, reviewed, sample_tables }
 import ./tables { Tables }
 import ./translator
 
-// Whether the two languages state the same things. dates.tests, times.tests, numbers.tests and
-// names.tests try each kind of statement, with these helpers.
 // The differences, in the form's words.
 pub fn compare(english: Str, welsh: Str) -> Text {
   describe(mismatches(Pair { welsh, english }, sample_tables().lexicon))

@@ -1,3 +1,5 @@
+// Runs the real main on a simulated machine, where waiting takes no time. The tests of each rule
+// use these helpers, and those here are just of starting the form.
 import csv
 import extra/tui
 import server/scenarios {
@@ -6,8 +8,6 @@ import server/scenarios {
 import ./samples { headings, table_files }
 import /test/keyboard { quit, reply_keys }
 
-// Runs the real main on a simulated machine, where waiting takes no time. The tests of each rule
-// use these helpers, and those here are just of starting the form.
 // The keys that fill in the facts of `plain_draft`.
 pub const plain_facts = "T1\rLove Lane\rBangor\r5/4/2027\r9/4/2027"
 

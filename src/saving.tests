@@ -12,7 +12,7 @@ import ./main {
   saved_draft, screen, take_reply, write_draft, write_reply,
 }
 import ./samples {
-  answered_draft, other_row, place_row, plain_draft, plain_short_notices, reason_row, reviewed,
+  answered_draft, other_row, place_row, plain_draft, plain_short_notices, reason_row,
   untranslated_draft,
 }
 import /test/keyboard { backspace, interrupt, publish_keys, quit, review, text_key }

@@ -1,3 +1,4 @@
+// The same time always matches, and one in another half of the day or another order never does.
 import server/scenarios { read_file }
 import ./app { App }
 import ./approval { complaints }
@@ -7,12 +8,11 @@ import ./main {
   close_form, in_office, notices, open_closure, open_form, plain_facts, press, screen,
 }
 import ./samples { plain_draft, reviewed, sample_draft, sample_tables, tables_with }
-import ./tables
+import ./tables { parse }
 import ./translator
 import ./view { Form }
 import /test/keyboard { publish_keys, review, text_key }
 
-// The same time always matches, and one in another half of the day or another order never does.
 // One way to say which half of the day a figure is in.
 data Ending { text: Text, is_morning: Bool }
 
@@ -195,7 +195,7 @@ test "a template can give a time" {
 test "a template's times don't cover for a passage's" {
   var files = samples.sheets()
   files[:templates] = files.get_or_insert(:templates, "").replace(`{access}`, `{access} (9am-9pm)`)
-  tables = tables.parse(files)
+  tables = parse(files)
   var draft = Draft { ..sample_draft(), access: reviewed("Ar gau tan 9am.", "Closed until 9 p.m.") }
   complaint = "Access: only the Welsh has '9am'; only the English has '9 p.m.'"
   expect complaints(draft, tables) == [complaint]
